@@ -13,6 +13,8 @@ internal type Marks<T: Plain> {
   internal readonly live: u32 = 0,
 }
 
+internal fn Marks.new() -> Marks<T> { Marks {} }
+
 // Makes room for a mark on each of the first `cells` cells. The filler is never read.
 internal fn Marks.make_room(edit self, cells: Size, filler: T) {
   @places.grow_to(cells, 0)

@@ -1,5 +1,5 @@
 fn four_cells() -> Marks<u8> {
-  var marks = Marks<u8> {}
+  var marks = Marks<u8>()
   marks.make_room(4, 0)
   marks
 }
