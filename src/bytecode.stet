@@ -1,0 +1,76 @@
+// The bytecode, and its interpreter. Words, rules and parsed phrases are all programs. A program
+// never becomes part of the graph. It's only read, while its instructions leave marks on cells.
+import ./cells { Cell, Cells, Symbol }
+
+// A program starts with its roots in the first registers. Root 0 is the word or phrase itself, and
+// a rule has one more for each of its parts. Each instruction then fills the next register.
+internal type Register = u32
+
+// Finds or adds the feature `name` of the cell in `group`, and unifies it with `operand`.
+internal data Instruction { group: Register, name: Symbol, operand: Operand }
+internal type Operand = anything | symbol(Symbol) | same_as(Register)
+
+internal data Program { roots: Int, code: [Instruction] }
+
+// The number of registers that a program fills, which is also the most cells that it can add.
+internal fn Program.size(self) -> Int { @roots + @code.size }
+
+internal type Interpreter { internal cells: Cells = Cells(), registers: List<Cell> = [] }
+
+internal fn Interpreter.new() -> Interpreter { Interpreter {} }
+
+// Makes room to run programs whose sizes add up to `size`.
+internal inline fn Interpreter.make_room(edit self, size: Size) {
+  @cells.make_room(size)
+  if @registers.size < size { @registers.grow_to(size, 0) }
+}
+
+// Returns the cell that the last program to run put in a register.
+internal inline fn Interpreter.register(self, register: Int) -> Cell { @registers[register] }
+
+// Tries to unify one of a program's roots with a cell. If they clash, the attempt's marks expire.
+internal fn Interpreter.attempt(edit self, program: Program, root: Int, cell: Cell) -> Bool {
+  claim never allocates
+
+  before = @cells.checkpoint()
+  for register in 0..program.roots {
+    @registers[register] = if register == root { cell } else { @cells.add_root() }
+  }
+
+  if @run(program) is none { return true }
+  @cells.rewind(before)
+  false
+}
+
+// Runs a program on new cells, and returns the cell of root 0.
+internal fn Interpreter.load(edit self, program: Program) -> Cell {
+  claim never allocates
+
+  if @find_contradiction(program) is not none { panic("a stored program agrees with itself") }
+  @registers[0]
+}
+
+// Runs a program on new cells, and returns the register of the first instruction that fails.
+internal fn Interpreter.find_contradiction(edit self, program: Program) -> Int? {
+  for register in 0..program.roots { @registers[register] = @cells.add_root() }
+  @run(program)
+}
+
+// Returns the register of the instruction that failed, if one did.
+inline fn Interpreter.run(edit self, program: Program) -> Int? {
+  for at, instruction in program.code {
+    register = program.roots + at
+    cell = @cells.feature(@registers[instruction.group], instruction.name) else return register
+    @registers[register] = cell
+
+    agrees = match instruction.operand {
+      :anything => true
+      :symbol(symbol) => @cells.assign(cell, symbol)
+      :same_as(other) => @cells.merge(cell, @registers[other])
+    }
+
+    if not agrees { return register }
+  }
+
+  none
+}
