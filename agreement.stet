@@ -3,10 +3,15 @@
 pub module
 
 import ./src/features
+import ./src/grammar
 
 pub type Feature = features.Feature
 pub type Value = features.Value
 pub type FeatureError = features.FeatureError
+pub type Part = grammar.Part
+pub type GrammarBuilder = grammar.GrammarBuilder
+pub type Grammar = grammar.Grammar
+pub type GrammarError = grammar.GrammarError
 
 // Says that a feature has this value, as in has("number", "plural"). Here and below, a path may
 // reach into groups, as "agreement.number" does.
@@ -20,3 +25,8 @@ pub fn group(path: Str, take inner: List<Feature>) -> Feature {
 // Says that a feature has the same value as each other one with this tag in the same word or rule.
 // That value may be a whole group.
 pub fn shares(path: Str, tag: Str) -> Feature { Feature { path, value: :tag(tag) } }
+
+// Says that a rule has a word or a phrase of this category next, and what features it must have.
+pub fn part(category: Str, take needs: List<Feature> = []) -> Part {
+  Part { category, features: needs }
+}
