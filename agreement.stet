@@ -2,8 +2,11 @@
 
 pub module
 
+import ./src/budget
 import ./src/features
 import ./src/grammar
+import ./src/machine
+import ./src/sentence
 
 pub type Feature = features.Feature
 pub type Value = features.Value
@@ -12,6 +15,12 @@ pub type Part = grammar.Part
 pub type GrammarBuilder = grammar.GrammarBuilder
 pub type Grammar = grammar.Grammar
 pub type GrammarError = grammar.GrammarError
+
+pub type Machine = machine.Machine
+pub type Sentence = sentence.Sentence
+pub type UnknownCategory = machine.UnknownCategory
+pub type NoSentence = machine.NoSentence
+pub type GaveUp = budget.GaveUp
 
 // Says that a feature has this value, as in has("number", "plural"). Here and below, a path may
 // reach into groups, as "agreement.number" does.

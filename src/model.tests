@@ -2,6 +2,7 @@
 // facts about paths, and two paths are equal if a tag says so, or if they're the same name under
 // equal paths.
 import ./features { Feature }
+import ./grammar { Part }
 
 pub data Facts {
   paths: Set<Text> = Set(),
@@ -69,4 +70,63 @@ pub fn Facts.broken_agreements(self) -> Int {
   }
 
   broken.size
+}
+
+// A word if it has no parts, and then its name is its spelling. Otherwise it's a rule.
+pub data Entry { name: Text, category: Text, features: List<Feature>, parts: List<Part> = [] }
+
+// The nodes of a tree are named by where they are, as in "top/0/1".
+pub fn Entry.roots(self, node: Str) -> List<(Text, List<Feature>)> {
+  var roots: List<(Text, List<Feature>)> = [(node, @features)]
+  for at, each_part in @parts { roots.push(("{node}/{at}", each_part.features)) }
+  roots
+}
+
+pub data Model { entries: List<Entry> = [] }
+
+// Each node of a tree, with the number of its entry.
+pub type Tree = List<(Text, Int)>
+
+pub fn Model.accepts(self, category: Str, words: [Text]) -> Bool {
+  @trees(category, words, "top").any(tree => @facts(tree).broken_agreements() == 0)
+}
+
+pub fn Model.facts(self, tree: Tree) -> Facts {
+  var facts = Facts {}
+  for (node, entry) in tree { facts.add(@entries[entry].roots(node)) }
+  facts
+}
+
+// Lists every tree over these words, whatever their features say.
+fn Model.trees(self, category: Str, words: [Text], node: Str) -> List<Tree> {
+  var trees = List<Tree>()
+  for number, entry in @entries {
+    if entry.category != category { continue }
+    top: Tree = [(node, number)]
+    if not entry.parts.is_empty() {
+      trees.append(@rows(entry.parts, 0, words, node).map(row => top + row))
+    } else if words == [entry.name] {
+      trees.push(top)
+    }
+  }
+
+  trees
+}
+
+// Lists every way to share the words among the parts from `first` on.
+fn Model.rows(self, parts: [Part], first: Int, words: [Text], node: Str) -> List<Tree> {
+  if first == parts.size {
+    return if words.is_empty() { [[]] } else { [] }
+  }
+
+  var rows = List<Tree>()
+  for cut in 1..=words.size - (parts.size - first - 1) {
+    for rest in @rows(parts, first + 1, words[cut..], node) {
+      for tree in @trees(parts[first].category, words[..cut], "{node}/{first}") {
+        rows.push(tree + rest)
+      }
+    }
+  }
+
+  rows
 }

@@ -1,0 +1,70 @@
+// The calls that a program makes once it has a grammar.
+import random { Rng }
+import ./budget { Budget, GaveUp }
+import ./bytecode { Interpreter }
+import ./generator { Generator }
+import ./grammar { CategoryId, Grammar }
+import ./sentence { Sentence }
+
+const default_max_words = 12
+
+pub data UnknownCategory { category: Text }
+
+UnknownCategory is Shown {
+  fn text(self) -> Text { "the grammar has no category \"{@category}\"" }
+}
+
+// Every way to make a sentence that's short enough was tried, and each broke an agreement.
+pub data NoSentence { max_words: Int }
+
+NoSentence is Shown {
+  fn text(self) -> Text {
+    "no sentence agrees within {@max_words} words, which is max_words"
+  }
+}
+
+// Scratch space and a source of random numbers. Keep one and reuse it, with any grammars. The same
+// seed and the same calls give the same results.
+pub type Machine {
+  rng: Rng,
+  max_attempts: Size,
+  interpreter: Interpreter = Interpreter(),
+  generator: Generator = Generator(),
+}
+
+// A search that tries more than `max_attempts` words and rules fails with GaveUp.
+pub fn Machine.new(seed: i128, max_attempts: Size = 10_000_000) -> Machine {
+  Machine { rng: random.new(seed), max_attempts }
+}
+
+// Returns a random sentence of this category.
+pub fn Machine.generate(
+  edit self,
+  grammar: Grammar,
+  category: Str,
+  max_words: Size = default_max_words,
+) -> Sentence fails UnknownCategory | NoSentence | GaveUp {
+  root = find_category(grammar, category)
+  var budget = Budget { max_attempts: @max_attempts }
+  if not @generator.search(
+    grammar.tables,
+    root,
+    max_words,
+    edit @interpreter,
+    edit @rng,
+    edit budget,
+  ) {
+    fail NoSentence { max_words }
+  }
+
+  spellings = @generator.derivation.filter_map(id => {
+    :words(words) = grammar.tables.productions[id].kind else return none
+    words[@rng.below(words.size)]
+  })
+
+  Sentence(grammar, @generator.derivation, spellings)
+}
+
+fn find_category(grammar: Grammar, category: Str) -> CategoryId fails UnknownCategory {
+  grammar.tables.category_ids.get(category) else fail UnknownCategory { category }
+}
