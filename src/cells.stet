@@ -83,6 +83,23 @@ internal inline fn Cells.resolve(self, cell: Cell) -> Cell {
 // holds now. An open cell holds nothing.
 internal inline fn Cells.content(self, cell: Cell) -> Content? { @contents.get(cell) }
 
+internal inline fn Cells.name(self, feature: Cell) -> Symbol { @names[feature] }
+
+// Replaces `features` with those of a resolved cell, in the order of their names.
+internal fn Cells.list_features(self, cell: Cell, edit features: List<Cell>) {
+  features.clear()
+  some(:group(first)) = @contents.get(cell) else return
+
+  var next: Cell? = first
+  while next is some(feature) {
+    var at = features.size
+    while at > 0 and @names[features[at - 1]] > @names[feature] { at -= 1 }
+    is_hidden = at > 0 and @names[features[at - 1]] == @names[feature]
+    if not is_hidden { features.insert(at, feature) }
+    next = @nexts.get(feature)
+  }
+}
+
 // Returns a group's feature, adding it if it's new, or none if `group` holds a symbol.
 internal inline fn Cells.feature(edit self, group: Cell, name: Symbol) -> Cell? {
   owner = @resolve(group)

@@ -34,6 +34,8 @@ internal type SpellingId = index of Tables.spellings
 internal data Category {
   name: Text,
   productions: List<ProductionId> = [],
+  // The rules that have it as their first part.
+  rules_begun: List<ProductionId> = [],
   // The fewest words that it can have, if features are ignored. Compiling works it out.
   shortest: Int = 0,
 }
@@ -150,6 +152,7 @@ fn Tables.intern_spelling(edit self, text: Str) -> SpellingId {
 fn Tables.add_production(edit self, take production: Production) -> ProductionId {
   id = ProductionId(@productions.size)
   @categories[production.category].productions.push(id)
+  if production.parts.first() is some(first) { @categories[first].rules_begun.push(id) }
   @largest_program = max(@largest_program, production.program().size())
   @productions.push(production)
   id

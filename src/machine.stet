@@ -2,8 +2,9 @@
 import random { Rng }
 import ./budget { Budget, GaveUp }
 import ./bytecode { Interpreter }
+import ./chart { Chart }
 import ./generator { Generator }
-import ./grammar { CategoryId, Grammar }
+import ./grammar { CategoryId, Grammar, SpellingId }
 import ./sentence { Sentence }
 
 const default_max_words = 12
@@ -30,6 +31,7 @@ pub type Machine {
   max_attempts: Size,
   interpreter: Interpreter = Interpreter(),
   generator: Generator = Generator(),
+  chart: Chart = Chart(),
 }
 
 // A search that tries more than `max_attempts` words and rules fails with GaveUp.
@@ -63,6 +65,18 @@ pub fn Machine.generate(
   })
 
   Sentence(grammar, @generator.derivation, spellings)
+}
+
+// Reads words that have spaces between them. Returns none unless the grammar knows them all, and
+// they make a sentence of this category. If they do so in several ways, one of those is taken.
+pub fn Machine.parse(edit self, grammar: Grammar, category: Str, text: Str) -> Sentence?
+    fails UnknownCategory | GaveUp {
+  root = find_category(grammar, category)
+  var spellings = List<SpellingId>(), budget = Budget { max_attempts: @max_attempts }
+  for word in text.words() { spellings.push(try grammar.tables.spelling_ids.get(word)) }
+
+  derivation = try @chart.parse(grammar.tables, root, spellings, edit @interpreter, edit budget)
+  Sentence(grammar, derivation, spellings)
 }
 
 fn find_category(grammar: Grammar, category: Str) -> CategoryId fails UnknownCategory {

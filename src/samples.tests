@@ -94,6 +94,10 @@ fn add_random_entry(
   }
 }
 
+pub fn random_row(edit rng: Rng, size: Size) -> List<Text> {
+  List.filled_by(size, _ => spellings[rng.below(spellings.size)])
+}
+
 // Lists every row of up to `max_words` of the random grammars' spellings.
 pub fn all_rows(max_words: Int) -> List<List<Text>> {
   if max_words == 0 { return [[]] }

@@ -1,0 +1,68 @@
+import random
+import ../agreement { GaveUp, GrammarBuilder, Machine, has, part, shares }
+import ./samples
+
+fn is_english(text: Str) -> Bool {
+  var machine = Machine(1)
+  machine.parse(samples.english(), "sentence", text) is not none
+}
+
+test is_english {
+  "the sheep run"           => true
+  "the sheep runs"          => true
+  "  she sees\tthese dogs " => true
+  "this sheep run"          => false
+  "she sees I"              => false
+  "the dog"                 => false
+  "the dog runs runs"       => false
+  "the wolf runs"           => false
+  ""                        => false
+}
+
+// Any two neighbors can be joined, so n words have over 2^n trees.
+fn any_bracketing() -> GrammarBuilder {
+  var builder = GrammarBuilder()
+  builder.add_word("a", "s", [has("n", "one")])
+  builder.add_word("b", "s", [has("n", "many")])
+  same = shares("n", "n")
+  builder.add_rule("join", "s", [same], [part("s", [same]), part("s", [same])])
+  builder
+}
+
+test "many trees over the same words don't make a parse slow" {
+  grammar = any_bracketing().compile()
+  var machine = Machine(1, max_attempts: 20_000), hasty = Machine(1, max_attempts: 100)
+  expect machine.parse(grammar, "s", "a ".repeat(40)) is not none
+  expect machine.parse(grammar, "s", "a ".repeat(40) + "b") is none
+  expect hasty.parse(grammar, "s", "a ".repeat(40)) fails GaveUp { max_attempts: 100 }
+}
+
+test "features can grow far past the size of any rule" {
+  var builder = GrammarBuilder()
+  builder.add_word("zero", "count", [has("n", "zero")])
+  builder.add_word("more", "more", [])
+  builder.add_rule(
+    "more",
+    "count",
+    [shares("n.after", "n")],
+    [part("count", [shares("n", "n")]), part("more")],
+  )
+
+  builder.add_rule("equal", "s", [], List.filled(2, part("count", [shares("n", "n")])))
+  grammar = builder.compile()
+  var machine = Machine(1)
+  count = "zero " + "more ".repeat(60)
+  expect machine.parse(grammar, "s", count + count) is not none
+  expect machine.parse(grammar, "s", count + count + "more") is none
+}
+
+test "words are parsed just when the model accepts them" (seed: u64) {
+  var rng = random.new(seed), machine = Machine(seed)
+  (model, grammar) = samples.random_grammar(edit rng)
+  long_rows = List.filled_by(10, _ => samples.random_row(edit rng, rng.between(4, 5)))
+  for words in samples.all_rows(3) + long_rows {
+    parsed = machine.parse(grammar, "s", words.join(" "))
+    expect (parsed is not none) == model.accepts("s", words)
+    if parsed is some(sentence) { expect sentence.words() == words }
+  }
+}
