@@ -3,6 +3,7 @@
 pub module
 
 import ./src/budget
+import ./src/clash
 import ./src/features
 import ./src/grammar
 import ./src/machine
@@ -21,6 +22,11 @@ pub type Sentence = sentence.Sentence
 pub type UnknownCategory = machine.UnknownCategory
 pub type NoSentence = machine.NoSentence
 pub type GaveUp = budget.GaveUp
+
+pub type Verdict = clash.Verdict
+pub type Clash = clash.Clash
+pub type Side = clash.Side
+pub type Source = clash.Source
 
 // Says that a feature has this value, as in has("number", "plural"). Here and below, a path may
 // reach into groups, as "agreement.number" does.

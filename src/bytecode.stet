@@ -15,6 +15,13 @@ internal data Program { roots: Int, code: [Instruction] }
 // The number of registers that a program fills, which is also the most cells that it can add.
 internal fn Program.size(self) -> Int { @roots + @code.size }
 
+// Returns the root that a register's feature lies under.
+internal fn Program.root_of(self, register: Int) -> Int {
+  var at = register
+  while at >= @roots { at = @code[at - @roots].group }
+  at
+}
+
 internal type Interpreter { internal cells: Cells = Cells(), registers: List<Cell> = [] }
 
 internal fn Interpreter.new() -> Interpreter { Interpreter {} }

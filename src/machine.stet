@@ -1,8 +1,10 @@
 // The calls that a program makes once it has a grammar.
 import random { Rng }
+import ./blank { Blank }
 import ./budget { Budget, GaveUp }
 import ./bytecode { Interpreter }
 import ./chart { Chart }
+import ./clash { Verdict }
 import ./generator { Generator }
 import ./grammar { CategoryId, Grammar, SpellingId }
 import ./sentence { Sentence }
@@ -32,6 +34,7 @@ pub type Machine {
   interpreter: Interpreter = Interpreter(),
   generator: Generator = Generator(),
   chart: Chart = Chart(),
+  blank: Blank = Blank(),
 }
 
 // A search that tries more than `max_attempts` words and rules fails with GaveUp.
@@ -77,6 +80,32 @@ pub fn Machine.parse(edit self, grammar: Grammar, category: Str, text: Str) -> S
 
   derivation = try @chart.parse(grammar.tables, root, spellings, edit @interpreter, edit budget)
   Sentence(grammar, derivation, spellings)
+}
+
+// Says whether a word can take the place of the one at `position`, and if it can't, why.
+pub fn Machine.judge(edit self, sentence: Sentence, position: Int, word: Str) -> Verdict
+    fails GaveUp {
+  require 0 <= position < sentence.word_count()
+
+  tables = sentence.grammar.tables
+  spelling = tables.spelling_ids.get(word) else return :unknown_word
+  @blank.open(sentence, position)
+  closest = @blank.closest(tables, tables.spellings[spelling].readings)
+  if closest is some(miss) and miss.broken == 0 { return :fits }
+
+  words = sentence.spellings_with(position, spelling)
+  if @is_sentence(sentence, words) { return :fits }
+  miss = closest else return :wrong_category(tables.categories[@blank.category(tables)].name)
+  :clashes(@blank.explain(tables, miss.reading, words))
+}
+
+// A word that clashes with the sentence as it was made may still fit, if it or its neighbors are
+// read another way. Only a full parse can rule that out.
+fn Machine.is_sentence(edit self, like: Sentence, words: [SpellingId]) -> Bool fails GaveUp {
+  tables = like.grammar.tables
+  root = tables.productions[like.derivation[0]].category
+  var budget = Budget { max_attempts: @max_attempts }
+  @chart.parse(tables, root, words, edit @interpreter, edit budget) is not none
 }
 
 fn find_category(grammar: Grammar, category: Str) -> CategoryId fails UnknownCategory {

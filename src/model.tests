@@ -1,6 +1,7 @@
 // A slow, plain account of what features mean, which calls none of the machine's code. Features are
 // facts about paths, and two paths are equal if a tag says so, or if they're the same name under
 // equal paths.
+import ./clash { Clash, Side, Verdict }
 import ./features { Feature }
 import ./grammar { Part }
 
@@ -129,4 +130,70 @@ fn Model.rows(self, parts: [Part], first: Int, words: [Text], node: Str) -> List
   }
 
   rows
+}
+
+// Returns the places in a tree of its words, from left to right.
+fn Model.leaves(self, tree: Tree) -> List<Int> {
+  List.filled_by(tree.size, at => at).filter(at => @entries[tree[at].1].parts.is_empty())
+}
+
+// Whether this is a right thing to say of a word that's put at a position of a sentence.
+pub fn Model.allows_verdict(self, tree: Tree, position: Int, word: Str, verdict: Verdict) -> Bool {
+  if not @entries.any(entry => entry.name == word) { return verdict is :unknown_word }
+
+  leaves = @leaves(tree)
+  var words = leaves.map(leaf => @entries[tree[leaf].1].name)
+  words[position] = word
+  if @accepts(@entries[tree[0].1].category, words) { return verdict is :fits }
+
+  category = @entries[tree[leaves[position]].1].category
+  var tries = List<Tree>()
+  for number, entry in @entries {
+    if entry.name != word or entry.category != category { continue }
+    var tried = tree
+    tried[leaves[position]].1 = number
+    tries.push(tried)
+  }
+
+  fewest = tries.map(tried => @facts(tried).broken_agreements()).min()
+    else return verdict == :wrong_category(category)
+
+  :clashes(clashes) = verdict else return false
+  clashes.size == fewest and tries.any(tried => {
+    @facts(tried).broken_agreements() == fewest and clashes.all(clash => @is_real(tried, clash))
+  })
+}
+
+// Whether both sides say what the clash quotes them as saying, of paths that have to be equal.
+fn Model.is_real(self, tree: Tree, clash: Clash) -> Bool {
+  labels = @facts(tree).labels()
+  seconds = @places(tree, clash.second).map(path => labels[path])
+  clash.first.value != clash.second.value
+    and @places(tree, clash.first).any(path => seconds.has(labels[path]))
+}
+
+// Lists the paths of a tree at which a side's own source states its value.
+fn Model.places(self, tree: Tree, side: Side) -> List<Text> {
+  var places = List<Text>()
+  for at, (node, number) in tree {
+    entry = @entries[number]
+    stated = @facts([(node, number)])
+    categories = [entry.category] + entry.parts.map(each_part => each_part.category)
+    for index, (root, _) in entry.roots(node) {
+      is_source = match side.source {
+        :word(position, spelling) => at == @leaves(tree)[position] and entry.name == spelling
+        :rule(name, category) => entry.name == name and categories[index] == category
+      }
+
+      path = "{root}.{side.path}"
+      is_stated = match side.value {
+        some(value) => stated.values.has((path, value))
+        none => stated.paths.any(other => other.starts_with("{path}."))
+      }
+
+      if is_source and is_stated { places.push(path) }
+    }
+  }
+
+  places
 }

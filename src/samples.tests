@@ -1,8 +1,10 @@
 // Grammars for tests. The random ones have so few names that their features often overlap, clash
 // and contain themselves.
 import random { Rng }
-import ../agreement { Feature, Grammar, GrammarBuilder, group, has, part, shares }
-import ./model { Entry, Model }
+import ../agreement { Feature, Grammar, GrammarBuilder, Sentence, group, has, part, shares }
+import ./bytecode { Interpreter }
+import ./features { assemble }
+import ./model { Entry, Model, Tree }
 
 fn pick(edit rng: Rng, choices: [Str]) -> Text { choices[rng.below(choices.size)] }
 
@@ -92,6 +94,30 @@ fn add_random_entry(
     model.entries.push(entry)
     return
   }
+}
+
+// Restates a sentence's derivation in the model's terms.
+pub fn tree_of(sentence: Sentence, model: Model) -> Tree {
+  tables = sentence.grammar.tables
+  var symbols = copy tables.symbols, interpreter = Interpreter()
+  var tree = Tree(), nodes: List<Text> = ["top"], position = 0
+  for id in sentence.derivation {
+    production = tables.productions[id]
+    number = model.entries.find_where(entry => match production.kind {
+      :rule(name) => entry.name == name
+      :words(..) => entry.name == sentence.word(position)
+        and entry.category == tables.categories[production.category].name
+        and assemble([entry.features[..]], edit symbols, edit interpreter) == production.code
+    })
+
+    node = nodes.pop() else panic("a derivation is one tree")
+    tree.push((node, number else panic("a derivation has only the grammar's words and rules")))
+    for at in reverse 0..production.parts.size { nodes.push("{node}/{at}") }
+    if production.parts.is_empty() { position += 1 }
+  }
+
+  expect nodes.is_empty() and position == sentence.word_count()
+  tree
 }
 
 pub fn random_row(edit rng: Rng, size: Size) -> List<Text> {

@@ -30,3 +30,9 @@ pub fn Sentence.words(self) -> List<Text> { List.filled_by(@word_count(), at => 
 
 // Returns the words with a space between each two.
 pub fn Sentence.text(self) -> Text { List.filled_by(@word_count(), at => @word(at)).join(" ") }
+
+internal fn Sentence.spellings_with(self, position: Int, word: SpellingId) -> List<SpellingId> {
+  var spellings = @spellings
+  spellings[position] = word
+  spellings
+}
