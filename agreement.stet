@@ -19,8 +19,12 @@ pub type GrammarError = grammar.GrammarError
 
 pub type Machine = machine.Machine
 pub type Sentence = sentence.Sentence
+pub type Exercise = machine.Exercise
+pub type WrongChoice = machine.WrongChoice
+pub type Positive = machine.Positive
 pub type UnknownCategory = machine.UnknownCategory
 pub type NoSentence = machine.NoSentence
+pub type NoWrongChoice = machine.NoWrongChoice
 pub type GaveUp = budget.GaveUp
 
 pub type Verdict = clash.Verdict

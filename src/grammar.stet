@@ -30,12 +30,16 @@ GrammarError is Shown {
 internal type CategoryId = index of Tables.categories
 internal type ProductionId = index of Tables.productions
 internal type SpellingId = index of Tables.spellings
+internal type WordSetId = index of Tables.word_sets
+internal type LemmaId = index of Tables.lemmas
 
 internal data Category {
   name: Text,
   productions: List<ProductionId> = [],
   // The rules that have it as their first part.
   rules_begun: List<ProductionId> = [],
+  // The sets whose words have a reading of this category.
+  word_sets: List<WordSetId> = [],
   // The fewest words that it can have, if features are ignored. Compiling works it out.
   shortest: Int = 0,
 }
@@ -54,7 +58,7 @@ internal type Kind = rule(Text) | words(List<SpellingId>)
 
 internal fn Production.program(self) -> Program { Program { roots: 1 + @parts.size, code: @code } }
 
-internal data Spelling { text: Text, readings: List<ProductionId> = [] }
+internal data Spelling { text: Text, readings: List<ProductionId> = [], lemmas: List<LemmaId> = [] }
 
 internal data Tables {
   symbols: Symbols = Symbols(),
@@ -63,7 +67,16 @@ internal data Tables {
   productions: List<Production> = [],
   spellings: List<Spelling> = [],
   spelling_ids: Map<Text, SpellingId> = Map(),
+  // The forms of each word.
+  lemmas: List<List<SpellingId>> = [],
+  // The spellings, in sets that have exactly the same readings. Compiling works them out.
+  word_sets: List<List<SpellingId>> = [],
   largest_program: Size = 0,
+}
+
+// Returns each spelling that shares a lemma with this one, including itself.
+internal fn Tables.forms_of(self, spelling: SpellingId) -> List<SpellingId> {
+  @spellings[spelling].lemmas.flat_map(lemma => @lemmas[lemma])
 }
 
 // A compiled grammar. Nothing can change it, and a copy shares the original's tables.
@@ -74,14 +87,21 @@ pub type Grammar { internal readonly tables: Frozen<Tables> }
 pub type GrammarBuilder {
   tables: Tables = Tables {},
   word_productions: Map<(CategoryId, List<Instruction>), ProductionId> = Map(),
+  lemma_ids: Map<Text, LemmaId> = Map(),
   interpreter: Interpreter = Interpreter(),
 }
 
 pub fn GrammarBuilder.new() -> GrammarBuilder { GrammarBuilder {} }
 
-// Adds one reading of a word. To give it more, add the same spelling again.
-pub fn GrammarBuilder.add_word(edit self, spelling: Str, category: Str, features: [Feature])
-    fails GrammarError {
+// Adds one reading of a word. To give it more, add the same spelling again. The forms of one word
+// share a `lemma`, which is the spelling if it's left out.
+pub fn GrammarBuilder.add_word(
+  edit self,
+  spelling: Str,
+  category: Str,
+  features: [Feature],
+  lemma: Str? = none,
+) fails GrammarError {
   // With a space inside a word, a wrong choice could print the same as a good sentence.
   if spelling.is_empty() or spelling.bytes.any(byte => byte.is_space()) {
     fail :bad_spelling(spelling)
@@ -99,6 +119,15 @@ pub fn GrammarBuilder.add_word(edit self, spelling: Str, category: Str, features
   spelling_id = @tables.intern_spelling(spelling)
   @tables.spellings[spelling_id].readings.push_unique(reading)
   if edit @tables.productions[reading].kind is :words(words) { words.push(spelling_id) }
+  @add_form(spelling_id, lemma else spelling)
+}
+
+fn GrammarBuilder.add_form(edit self, spelling: SpellingId, lemma: Str) {
+  id = @lemma_ids.get_or_insert(lemma, LemmaId(@tables.lemmas.size))
+  if Int(id) == @tables.lemmas.size { @tables.lemmas.push([]) }
+  if @tables.spellings[spelling].lemmas.has(id) { return }
+  @tables.spellings[spelling].lemmas.push(id)
+  @tables.lemmas[id].push(spelling)
 }
 
 // Adds a rule, which says that these parts in a row make a phrase of `category` that has
@@ -134,6 +163,7 @@ pub fn GrammarBuilder.compile(self) -> Grammar fails GrammarError {
   var tables = @tables
   tables.refuse_cycles()
   tables.measure()
+  tables.gather_word_sets()
   Grammar { tables: Frozen.of(tables) }
 }
 
@@ -201,4 +231,20 @@ fn fewest_words(parts: [CategoryId], shortest: [Int?]) -> Int? {
   var total = 0
   for category in parts { total = total.saturating_add(try shortest[Int(category)]) }
   total
+}
+
+fn Tables.gather_word_sets(edit self) {
+  var sets = Map<List<ProductionId>, List<SpellingId>>()
+  for id: SpellingId, spelling in @spellings {
+    sets.get_or_insert(spelling.readings.sorted(), []).push(id)
+  }
+
+  for readings, spellings in sets {
+    id = WordSetId(@word_sets.size)
+    @word_sets.push(spellings)
+    for reading in readings {
+      edit known = @categories[@productions[reading].category].word_sets
+      if known.last() != id { known.push(id) }
+    }
+  }
 }

@@ -1,15 +1,19 @@
 // The calls that a program makes once it has a grammar.
+part exercise
+
 import random { Rng }
 import ./blank { Blank }
 import ./budget { Budget, GaveUp }
 import ./bytecode { Interpreter }
 import ./chart { Chart }
-import ./clash { Verdict }
+import ./clash { Clash, Verdict }
 import ./generator { Generator }
-import ./grammar { CategoryId, Grammar, SpellingId }
+import ./grammar { CategoryId, Grammar, SpellingId, WordSetId }
 import ./sentence { Sentence }
+import ./shuffle { Shuffle }
 
 const default_max_words = 12
+const default_max_choices = 3
 
 pub data UnknownCategory { category: Text }
 

@@ -137,24 +137,39 @@ fn Model.leaves(self, tree: Tree) -> List<Int> {
   List.filled_by(tree.size, at => at).filter(at => @entries[tree[at].1].parts.is_empty())
 }
 
-// Whether this is a right thing to say of a word that's put at a position of a sentence.
-pub fn Model.allows_verdict(self, tree: Tree, position: Int, word: Str, verdict: Verdict) -> Bool {
-  if not @entries.any(entry => entry.name == word) { return verdict is :unknown_word }
-
-  leaves = @leaves(tree)
-  var words = leaves.map(leaf => @entries[tree[leaf].1].name)
+// Whether a tree's words still make a sentence, in any way, with one of them replaced.
+fn Model.fits(self, tree: Tree, position: Int, word: Str) -> Bool {
+  var words = @leaves(tree).map(leaf => @entries[tree[leaf].1].name)
   words[position] = word
-  if @accepts(@entries[tree[0].1].category, words) { return verdict is :fits }
+  @accepts(@entries[tree[0].1].category, words)
+}
 
-  category = @entries[tree[leaves[position]].1].category
+// Lists the trees that have a reading of the word at this position, of the category that was there.
+fn Model.tries(self, tree: Tree, position: Int, word: Str) -> List<Tree> {
+  leaf = @leaves(tree)[position]
   var tries = List<Tree>()
   for number, entry in @entries {
-    if entry.name != word or entry.category != category { continue }
+    if entry.name != word or entry.category != @entries[tree[leaf].1].category { continue }
     var tried = tree
-    tried[leaves[position]].1 = number
+    tried[leaf].1 = number
     tries.push(tried)
   }
 
+  tries
+}
+
+pub fn Model.is_wrong_choice(self, tree: Tree, position: Int, word: Str) -> Bool {
+  not @fits(tree, position, word)
+    and @tries(tree, position, word).any(tried => @facts(tried).broken_agreements() == 1)
+}
+
+// Whether this is a right thing to say of a word that's put at a position of a sentence.
+pub fn Model.allows_verdict(self, tree: Tree, position: Int, word: Str, verdict: Verdict) -> Bool {
+  if not @entries.any(entry => entry.name == word) { return verdict is :unknown_word }
+  if @fits(tree, position, word) { return verdict is :fits }
+
+  category = @entries[tree[@leaves(tree)[position]].1].category
+  tries = @tries(tree, position, word)
   fewest = tries.map(tried => @facts(tried).broken_agreements()).min()
     else return verdict == :wrong_category(category)
 

@@ -148,7 +148,7 @@ pub fn english() -> Grammar {
   builder.add_word("these", "article", [plural])
   for (one, many) in [("dog", "dogs"), ("cat", "cats"), ("sheep", "sheep")] {
     builder.add_word(one, "noun", [singular, third])
-    builder.add_word(many, "noun", [plural, third])
+    builder.add_word(many, "noun", [plural, third], lemma: one)
   }
 
   for (subject, object, person) in [("I", "me", first), ("she", "her", third)] {
@@ -159,7 +159,7 @@ pub fn english() -> Grammar {
   for (verb, category) in [("run", "verb"), ("walk", "verb"), ("see", "transitive")] {
     builder.add_word(verb, category, [plural])
     builder.add_word(verb, category, [singular, first])
-    builder.add_word("{verb}s", category, [singular, third])
+    builder.add_word("{verb}s", category, [singular, third], lemma: verb)
   }
 
   agrees = shares("agreement", "agreement")

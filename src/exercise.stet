@@ -1,0 +1,119 @@
+// Finds the wrong choices for a blank, and makes exercises of them.
+part of machine
+
+// A word that doesn't fit, with the one agreement that its closest reading breaks.
+pub data WrongChoice { word: Text, clash: Clash }
+
+// A sentence with one word to be filled in. `options` has that word and the wrong ones, shuffled.
+pub type Exercise {
+  pub readonly sentence: Sentence,
+  pub readonly position: Int,
+  pub readonly wrong_choices: List<WrongChoice>,
+  pub readonly options: List<Text>,
+}
+
+pub fn Exercise.answer(self) -> Str { @sentence.word(@position) }
+
+// Returns the sentence with `gap` in place of the answer.
+pub fn Exercise.prompt(self, gap: Str = "___") -> Text {
+  var words = @sentence.words()
+  words[@position] = gap
+  words.join(" ")
+}
+
+pub data NoWrongChoice { max_sentences: Int }
+
+NoWrongChoice is Shown {
+  fn text(self) -> Text {
+    "no word had a wrong choice in {@max_sentences} sentences, which is max_sentences"
+  }
+}
+
+pub type Positive = Int where it >= 1
+
+// Generates a sentence, and picks one of its words that has wrong choices. The exercise has from
+// one to `max_choices` of them. A sentence that has none is passed over.
+pub fn Machine.exercise(
+  edit self,
+  grammar: Grammar,
+  category: Str,
+  max_words: Size = default_max_words,
+  max_choices: Positive = default_max_choices,
+  max_sentences: Size = 100,
+) -> Exercise fails UnknownCategory | NoSentence | NoWrongChoice | GaveUp {
+  for _ in 0..max_sentences {
+    sentence = @generate(grammar, category, max_words)
+    for position in Shuffle(u32(sentence.word_count()), edit @rng) {
+      wrong_choices = @wrong_choices(sentence, position, max_choices)
+      if wrong_choices.is_empty() { continue }
+
+      var options = wrong_choices.map(choice => choice.word)
+      options.push(sentence.word(position))
+      @rng.shuffle(edit options)
+      return Exercise { sentence, position, wrong_choices, options }
+    }
+  }
+
+  fail NoWrongChoice { max_sentences }
+}
+
+// Some spellings that have the same readings, and those of them that haven't been drawn.
+data Pool { set: WordSetId, undrawn: Shuffle }
+
+// Returns different words that each break one agreement at `position`. There are `max_choices` of
+// them, unless the dictionary has fewer. Other forms of the right word come first.
+pub fn Machine.wrong_choices(
+  edit self,
+  sentence: Sentence,
+  position: Int,
+  max_choices: Positive = default_max_choices,
+) -> List<WrongChoice> fails GaveUp {
+  require 0 <= position < sentence.word_count()
+
+  tables = sentence.grammar.tables
+  @blank.open(sentence, position)
+  var found = Map<SpellingId, Clash>(), forms = tables.forms_of(sentence.spellings[position])
+  @rng.shuffle(edit forms)
+  for form in forms {
+    if found.size == max_choices { break }
+    _ = @offer(sentence, form, edit found)
+  }
+
+  // If one word of a set isn't a wrong choice then none is, so each set is tried once. Those that
+  // gave a choice then take turns, which keeps the mistakes varied.
+  sets = tables.categories[@blank.category(tables)].word_sets
+  var untried = Shuffle(u32(sets.size), edit @rng), fruitful = Deque<Pool>()
+  while found.size < max_choices {
+    var pool = if untried.next() is some(at) {
+      Pool { set: sets[at], undrawn: Shuffle(u32(tables.word_sets[sets[at]].size), edit @rng) }
+    } else {
+      fruitful.pop_front() else break
+    }
+
+    drawn = pool.undrawn.next() else continue
+    if @offer(sentence, tables.word_sets[pool.set][drawn], edit found) { fruitful.push_back(pool) }
+  }
+
+  found.map((spelling, clash) => WrongChoice { word: tables.spellings[spelling].text, clash })
+}
+
+// Returns whether a word is a wrong choice for the open blank, and if it is, adds it to `found`.
+fn Machine.offer(
+  edit self,
+  sentence: Sentence,
+  spelling: SpellingId,
+  edit found: Map<SpellingId, Clash>,
+) -> Bool fails GaveUp {
+  if found.has(spelling) { return true }
+
+  tables = sentence.grammar.tables
+  miss = @blank.closest(tables, tables.spellings[spelling].readings) else return false
+  if miss.broken != 1 { return false }
+
+  words = sentence.spellings_with(@blank.position, spelling)
+  if @is_sentence(sentence, words) { return false }
+
+  [clash] = @blank.explain(tables, miss.reading, words) else panic("it breaks one agreement")
+  found[spelling] = clash
+  true
+}

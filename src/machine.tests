@@ -1,0 +1,90 @@
+import ../agreement { GrammarBuilder, has, part }
+import ./samples
+
+fn wrong_words(text: Str, position: Int, max_choices: Positive, seed: u64 = 1) -> List<Text> {
+  var machine = Machine(seed)
+  sentence = machine.parse(samples.english(), "sentence", text) else panic("it's good English")
+  machine.wrong_choices(sentence, position, max_choices).map(choice => choice.word).sorted()
+}
+
+test "a word isn't a wrong choice if it, or its neighbor, can be read so that it fits" {
+  expect wrong_words("this dog runs", 1, 9) == ["cats", "dogs"]
+  expect wrong_words("this sheep runs", 2, 9) == ["run", "walk"]
+  expect wrong_words("the sheep runs", 2, 9).is_empty()
+}
+
+test "a word that breaks two agreements isn't a wrong choice" {
+  expect wrong_words("I run", 0, 9) == ["me", "she"]
+}
+
+test "other forms of the right word come first" (seed: u64) {
+  expect wrong_words("this cat walks", 1, 1, seed) == ["cats"]
+  expect wrong_words("this cat walks", 2, 1, seed) == ["walk"]
+}
+
+test "an exercise hides one word, and shuffles it among the wrong ones" {
+  grammar = samples.english()
+  var machine = Machine(1), answer_places = Set<Int>()
+  for _ in 0..50 {
+    exercise = machine.exercise(grammar, "sentence", max_choices: 2)
+    wrong = exercise.wrong_choices.map(choice => choice.word)
+    expect 1 <= wrong.size <= 2
+    expect exercise.options.sorted() == (wrong + [Text(exercise.answer())]).sorted()
+    expect exercise.prompt().replace("___", exercise.answer()) == exercise.sentence.text()
+    expect exercise.prompt().words().get(exercise.position) == "___"
+    answer_places.add(exercise.options.find(exercise.answer()) else panic("it's an option"))
+  }
+
+  expect answer_places.size == 3
+}
+
+test "a grammar in which nothing can be wrong has no exercises" {
+  var builder = GrammarBuilder(), machine = Machine(1)
+  builder.add_word("hello", "greeting", [])
+  expect machine.exercise(builder.compile(), "greeting") fails NoWrongChoice { max_sentences: 100 }
+}
+
+test "a word isn't called wrong when the search for another reading gives up" {
+  var machine = Machine(1), hasty = Machine(1, max_attempts: 1)
+  sentence = machine.parse(samples.english(), "sentence", "the sheep runs") else panic("it's good")
+  expect hasty.wrong_choices(sentence, 2) fails GaveUp { .. }
+}
+
+test "a sentence is judged by its own grammar, whatever is added later" {
+  var builder = GrammarBuilder(), machine = Machine(1)
+  builder.add_word("ka", "noun", [has("case", "dative")])
+  builder.add_word("ki", "noun", [has("case", "genitive")])
+  builder.add_rule("gift", "s", [], [part("noun", [has("case", "dative")])])
+  earlier = machine.generate(builder.compile(), "s")
+  builder.add_word("ki", "noun", [has("case", "dative")])
+  later = machine.generate(builder.compile(), "s")
+  expect machine.wrong_choices(earlier, 0).map(choice => choice.word) == ["ki"]
+  expect machine.wrong_choices(later, 0).is_empty()
+}
+
+// Checks every blank of one random sentence, and returns how many wrong choices they had.
+fn compare_with_model(seed: u64) -> Int {
+  var rng = random.new(seed), machine = Machine(seed), total = 0
+  (model, grammar) = samples.random_grammar(edit rng)
+  sentence = machine.generate(grammar, "s", 4) catch NoSentence(_) { return 0 }
+  tree = samples.tree_of(sentence, model)
+  for position in 0..sentence.word_count() {
+    expected = samples.spellings.filter(word => model.is_wrong_choice(tree, position, word))
+    choices = machine.wrong_choices(sentence, position, max_choices: 9)
+    expect choices.map(choice => choice.word).sorted() == expected
+    for choice in choices {
+      expect model.allows_verdict(tree, position, choice.word, :clashes([choice.clash]))
+    }
+
+    expect machine.wrong_choices(sentence, position, max_choices: 1).size == min(1, expected.size)
+    total += expected.size
+  }
+
+  total
+}
+
+test "the wrong choices are just the model's" (seed: u64) { _ = compare_with_model(seed) }
+
+test "random grammars often have wrong choices to compare" {
+  expect List.filled_by(100, seed => compare_with_model(u64(seed))).sum() >= 30
+}
