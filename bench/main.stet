@@ -1,0 +1,66 @@
+// Times the machine on Velari, with its own few words and with a million more.
+import agreement { Feature, Grammar, GrammarBuilder, Machine, has, part }
+import ../demo/velari
+
+const extra_stems = 55_556  // Each has 18 forms.
+
+fn main() {
+  time_calls("Velari", velari.grammar())
+  time_calls("A million words", large_grammar(has_meanings: false))
+  time_calls("A million words, each with its own meaning", large_grammar(has_meanings: true))
+  time_failed_attempts()
+}
+
+fn large_grammar(has_meanings: Bool) -> Grammar {
+  start = Clock.monotonic()
+  var builder = GrammarBuilder()
+  velari.add_rules(edit builder)
+  velari.add_words(edit builder)
+  for n in 0..extra_stems {
+    meaning: List<Feature> = if has_meanings { [has("meaning", "{n}")] } else { [] }
+    velari.decline(edit builder, "a{n}", "adjective", extra: meaning)
+    velari.decline(edit builder, "n{n}", "noun", if n % 2 == 0 { "sun" } else { "moon" }, meaning)
+  }
+
+  grammar = builder.compile()
+  Console.print("(built in {Clock.monotonic() - start})")
+  grammar
+}
+
+fn time_calls(title: Str, grammar: Grammar) {
+  Console.print(title)
+  var machine = Machine(1)
+  time("a sentence", 200_000, () => machine.generate(grammar, "sentence").word_count())
+  time("an exercise", 20_000, () => machine.exercise(grammar, "sentence").wrong_choices.size)
+}
+
+// The count that `call` returns is printed, so that its work can't be dropped.
+fn time<E>(name: Str, rounds: Int, call: fn() -> Int fails E) fails E {
+  start = Clock.monotonic()
+  var total = 0
+  for _ in 0..rounds { total += call() }
+  micros = (Clock.monotonic() - start).float_seconds() * 1e6 / F64(rounds)
+  Console.print("  {name}: {micros.to_fixed(2)} us (size {(F64(total) / F64(rounds)).to_fixed(1)})")
+}
+
+// Each word clashes with the rule at the last of its four features.
+fn time_failed_attempts() {
+  words = 10_000
+  common = [
+    has("agreement.number", "plural"),
+    has("agreement.gender", "sun"),
+    has("agreement.case", "dative"),
+  ]
+  var builder = GrammarBuilder(), machine = Machine(1)
+  builder.add_rule("impossible", "sentence", [], [part("noun", common + [has("meaning", "none")])])
+  for n in 0..words {
+    builder.add_word("n{n}", "noun", common + [has("meaning", "{n}")])
+  }
+
+  grammar = builder.compile()
+
+  Console.print("Failure")
+  time("{words} failed attempts", 1_000, () => {
+    machine.generate(grammar, "sentence").word_count() catch agreement.NoSentence(_) { 0 }
+  })
+}
