@@ -107,7 +107,7 @@ fn Chart.use_phrase(
 
   for rule in category.rules_begun {
     if @attempt(rule.program(), cell, edit interpreter, edit budget) {
-      @add_match(tables, rule, none, phrase, edit interpreter)
+      @add_match(tables, rule, none, phrase, edit interpreter, edit budget)
       interpreter.cells.rewind(loaded)
     }
   }
@@ -115,7 +115,7 @@ fn Chart.use_phrase(
   var next = @waiting.get((@edges[phrase].start, category))
   while next is some(id) {
     if @attempt(@program(id), cell, edit interpreter, edit budget) {
-      @add_match(tables, @edges[id].production, id, phrase, edit interpreter)
+      @add_match(tables, @edges[id].production, id, phrase, edit interpreter, edit budget)
       interpreter.cells.rewind(loaded)
     }
 
@@ -145,7 +145,8 @@ fn Chart.add_match(
   previous: EdgeId?,
   last_part: EdgeId,
   edit interpreter: Interpreter,
-) {
+  edit budget: Budget,
+) fails GaveUp {
   missing = if previous is some(id) { Int(@edges[id].roots) - 2 } else { rule.parts.size - 1 }
   found = rule.parts.size - missing
 
@@ -170,6 +171,7 @@ fn Chart.add_match(
   twin = @latest.get_or_insert(fingerprint(edge, @code[code_start..]), id)
   if twin != id and @says_the_same(twin, edge) { return @code.truncate(code_start) }
 
+  budget.spend(edge.code_end - code_start)
   if missing > 0 {
     edge.next_waiting = @waiting.get((@end, rule.parts[found]))
     @waiting[(@end, rule.parts[found])] = id

@@ -31,10 +31,19 @@ fn any_bracketing() -> GrammarBuilder {
 
 test "many trees over the same words don't make a parse slow" {
   grammar = any_bracketing().compile()
-  var machine = Machine(1, max_attempts: 20_000), hasty = Machine(1, max_attempts: 100)
+  var machine = Machine(1, max_steps: 20_000), hasty = Machine(1, max_steps: 100)
   expect machine.parse(grammar, "s", "a ".repeat(40)) is not none
   expect machine.parse(grammar, "s", "a ".repeat(40) + "b") is none
-  expect hasty.parse(grammar, "s", "a ".repeat(40)) fails GaveUp { max_attempts: 100 }
+  expect hasty.parse(grammar, "s", "a ".repeat(40)) fails GaveUp { max_steps: 100 }
+}
+
+test "the features that a parse keeps count against its limit" {
+  var builder = GrammarBuilder()
+  builder.add_word("a", "word", List.filled_by(100, n => has("all.f{n}", "x")))
+  builder.add_rule("lift", "s", [shares("all", "all")], [part("word", [shares("all", "all")])])
+  var frugal = Machine(1, max_steps: 100), ample = Machine(1, max_steps: 102)
+  expect frugal.parse(builder.compile(), "s", "a") fails GaveUp { max_steps: 100 }
+  expect ample.parse(builder.compile(), "s", "a") is not none
 }
 
 test "features can grow far past the size of any rule" {

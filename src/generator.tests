@@ -38,10 +38,10 @@ test "a seed repeats its sentences" (seed: u64) {
 
 test "a request that can't be met says why" {
   grammar = samples.english()
-  var machine = Machine(1), hasty = Machine(1, max_attempts: 2)
+  var machine = Machine(1), hasty = Machine(1, max_steps: 2)
   expect machine.generate(grammar, "poem") fails UnknownCategory { category: "poem" }
   expect machine.generate(grammar, "sentence", each(0, 1)) fails NoSentence { .. }
-  expect hasty.generate(grammar, "sentence") fails GaveUp { max_attempts: 2 }
+  expect hasty.generate(grammar, "sentence") fails GaveUp { max_steps: 2 }
 }
 
 // The first word has to agree with the last, and there are 10^fillers ways to fill the gap.
@@ -59,7 +59,7 @@ fn long_gap(fillers: Size, last_number: Str) -> GrammarBuilder {
 }
 
 test "a bad first word doesn't trap the search" (seed: u64) {
-  var machine = Machine(seed, max_attempts: 100_000)
+  var machine = Machine(seed, max_steps: 100_000)
   expect machine.generate(long_gap(10, "7").compile(), "gap").word(0) == "first7"
 }
 

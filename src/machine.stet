@@ -34,16 +34,17 @@ NoSentence is Shown {
 // seed and the same calls give the same results.
 pub type Machine {
   rng: Rng,
-  max_attempts: Size,
+  max_steps: Size,
   interpreter: Interpreter = Interpreter(),
   generator: Generator = Generator(),
   chart: Chart = Chart(),
   blank: Blank = Blank(),
 }
 
-// A search that tries more than `max_attempts` words and rules fails with GaveUp.
-pub fn Machine.new(seed: i128, max_attempts: Size = 10_000_000) -> Machine {
-  Machine { rng: random.new(seed), max_attempts }
+// One search, to generate a sentence or to parse one, fails with GaveUp after `max_steps`. A step
+// is trying a word or a rule, or keeping one feature of a parsed phrase.
+pub fn Machine.new(seed: i128, max_steps: Size = 10_000_000) -> Machine {
+  Machine { rng: random.new(seed), max_steps }
 }
 
 // Returns a random sentence of this category.
@@ -54,7 +55,7 @@ pub fn Machine.generate(
   max_words: Size = default_max_words,
 ) -> Sentence fails UnknownCategory | NoSentence | GaveUp {
   root = find_category(grammar, category)
-  var budget = Budget { max_attempts: @max_attempts }
+  var budget = Budget { max_steps: @max_steps }
   if not @generator.search(
     grammar.tables,
     root,
@@ -79,7 +80,7 @@ pub fn Machine.generate(
 pub fn Machine.parse(edit self, grammar: Grammar, category: Str, text: Str) -> Sentence?
     fails UnknownCategory | GaveUp {
   root = find_category(grammar, category)
-  var spellings = List<SpellingId>(), budget = Budget { max_attempts: @max_attempts }
+  var spellings = List<SpellingId>(), budget = Budget { max_steps: @max_steps }
   for word in text.words() { spellings.push(try grammar.tables.spelling_ids.get(word)) }
 
   derivation = try @chart.parse(grammar.tables, root, spellings, edit @interpreter, edit budget)
@@ -108,7 +109,7 @@ pub fn Machine.judge(edit self, sentence: Sentence, position: Int, word: Str) ->
 fn Machine.is_sentence(edit self, like: Sentence, words: [SpellingId]) -> Bool fails GaveUp {
   tables = like.grammar.tables
   root = tables.productions[like.derivation[0]].category
-  var budget = Budget { max_attempts: @max_attempts }
+  var budget = Budget { max_steps: @max_steps }
   @chart.parse(tables, root, words, edit @interpreter, edit budget) is not none
 }
 

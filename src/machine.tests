@@ -45,7 +45,7 @@ test "a grammar in which nothing can be wrong has no exercises" {
 }
 
 test "a word isn't called wrong when the search for another reading gives up" {
-  var machine = Machine(1), hasty = Machine(1, max_attempts: 1)
+  var machine = Machine(1), hasty = Machine(1, max_steps: 1)
   sentence = machine.parse(samples.english(), "sentence", "the sheep runs") else panic("it's good")
   expect hasty.wrong_choices(sentence, 2) fails GaveUp { .. }
 }
