@@ -93,10 +93,13 @@ internal fn Blank.category(self, tables: Tables) -> CategoryId {
 // Finds the reading that breaks the fewest agreements, among those of the blank's category.
 internal fn Blank.closest(edit self, tables: Tables, readings: [ProductionId]) -> Miss? {
   claim never allocates
+  claim @interpreter.cells.is_back_to(old @interpreter.cells)
 
   var best: Miss? = none
   before = @interpreter.cells.checkpoint()
   for reading in readings {
+    invariant @interpreter.cells.is_back_to(old @interpreter.cells)
+
     if reading.category != @category(tables) { continue }
     word = @interpreter.load(reading.program())
     broken = @interpreter.cells.merge_despite_clashes(word, @leaves[@position].cell)

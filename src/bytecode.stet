@@ -38,9 +38,12 @@ internal inline fn Interpreter.register(self, register: Int) -> Cell { @register
 // Tries to unify one of a program's roots with a cell. If they clash, the attempt's marks expire.
 internal fn Interpreter.attempt(edit self, program: Program, root: Int, cell: Cell) -> Bool {
   claim never allocates
+  claim if not result { @cells.is_back_to(old @cells) }
 
   before = @cells.checkpoint()
   for register in 0..program.roots {
+    invariant @cells.builds_on(old @cells)
+
     @registers[register] = if register == root { cell } else { @cells.add_root() }
   }
 
@@ -52,6 +55,7 @@ internal fn Interpreter.attempt(edit self, program: Program, root: Int, cell: Ce
 // Runs a program on new cells, and returns the cell of root 0.
 internal fn Interpreter.load(edit self, program: Program) -> Cell {
   claim never allocates
+  claim @cells.builds_on(old @cells)
 
   if @find_contradiction(program) is not none { panic("a stored program agrees with itself") }
   @registers[0]
@@ -59,13 +63,24 @@ internal fn Interpreter.load(edit self, program: Program) -> Cell {
 
 // Runs a program on new cells, and returns the register of the first instruction that fails.
 internal fn Interpreter.find_contradiction(edit self, program: Program) -> Int? {
-  for register in 0..program.roots { @registers[register] = @cells.add_root() }
+  claim @cells.builds_on(old @cells)
+
+  for register in 0..program.roots {
+    invariant @cells.builds_on(old @cells)
+
+    @registers[register] = @cells.add_root()
+  }
+
   @run(program)
 }
 
 // Returns the register of the instruction that failed, if one did.
 inline fn Interpreter.run(edit self, program: Program) -> Int? {
+  claim @cells.builds_on(old @cells)
+
   for at, instruction in program.code {
+    invariant @cells.builds_on(old @cells)
+
     register = program.roots + at
     cell = @cells.feature(@registers[instruction.group], instruction.name) else return register
     @registers[register] = cell

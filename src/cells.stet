@@ -102,6 +102,8 @@ internal fn Cells.list_features(self, cell: Cell, edit features: List<Cell>) {
 
 // Returns a group's feature, adding it if it's new, or none if `group` holds a symbol.
 internal inline fn Cells.feature(edit self, group: Cell, name: Symbol) -> Cell? {
+  claim @builds_on(old self)
+
   owner = @resolve(group)
   content = @contents.get(owner) else {
     added = @add(name)
@@ -126,6 +128,8 @@ inline fn Cells.find_or_last(self, first: Cell, name: Symbol) -> Cell {
 
 // Gives a cell a symbol, and returns false if it holds something else.
 internal inline fn Cells.assign(edit self, cell: Cell, symbol: Symbol) -> Bool {
+  claim @builds_on(old self)
+
   owner = @resolve(cell)
   if @contents.get(owner) is some(content) { return content == :symbol(symbol) }
   @contents.set(owner, :symbol(symbol))
@@ -134,9 +138,13 @@ internal inline fn Cells.assign(edit self, cell: Cell, symbol: Symbol) -> Bool {
 
 // Unifies two cells. If that fails, it leaves marks that the caller has to rewind.
 internal fn Cells.merge(edit self, left: Cell, right: Cell) -> Bool {
+  claim @builds_on(old self)
+
   var pair = Pair { left, right }
   @pending_count = 0
   loop {
+    invariant @builds_on(old self)
+
     if @join(pair) is not none { return false }
     pair = @pop_pending() else return true
   }
@@ -145,9 +153,13 @@ internal fn Cells.merge(edit self, left: Cell, right: Cell) -> Bool {
 // Unifies two cells, going on past each clash, and returns how many agreements were broken. Cells
 // that have to share one value are one agreement, however many of them differ.
 internal fn Cells.merge_despite_clashes(edit self, left: Cell, right: Cell) -> Int {
+  claim @builds_on(old self)
+
   var pair = Pair { left, right }, found = 0
   @pending_count = 0
   loop {
+    invariant @builds_on(old self)
+
     if @join(pair) is some(clash) {
       @clashes[found] = clash
       found += 1
@@ -176,6 +188,8 @@ internal fn Cells.clash(self, index: Int) -> Pair { @clashes[index] }
 // returns the cells that hold the two contents. They're linked before their features are visited,
 // so a merge ends even if a group contains itself.
 inline fn Cells.join(edit self, pair: Pair) -> Pair? {
+  claim @builds_on(old self)
+
   left = @resolve(pair.left)
   right = @resolve(pair.right)
   if left == right { return none }
@@ -200,6 +214,8 @@ inline fn Cells.join(edit self, pair: Pair) -> Pair? {
 // Pairs up the features that two chains both have. If the left has others, its whole chain is hung
 // on the end of the right one, where those that were paired are hidden by their partners.
 fn Cells.join_features(edit self, left_first: Cell, right_first: Cell) {
+  claim @builds_on(old self)
+
   var at = left_first, right_last: Cell? = none
   loop {
     name = @names[at]
@@ -222,4 +238,25 @@ inline fn Cells.pop_pending(edit self) -> Pair? {
   if @pending_count == 0 { return none }
   @pending_count -= 1
   @pending[@pending_count]
+}
+
+// Whether all that's changed since `earlier` is that cells and marks were added.
+internal spec fn Cells.builds_on(self, earlier: Cells) -> Bool {
+  @size >= earlier.size
+    and @names.size == earlier.names.size
+    and (every cell, name in earlier.names {
+      if cell < earlier.size { @names[cell] == name }
+    })
+    and @links.builds_on(earlier.links)
+    and @contents.builds_on(earlier.contents)
+    and @nexts.builds_on(earlier.nexts)
+}
+
+// Whether these are the same cells as `earlier`, each with the same name and the same marks.
+internal spec fn Cells.is_back_to(self, earlier: Cells) -> Bool {
+  @builds_on(earlier)
+    and @size == earlier.size
+    and @links.live == earlier.links.live
+    and @contents.live == earlier.contents.live
+    and @nexts.live == earlier.nexts.live
 }

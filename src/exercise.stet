@@ -104,6 +104,11 @@ fn Machine.offer(
   spelling: SpellingId,
   edit found: Map<SpellingId, Clash>,
 ) -> Bool fails GaveUp {
+  // A word is only added after a parse of the whole sentence with that word has found nothing.
+  claim before Blank.explain(_, _, _, explained) {
+    last Machine.is_sentence(_, _, explained) returned false
+  }
+
   if found.has(spelling) { return true }
 
   tables = sentence.grammar.tables

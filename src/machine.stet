@@ -92,6 +92,11 @@ pub fn Machine.judge(edit self, sentence: Sentence, position: Int, word: Str) ->
     fails GaveUp {
   require 0 <= position < sentence.word_count()
 
+  // A word that the dictionary has is only turned down after a parse has found nothing.
+  claim if succeeds and result is :clashes(_) | :wrong_category(_) {
+    last Machine.is_sentence returned false
+  }
+
   tables = sentence.grammar.tables
   spelling = tables.spelling_ids.get(word) else return :unknown_word
   @blank.open(sentence, position)

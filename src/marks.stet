@@ -22,6 +22,8 @@ internal fn Marks.make_room(edit self, cells: Size, filler: T) {
 }
 
 internal inline fn Marks.get(self, cell: u32) -> T? {
+  claim identical(result, @as_of(@live, cell))
+
   place = @places[cell]
   if place < @live and @log[place].cell == cell { @log[place].value } else { none }
 }
@@ -29,6 +31,8 @@ internal inline fn Marks.get(self, cell: u32) -> T? {
 // A cell can't be marked twice, since its first mark wouldn't come back when the second expired.
 internal inline fn Marks.set(edit self, cell: u32, value: T) {
   require @get(cell) is none
+  claim identical(@get(cell), some(value))
+  claim @builds_on(old self)
 
   @places[cell] = @live
   @log[@live] = Mark { cell, value }
@@ -38,6 +42,26 @@ internal inline fn Marks.set(edit self, cell: u32, value: T) {
 // Expires every mark but the oldest `count`.
 internal inline fn Marks.keep_oldest(edit self, count: u32) {
   require count <= @live
+  claim @live == count
+  claim every earlier in 0..=count {
+    every cell: u32 {
+      identical(@as_of(earlier, cell), (old self).as_of(earlier, cell))
+    }
+  }
 
   @live = count
+}
+
+// The mark that a cell would have if only the oldest `count` were kept.
+internal spec fn Marks.as_of(self, count: Int, cell: u32) -> T? {
+  place = try @places.get(cell)
+  mark = try @log.get(place)
+  if place < count and mark.cell == cell { mark.value } else { none }
+}
+
+// Whether these are the earlier marks, with some or none added after them.
+internal spec fn Marks.builds_on(self, earlier: Marks<T>) -> Bool {
+  @live >= earlier.live and every count in 0..=earlier.live {
+    every cell: u32 { identical(@as_of(count, cell), earlier.as_of(count, cell)) }
+  }
 }
