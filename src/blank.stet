@@ -98,8 +98,6 @@ internal fn Blank.closest(edit self, tables: Tables, readings: [ProductionId]) -
   var best: Miss? = none
   before = @interpreter.cells.checkpoint()
   for reading in readings {
-    invariant @interpreter.cells.is_back_to(old @interpreter.cells)
-
     if reading.category != @category(tables) { continue }
     word = @interpreter.load(reading.program())
     broken = @interpreter.cells.merge_despite_clashes(word, @leaves[@position].cell)

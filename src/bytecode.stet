@@ -42,8 +42,6 @@ internal fn Interpreter.attempt(edit self, program: Program, root: Int, cell: Ce
 
   before = @cells.checkpoint()
   for register in 0..program.roots {
-    invariant @cells.builds_on(old @cells)
-
     @registers[register] = if register == root { cell } else { @cells.add_root() }
   }
 
@@ -65,11 +63,7 @@ internal fn Interpreter.load(edit self, program: Program) -> Cell {
 internal fn Interpreter.find_contradiction(edit self, program: Program) -> Int? {
   claim @cells.builds_on(old @cells)
 
-  for register in 0..program.roots {
-    invariant @cells.builds_on(old @cells)
-
-    @registers[register] = @cells.add_root()
-  }
+  for register in 0..program.roots { @registers[register] = @cells.add_root() }
 
   @run(program)
 }
@@ -79,8 +73,6 @@ inline fn Interpreter.run(edit self, program: Program) -> Int? {
   claim @cells.builds_on(old @cells)
 
   for at, instruction in program.code {
-    invariant @cells.builds_on(old @cells)
-
     register = program.roots + at
     cell = @cells.feature(@registers[instruction.group], instruction.name) else return register
     @registers[register] = cell

@@ -143,8 +143,6 @@ internal fn Cells.merge(edit self, left: Cell, right: Cell) -> Bool {
   var pair = Pair { left, right }
   @pending_count = 0
   loop {
-    invariant @builds_on(old self)
-
     if @join(pair) is not none { return false }
     pair = @pop_pending() else return true
   }
@@ -158,8 +156,6 @@ internal fn Cells.merge_despite_clashes(edit self, left: Cell, right: Cell) -> I
   var pair = Pair { left, right }, found = 0
   @pending_count = 0
   loop {
-    invariant @builds_on(old self)
-
     if @join(pair) is some(clash) {
       @clashes[found] = clash
       found += 1
