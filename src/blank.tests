@@ -65,6 +65,17 @@ test "a word can make its neighbors clash with each other, or a value clash with
     == `"of" has a group at left, but "one" has number = singular`
 }
 
+test "the chosen word is named first, even if its value reaches the clash through the rule" {
+  var builder = GrammarBuilder()
+  builder.add_word("good", "word", [])
+  builder.add_word("bad", "word", [shares("b", "t"), shares("c", "t"), has("a", "x")])
+  needs = [shares("a", "t"), shares("b", "t"), has("c", "y")]
+  builder.add_rule("r", "s", [], [part("word", needs)])
+  var machine = Machine(1)
+  expect machine.judge(machine.generate(builder.compile(), "s"), 0, "bad").text()
+    == `"bad" has a = x, but the rule "r" gives its word c = y`
+}
+
 test "a verdict agrees with the model, and each clash is real" (seed: u64) {
   var rng = random.new(seed), machine = Machine(seed)
   (model, grammar) = samples.random_grammar(edit rng)

@@ -78,3 +78,15 @@ test "two features that clash are two agreements, unless they have to share a va
   cells.rewind(before)
   expect cells.merge_despite_clashes(adjective, tied) == 1
 }
+
+test "a feature that merges have hidden is neither listed nor paired again" {
+  var cells = roomy(), listed = List<Cell>()
+  noun = cells.add_group([(gender, feminine), (number, plural)])
+  expect cells.merge(noun, cells.add_group([(number, plural)]))
+  cells.list_features(cells.resolve(noun), edit listed)
+  expect listed.map(cell => cells.name(cell)) == [number, gender]
+
+  verb = cells.add_group([(number, plural)])
+  _ = cells.join(Pair { left: noun, right: verb })
+  expect cells.pending_count == 1
+}

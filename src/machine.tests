@@ -22,6 +22,13 @@ test "other forms of the right word come first" (seed: u64) {
   expect wrong_words("this cat walks", 2, 1, seed) == ["walk"]
 }
 
+test "a form of another category isn't a wrong choice" {
+  var builder = GrammarBuilder(), machine = Machine(1)
+  builder.add_word("run", "verb", [])
+  builder.add_word("runner", "noun", [], lemma: "run")
+  expect machine.wrong_choices(machine.generate(builder.compile(), "verb"), 0).is_empty()
+}
+
 test "an exercise hides one word, and shuffles it among the wrong ones" {
   grammar = samples.english()
   var machine = Machine(1), answer_places = Set<Int>()
