@@ -15,3 +15,15 @@
 4. Each wrong choice that I'm offered breaks exactly one agreement.
 5. An explanation names the features that really clash, and where each came from.
 6. A failed attempt allocates nothing, and leaves no mark behind.
+
+## Other rules that a user would notice
+- Spellings, names and values are compared byte for byte, so fold a learner's case and accents first.
+- Any feature can be the broken agreement, including one such as a verb's kind of object.
+- A wrong choice always has a reading of the blank's own category.
+- A clash is explained against the sentence as it was generated or parsed, by the word's reading
+  that breaks the fewest agreements. Several clashes come in the order of their first sides' paths.
+- A value is credited to a rule if one states it, and otherwise to the nearest word that does.
+- The generator picks among a category's rules and its different sets of features, and then among
+  the words that have that set. So a rare form comes up about as often as a common one.
+- Sentences are drawn independently, so one can come up twice.
+- A feature may contain itself, through tags.
