@@ -13,7 +13,8 @@ const numbers = ["singular", "plural"]
 const genders = ["sun", "moon"]
 const cases = ["nominative", "accusative", "dative"]
 
-// The endings by gender, then number, then case. Where one comes twice, a spelling has two readings.
+// The endings by gender, then number, then case. Where one comes twice, a spelling has two
+// readings.
 const noun_endings = ["o", "on", "ul", "i", "i", "ith", "a", "am", "ai", "es", "es", "eth"]
 const adjective_endings = ["o", "on", "ul", "i", "i", "ith", "a", "a", "ai", "es", "es", "ith"]
 
@@ -40,7 +41,10 @@ fn stem_of(number: Int) -> Text {
 }
 
 pub fn add_words(edit builder: GrammarBuilder, stems: Stems) {
-  for n in 0..stems.nouns { decline(edit builder, stem_of(4 * n), "noun", noun_endings, n % 2) }
+  for n in 0..stems.nouns {
+    decline(edit builder, stem_of(4 * n), "noun", noun_endings, n % 2)
+  }
+
   for n in 0..stems.adjectives {
     decline(edit builder, stem_of(4 * n + 1), "adjective", adjective_endings)
   }
@@ -50,11 +54,16 @@ pub fn add_words(edit builder: GrammarBuilder, stems: Stems) {
     stem = stem_of(if n % 20 == 0 { 4 * n } else { 4 * n + 2 })
     endings = if n % 20 == 0 { ["on", "i"] } else { ["at", "unt"] }
     for at, number in numbers {
-      builder.add_word(stem + endings[at], "verb", [
-        has("subject.number", number),
-        has("object", ["none", "accusative", "dative"][n % 3]),
-        has("gloss", "to {stem}"),
-      ], lemma: "{stem}ar")
+      builder.add_word(
+        stem + endings[at],
+        "verb",
+        [
+          has("subject.number", number),
+          has("object", ["none", "accusative", "dative"][n % 3]),
+          has("gloss", "to {stem}"),
+        ],
+        lemma: "{stem}ar",
+      )
     }
   }
 
@@ -126,11 +135,12 @@ fn add_noun_rules(edit builder: GrammarBuilder) {
   builder.add_rule("phrase with an afterthought", "noun phrase", [agrees], [article, noun, quality])
 
   same_case = shares("agreement.case", "case")
-  builder.add_rule("two phrases", "noun phrase", [has("agreement.number", "plural"), same_case], [
-    part("noun phrase", [same_case]),
-    conjunction,
-    part("noun phrase", [same_case]),
-  ])
+  builder.add_rule(
+    "two phrases",
+    "noun phrase",
+    [has("agreement.number", "plural"), same_case],
+    [part("noun phrase", [same_case]), conjunction, part("noun phrase", [same_case])],
+  )
 
   object = shares("agreement", "object")
   preposition = part("preposition", [shares("object", "object")])

@@ -74,7 +74,13 @@ pub fn Facts.broken_agreements(self) -> Int {
 }
 
 // A word if it has no parts, and then its name is its spelling. Otherwise it's a rule.
-pub data Entry { name: Text, category: Text, features: List<Feature>, parts: List<Part> = [] }
+pub data Entry {
+  name: Text,
+  category: Text,
+  features: List<Feature>,
+  parts: List<Part> = [],
+  lemma: Text? = none,
+}
 
 // The nodes of a tree are named by where they are, as in "top/0/1".
 pub fn Entry.roots(self, node: Str) -> List<(Text, List<Feature>)> {

@@ -1,0 +1,167 @@
+// A sentence with one word left out. It holds all that the rules and the other words ask of that
+// place, so that any number of readings can be tried against it.
+import ../bytecode { Interpreter }
+import ../cells { Cell }
+import ../clash { Clash, Side, Source }
+import ./grammar { CategoryId, ProductionId, SpellingId, Tables }
+import ../marks { Marks }
+import ./sentence { Sentence }
+
+// The instruction that gave a cell its content. `position` is none for a rule.
+data Origin { production: ProductionId, register: u32, position: u32? }
+
+data Leaf { reading: ProductionId, cell: Cell }
+
+// A reading, and how many agreements it breaks.
+internal data Miss { reading: ProductionId, broken: Int }
+
+internal type Blank {
+  interpreter: Interpreter = Interpreter(),
+  origins: Marks<Origin> = Marks(),
+  leaves: List<Leaf> = [],
+  internal readonly position: Int = 0,
+}
+
+internal fn Blank.new() -> Blank { Blank {} }
+
+// Runs the sentence's derivation again, apart from the word at `position`. A value is credited to
+// whatever states it first, so the rules go first, and then the words from the nearest outward.
+internal fn Blank.open(edit self, sentence: Sentence, position: Int) {
+  tables = sentence.grammar.tables
+  @position = position
+  @leaves.clear()
+  @origins.keep_oldest(0)
+  @interpreter.cells.clear()
+  @make_room(tables)
+
+  var goals: List<Cell> = [@interpreter.cells.add_root()]
+  @make_room(tables)
+  for id in sentence.derivation {
+    cell = goals.pop() else panic("a derivation is one tree")
+    part_count = tables.productions[id].parts.size
+    if part_count == 0 {
+      @leaves.push(Leaf { reading: id, cell })
+      continue
+    }
+
+    @replay(tables, id, cell, none)
+    for root in reverse 1..=part_count { goals.push(@interpreter.register(root)) }
+  }
+
+  for distance in 1..@leaves.size {
+    for at in [position - distance, position + distance] {
+      if @leaves.get(at) is some(leaf) { @replay(tables, leaf.reading, leaf.cell, u32(at)) }
+    }
+  }
+}
+
+fn Blank.replay(edit self, tables: Tables, id: ProductionId, cell: Cell, position: u32?) {
+  if not @interpreter.attempt(id.program(), 0, cell) { panic("a sentence's own words agree") }
+  @note_origins(tables, id, position)
+  @make_room(tables)
+}
+
+fn Blank.make_room(edit self, tables: Tables) {
+  @interpreter.make_room(tables.largest_program)
+  @origins.make_room(@interpreter.cells.size + tables.largest_program, Origin {
+    production: ProductionId(0),
+    register: 0,
+    position: none,
+  })
+}
+
+// Credits the program that just ran with each symbol and group that it was the first to state.
+fn Blank.note_origins(edit self, tables: Tables, id: ProductionId, position: u32?) {
+  program = id.program()
+  for at, instruction in program.code {
+    @note(Origin { production: id, register: instruction.group, position })
+    if instruction.operand is :symbol(_) {
+      @note(Origin { production: id, register: u32(program.roots + at), position })
+    }
+  }
+}
+
+fn Blank.note(edit self, origin: Origin) {
+  cell = @interpreter.cells.resolve(@interpreter.register(origin.register))
+  if @origins.get(cell) is none { @origins.set(cell, origin) }
+}
+
+internal fn Blank.category(self, tables: Tables) -> CategoryId {
+  @leaves[@position].reading.category
+}
+
+// Finds the reading that breaks the fewest agreements, among those of the blank's category.
+internal fn Blank.closest(edit self, tables: Tables, readings: [ProductionId]) -> Miss? {
+  var best: Miss? = none
+  before = @interpreter.cells.checkpoint()
+  for reading in readings {
+    if reading.category != @category(tables) { continue }
+    word = @interpreter.load(reading.program())
+    broken = @interpreter.cells.merge_despite_clashes(word, @leaves[@position].cell)
+    @interpreter.cells.rewind(before)
+    if best is some(known) and known.broken <= broken { continue }
+    best = Miss { reading, broken }
+  }
+
+  best
+}
+
+// Returns a clash for each agreement that a reading breaks, in the order of their paths. `words`
+// has that word in the blank.
+internal fn Blank.explain(
+  edit self,
+  tables: Tables,
+  reading: ProductionId,
+  words: [SpellingId],
+) -> List<Clash> {
+  before = @interpreter.cells.checkpoint()
+  origins_before = @origins.live
+  word = @interpreter.load(reading.program())
+  @note_origins(tables, reading, u32(@position))
+
+  broken = @interpreter.cells.merge_despite_clashes(word, @leaves[@position].cell)
+  var clashes = List.filled_by(broken, at => {
+    pair = @interpreter.cells.clash(at)
+    left = @side(tables, pair.left, words)
+    right = @side(tables, pair.right, words)
+    is_chosen = right.source is :word(position, _) and position == @position
+    if is_chosen {
+      Clash { first: right, second: left }
+    } else {
+      Clash { first: left, second: right }
+    }
+  })
+
+  @interpreter.cells.rewind(before)
+  @origins.keep_oldest(origins_before)
+  clashes.sort_by(clash => clash.first.path[..])
+  clashes
+}
+
+fn Blank.side(self, tables: Tables, cell: Cell, words: [SpellingId]) -> Side {
+  origin = @origins.get(cell) else panic("only a cell that was given content can clash")
+  production = tables.productions[origin.production]
+  program = production.program()
+
+  source: Source = match production.kind {
+    :words(_) => {
+      position = origin.position else panic("a word has a position")
+      :word(position, words[position].text)
+    }
+    :rule(name) => {
+      root = program.root_of(origin.register)
+      :rule(
+        name,
+        if root == 0 { production.category.name } else { production.parts[root - 1].name },
+      )
+    }
+  }
+
+  value: Text? = if @interpreter.cells.content(cell) is some(:symbol(symbol)) {
+    tables.symbols.text(symbol)
+  } else {
+    none
+  }
+
+  Side { source, path: tables.symbols.path(program, origin.register), value }
+}

@@ -1,0 +1,240 @@
+// The other files in this folder are the plain version of the machine, which tries each word and
+// rule afresh and remembers nothing. Given the same seed and calls, the real one has to give the
+// same answers, down to the order of the options and the source that a clash names.
+import random { Rng }
+import ../../agreement {
+  Feature, GaveUp, Grammar, GrammarBuilder, Machine, Sentence, Verdict, group, has, part, shares,
+}
+import ../model { Entry }
+import ../samples
+import ./grammar as plain_grammar
+import ./machine as plain_machine
+import ./sentence as plain_sentence
+
+// One language, compiled by each version.
+data Language { real: Grammar, plain: plain_grammar.Grammar, spellings: List<Text> }
+
+// Both versions have to refuse the same entries, in the same words.
+fn compile(entries: [Entry]) -> Language {
+  var real = GrammarBuilder(), plain = plain_grammar.GrammarBuilder(), spellings = Set<Text>()
+  for entry in entries {
+    Entry { name, category, features, parts, lemma } = entry
+    if parts.is_empty() {
+      expect refusal(() => real.add_word(name, category, features, lemma))
+        == refusal(() => plain.add_word(name, category, features, lemma))
+      spellings.add(name)
+    } else {
+      expect refusal(() => real.add_rule(name, category, features, parts))
+        == refusal(() => plain.add_rule(name, category, features, parts))
+    }
+  }
+
+  Language { real: real.compile(), plain: plain.compile(), spellings: spellings.keys() }
+}
+
+fn refusal<E: Shown>(call: fn() fails E) -> Text? {
+  call() catch error { return "{error}" }
+  none
+}
+
+data Machines { real: Machine, plain: plain_machine.Machine }
+
+// The real machine may find an answer where the plain one gives up, so that ends a comparison.
+fn machines(seed: u64) -> Machines {
+  Machines { real: Machine(seed, 100_000), plain: plain_machine.Machine(seed, 100_000) }
+}
+
+fn Machines.compare(edit self, language: Language, max_words: Size, edit rng: Rng) fails GaveUp {
+  expected = @plain.exercise(language.plain, "s", max_words, max_sentences: 3) catch error {
+    if error is GaveUp(gave_up) { fail gave_up }
+    expect refusal(() => {
+      _ = @real.exercise(language.real, "s", max_words, max_sentences: 3)
+    }) == "{error}"
+
+    return
+  }
+
+  exercise = @real.exercise(language.real, "s", max_words, max_sentences: 3) catch _ {
+    panic("the plain version found an exercise")
+  }
+
+  expect exercise.prompt() == expected.prompt() and exercise.options == expected.options
+  expect exercise.wrong_choices == expected.wrong_choices
+  @compare_blanks(language, exercise.sentence, expected.sentence, edit rng)
+
+  var words = exercise.sentence.words()
+  for _ in 0..3 {
+    text = words.join(" ")
+    plain = @plain.parse(language.plain, "s", text) catch error {
+      if error is GaveUp(gave_up) { fail gave_up }
+      panic("the grammar has this category")
+    }
+
+    real = @real.parse(language.real, "s", text) catch _ { panic("the plain version could tell") }
+    expect (real is none) == (plain is none)
+    if (real, plain) is (some(ours), some(theirs)) {
+      @compare_blanks(language, ours, theirs, edit rng)
+    }
+
+    words[rng.below(words.size)] = language.spellings[rng.below(language.spellings.size)]
+  }
+}
+
+fn Machines.compare_blanks(
+  edit self,
+  language: Language,
+  real: Sentence,
+  plain: plain_sentence.Sentence,
+  edit rng: Rng,
+) fails GaveUp {
+  expect real.text() == plain.text()
+  for position in 0..real.word_count() {
+    count = rng.between(1, 5)
+    choices = @plain.wrong_choices(plain, position, count)
+    expect (@real.wrong_choices(real, position, count) catch _ { [] }) == choices
+    for word in rng.sample(language.spellings, 4) + choices.map(choice => choice.word) {
+      verdict = @plain.judge(plain, position, word)
+      expect (@real.judge(real, position, word) catch _ { Verdict.unknown_word }) == verdict
+    }
+  }
+}
+
+// One machine takes turns between the languages, as it may in a caller.
+fn compare_languages(languages: [Language], seed: u64, rounds: Int) {
+  var rng = random.new(seed), both = machines(seed)
+  for _ in 0..rounds {
+    both.compare(languages[rng.below(languages.size)], rng.between(2, 8), edit rng) catch _ {
+      return
+    }
+  }
+}
+
+test "tangled grammars get the plain version's answers" (seed: u64) {
+  var rng = random.new(seed)
+  languages =
+    List.filled_by(rng.between(1, 6), _ => { compile(samples.random_grammar(edit rng).0.entries) })
+
+  compare_languages(languages, seed, rounds: 8)
+}
+
+test "grammars like a course's get the plain version's answers" (seed: u64) {
+  var rng = random.new(seed)
+  compare_languages([compile(course(edit rng, stems: rng.between(1, 5)))], seed, rounds: 5)
+}
+
+test "so do grammars with over 64 sets of features in a category, or categories" (seed: u64) {
+  var rng = random.new(seed)
+  var entries = List.filled_by(rng.between(55, 70), n => {
+    Entry { name: "x{n}", category: "x{n}", features: [] }
+  })
+
+  entries.append(course(edit rng, stems: 20))
+  entries.push(Entry {
+    name: "echo",
+    category: "s",
+    features: [],
+    parts: List.filled(2, part("n", [shares("gloss", "gloss")])),
+  })
+
+  compare_languages([compile(entries)], seed, rounds: 2)
+}
+
+test "the same words and rules are refused" (seed: u64) {
+  var rng = random.new(seed)
+  _ = compile(List.filled_by(20, n => {
+    features = samples.random_features(edit rng, 2)
+    category = if n == 0 { "w" } else { "s" }
+    if n == 0 {
+      Entry { name: "w", category, features: [] }
+    } else if n % 2 == 0 {
+      Entry { name: "w{n}", category, features: features[n / 2 % 2] }
+    } else {
+      Entry { name: "r{n}", category, features: features[0], parts: [part("w", features[1])] }
+    }
+  }))
+}
+
+// Returns words that mostly have plain values and a gloss, and rules that mostly pass them along.
+fn course(edit rng: Rng, stems: Int) -> List<Entry> {
+  var entries = List<Entry>()
+  gloss = if rng.chance(0.7) { "gloss" } else { "a.gloss" }
+  for category in ["n", "v", "d"] {
+    for stem in 0..stems {
+      for _ in 0..rng.between(1, 4) {
+        var features = inflection(edit rng)
+        if rng.chance(0.8) {
+          features.insert(rng.below(features.size + 1), has(gloss, "{stem}"))
+        }
+
+        if rng.chance(0.02) { features.extend([shares("b", "t"), shares("a.c", "t")]) }
+        prefix = if rng.chance(0.9) { category } else { "n" }
+        name = "{prefix}{stem}{rng.below(4)}"
+        lemma: Text? = if rng.chance(0.9) { "{prefix}{stem}" } else { none }
+        entries.push(Entry { name, category, features, lemma })
+      }
+    }
+  }
+
+  categories = ["s", "p", "q", "n", "v", "d"]
+  for number in 0..rng.between(4, 9) {
+    // The first three get down to words, and a rule of one part only leads down the list.
+    rank = number % 3
+    size = rng.between(1, 3)
+    lowest = if number < 3 or size == 1 { rank + 1 } else { 0 }
+    features = links(edit rng, 1 + size)
+    parts = List.filled_by(size, at => part(categories[rng.between(lowest, 5)], features[1 + at]))
+    if number < 3 {
+      entries.push(Entry {
+        name: "bare {number}",
+        category: categories[rank],
+        features: [shares("a", "a")],
+        parts: parts.map(each_part => part(each_part.category, [shares("a", "a")])),
+      })
+    }
+
+    entries.push(Entry {
+      name: "rule {number}",
+      category: categories[rank],
+      features: features[0],
+      parts,
+    })
+  }
+
+  rng.shuffle(edit entries)
+  entries
+}
+
+fn any_value(edit rng: Rng) -> Str {
+  if rng.chance(0.5) { "x" } else { "y" }
+}
+
+fn inflection(edit rng: Rng) -> List<Feature> {
+  var inner = List<Feature>()
+  for name in ["n", "g", "c"] {
+    if rng.chance(0.8) { inner.push(has(name, any_value(edit rng))) }
+  }
+
+  var features: List<Feature> = if inner.is_empty() { [] } else { [group("a", inner)] }
+  if rng.chance(0.3) { features.push(has("b", any_value(edit rng))) }
+  features
+}
+
+fn links(edit rng: Rng, roots: Size) -> List<List<Feature>> {
+  var features = List.filled(roots, List<Feature>())
+  leaves = ["a.n", "a.g", "a.c", "b"]
+  for tag in 0..rng.between(0, 2) {
+    path = if rng.chance(0.6) { "a" } else { leaves[rng.below(4)] }
+    first = rng.below(roots)
+    for use in 0..rng.between(2, roots) {
+      used = if path != "a" and rng.chance(0.2) { leaves[rng.below(4)] } else { path }
+      features[(first + use) % roots].push(shares(used, "{tag}"))
+    }
+  }
+
+  for _ in 0..rng.between(0, 2) {
+    features[rng.below(roots)].push(has(leaves[rng.below(4)], any_value(edit rng)))
+  }
+
+  for edit list in features { rng.shuffle(edit list) }
+  features
+}

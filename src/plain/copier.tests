@@ -1,0 +1,45 @@
+// Copies the result of a successful attempt out of the scratch marks, as a program that rebuilds
+// it. Features come out in a fixed order, so graphs that say the same thing get the same code.
+import ../bytecode { Instruction, Operand, Register }
+import ../cells { Cell, Cells }
+import ../marks { Marks }
+
+internal type Copier {
+  // The register of each cell that's been reached, so that sharing and cycles are kept.
+  registers: Marks<Register> = Marks(),
+  // The cells that have been reached, in the order that their features are copied.
+  queue: List<(Cell, Register)> = [],
+  features: List<Cell> = [],
+}
+
+internal fn Copier.new() -> Copier { Copier {} }
+
+// Appends a program with these roots to `code`. A root can't be given a tag, so none of them is
+// reached from another.
+internal fn Copier.copy_out(edit self, cells: Cells, roots: [Cell], edit code: List<Instruction>) {
+  @registers.keep_oldest(0)
+  @registers.make_room(cells.size, 0)
+  @queue.clear()
+  for at, root in roots { @queue.push((cells.resolve(root), Register(at))) }
+
+  var visited = 0, register = Register(roots.size)
+  while @queue.get(visited) is some((cell, group)) {
+    visited += 1
+    cells.list_features(cell, edit @features)
+    for at in 0..@features.size {
+      feature = @features[at]
+      operand = @reach(cells, cells.resolve(feature), register)
+      code.push(Instruction { group, name: cells.name(feature), operand })
+      register += 1
+    }
+  }
+}
+
+fn Copier.reach(edit self, cells: Cells, cell: Cell, register: Register) -> Operand {
+  if cells.content(cell) is some(:symbol(symbol)) { return :symbol(symbol) }
+  if @registers.get(cell) is some(earlier) { return :same_as(earlier) }
+
+  @registers.set(cell, register)
+  @queue.push((cell, register))
+  :anything
+}

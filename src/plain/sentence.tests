@@ -1,0 +1,38 @@
+import ./grammar { Grammar, ProductionId, SpellingId }
+
+// Words that agree, and the rules that put them together. It keeps hold of its grammar, so it can't
+// be judged by another one.
+pub type Sentence {
+  internal readonly grammar: Grammar,
+  // The tree of productions, in preorder.
+  internal readonly derivation: List<ProductionId>,
+  internal readonly spellings: List<SpellingId>,
+}
+
+internal fn Sentence.new(
+  take grammar: Grammar,
+  take derivation: List<ProductionId>,
+  take spellings: List<SpellingId>,
+) -> Sentence {
+  Sentence { grammar, derivation, spellings }
+}
+
+pub fn Sentence.word_count(self) -> Size { @spellings.size }
+
+// Returns one word, counting from 0.
+pub fn Sentence.word(self, position: Int) -> Str {
+  require 0 <= position < @word_count()
+
+  @grammar.tables.spellings[@spellings[position]].text
+}
+
+pub fn Sentence.words(self) -> List<Text> { List.filled_by(@word_count(), at => Text(@word(at))) }
+
+// Returns the words with a space between each two.
+pub fn Sentence.text(self) -> Text { List.filled_by(@word_count(), at => @word(at)).join(" ") }
+
+internal fn Sentence.spellings_with(self, position: Int, word: SpellingId) -> List<SpellingId> {
+  var spellings = @spellings
+  spellings[position] = word
+  spellings
+}
