@@ -149,7 +149,7 @@ fn Blank.side(self, tables: Tables, cell: Cell, words: [SpellingId]) -> Side {
   source: Source = match production.kind {
     :words(_) => {
       position = origin.position else panic("a word has a position")
-      :word(position, words[position].text)
+      :word(position, tables.texts.text(u32(words[position])))
     }
     :rule(name) => {
       root = program.root_of(origin.register)

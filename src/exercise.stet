@@ -94,7 +94,7 @@ pub fn Machine.wrong_choices(
     if @offer(sentence, tables.word_sets[pool.set][drawn], edit found) { fruitful.push_back(pool) }
   }
 
-  found.map((spelling, clash) => WrongChoice { word: tables.spellings[spelling].text, clash })
+  found.map((spelling, clash) => WrongChoice { word: tables.texts.text(u32(spelling)), clash })
 }
 
 // Returns whether a word is a wrong choice for the open blank, and if it is, adds it to `found`.

@@ -1,6 +1,7 @@
 // Features as authors write them, and the assembler that turns them into bytecode.
 import ./bytecode { Instruction, Interpreter, Operand, Program, Register }
 import ./cells { Symbol }
+import ./names { Names }
 
 // One thing that's said about a word or a phrase.
 pub data Feature { path: Text, value: Value }
@@ -20,19 +21,13 @@ FeatureError is Shown {
 }
 
 // Gives each feature name and value a number.
-internal type Symbols { numbers: Map<Text, Symbol> = Map(), texts: List<Text> = [] }
+internal type Symbols { names: Names = Names() }
 
 internal fn Symbols.new() -> Symbols { Symbols {} }
 
-fn Symbols.intern(edit self, text: Str) -> Symbol {
-  if @numbers.get(text) is some(symbol) { return symbol }
-  symbol = Symbol(@texts.size)
-  @numbers[text] = symbol
-  @texts.push(text)
-  symbol
-}
+inline fn Symbols.intern(edit self, text: Str) -> Symbol { Symbol(@names.intern(text)) }
 
-internal fn Symbols.text(self, symbol: Symbol) -> Str { @texts[Int(symbol)] }
+internal inline fn Symbols.text(self, symbol: Symbol) -> Str { @names.text(u32(symbol)) }
 
 // Returns the path from a program's root to the feature in a register, as in "agreement.number".
 internal fn Symbols.path(self, program: Program, register: Int) -> Text {
@@ -49,59 +44,66 @@ internal fn Symbols.path(self, program: Program, register: Int) -> Text {
 
 data Tag { register: Register, is_shared: Bool }
 
-type Assembly {
-  roots: Int,
-  code: List<Instruction> = [],
+// Scratch space for assembling one program after another.
+internal type Assembler {
+  internal readonly symbols: Symbols,
+  // The code of the last program.
+  internal readonly code: List<Instruction> = [],
+  roots: Int = 0,
   tags: Map<Text, Tag> = Map(),
-  // The register that holds each feature of each group, so that a path is only walked once.
-  known: Map<(Register, Symbol), Register> = Map(),
+  // Features can only contradict each other if two of them are about one cell.
+  may_contradict: Bool = false,
+  interpreter: Interpreter = Interpreter(),
 }
 
-// Returns the code of a program that has these features on each of its roots.
-internal fn assemble(
-  roots: [[Feature]],
-  edit symbols: Symbols,
-  edit interpreter: Interpreter,
-) -> List<Instruction> fails FeatureError {
-  var assembly = Assembly { roots: roots.size }
-  for root, features in roots {
-    assembly.add_features(Register(root), features, edit symbols)
-  }
+internal fn Assembler.new(take symbols: Symbols = Symbols()) -> Assembler { Assembler { symbols } }
+
+// Fills in `code` with a program that has these features on each of its roots.
+internal fn Assembler.assemble(edit self, roots: [[Feature]]) fails FeatureError {
+  @code.clear()
+  @roots = roots.size
+  if not @tags.is_empty() { @tags.clear() }
+  @may_contradict = false
+  for root, features in roots { @add_features(Register(root), features) }
 
   // A tag that's misspelled would otherwise switch an agreement off without a word.
-  for name, tag in assembly.tags {
+  for name, tag in @tags {
     if not tag.is_shared { fail :lone_tag(name) }
   }
 
-  program = Program { roots: roots.size, code: assembly.code }
-  interpreter.cells.clear()
-  interpreter.make_room(program.size())
-  if interpreter.find_contradiction(program) is some(register) {
-    fail :contradiction(symbols.path(program, register))
+  if not @may_contradict { return }
+  program = Program { roots: roots.size, code: @code }
+  @interpreter.cells.clear()
+  @interpreter.make_room(program.size())
+  if @interpreter.find_contradiction(program) is some(register) {
+    fail :contradiction(@symbols.path(program, register))
   }
-
-  assembly.code
 }
 
-fn Assembly.add_features(edit self, group: Register, features: [Feature], edit symbols: Symbols)
-    fails FeatureError {
+fn Assembler.add_features(edit self, group: Register, features: [Feature]) fails FeatureError {
   for feature in features {
-    names = feature.path.split('.').list()
-    if names.has("") { fail :empty_name(feature.path) }
+    var owner = group, rest: Str = feature.path
+    while rest.cut('.') is (first, some(others)) {
+      if first.is_empty() { fail :empty_name(feature.path) }
+      owner = @reach(owner, @symbols.intern(first))
+      rest = others
+    }
 
-    var owner = group
-    for name in names[..names.size - 1] { owner = @reach(owner, symbols.intern(name)) }
-
-    name = symbols.intern(names[names.size - 1])
+    if rest.is_empty() { fail :empty_name(feature.path) }
+    name = @symbols.intern(rest)
     match feature.value {
-      :symbol(text) => _ = @emit(owner, name, :symbol(symbols.intern(text)))
+      :symbol(text) => {
+        if @find(owner, name) is not none { @may_contradict = true }
+        _ = @emit(owner, name, :symbol(@symbols.intern(text)))
+      }
       :tag(tag) => @add_tag(owner, name, tag)
-      :group(inner) => @add_features(@reach(owner, name), inner, edit symbols)
+      :group(inner) => @add_features(@reach(owner, name), inner)
     }
   }
 }
 
-fn Assembly.add_tag(edit self, group: Register, name: Symbol, tag: Str) {
+fn Assembler.add_tag(edit self, group: Register, name: Symbol, tag: Str) {
+  @may_contradict = true
   if @tags.get(tag) is some(first) {
     _ = @emit(group, name, :same_as(first.register))
     @tags[tag] = Tag { ..first, is_shared: true }
@@ -111,13 +113,22 @@ fn Assembly.add_tag(edit self, group: Register, name: Symbol, tag: Str) {
 }
 
 // Returns a register that holds a group's feature, and says nothing about its value.
-fn Assembly.reach(edit self, group: Register, name: Symbol) -> Register {
-  @known.get((group, name)) else @emit(group, name, :anything)
+inline fn Assembler.reach(edit self, group: Register, name: Symbol) -> Register {
+  at = @find(group, name) else return @emit(group, name, :anything)
+  if @code[at].operand is :symbol(_) { @may_contradict = true }
+  Register(@roots + at)
 }
 
-fn Assembly.emit(edit self, group: Register, name: Symbol, operand: Operand) -> Register {
-  register = Register(@roots + @code.size)
+// Returns the position of the last instruction for a group's feature. It comes after the group's.
+inline fn Assembler.find(self, group: Register, name: Symbol) -> Int? {
+  for at in reverse max(0, group - @roots + 1)..@code.size {
+    if @code[at].name == name and @code[at].group == group { return at }
+  }
+
+  none
+}
+
+inline fn Assembler.emit(edit self, group: Register, name: Symbol, operand: Operand) -> Register {
   @code.push(Instruction { group, name, operand })
-  @known[(group, name)] = register
-  register
+  Register(@roots + @code.size - 1)
 }

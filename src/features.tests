@@ -4,8 +4,9 @@ import ./model { Facts }
 import ./samples
 
 fn assemble_word(features: List<Feature>) -> List<Instruction> {
-  var symbols = Symbols(), interpreter = Interpreter()
-  assemble([features[..]], edit symbols, edit interpreter)
+  var assembler = Assembler()
+  assembler.assemble([features[..]])
+  assembler.code
 }
 
 test "a dotted path is short for a group" {
@@ -18,6 +19,7 @@ test "features that can't be meant are refused" {
   expect assemble_word([has(path, "x")]) fails :empty_name(_)
   expect assemble_word([shares("a", "tag"), shares("b", "tga")]) fails :lone_tag("tag")
   expect assemble_word([has("a", "x"), has("a.b", "x")]) fails :contradiction("a.b")
+  expect assemble_word([has("a.b", "x"), has("a", "x")]) fails :contradiction("a")
   expect assemble_word([
     shares("a", "t"),
     shares("b", "t"),
@@ -29,7 +31,7 @@ test "features that can't be meant are refused" {
 // Piles descriptions onto one cell, as a search does, so that a mark that outlived a failed attempt
 // would change a later answer.
 test "attempts succeed, and clashes are counted, just as the model says" (seed: u64) {
-  var rng = random.new(seed), symbols = Symbols(), checker = Interpreter()
+  var rng = random.new(seed), assembler = Assembler()
   var interpreter = Interpreter(), kept = Facts {}
   interpreter.make_room(1)
   cell = interpreter.cells.add_root()
@@ -40,13 +42,13 @@ test "attempts succeed, and clashes are counted, just as the model says" (seed: 
     alone.add(roots)
     together.add(roots)
 
-    code = assemble([features[0][..], features[1][..]], edit symbols, edit checker) catch e {
+    assembler.assemble([features[0][..], features[1][..]]) catch e {
       expect e is :contradiction(_) and alone.broken_agreements() > 0
       continue
     }
 
     expect alone.broken_agreements() == 0
-    program = Program { roots: 2, code }
+    program = Program { roots: 2, code: assembler.code }
     interpreter.make_room(program.size())
     before = interpreter.cells.checkpoint()
     loaded = interpreter.load(program)

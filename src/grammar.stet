@@ -1,7 +1,8 @@
 // Collects an author's words and rules, and compiles them into tables that can't change.
 import graph
-import ./bytecode { Instruction, Interpreter, Program }
-import ./features { Feature, FeatureError, Symbols, assemble }
+import ./bytecode { Instruction, Program }
+import ./features { Assembler, Feature, FeatureError, Symbols }
+import ./names { Names }
 
 // One of the things that a rule puts in a row.
 pub data Part { category: Text, features: List<Feature> }
@@ -58,7 +59,7 @@ internal type Kind = rule(Text) | words(List<SpellingId>)
 
 internal fn Production.program(self) -> Program { Program { roots: 1 + @parts.size, code: @code } }
 
-internal data Spelling { text: Text, readings: List<ProductionId> = [], lemmas: List<LemmaId> = [] }
+internal data Spelling { readings: List<ProductionId> = [], lemmas: List<LemmaId> = [] }
 
 internal data Tables {
   symbols: Symbols = Symbols(),
@@ -66,7 +67,7 @@ internal data Tables {
   category_ids: Map<Text, CategoryId> = Map(),
   productions: List<Production> = [],
   spellings: List<Spelling> = [],
-  spelling_ids: Map<Text, SpellingId> = Map(),
+  texts: Names = Names(),
   // The forms of each word.
   lemmas: List<List<SpellingId>> = [],
   // The spellings, in sets that have exactly the same readings. Compiling works them out.
@@ -87,8 +88,8 @@ pub type Grammar { internal readonly tables: Frozen<Tables> }
 pub type GrammarBuilder {
   tables: Tables = Tables {},
   word_productions: Map<(CategoryId, List<Instruction>), ProductionId> = Map(),
-  lemma_ids: Map<Text, LemmaId> = Map(),
-  interpreter: Interpreter = Interpreter(),
+  lemmas: Names = Names(),
+  assembler: Assembler = Assembler(),
 }
 
 pub fn GrammarBuilder.new() -> GrammarBuilder { GrammarBuilder {} }
@@ -107,10 +108,9 @@ pub fn GrammarBuilder.add_word(
     fail :bad_spelling(spelling)
   }
 
-  code = assemble([features], edit @tables.symbols, edit @interpreter) catch error {
-    fail :bad_word(spelling, error)
-  }
+  @assembler.assemble([features]) catch error { fail :bad_word(spelling, error) }
 
+  code = @assembler.code
   category_id = @tables.intern_category(category)
   reading = @word_productions.get_or_insert_by((category_id, code), () => {
     @tables.add_production(Production { category: category_id, code, kind: :words([]) })
@@ -123,7 +123,7 @@ pub fn GrammarBuilder.add_word(
 }
 
 fn GrammarBuilder.add_form(edit self, spelling: SpellingId, lemma: Str) {
-  id = @lemma_ids.get_or_insert(lemma, LemmaId(@tables.lemmas.size))
+  id = LemmaId(@lemmas.intern(lemma))
   if Int(id) == @tables.lemmas.size { @tables.lemmas.push([]) }
   if @tables.spellings[spelling].lemmas.has(id) { return }
   @tables.spellings[spelling].lemmas.push(id)
@@ -144,13 +144,11 @@ pub fn GrammarBuilder.add_rule(
 
   var roots: List<[Feature]> = [features]
   for each_part in parts { roots.push(each_part.features) }
-  code = assemble(roots, edit @tables.symbols, edit @interpreter) catch error {
-    fail :bad_rule(name, error)
-  }
+  @assembler.assemble(roots) catch error { fail :bad_rule(name, error) }
 
   production = Production {
     category: @tables.intern_category(category),
-    code,
+    code: @assembler.code,
     kind: :rule(name),
     parts: parts.map(each_part => @tables.intern_category(each_part.category)),
   }
@@ -161,6 +159,7 @@ pub fn GrammarBuilder.add_rule(
 // Checks the grammar as a whole. The builder can go on to make a larger one.
 pub fn GrammarBuilder.compile(self) -> Grammar fails GrammarError {
   var tables = @tables
+  tables.symbols = @assembler.symbols
   tables.refuse_cycles()
   tables.measure()
   tables.gather_word_sets()
@@ -174,8 +173,8 @@ fn Tables.intern_category(edit self, name: Str) -> CategoryId {
 }
 
 fn Tables.intern_spelling(edit self, text: Str) -> SpellingId {
-  id = @spelling_ids.get_or_insert(text, SpellingId(@spellings.size))
-  if Int(id) == @spellings.size { @spellings.push(Spelling { text }) }
+  id = SpellingId(@texts.intern(text))
+  if Int(id) == @spellings.size { @spellings.push(Spelling {}) }
   id
 }
 

@@ -81,7 +81,9 @@ pub fn Machine.parse(edit self, grammar: Grammar, category: Str, text: Str) -> S
     fails UnknownCategory | GaveUp {
   root = find_category(grammar, category)
   var spellings = List<SpellingId>(), budget = Budget { max_steps: @max_steps }
-  for word in text.words() { spellings.push(try grammar.tables.spelling_ids.get(word)) }
+  for word in text.words() {
+    spellings.push(SpellingId(try grammar.tables.texts.find(word)))
+  }
 
   derivation = try @chart.parse(grammar.tables, root, spellings, edit @interpreter, edit budget)
   Sentence(grammar, derivation, spellings)
@@ -98,7 +100,7 @@ pub fn Machine.judge(edit self, sentence: Sentence, position: Int, word: Str) ->
   }
 
   tables = sentence.grammar.tables
-  spelling = tables.spelling_ids.get(word) else return :unknown_word
+  spelling = SpellingId(tables.texts.find(word) else return :unknown_word)
   @blank.open(sentence, position)
   closest = @blank.closest(tables, tables.spellings[spelling].readings)
   if closest is some(miss) and miss.broken == 0 { return :fits }

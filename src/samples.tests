@@ -2,8 +2,8 @@
 // and contain themselves.
 import random { Rng }
 import ../agreement { Feature, Grammar, GrammarBuilder, Sentence, group, has, part, shares }
-import ./bytecode { Interpreter }
-import ./features { assemble }
+import ./bytecode { Instruction }
+import ./features { Assembler, Symbols }
 import ./model { Entry, Model, Tree }
 
 fn pick(edit rng: Rng, choices: [Str]) -> Text { choices[rng.below(choices.size)] }
@@ -99,7 +99,6 @@ fn add_random_entry(
 // Restates a sentence's derivation in the model's terms.
 pub fn tree_of(sentence: Sentence, model: Model) -> Tree {
   tables = sentence.grammar.tables
-  var symbols = copy tables.symbols, interpreter = Interpreter()
   var tree = Tree(), nodes: List<Text> = ["top"], position = 0
   for id in sentence.derivation {
     production = tables.productions[id]
@@ -107,7 +106,7 @@ pub fn tree_of(sentence: Sentence, model: Model) -> Tree {
       :rule(name) => entry.name == name
       :words(..) => entry.name == sentence.word(position)
         and entry.category == tables.categories[production.category].name
-        and assemble([entry.features[..]], edit symbols, edit interpreter) == production.code
+        and code_of(entry, tables.symbols) == production.code
     })
 
     node = nodes.pop() else panic("a derivation is one tree")
@@ -118,6 +117,12 @@ pub fn tree_of(sentence: Sentence, model: Model) -> Tree {
 
   expect nodes.is_empty() and position == sentence.word_count()
   tree
+}
+
+fn code_of(entry: Entry, symbols: Symbols) -> List<Instruction> {
+  var assembler = Assembler(symbols)
+  assembler.assemble([entry.features[..]])
+  assembler.code
 }
 
 pub fn random_row(edit rng: Rng, size: Size) -> List<Text> {

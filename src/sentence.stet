@@ -23,13 +23,13 @@ pub fn Sentence.word_count(self) -> Size { @spellings.size }
 pub fn Sentence.word(self, position: Int) -> Str {
   require 0 <= position < @word_count()
 
-  @grammar.tables.spellings[@spellings[position]].text
+  @grammar.tables.texts.text(u32(@spellings[position]))
 }
 
 pub fn Sentence.words(self) -> List<Text> { List.filled_by(@word_count(), at => Text(@word(at))) }
 
 // Returns the words with a space between each two.
-pub fn Sentence.text(self) -> Text { List.filled_by(@word_count(), at => @word(at)).join(" ") }
+pub fn Sentence.text(self) -> Text { @grammar.tables.texts.join(@spellings.map(id => u32(id))) }
 
 internal fn Sentence.spellings_with(self, position: Int, word: SpellingId) -> List<SpellingId> {
   var spellings = @spellings
