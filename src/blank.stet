@@ -3,9 +3,11 @@
 import ./bytecode { Interpreter }
 import ./cells { Cell }
 import ./clash { Clash, Side, Source }
-import ./grammar { CategoryId, ProductionId, SpellingId, Tables }
+import ./dictionary { SpellingId }
+import ./names { Names }
 import ./marks { Marks }
 import ./sentence { Sentence }
+import ./syntax { CategoryId, ProductionId, Syntax }
 
 // The instruction that gave a cell its content. `position` is none for a rule.
 data Origin { production: ProductionId, register: u32, position: u32? }
@@ -27,43 +29,43 @@ internal fn Blank.new() -> Blank { Blank {} }
 // Runs the sentence's derivation again, apart from the word at `position`. A value is credited to
 // whatever states it first, so the rules go first, and then the words from the nearest outward.
 internal fn Blank.open(edit self, sentence: Sentence, position: Int) {
-  tables = sentence.grammar.tables
+  syntax = sentence.grammar.syntax
   @position = position
   @leaves.clear()
   @origins.keep_oldest(0)
   @interpreter.cells.clear()
-  @make_room(tables)
+  @make_room(syntax)
 
   var goals: List<Cell> = [@interpreter.cells.add_root()]
-  @make_room(tables)
+  @make_room(syntax)
   for id in sentence.derivation {
     cell = goals.pop() else panic("a derivation is one tree")
-    part_count = tables.productions[id].parts.size
+    part_count = syntax.productions[id].parts.size
     if part_count == 0 {
       @leaves.push(Leaf { reading: id, cell })
       continue
     }
 
-    @replay(tables, id, cell, none)
+    @replay(syntax, id, cell, none)
     for root in reverse 1..=part_count { goals.push(@interpreter.register(root)) }
   }
 
   for distance in 1..@leaves.size {
     for at in [position - distance, position + distance] {
-      if @leaves.get(at) is some(leaf) { @replay(tables, leaf.reading, leaf.cell, u32(at)) }
+      if @leaves.get(at) is some(leaf) { @replay(syntax, leaf.reading, leaf.cell, u32(at)) }
     }
   }
 }
 
-fn Blank.replay(edit self, tables: Tables, id: ProductionId, cell: Cell, position: u32?) {
+fn Blank.replay(edit self, syntax: Syntax, id: ProductionId, cell: Cell, position: u32?) {
   if not @interpreter.attempt(id.program(), 0, cell) { panic("a sentence's own words agree") }
-  @note_origins(tables, id, position)
-  @make_room(tables)
+  @note_origins(syntax, id, position)
+  @make_room(syntax)
 }
 
-fn Blank.make_room(edit self, tables: Tables) {
-  @interpreter.make_room(tables.largest_program)
-  @origins.make_room(@interpreter.cells.size + tables.largest_program, Origin {
+fn Blank.make_room(edit self, syntax: Syntax) {
+  @interpreter.make_room(syntax.largest_program)
+  @origins.make_room(@interpreter.cells.size + syntax.largest_program, Origin {
     production: ProductionId(0),
     register: 0,
     position: none,
@@ -71,7 +73,7 @@ fn Blank.make_room(edit self, tables: Tables) {
 }
 
 // Credits the program that just ran with each symbol and group that it was the first to state.
-fn Blank.note_origins(edit self, tables: Tables, id: ProductionId, position: u32?) {
+fn Blank.note_origins(edit self, syntax: Syntax, id: ProductionId, position: u32?) {
   program = id.program()
   for at, instruction in program.code {
     @note(Origin { production: id, register: instruction.group, position })
@@ -86,19 +88,19 @@ fn Blank.note(edit self, origin: Origin) {
   if @origins.get(cell) is none { @origins.set(cell, origin) }
 }
 
-internal fn Blank.category(self, tables: Tables) -> CategoryId {
+internal fn Blank.category(self, syntax: Syntax) -> CategoryId {
   @leaves[@position].reading.category
 }
 
 // Finds the reading that breaks the fewest agreements, among those of the blank's category.
-internal fn Blank.closest(edit self, tables: Tables, readings: [ProductionId]) -> Miss? {
+internal fn Blank.closest(edit self, syntax: Syntax, readings: [ProductionId]) -> Miss? {
   claim never allocates
   claim @interpreter.cells.is_back_to(old @interpreter.cells)
 
   var best: Miss? = none
   before = @interpreter.cells.checkpoint()
   for reading in readings {
-    if reading.category != @category(tables) { continue }
+    if reading.category != @category(syntax) { continue }
     word = @interpreter.load(reading.program())
     broken = @interpreter.cells.merge_despite_clashes(word, @leaves[@position].cell)
     @interpreter.cells.rewind(before)
@@ -113,20 +115,21 @@ internal fn Blank.closest(edit self, tables: Tables, readings: [ProductionId]) -
 // has that word in the blank.
 internal fn Blank.explain(
   edit self,
-  tables: Tables,
+  syntax: Syntax,
   reading: ProductionId,
+  spellings: Names,
   words: [SpellingId],
 ) -> List<Clash> {
   before = @interpreter.cells.checkpoint()
   origins_before = @origins.live
   word = @interpreter.load(reading.program())
-  @note_origins(tables, reading, u32(@position))
+  @note_origins(syntax, reading, u32(@position))
 
   broken = @interpreter.cells.merge_despite_clashes(word, @leaves[@position].cell)
   var clashes = List.filled_by(broken, at => {
     pair = @interpreter.cells.clash(at)
-    left = @side(tables, pair.left, words)
-    right = @side(tables, pair.right, words)
+    left = @side(syntax, pair.left, spellings, words)
+    right = @side(syntax, pair.right, spellings, words)
     is_chosen = right.source is :word(position, _) and position == @position
     if is_chosen {
       Clash { first: right, second: left }
@@ -141,30 +144,24 @@ internal fn Blank.explain(
   clashes
 }
 
-fn Blank.side(self, tables: Tables, cell: Cell, words: [SpellingId]) -> Side {
+fn Blank.side(self, syntax: Syntax, cell: Cell, spellings: Names, words: [SpellingId]) -> Side {
   origin = @origins.get(cell) else panic("only a cell that was given content can clash")
-  production = tables.productions[origin.production]
+  production = syntax.productions[origin.production]
   program = production.program()
 
-  source: Source = match production.kind {
-    :words(_) => {
-      position = origin.position else panic("a word has a position")
-      :word(position, tables.texts.text(u32(words[position])))
-    }
-    :rule(name) => {
-      root = program.root_of(origin.register)
-      :rule(
-        name,
-        if root == 0 { production.category.name } else { production.parts[root - 1].name },
-      )
-    }
+  source: Source = if origin.position is some(position) {
+    :word(position, spellings.text(words[position]))
+  } else {
+    root = program.root_of(origin.register)
+    category = if root == 0 { production.category } else { production.parts[root - 1] }
+    :rule(production.name, category.name)
   }
 
   value: Text? = if @interpreter.cells.content(cell) is some(:symbol(symbol)) {
-    tables.symbols.text(symbol)
+    syntax.symbols.text(symbol)
   } else {
     none
   }
 
-  Side { source, path: tables.symbols.path(program, origin.register), value }
+  Side { source, path: syntax.symbols.path(program, origin.register), value }
 }

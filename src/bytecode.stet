@@ -1,6 +1,7 @@
 // The bytecode, and its interpreter. Words, rules and parsed phrases are all programs. A program
 // never becomes part of the graph. It's only read, while its instructions leave marks on cells.
 import ./cells { Cell, Cells, Symbol }
+import ./interner { Hashed }
 
 // A program starts with its roots in the first registers. Root 0 is the word or phrase itself, and
 // a rule has one more for each of its parts. Each instruction then fills the next register.
@@ -9,6 +10,18 @@ internal type Register = u32
 // Finds or adds the feature `name` of the cell in `group`, and unifies it with `operand`.
 internal data Instruction { group: Register, name: Symbol, operand: Operand }
 internal type Operand = anything | symbol(Symbol) | same_as(Register)
+
+pub Instruction is Hashed {
+  fn bits(self) -> u64 {
+    operand: u64 = match @operand {
+      :anything => 0
+      :symbol(symbol) => 2 * u64(u32(symbol)) + 1
+      :same_as(register) => 2 * u64(register)
+    }
+
+    (u64(@group) <<% 48) ^ (u64(u32(@name)) << 24) ^ operand
+  }
+}
 
 internal data Program { roots: Int, code: [Instruction] }
 

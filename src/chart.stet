@@ -5,7 +5,7 @@ import ./budget { Budget, GaveUp }
 import ./bytecode { Instruction, Interpreter, Program }
 import ./cells { Cell }
 import ./copier { Copier }
-import ./grammar { CategoryId, ProductionId, SpellingId, Tables }
+import ./syntax { CategoryId, KindId, ProductionId, Syntax }
 
 type EdgeId = index of Chart.edges
 
@@ -46,16 +46,16 @@ internal fn Chart.new() -> Chart { Chart {} }
 // Returns a derivation of the words, if they have one.
 internal fn Chart.parse(
   edit self,
-  tables: Tables,
+  syntax: Syntax,
   category: CategoryId,
-  words: [SpellingId],
+  words: [KindId],
   edit interpreter: Interpreter,
   edit budget: Budget,
 ) -> List<ProductionId>? fails GaveUp {
   @edges.clear()
   @code.clear()
   @waiting.clear()
-  @largest_program = tables.largest_program
+  @largest_program = syntax.largest_program
   interpreter.cells.clear()
   interpreter.make_room(2 * @largest_program)
 
@@ -65,20 +65,20 @@ internal fn Chart.parse(
     @latest.clear()
 
     var visited = @edges.size
-    for reading in word.readings { @add_word(tables, reading) }
+    for reading in syntax.kinds.row(word) { @add_word(syntax, reading) }
     while visited < @edges.size {
       id = EdgeId(visited)
       visited += 1
       :complete(found) = @edges[id].state else continue
       if found == category and @edges[id].start == 0 and @words_left == 0 { return @derivation(id) }
-      @use_phrase(tables, id, found, edit interpreter, edit budget)
+      @use_phrase(syntax, id, found, edit interpreter, edit budget)
     }
   }
 
   none
 }
 
-fn Chart.add_word(edit self, tables: Tables, reading: ProductionId) {
+fn Chart.add_word(edit self, syntax: Syntax, reading: ProductionId) {
   code_start = @code.size
   @code.extend(reading.code)
   @edges.push(Edge {
@@ -95,7 +95,7 @@ fn Chart.add_word(edit self, tables: Tables, reading: ProductionId) {
 // it starts.
 fn Chart.use_phrase(
   edit self,
-  tables: Tables,
+  syntax: Syntax,
   phrase: EdgeId,
   category: CategoryId,
   edit interpreter: Interpreter,
@@ -107,7 +107,7 @@ fn Chart.use_phrase(
 
   for rule in category.rules_begun {
     if @attempt(rule.program(), cell, edit interpreter, edit budget) {
-      @add_match(tables, rule, none, phrase, edit interpreter, edit budget)
+      @add_match(syntax, rule, none, phrase, edit interpreter, edit budget)
       interpreter.cells.rewind(loaded)
     }
   }
@@ -115,7 +115,7 @@ fn Chart.use_phrase(
   var next = @waiting.get((@edges[phrase].start, category))
   while next is some(id) {
     if @attempt(@program(id), cell, edit interpreter, edit budget) {
-      @add_match(tables, @edges[id].production, id, phrase, edit interpreter, edit budget)
+      @add_match(syntax, @edges[id].production, id, phrase, edit interpreter, edit budget)
       interpreter.cells.rewind(loaded)
     }
 
@@ -140,7 +140,7 @@ fn Chart.attempt(
 // Keeps the result of the attempt that just succeeded, unless the chart already has it.
 fn Chart.add_match(
   edit self,
-  tables: Tables,
+  syntax: Syntax,
   rule: ProductionId,
   previous: EdgeId?,
   last_part: EdgeId,

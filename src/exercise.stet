@@ -58,7 +58,7 @@ pub fn Machine.exercise(
 }
 
 // Some spellings that have the same readings, and those of them that haven't been drawn.
-data Pool { set: WordSetId, undrawn: Shuffle }
+data Pool { set: u32, undrawn: Shuffle }
 
 // Returns different words that each break one agreement at `position`. There are `max_choices` of
 // them, unless the dictionary has fewer. Other forms of the right word come first.
@@ -70,9 +70,10 @@ pub fn Machine.wrong_choices(
 ) -> List<WrongChoice> fails GaveUp {
   require 0 <= position < sentence.word_count()
 
-  tables = sentence.grammar.tables
+  Grammar { syntax, lexicon } = sentence.grammar
   @blank.open(sentence, position)
-  var found = Map<SpellingId, Clash>(), forms = tables.forms_of(sentence.spellings[position])
+  var found = Map<SpellingId, Clash>(), forms = List<SpellingId>()
+  lexicon.list_forms(sentence.spellings[position], edit forms)
   @rng.shuffle(edit forms)
   for form in forms {
     if found.size == max_choices { break }
@@ -81,20 +82,20 @@ pub fn Machine.wrong_choices(
 
   // If one word of a set isn't a wrong choice then none is, so each set is tried once. Those that
   // gave a choice then take turns, which keeps the mistakes varied.
-  sets = tables.categories[@blank.category(tables)].word_sets
-  var untried = Shuffle(u32(sets.size), edit @rng), fruitful = Deque<Pool>()
+  sets = lexicon.shelves[Int(@blank.category(syntax))].word_sets
+  var untried = Shuffle(u32(sets.count()), edit @rng), fruitful = Deque<Pool>()
   while found.size < max_choices {
     var pool = if untried.next() is some(at) {
-      Pool { set: sets[at], undrawn: Shuffle(u32(tables.word_sets[sets[at]].size), edit @rng) }
+      Pool { set: at, undrawn: Shuffle(u32(sets.row(at).size), edit @rng) }
     } else {
       fruitful.pop_front() else break
     }
 
     drawn = pool.undrawn.next() else continue
-    if @offer(sentence, tables.word_sets[pool.set][drawn], edit found) { fruitful.push_back(pool) }
+    if @offer(sentence, sets.row(pool.set)[drawn], edit found) { fruitful.push_back(pool) }
   }
 
-  found.map((spelling, clash) => WrongChoice { word: tables.texts.text(u32(spelling)), clash })
+  found.map((spelling, clash) => WrongChoice { word: lexicon.spellings.text(spelling), clash })
 }
 
 // Returns whether a word is a wrong choice for the open blank, and if it is, adds it to `found`.
@@ -105,20 +106,21 @@ fn Machine.offer(
   edit found: Map<SpellingId, Clash>,
 ) -> Bool fails GaveUp {
   // A word is only added after a parse of the whole sentence with that word has found nothing.
-  claim before Blank.explain(_, _, _, explained) {
+  claim before Blank.explain(_, _, _, _, explained) {
     last Machine.is_sentence(_, _, explained) returned false
   }
 
   if found.has(spelling) { return true }
 
-  tables = sentence.grammar.tables
-  miss = @blank.closest(tables, tables.spellings[spelling].readings) else return false
+  Grammar { syntax, lexicon } = sentence.grammar
+  miss = @blank.closest(syntax, syntax.kinds.row(lexicon.kinds[spelling])) else return false
   if miss.broken != 1 { return false }
 
   words = sentence.spellings_with(@blank.position, spelling)
   if @is_sentence(sentence, words) { return false }
 
-  [clash] = @blank.explain(tables, miss.reading, words) else panic("it breaks one agreement")
+  [clash] = @blank.explain(syntax, miss.reading, lexicon.spellings, words)
+    else panic("it breaks one agreement")
   found[spelling] = clash
   true
 }

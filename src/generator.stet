@@ -4,8 +4,9 @@ import random { Rng }
 import ./budget { Budget, GaveUp }
 import ./bytecode { Interpreter }
 import ./cells { Cell, Checkpoint }
-import ./grammar { CategoryId, ProductionId, Tables }
+import ./lexicon { Lexicon }
 import ./shuffle { Shuffle }
+import ./syntax { CategoryId, ProductionId, Syntax }
 
 // The dead ends that the shortest run may meet before the search starts again.
 const least_patience = 16
@@ -15,9 +16,11 @@ const least_patience = 16
 data Goal { category: CategoryId, cell: Cell, next: u32? }
 
 // A goal, the productions that it has left to try, and the state to try each from.
-data Choice {
+internal data Choice {
   goal: Goal,
   untried: Shuffle,
+  // The entry that was tried last, as a row of the lexicon's words.
+  entry: Int = 0,
   checkpoint: Checkpoint,
   goal_count: Size,
   // How many words the sentence can gain, beyond the fewest that its goals need.
@@ -28,7 +31,7 @@ type Progress = matched(ProductionId) | exhausted | out_of_patience
 
 internal type Generator {
   goals: List<Goal> = [],
-  choices: List<Choice> = [],
+  internal readonly choices: List<Choice> = [],
   // The production that each choice took, which is the tree in preorder.
   internal readonly derivation: List<ProductionId> = [],
   patience: Int = 0,
@@ -39,7 +42,8 @@ internal fn Generator.new() -> Generator { Generator {} }
 // Fills in `derivation`, or returns false if the category has no phrase that's short enough.
 internal fn Generator.search(
   edit self,
-  tables: Tables,
+  syntax: Syntax,
+  lexicon: Lexicon,
   category: CategoryId,
   max_words: Size,
   edit interpreter: Interpreter,
@@ -58,11 +62,13 @@ internal fn Generator.search(
     interpreter.cells.clear()
     interpreter.make_room(1)
     root = Goal { category, cell: interpreter.cells.add_root(), next: none }
-    @open(tables, root, max_words - category.shortest, edit interpreter, edit rng)
+    @open(syntax, lexicon, root, max_words - category.shortest, edit interpreter, edit rng)
 
     loop {
-      match @find_match(tables, edit interpreter, edit budget) {
-        :matched(id) => if not @advance(tables, id, edit interpreter, edit rng) { return true }
+      match @find_match(syntax, lexicon, edit interpreter, edit budget) {
+        :matched(id) => if not @advance(syntax, lexicon, id, edit interpreter, edit rng) {
+          return true
+        }
         :exhausted => return false
         :out_of_patience => break
       }
@@ -79,7 +85,8 @@ internal fn Generator.search(
 // Tries productions, and backs out of dead ends, until an attempt succeeds.
 fn Generator.find_match(
   edit self,
-  tables: Tables,
+  syntax: Syntax,
+  lexicon: Lexicon,
   edit interpreter: Interpreter,
   edit budget: Budget,
 ) -> Progress fails GaveUp {
@@ -88,10 +95,12 @@ fn Generator.find_match(
   while not @choices.is_empty() {
     edit choice = @choices[@choices.size - 1]
     interpreter.cells.rewind(choice.checkpoint)
-    category = tables.categories[choice.goal.category]
+    category = syntax.categories[choice.goal.category]
     while choice.untried.next() is some(at) {
       budget.spend()
-      id = category.productions[at]
+      shelf = lexicon.shelves[Int(choice.goal.category)]
+      choice.entry = shelf.first_entry + at
+      id = shelf.productions[at]
       if id.shortest - category.shortest > choice.spare_words { continue }
       if interpreter.attempt(id.program(), 0, choice.goal.cell) { return :matched(id) }
     }
@@ -108,7 +117,8 @@ fn Generator.find_match(
 // goal. Returns false if there's none, and so the derivation is complete.
 fn Generator.advance(
   edit self,
-  tables: Tables,
+  syntax: Syntax,
+  lexicon: Lexicon,
   id: ProductionId,
   edit interpreter: Interpreter,
   edit rng: Rng,
@@ -126,23 +136,24 @@ fn Generator.advance(
 
   goal = @goals[next else return false]
   spare_words = choice.spare_words - (id.shortest - choice.goal.category.shortest)
-  @open(tables, goal, spare_words, edit interpreter, edit rng)
+  @open(syntax, lexicon, goal, spare_words, edit interpreter, edit rng)
   true
 }
 
 // Makes room ahead of all the choice's attempts, so that none of them has to.
 fn Generator.open(
   edit self,
-  tables: Tables,
+  syntax: Syntax,
+  lexicon: Lexicon,
   goal: Goal,
   spare_words: Int,
   edit interpreter: Interpreter,
   edit rng: Rng,
 ) {
-  interpreter.make_room(tables.largest_program)
+  interpreter.make_room(syntax.largest_program)
   @choices.push(Choice {
     goal,
-    untried: Shuffle(u32(goal.category.productions.size), edit rng),
+    untried: Shuffle(u32(lexicon.shelves[Int(goal.category)].productions.size), edit rng),
     checkpoint: interpreter.cells.checkpoint(),
     goal_count: @goals.size,
     spare_words,

@@ -5,9 +5,26 @@ test "words with the same features are one production, and a spelling can have s
   for spelling in ["dog", "cat", "sheep"] { builder.add_word(spelling, "noun", [has("n", "one")]) }
   builder.add_word("sheep", "noun", [has("n", "many")])
   builder.add_word("dog", "verb", [has("n", "one")])
-  grammar = builder.compile()
-  expect grammar.tables.productions.size == 3
-  expect grammar.tables.spellings.map(spelling => spelling.readings.size) == [2, 1, 2]
+  builder.add_rule("one", "s", [], [part("noun", [has("n", "one")])])
+  Grammar { syntax, lexicon } = builder.compile()
+  expect syntax.productions.count(production => production.parts.is_empty()) == 3
+  expect lexicon.kinds.map(kind => syntax.kinds.row(kind).size) == [2, 1, 2]
+}
+
+// Returns how many productions two words have between them, if one rule asks this of them.
+fn productions_for(needs: List<Feature>, path: Str, extra: List<Feature> = []) -> Int {
+  var builder = GrammarBuilder()
+  for word in ["dog", "cat"] { builder.add_word(word, "noun", [has(path, word)] + extra) }
+  builder.add_rule("rule", "s", [], [part("noun", needs)])
+  builder.compile().syntax.productions.size - 1
+}
+
+test "words are told apart only by features that a rule could see" {
+  expect productions_for([has("n", "one")], "gloss") == 1
+  expect productions_for([has("a.n", "one")], "a.gloss") == 1
+  expect productions_for([has("gloss", "dog")], "gloss") == 2
+  expect productions_for([shares("a", "t"), shares("b", "t")], each("a.gloss", "b.gloss")) == 2
+  expect productions_for([has("n", "dog")], "gloss", [shares("gloss", "t"), shares("n", "t")]) == 2
 }
 
 test "a word or a rule that's refused leaves nothing behind" {
@@ -27,7 +44,7 @@ test "a word or a rule that's refused leaves nothing behind" {
   ) fails :bad_rule("clause", :lone_tag("number"))
 
   grammar = builder.compile()
-  expect grammar.tables.categories.is_empty() and grammar.tables.spellings.is_empty()
+  expect grammar.syntax.categories.is_empty() and grammar.lexicon.spellings.count() == 0
 }
 
 test "a misspelled category is named" {
@@ -44,7 +61,7 @@ test "a category that never gets down to words is refused until it does" {
   builder.add_word("dog", "noun", [])
   expect builder.compile() fails :no_words(_)
   builder.add_rule("two", "list", [], [part("noun"), part("noun")])
-  expect builder.compile().tables.categories.map(category => category.shortest) == [4, 2, 1]
+  expect builder.compile().syntax.categories.map(category => category.shortest) == [4, 2, 1]
 }
 
 test "rules of one part can't lead in a circle" {

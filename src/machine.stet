@@ -8,9 +8,11 @@ import ./bytecode { Interpreter }
 import ./chart { Chart }
 import ./clash { Clash, Verdict }
 import ./generator { Generator }
-import ./grammar { CategoryId, Grammar, SpellingId, WordSetId }
+import ./dictionary { SpellingId }
+import ./grammar { Grammar }
 import ./sentence { Sentence }
 import ./shuffle { Shuffle }
+import ./syntax { CategoryId }
 
 const default_max_words = 12
 const default_max_choices = 3
@@ -57,7 +59,8 @@ pub fn Machine.generate(
   root = find_category(grammar, category)
   var budget = Budget { max_steps: @max_steps }
   if not @generator.search(
-    grammar.tables,
+    grammar.syntax,
+    grammar.lexicon,
     root,
     max_words,
     edit @interpreter,
@@ -67,8 +70,9 @@ pub fn Machine.generate(
     fail NoSentence { max_words }
   }
 
-  spellings = @generator.derivation.filter_map(id => {
-    :words(words) = grammar.tables.productions[id].kind else return none
+  spellings = @generator.choices.filter_map(choice => {
+    words = grammar.lexicon.words.row(choice.entry)
+    if words.is_empty() { return none }
     words[@rng.below(words.size)]
   })
 
@@ -81,11 +85,10 @@ pub fn Machine.parse(edit self, grammar: Grammar, category: Str, text: Str) -> S
     fails UnknownCategory | GaveUp {
   root = find_category(grammar, category)
   var spellings = List<SpellingId>(), budget = Budget { max_steps: @max_steps }
-  for word in text.words() {
-    spellings.push(SpellingId(try grammar.tables.texts.find(word)))
-  }
+  for word in text.words() { spellings.push(try grammar.lexicon.spellings.find(word)) }
 
-  derivation = try @chart.parse(grammar.tables, root, spellings, edit @interpreter, edit budget)
+  kinds = spellings.map(spelling => grammar.lexicon.kinds[spelling])
+  derivation = try @chart.parse(grammar.syntax, root, kinds, edit @interpreter, edit budget)
   Sentence(grammar, derivation, spellings)
 }
 
@@ -99,27 +102,28 @@ pub fn Machine.judge(edit self, sentence: Sentence, position: Int, word: Str) ->
     last Machine.is_sentence returned false
   }
 
-  tables = sentence.grammar.tables
-  spelling = SpellingId(tables.texts.find(word) else return :unknown_word)
+  Grammar { syntax, lexicon } = sentence.grammar
+  spelling = lexicon.spellings.find(word) else return :unknown_word
   @blank.open(sentence, position)
-  closest = @blank.closest(tables, tables.spellings[spelling].readings)
+  closest = @blank.closest(syntax, syntax.kinds.row(lexicon.kinds[spelling]))
   if closest is some(miss) and miss.broken == 0 { return :fits }
 
   words = sentence.spellings_with(position, spelling)
   if @is_sentence(sentence, words) { return :fits }
-  miss = closest else return :wrong_category(tables.categories[@blank.category(tables)].name)
-  :clashes(@blank.explain(tables, miss.reading, words))
+  miss = closest else return :wrong_category(syntax.categories[@blank.category(syntax)].name)
+  :clashes(@blank.explain(syntax, miss.reading, lexicon.spellings, words))
 }
 
 // A word that clashes with the sentence as it was made may still fit, if it or its neighbors are
 // read another way. Only a full parse can rule that out.
 fn Machine.is_sentence(edit self, like: Sentence, words: [SpellingId]) -> Bool fails GaveUp {
-  tables = like.grammar.tables
-  root = tables.productions[like.derivation[0]].category
+  syntax = like.grammar.syntax
+  root = syntax.productions[like.derivation[0]].category
   var budget = Budget { max_steps: @max_steps }
-  @chart.parse(tables, root, words, edit @interpreter, edit budget) is not none
+  kinds = words.map(spelling => like.grammar.lexicon.kinds[spelling])
+  @chart.parse(syntax, root, kinds, edit @interpreter, edit budget) is not none
 }
 
 fn find_category(grammar: Grammar, category: Str) -> CategoryId fails UnknownCategory {
-  grammar.tables.category_ids.get(category) else fail UnknownCategory { category }
+  CategoryId(grammar.syntax.category_names.find(category) else fail UnknownCategory { category })
 }

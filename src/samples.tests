@@ -5,6 +5,7 @@ import ../agreement { Feature, Grammar, GrammarBuilder, Sentence, group, has, pa
 import ./bytecode { Instruction }
 import ./features { Assembler, Symbols }
 import ./model { Entry, Model, Tree }
+import ./visible { Mentions }
 
 fn pick(edit rng: Rng, choices: [Str]) -> Text { choices[rng.below(choices.size)] }
 
@@ -98,15 +99,18 @@ fn add_random_entry(
 
 // Restates a sentence's derivation in the model's terms.
 pub fn tree_of(sentence: Sentence, model: Model) -> Tree {
-  tables = sentence.grammar.tables
+  syntax = sentence.grammar.syntax
+  mentions =
+    Mentions(syntax.categories.size, syntax.productions.filter(each_one => each_one.name != ""))
   var tree = Tree(), nodes: List<Text> = ["top"], position = 0
   for id in sentence.derivation {
-    production = tables.productions[id]
-    number = model.entries.find_where(entry => match production.kind {
-      :rule(name) => entry.name == name
-      :words(..) => entry.name == sentence.word(position)
-        and entry.category == tables.categories[production.category].name
-        and code_of(entry, tables.symbols) == production.code
+    production = syntax.productions[id]
+    number = model.entries.find_where(entry => {
+      if not production.parts.is_empty() { return entry.name == production.name }
+      entry.name == sentence.word(position)
+        and entry.category == syntax.categories[production.category].name
+        and mentions.visible(production.category, code_of(entry, syntax.symbols)).code
+          == production.code
     })
 
     node = nodes.pop() else panic("a derivation is one tree")

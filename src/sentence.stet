@@ -1,4 +1,6 @@
-import ./grammar { Grammar, ProductionId, SpellingId }
+import ./dictionary { SpellingId }
+import ./grammar { Grammar }
+import ./syntax { ProductionId }
 
 // Words that agree, and the rules that put them together. It keeps hold of its grammar, so it can't
 // be judged by another one.
@@ -23,13 +25,13 @@ pub fn Sentence.word_count(self) -> Size { @spellings.size }
 pub fn Sentence.word(self, position: Int) -> Str {
   require 0 <= position < @word_count()
 
-  @grammar.tables.texts.text(u32(@spellings[position]))
+  @grammar.lexicon.spellings.text(@spellings[position])
 }
 
 pub fn Sentence.words(self) -> List<Text> { List.filled_by(@word_count(), at => Text(@word(at))) }
 
 // Returns the words with a space between each two.
-pub fn Sentence.text(self) -> Text { @grammar.tables.texts.join(@spellings.map(id => u32(id))) }
+pub fn Sentence.text(self) -> Text { @grammar.lexicon.spellings.join(@spellings) }
 
 internal fn Sentence.spellings_with(self, position: Int, word: SpellingId) -> List<SpellingId> {
   var spellings = @spellings

@@ -1,0 +1,72 @@
+// What an author has added so far, packed small. A word's code is split into its values and its
+// shape, which is the rest. Thousands of words have the same shape.
+import ./bytecode { Instruction }
+import ./cells { Symbol }
+import ./interner { Interner }
+import ./names { Names }
+import ./syntax { CategoryId, ProductionId }
+
+internal type SpellingId = u32
+
+// One of the ways to make a category: a rule, or all the words that have exactly the same features.
+internal type EntryId = u32
+
+internal data Reading { entry: EntryId, spelling: SpellingId, lemma: u32 }
+
+// A rule's entry has this label, and its row is its production.
+internal const rule_label: u32 = 0xffff_ffff
+
+internal type Dictionary {
+  // Code with 0 for every value, labeled by its category.
+  internal shapes: Interner<Instruction> = Interner(),
+  // Values, labeled by their shape.
+  internal entries: Interner<u32> = Interner(),
+  internal spellings: Names = Names(),
+  internal lemmas: Names = Names(),
+  internal readings: List<Reading> = [],
+  shape: List<Instruction> = [],
+  values: List<u32> = [],
+}
+
+internal fn Dictionary.new() -> Dictionary { Dictionary {} }
+
+internal fn Dictionary.add_word(
+  edit self,
+  spelling: Str,
+  lemma: Str,
+  category: CategoryId,
+  code: [Instruction],
+) {
+  @shape.clear()
+  @values.clear()
+  for instruction in code {
+    if instruction.operand is :symbol(value) {
+      @values.push(u32(value))
+      @shape.push(Instruction { ..instruction, operand: :symbol(0) })
+    } else {
+      @shape.push(instruction)
+    }
+  }
+
+  @readings.push(Reading {
+    entry: @entries.intern(@shapes.intern(u32(category), @shape), @values),
+    spelling: @spellings.intern(spelling),
+    lemma: @lemmas.intern(lemma),
+  })
+}
+
+internal fn Dictionary.add_rule(edit self, rule: ProductionId) {
+  _ = @entries.intern(rule_label, [u32(rule)])
+}
+
+// Puts values back into a shape.
+internal fn fill(shape: [Instruction], values: [u32]) -> List<Instruction> {
+  var code = shape.list(), used = 0
+  for edit instruction in code {
+    if instruction.operand is not :symbol(_) { continue }
+    instruction.operand = :symbol(Symbol(values[used]))
+    used += 1
+  }
+
+  code
+}

@@ -1,0 +1,52 @@
+// Numbers rows of items from 0, in the order that they first come, and keeps each row once. A row
+// has a label too, which counts as part of it.
+import ./probes { Probes, mix }
+
+internal trait Hashed { bits(self) -> u64 }
+
+pub u32 is Hashed {
+  fn bits(self) -> u64 { self }
+}
+
+data Head { label: u32, end: u32 }
+
+internal type Interner<T: Plain + Equal + Hashed> {
+  // The first head only marks where the first row starts.
+  heads: List<Head> = [Head { label: 0, end: 0 }],
+  items: List<T> = [],
+  probes: Probes = Probes(),
+}
+
+internal fn Interner.new() -> Interner<T> { Interner {} }
+
+internal inline fn Interner.count(self) -> Int { @heads.size - 1 }
+
+internal inline fn Interner.item_count(self) -> Size { @items.size }
+
+internal inline fn Interner.label(self, number: Int) -> u32 { @heads[number + 1].label }
+
+internal inline fn Interner.row(self, number: Int) -> [T] {
+  @items[@heads[number].end..@heads[number + 1].end]
+}
+
+internal fn Interner.intern(edit self, label: u32, row: [T]) -> u32 {
+  hash = hash_of(label, row)
+  known = @probes.find(hash, number => @label(number) == label and @row(number) == row)
+  if known is some(number) { return number }
+
+  @items.extend(row)
+  @heads.push(Head { label, end: u32(@items.size) })
+  @probes.add(hash, earlier => {
+    (start, head) = (@heads[earlier].end, @heads[earlier + 1])
+    hash_of(head.label, @items[start..head.end])
+  })
+}
+
+inline fn hash_of<T: Plain + Hashed>(label: u32, row: [T]) -> u64 {
+  var hash = u64(label)
+  for item in row {
+    hash = ((hash *% 0xff51_afd7_ed55_8ccd).rotate_left(29)) ^ item.bits()
+  }
+
+  mix(hash, u64(row.size))
+}

@@ -1,0 +1,194 @@
+// The tables that lead from a spelling to what the rules see of it, and back.
+import ./bytecode { Instruction }
+import ./dictionary { Dictionary, EntryId, Reading, SpellingId, fill, rule_label }
+import ./interner { Interner }
+import ./names { Names }
+import ./rows { Rows }
+import ./syntax { CategoryId, KindId, Production, ProductionId, Syntax }
+import ./visible { Mentions }
+
+// A category's entries, in the order that they were added, and its words.
+internal data Shelf {
+  // The number of its first entry in `Lexicon.words`.
+  first_entry: Size = 0,
+  productions: List<ProductionId> = [],
+  // Its spellings, in sets that have exactly the same entries.
+  word_sets: Rows,
+}
+
+internal type Lexicon {
+  internal readonly spellings: Names,
+  internal readonly kinds: List<KindId> = [],
+  internal readonly shelves: List<Shelf>,
+  // The spellings of each entry, shelf by shelf.
+  internal readonly words: Rows = Rows(0),
+  // The lemmas of each spelling, and the spellings of each lemma.
+  lemmas: Rows = Rows(0),
+  forms: Rows = Rows(0),
+}
+
+// Replaces `forms` with each spelling that shares a lemma with this one, including itself.
+internal fn Lexicon.list_forms(self, spelling: SpellingId, edit forms: List<SpellingId>) {
+  forms.clear()
+  for lemma in @lemmas.row(spelling) { forms.extend(@forms.row(lemma)) }
+}
+
+// Gives `syntax` its words' productions and kinds too. Each of the dictionary's tables is freed as
+// soon as it's been used, since this is when a program needs the most memory.
+internal fn Lexicon.new(take dictionary: Dictionary, edit syntax: Syntax) -> Lexicon {
+  Dictionary { shapes, entries, spellings, lemmas, readings, .. } = take dictionary
+  (spelling_count, lemma_count) = (spellings.count(), lemmas.count())
+  drop(lemmas)
+  productions = classify(shapes, entries, edit syntax)
+  drop(entries)
+
+  shelves = List.filled(syntax.categories.size, Shelf { word_sets: Rows(spelling_count) })
+  var lexicon = Lexicon { spellings, shelves }
+  places = lexicon.shelve(productions, syntax)
+  lexicon.words = Rows.gather(
+    places.size,
+    spelling_count,
+    readings.size,
+    at => places[readings[at].entry],
+    at => readings[at].spelling,
+  )
+
+  by_spelling = Rows.gather(
+    spelling_count,
+    readings.size,
+    readings.size,
+    at => readings[at].spelling,
+    at => u32(at),
+  )
+  lexicon.find_kinds(readings, by_spelling, productions, edit syntax)
+  lexicon.gather_word_sets(readings, by_spelling, places, syntax)
+  drop(places)
+  drop(productions)
+  lexicon.gather_forms(readings, by_spelling, lemma_count)
+  lexicon
+}
+
+// Returns each entry's production. Entries share one if the rules see the same in them.
+fn classify(
+  shapes: Interner<Instruction>,
+  entries: Interner<u32>,
+  edit syntax: Syntax,
+) -> List<ProductionId> {
+  rule_count = syntax.productions.size
+  mentions = Mentions(syntax.categories.size, syntax.productions)
+  var visible_shapes = Interner<Instruction>(), classes = Interner<u32>(), values = List<u32>()
+  views = List.filled_by(shapes.count(), shape => {
+    visible = mentions.visible(CategoryId(shapes.label(shape)), shapes.row(shape))
+    (visible_shapes.intern(shapes.label(shape), visible.code), visible.values)
+  })
+
+  List.filled_by(entries.count(), entry => {
+    row = entries.row(entry)
+    if entries.label(entry) == rule_label { return ProductionId(row[0]) }
+
+    (shape, kept) = views[entries.label(entry)]
+    values.clear()
+    for at in kept { values.push(row[at]) }
+    id = rule_count + classes.intern(shape, values)
+    if id < syntax.productions.size { return ProductionId(id) }
+
+    category = CategoryId(visible_shapes.label(shape))
+    syntax.add_production(Production { category, code: fill(visible_shapes.row(shape), values) })
+  })
+}
+
+// Puts each entry on its category's shelf, and returns where its spellings will be in `words`.
+fn Lexicon.shelve(edit self, productions: [ProductionId], syntax: Syntax) -> List<u32> {
+  var places = productions.map(id => {
+    edit shelf = @shelves[Int(id.category)]
+    shelf.productions.push(id)
+    u32(shelf.productions.size - 1)
+  })
+
+  var total = 0
+  for edit shelf in @shelves {
+    shelf.first_entry = total
+    total += shelf.productions.size
+  }
+
+  for entry, id in productions { places[entry] += u32(@shelves[Int(id.category)].first_entry) }
+  places
+}
+
+fn Lexicon.find_kinds(
+  edit self,
+  readings: [Reading],
+  by_spelling: Rows,
+  productions: [ProductionId],
+  edit syntax: Syntax,
+) {
+  var row = List<ProductionId>()
+  @kinds = List.filled_by(by_spelling.count(), spelling => {
+    row.clear()
+    for at in by_spelling.row(spelling) { row.push_unique(productions[readings[at].entry]) }
+    syntax.kinds.intern(0, row)
+  })
+}
+
+fn Lexicon.gather_word_sets(
+  edit self,
+  readings: [Reading],
+  by_spelling: Rows,
+  places: [u32],
+  syntax: Syntax,
+) {
+  // A spelling that has an entry to itself is alone in its set, and needs no lookup.
+  var keys = Interner<EntryId>(), key = List<EntryId>(), sharers = List<(SpellingId, u32)>()
+  for spelling in 0..by_spelling.count() {
+    row = by_spelling.row(spelling)
+    if row.any(at => @words.row(places[readings[at].entry]).size == 1) { continue }
+    key.clear()
+    for at in row { key.push_unique(readings[at].entry) }
+    key.sort()
+    sharers.push((u32(spelling), keys.intern(0, key)))
+  }
+
+  count = by_spelling.count()
+  sets = Rows.gather(keys.count(), count, sharers.size, at => sharers[at].1, at => sharers[at].0)
+  var passed = 0
+  for spelling in 0..u32(count) {
+    if sharers.get(passed) is some((sharer, set)) and sharer == spelling {
+      passed += 1
+      if sets.row(set)[0] == spelling { @add_word_set(sets.row(set), syntax) }
+    } else {
+      @add_word_set([spelling], syntax)
+    }
+  }
+}
+
+inline fn Lexicon.add_word_set(edit self, set: [SpellingId], syntax: Syntax) {
+  readings = syntax.kinds.row(@kinds[set[0]])
+  for at, reading in readings {
+    if readings[..at].any(earlier => earlier.category == reading.category) { continue }
+    @shelves[Int(reading.category)].word_sets.push(set)
+  }
+}
+
+fn Lexicon.gather_forms(edit self, readings: [Reading], by_spelling: Rows, lemma_count: Size) {
+  // A spelling is a form of a lemma once, however many of its readings say so.
+  var is_first = List.filled(readings.size, false), row = List<u32>()
+  @lemmas = Rows(lemma_count)
+  for spelling in 0..by_spelling.count() {
+    row.clear()
+    for at in by_spelling.row(spelling) {
+      if row.has(readings[at].lemma) { continue }
+      row.push(readings[at].lemma)
+      is_first[at] = true
+    }
+
+    @lemmas.push(row)
+  }
+
+  @forms = Rows.gather(
+    lemma_count,
+    by_spelling.count(),
+    readings.size,
+    at => if is_first[at] { readings[at].lemma } else { none },
+    at => readings[at].spelling,
+  )
+}

@@ -1,0 +1,107 @@
+// All of a grammar that unification can see: its categories, its rules, and its words' features.
+// Nothing here depends on how a word is spelled, so it stays small when a dictionary is large.
+import graph
+import ./bytecode { Instruction, Program }
+import ./features { Symbols }
+import ./grammar { GrammarError }
+import ./interner { Hashed, Interner }
+import ./names { Names }
+
+internal type CategoryId = index of Syntax.categories
+internal type ProductionId = index of Syntax.productions
+
+pub ProductionId is Hashed {
+  fn bits(self) -> u64 { u64(Int(self)) }
+}
+
+// Spellings are of one kind if their readings are the same productions, in the same order.
+internal type KindId = u32
+
+internal data Category {
+  name: Text,
+  productions: List<ProductionId> = [],
+  // The rules that have it as their first part.
+  rules_begun: List<ProductionId> = [],
+  // The fewest words that it can have, if features are ignored. Compiling works it out.
+  shortest: Int = 0,
+}
+
+// A rule, or all the words of a category that no rule can tell apart. Words have no parts or name.
+internal data Production {
+  category: CategoryId,
+  code: List<Instruction>,
+  name: Text = "",
+  parts: List<CategoryId> = [],
+  shortest: Int = 1,
+}
+
+internal fn Production.program(self) -> Program { Program { roots: 1 + @parts.size, code: @code } }
+
+internal data Syntax {
+  categories: List<Category> = [],
+  category_names: Names = Names(),
+  productions: List<Production> = [],
+  kinds: Interner<ProductionId> = Interner(),
+  symbols: Symbols = Symbols(),
+  largest_program: Size = 0,
+}
+
+internal inline fn Syntax.intern_category(edit self, name: Str) -> CategoryId {
+  id = CategoryId(@category_names.intern(name))
+  if Int(id) == @categories.size { @categories.push(Category { name }) }
+  id
+}
+
+internal fn Syntax.add_production(edit self, take production: Production) -> ProductionId {
+  id = ProductionId(@productions.size)
+  @categories[production.category].productions.push(id)
+  if production.parts.first() is some(first) { @categories[first].rules_begun.push(id) }
+  @largest_program = max(@largest_program, production.program().size())
+  @productions.push(production)
+  id
+}
+
+// Rules of one part that lead in a circle could pile features on a phrase forever, and then there
+// would be no telling whether a word fits.
+internal fn Syntax.refuse_cycles(self) fails GrammarError {
+  var names = List<Text>(), edges = List<(Text, Text)>()
+  for category in @categories { names.push(category.name) }
+  for production in @productions {
+    if production.parts is [only] { edges.push((production.category.name, only.name)) }
+  }
+
+  if graph.dependency_order(names, edges) is :cycle(cycle) { fail :rule_cycle(cycle) }
+}
+
+// Works out the fewest words of each category and production.
+internal fn Syntax.measure(edit self) fails GrammarError {
+  // This is most often a misspelled category, so it's named ahead of those that depend on it.
+  for category in @categories {
+    if category.productions.is_empty() { fail :no_words(category.name) }
+  }
+
+  var shortest = List<Int?>.filled(@categories.size, none), has_changed = true
+  while has_changed {
+    has_changed = false
+    for edit production in @productions {
+      production.shortest = fewest_words(production.parts, shortest) else continue
+      edit best = shortest[Int(production.category)]
+      if best is some(known) and known <= production.shortest { continue }
+      best = production.shortest
+      has_changed = true
+    }
+  }
+
+  for at, edit category in @categories {
+    category.shortest = shortest[at] else fail :no_words(category.name)
+  }
+}
+
+// The answer is a lower bound, so it's still true when it stops at the largest Int.
+fn fewest_words(parts: [CategoryId], shortest: [Int?]) -> Int? {
+  if parts.is_empty() { return 1 }
+
+  var total = 0
+  for category in parts { total = total.saturating_add(try shortest[Int(category)]) }
+  total
+}
