@@ -23,6 +23,17 @@ pub Instruction is Hashed {
   }
 }
 
+internal fn Instruction.write(self, edit bytes: List<u8>) {
+  (case, value): (u8, u32) = match @operand {
+    :anything => (0, 0)
+    :symbol(symbol) => (1, u32(symbol))
+    :same_as(register) => (2, register)
+  }
+
+  bytes.push(case)
+  for number in [@group, u32(@name), value] { bytes.put_le32(number) }
+}
+
 internal data Program { roots: Int, code: [Instruction] }
 
 // The number of registers that a program fills, which is also the most cells that it can add.

@@ -25,6 +25,8 @@ internal type Symbols { names: Names = Names() }
 
 internal fn Symbols.new() -> Symbols { Symbols {} }
 
+internal fn Symbols.count(self) -> Size { @names.count() }
+
 inline fn Symbols.intern(edit self, text: Str) -> Symbol { Symbol(@names.intern(text)) }
 
 internal inline fn Symbols.text(self, symbol: Symbol) -> Str { @names.text(u32(symbol)) }

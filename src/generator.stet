@@ -2,72 +2,83 @@
 // one whenever one exists and the budget lasts.
 import random { Rng }
 import ./budget { Budget, GaveUp }
-import ./bytecode { Interpreter }
-import ./cells { Cell, Checkpoint }
-import ./lexicon { Lexicon }
+import ./lexicon { Lexicon, shared_lane }
+import ./memo { Memo, StateId }
 import ./shuffle { Shuffle }
-import ./syntax { CategoryId, ProductionId, Syntax }
+import ./syntax { CategoryId, ProductionId, StageId, Syntax }
 
 // The dead ends that the shortest run may meet before the search starts again.
 const least_patience = 16
 
-// A phrase that's still to be made. `next` is the one to its right, so the goals form linked lists
-// that share their tails, and backtracking has none to rebuild.
-data Goal { category: CategoryId, cell: Cell, next: u32? }
+// An item whose next part is to be made. All that the sentence so far asks of that part is in the
+// item's features, so backtracking has nothing to undo.
+data Goal {
+  item: StateId,
+  stage: StageId,
+  // The choice that took the item's rule.
+  parent: u32,
+}
 
-// A goal, the productions that it has left to try, and the state to try each from.
 internal data Choice {
   goal: Goal,
   untried: Shuffle,
-  // The entry that was tried last, as a row of the lexicon's words.
-  entry: Int = 0,
-  checkpoint: Checkpoint,
-  goal_count: Size,
+  // What it took, and where that entry's spellings are in the lexicon.
+  production: ProductionId = ProductionId(0),
+  entry: u32 = 0,
   // How many words the sentence can gain, beyond the fewest that its goals need.
   spare_words: Int,
+  // How many phrases are still to be made, including this one.
+  goals_left: Int,
 }
 
-type Progress = matched(ProductionId) | exhausted | out_of_patience
+// A match has no state yet if the memo has still to keep it.
+type Progress = matched(StateId?) | exhausted | out_of_patience
 
 internal type Generator {
-  goals: List<Goal> = [],
+  // After a search, these are its tree in preorder.
   internal readonly choices: List<Choice> = [],
-  // The production that each choice took, which is the tree in preorder.
-  internal readonly derivation: List<ProductionId> = [],
   patience: Int = 0,
 }
 
 internal fn Generator.new() -> Generator { Generator {} }
 
-// Fills in `derivation`, or returns false if the category has no phrase that's short enough.
+// Fills in `choices`, or returns false if the category has no phrase that's short enough.
 internal fn Generator.search(
   edit self,
   syntax: Syntax,
   lexicon: Lexicon,
   category: CategoryId,
   max_words: Size,
-  edit interpreter: Interpreter,
+  edit memo: Memo,
   edit rng: Rng,
   edit budget: Budget,
 ) -> Bool fails GaveUp {
   // After a bad early choice, backtracking would try every way to fill the words between it and the
   // clash. So the search starts again now and then, after runs of Luby's lengths (1, 1, 2, 1, 1, 2,
   // 4 and so on), which grow until one is long enough to try everything.
-  var round = 1, run_length = 1
+  var round = 1, run_length = 1, code_needed = 0
   loop {
     @patience = least_patience * run_length
-    @goals.clear()
     @choices.clear()
-    @derivation.clear()
-    interpreter.cells.clear()
-    interpreter.make_room(1)
-    root = Goal { category, cell: interpreter.cells.add_root(), next: none }
-    @open(syntax, lexicon, root, max_words - category.shortest, edit interpreter, edit rng)
+    root = Goal { item: memo.goal(syntax, category), stage: syntax.goal_stage(category), parent: 0 }
+    @open(syntax, lexicon, root, max_words - category.shortest, 1, edit rng)
 
     loop {
-      match @find_match(syntax, lexicon, edit interpreter, edit budget) {
-        :matched(id) => if not @advance(syntax, lexicon, id, edit interpreter, edit rng) {
-          return true
+      match @find_match(syntax, lexicon, edit memo, edit budget) {
+        :matched(known) => {
+          last = @choices.size - 1
+          Choice { goal, production, spare_words, goals_left, .. } = @choices[last]
+          state = known else memo.keep(syntax, goal.item, u32(production))
+          left = goals_left - 1 + production.parts.size
+          if left == 0 { return true }
+
+          next = @follow(syntax, last, state, edit memo)
+          spare = spare_words - (production.shortest - production.category.shortest)
+          @open(syntax, lexicon, next, spare, left, edit rng)
+          if known is none and memo.is_full() and memo.code_size() > 2 * code_needed {
+            @start_memo_again(syntax, category, edit memo)
+            code_needed = memo.code_size()
+          }
         }
         :exhausted => return false
         :out_of_patience => break
@@ -83,26 +94,37 @@ internal fn Generator.search(
 }
 
 // Tries productions, and backs out of dead ends, until an attempt succeeds.
-fn Generator.find_match(
+inline fn Generator.find_match(
   edit self,
   syntax: Syntax,
   lexicon: Lexicon,
-  edit interpreter: Interpreter,
+  edit memo: Memo,
   edit budget: Budget,
 ) -> Progress fails GaveUp {
   claim never allocates
 
   while not @choices.is_empty() {
     edit choice = @choices[@choices.size - 1]
-    interpreter.cells.rewind(choice.checkpoint)
-    category = syntax.categories[choice.goal.category]
-    while choice.untried.next() is some(at) {
-      budget.spend()
-      shelf = lexicon.shelves[Int(choice.goal.category)]
-      choice.entry = shelf.first_entry + at
-      id = shelf.productions[at]
+    category = syntax.stages[choice.goal.stage].category
+    shelf = lexicon.shelves[Int(category)]
+    loop {
+      // Entries that are known to clash are passed over, but each still counts as a step.
+      untried_count = choice.untried.remaining
+      open_lanes = shelf.used_lanes & ~memo.clashing_lanes_of(choice.goal.item)
+      drawn = choice.untried.next_in_lanes(shelf.lanes, open_lanes)
+      budget.spend(untried_count - choice.untried.remaining)
+      at = drawn else break
+
+      lane = shelf.lanes[at]
+      id = if lane == shared_lane { shelf.productions[at] } else { category.productions[lane] }
       if id.shortest - category.shortest > choice.spare_words { continue }
-      if interpreter.attempt(id.program(), 0, choice.goal.cell) { return :matched(id) }
+      choice.production = id
+      choice.entry = shelf.first_entry + at
+      match memo.attempt(syntax, choice.goal.item, u32(id)) {
+        :known(state) => return :matched(state)
+        :fresh => return :matched(none)
+        :clash => if lane != shared_lane { memo.clashing_lanes_of(choice.goal.item) |= 1 << lane }
+      }
     }
 
     if @patience == 0 { return :out_of_patience }
@@ -113,49 +135,50 @@ fn Generator.find_match(
   :exhausted
 }
 
-// Makes goals of the parts of the production that just matched, and opens a choice for the next
-// goal. Returns false if there's none, and so the derivation is complete.
-fn Generator.advance(
-  edit self,
+// Returns the goal that comes after a choice, whose attempt gave `result`. There has to be one.
+inline fn Generator.follow(
+  self,
   syntax: Syntax,
-  lexicon: Lexicon,
-  id: ProductionId,
-  edit interpreter: Interpreter,
-  edit rng: Rng,
-) -> Bool {
-  choice = @choices[@choices.size - 1]
-  @derivation.truncate(@choices.size - 1)
-  @derivation.push(id)
-
-  @goals.truncate(choice.goal_count)
-  var next = choice.goal.next
-  for at, category in reverse id.parts {
-    @goals.push(Goal { category, cell: interpreter.register(1 + at), next })
-    next = u32(@goals.size - 1)
+  choice: Int,
+  result: StateId,
+  edit memo: Memo,
+) -> Goal {
+  production = @choices[choice].production
+  if not production.parts.is_empty() {
+    return Goal { item: result, stage: production.stage, parent: u32(choice) }
   }
 
-  goal = @goals[next else return false]
-  spare_words = choice.spare_words - (id.shortest - choice.goal.category.shortest)
-  @open(syntax, lexicon, goal, spare_words, edit interpreter, edit rng)
-  true
+  // Each phrase that the word finishes tells the item above what it turned out to be.
+  var goal = @choices[choice].goal, state = result
+  loop {
+    after = syntax.stages[goal.stage].after
+    if syntax.stages[after].missing > 0 { return Goal { ..goal, item: state, stage: after } }
+    goal = @choices[goal.parent].goal
+    state =
+      memo.combine(syntax, goal.item, state) else panic("a phrase agrees with what it was made for")
+  }
 }
 
-// Makes room ahead of all the choice's attempts, so that none of them has to.
-fn Generator.open(
+inline fn Generator.open(
   edit self,
   syntax: Syntax,
   lexicon: Lexicon,
   goal: Goal,
   spare_words: Int,
-  edit interpreter: Interpreter,
+  goals_left: Int,
   edit rng: Rng,
 ) {
-  interpreter.make_room(syntax.largest_program)
-  @choices.push(Choice {
-    goal,
-    untried: Shuffle(u32(lexicon.shelves[Int(goal.category)].productions.size), edit rng),
-    checkpoint: interpreter.cells.checkpoint(),
-    goal_count: @goals.size,
-    spare_words,
-  })
+  entry_count = lexicon.shelves[Int(syntax.stages[goal.stage].category)].entry_count
+  @choices.push(Choice { goal, untried: Shuffle(entry_count, edit rng), spare_words, goals_left })
+}
+
+// Drops what dead ends have left in the memo, so that a long search needs only so much memory.
+fn Generator.start_memo_again(edit self, syntax: Syntax, category: CategoryId, edit memo: Memo) {
+  memo = memo.emptied(syntax)
+  @choices[0].goal.item = memo.goal(syntax, category)
+  for at in 0..@choices.size - 1 {
+    result = memo.combine(syntax, @choices[at].goal.item, u32(@choices[at].production))
+      else panic("an attempt that succeeded does so again")
+    @choices[at + 1].goal = @follow(syntax, at, result, edit memo)
+  }
 }

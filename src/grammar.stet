@@ -99,5 +99,7 @@ pub fn GrammarBuilder.compile(take self) -> Grammar fails GrammarError {
   syntax.symbols = assembler.symbols
   lexicon = Lexicon(dictionary, edit syntax)
   syntax.measure()
+  syntax.add_stages()
+  syntax.digest = syntax.find_digest()
   Grammar { syntax: Frozen.of(syntax), lexicon: Frozen.of(lexicon) }
 }

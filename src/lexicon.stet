@@ -4,13 +4,24 @@ import ./dictionary { Dictionary, EntryId, Reading, SpellingId, fill, rule_label
 import ./interner { Interner }
 import ./names { Names }
 import ./rows { Rows }
+import ./shuffle { Lane }
 import ./syntax { CategoryId, KindId, Production, ProductionId, Syntax }
 import ./visible { Mentions }
+
+// An entry's lane is the position of its production among its category's, so a search can pass over
+// entries at one byte each. The productions that don't get a lane of their own share this one.
+internal const shared_lane: Lane = 62
+const no_lane: Lane = 63
 
 // A category's entries, in the order that they were added, and its words.
 internal data Shelf {
   // The number of its first entry in `Lexicon.words`.
-  first_entry: Size = 0,
+  first_entry: u32 = 0,
+  entry_count: u32 = 0,
+  // Each entry's lane, and then `no_lane` up to a power of two.
+  lanes: List<Lane> = [],
+  used_lanes: u64 = 0,
+  // Each entry's production, if any are in the shared lane.
   productions: List<ProductionId> = [],
   // Its spellings, in sets that have exactly the same entries.
   word_sets: Rows,
@@ -99,19 +110,30 @@ fn classify(
 
 // Puts each entry on its category's shelf, and returns where its spellings will be in `words`.
 fn Lexicon.shelve(edit self, productions: [ProductionId], syntax: Syntax) -> List<u32> {
-  var places = productions.map(id => {
-    edit shelf = @shelves[Int(id.category)]
-    shelf.productions.push(id)
-    u32(shelf.productions.size - 1)
-  })
-
-  var total = 0
-  for edit shelf in @shelves {
-    shelf.first_entry = total
-    total += shelf.productions.size
+  var lanes = List.filled(syntax.productions.size, shared_lane)
+  for category in syntax.categories {
+    for at, id in category.productions.first_items(shared_lane) { lanes[Int(id)] = Lane(at) }
   }
 
-  for entry, id in productions { places[entry] += u32(@shelves[Int(id.category)].first_entry) }
+  for id in productions { @shelves[Int(id.category)].entry_count += 1 }
+  var total: u32 = 0
+  for edit shelf in @shelves {
+    shelf.first_entry = total
+    total += shelf.entry_count
+  }
+
+  places = productions.map(id => {
+    edit shelf = @shelves[Int(id.category)]
+    shelf.lanes.push(lanes[Int(id)])
+    shelf.used_lanes |= 1 << lanes[Int(id)]
+    if id.category.productions.size > shared_lane { shelf.productions.push(id) }
+    shelf.first_entry + u32(shelf.lanes.size - 1)
+  })
+
+  for edit shelf in @shelves {
+    shelf.lanes.grow_to(1 << max(shelf.lanes.size - 1, 0).bit_width(), no_lane)
+  }
+
   places
 }
 

@@ -10,12 +10,17 @@ import ./clash { Clash, Verdict }
 import ./generator { Generator }
 import ./dictionary { SpellingId }
 import ./grammar { Grammar }
+import ./memo { Memo }
 import ./sentence { Sentence }
 import ./shuffle { Shuffle }
-import ./syntax { CategoryId }
+import ./syntax { CategoryId, Digest, Syntax }
 
 const default_max_words = 12
 const default_max_choices = 3
+
+// What a machine remembers only saves time, so these change no answer.
+const default_memo_capacity = 1 << 19
+const max_idle_workspaces = 7
 
 pub data UnknownCategory { category: Text }
 
@@ -32,11 +37,22 @@ NoSentence is Shown {
   }
 }
 
+// All that a machine remembers about one grammar.
+data Workspace { digest: Digest, memo: Memo }
+
+fn Workspace.new(syntax: Syntax, memo_capacity: Size) -> Workspace {
+  Workspace { digest: syntax.digest, memo: Memo(syntax, memo_capacity) }
+}
+
 // Scratch space and a source of random numbers. Keep one and reuse it, with any grammars. The same
 // seed and the same calls give the same results.
 pub type Machine {
   rng: Rng,
   max_steps: Size,
+  // What it has learned about the last grammar that it was given, and about a few before that.
+  workspace: Workspace,
+  idle_workspaces: List<Workspace> = [],
+  memo_capacity: Size,
   interpreter: Interpreter = Interpreter(),
   generator: Generator = Generator(),
   chart: Chart = Chart(),
@@ -46,7 +62,33 @@ pub type Machine {
 // One search, to generate a sentence or to parse one, fails with GaveUp after `max_steps`. A step
 // is trying a word or a rule, or keeping one feature of a parsed phrase.
 pub fn Machine.new(seed: i128, max_steps: Size = 10_000_000) -> Machine {
-  Machine { rng: random.new(seed), max_steps }
+  Machine.with_memo_capacity(seed, max_steps, default_memo_capacity)
+}
+
+internal fn Machine.with_memo_capacity(
+  seed: i128,
+  max_steps: Size,
+  memo_capacity: Size,
+) -> Machine {
+  workspace = Workspace(Syntax {}, memo_capacity)
+  Machine { rng: random.new(seed), max_steps, workspace, memo_capacity }
+}
+
+// Gets the workspace ready for a call.
+inline fn Machine.turn_to(edit self, grammar: Grammar) {
+  if @workspace.digest != grammar.syntax.digest { @switch_workspace(grammar) }
+  if @workspace.memo.is_full() { @workspace = Workspace(grammar.syntax, @memo_capacity) }
+  @workspace.memo.make_room()
+}
+
+fn Machine.switch_workspace(edit self, grammar: Grammar) {
+  workspace = match @idle_workspaces.find_where(idle => idle.digest == grammar.syntax.digest) {
+    some(at) => @idle_workspaces.remove(at)
+    none => Workspace(grammar.syntax, @memo_capacity)
+  }
+
+  @idle_workspaces.insert(0, replace(edit @workspace, workspace))
+  @idle_workspaces.truncate(max_idle_workspaces)
 }
 
 // Returns a random sentence of this category.
@@ -57,13 +99,14 @@ pub fn Machine.generate(
   max_words: Size = default_max_words,
 ) -> Sentence fails UnknownCategory | NoSentence | GaveUp {
   root = find_category(grammar, category)
+  @turn_to(grammar)
   var budget = Budget { max_steps: @max_steps }
   if not @generator.search(
     grammar.syntax,
     grammar.lexicon,
     root,
     max_words,
-    edit @interpreter,
+    edit @workspace.memo,
     edit @rng,
     edit budget,
   ) {
@@ -76,7 +119,7 @@ pub fn Machine.generate(
     words[@rng.below(words.size)]
   })
 
-  Sentence(grammar, @generator.derivation, spellings)
+  Sentence(grammar, @generator.choices.map(choice => choice.production), spellings)
 }
 
 // Reads words that have spaces between them. Returns none unless the grammar knows them all, and

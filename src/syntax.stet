@@ -1,7 +1,9 @@
 // All of a grammar that unification can see: its categories, its rules, and its words' features.
 // Nothing here depends on how a word is spelled, so it stays small when a dictionary is large.
 import graph
+import sha256 { Sha256 }
 import ./bytecode { Instruction, Program }
+import ./cells { Symbol }
 import ./features { Symbols }
 import ./grammar { GrammarError }
 import ./interner { Hashed, Interner }
@@ -9,6 +11,7 @@ import ./names { Names }
 
 internal type CategoryId = index of Syntax.categories
 internal type ProductionId = index of Syntax.productions
+internal type StageId = index of Syntax.stages
 
 pub ProductionId is Hashed {
   fn bits(self) -> u64 { u64(Int(self)) }
@@ -33,6 +36,18 @@ internal data Production {
   name: Text = "",
   parts: List<CategoryId> = [],
   shortest: Int = 1,
+  // Where it starts. Words are finished from the start.
+  stage: StageId = StageId(0),
+}
+
+// How far a rule has got. The finished phrases of a category have one stage, whatever made them.
+internal data Stage {
+  // The parts that it still needs.
+  missing: u32,
+  // The category of the next one, or of the phrase if it's finished.
+  category: CategoryId,
+  // The stage after that part.
+  after: StageId,
 }
 
 internal fn Production.program(self) -> Program { Program { roots: 1 + @parts.size, code: @code } }
@@ -41,10 +56,16 @@ internal data Syntax {
   categories: List<Category> = [],
   category_names: Names = Names(),
   productions: List<Production> = [],
+  // Those of finished phrases come first, and then those of goals, each in the order of categories.
+  stages: List<Stage> = [],
   kinds: Interner<ProductionId> = Interner(),
   symbols: Symbols = Symbols(),
   largest_program: Size = 0,
+  digest: Digest = [0; 32],
 }
+
+// Tells a machine which grammar it has been given, so that it can use what it remembers.
+internal type Digest = [u8; 32]
 
 internal inline fn Syntax.intern_category(edit self, name: Str) -> CategoryId {
   id = CategoryId(@category_names.intern(name))
@@ -104,4 +125,70 @@ fn fewest_words(parts: [CategoryId], shortest: [Int?]) -> Int? {
   var total = 0
   for category in parts { total = total.saturating_add(try shortest[Int(category)]) }
   total
+}
+
+// The stage of a search that wants one phrase of this category.
+internal inline fn Syntax.goal_stage(self, category: CategoryId) -> StageId {
+  StageId(@categories.size + Int(category))
+}
+
+internal fn Syntax.add_stages(edit self) {
+  for missing in 0..=1 {
+    for at in 0..@categories.size {
+      @stages.push(Stage { missing: u32(missing), category: CategoryId(at), after: StageId(at) })
+    }
+  }
+
+  for edit production in @productions {
+    production.stage = StageId(Int(production.category))
+    for at, category in reverse production.parts {
+      @stages.push(Stage {
+        missing: u32(production.parts.size - at),
+        category,
+        after: production.stage,
+      })
+
+      production.stage = StageId(@stages.size - 1)
+    }
+  }
+}
+
+// This has to cover all that a machine remembers, or one grammar could get another's answers. The
+// names of rules and categories are left out, as is all that's worked out from the rest.
+internal fn Syntax.find_digest(self) -> Digest {
+  var hash = Sha256(), bytes = List<u8>()
+  for count in [@categories.size, @productions.size, @kinds.count(), @symbols.count()] {
+    bytes.put_le32(u32(count))
+  }
+
+  for production in @productions {
+    for number in [Int(production.category), production.parts.size, production.code.size] {
+      bytes.put_le32(u32(number))
+    }
+
+    for category in production.parts { bytes.put_le32(u32(category)) }
+    for instruction in production.code { instruction.write(edit bytes) }
+    add_if_long(edit hash, edit bytes)
+  }
+
+  for kind in 0..@kinds.count() {
+    bytes.put_le32(u32(@kinds.row(kind).size))
+    for reading in @kinds.row(kind) { bytes.put_le32(u32(reading)) }
+    add_if_long(edit hash, edit bytes)
+  }
+
+  for symbol in 0..@symbols.count() {
+    text = @symbols.text(Symbol(symbol))
+    bytes.put_le32(u32(text.size))
+    bytes.extend(text)
+    add_if_long(edit hash, edit bytes)
+  }
+
+  hash.digest_with(bytes)
+}
+
+inline fn add_if_long(edit hash: Sha256, edit bytes: List<u8>) {
+  if bytes.size < 4096 { return }
+  hash.add(bytes)
+  bytes.clear()
 }

@@ -41,7 +41,12 @@ data Machines { real: Machine, plain: plain_machine.Machine }
 
 // The real machine may find an answer where the plain one gives up, so that ends a comparison.
 fn machines(seed: u64) -> Machines {
-  Machines { real: Machine(seed, 100_000), plain: plain_machine.Machine(seed, 100_000) }
+  // With a small memo, the real one keeps forgetting, even in the middle of a search.
+  memo_capacity = [1, 40, 100_000][seed % 3]
+  Machines {
+    real: Machine.with_memo_capacity(seed, 100_000, memo_capacity),
+    plain: plain_machine.Machine(seed, 100_000),
+  }
 }
 
 fn Machines.compare(edit self, language: Language, max_words: Size, edit rng: Rng) fails GaveUp {
@@ -112,9 +117,9 @@ fn compare_languages(languages: [Language], seed: u64, rounds: Int) {
 test "tangled grammars get the plain version's answers" (seed: u64) {
   var rng = random.new(seed)
   languages =
-    List.filled_by(rng.between(1, 6), _ => { compile(samples.random_grammar(edit rng).0.entries) })
+    List.filled_by(rng.between(1, 10), _ => { compile(samples.random_grammar(edit rng).0.entries) })
 
-  compare_languages(languages, seed, rounds: 8)
+  compare_languages(languages, seed, rounds: 12)
 }
 
 test "grammars like a course's get the plain version's answers" (seed: u64) {
@@ -137,6 +142,17 @@ test "so do grammars with over 64 sets of features in a category, or categories"
   })
 
   compare_languages([compile(entries)], seed, rounds: 2)
+}
+
+test "the generator gives up after just as many steps" (seed: u64) {
+  var rng = random.new(seed)
+  language = compile(course(edit rng, stems: 3))
+  max_steps = rng.below(60)
+  var real = Machine(seed, max_steps), plain = plain_machine.Machine(seed, max_steps)
+  for _ in 0..20 {
+    expect (real.generate(language.real, "s").text() catch error { "{error}" })
+      == (plain.generate(language.plain, "s").text() catch error { "{error}" })
+  }
 }
 
 test "the same words and rules are refused" (seed: u64) {

@@ -5,7 +5,7 @@ import ../budget { Budget, GaveUp }
 import ../bytecode { Interpreter }
 import ../cells { Cell, Checkpoint }
 import ./grammar { CategoryId, ProductionId, Tables }
-import ../shuffle { Shuffle }
+import ./shuffle { Shuffle }
 
 // The dead ends that the shortest run may meet before the search starts again.
 const least_patience = 16

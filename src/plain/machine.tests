@@ -9,7 +9,7 @@ import ../machine { NoSentence, NoWrongChoice, Positive, UnknownCategory, WrongC
 import ./generator { Generator }
 import ./grammar { CategoryId, Grammar, SpellingId, WordSetId }
 import ./sentence { Sentence }
-import ../shuffle { Shuffle }
+import ./shuffle { Shuffle }
 
 const default_max_words = 12
 const default_max_choices = 3

@@ -1,0 +1,157 @@
+// Runs each different attempt through the bytecode machine once, and remembers how it came out.
+// A language has endless sentences, but they're put together from the same few unifications.
+import ./bytecode { Instruction, Interpreter, Program }
+import ./cache { Cache }
+import ./cells { Cell }
+import ./copier { Copier }
+import ./interner { Interner }
+import ./syntax { CategoryId, ProductionId, StageId, Syntax }
+
+// The number of a program. A grammar's productions come first, and then the results of attempts.
+// A *phrase* is a word, or the result of a rule that has all of its parts. An *item* is a rule that
+// still needs some, and has a root for its phrase and for each of those.
+internal type StateId = u32
+
+internal type Outcome =
+  | clash
+  | known(StateId)
+  // The attempt succeeded for the first time. Its result is in the scratch marks, for `keep`.
+  | fresh
+
+const clashed: u32 = 0xffff_ffff
+
+internal type Memo {
+  // It's full once it has this many results, or instructions.
+  capacity: Size,
+  first_result: u32,
+  // The code of each result, labeled by its stage.
+  states: Interner<Instruction> = Interner(),
+  outcomes: Cache = Cache(),
+  // A bit for each lane of productions that's known to clash with a result's next part.
+  clashing_lanes: List<u64> = [],
+  largest_program: Size = 0,
+  interpreter: Interpreter = Interpreter(),
+  copier: Copier = Copier(),
+  roots: List<Cell> = [],
+  code: List<Instruction> = [],
+}
+
+internal fn Memo.new(syntax: Syntax, capacity: Size) -> Memo {
+  var memo = Memo { capacity, first_result: u32(syntax.productions.size) }
+  memo.make_room(max(syntax.largest_program, 2))
+  memo
+}
+
+// Returns a memo for the same grammar that knows nothing. This one's numbers mean nothing to it.
+internal fn Memo.emptied(self, syntax: Syntax) -> Memo { Memo(syntax, @capacity) }
+
+internal inline fn Memo.is_full(self) -> Bool {
+  @outcomes.size() >= @capacity or @states.item_count() >= @capacity
+}
+
+// The instructions in all of its results.
+internal inline fn Memo.code_size(self) -> Size { @states.item_count() }
+
+// Makes room ahead of all attempts, so that none of them has to. One runs two programs.
+internal inline fn Memo.make_room(edit self, program_size: Size = 0) {
+  @outcomes.make_room(@capacity)
+  if program_size <= @largest_program { return }
+  @largest_program = program_size
+  @interpreter.cells.clear()
+  @interpreter.make_room(2 * program_size)
+}
+
+// Returns an item that needs one phrase of this category, with any features.
+internal fn Memo.goal(edit self, syntax: Syntax, category: CategoryId) -> StateId {
+  @code.clear()
+  @intern(syntax.goal_stage(category))
+}
+
+// Tries a phrase as an item's next part. In place of the phrase it can have a rule, to make that
+// part by, and then the result is an item of that rule.
+internal inline fn Memo.attempt(
+  edit self,
+  syntax: Syntax,
+  item: StateId,
+  part: StateId,
+) -> Outcome {
+  claim never allocates
+
+  outcome = @outcomes.get(item, part) else return @run(syntax, item, part)
+  if outcome == clashed { :clash } else { :known(outcome) }
+}
+
+fn Memo.run(edit self, syntax: Syntax, item: StateId, part: StateId) -> Outcome {
+  claim never allocates
+
+  item_program = program(syntax, @states, item)
+  part_program = program(syntax, @states, part)
+  @interpreter.cells.clear()
+  agrees = if part_program.roots == 1 {
+    @interpreter.attempt(item_program, 1, @interpreter.load(part_program))
+  } else {
+    _ = @interpreter.load(item_program)
+    @interpreter.attempt(part_program, 0, @interpreter.register(1))
+  }
+
+  if agrees { return :fresh }
+  @outcomes.put(item, part, clashed)
+  :clash
+}
+
+// Copies out the result of the attempt that just came out fresh.
+internal fn Memo.keep(edit self, syntax: Syntax, item: StateId, part: StateId) -> StateId {
+  is_phrase = syntax.stages[@stage(syntax, part)].missing == 0
+  stage = if is_phrase { syntax.stages[@stage(syntax, item)].after } else { @stage(syntax, part) }
+
+  @roots.clear()
+  @roots.push(@interpreter.register(0))
+  for at in 0..syntax.stages[stage].missing {
+    @roots.push(@interpreter.register(1 + Int(is_phrase) + at))
+  }
+
+  @code.clear()
+  @copier.copy_out(@interpreter.cells, @roots, edit @code)
+  state = @intern(stage)
+  @make_room(@roots.size + @code.size)
+  @outcomes.put(item, part, state)
+  state
+}
+
+// Returns the result of an attempt, or none if it clashes.
+internal inline fn Memo.combine(
+  edit self,
+  syntax: Syntax,
+  item: StateId,
+  part: StateId,
+) -> StateId? {
+  match @attempt(syntax, item, part) {
+    :clash => none
+    :known(state) => state
+    :fresh => @keep(syntax, item, part)
+  }
+}
+
+fn Memo.intern(edit self, stage: StageId) -> StateId {
+  number = @states.intern(u32(stage), @code)
+  @clashing_lanes.grow_to(@states.count(), 0)
+  @first_result + number
+}
+
+fn Memo.stage(self, syntax: Syntax, state: StateId) -> StageId {
+  if state < @first_result { return syntax.productions[ProductionId(state)].stage }
+  StageId(@states.label(state - @first_result))
+}
+
+internal inline fn Memo.clashing_lanes_of(edit self, item: StateId) -> edit u64 {
+  @clashing_lanes[item - @first_result]
+}
+
+fn program(syntax: Syntax, states: Interner<Instruction>, state: StateId) -> Program {
+  if state < syntax.productions.size { return syntax.productions[ProductionId(state)].program() }
+  number = state - syntax.productions.size
+  Program {
+    roots: 1 + syntax.stages[StageId(states.label(number))].missing,
+    code: states.row(number),
+  }
+}
