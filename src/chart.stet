@@ -1,232 +1,227 @@
 // Decides whether a row of words is a phrase, under any readings and by any rules. It works from
 // the bottom up, and keeps each different phrase over each span once, however many ways it was
-// made.
+// made. It leaves out what the categories alone rule out: a phrase that nothing on its left has a
+// place for, or that the next word can't follow.
 import ./budget { Budget, GaveUp }
-import ./bytecode { Instruction, Interpreter, Program }
-import ./cells { Cell }
-import ./copier { Copier }
-import ./syntax { CategoryId, KindId, ProductionId, Syntax }
+import ./memo { Memo, StateId }
+import ./syntax { CategoryId, CategorySet, KindId, ProductionId, StageId, Syntax, set_of, the_end }
 
-type EdgeId = index of Chart.edges
+// A column's edges are searched one by one for a twin, until there are this many.
+const few_edges = 16
 
-// A rule that's partial has this many of its parts so far.
-type State = complete(CategoryId) | partial(ProductionId, u32)
+const no_edge: u32 = 0xffff_ffff
 
-// A phrase, or the beginning of one. Its code has a root for the phrase and each missing part.
+// A phrase, or an item, which is the beginning of one.
 data Edge {
-  state: State,
+  state: StateId,
   start: u32,
-  roots: u32,
-  code_start: Size,
-  code_end: Size,
-  // The first way that it was made: the edge that it extends, and the phrase that was added.
+  stage: StageId,
+  // A phrase's category, or the one that an item needs next.
+  category: CategoryId,
+  // The first way that it was made: the item that it extends, and the phrase that was added.
   production: ProductionId,
-  previous: EdgeId? = none,
-  last_part: EdgeId? = none,
-  // Another edge that waits for the same category at the same place.
-  next_waiting: EdgeId? = none,
+  previous: u32 = no_edge,
+  last_part: u32 = no_edge,
+}
+
+// How things stand between two words.
+data Column {
+  // Where the items that end here are.
+  first_item: u32,
+  item_count: u32,
+  phrase_count: u32,
+  // The categories of all that can start here.
+  wanted: CategorySet,
+  steps_spent: Int,
 }
 
 internal type Chart {
-  edges: List<Edge> = [],
-  code: List<Instruction> = [],
-  // The newest edge that needs a phrase of this category to start at this position.
-  waiting: Map<(u32, CategoryId), EdgeId> = Map(),
-  // The edges that end at `end`, by a hash of all that they say.
-  latest: Map<u64, EdgeId> = Map(),
-  end: u32 = 0,
+  items: List<Edge> = [],
+  phrases: List<Edge> = [],
+  columns: List<Column> = [],
+  // What the columns were made for. The next parse keeps those that would come out the same.
+  category: CategoryId = CategoryId(0),
+  words: List<KindId> = [],
+  memo_era: Int = 0,
+  // These are about the column that's being made.
+  next_word: CategorySet = 0,
   words_left: Int = 0,
-  largest_program: Size = 0,
-  copier: Copier = Copier(),
-  roots: List<Cell> = [],
+  wanted: CategorySet = 0,
+  first_item: Size = 0,
+  first_phrase: Size = 0,
+  // The state and the start of each of its edges, once it has more than a few.
+  seen: Set<(StateId, u32)> = Set(),
 }
 
 internal fn Chart.new() -> Chart { Chart {} }
 
-// Returns a derivation of the words, if they have one.
+// Returns the phrase that the words make, if they make one.
 internal fn Chart.parse(
   edit self,
   syntax: Syntax,
   category: CategoryId,
   words: [KindId],
-  edit interpreter: Interpreter,
-  edit budget: Budget,
-) -> List<ProductionId>? fails GaveUp {
-  @edges.clear()
-  @code.clear()
-  @waiting.clear()
-  @largest_program = syntax.largest_program
-  interpreter.cells.clear()
-  interpreter.make_room(2 * @largest_program)
+  edit memo: Memo,
+  max_steps: Size,
+) -> u32? fails GaveUp {
+  @keep_columns_for(syntax, category, words, memo.era)
+  var budget = Budget { max_steps, spent: @columns[@columns.size - 1].steps_spent }
 
-  for position, word in words {
-    @end = u32(position + 1)
-    @words_left = words.size - @end
-    @latest.clear()
+  for end in @columns.size..=words.size {
+    wanted = @columns[end - 1].wanted
+    if wanted & syntax.kind_categories[words[end - 1]] == 0 { return none }
 
-    var visited = @edges.size
-    for reading in syntax.kinds.row(word) { @add_word(syntax, reading) }
-    while visited < @edges.size {
-      id = EdgeId(visited)
-      visited += 1
-      :complete(found) = @edges[id].state else continue
-      if found == category and @edges[id].start == 0 and @words_left == 0 { return @derivation(id) }
-      @use_phrase(syntax, id, found, edit interpreter, edit budget)
+    @words_left = words.size - end
+    @next_word = if @words_left == 0 { the_end } else { syntax.kind_categories[words[end]] }
+    (@wanted, @first_item, @first_phrase) = (0, @items.size, @phrases.size)
+    if not @seen.is_empty() { @seen.clear() }
+    for reading in syntax.kinds.row(words[end - 1]) {
+      @add_word(syntax, reading, u32(end - 1), wanted)
     }
+
+    var visited = @first_phrase
+    while visited < @phrases.size {
+      phrase = @phrases[visited]
+      if @words_left == 0 and phrase.category == category and phrase.start == 0 {
+        return u32(visited)
+      }
+
+      @use_phrase(syntax, u32(visited), edit memo, edit budget)
+      visited += 1
+    }
+
+    if @words_left > 0 { @close_column(budget.spent) }
   }
 
   none
 }
 
-fn Chart.add_word(edit self, syntax: Syntax, reading: ProductionId) {
-  code_start = @code.size
-  @code.extend(reading.code)
-  @edges.push(Edge {
-    state: :complete(reading.category),
-    start: @end - 1,
-    roots: 1,
-    code_start,
-    code_end: @code.size,
-    production: reading,
+// A column depends on the words before it, on the next one's categories, and on how many are left.
+fn Chart.keep_columns_for(
+  edit self,
+  syntax: Syntax,
+  category: CategoryId,
+  words: [KindId],
+  memo_era: Int,
+) {
+  var kept = 0
+  if category == @category and words.size == @words.size and memo_era == @memo_era {
+    while kept < words.size and words[kept] == @words[kept] { kept += 1 }
+    if kept < words.size
+        and syntax.kind_categories[words[kept]] == syntax.kind_categories[@words[kept]] {
+      kept += 1
+    }
+  }
+
+  (@category, @memo_era) = (category, memo_era)
+  @words.clear()
+  @words.extend(words)
+  @columns.truncate(kept)
+  if @columns.last() is some(column) {
+    @items.truncate(column.item_count)
+    @phrases.truncate(column.phrase_count)
+  } else {
+    @items.clear()
+    @phrases.clear()
+    (@wanted, @first_item) = (category.starters, 0)
+    @close_column(0)
+  }
+}
+
+inline fn Chart.close_column(edit self, steps_spent: Int) {
+  @columns.push(Column {
+    first_item: u32(@first_item),
+    item_count: u32(@items.size),
+    phrase_count: u32(@phrases.size),
+    wanted: @wanted,
+    steps_spent,
   })
 }
 
-// Tries a phrase as the first part of each rule, and as the next part of each edge that ends where
-// it starts.
-fn Chart.use_phrase(
+inline fn Chart.add_word(
   edit self,
   syntax: Syntax,
-  phrase: EdgeId,
-  category: CategoryId,
-  edit interpreter: Interpreter,
+  reading: ProductionId,
+  start: u32,
+  wanted: CategorySet,
+) {
+  (category, stage) = (reading.category, reading.stage)
+  if (wanted & set_of(category) != 0) & (stage.next_words & @next_word != 0) {
+    @phrases.push(Edge { state: u32(reading), start, stage, category, production: reading })
+  }
+}
+
+// Tries a phrase as the first part of each rule, and as the next part of each item that ends where
+// it starts. This order decides which of a sentence's readings is found first.
+inline fn Chart.use_phrase(
+  edit self,
+  syntax: Syntax,
+  last_part: u32,
+  edit memo: Memo,
   edit budget: Budget,
 ) fails GaveUp {
-  interpreter.cells.clear()
-  cell = interpreter.load(@program(phrase))
-  loaded = interpreter.cells.checkpoint()
+  Edge { state: phrase, category, start, .. } = @phrases[last_part]
+  column = @columns[start]
 
   for rule in category.rules_begun {
-    if @attempt(rule.program(), cell, edit interpreter, edit budget) {
-      @add_match(syntax, rule, none, phrase, edit interpreter, edit budget)
-      interpreter.cells.rewind(loaded)
-    }
+    stage = rule.stage.after
+    if not (column.wanted & set_of(rule.category) != 0) & @can_go_on(syntax, stage) { continue }
+    budget.spend()
+    state = memo.combine(syntax, u32(rule), phrase) else continue
+    edge = Edge { state, start, stage, category: stage.category, production: rule, last_part }
+    @add(syntax, edge, memo, edit budget)
   }
 
-  var next = @waiting.get((@edges[phrase].start, category))
-  while next is some(id) {
-    if @attempt(@program(id), cell, edit interpreter, edit budget) {
-      @add_match(syntax, @edges[id].production, id, phrase, edit interpreter, edit budget)
-      interpreter.cells.rewind(loaded)
-    }
-
-    next = @edges[id].next_waiting
+  for previous in reverse column.first_item..column.item_count {
+    item = @items[previous]
+    stage = item.stage.after
+    if not (item.category == category) & @can_go_on(syntax, stage) { continue }
+    budget.spend()
+    state = memo.combine(syntax, item.state, phrase) else continue
+    edge = Edge { ..item, state, stage, category: stage.category, previous, last_part }
+    @add(syntax, edge, memo, edit budget)
   }
 }
 
-// Tries a phrase as a program's first missing part, unless too few words are left for the others.
-fn Chart.attempt(
-  self,
-  program: Program,
-  phrase: Cell,
-  edit interpreter: Interpreter,
-  edit budget: Budget,
-) -> Bool fails GaveUp {
-  claim never allocates
-
-  budget.spend()
-  program.roots - 2 <= @words_left and interpreter.attempt(program, 1, phrase)
+// Whether the words that are left could follow an edge at this stage.
+inline fn Chart.can_go_on(self, syntax: Syntax, stage: StageId) -> Bool {
+  (stage.next_words & @next_word != 0) & (stage.missing <= @words_left)
 }
 
-// Keeps the result of the attempt that just succeeded, unless the chart already has it.
-fn Chart.add_match(
-  edit self,
-  syntax: Syntax,
-  rule: ProductionId,
-  previous: EdgeId?,
-  last_part: EdgeId,
-  edit interpreter: Interpreter,
-  edit budget: Budget,
-) fails GaveUp {
-  missing = if previous is some(id) { Int(@edges[id].roots) - 2 } else { rule.parts.size - 1 }
-  found = rule.parts.size - missing
-
-  @roots.clear()
-  @roots.push(interpreter.register(0))
-  for at in 0..missing { @roots.push(interpreter.register(2 + at)) }
-  code_start = @code.size
-  @copier.copy_out(interpreter.cells, @roots, edit @code)
-
-  var edge = Edge {
-    state: if missing == 0 { :complete(rule.category) } else { :partial(rule, u32(found)) },
-    start: @edges[previous else last_part].start,
-    roots: u32(@roots.size),
-    code_start,
-    code_end: @code.size,
-    production: rule,
-    previous,
-    last_part,
+// Keeps an edge, unless the chart already has it.
+inline fn Chart.add(edit self, syntax: Syntax, edge: Edge, memo: Memo, edit budget: Budget)
+    fails GaveUp {
+  if edge.stage.missing == 0 {
+    if has_twin(@phrases[@first_phrase..], edge, edit @seen) { return }
+    @phrases.push(edge)
+  } else {
+    if has_twin(@items[@first_item..], edge, edit @seen) { return }
+    @items.push(edge)
+    @wanted |= edge.stage.next_words
   }
 
-  id = EdgeId(@edges.size)
-  twin = @latest.get_or_insert(fingerprint(edge, @code[code_start..]), id)
-  if twin != id and @says_the_same(twin, edge) { return @code.truncate(code_start) }
-
-  budget.spend(edge.code_end - code_start)
-  if missing > 0 {
-    edge.next_waiting = @waiting.get((@end, rule.parts[found]))
-    @waiting[(@end, rule.parts[found])] = id
-  }
-
-  @edges.push(edge)
-
-  // An attempt runs two programs, and this may be both. Room is made now, so no attempt has to.
-  @largest_program = max(@largest_program, @program(id).size())
-  interpreter.make_room(2 * @largest_program)
+  budget.spend(memo.feature_count(edge.state))
 }
 
-fn Chart.program(self, id: EdgeId) -> Program {
-  Program { roots: id.roots, code: @code[id.code_start..id.code_end] }
+// The first few edges are searched, and `seen` has the rest.
+inline fn has_twin(edges: [Edge], edge: Edge, edit seen: Set<(StateId, u32)>) -> Bool {
+  edges.first_items(few_edges)
+      .any(other => (other.state == edge.state) & (other.start == edge.start))
+    or (edges.size >= few_edges and not seen.add((edge.state, edge.start)))
 }
 
-fn Chart.says_the_same(self, id: EdgeId, edge: Edge) -> Bool {
-  id.state == edge.state
-    and id.start == edge.start
-    and @program(id).code == @code[edge.code_start..edge.code_end]
-}
-
-// A collision only leaves the chart with an edge twice.
-fn fingerprint(edge: Edge, code: [Instruction]) -> u64 {
-  var hash = match edge.state {
-    :complete(category) => mix(1, u32(category), edge.start)
-    :partial(rule, found) => mix(mix(2, u32(rule), found), edge.start, 0)
-  }
-
-  for instruction in code {
-    hash = mix(hash, instruction.group, u32(instruction.name))
-    hash = match instruction.operand {
-      :anything => mix(hash, 0, 0)
-      :symbol(symbol) => mix(hash, 1, u32(symbol))
-      :same_as(register) => mix(hash, 2, register)
-    }
-  }
-
-  hash
-}
-
-fn mix(hash: u64, high: u32, low: u32) -> u64 {
-  (((hash *% 0x9e37_79b9_7f4a_7c15).rotate_left(29) ^ (u64(high) << 32)) ^ u64(low))
-}
-
-fn Chart.derivation(self, top: EdgeId) -> List<ProductionId> {
-  var derivation = List<ProductionId>(), stack: List<EdgeId> = [top]
+// Returns the tree of a phrase from the last parse, in preorder.
+internal fn Chart.derivation(self, top: u32) -> List<ProductionId> {
+  var derivation = List<ProductionId>(), stack: List<u32> = [top]
   while stack.pop() is some(phrase) {
-    derivation.push(phrase.production)
+    var edge = @phrases[phrase]
+    derivation.push(edge.production)
 
     // The parts are met from the last to the first, so the first is popped next.
-    var step: EdgeId? = phrase
-    while step is some(id) and id.last_part is some(last_part) {
-      stack.push(last_part)
-      step = id.previous
+    while edge.last_part != no_edge {
+      stack.push(edge.last_part)
+      if edge.previous == no_edge { break }
+      edge = @items[edge.previous]
     }
   }
 

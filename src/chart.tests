@@ -1,5 +1,5 @@
 import random
-import ../agreement { GaveUp, GrammarBuilder, Machine, has, part, shares }
+import ../agreement { GaveUp, Grammar, GrammarBuilder, Machine, has, part, shares }
 import ./samples
 
 fn is_english(text: Str) -> Bool {
@@ -44,6 +44,22 @@ test "the features that a parse keeps count against its limit" {
   var frugal = Machine(1, max_steps: 100), ample = Machine(1, max_steps: 102)
   expect frugal.parse(builder.compile(), "s", "a") fails GaveUp { max_steps: 100 }
   expect ample.parse(builder.compile(), "s", "a") is not none
+}
+
+test "what a machine has parsed before doesn't change when it gives up" (seed: u64) {
+  var rng = random.new(seed)
+  (_, grammar) = samples.random_grammar(edit rng)
+  max_steps = rng.below(40)
+  var used = Machine(1, max_steps), words = samples.random_row(edit rng, 4)
+  for _ in 0..20 {
+    var fresh = Machine(1, max_steps)
+    words[rng.below(4)] = samples.spellings[rng.below(4)]
+    expect outcome(edit used, grammar, words) == outcome(edit fresh, grammar, words)
+  }
+}
+
+fn outcome(edit machine: Machine, grammar: Grammar, words: [Text]) -> Text {
+  "{machine.parse(grammar, "s", words.join(" ")) is none}" catch error { "{error}" }
 }
 
 test "features can grow far past the size of any rule" {

@@ -174,7 +174,7 @@ inline fn Generator.open(
 
 // Drops what dead ends have left in the memo, so that a long search needs only so much memory.
 fn Generator.start_memo_again(edit self, syntax: Syntax, category: CategoryId, edit memo: Memo) {
-  memo = memo.emptied(syntax)
+  memo.empty(syntax)
   @choices[0].goal.item = memo.goal(syntax, category)
   for at in 0..@choices.size - 1 {
     result = memo.combine(syntax, @choices[at].goal.item, u32(@choices[at].production))

@@ -100,6 +100,7 @@ pub fn GrammarBuilder.compile(take self) -> Grammar fails GrammarError {
   lexicon = Lexicon(dictionary, edit syntax)
   syntax.measure()
   syntax.add_stages()
+  syntax.find_neighbors()
   syntax.digest = syntax.find_digest()
   Grammar { syntax: Frozen.of(syntax), lexicon: Frozen.of(lexicon) }
 }

@@ -4,7 +4,6 @@ part exercise
 import random { Rng }
 import ./blank { Blank }
 import ./budget { Budget, GaveUp }
-import ./bytecode { Interpreter }
 import ./chart { Chart }
 import ./clash { Clash, Verdict }
 import ./generator { Generator }
@@ -38,7 +37,7 @@ NoSentence is Shown {
 }
 
 // All that a machine remembers about one grammar.
-data Workspace { digest: Digest, memo: Memo }
+data Workspace { digest: Digest, memo: Memo, chart: Chart = Chart() }
 
 fn Workspace.new(syntax: Syntax, memo_capacity: Size) -> Workspace {
   Workspace { digest: syntax.digest, memo: Memo(syntax, memo_capacity) }
@@ -53,9 +52,7 @@ pub type Machine {
   workspace: Workspace,
   idle_workspaces: List<Workspace> = [],
   memo_capacity: Size,
-  interpreter: Interpreter = Interpreter(),
   generator: Generator = Generator(),
-  chart: Chart = Chart(),
   blank: Blank = Blank(),
 }
 
@@ -127,12 +124,13 @@ pub fn Machine.generate(
 pub fn Machine.parse(edit self, grammar: Grammar, category: Str, text: Str) -> Sentence?
     fails UnknownCategory | GaveUp {
   root = find_category(grammar, category)
-  var spellings = List<SpellingId>(), budget = Budget { max_steps: @max_steps }
+  var spellings = List<SpellingId>()
   for word in text.words() { spellings.push(try grammar.lexicon.spellings.find(word)) }
 
   kinds = spellings.map(spelling => grammar.lexicon.kinds[spelling])
-  derivation = try @chart.parse(grammar.syntax, root, kinds, edit @interpreter, edit budget)
-  Sentence(grammar, derivation, spellings)
+  @turn_to(grammar)
+  top = try @workspace.chart.parse(grammar.syntax, root, kinds, edit @workspace.memo, @max_steps)
+  Sentence(grammar, @workspace.chart.derivation(top), spellings)
 }
 
 // Says whether a word can take the place of the one at `position`, and if it can't, why.
@@ -162,9 +160,9 @@ pub fn Machine.judge(edit self, sentence: Sentence, position: Int, word: Str) ->
 fn Machine.is_sentence(edit self, like: Sentence, words: [SpellingId]) -> Bool fails GaveUp {
   syntax = like.grammar.syntax
   root = syntax.productions[like.derivation[0]].category
-  var budget = Budget { max_steps: @max_steps }
+  @turn_to(like.grammar)
   kinds = words.map(spelling => like.grammar.lexicon.kinds[spelling])
-  @chart.parse(syntax, root, kinds, edit @interpreter, edit budget) is not none
+  @workspace.chart.parse(syntax, root, kinds, edit @workspace.memo, @max_steps) is not none
 }
 
 fn find_category(grammar: Grammar, category: Str) -> CategoryId fails UnknownCategory {

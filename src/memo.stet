@@ -23,6 +23,8 @@ const clashed: u32 = 0xffff_ffff
 internal type Memo {
   // It's full once it has this many results, or instructions.
   capacity: Size,
+  // How many times it has been emptied.
+  internal readonly era: Int = 0,
   first_result: u32,
   // The code of each result, labeled by its stage.
   states: Interner<Instruction> = Interner(),
@@ -42,8 +44,10 @@ internal fn Memo.new(syntax: Syntax, capacity: Size) -> Memo {
   memo
 }
 
-// Returns a memo for the same grammar that knows nothing. This one's numbers mean nothing to it.
-internal fn Memo.emptied(self, syntax: Syntax) -> Memo { Memo(syntax, @capacity) }
+// Forgets everything, so that the numbers of its results so far mean nothing.
+internal fn Memo.empty(edit self, syntax: Syntax) {
+  self = Memo { ..Memo(syntax, @capacity), era: @era + 1 }
+}
 
 internal inline fn Memo.is_full(self) -> Bool {
   @outcomes.size() >= @capacity or @states.item_count() >= @capacity
@@ -141,6 +145,10 @@ fn Memo.intern(edit self, stage: StageId) -> StateId {
 fn Memo.stage(self, syntax: Syntax, state: StateId) -> StageId {
   if state < @first_result { return syntax.productions[ProductionId(state)].stage }
   StageId(@states.label(state - @first_result))
+}
+
+internal inline fn Memo.feature_count(self, result: StateId) -> Size {
+  @states.row(result - @first_result).size
 }
 
 internal inline fn Memo.clashing_lanes_of(edit self, item: StateId) -> edit u64 {

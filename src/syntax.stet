@@ -20,6 +20,14 @@ pub ProductionId is Hashed {
 // Spellings are of one kind if their readings are the same productions, in the same order.
 internal type KindId = u32
 
+// Some categories, by a bit for each. Past 63 they share bits, so a set can only rule one out.
+internal type CategorySet = u64
+
+// What comes after the last word.
+internal const the_end: CategorySet = 1 << 63
+
+internal inline fn set_of(category: CategoryId) -> CategorySet { 1 << (u32(category) % 63) }
+
 internal data Category {
   name: Text,
   productions: List<ProductionId> = [],
@@ -27,6 +35,8 @@ internal data Category {
   rules_begun: List<ProductionId> = [],
   // The fewest words that it can have, if features are ignored. Compiling works it out.
   shortest: Int = 0,
+  // The categories that it can start with, including itself.
+  starters: CategorySet = 0,
 }
 
 // A rule, or all the words of a category that no rule can tell apart. Words have no parts or name.
@@ -48,6 +58,8 @@ internal data Stage {
   category: CategoryId,
   // The stage after that part.
   after: StageId,
+  // The categories that can start right after it.
+  next_words: CategorySet = 0,
 }
 
 internal fn Production.program(self) -> Program { Program { roots: 1 + @parts.size, code: @code } }
@@ -59,6 +71,7 @@ internal data Syntax {
   // Those of finished phrases come first, and then those of goals, each in the order of categories.
   stages: List<Stage> = [],
   kinds: Interner<ProductionId> = Interner(),
+  kind_categories: List<CategorySet> = [],
   symbols: Symbols = Symbols(),
   largest_program: Size = 0,
   digest: Digest = [0; 32],
@@ -152,6 +165,39 @@ internal fn Syntax.add_stages(edit self) {
     }
   }
 }
+
+// Works out which categories can start each one, and follow each stage.
+internal fn Syntax.find_neighbors(edit self) {
+  var starters = List.filled_by(@categories.size, at => set_of(CategoryId(at)))
+  var followers = List.filled(@categories.size, the_end), has_changed = true
+  while has_changed {
+    has_changed = false
+    for rule in @productions {
+      first = rule.parts.first() else continue
+      has_changed |= widen(edit starters[Int(rule.category)], starters[Int(first)])
+      var next = followers[Int(rule.category)]
+      for category in reverse rule.parts {
+        has_changed |= widen(edit followers[Int(category)], next)
+        next = starters[Int(category)]
+      }
+    }
+  }
+
+  for at, edit category in @categories { category.starters = starters[at] }
+  for edit stage in @stages {
+    at = Int(stage.category)
+    stage.next_words = if stage.missing == 0 { followers[at] } else { starters[at] }
+  }
+
+  for kind in 0..@kinds.count() {
+    var categories: CategorySet = 0
+    for reading in @kinds.row(kind) { categories |= set_of(reading.category) }
+    @kind_categories.push(categories)
+  }
+}
+
+// Returns whether the set gained anything.
+fn widen(edit set: CategorySet, more: CategorySet) -> Bool { replace(edit set, set | more) != set }
 
 // This has to cover all that a machine remembers, or one grammar could get another's answers. The
 // names of rules and categories are left out, as is all that's worked out from the rest.

@@ -43,9 +43,10 @@ data Machines { real: Machine, plain: plain_machine.Machine }
 fn machines(seed: u64) -> Machines {
   // With a small memo, the real one keeps forgetting, even in the middle of a search.
   memo_capacity = [1, 40, 100_000][seed % 3]
+  max_steps = if seed % 4 == 0 { 150 } else { 100_000 }
   Machines {
-    real: Machine.with_memo_capacity(seed, 100_000, memo_capacity),
-    plain: plain_machine.Machine(seed, 100_000),
+    real: Machine.with_memo_capacity(seed, max_steps, memo_capacity),
+    plain: plain_machine.Machine(seed, max_steps),
   }
 }
 
