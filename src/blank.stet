@@ -1,109 +1,121 @@
 // A sentence with one word left out. It holds all that the rules and the other words ask of that
 // place, so that any number of readings can be tried against it.
-import ./bytecode { Interpreter }
-import ./cells { Cell }
+//
+// Usually that's just a value for each slot of the blank's category, which is found by following
+// wires through the sentence. Where slots can't say it all, the whole sentence is replayed.
 import ./clash { Clash, Side, Source }
+import ./cells { Symbol }
 import ./dictionary { SpellingId }
-import ./names { Names }
-import ./marks { Marks }
-import ./sentence { Sentence }
+import ./grammar { Grammar }
+import ./replay { Miss, Replay }
+import ./sentence { Node, Sentence }
+import ./slots { max_slots, no_value }
 import ./syntax { CategoryId, ProductionId, Syntax }
+import ./wires { Statement, WireId, Wires, dead }
 
-// The instruction that gave a cell its content. `position` is none for a rule.
-data Origin { production: ProductionId, register: u32, position: u32? }
+// A value is credited to whatever states it with the lowest rank. A rule has rank 0, and the words
+// follow from the nearest outward, with the left one of a pair first.
+data Credit { rank: u32, statement: u32 }
 
-data Leaf { reading: ProductionId, cell: Cell }
-
-// A reading, and how many agreements it breaks.
-internal data Miss { reading: ProductionId, broken: Int }
+const no_credit = Credit { rank: 0xffff_ffff, statement: 0 }
 
 internal type Blank {
-  interpreter: Interpreter = Interpreter(),
-  origins: Marks<Origin> = Marks(),
-  leaves: List<Leaf> = [],
+  nodes: List<Node> = [],
   internal readonly position: Int = 0,
+  internal readonly category: CategoryId = CategoryId(0),
+  wires: Wires,
+  // Where the wires that leave each node are, among the exits.
+  first_exits: List<u32> = [],
+  slot_count: Size = 0,
+  values: [Symbol; max_slots] = [no_value; max_slots],
+  credits: [Credit; max_slots] = [no_credit; max_slots],
+  is_replayed: Bool = false,
+  replay: Replay = Replay(),
 }
 
-internal fn Blank.new() -> Blank { Blank {} }
+internal fn Blank.new(syntax: Syntax, capacity: Size) -> Blank {
+  Blank { wires: Wires(syntax, capacity) }
+}
 
-// Runs the sentence's derivation again, apart from the word at `position`. A value is credited to
-// whatever states it first, so the rules go first, and then the words from the nearest outward.
-internal fn Blank.open(edit self, sentence: Sentence, position: Int) {
-  syntax = sentence.grammar.syntax
+internal inline fn Blank.is_full(self) -> Bool { @wires.is_full() }
+
+internal inline fn Blank.open(edit self, sentence: Sentence, position: Int) {
+  if position == @position and sentence.derivation == @nodes { return }
   @position = position
-  @leaves.clear()
-  @origins.keep_oldest(0)
-  @interpreter.cells.clear()
-  @make_room(syntax)
+  @nodes.clear()
+  @nodes.extend(sentence.derivation)
+  @is_replayed = @follow_slots(sentence.grammar.syntax, sentence.derivation) is none
+  if @is_replayed { @replay.open(sentence, position) }
+}
 
-  var goals: List<Cell> = [@interpreter.cells.add_root()]
-  @make_room(syntax)
-  for id in sentence.derivation {
-    cell = goals.pop() else panic("a derivation is one tree")
-    part_count = syntax.productions[id].parts.size
-    if part_count == 0 {
-      @leaves.push(Leaf { reading: id, cell })
-      continue
-    }
+// Finds each slot's value, or returns none if the sentence has to be replayed.
+fn Blank.follow_slots(edit self, syntax: Syntax, nodes: [Node]) -> Size? {
+  // In preorder, a word is the last node that starts at its position.
+  leaf = nodes.count(node => node.position <= @position) - 1
+  @category = nodes[leaf].production.category
+  slots = try syntax.categories[@category].slots
+  @slot_count = slots.size
+  if slots.is_empty() { return 0 }
+  for slot in 0..slots.size { (@values[slot], @credits[slot]) = (no_value, no_credit) }
 
-    @replay(syntax, id, cell, none)
-    for root in reverse 1..=part_count { goals.push(@interpreter.register(root)) }
+  // The wire goes up as far as it's shared, and then down from each rule that it has crossed.
+  @first_exits.clear()
+  @first_exits.grow_to(nodes.size, 0)
+  var wire = @wires.start(@category, slots), top = leaf
+  while top > 0 and wire != dead {
+    Node { parent, root, .. } = nodes[top]
+    top = parent
+    @first_exits[top] = try @cross(syntax, nodes[top].production, root, wire, rank: 0)
+    wire = @wires.exits[@first_exits[top]]
   }
 
-  for distance in 1..@leaves.size {
-    for at in [position - distance, position + distance] {
-      if @leaves.get(at) is some(leaf) { @replay(syntax, leaf.reading, leaf.cell, u32(at)) }
-    }
+  for at in top + 1..nodes.size {
+    Node { production, parent, root, position } = nodes[at]
+    entering = @wires.exits[@first_exits[parent] + root]
+    if entering == dead { continue }
+    distance = Int(position) - @position
+    rank = if production.parts.is_empty() { 2 * distance.abs() + Int(distance > 0) } else { 0 }
+    @first_exits[at] = try @cross(syntax, production, 0, entering, u32(rank))
   }
+
+  slots.size
 }
 
-fn Blank.replay(edit self, syntax: Syntax, id: ProductionId, cell: Cell, position: u32?) {
-  if not @interpreter.attempt(id.program(), 0, cell) { panic("a sentence's own words agree") }
-  @note_origins(syntax, id, position)
-  @make_room(syntax)
-}
+// Credits a production with what it states, and returns its first exit.
+inline fn Blank.cross(
+  edit self,
+  syntax: Syntax,
+  production: ProductionId,
+  root: u32,
+  wire: WireId,
+  rank: u32,
+) -> u32? {
+  crossing = try @wires.cross(syntax, wire, production, root)
+  for at in crossing.first_statement..crossing.statement_end {
+    Statement { slot, value, .. } = @wires.statements[at]
 
-fn Blank.make_room(edit self, syntax: Syntax) {
-  @interpreter.make_room(syntax.largest_program)
-  @origins.make_room(@interpreter.cells.size + syntax.largest_program, Origin {
-    production: ProductionId(0),
-    register: 0,
-    position: none,
-  })
-}
-
-// Credits the program that just ran with each symbol and group that it was the first to state.
-fn Blank.note_origins(edit self, syntax: Syntax, id: ProductionId, position: u32?) {
-  program = id.program()
-  for at, instruction in program.code {
-    @note(Origin { production: id, register: instruction.group, position })
-    if instruction.operand is :symbol(_) {
-      @note(Origin { production: id, register: u32(program.roots + at), position })
-    }
+    // When two rules state a value, which is credited depends on how the machine merges them.
+    if rank == @credits[slot].rank { return none }
+    @values[slot] = value
+    if rank < @credits[slot].rank { @credits[slot] = Credit { rank, statement: at } }
   }
-}
 
-fn Blank.note(edit self, origin: Origin) {
-  cell = @interpreter.cells.resolve(@interpreter.register(origin.register))
-  if @origins.get(cell) is none { @origins.set(cell, origin) }
-}
-
-internal fn Blank.category(self, syntax: Syntax) -> CategoryId {
-  @leaves[@position].reading.category
+  crossing.first_exit
 }
 
 // Finds the reading that breaks the fewest agreements, among those of the blank's category.
-internal fn Blank.closest(edit self, syntax: Syntax, readings: [ProductionId]) -> Miss? {
+internal inline fn Blank.closest(edit self, syntax: Syntax, readings: [ProductionId]) -> Miss? {
   claim never allocates
-  claim @interpreter.cells.is_back_to(old @interpreter.cells)
 
+  if @is_replayed { return @replay.closest(syntax, readings) }
   var best: Miss? = none
-  before = @interpreter.cells.checkpoint()
   for reading in readings {
-    if reading.category != @category(syntax) { continue }
-    word = @interpreter.load(reading.program())
-    broken = @interpreter.cells.merge_despite_clashes(word, @leaves[@position].cell)
-    @interpreter.cells.rewind(before)
+    if reading.category != @category { continue }
+    var broken = 0
+    for slot, value in syntax.slot_values[reading.first_value..][..@slot_count] {
+      broken += Int(@breaks(slot, value))
+    }
+
     if best is some(known) and known.broken <= broken { continue }
     best = Miss { reading, broken }
   }
@@ -111,57 +123,54 @@ internal fn Blank.closest(edit self, syntax: Syntax, readings: [ProductionId]) -
   best
 }
 
-// Returns a clash for each agreement that a reading breaks, in the order of their paths. `words`
-// has that word in the blank.
+inline fn Blank.breaks(self, slot: Int, value: Symbol) -> Bool {
+  (value != no_value) & (@values[slot] != no_value) & (value != @values[slot])
+}
+
+// Returns a clash for each agreement that a reading of `word` breaks, in the order of their paths.
 internal fn Blank.explain(
   edit self,
-  syntax: Syntax,
+  sentence: Sentence,
+  word: SpellingId,
   reading: ProductionId,
-  spellings: Names,
-  words: [SpellingId],
 ) -> List<Clash> {
-  before = @interpreter.cells.checkpoint()
-  origins_before = @origins.live
-  word = @interpreter.load(reading.program())
-  @note_origins(syntax, reading, u32(@position))
+  Grammar { syntax, lexicon } = sentence.grammar
+  if @is_replayed {
+    return @replay.explain(
+      syntax,
+      reading,
+      lexicon.spellings,
+      sentence.spellings_with(@position, word),
+    )
+  }
 
-  broken = @interpreter.cells.merge_despite_clashes(word, @leaves[@position].cell)
-  var clashes = List.filled_by(broken, at => {
-    pair = @interpreter.cells.clash(at)
-    left = @side(syntax, pair.left, spellings, words)
-    right = @side(syntax, pair.right, spellings, words)
-    is_chosen = right.source is :word(position, _) and position == @position
-    if is_chosen {
-      Clash { first: right, second: left }
-    } else {
-      Clash { first: left, second: right }
+  slots = syntax.categories[@category].slots else panic("without slots, a sentence is replayed")
+  var clashes = List<Clash>()
+  for slot in 0..slots.size {
+    value = syntax.slot_values[syntax.productions[reading].first_value + slot]
+    if not @breaks(slot, value) { continue }
+    first = Side {
+      source: :word(@position, lexicon.spellings.text(word)),
+      path: slots[slot].text,
+      value: syntax.symbols.text(value),
     }
-  })
 
-  @interpreter.cells.rewind(before)
-  @origins.keep_oldest(origins_before)
-  clashes.sort_by(clash => clash.first.path[..])
+    clashes.push(Clash { first, second: @side(sentence, @credits[slot]) })
+  }
+
   clashes
 }
 
-fn Blank.side(self, syntax: Syntax, cell: Cell, spellings: Names, words: [SpellingId]) -> Side {
-  origin = @origins.get(cell) else panic("only a cell that was given content can clash")
-  production = syntax.productions[origin.production]
-  program = production.program()
-
-  source: Source = if origin.position is some(position) {
-    :word(position, spellings.text(words[position]))
+inline fn Blank.side(self, sentence: Sentence, credit: Credit) -> Side {
+  syntax = sentence.grammar.syntax
+  statement = @wires.statements[credit.statement]
+  source: Source = if credit.rank == 0 {
+    :rule(syntax.productions[statement.production].name, syntax.categories[statement.category].name)
   } else {
-    root = program.root_of(origin.register)
-    category = if root == 0 { production.category } else { production.parts[root - 1] }
-    :rule(production.name, category.name)
+    distance = Int(credit.rank / 2)
+    position = if credit.rank % 2 == 0 { @position - distance } else { @position + distance }
+    :word(position, sentence.word(position))
   }
 
-  value: Text? = if @interpreter.cells.content(cell) is some(:symbol(symbol)) {
-    syntax.symbols.text(symbol)
-  } else {
-    none
-  }
-
-  Side { source, path: syntax.symbols.path(program, origin.register), value }
+  Side { source, path: statement.path, value: syntax.symbols.text(statement.value) }
 }

@@ -46,6 +46,18 @@ internal fn Program.root_of(self, register: Int) -> Int {
   at
 }
 
+// Returns the names that lead from a root to the feature in a register.
+internal fn Program.path(self, register: Int) -> List<Symbol> {
+  var names = List<Symbol>(), at = register
+  while at >= @roots {
+    names.push(@code[at - @roots].name)
+    at = @code[at - @roots].group
+  }
+
+  names.reverse()
+  names
+}
+
 internal type Interpreter { internal cells: Cells = Cells(), registers: List<Cell> = [] }
 
 internal fn Interpreter.new() -> Interpreter { Interpreter {} }

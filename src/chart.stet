@@ -4,12 +4,11 @@
 // place for, or that the next word can't follow.
 import ./budget { Budget, GaveUp }
 import ./memo { Memo, StateId }
+import ./sentence { Node }
 import ./syntax { CategoryId, CategorySet, KindId, ProductionId, StageId, Syntax, set_of, the_end }
 
 // A column's edges are searched one by one for a twin, until there are this many.
 const few_edges = 16
-
-const no_edge: u32 = 0xffff_ffff
 
 // A phrase, or an item, which is the beginning of one.
 data Edge {
@@ -20,8 +19,8 @@ data Edge {
   category: CategoryId,
   // The first way that it was made: the item that it extends, and the phrase that was added.
   production: ProductionId,
-  previous: u32 = no_edge,
-  last_part: u32 = no_edge,
+  previous: u32 = 0,
+  last_part: u32 = 0,
 }
 
 // How things stand between two words.
@@ -34,6 +33,9 @@ data Column {
   wanted: CategorySet,
   steps_spent: Int,
 }
+
+// A phrase that's still to be put in a derivation.
+data Branch { phrase: u32, parent: u32, root: u32 }
 
 internal type Chart {
   items: List<Edge> = [],
@@ -51,6 +53,7 @@ internal type Chart {
   first_phrase: Size = 0,
   // The state and the start of each of its edges, once it has more than a few.
   seen: Set<(StateId, u32)> = Set(),
+  branches: List<Branch> = [],
 }
 
 internal fn Chart.new() -> Chart { Chart {} }
@@ -211,19 +214,26 @@ inline fn has_twin(edges: [Edge], edge: Edge, edit seen: Set<(StateId, u32)>) ->
 }
 
 // Returns the tree of a phrase from the last parse, in preorder.
-internal fn Chart.derivation(self, top: u32) -> List<ProductionId> {
-  var derivation = List<ProductionId>(), stack: List<u32> = [top]
-  while stack.pop() is some(phrase) {
-    var edge = @phrases[phrase]
-    derivation.push(edge.production)
+internal fn Chart.derivation(edit self, syntax: Syntax, top: u32) -> List<Node> {
+  var nodes = List<Node>()
+  nodes.reserve(2 * @words.size)
+  @branches.push(Branch { phrase: top, parent: 0, root: 0 })
+  while @branches.pop() is some(branch) {
+    var edge = @phrases[branch.phrase]
+    parent = u32(nodes.size)
+    nodes.push(Node {
+      production: edge.production,
+      parent: branch.parent,
+      root: branch.root,
+      position: edge.start,
+    })
 
     // The parts are met from the last to the first, so the first is popped next.
-    while edge.last_part != no_edge {
-      stack.push(edge.last_part)
-      if edge.previous == no_edge { break }
-      edge = @items[edge.previous]
+    for root in reverse 1..=u32(edge.production.parts.size) {
+      @branches.push(Branch { phrase: edge.last_part, parent, root })
+      if root > 1 { edge = @items[edge.previous] }
     }
   }
 
-  derivation
+  nodes
 }

@@ -70,8 +70,9 @@ pub fn Machine.wrong_choices(
 ) -> List<WrongChoice> fails GaveUp {
   require 0 <= position < sentence.word_count()
 
-  Grammar { syntax, lexicon } = sentence.grammar
-  @blank.open(sentence, position)
+  lexicon = sentence.grammar.lexicon
+  @turn_to(sentence.grammar)
+  @workspace.blank.open(sentence, position)
   var found = Map<SpellingId, Clash>(), forms = List<SpellingId>()
   lexicon.list_forms(sentence.spellings[position], edit forms)
   @rng.shuffle(edit forms)
@@ -82,7 +83,7 @@ pub fn Machine.wrong_choices(
 
   // If one word of a set isn't a wrong choice then none is, so each set is tried once. Those that
   // gave a choice then take turns, which keeps the mistakes varied.
-  sets = lexicon.shelves[Int(@blank.category(syntax))].word_sets
+  sets = lexicon.shelves[Int(@workspace.blank.category)].word_sets
   var untried = Shuffle(u32(sets.count()), edit @rng), fruitful = Deque<Pool>()
   while found.size < max_choices {
     var pool = if untried.next() is some(at) {
@@ -106,21 +107,21 @@ fn Machine.offer(
   edit found: Map<SpellingId, Clash>,
 ) -> Bool fails GaveUp {
   // A word is only added after a parse of the whole sentence with that word has found nothing.
-  claim before Blank.explain(_, _, _, _, explained) {
-    last Machine.is_sentence(_, _, explained) returned false
+  claim before Blank.explain(_, _, explained, _) {
+    last Machine.is_sentence(_, _, _, explained) returned false
   }
 
   if found.has(spelling) { return true }
 
   Grammar { syntax, lexicon } = sentence.grammar
-  miss = @blank.closest(syntax, syntax.kinds.row(lexicon.kinds[spelling])) else return false
+  miss =
+    @workspace.blank.closest(syntax, syntax.kinds.row(lexicon.kinds[spelling])) else return false
   if miss.broken != 1 { return false }
 
-  words = sentence.spellings_with(@blank.position, spelling)
-  if @is_sentence(sentence, words) { return false }
+  if @is_sentence(sentence, @workspace.blank.position, spelling) { return false }
 
-  [clash] = @blank.explain(syntax, miss.reading, lexicon.spellings, words)
-    else panic("it breaks one agreement")
+  [clash] =
+    @workspace.blank.explain(sentence, spelling, miss.reading) else panic("it breaks one agreement")
   found[spelling] = clash
   true
 }

@@ -33,15 +33,7 @@ internal inline fn Symbols.text(self, symbol: Symbol) -> Str { @names.text(u32(s
 
 // Returns the path from a program's root to the feature in a register, as in "agreement.number".
 internal fn Symbols.path(self, program: Program, register: Int) -> Text {
-  var names = List<Str>(), at = register
-  while at >= program.roots {
-    instruction = program.code[at - program.roots]
-    names.push(@text(instruction.name))
-    at = instruction.group
-  }
-
-  names.reverse()
-  names.join(".")
+  program.path(register).map(name => @text(name)).join(".")
 }
 
 data Tag { register: Register, is_shared: Bool }

@@ -2,8 +2,10 @@
 // one whenever one exists and the budget lasts.
 import random { Rng }
 import ./budget { Budget, GaveUp }
+import ./grammar { Grammar }
 import ./lexicon { Lexicon, shared_lane }
 import ./memo { Memo, StateId }
+import ./sentence { Node, Sentence }
 import ./shuffle { Shuffle }
 import ./syntax { CategoryId, ProductionId, StageId, Syntax }
 
@@ -15,11 +17,12 @@ const least_patience = 16
 data Goal {
   item: StateId,
   stage: StageId,
-  // The choice that took the item's rule.
+  // The choice that took the item's rule, and the part's root in that rule.
   parent: u32,
+  root: u32,
 }
 
-internal data Choice {
+data Choice {
   goal: Goal,
   untried: Shuffle,
   // What it took, and where that entry's spellings are in the lexicon.
@@ -36,7 +39,7 @@ type Progress = matched(StateId?) | exhausted | out_of_patience
 
 internal type Generator {
   // After a search, these are its tree in preorder.
-  internal readonly choices: List<Choice> = [],
+  choices: List<Choice> = [],
   patience: Int = 0,
 }
 
@@ -60,7 +63,13 @@ internal fn Generator.search(
   loop {
     @patience = least_patience * run_length
     @choices.clear()
-    root = Goal { item: memo.goal(syntax, category), stage: syntax.goal_stage(category), parent: 0 }
+    root = Goal {
+      item: memo.goal(syntax, category),
+      stage: syntax.goal_stage(category),
+      parent: 0,
+      root: 0,
+    }
+
     @open(syntax, lexicon, root, max_words - category.shortest, 1, edit rng)
 
     loop {
@@ -91,6 +100,21 @@ internal fn Generator.search(
       (round + 1, 1)
     }
   }
+}
+
+// Picks a spelling for each word of the last search's tree.
+internal fn Generator.sentence(self, grammar: Grammar, edit rng: Rng) -> Sentence {
+  var spellings = List<u32>()
+  spellings.reserve(@choices.size)
+  nodes = @choices.map(choice => {
+    Goal { parent, root, .. } = choice.goal
+    position = u32(spellings.size)
+    words = grammar.lexicon.words.row(choice.entry)
+    if not words.is_empty() { spellings.push(words[rng.below(words.size)]) }
+    Node { production: choice.production, parent, root, position }
+  })
+
+  Sentence(grammar, nodes, spellings)
 }
 
 // Tries productions, and backs out of dead ends, until an attempt succeeds.
@@ -145,14 +169,17 @@ inline fn Generator.follow(
 ) -> Goal {
   production = @choices[choice].production
   if not production.parts.is_empty() {
-    return Goal { item: result, stage: production.stage, parent: u32(choice) }
+    return Goal { item: result, stage: production.stage, parent: u32(choice), root: 1 }
   }
 
   // Each phrase that the word finishes tells the item above what it turned out to be.
   var goal = @choices[choice].goal, state = result
   loop {
     after = syntax.stages[goal.stage].after
-    if syntax.stages[after].missing > 0 { return Goal { ..goal, item: state, stage: after } }
+    if syntax.stages[after].missing > 0 {
+      return Goal { ..goal, item: state, stage: after, root: goal.root + 1 }
+    }
+
     goal = @choices[goal.parent].goal
     state =
       memo.combine(syntax, goal.item, state) else panic("a phrase agrees with what it was made for")

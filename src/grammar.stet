@@ -2,6 +2,7 @@
 import ./dictionary { Dictionary }
 import ./features { Assembler, Feature, FeatureError }
 import ./lexicon { Lexicon }
+import ./slots { add_slots }
 import ./syntax { Production, Syntax }
 
 // One of the things that a rule puts in a row.
@@ -101,6 +102,7 @@ pub fn GrammarBuilder.compile(take self) -> Grammar fails GrammarError {
   syntax.measure()
   syntax.add_stages()
   syntax.find_neighbors()
+  add_slots(edit syntax)
   syntax.digest = syntax.find_digest()
   Grammar { syntax: Frozen.of(syntax), lexicon: Frozen.of(lexicon) }
 }

@@ -37,10 +37,14 @@ NoSentence is Shown {
 }
 
 // All that a machine remembers about one grammar.
-data Workspace { digest: Digest, memo: Memo, chart: Chart = Chart() }
+data Workspace { digest: Digest, memo: Memo, chart: Chart = Chart(), blank: Blank }
 
 fn Workspace.new(syntax: Syntax, memo_capacity: Size) -> Workspace {
-  Workspace { digest: syntax.digest, memo: Memo(syntax, memo_capacity) }
+  Workspace {
+    digest: syntax.digest,
+    memo: Memo(syntax, memo_capacity),
+    blank: Blank(syntax, memo_capacity),
+  }
 }
 
 // Scratch space and a source of random numbers. Keep one and reuse it, with any grammars. The same
@@ -53,7 +57,6 @@ pub type Machine {
   idle_workspaces: List<Workspace> = [],
   memo_capacity: Size,
   generator: Generator = Generator(),
-  blank: Blank = Blank(),
 }
 
 // One search, to generate a sentence or to parse one, fails with GaveUp after `max_steps`. A step
@@ -74,7 +77,10 @@ internal fn Machine.with_memo_capacity(
 // Gets the workspace ready for a call.
 inline fn Machine.turn_to(edit self, grammar: Grammar) {
   if @workspace.digest != grammar.syntax.digest { @switch_workspace(grammar) }
-  if @workspace.memo.is_full() { @workspace = Workspace(grammar.syntax, @memo_capacity) }
+  if @workspace.memo.is_full() or @workspace.blank.is_full() {
+    @workspace = Workspace(grammar.syntax, @memo_capacity)
+  }
+
   @workspace.memo.make_room()
 }
 
@@ -110,13 +116,7 @@ pub fn Machine.generate(
     fail NoSentence { max_words }
   }
 
-  spellings = @generator.choices.filter_map(choice => {
-    words = grammar.lexicon.words.row(choice.entry)
-    if words.is_empty() { return none }
-    words[@rng.below(words.size)]
-  })
-
-  Sentence(grammar, @generator.choices.map(choice => choice.production), spellings)
+  @generator.sentence(grammar, edit @rng)
 }
 
 // Reads words that have spaces between them. Returns none unless the grammar knows them all, and
@@ -130,7 +130,7 @@ pub fn Machine.parse(edit self, grammar: Grammar, category: Str, text: Str) -> S
   kinds = spellings.map(spelling => grammar.lexicon.kinds[spelling])
   @turn_to(grammar)
   top = try @workspace.chart.parse(grammar.syntax, root, kinds, edit @workspace.memo, @max_steps)
-  Sentence(grammar, @workspace.chart.derivation(top), spellings)
+  Sentence(grammar, @workspace.chart.derivation(grammar.syntax, top), spellings)
 }
 
 // Says whether a word can take the place of the one at `position`, and if it can't, why.
@@ -145,23 +145,24 @@ pub fn Machine.judge(edit self, sentence: Sentence, position: Int, word: Str) ->
 
   Grammar { syntax, lexicon } = sentence.grammar
   spelling = lexicon.spellings.find(word) else return :unknown_word
-  @blank.open(sentence, position)
-  closest = @blank.closest(syntax, syntax.kinds.row(lexicon.kinds[spelling]))
+  @turn_to(sentence.grammar)
+  @workspace.blank.open(sentence, position)
+  closest = @workspace.blank.closest(syntax, syntax.kinds.row(lexicon.kinds[spelling]))
   if closest is some(miss) and miss.broken == 0 { return :fits }
 
-  words = sentence.spellings_with(position, spelling)
-  if @is_sentence(sentence, words) { return :fits }
-  miss = closest else return :wrong_category(syntax.categories[@blank.category(syntax)].name)
-  :clashes(@blank.explain(syntax, miss.reading, lexicon.spellings, words))
+  if @is_sentence(sentence, position, spelling) { return :fits }
+  miss = closest else return :wrong_category(syntax.categories[@workspace.blank.category].name)
+  :clashes(@workspace.blank.explain(sentence, spelling, miss.reading))
 }
 
 // A word that clashes with the sentence as it was made may still fit, if it or its neighbors are
 // read another way. Only a full parse can rule that out.
-fn Machine.is_sentence(edit self, like: Sentence, words: [SpellingId]) -> Bool fails GaveUp {
-  syntax = like.grammar.syntax
-  root = syntax.productions[like.derivation[0]].category
-  @turn_to(like.grammar)
-  kinds = words.map(spelling => like.grammar.lexicon.kinds[spelling])
+fn Machine.is_sentence(edit self, like: Sentence, position: Int, word: SpellingId) -> Bool
+    fails GaveUp {
+  Grammar { syntax, lexicon } = like.grammar
+  root = syntax.productions[like.derivation[0].production].category
+  if @workspace.memo.is_full() { @workspace.memo.empty(syntax) }
+  kinds = like.spellings_with(position, word).map(spelling => lexicon.kinds[spelling])
   @workspace.chart.parse(syntax, root, kinds, edit @workspace.memo, @max_steps) is not none
 }
 

@@ -103,8 +103,8 @@ pub fn tree_of(sentence: Sentence, model: Model) -> Tree {
   mentions =
     Mentions(syntax.categories.size, syntax.productions.filter(each_one => each_one.name != ""))
   var tree = Tree(), nodes: List<Text> = ["top"], position = 0
-  for id in sentence.derivation {
-    production = syntax.productions[id]
+  for each_node in sentence.derivation {
+    production = syntax.productions[each_node.production]
     number = model.entries.find_where(entry => {
       if not production.parts.is_empty() { return entry.name == production.name }
       entry.name == sentence.word(position)

@@ -2,18 +2,22 @@ import ./dictionary { SpellingId }
 import ./grammar { Grammar }
 import ./syntax { ProductionId }
 
+// A word or a rule in a sentence's tree. It's root number `root` of its parent, and starts at the
+// word at `position`. The top one has 0 for all three.
+internal data Node { production: ProductionId, parent: u32, root: u32, position: u32 }
+
 // Words that agree, and the rules that put them together. It keeps hold of its grammar, so it can't
 // be judged by another one.
 pub type Sentence {
   internal readonly grammar: Grammar,
   // The tree of productions, in preorder.
-  internal readonly derivation: List<ProductionId>,
+  internal readonly derivation: List<Node>,
   internal readonly spellings: List<SpellingId>,
 }
 
 internal fn Sentence.new(
   take grammar: Grammar,
-  take derivation: List<ProductionId>,
+  take derivation: List<Node>,
   take spellings: List<SpellingId>,
 ) -> Sentence {
   Sentence { grammar, derivation, spellings }

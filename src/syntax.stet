@@ -8,6 +8,7 @@ import ./features { Symbols }
 import ./grammar { GrammarError }
 import ./interner { Hashed, Interner }
 import ./names { Names }
+import ./slots { Slot }
 
 internal type CategoryId = index of Syntax.categories
 internal type ProductionId = index of Syntax.productions
@@ -37,6 +38,7 @@ internal data Category {
   shortest: Int = 0,
   // The categories that it can start with, including itself.
   starters: CategorySet = 0,
+  slots: List<Slot>? = none,
 }
 
 // A rule, or all the words of a category that no rule can tell apart. Words have no parts or name.
@@ -48,6 +50,8 @@ internal data Production {
   shortest: Int = 1,
   // Where it starts. Words are finished from the start.
   stage: StageId = StageId(0),
+  // Where its row of `slot_values` starts, if it has words and its category has slots.
+  first_value: Size = 0,
 }
 
 // How far a rule has got. The finished phrases of a category have one stage, whatever made them.
@@ -64,6 +68,10 @@ internal data Stage {
 
 internal fn Production.program(self) -> Program { Program { roots: 1 + @parts.size, code: @code } }
 
+internal fn Production.root_category(self, root: Int) -> CategoryId {
+  if root == 0 { @category } else { @parts[root - 1] }
+}
+
 internal data Syntax {
   categories: List<Category> = [],
   category_names: Names = Names(),
@@ -72,6 +80,7 @@ internal data Syntax {
   stages: List<Stage> = [],
   kinds: Interner<ProductionId> = Interner(),
   kind_categories: List<CategorySet> = [],
+  slot_values: List<Symbol> = [],
   symbols: Symbols = Symbols(),
   largest_program: Size = 0,
   digest: Digest = [0; 32],

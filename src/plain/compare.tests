@@ -14,8 +14,8 @@ import ./sentence as plain_sentence
 // One language, compiled by each version.
 data Language { real: Grammar, plain: plain_grammar.Grammar, spellings: List<Text> }
 
-// Both versions have to refuse the same entries, in the same words.
-fn compile(entries: [Entry]) -> Language {
+// Both versions have to refuse the same entries and grammars, in the same words.
+fn compile(entries: [Entry]) -> Language? {
   var real = GrammarBuilder(), plain = plain_grammar.GrammarBuilder(), spellings = Set<Text>()
   for entry in entries {
     Entry { name, category, features, parts, lemma } = entry
@@ -29,6 +29,9 @@ fn compile(entries: [Entry]) -> Language {
     }
   }
 
+  refused = refusal(() => { _ = plain.compile() })
+  expect refusal(() => { _ = real.compile() }) == refused
+  if refused is not none { return none }
   Language { real: real.compile(), plain: plain.compile(), spellings: spellings.keys() }
 }
 
@@ -117,15 +120,17 @@ fn compare_languages(languages: [Language], seed: u64, rounds: Int) {
 
 test "tangled grammars get the plain version's answers" (seed: u64) {
   var rng = random.new(seed)
-  languages =
-    List.filled_by(rng.between(1, 10), _ => { compile(samples.random_grammar(edit rng).0.entries) })
+  languages = List.filled_by(rng.between(1, 10), _ => {
+    compile(samples.random_grammar(edit rng).0.entries) else panic("it has compiled once")
+  })
 
   compare_languages(languages, seed, rounds: 12)
 }
 
 test "grammars like a course's get the plain version's answers" (seed: u64) {
   var rng = random.new(seed)
-  compare_languages([compile(course(edit rng, stems: rng.between(1, 5)))], seed, rounds: 5)
+  language = compile(course(edit rng, stems: rng.between(1, 5))) else return
+  compare_languages([language], seed, rounds: 5)
 }
 
 test "so do grammars with over 64 sets of features in a category, or categories" (seed: u64) {
@@ -142,12 +147,12 @@ test "so do grammars with over 64 sets of features in a category, or categories"
     parts: List.filled(2, part("n", [shares("gloss", "gloss")])),
   })
 
-  compare_languages([compile(entries)], seed, rounds: 2)
+  compare_languages([compile(entries) else return], seed, rounds: 2)
 }
 
 test "the generator gives up after just as many steps" (seed: u64) {
   var rng = random.new(seed)
-  language = compile(course(edit rng, stems: 3))
+  language = compile(course(edit rng, stems: 3)) else return
   max_steps = rng.below(60)
   var real = Machine(seed, max_steps), plain = plain_machine.Machine(seed, max_steps)
   for _ in 0..20 {

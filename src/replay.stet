@@ -1,0 +1,165 @@
+// Runs a whole sentence through the machine, apart from one word. Its cells then hold all that's
+// asked of that place, however the features are tied together, and where each value came from.
+import ./bytecode { Interpreter }
+import ./cells { Cell }
+import ./clash { Clash, Side, Source }
+import ./dictionary { SpellingId }
+import ./names { Names }
+import ./marks { Marks }
+import ./sentence { Sentence }
+import ./syntax { CategoryId, ProductionId, Syntax }
+
+// The instruction that gave a cell its content. `position` is none for a rule.
+data Origin { production: ProductionId, register: u32, position: u32? }
+
+data Leaf { reading: ProductionId, cell: Cell }
+
+// A reading, and how many agreements it breaks.
+internal data Miss { reading: ProductionId, broken: Int }
+
+internal type Replay {
+  interpreter: Interpreter = Interpreter(),
+  origins: Marks<Origin> = Marks(),
+  leaves: List<Leaf> = [],
+  position: Int = 0,
+}
+
+internal fn Replay.new() -> Replay { Replay {} }
+
+// Runs the sentence's derivation again, apart from the word at `position`. A value is credited to
+// whatever states it first, so the rules go first, and then the words from the nearest outward.
+internal fn Replay.open(edit self, sentence: Sentence, position: Int) {
+  syntax = sentence.grammar.syntax
+  @position = position
+  @leaves.clear()
+  @origins.keep_oldest(0)
+  @interpreter.cells.clear()
+  @make_room(syntax)
+
+  var goals: List<Cell> = [@interpreter.cells.add_root()]
+  @make_room(syntax)
+  for node in sentence.derivation {
+    id = node.production
+    cell = goals.pop() else panic("a derivation is one tree")
+    part_count = syntax.productions[id].parts.size
+    if part_count == 0 {
+      @leaves.push(Leaf { reading: id, cell })
+      continue
+    }
+
+    @replay(syntax, id, cell, none)
+    for root in reverse 1..=part_count { goals.push(@interpreter.register(root)) }
+  }
+
+  for distance in 1..@leaves.size {
+    for at in [position - distance, position + distance] {
+      if @leaves.get(at) is some(leaf) { @replay(syntax, leaf.reading, leaf.cell, u32(at)) }
+    }
+  }
+}
+
+fn Replay.replay(edit self, syntax: Syntax, id: ProductionId, cell: Cell, position: u32?) {
+  if not @interpreter.attempt(id.program(), 0, cell) { panic("a sentence's own words agree") }
+  @note_origins(syntax, id, position)
+  @make_room(syntax)
+}
+
+fn Replay.make_room(edit self, syntax: Syntax) {
+  @interpreter.make_room(syntax.largest_program)
+  @origins.make_room(@interpreter.cells.size + syntax.largest_program, Origin {
+    production: ProductionId(0),
+    register: 0,
+    position: none,
+  })
+}
+
+// Credits the program that just ran with each symbol and group that it was the first to state.
+fn Replay.note_origins(edit self, syntax: Syntax, id: ProductionId, position: u32?) {
+  program = id.program()
+  for at, instruction in program.code {
+    @note(Origin { production: id, register: instruction.group, position })
+    if instruction.operand is :symbol(_) {
+      @note(Origin { production: id, register: u32(program.roots + at), position })
+    }
+  }
+}
+
+fn Replay.note(edit self, origin: Origin) {
+  cell = @interpreter.cells.resolve(@interpreter.register(origin.register))
+  if @origins.get(cell) is none { @origins.set(cell, origin) }
+}
+
+fn Replay.category(self, syntax: Syntax) -> CategoryId { @leaves[@position].reading.category }
+
+// Finds the reading that breaks the fewest agreements, among those of the blank's category.
+internal fn Replay.closest(edit self, syntax: Syntax, readings: [ProductionId]) -> Miss? {
+  claim never allocates
+  claim @interpreter.cells.is_back_to(old @interpreter.cells)
+
+  var best: Miss? = none
+  before = @interpreter.cells.checkpoint()
+  for reading in readings {
+    if reading.category != @category(syntax) { continue }
+    word = @interpreter.load(reading.program())
+    broken = @interpreter.cells.merge_despite_clashes(word, @leaves[@position].cell)
+    @interpreter.cells.rewind(before)
+    if best is some(known) and known.broken <= broken { continue }
+    best = Miss { reading, broken }
+  }
+
+  best
+}
+
+// Returns a clash for each agreement that a reading breaks, in the order of their paths. `words`
+// has that word in the blank.
+internal fn Replay.explain(
+  edit self,
+  syntax: Syntax,
+  reading: ProductionId,
+  spellings: Names,
+  words: [SpellingId],
+) -> List<Clash> {
+  before = @interpreter.cells.checkpoint()
+  origins_before = @origins.live
+  word = @interpreter.load(reading.program())
+  @note_origins(syntax, reading, u32(@position))
+
+  broken = @interpreter.cells.merge_despite_clashes(word, @leaves[@position].cell)
+  var clashes = List.filled_by(broken, at => {
+    pair = @interpreter.cells.clash(at)
+    left = @side(syntax, pair.left, spellings, words)
+    right = @side(syntax, pair.right, spellings, words)
+    is_chosen = right.source is :word(position, _) and position == @position
+    if is_chosen {
+      Clash { first: right, second: left }
+    } else {
+      Clash { first: left, second: right }
+    }
+  })
+
+  @interpreter.cells.rewind(before)
+  @origins.keep_oldest(origins_before)
+  clashes.sort_by(clash => clash.first.path[..])
+  clashes
+}
+
+fn Replay.side(self, syntax: Syntax, cell: Cell, spellings: Names, words: [SpellingId]) -> Side {
+  origin = @origins.get(cell) else panic("only a cell that was given content can clash")
+  production = syntax.productions[origin.production]
+  program = production.program()
+
+  source: Source = if origin.position is some(position) {
+    :word(position, spellings.text(words[position]))
+  } else {
+    category = production.root_category(program.root_of(origin.register))
+    :rule(production.name, category.name)
+  }
+
+  value: Text? = if @interpreter.cells.content(cell) is some(:symbol(symbol)) {
+    syntax.symbols.text(symbol)
+  } else {
+    none
+  }
+
+  Side { source, path: syntax.symbols.path(program, origin.register), value }
+}
