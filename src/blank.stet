@@ -10,7 +10,7 @@ import ./grammar { Grammar }
 import ./replay { Miss, Replay }
 import ./sentence { Node, Sentence }
 import ./slots { max_slots, no_value }
-import ./syntax { CategoryId, ProductionId, Syntax }
+import ./syntax { CategoryId, KindId, ProductionId, Syntax }
 import ./wires { Statement, WireId, Wires, dead }
 
 // A value is credited to whatever states it with the lowest rank. A rule has rank 0, and the words
@@ -103,10 +103,12 @@ inline fn Blank.cross(
   crossing.first_exit
 }
 
-// Finds the reading that breaks the fewest agreements, among those of the blank's category.
-internal inline fn Blank.closest(edit self, syntax: Syntax, readings: [ProductionId]) -> Miss? {
+// Finds the reading of a kind that breaks the fewest agreements, among those of the blank's
+// category.
+internal inline fn Blank.closest(edit self, syntax: Syntax, kind: KindId) -> Miss? {
   claim never allocates
 
+  readings = syntax.kinds.row(kind)
   if @is_replayed { return @replay.closest(syntax, readings) }
   var best: Miss? = none
   for reading in readings {

@@ -73,55 +73,88 @@ pub fn Machine.wrong_choices(
   lexicon = sentence.grammar.lexicon
   @turn_to(sentence.grammar)
   @workspace.blank.open(sentence, position)
-  var found = Map<SpellingId, Clash>(), forms = List<SpellingId>()
-  lexicon.list_forms(sentence.spellings[position], edit forms)
-  @rng.shuffle(edit forms)
-  for form in forms {
+  @offered.clear()
+  var found = List<WrongChoice>()
+  lexicon.list_forms(sentence.spellings[position], edit @forms)
+  @rng.shuffle(edit @forms)
+  for at in 0..@forms.size {
     if found.size == max_choices { break }
-    _ = @offer(sentence, form, edit found)
+    _ = @offer(sentence, @forms[at], edit found)
   }
 
   // If one word of a set isn't a wrong choice then none is, so each set is tried once. Those that
   // gave a choice then take turns, which keeps the mistakes varied.
-  sets = lexicon.shelves[Int(@workspace.blank.category)].word_sets
-  var untried = Shuffle(u32(sets.count()), edit @rng), fruitful = Deque<Pool>()
+  shelf = lexicon.shelves[Int(@workspace.blank.category)]
+  sets = shelf.word_sets
+  var untried = Shuffle(u32(sets.count()), edit @rng), fruitful = Deque<Pool>(), fruitless = 0
   while found.size < max_choices {
-    var pool = if untried.next() is some(at) {
-      Pool { set: at, undrawn: Shuffle(u32(sets.row(at).size), edit @rng) }
+    var pool = if untried.next() is some(set) {
+      Pool { set, undrawn: Shuffle(u32(sets.row(set).size), edit @rng) }
     } else {
       fruitful.pop_front() else break
     }
 
     drawn = pool.undrawn.next() else continue
-    if @offer(sentence, sets.row(pool.set)[drawn], edit found) { fruitful.push_back(pool) }
+    if @offer(sentence, sets.row(pool.set)[drawn], edit found) {
+      if pool.undrawn.remaining > 0 { fruitful.push_back(pool) }
+      continue
+    }
+
+    // There are often thousands of sets, of only a few kinds. If no kind will do, the other sets
+    // needn't be tried. They still draw their random numbers, which later sentences depend on.
+    fruitless += 1
+    if found.is_empty()
+        and fruitless == shelf.kinds.size
+        and fruitless < untried.remaining
+        and not shelf.kinds.any(kind => @may_be_wrong(sentence, kind)) {
+      if sets.has_only_single_items() { break }
+      while untried.next() is some(set) { _ = Shuffle(u32(sets.row(set).size), edit @rng) }
+      break
+    }
   }
 
-  found.map((spelling, clash) => WrongChoice { word: lexicon.spellings.text(spelling), clash })
+  found
 }
 
 // Returns whether a word is a wrong choice for the open blank, and if it is, adds it to `found`.
-fn Machine.offer(
+inline fn Machine.offer(
   edit self,
   sentence: Sentence,
   spelling: SpellingId,
-  edit found: Map<SpellingId, Clash>,
+  edit found: List<WrongChoice>,
 ) -> Bool fails GaveUp {
-  // A word is only added after a parse of the whole sentence with that word has found nothing.
-  claim before Blank.explain(_, _, explained, _) {
-    last Machine.is_sentence(_, _, _, explained) returned false
-  }
+  // A word is only added after a parse of the whole sentence has found nothing.
+  claim before Blank.explain(_, _, _, _) { last Workspace.is_sentence returned false }
 
-  if found.has(spelling) { return true }
-
-  Grammar { syntax, lexicon } = sentence.grammar
-  miss =
-    @workspace.blank.closest(syntax, syntax.kinds.row(lexicon.kinds[spelling])) else return false
-  if miss.broken != 1 { return false }
-
-  if @is_sentence(sentence, @workspace.blank.position, spelling) { return false }
+  lexicon = sentence.grammar.lexicon
+  reading = @workspace.wrong_reading(sentence, lexicon.kinds[spelling]) else return false
+  if not @offered.add(spelling) { return true }
 
   [clash] =
-    @workspace.blank.explain(sentence, spelling, miss.reading) else panic("it breaks one agreement")
-  found[spelling] = clash
+    take @workspace.blank.explain(sentence, spelling, reading) else panic("it breaks one agreement")
+  found.push(WrongChoice { word: lexicon.spellings.text(spelling), clash })
+  true
+}
+
+// If a parse gives up, that's only a failure once a word of its kind is really drawn.
+fn Machine.may_be_wrong(edit self, sentence: Sentence, kind: KindId) -> Bool {
+  (@workspace.wrong_reading(sentence, kind) catch _ { return true }) is not none
+}
+
+// The words that one call has found. There are usually so few that searching them beats hashing.
+type Offered { first: List<SpellingId> = [], rest: Set<SpellingId> = Set() }
+
+const few_words = 16
+
+inline fn Offered.clear(edit self) {
+  @first.clear()
+  if not @rest.is_empty() { @rest = Set() }
+}
+
+// Returns false if it has the word already.
+inline fn Offered.add(edit self, spelling: SpellingId) -> Bool {
+  if @first.has(spelling) { return false }
+  if @first.size == few_words { return @rest.add(spelling) }
+  @first.push(spelling)
   true
 }

@@ -25,6 +25,8 @@ internal data Shelf {
   productions: List<ProductionId> = [],
   // Its spellings, in sets that have exactly the same entries.
   word_sets: Rows,
+  // The kinds of those spellings.
+  kinds: List<KindId> = [],
 }
 
 internal type Lexicon {
@@ -150,6 +152,13 @@ fn Lexicon.find_kinds(
     for at in by_spelling.row(spelling) { row.push_unique(productions[readings[at].entry]) }
     syntax.kinds.intern(0, row)
   })
+
+  for kind in 0..u32(syntax.kinds.count()) {
+    for reading in syntax.kinds.row(kind) {
+      edit known = @shelves[Int(reading.category)].kinds
+      if known.last() != kind { known.push(kind) }
+    }
+  }
 }
 
 fn Lexicon.gather_word_sets(

@@ -4,15 +4,14 @@ part exercise
 import random { Rng }
 import ./blank { Blank }
 import ./budget { Budget, GaveUp }
-import ./chart { Chart }
 import ./clash { Clash, Verdict }
-import ./generator { Generator }
 import ./dictionary { SpellingId }
+import ./generator { Generator }
 import ./grammar { Grammar }
-import ./memo { Memo }
 import ./sentence { Sentence }
 import ./shuffle { Shuffle }
-import ./syntax { CategoryId, Digest, Syntax }
+import ./syntax { CategoryId, KindId, Syntax }
+import ./workspace { Workspace }
 
 const default_max_words = 12
 const default_max_choices = 3
@@ -36,17 +35,6 @@ NoSentence is Shown {
   }
 }
 
-// All that a machine remembers about one grammar.
-data Workspace { digest: Digest, memo: Memo, chart: Chart = Chart(), blank: Blank }
-
-fn Workspace.new(syntax: Syntax, memo_capacity: Size) -> Workspace {
-  Workspace {
-    digest: syntax.digest,
-    memo: Memo(syntax, memo_capacity),
-    blank: Blank(syntax, memo_capacity),
-  }
-}
-
 // Scratch space and a source of random numbers. Keep one and reuse it, with any grammars. The same
 // seed and the same calls give the same results.
 pub type Machine {
@@ -57,6 +45,8 @@ pub type Machine {
   idle_workspaces: List<Workspace> = [],
   memo_capacity: Size,
   generator: Generator = Generator(),
+  forms: List<SpellingId> = [],
+  offered: Offered = Offered {},
 }
 
 // One search, to generate a sentence or to parse one, fails with GaveUp after `max_steps`. A step
@@ -70,15 +60,15 @@ internal fn Machine.with_memo_capacity(
   max_steps: Size,
   memo_capacity: Size,
 ) -> Machine {
-  workspace = Workspace(Syntax {}, memo_capacity)
+  workspace = Workspace(Syntax {}, max_steps, memo_capacity)
   Machine { rng: random.new(seed), max_steps, workspace, memo_capacity }
 }
 
 // Gets the workspace ready for a call.
 inline fn Machine.turn_to(edit self, grammar: Grammar) {
   if @workspace.digest != grammar.syntax.digest { @switch_workspace(grammar) }
-  if @workspace.memo.is_full() or @workspace.blank.is_full() {
-    @workspace = Workspace(grammar.syntax, @memo_capacity)
+  if @workspace.is_full() {
+    @workspace = Workspace(grammar.syntax, @max_steps, @memo_capacity)
   }
 
   @workspace.memo.make_room()
@@ -87,7 +77,7 @@ inline fn Machine.turn_to(edit self, grammar: Grammar) {
 fn Machine.switch_workspace(edit self, grammar: Grammar) {
   workspace = match @idle_workspaces.find_where(idle => idle.digest == grammar.syntax.digest) {
     some(at) => @idle_workspaces.remove(at)
-    none => Workspace(grammar.syntax, @memo_capacity)
+    none => Workspace(grammar.syntax, @max_steps, @memo_capacity)
   }
 
   @idle_workspaces.insert(0, replace(edit @workspace, workspace))
@@ -125,12 +115,11 @@ pub fn Machine.parse(edit self, grammar: Grammar, category: Str, text: Str) -> S
     fails UnknownCategory | GaveUp {
   root = find_category(grammar, category)
   var spellings = List<SpellingId>()
+  spellings.reserve(default_max_words)
   for word in text.words() { spellings.push(try grammar.lexicon.spellings.find(word)) }
 
-  kinds = spellings.map(spelling => grammar.lexicon.kinds[spelling])
   @turn_to(grammar)
-  top = try @workspace.chart.parse(grammar.syntax, root, kinds, edit @workspace.memo, @max_steps)
-  Sentence(grammar, @workspace.chart.derivation(grammar.syntax, top), spellings)
+  @workspace.parse(grammar, root, spellings)
 }
 
 // Says whether a word can take the place of the one at `position`, and if it can't, why.
@@ -140,30 +129,13 @@ pub fn Machine.judge(edit self, sentence: Sentence, position: Int, word: Str) ->
 
   // A word that the dictionary has is only turned down after a parse has found nothing.
   claim if succeeds and result is :clashes(_) | :wrong_category(_) {
-    last Machine.is_sentence returned false
+    last Workspace.is_sentence returned false
   }
 
-  Grammar { syntax, lexicon } = sentence.grammar
-  spelling = lexicon.spellings.find(word) else return :unknown_word
+  spelling = sentence.grammar.lexicon.spellings.find(word) else return :unknown_word
   @turn_to(sentence.grammar)
   @workspace.blank.open(sentence, position)
-  closest = @workspace.blank.closest(syntax, syntax.kinds.row(lexicon.kinds[spelling]))
-  if closest is some(miss) and miss.broken == 0 { return :fits }
-
-  if @is_sentence(sentence, position, spelling) { return :fits }
-  miss = closest else return :wrong_category(syntax.categories[@workspace.blank.category].name)
-  :clashes(@workspace.blank.explain(sentence, spelling, miss.reading))
-}
-
-// A word that clashes with the sentence as it was made may still fit, if it or its neighbors are
-// read another way. Only a full parse can rule that out.
-fn Machine.is_sentence(edit self, like: Sentence, position: Int, word: SpellingId) -> Bool
-    fails GaveUp {
-  Grammar { syntax, lexicon } = like.grammar
-  root = syntax.productions[like.derivation[0].production].category
-  if @workspace.memo.is_full() { @workspace.memo.empty(syntax) }
-  kinds = like.spellings_with(position, word).map(spelling => lexicon.kinds[spelling])
-  @workspace.chart.parse(syntax, root, kinds, edit @workspace.memo, @max_steps) is not none
+  @workspace.judge(sentence, spelling)
 }
 
 fn find_category(grammar: Grammar, category: Str) -> CategoryId fails UnknownCategory {

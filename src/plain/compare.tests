@@ -98,7 +98,7 @@ fn Machines.compare_blanks(
 ) fails GaveUp {
   expect real.text() == plain.text()
   for position in 0..real.word_count() {
-    count = rng.between(1, 5)
+    count = if rng.chance(0.1) { 99 } else { rng.between(1, 5) }
     choices = @plain.wrong_choices(plain, position, count)
     expect (@real.wrong_choices(real, position, count) catch _ { [] }) == choices
     for word in rng.sample(language.spellings, 4) + choices.map(choice => choice.word) {
@@ -131,6 +131,30 @@ test "grammars like a course's get the plain version's answers" (seed: u64) {
   var rng = random.new(seed)
   language = compile(course(edit rng, stems: rng.between(1, 5))) else return
   compare_languages([language], seed, rounds: 5)
+}
+
+test "so do grammars with many words of each kind" (seed: u64) {
+  var rng = random.new(seed), entries = List<Entry>()
+  has_glosses = rng.chance(0.7)
+  for entry in course(edit rng, stems: 1) {
+    if not entry.parts.is_empty() {
+      entries.push(entry)
+      continue
+    }
+
+    for twin in 0..[1, 3, 20][rng.below(3)] {
+      meaning: List<Feature> = if has_glosses { [has("meaning", "{twin}")] } else { [] }
+      lemma = entry.lemma.map(stem => "{stem}-{twin % 5}")
+      entries.push(Entry {
+        ..entry,
+        name: "{entry.name}-{twin}",
+        features: entry.features + meaning,
+        lemma,
+      })
+    }
+  }
+
+  compare_languages([compile(entries) else return], seed, rounds: 3)
 }
 
 test "so do grammars with over 64 sets of features in a category, or categories" (seed: u64) {
