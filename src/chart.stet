@@ -5,7 +5,10 @@
 import ./budget { Budget, GaveUp }
 import ./memo { Memo, StateId }
 import ./sentence { Node }
-import ./syntax { CategoryId, CategorySet, KindId, ProductionId, StageId, Syntax, set_of, the_end }
+import ./syntax {
+  CategoryId, CategorySet, KindId, Production, ProductionId, Stage, StageId, Syntax, set_of,
+  the_end,
+}
 
 // A column's edges are searched one by one for a twin, until there are this many.
 const few_edges = 16
@@ -14,9 +17,10 @@ const few_edges = 16
 data Edge {
   state: StateId,
   start: u32,
-  stage: StageId,
   // A phrase's category, or the one that an item needs next.
   category: CategoryId,
+  // An item's stage once it has that part.
+  after: StageId,
   // The first way that it was made: the item that it extends, and the phrase that was added.
   production: ProductionId,
   previous: u32 = 0,
@@ -148,9 +152,9 @@ inline fn Chart.add_word(
   start: u32,
   wanted: CategorySet,
 ) {
-  (category, stage) = (reading.category, reading.stage)
+  Production { category, stage, .. } = syntax.productions[reading]
   if (wanted & set_of(category) != 0) & (stage.next_words & @next_word != 0) {
-    @phrases.push(Edge { state: u32(reading), start, stage, category, production: reading })
+    @phrases.push(Edge { state: u32(reading), start, category, after: stage, production: reading })
   }
 }
 
@@ -166,41 +170,57 @@ inline fn Chart.use_phrase(
   Edge { state: phrase, category, start, .. } = @phrases[last_part]
   column = @columns[start]
 
-  for rule in category.rules_begun {
-    stage = rule.stage.after
-    if not (column.wanted & set_of(rule.category) != 0) & @can_go_on(syntax, stage) { continue }
+  for opening in category.rules_begun {
+    if not (column.wanted & opening.makes != 0) & @can_go_on(opening.stage) { continue }
     budget.spend()
-    state = memo.combine(syntax, u32(rule), phrase) else continue
-    edge = Edge { state, start, stage, category: stage.category, production: rule, last_part }
-    @add(syntax, edge, memo, edit budget)
+    state = memo.combine(syntax, u32(opening.rule), phrase) else continue
+    @add(state, start, opening.stage, opening.rule, 0, last_part, memo, edit budget)
   }
 
   for previous in reverse column.first_item..column.item_count {
     item = @items[previous]
-    stage = item.stage.after
-    if not (item.category == category) & @can_go_on(syntax, stage) { continue }
+    stage = syntax.stages[item.after]
+    if not (item.category == category) & @can_go_on(stage) { continue }
     budget.spend()
     state = memo.combine(syntax, item.state, phrase) else continue
-    edge = Edge { ..item, state, stage, category: stage.category, previous, last_part }
-    @add(syntax, edge, memo, edit budget)
+    @add(state, item.start, stage, item.production, previous, last_part, memo, edit budget)
   }
 }
 
 // Whether the words that are left could follow an edge at this stage.
-inline fn Chart.can_go_on(self, syntax: Syntax, stage: StageId) -> Bool {
+inline fn Chart.can_go_on(self, stage: Stage) -> Bool {
   (stage.next_words & @next_word != 0) & (stage.missing <= @words_left)
 }
 
 // Keeps an edge, unless the chart already has it.
-inline fn Chart.add(edit self, syntax: Syntax, edge: Edge, memo: Memo, edit budget: Budget)
-    fails GaveUp {
-  if edge.stage.missing == 0 {
+inline fn Chart.add(
+  edit self,
+  state: StateId,
+  start: u32,
+  stage: Stage,
+  production: ProductionId,
+  previous: u32,
+  last_part: u32,
+  memo: Memo,
+  edit budget: Budget,
+) fails GaveUp {
+  edge = Edge {
+    state,
+    start,
+    category: stage.category,
+    after: stage.after,
+    production,
+    previous,
+    last_part,
+  }
+
+  if stage.missing == 0 {
     if has_twin(@phrases[@first_phrase..], edge, edit @seen) { return }
     @phrases.push(edge)
   } else {
     if has_twin(@items[@first_item..], edge, edit @seen) { return }
     @items.push(edge)
-    @wanted |= edge.stage.next_words
+    @wanted |= stage.next_words
   }
 
   budget.spend(memo.feature_count(edge.state))

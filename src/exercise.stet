@@ -43,12 +43,21 @@ pub fn Machine.exercise(
 ) -> Exercise fails UnknownCategory | NoSentence | NoWrongChoice | GaveUp {
   for _ in 0..max_sentences {
     sentence = @generate(grammar, category, max_words)
+    for spelling in sentence.spellings { grammar.lexicon.prefetch(spelling) }
     for position in Shuffle(u32(sentence.word_count()), edit @rng) {
       wrong_choices = @wrong_choices(sentence, position, max_choices)
       if wrong_choices.is_empty() { continue }
 
-      var options = wrong_choices.map(choice => choice.word)
-      options.push(sentence.word(position))
+      var options = List.filled_by(wrong_choices.size + 1, at => {
+        Text(
+          if wrong_choices.get(at) is some(choice) {
+            choice.word[..]
+          } else {
+            sentence.word(position)
+          }
+        )
+      })
+
       @rng.shuffle(edit options)
       return Exercise { sentence, position, wrong_choices, options }
     }
@@ -71,11 +80,11 @@ pub fn Machine.wrong_choices(
   require 0 <= position < sentence.word_count()
 
   lexicon = sentence.grammar.lexicon
+  lexicon.list_forms(sentence.spellings[position], edit @forms)
   @turn_to(sentence.grammar)
   @workspace.blank.open(sentence, position)
   @offered.clear()
   var found = List<WrongChoice>()
-  lexicon.list_forms(sentence.spellings[position], edit @forms)
   @rng.shuffle(edit @forms)
   for at in 0..@forms.size {
     if found.size == max_choices { break }

@@ -7,7 +7,7 @@ import ./lexicon { Lexicon, shared_lane }
 import ./memo { Memo, StateId }
 import ./sentence { Node, Sentence }
 import ./shuffle { Shuffle }
-import ./syntax { CategoryId, ProductionId, StageId, Syntax }
+import ./syntax { CategoryId, Expansion, Stage, StageId, Syntax }
 
 // The dead ends that the shortest run may meet before the search starts again.
 const least_patience = 16
@@ -16,7 +16,9 @@ const least_patience = 16
 // item's features, so backtracking has nothing to undo.
 data Goal {
   item: StateId,
-  stage: StageId,
+  // The part's category, and the item's stage once it has that part.
+  category: CategoryId,
+  after: StageId,
   // The choice that took the item's rule, and the part's root in that rule.
   parent: u32,
   root: u32,
@@ -26,7 +28,7 @@ data Choice {
   goal: Goal,
   untried: Shuffle,
   // What it took, and where that entry's spellings are in the lexicon.
-  production: ProductionId = ProductionId(0),
+  expansion: u32 = 0,
   entry: u32 = 0,
   // How many words the sentence can gain, beyond the fewest that its goals need.
   spare_words: Int,
@@ -35,7 +37,7 @@ data Choice {
 }
 
 // A match has no state yet if the memo has still to keep it.
-type Progress = matched(StateId?) | exhausted | out_of_patience
+type Progress = matched(Expansion, StateId?) | exhausted | out_of_patience
 
 internal type Generator {
   // After a search, these are its tree in preorder.
@@ -65,25 +67,25 @@ internal fn Generator.search(
     @choices.clear()
     root = Goal {
       item: memo.goal(syntax, category),
-      stage: syntax.goal_stage(category),
+      category,
+      after: syntax.goal_stage(category).after,
       parent: 0,
       root: 0,
     }
 
-    @open(syntax, lexicon, root, max_words - category.shortest, 1, edit rng)
+    @open(lexicon, root, max_words - category.shortest, 1, edit rng)
 
     loop {
       match @find_match(syntax, lexicon, edit memo, edit budget) {
-        :matched(known) => {
+        :matched(taken, known) => {
           last = @choices.size - 1
-          Choice { goal, production, spare_words, goals_left, .. } = @choices[last]
-          state = known else memo.keep(syntax, goal.item, u32(production))
-          left = goals_left - 1 + production.parts.size
+          Choice { goal, spare_words, goals_left, .. } = @choices[last]
+          state = known else memo.keep(syntax, goal.item, u32(taken.production))
+          left = goals_left - 1 + taken.missing
           if left == 0 { return true }
 
-          next = @follow(syntax, last, state, edit memo)
-          spare = spare_words - (production.shortest - production.category.shortest)
-          @open(syntax, lexicon, next, spare, left, edit rng)
+          next = @follow(syntax, last, taken, state, edit memo)
+          @open(lexicon, next, spare_words - taken.extra_words, left, edit rng)
           if known is none and memo.is_full() and memo.code_size() > 2 * code_needed {
             @start_memo_again(syntax, category, edit memo)
             code_needed = memo.code_size()
@@ -104,17 +106,31 @@ internal fn Generator.search(
 
 // Picks a spelling for each word of the last search's tree.
 internal fn Generator.sentence(self, grammar: Grammar, edit rng: Rng) -> Sentence {
-  var spellings = List<u32>()
-  spellings.reserve(@choices.size)
+  Grammar { syntax, lexicon } = grammar
+
+  // The words' entries are gathered without a branch, which couldn't be foreseen.
+  var words = List.filled(@choices.size, u32(0)), position: u32 = 0
   nodes = @choices.map(choice => {
     Goal { parent, root, .. } = choice.goal
-    position = u32(spellings.size)
-    words = grammar.lexicon.words.row(choice.entry)
-    if not words.is_empty() { spellings.push(words[rng.below(words.size)]) }
-    Node { production: choice.production, parent, root, position }
+    taken = choice.taken(syntax)
+    node = Node { production: taken.production, parent, root, position }
+    words[position] = choice.entry
+    position += u32(Int(taken.missing == 0))
+    node
   })
 
-  Sentence(grammar, nodes, spellings)
+  words.truncate(position)
+  for edit word in words {
+    spellings = lexicon.words.row(word)
+    word = spellings[rng.below(spellings.size)]
+    lexicon.spellings.prefetch(word)
+  }
+
+  Sentence(grammar, nodes, words)
+}
+
+inline fn Choice.taken(self, syntax: Syntax) -> Expansion {
+  syntax.categories[@goal.category].expansions[@expansion]
 }
 
 // Tries productions, and backs out of dead ends, until an attempt succeeds.
@@ -129,7 +145,7 @@ inline fn Generator.find_match(
 
   while not @choices.is_empty() {
     edit choice = @choices[@choices.size - 1]
-    category = syntax.stages[choice.goal.stage].category
+    category = choice.goal.category
     shelf = lexicon.shelves[Int(category)]
     loop {
       // Entries that are known to clash are passed over, but each still counts as a step.
@@ -140,13 +156,14 @@ inline fn Generator.find_match(
       at = drawn else break
 
       lane = shelf.lanes[at]
-      id = if lane == shared_lane { shelf.productions[at] } else { category.productions[lane] }
-      if id.shortest - category.shortest > choice.spare_words { continue }
-      choice.production = id
+      choice.expansion = if lane == shared_lane { shelf.positions[at] } else { lane }
+      expansion = category.expansions[choice.expansion]
+      if expansion.extra_words > choice.spare_words { continue }
       choice.entry = shelf.first_entry + at
-      match memo.attempt(syntax, choice.goal.item, u32(id)) {
-        :known(state) => return :matched(state)
-        :fresh => return :matched(none)
+      lexicon.words.prefetch(choice.entry)
+      match memo.attempt(syntax, choice.goal.item, u32(expansion.production)) {
+        :known(state) => return :matched(expansion, state)
+        :fresh => return :matched(expansion, none)
         :clash => if lane != shared_lane { memo.clashing_lanes_of(choice.goal.item) |= 1 << lane }
       }
     }
@@ -164,20 +181,26 @@ inline fn Generator.follow(
   self,
   syntax: Syntax,
   choice: Int,
+  taken: Expansion,
   result: StateId,
   edit memo: Memo,
 ) -> Goal {
-  production = @choices[choice].production
-  if not production.parts.is_empty() {
-    return Goal { item: result, stage: production.stage, parent: u32(choice), root: 1 }
+  if taken.missing > 0 {
+    return Goal {
+      item: result,
+      category: taken.category,
+      after: taken.after,
+      parent: u32(choice),
+      root: 1,
+    }
   }
 
   // Each phrase that the word finishes tells the item above what it turned out to be.
   var goal = @choices[choice].goal, state = result
   loop {
-    after = syntax.stages[goal.stage].after
-    if syntax.stages[after].missing > 0 {
-      return Goal { ..goal, item: state, stage: after, root: goal.root + 1 }
+    Stage { missing, category, after, .. } = syntax.stages[goal.after]
+    if missing > 0 {
+      return Goal { item: state, category, after, parent: goal.parent, root: goal.root + 1 }
     }
 
     goal = @choices[goal.parent].goal
@@ -188,14 +211,13 @@ inline fn Generator.follow(
 
 inline fn Generator.open(
   edit self,
-  syntax: Syntax,
   lexicon: Lexicon,
   goal: Goal,
   spare_words: Int,
   goals_left: Int,
   edit rng: Rng,
 ) {
-  entry_count = lexicon.shelves[Int(syntax.stages[goal.stage].category)].entry_count
+  entry_count = lexicon.shelves[Int(goal.category)].entry_count
   @choices.push(Choice { goal, untried: Shuffle(entry_count, edit rng), spare_words, goals_left })
 }
 
@@ -204,8 +226,9 @@ fn Generator.start_memo_again(edit self, syntax: Syntax, category: CategoryId, e
   memo.empty(syntax)
   @choices[0].goal.item = memo.goal(syntax, category)
   for at in 0..@choices.size - 1 {
-    result = memo.combine(syntax, @choices[at].goal.item, u32(@choices[at].production))
+    taken = @choices[at].taken(syntax)
+    result = memo.combine(syntax, @choices[at].goal.item, u32(taken.production))
       else panic("an attempt that succeeded does so again")
-    @choices[at + 1].goal = @follow(syntax, at, result, edit memo)
+    @choices[at + 1].goal = @follow(syntax, at, taken, result, edit memo)
   }
 }

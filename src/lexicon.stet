@@ -21,8 +21,8 @@ internal data Shelf {
   // Each entry's lane, and then `no_lane` up to a power of two.
   lanes: List<Lane> = [],
   used_lanes: u64 = 0,
-  // Each entry's production, if any are in the shared lane.
-  productions: List<ProductionId> = [],
+  // The position of each entry's production, if any are in the shared lane.
+  positions: List<u32> = [],
   // Its spellings, in sets that have exactly the same entries.
   word_sets: Rows,
   // The kinds of those spellings.
@@ -44,6 +44,16 @@ internal type Lexicon {
 internal fn Lexicon.list_forms(self, spelling: SpellingId, edit forms: List<SpellingId>) {
   forms.clear()
   for lemma in @lemmas.row(spelling) { forms.extend(@forms.row(lemma)) }
+  for form in forms.first_items(16) {
+    @kinds.prefetch(form)
+    @spellings.prefetch(form)
+  }
+}
+
+// Starts to fetch what an exercise reads about a word, since it's seldom in the processor's cache.
+internal inline fn Lexicon.prefetch(self, spelling: SpellingId) {
+  @kinds.prefetch(spelling)
+  @lemmas.prefetch(spelling)
 }
 
 // Gives `syntax` its words' productions and kinds too. Each of the dictionary's tables is freed as
@@ -112,9 +122,9 @@ fn classify(
 
 // Puts each entry on its category's shelf, and returns where its spellings will be in `words`.
 fn Lexicon.shelve(edit self, productions: [ProductionId], syntax: Syntax) -> List<u32> {
-  var lanes = List.filled(syntax.productions.size, shared_lane)
+  var positions = List.filled(syntax.productions.size, u32(0))
   for category in syntax.categories {
-    for at, id in category.productions.first_items(shared_lane) { lanes[Int(id)] = Lane(at) }
+    for at, id in category.productions { positions[Int(id)] = u32(at) }
   }
 
   for id in productions { @shelves[Int(id.category)].entry_count += 1 }
@@ -126,9 +136,10 @@ fn Lexicon.shelve(edit self, productions: [ProductionId], syntax: Syntax) -> Lis
 
   places = productions.map(id => {
     edit shelf = @shelves[Int(id.category)]
-    shelf.lanes.push(lanes[Int(id)])
-    shelf.used_lanes |= 1 << lanes[Int(id)]
-    if id.category.productions.size > shared_lane { shelf.productions.push(id) }
+    lane = Lane(min(positions[Int(id)], u32(shared_lane)))
+    shelf.lanes.push(lane)
+    shelf.used_lanes |= 1 << lane
+    if id.category.productions.size > shared_lane { shelf.positions.push(positions[Int(id)]) }
     shelf.first_entry + u32(shelf.lanes.size - 1)
   })
 

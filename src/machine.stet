@@ -114,10 +114,7 @@ pub fn Machine.generate(
 pub fn Machine.parse(edit self, grammar: Grammar, category: Str, text: Str) -> Sentence?
     fails UnknownCategory | GaveUp {
   root = find_category(grammar, category)
-  var spellings = List<SpellingId>()
-  spellings.reserve(default_max_words)
-  for word in text.words() { spellings.push(try grammar.lexicon.spellings.find(word)) }
-
+  spellings = try grammar.lexicon.spellings.find_words(text)
   @turn_to(grammar)
   @workspace.parse(grammar, root, spellings)
 }

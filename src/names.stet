@@ -27,6 +27,23 @@ internal inline fn Names.find(self, text: Str) -> u32? {
   })
 }
 
+// Returns the number of each word in a text, if they all have one.
+internal fn Names.find_words(self, text: Str) -> List<u32>? {
+  // Their slots are seldom in the processor's cache, so they're all fetched at once.
+  var count = 0
+  for word in text.words() {
+    count += 1
+    if word.size > max_short { continue }
+    (low, high) = halves(word.bytes)
+    @probes.prefetch(hash_of(low, high))
+  }
+
+  var numbers = List<u32>()
+  numbers.reserve(count)
+  for word in text.words() { numbers.push(try @find(word)) }
+  numbers
+}
+
 internal inline fn Names.intern(edit self, text: Str) -> u32 { @find(text) else @add(text) }
 
 fn Names.add(edit self, text: Str) -> u32 {
@@ -45,6 +62,8 @@ fn Names.add(edit self, text: Str) -> u32 {
     hash_of(@keys[number].load_le64(0), @keys[number].load_le64(8))
   })
 }
+
+internal inline fn Names.prefetch(self, number: u32) { @keys.prefetch(number) }
 
 internal inline fn Names.text(self, number: u32) -> Str {
   size = @keys[number][max_short]

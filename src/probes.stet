@@ -21,6 +21,10 @@ internal inline fn Probes.find(self, hash: u64, is_key: fn(u32) -> Bool) -> u32?
   }
 }
 
+internal inline fn Probes.prefetch(self, hash: u64) {
+  @slots.prefetch(u32(hash >> 32) & u32(@slots.size - 1))
+}
+
 // Adds the next number, and returns it. `hash_of` gives the hashes of the earlier ones.
 internal inline fn Probes.add(edit self, hash: u64, hash_of: fn(u32) -> u64) -> u32 {
   if 4 * Int(@count) >= 3 * @slots.size {

@@ -63,4 +63,6 @@ internal inline fn Rows.row(self, number: Int) -> [u32] {
   @items[@starts[head - @limit]..@starts[head - @limit + 1]]
 }
 
+internal inline fn Rows.prefetch(self, number: Int) { @heads.prefetch(number) }
+
 internal fn Rows.has_only_single_items(self) -> Bool { @starts.size == 1 }

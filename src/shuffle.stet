@@ -30,8 +30,12 @@ internal inline fn Shuffle.new(size: u32, edit rng: Rng) -> Shuffle {
 pub Shuffle is Iterator {
   fn next(edit self) -> u32? {
     while @remaining > 0 {
-      current = @step()
-      if current < @size { return current }
+      current = @at
+      @at = (current +% @stride) & @mask
+      if current < @size {
+        @remaining -= 1
+        return current
+      }
     }
 
     none
@@ -41,18 +45,18 @@ pub Shuffle is Iterator {
 // Moves on to the next number whose lane has a bit in `open`. `lanes` goes on to a power of two,
 // with a lane that's never open, so that there's only one branch that can't be foreseen.
 internal inline fn Shuffle.next_in_lanes(edit self, lanes: [Lane], open: u64) -> u32? {
-  if open == 0 { @remaining = 0 }
-  while @remaining > 0 {
-    current = @step()
-    if (open >> lanes[current]) & 1 != 0 { return current }
+  Shuffle { size, mask, stride, .. } = self
+  var at = @at, remaining = if open == 0 { 0 } else { Int(@remaining) }
+  while remaining > 0 {
+    current = at
+    at = (at +% stride) & mask
+    remaining -= Int(current < size)
+    if (open >> lanes[current]) & 1 != 0 {
+      (@at, @remaining) = (at, u32(remaining))
+      return current
+    }
   }
 
+  @remaining = 0
   none
-}
-
-inline fn Shuffle.step(edit self) -> u32 {
-  current = @at
-  @at = (@at +% @stride) & @mask
-  @remaining -= u32(Int(current < @size))
-  current
 }

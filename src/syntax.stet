@@ -32,8 +32,10 @@ internal inline fn set_of(category: CategoryId) -> CategorySet { 1 << (u32(categ
 internal data Category {
   name: Text,
   productions: List<ProductionId> = [],
+  // One for each production.
+  expansions: List<Expansion> = [],
   // The rules that have it as their first part.
-  rules_begun: List<ProductionId> = [],
+  rules_begun: List<Opening> = [],
   // The fewest words that it can have, if features are ignored. Compiling works it out.
   shortest: Int = 0,
   // The categories that it can start with, including itself.
@@ -53,6 +55,20 @@ internal data Production {
   // Where its row of `slot_values` starts, if it has words and its category has slots.
   first_value: Size = 0,
 }
+
+// All that the generator needs to know about a production, in one place.
+internal data Expansion {
+  production: ProductionId,
+  // Its first stage, whose missing parts are all of them.
+  missing: u32,
+  category: CategoryId,
+  after: StageId,
+  // The fewest words that it has, beyond the fewest that its category has.
+  extra_words: Int,
+}
+
+// A rule, as it stands once it has its first part. `makes` is the set of just its category.
+internal data Opening { rule: ProductionId, makes: CategorySet, stage: Stage }
 
 // How far a rule has got. The finished phrases of a category have one stage, whatever made them.
 internal data Stage {
@@ -98,7 +114,6 @@ internal inline fn Syntax.intern_category(edit self, name: Str) -> CategoryId {
 internal fn Syntax.add_production(edit self, take production: Production) -> ProductionId {
   id = ProductionId(@productions.size)
   @categories[production.category].productions.push(id)
-  if production.parts.first() is some(first) { @categories[first].rules_begun.push(id) }
   @largest_program = max(@largest_program, production.program().size())
   @productions.push(production)
   id
@@ -173,6 +188,14 @@ internal fn Syntax.add_stages(edit self) {
       production.stage = StageId(@stages.size - 1)
     }
   }
+
+  for edit made in @categories {
+    made.expansions = made.productions.map(production => {
+      Stage { missing, category, after, .. } = @stages[@productions[production].stage]
+      extra_words = @productions[production].shortest - made.shortest
+      Expansion { production, missing, category, after, extra_words }
+    })
+  }
 }
 
 // Works out which categories can start each one, and follow each stage.
@@ -196,6 +219,12 @@ internal fn Syntax.find_neighbors(edit self) {
   for edit stage in @stages {
     at = Int(stage.category)
     stage.next_words = if stage.missing == 0 { followers[at] } else { starters[at] }
+  }
+
+  for rule: ProductionId, production in @productions {
+    first = production.parts.first() else continue
+    stage = @stages[@stages[production.stage].after]
+    @categories[first].rules_begun.push(Opening { rule, makes: set_of(production.category), stage })
   }
 
   for kind in 0..@kinds.count() {
