@@ -1,0 +1,101 @@
+// Times the work that a machine's memory helps least with: tiny jobs, and awkward grammars.
+import agreement { Feature, Grammar, GrammarBuilder, Machine, has, part, shares }
+import ../demo/velari
+import ./language
+
+fn main() {
+  small = velari.grammar()
+  time("compiling two words and making one sentence", 20_000, seed => {
+    var machine = Machine(seed)
+    machine.generate(two_words(), "sentence").word_count()
+  })
+
+  time("a new machine for each Velari sentence", 20_000, seed => {
+    var machine = Machine(seed)
+    machine.generate(small, "sentence").word_count()
+  })
+
+  time("a new machine for each Velari exercise", 20_000, seed => {
+    var machine = Machine(seed)
+    machine.exercise(small, "sentence").options.size
+  })
+
+  var machine = Machine(1)
+  dialects = List.filled_by(5, number => dialect(number))
+  time("an exercise, in five grammars by turns", 20_000, turn => {
+    machine.exercise(dialects[turn % dialects.size], "sentence").options.size
+  })
+
+  glossed = glosses_in_sight()
+  time("a sentence, if a rule compares glosses", 20_000, _ => {
+    machine.generate(glossed, "sentence").word_count()
+  })
+
+  time("an exercise, if a rule compares glosses", 5_000, _ => {
+    machine.exercise(glossed, "sentence").options.size
+  })
+
+  plain = brackets([], [], [])
+  time("parsing 200 words that can be bracketed in any way", 3, _ => {
+    Int(machine.parse(plain, "s", "a ".repeat(200)) is none)
+  })
+
+  recording = brackets(
+    [shares("tree.left", "left"), shares("tree.right", "right")],
+    [shares("tree", "left")],
+    [shares("tree", "right")],
+  )
+
+  time("giving up on 20 words, if features record the brackets", 1, _ => {
+    Int(machine.parse(recording, "s", "a ".repeat(20)) is none) catch _ { 0 }
+  })
+
+  time("a sentence of up to 200 of those", 2_000, _ => {
+    machine.generate(recording, "s", max_words: 200).word_count()
+  })
+}
+
+// The count that `call` returns is printed, so that its work can't be dropped.
+fn time<E>(name: Str, rounds: Int, call: fn(Int) -> Int fails E) fails E {
+  start = Clock.monotonic()
+  var total = 0
+  for round in 0..rounds { total += call(round) }
+  micros = (Clock.monotonic() - start).float_seconds() * 1e6 / F64(rounds)
+  Console.print("{name}: {micros.to_fixed(1)} us (total {total})")
+}
+
+fn two_words() -> Grammar {
+  var builder = GrammarBuilder()
+  builder.add_word("mira", "noun", [has("number", "singular")])
+  builder.add_word("zorat", "verb", [has("number", "singular")])
+  agrees = shares("number", "number")
+  builder.add_rule("clause", "sentence", [], [part("noun", [agrees]), part("verb", [agrees])])
+  builder.compile()
+}
+
+fn dialect(number: Int) -> Grammar {
+  var builder = GrammarBuilder()
+  velari.add_rules(edit builder)
+  velari.add_words(edit builder)
+  builder.add_word("hey", "greeting", [has("dialect", "{number}")])
+  builder.compile()
+}
+
+// No two stems of the course are then alike to the rules.
+fn glosses_in_sight() -> Grammar {
+  var builder = GrammarBuilder()
+  language.add_words(edit builder, language.Stems {})
+  language.add_rules(edit builder)
+  for category in ["noun", "adjective", "verb"] {
+    builder.add_rule("echo", "echo", [], List.filled(2, part(category, [shares("gloss", "gloss")])))
+  }
+
+  builder.compile()
+}
+
+fn brackets(whole: [Feature], left: [Feature], right: [Feature]) -> Grammar {
+  var builder = GrammarBuilder()
+  builder.add_word("a", "s", [has("tree", "leaf")])
+  builder.add_rule("join", "s", whole, [part("s", left), part("s", right)])
+  builder.compile()
+}
