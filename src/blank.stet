@@ -37,10 +37,9 @@ internal fn Blank.new(syntax: Syntax, capacity: Size) -> Blank {
   Blank { wires: Wires(syntax, capacity) }
 }
 
-internal inline fn Blank.is_full(self) -> Bool { @wires.is_full() }
-
 internal inline fn Blank.open(edit self, sentence: Sentence, position: Int) {
   if position == @position and sentence.derivation == @nodes { return }
+  @wires.empty_if_full(sentence.grammar.syntax)
   @position = position
   @nodes.clear()
   @nodes.extend(sentence.derivation)

@@ -48,7 +48,6 @@ internal type Chart {
   // What the columns were made for. The next parse keeps those that would come out the same.
   category: CategoryId = CategoryId(0),
   words: List<KindId> = [],
-  memo_era: Int = 0,
   // These are about the column that's being made.
   next_word: CategorySet = 0,
   words_left: Int = 0,
@@ -62,7 +61,7 @@ internal type Chart {
 
 internal fn Chart.new() -> Chart { Chart {} }
 
-// Returns the phrase that the words make, if they make one.
+// Returns the phrase that the words make, if they make one. A chart has to stay with one memo.
 internal fn Chart.parse(
   edit self,
   syntax: Syntax,
@@ -71,7 +70,7 @@ internal fn Chart.parse(
   edit memo: Memo,
   max_steps: Size,
 ) -> u32? fails GaveUp {
-  @keep_columns_for(syntax, category, words, memo.era)
+  @keep_columns_for(syntax, category, words)
   var budget = Budget { max_steps, spent: @columns[@columns.size - 1].steps_spent }
 
   for end in @columns.size..=words.size {
@@ -104,15 +103,9 @@ internal fn Chart.parse(
 }
 
 // A column depends on the words before it, on the next one's categories, and on how many are left.
-fn Chart.keep_columns_for(
-  edit self,
-  syntax: Syntax,
-  category: CategoryId,
-  words: [KindId],
-  memo_era: Int,
-) {
+fn Chart.keep_columns_for(edit self, syntax: Syntax, category: CategoryId, words: [KindId]) {
   var kept = 0
-  if category == @category and words.size == @words.size and memo_era == @memo_era {
+  if category == @category and words.size == @words.size {
     while kept < words.size and words[kept] == @words[kept] { kept += 1 }
     if kept < words.size
         and syntax.kind_categories[words[kept]] == syntax.kind_categories[@words[kept]] {
@@ -120,7 +113,7 @@ fn Chart.keep_columns_for(
     }
   }
 
-  (@category, @memo_era) = (category, memo_era)
+  @category = category
   @words.clear()
   @words.extend(words)
   @columns.truncate(kept)

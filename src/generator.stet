@@ -4,18 +4,17 @@ import random { Rng }
 import ./budget { Budget, GaveUp }
 import ./grammar { Grammar }
 import ./lexicon { Lexicon, shared_lane }
-import ./memo { Memo, StateId }
 import ./sentence { Node, Sentence }
 import ./shuffle { Shuffle }
 import ./syntax { CategoryId, Expansion, Stage, StageId, Syntax }
+import ./unifier { Item, Unifier }
 
 // The dead ends that the shortest run may meet before the search starts again.
 const least_patience = 16
 
-// An item whose next part is to be made. All that the sentence so far asks of that part is in the
-// item's features, so backtracking has nothing to undo.
+// An item whose next part is to be made.
 data Goal {
-  item: StateId,
+  item: Item,
   // The part's category, and the item's stage once it has that part.
   category: CategoryId,
   after: StageId,
@@ -36,8 +35,10 @@ data Choice {
   goals_left: Int,
 }
 
-// A match has no state yet if the memo has still to keep it.
-type Progress = matched(Expansion, StateId?) | exhausted | out_of_patience
+// A match has no item yet if the unifier has still to keep it.
+type Progress = matched(Expansion, Item?) | exhausted | out_of_patience
+
+internal type Ending = found | no_phrase | out_of_room
 
 internal type Generator {
   // After a search, these are its tree in preorder.
@@ -47,51 +48,53 @@ internal type Generator {
 
 internal fn Generator.new() -> Generator { Generator {} }
 
-// Fills in `choices`, or returns false if the category has no phrase that's short enough.
+// Fills in `choices`, unless the category has no phrase that's short enough or the unifier fills
+// up.
 internal fn Generator.search(
   edit self,
-  syntax: Syntax,
-  lexicon: Lexicon,
+  grammar: Grammar,
   category: CategoryId,
   max_words: Size,
-  edit memo: Memo,
+  max_steps: Size,
+  edit unifier: any Unifier,
   edit rng: Rng,
-  edit budget: Budget,
-) -> Bool fails GaveUp {
+) -> Ending fails GaveUp {
+  Grammar { syntax, lexicon } = grammar
+  var budget = Budget { max_steps }
+
   // After a bad early choice, backtracking would try every way to fill the words between it and the
   // clash. So the search starts again now and then, after runs of Luby's lengths (1, 1, 2, 1, 1, 2,
   // 4 and so on), which grow until one is long enough to try everything.
-  var round = 1, run_length = 1, code_needed = 0
+  var round = 1, run_length = 1
   loop {
     @patience = least_patience * run_length
     @choices.clear()
     root = Goal {
-      item: memo.goal(syntax, category),
+      item: unifier.begin(syntax, category),
       category,
-      after: syntax.goal_stage(category).after,
+      after: syntax.stages[syntax.goal_stage(category)].after,
       parent: 0,
       root: 0,
     }
 
-    @open(lexicon, root, max_words - category.shortest, 1, edit rng)
+    unifier.open(syntax, 0)
+    @open(lexicon, root, max_words - syntax.categories[category].shortest, 1, edit rng)
 
     loop {
-      match @find_match(syntax, lexicon, edit memo, edit budget) {
+      match @find_match(syntax, lexicon, edit unifier, edit budget) {
         :matched(taken, known) => {
           last = @choices.size - 1
           Choice { goal, spare_words, goals_left, .. } = @choices[last]
-          state = known else memo.keep(syntax, goal.item, u32(taken.production))
+          state = known else unifier.keep_part(syntax, goal.item, taken.production)
           left = goals_left - 1 + taken.missing
-          if left == 0 { return true }
+          if left == 0 { return :found }
 
-          next = @follow(syntax, last, taken, state, edit memo)
+          next = @follow(syntax, last, taken, state, edit unifier)
+          unifier.open(syntax, last + 1)
           @open(lexicon, next, spare_words - taken.extra_words, left, edit rng)
-          if known is none and memo.is_full() and memo.code_size() > 2 * code_needed {
-            @start_memo_again(syntax, category, edit memo)
-            code_needed = memo.code_size()
-          }
+          if known is none and unifier.is_full() { return :out_of_room }
         }
-        :exhausted => return false
+        :exhausted => return :no_phrase
         :out_of_patience => break
       }
     }
@@ -138,19 +141,20 @@ inline fn Generator.find_match(
   edit self,
   syntax: Syntax,
   lexicon: Lexicon,
-  edit memo: Memo,
+  edit unifier: any Unifier,
   edit budget: Budget,
 ) -> Progress fails GaveUp {
   claim never allocates
 
   while not @choices.is_empty() {
-    edit choice = @choices[@choices.size - 1]
+    depth = @choices.size - 1
+    edit choice = @choices[depth]
     category = choice.goal.category
     shelf = lexicon.shelves[Int(category)]
     loop {
       // Entries that are known to clash are passed over, but each still counts as a step.
       untried_count = choice.untried.remaining
-      open_lanes = shelf.used_lanes & ~memo.clashing_lanes_of(choice.goal.item)
+      open_lanes = shelf.used_lanes & ~unifier.clashing_lanes(choice.goal.item)
       drawn = choice.untried.next_in_lanes(shelf.lanes, open_lanes)
       budget.spend(untried_count - choice.untried.remaining)
       at = drawn else break
@@ -161,10 +165,10 @@ inline fn Generator.find_match(
       if expansion.extra_words > choice.spare_words { continue }
       choice.entry = shelf.first_entry + at
       lexicon.words.prefetch(choice.entry)
-      match memo.attempt(syntax, choice.goal.item, u32(expansion.production)) {
+      match unifier.try_part(syntax, depth, choice.goal.item, expansion.production) {
         :known(state) => return :matched(expansion, state)
         :fresh => return :matched(expansion, none)
-        :clash => if lane != shared_lane { memo.clashing_lanes_of(choice.goal.item) |= 1 << lane }
+        :clash => if lane != shared_lane { unifier.note_clash(choice.goal.item, lane) }
       }
     }
 
@@ -182,8 +186,8 @@ inline fn Generator.follow(
   syntax: Syntax,
   choice: Int,
   taken: Expansion,
-  result: StateId,
-  edit memo: Memo,
+  result: Item,
+  edit unifier: any Unifier,
 ) -> Goal {
   if taken.missing > 0 {
     return Goal {
@@ -204,8 +208,7 @@ inline fn Generator.follow(
     }
 
     goal = @choices[goal.parent].goal
-    state =
-      memo.combine(syntax, goal.item, state) else panic("a phrase agrees with what it was made for")
+    state = unifier.finish_part(syntax, goal.item, state)
   }
 }
 
@@ -219,16 +222,4 @@ inline fn Generator.open(
 ) {
   entry_count = lexicon.shelves[Int(goal.category)].entry_count
   @choices.push(Choice { goal, untried: Shuffle(entry_count, edit rng), spare_words, goals_left })
-}
-
-// Drops what dead ends have left in the memo, so that a long search needs only so much memory.
-fn Generator.start_memo_again(edit self, syntax: Syntax, category: CategoryId, edit memo: Memo) {
-  memo.empty(syntax)
-  @choices[0].goal.item = memo.goal(syntax, category)
-  for at in 0..@choices.size - 1 {
-    taken = @choices[at].taken(syntax)
-    result = memo.combine(syntax, @choices[at].goal.item, u32(taken.production))
-      else panic("an attempt that succeeded does so again")
-    @choices[at + 1].goal = @follow(syntax, at, taken, result, edit memo)
-  }
 }

@@ -3,21 +3,19 @@ part exercise
 
 import random { Rng }
 import ./blank { Blank }
-import ./budget { Budget, GaveUp }
+import ./budget { GaveUp }
 import ./clash { Clash, Verdict }
 import ./dictionary { SpellingId }
-import ./generator { Generator }
 import ./grammar { Grammar }
 import ./sentence { Sentence }
 import ./shuffle { Shuffle }
 import ./syntax { CategoryId, KindId, Syntax }
-import ./workspace { Workspace }
+import ./workspace { Tuning, Workspace }
 
 const default_max_words = 12
 const default_max_choices = 3
 
-// What a machine remembers only saves time, so these change no answer.
-const default_memo_capacity = 1 << 19
+// A machine remembers this many grammars besides the one that it was last given.
 const max_idle_workspaces = 7
 
 pub data UnknownCategory { category: Text }
@@ -40,11 +38,9 @@ NoSentence is Shown {
 pub type Machine {
   rng: Rng,
   max_steps: Size,
-  // What it has learned about the last grammar that it was given, and about a few before that.
   workspace: Workspace,
   idle_workspaces: List<Workspace> = [],
-  memo_capacity: Size,
-  generator: Generator = Generator(),
+  tuning: Tuning,
   forms: List<SpellingId> = [],
   offered: Offered = Offered {},
 }
@@ -52,32 +48,22 @@ pub type Machine {
 // One search, to generate a sentence or to parse one, fails with GaveUp after `max_steps`. A step
 // is trying a word or a rule, or keeping one feature of a parsed phrase.
 pub fn Machine.new(seed: i128, max_steps: Size = 10_000_000) -> Machine {
-  Machine.with_memo_capacity(seed, max_steps, default_memo_capacity)
+  Machine.tuned(seed, max_steps, Tuning {})
 }
 
-internal fn Machine.with_memo_capacity(
-  seed: i128,
-  max_steps: Size,
-  memo_capacity: Size,
-) -> Machine {
-  workspace = Workspace(Syntax {}, max_steps, memo_capacity)
-  Machine { rng: random.new(seed), max_steps, workspace, memo_capacity }
+internal fn Machine.tuned(seed: i128, max_steps: Size, tuning: Tuning) -> Machine {
+  workspace = Workspace(Syntax {}, max_steps, tuning)
+  Machine { rng: random.new(seed), max_steps, workspace, tuning }
 }
 
-// Gets the workspace ready for a call.
 inline fn Machine.turn_to(edit self, grammar: Grammar) {
   if @workspace.digest != grammar.syntax.digest { @switch_workspace(grammar) }
-  if @workspace.is_full() {
-    @workspace = Workspace(grammar.syntax, @max_steps, @memo_capacity)
-  }
-
-  @workspace.memo.make_room()
 }
 
 fn Machine.switch_workspace(edit self, grammar: Grammar) {
   workspace = match @idle_workspaces.find_where(idle => idle.digest == grammar.syntax.digest) {
     some(at) => @idle_workspaces.remove(at)
-    none => Workspace(grammar.syntax, @max_steps, @memo_capacity)
+    none => Workspace(grammar.syntax, @max_steps, @tuning)
   }
 
   @idle_workspaces.insert(0, replace(edit @workspace, workspace))
@@ -93,20 +79,7 @@ pub fn Machine.generate(
 ) -> Sentence fails UnknownCategory | NoSentence | GaveUp {
   root = find_category(grammar, category)
   @turn_to(grammar)
-  var budget = Budget { max_steps: @max_steps }
-  if not @generator.search(
-    grammar.syntax,
-    grammar.lexicon,
-    root,
-    max_words,
-    edit @workspace.memo,
-    edit @rng,
-    edit budget,
-  ) {
-    fail NoSentence { max_words }
-  }
-
-  @generator.sentence(grammar, edit @rng)
+  @workspace.generate(grammar, root, max_words, edit @rng) else fail NoSentence { max_words }
 }
 
 // Reads words that have spaces between them. Returns none unless the grammar knows them all, and

@@ -5,32 +5,26 @@ import ./cache { Cache }
 import ./cells { Cell }
 import ./copier { Copier }
 import ./interner { Interner }
+import ./shuffle { Lane }
 import ./syntax { CategoryId, ProductionId, StageId, Syntax }
+import ./unifier { Item, Outcome, Unifier }
 
 // The number of a program. A grammar's productions come first, and then the results of attempts.
 // A *phrase* is a word, or the result of a rule that has all of its parts. An *item* is a rule that
 // still needs some, and has a root for its phrase and for each of those.
 internal type StateId = u32
 
-internal type Outcome =
-  | clash
-  | known(StateId)
-  // The attempt succeeded for the first time. Its result is in the scratch marks, for `keep`.
-  | fresh
-
 const clashed: u32 = 0xffff_ffff
 
 internal type Memo {
   // It's full once it has this many results, or instructions.
   capacity: Size,
-  // How many times it has been emptied.
-  internal readonly era: Int = 0,
   first_result: u32,
   // The code of each result, labeled by its stage.
   states: Interner<Instruction> = Interner(),
   outcomes: Cache = Cache(),
-  // A bit for each lane of productions that's known to clash with a result's next part.
-  clashing_lanes: List<u64> = [],
+  // The clashing lanes of each result.
+  clashes: List<u64> = [],
   largest_program: Size = 0,
   interpreter: Interpreter = Interpreter(),
   copier: Copier = Copier(),
@@ -44,20 +38,8 @@ internal fn Memo.new(syntax: Syntax, capacity: Size) -> Memo {
   memo
 }
 
-// Forgets everything, so that the numbers of its results so far mean nothing.
-internal fn Memo.empty(edit self, syntax: Syntax) {
-  self = Memo { ..Memo(syntax, @capacity), era: @era + 1 }
-}
-
-internal inline fn Memo.is_full(self) -> Bool {
-  @outcomes.size() >= @capacity or @states.item_count() >= @capacity
-}
-
-// The instructions in all of its results.
-internal inline fn Memo.code_size(self) -> Size { @states.item_count() }
-
 // Makes room ahead of all attempts, so that none of them has to. One runs two programs.
-internal inline fn Memo.make_room(edit self, program_size: Size = 0) {
+inline fn Memo.make_room(edit self, program_size: Size = 0) {
   @outcomes.make_room(@capacity)
   if program_size <= @largest_program { return }
   @largest_program = program_size
@@ -65,20 +47,9 @@ internal inline fn Memo.make_room(edit self, program_size: Size = 0) {
   @interpreter.make_room(2 * program_size)
 }
 
-// Returns an item that needs one phrase of this category, with any features.
-internal fn Memo.goal(edit self, syntax: Syntax, category: CategoryId) -> StateId {
-  @code.clear()
-  @intern(syntax.goal_stage(category))
-}
-
 // Tries a phrase as an item's next part. In place of the phrase it can have a rule, to make that
 // part by, and then the result is an item of that rule.
-internal inline fn Memo.attempt(
-  edit self,
-  syntax: Syntax,
-  item: StateId,
-  part: StateId,
-) -> Outcome {
+inline fn Memo.attempt(edit self, syntax: Syntax, item: StateId, part: StateId) -> Outcome {
   claim never allocates
 
   outcome = @outcomes.get(item, part) else return @run(syntax, item, part)
@@ -104,7 +75,7 @@ fn Memo.run(edit self, syntax: Syntax, item: StateId, part: StateId) -> Outcome 
 }
 
 // Copies out the result of the attempt that just came out fresh.
-internal fn Memo.keep(edit self, syntax: Syntax, item: StateId, part: StateId) -> StateId {
+fn Memo.keep(edit self, syntax: Syntax, item: StateId, part: StateId) -> StateId {
   is_phrase = syntax.stages[@stage(syntax, part)].missing == 0
   stage = if is_phrase { syntax.stages[@stage(syntax, item)].after } else { @stage(syntax, part) }
 
@@ -138,7 +109,7 @@ internal inline fn Memo.combine(
 
 fn Memo.intern(edit self, stage: StageId) -> StateId {
   number = @states.intern(u32(stage), @code)
-  @clashing_lanes.grow_to(@states.count(), 0)
+  @clashes.grow_to(@states.count(), 0)
   @first_result + number
 }
 
@@ -151,8 +122,40 @@ internal inline fn Memo.feature_count(self, result: StateId) -> Size {
   @states.row(result - @first_result).size
 }
 
-internal inline fn Memo.clashing_lanes_of(edit self, item: StateId) -> edit u64 {
-  @clashing_lanes[item - @first_result]
+pub Memo is Unifier {
+  fn begin(edit self, syntax: Syntax, category: CategoryId) -> Item {
+    @make_room()
+    @code.clear()
+    @intern(syntax.goal_stage(category))
+  }
+
+  fn open(edit self, _syntax: Syntax, _depth: Int) {}
+
+  inline fn try_part(
+    edit self,
+    syntax: Syntax,
+    _depth: Int,
+    item: Item,
+    production: ProductionId,
+  ) -> Outcome {
+    @attempt(syntax, item, u32(production))
+  }
+
+  fn keep_part(edit self, syntax: Syntax, item: Item, production: ProductionId) -> Item {
+    @keep(syntax, item, u32(production))
+  }
+
+  inline fn finish_part(edit self, syntax: Syntax, item: Item, finished: Item) -> Item {
+    @combine(syntax, item, finished) else panic("a phrase agrees with what it was made for")
+  }
+
+  inline fn clashing_lanes(self, item: Item) -> u64 { @clashes[item - @first_result] }
+
+  fn note_clash(edit self, item: Item, lane: Lane) { @clashes[item - @first_result] |= 1 << lane }
+
+  inline fn is_full(self) -> Bool {
+    @outcomes.size() >= @capacity or @states.item_count() >= @capacity
+  }
 }
 
 fn program(syntax: Syntax, states: Interner<Instruction>, state: StateId) -> Program {

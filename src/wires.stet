@@ -64,8 +64,10 @@ internal fn Wires.new(syntax: Syntax, capacity: Size) -> Wires {
   wires
 }
 
-internal inline fn Wires.is_full(self) -> Bool {
-  8 * @statements.size + @outcomes.size + @wires.item_count() >= @capacity
+internal inline fn Wires.empty_if_full(edit self, syntax: Syntax) {
+  // A statement takes about as much room as eight of the others.
+  size = 8 * @statements.size + @outcomes.size + @wires.item_count()
+  if size >= @capacity { self = Wires(syntax, @capacity) }
 }
 
 internal inline fn Wires.start(edit self, category: CategoryId, slots: [Slot]) -> WireId {

@@ -1,13 +1,16 @@
 // All that a machine remembers about one grammar, and the decisions that use it.
+import random { Rng }
 import ./blank { Blank }
 import ./budget { GaveUp }
 import ./chart { Chart }
 import ./clash { Clash, Verdict }
 import ./dictionary { SpellingId }
+import ./generator { Ending, Generator }
 import ./grammar { Grammar }
 import ./memo { Memo }
 import ./sentence { Sentence }
 import ./syntax { CategoryId, Digest, KindId, ProductionId, Syntax }
+import ./unifier { Direct }
 
 // The answers that are kept for one blank. They're searched one by one.
 const max_answers = 32
@@ -21,26 +24,67 @@ data Question {
   answers: List<(KindId, Bool)> = [],
 }
 
+// What a machine remembers only saves time, so these change no answer.
+internal data Tuning {
+  // A memo is emptied once it has this many results, or instructions.
+  capacity: Size = 1 << 19,
+  // The sentences to make without the memo, since it takes a while to pay for itself.
+  warm_up: Size = 32,
+}
+
 internal type Workspace {
   internal readonly digest: Digest,
   max_steps: Size,
-  internal memo: Memo,
-  internal blank: Blank,
+  tuning: Tuning,
+  memo: Memo,
+  // The sentences that have been made since the memo was empty.
+  sentence_count: Int = 0,
+  does_memo_pay: Bool = true,
+  direct: Direct = Direct(),
+  generator: Generator = Generator(),
   chart: Chart = Chart(),
+  internal blank: Blank,
   last_question: Question = Question {},
   words: List<KindId> = [],
 }
 
-internal fn Workspace.new(syntax: Syntax, max_steps: Size, capacity: Size) -> Workspace {
-  Workspace {
-    digest: syntax.digest,
-    max_steps,
-    memo: Memo(syntax, capacity),
-    blank: Blank(syntax, capacity),
-  }
+internal fn Workspace.new(syntax: Syntax, max_steps: Size, tuning: Tuning) -> Workspace {
+  (memo, blank) = (Memo(syntax, tuning.capacity), Blank(syntax, tuning.capacity))
+  Workspace { digest: syntax.digest, max_steps, tuning, memo, blank }
 }
 
-internal inline fn Workspace.is_full(self) -> Bool { @memo.is_full() or @blank.is_full() }
+inline fn Workspace.empty_memo_if_full(edit self, syntax: Syntax) {
+  if not @memo.is_full() { return }
+
+  // If it filled up this soon, most attempts are new, and keeping them costs more than it saves.
+  if @sentence_count < @tuning.capacity / 16 { @does_memo_pay = false }
+  (@memo, @chart, @sentence_count) = (Memo(syntax, @tuning.capacity), Chart(), 0)
+}
+
+// Returns none if the category has no phrase that's short enough.
+internal fn Workspace.generate(
+  edit self,
+  grammar: Grammar,
+  category: CategoryId,
+  max_words: Size,
+  edit rng: Rng,
+) -> Sentence? fails GaveUp {
+  @empty_memo_if_full(grammar.syntax)
+  @sentence_count += 1
+
+  var ending = Ending.out_of_room
+  if @does_memo_pay and @sentence_count > @tuning.warm_up {
+    before = rng
+    ending = @generator.search(grammar, category, max_words, @max_steps, edit @memo, edit rng)
+    if ending is :out_of_room { rng = before }
+  }
+
+  if ending is :out_of_room {
+    ending = @generator.search(grammar, category, max_words, @max_steps, edit @direct, edit rng)
+  }
+
+  if ending is :found { @generator.sentence(grammar, edit rng) } else { none }
+}
 
 internal fn Workspace.parse(
   edit self,
@@ -48,6 +92,7 @@ internal fn Workspace.parse(
   category: CategoryId,
   take spellings: List<SpellingId>,
 ) -> Sentence? fails GaveUp {
+  @empty_memo_if_full(grammar.syntax)
   @list_kinds(grammar, spellings)
   top = try @chart.parse(grammar.syntax, category, @words, edit @memo, @max_steps)
   Sentence(grammar, @chart.derivation(grammar.syntax, top), spellings)
@@ -90,6 +135,7 @@ internal fn Workspace.is_sentence(edit self, like: Sentence, kind: KindId) -> Bo
   syntax = like.grammar.syntax
   (category, position) =
     (syntax.productions[like.derivation[0].production].category, @blank.position)
+  @empty_memo_if_full(syntax)
   @list_kinds(like.grammar, like.spellings)
   @words[position] = 0
 
@@ -105,7 +151,6 @@ internal fn Workspace.is_sentence(edit self, like: Sentence, kind: KindId) -> Bo
     if known == kind { return answer }
   }
 
-  if @memo.is_full() { @memo.empty(syntax) }
   @words[position] = kind
   answer = @chart.parse(syntax, category, @words, edit @memo, @max_steps) is not none
   if question.answers.size < max_answers { question.answers.push((kind, answer)) }

@@ -7,6 +7,7 @@ import ../../agreement {
 }
 import ../model { Entry }
 import ../samples
+import ../workspace { Tuning }
 import ./grammar as plain_grammar
 import ./machine as plain_machine
 import ./sentence as plain_sentence
@@ -45,10 +46,10 @@ data Machines { real: Machine, plain: plain_machine.Machine }
 // The real machine may find an answer where the plain one gives up, so that ends a comparison.
 fn machines(seed: u64) -> Machines {
   // With a small memo, the real one keeps forgetting, even in the middle of a search.
-  memo_capacity = [1, 40, 100_000][seed % 3]
+  tuning = Tuning { capacity: [1, 15, 200, 100_000, 100_000][seed % 5], warm_up: Int(seed % 3) }
   max_steps = if seed % 4 == 0 { 150 } else { 100_000 }
   Machines {
-    real: Machine.with_memo_capacity(seed, max_steps, memo_capacity),
+    real: Machine.tuned(seed, max_steps, tuning),
     plain: plain_machine.Machine(seed, max_steps),
   }
 }
@@ -178,7 +179,8 @@ test "the generator gives up after just as many steps" (seed: u64) {
   var rng = random.new(seed)
   language = compile(course(edit rng, stems: 3)) else return
   max_steps = rng.below(60)
-  var real = Machine(seed, max_steps), plain = plain_machine.Machine(seed, max_steps)
+  var real = Machine.tuned(seed, max_steps, Tuning { warm_up: 5 })
+  var plain = plain_machine.Machine(seed, max_steps)
   for _ in 0..20 {
     expect (real.generate(language.real, "s").text() catch error { "{error}" })
       == (plain.generate(language.plain, "s").text() catch error { "{error}" })

@@ -1,0 +1,91 @@
+// What the generator needs in order to try productions. There are two ways to provide it, which
+// give the same answers: the memo, and the scratch marks alone.
+import ./bytecode { Interpreter }
+import ./cells { Cell, Checkpoint }
+import ./shuffle { Lane }
+import ./syntax { CategoryId, ProductionId, Syntax }
+
+// A rule that still needs some parts, with all that the sentence so far asks of them.
+internal type Item = u32
+
+internal type Outcome =
+  | clash
+  | known(Item)
+  // The attempt succeeded, and its result is in the scratch marks, for `keep`.
+  | fresh
+
+internal trait Unifier {
+  // Returns an item that needs one phrase of this category, with any features.
+  begin(edit self, syntax: Syntax, category: CategoryId) -> Item
+
+  // Makes room ahead of all the attempts of the choice at this depth, so that none of them has to.
+  open(edit self, syntax: Syntax, depth: Int)
+
+  // Tries to make an item's next part by a production. The result is that item moved on, for a
+  // word, and an item of the production, for a rule.
+  try_part(edit self, syntax: Syntax, depth: Int, item: Item, production: ProductionId) -> Outcome
+  keep_part(edit self, syntax: Syntax, item: Item, production: ProductionId) -> Item
+
+  // Moves an item on, now that the rule that was making its next part is finished.
+  finish_part(edit self, syntax: Syntax, item: Item, finished: Item) -> Item
+
+  // A bit for each lane of productions that's known to clash with an item's next part.
+  clashing_lanes(self, item: Item) -> u64
+  note_clash(edit self, item: Item, lane: Lane)
+
+  is_full(self) -> Bool
+}
+
+// How things stood when a choice was opened.
+data Saved { checkpoint: Checkpoint, part_count: Size }
+
+// Keeps the whole sentence in scratch marks, and remembers nothing. That's faster than a memo that
+// knows little yet, or whose attempts seldom repeat. An item is a position in `parts`.
+internal type Direct {
+  interpreter: Interpreter = Interpreter(),
+  // The cells of each rule's parts.
+  parts: List<Cell> = [],
+  saved: List<Saved> = [],
+}
+
+internal fn Direct.new() -> Direct { Direct {} }
+
+pub Direct is Unifier {
+  fn begin(edit self, _syntax: Syntax, _category: CategoryId) -> Item {
+    @interpreter.cells.clear()
+    @interpreter.make_room(1)
+    @parts.clear()
+    @parts.push(@interpreter.cells.add_root())
+    0
+  }
+
+  fn open(edit self, syntax: Syntax, depth: Int) {
+    @interpreter.make_room(syntax.largest_program)
+    @saved.truncate(depth)
+    @saved.push(Saved { checkpoint: @interpreter.cells.checkpoint(), part_count: @parts.size })
+  }
+
+  fn try_part(
+    edit self,
+    syntax: Syntax,
+    depth: Int,
+    item: Item,
+    production: ProductionId,
+  ) -> Outcome {
+    @interpreter.cells.rewind(@saved[depth].checkpoint)
+    @parts.truncate(@saved[depth].part_count)
+    if @interpreter.attempt(production.program(), 0, @parts[item]) { :fresh } else { :clash }
+  }
+
+  fn keep_part(edit self, syntax: Syntax, item: Item, production: ProductionId) -> Item {
+    if production.parts.is_empty() { return item + 1 }
+    first = Item(@parts.size)
+    for root in 1..=production.parts.size { @parts.push(@interpreter.register(root)) }
+    first
+  }
+
+  fn finish_part(edit self, _syntax: Syntax, item: Item, _finished: Item) -> Item { item + 1 }
+  fn clashing_lanes(self, _item: Item) -> u64 { 0 }
+  fn note_clash(edit self, _item: Item, _lane: Lane) {}
+  fn is_full(self) -> Bool { false }
+}
