@@ -1,5 +1,6 @@
 // What an author has added so far, packed small. A word's code is split into its values and its
 // shape, which is the rest. Thousands of words have the same shape.
+import leb128
 import ./bytecode { Instruction }
 import ./cells { Symbol }
 import ./interner { Interner }
@@ -19,13 +20,13 @@ internal const rule_label: u32 = 0xffff_ffff
 internal type Dictionary {
   // Code with 0 for every value, labeled by its category.
   internal shapes: Interner<Instruction> = Interner(),
-  // Values, labeled by their shape.
-  internal entries: Interner<u32> = Interner(),
+  // Values, labeled by their shape. They're in LEB128, since the common ones have low numbers.
+  internal entries: Interner<u8> = Interner(),
   internal spellings: Names = Names(),
   internal lemmas: Names = Names(),
   internal readings: List<Reading> = [],
   shape: List<Instruction> = [],
-  values: List<u32> = [],
+  values: List<u8> = [],
 }
 
 internal fn Dictionary.new() -> Dictionary { Dictionary {} }
@@ -41,7 +42,7 @@ internal fn Dictionary.add_word(
   @values.clear()
   for instruction in code {
     if instruction.operand is :symbol(value) {
-      @values.push(u32(value))
+      leb128.put(edit @values, u64(u32(value)))
       @shape.push(Instruction { ..instruction, operand: :symbol(0) })
     } else {
       @shape.push(instruction)
@@ -56,7 +57,18 @@ internal fn Dictionary.add_word(
 }
 
 internal fn Dictionary.add_rule(edit self, rule: ProductionId) {
-  _ = @entries.intern(rule_label, [u32(rule)])
+  @values.clear()
+  leb128.put(edit @values, u64(u32(rule)))
+  _ = @entries.intern(rule_label, @values)
+}
+
+// Replaces `values` with those in an entry's row.
+internal inline fn unpack(row: [u8], edit values: List<u32>) {
+  values.clear()
+  var at = 0
+  while at < row.size {
+    values.push(u32(leb128.read(row, edit at) else panic("a row holds whole numbers")))
+  }
 }
 
 // Puts values back into a shape.

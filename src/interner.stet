@@ -4,6 +4,10 @@ import ./probes { Probes, mix }
 
 internal trait Hashed { bits(self) -> u64 }
 
+pub u8 is Hashed {
+  fn bits(self) -> u64 { self }
+}
+
 pub u32 is Hashed {
   fn bits(self) -> u64 { self }
 }

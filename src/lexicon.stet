@@ -1,6 +1,6 @@
 // The tables that lead from a spelling to what the rules see of it, and back.
 import ./bytecode { Instruction }
-import ./dictionary { Dictionary, EntryId, Reading, SpellingId, fill, rule_label }
+import ./dictionary { Dictionary, EntryId, Reading, SpellingId, fill, rule_label, unpack }
 import ./interner { Interner }
 import ./names { Names }
 import ./rows { Rows }
@@ -94,7 +94,7 @@ internal fn Lexicon.new(take dictionary: Dictionary, edit syntax: Syntax) -> Lex
 // Returns each entry's production. Entries share one if the rules see the same in them.
 fn classify(
   shapes: Interner<Instruction>,
-  entries: Interner<u32>,
+  entries: Interner<u8>,
   edit syntax: Syntax,
 ) -> List<ProductionId> {
   rule_count = syntax.productions.size
@@ -105,8 +105,9 @@ fn classify(
     (visible_shapes.intern(shapes.label(shape), visible.code), visible.values)
   })
 
+  var row = List<u32>()
   List.filled_by(entries.count(), entry => {
-    row = entries.row(entry)
+    unpack(entries.row(entry), edit row)
     if entries.label(entry) == rule_label { return ProductionId(row[0]) }
 
     (shape, kept) = views[entries.label(entry)]
