@@ -132,8 +132,10 @@ inline fn Machine.offer(
   spelling: SpellingId,
   edit found: List<WrongChoice>,
 ) -> Bool fails GaveUp {
-  // A word is only added after a parse of the whole sentence has found nothing.
-  claim before Blank.explain(_, _, _, _) { last Workspace.is_sentence returned false }
+  // A word is only added after a parse of the whole sentence with its kind has found nothing.
+  claim before Blank.explain(_, _, explained, _) {
+    last Workspace.is_sentence(_, _, sentence.grammar.lexicon.kinds[explained]) returned false
+  }
 
   lexicon = sentence.grammar.lexicon
   reading = @workspace.wrong_reading(sentence, lexicon.kinds[spelling]) else return false

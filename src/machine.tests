@@ -69,6 +69,32 @@ test "a sentence is judged by its own grammar, whatever is added later" {
   expect machine.wrong_choices(later, 0).is_empty()
 }
 
+// Each variant differs from the first in one thing: a path, a rule's value, or a word's readings.
+fn variant(number: Int) -> Grammar {
+  path = if number == 1 { "role" } else { "case" }
+  var builder = GrammarBuilder()
+  builder.add_word("ka", "noun", [has(path, "dative")])
+  builder.add_word("ki", "noun", [has(path, "genitive")])
+  if number == 2 { builder.add_word("ki", "noun", [has(path, "dative")]) }
+  needs = [has(path, if number == 3 { "genitive" } else { "dative" })]
+  builder.add_rule("gift", "s", [], [part("noun", needs)])
+  builder.compile()
+}
+
+fn describe(edit machine: Machine, grammar: Grammar) -> List<Text> {
+  ["ka", "ki"].filter_map(word => {
+    sentence = try machine.parse(grammar, "s", word)
+    "{word}: {machine.judge(sentence, 0, "ka")}, {machine.judge(sentence, 0, "ki")}"
+  })
+}
+
+test "what a machine remembers of one grammar isn't used for another that's nearly the same" {
+  (first, second) = (variant(each(0..4)), variant(each(0..4)))
+  var used = Machine(1), fresh = Machine(1)
+  _ = describe(edit used, first)
+  expect describe(edit used, second) == describe(edit fresh, second)
+}
+
 // Checks every blank of one random sentence, and returns how many wrong choices they had.
 fn compare_with_model(seed: u64) -> Int {
   var rng = random.new(seed), machine = Machine(seed), total = 0

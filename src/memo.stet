@@ -100,6 +100,8 @@ internal inline fn Memo.combine(
   item: StateId,
   part: StateId,
 ) -> StateId? {
+  claim if result is none { Memo.keep never called }
+
   match @attempt(syntax, item, part) {
     :clash => none
     :known(state) => state
