@@ -1,5 +1,5 @@
 import random
-import ../agreement { GrammarBuilder, Machine, has, part, shares }
+import ../agreement { GrammarBuilder, Machine, group, has, part, shares }
 import ./samples
 
 fn judged(text: Str, position: Int, word: Str) -> Text {
@@ -63,6 +63,15 @@ test "a word can make its neighbors clash with each other, or a value clash with
     == `"two" has number = plural, but "one" has number = singular`
   expect machine.judge(sentence, 1, "of").text()
     == `"of" has a group at left, but "one" has number = singular`
+}
+
+test "a group clashes with a value even if all that it holds is an empty group" {
+  var builder = GrammarBuilder(), machine = Machine(1)
+  builder.add_word("good", "word", [])
+  builder.add_word("bad", "word", [group("a.b", [])])
+  builder.add_rule("r", "s", [], [part("word", [has("a", "x")])])
+  expect machine.judge(machine.generate(builder.compile(), "s"), 0, "bad").text()
+    == `"bad" has a group at a, but the rule "r" gives its word a = x`
 }
 
 test "the chosen word is named first, even if its value reaches the clash through the rule" {

@@ -36,6 +36,14 @@ test "a seed repeats its sentences" (seed: u64) {
   }
 }
 
+test "the last of many sets of features is still found once those around it have clashed" {
+  var builder = GrammarBuilder(), machine = Machine(1)
+  for n in 0..80 { builder.add_word("w{n}", "word", [has("n", "{n}")]) }
+  builder.add_rule("last", "s", [], [part("word", [has("n", "79")])])
+  grammar = builder.compile()
+  for _ in 0..50 { expect machine.generate(grammar, "s").text() == "w79" }
+}
+
 test "a request that can't be met says why" {
   grammar = samples.english()
   var machine = Machine(1), hasty = Machine(1, max_steps: 2)

@@ -69,13 +69,18 @@ test "a sentence is judged by its own grammar, whatever is added later" {
   expect machine.wrong_choices(later, 0).is_empty()
 }
 
-// Each variant differs from the first in one thing: a path, a rule's value, or a word's readings.
+// Each variant differs from the first in one thing: a path, a rule's value, a word's readings, or
+// their order.
 fn variant(number: Int) -> Grammar {
   path = if number == 1 { "role" } else { "case" }
   var builder = GrammarBuilder()
   builder.add_word("ka", "noun", [has(path, "dative")])
   builder.add_word("ki", "noun", [has(path, "genitive")])
   if number == 2 { builder.add_word("ki", "noun", [has(path, "dative")]) }
+  for case in if number == 4 { ["genitive", "dative"] } else { ["dative", "genitive"] } {
+    builder.add_word("ku", "noun", [has(path, case)])
+  }
+
   needs = [has(path, if number == 3 { "genitive" } else { "dative" })]
   builder.add_rule("gift", "s", [], [part("noun", needs)])
   builder.compile()
@@ -89,10 +94,26 @@ fn describe(edit machine: Machine, grammar: Grammar) -> List<Text> {
 }
 
 test "what a machine remembers of one grammar isn't used for another that's nearly the same" {
-  (first, second) = (variant(each(0..4)), variant(each(0..4)))
+  numbers = (each(0..5), each(0..5))
+  (first, second) = (variant(numbers.0), variant(numbers.1))
+  expect (first.syntax.digest == second.syntax.digest) == (numbers.0 == numbers.1)
   var used = Machine(1), fresh = Machine(1)
   _ = describe(edit used, first)
   expect describe(edit used, second) == describe(edit fresh, second)
+}
+
+test "what a machine remembers of one category isn't used for another" {
+  var builder = GrammarBuilder(), machine = Machine(1)
+  builder.add_word("ka", "noun", [has("n", "one")])
+  builder.add_word("ki", "noun", [has("n", "many")])
+  single = part("noun", [has("n", "one")])
+  for category in ["strict", "loose"] { builder.add_rule("pair", category, [], [single, single]) }
+  builder.add_rule("mixed", "loose", [], [single, part("noun", [has("n", "many")])])
+  grammar = builder.compile()
+  for category in ["strict", "loose", "strict"] {
+    sentence = machine.parse(grammar, category, "ka ka") else panic("both have pairs")
+    expect (machine.judge(sentence, 1, "ki") is :fits) == (category == "loose")
+  }
 }
 
 // Checks every blank of one random sentence, and returns how many wrong choices they had.

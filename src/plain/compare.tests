@@ -164,7 +164,7 @@ test "so do grammars with over 64 sets of features in a category, or categories"
     Entry { name: "x{n}", category: "x{n}", features: [] }
   })
 
-  entries.append(course(edit rng, stems: 20))
+  entries.append(course(edit rng, stems: 35))
   entries.push(Entry {
     name: "echo",
     category: "s",
