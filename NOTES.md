@@ -25,5 +25,8 @@
 - A value is credited to a rule if one states it, and otherwise to the nearest word that does.
 - The generator picks among a category's rules and its different sets of features, and then among
   the words that have that set. So a rare form comes up about as often as a common one.
+- A seed gives the same sentences, options and explanations as it did before the machine was tuned.
+- A parse takes no steps for a phrase that the categories around it rule out. Whether a search gives
+  up doesn't depend on what the machine remembers.
 - Sentences are drawn independently, so one can come up twice.
 - A feature may contain itself, through tags.

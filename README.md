@@ -50,7 +50,7 @@ demo/velari.stet defines. Build it with `stet build demo/main.stet -o tmp/demo`.
 | `shares(path, tag)` | Makes a feature equal to the others with that tag in the same word or rule. |
 | `builder.add_word(spelling, category, features, lemma)` | Adds one reading of a word. Add a spelling again for each other reading. The forms of a word share a lemma. |
 | `builder.add_rule(name, category, features, parts)` | Says that these parts, each a `part(category, features)`, make a phrase. Rules may be recursive. |
-| `builder.compile()` | Returns a Grammar, which never changes and is cheap to copy. |
+| `builder.compile()` | Returns a Grammar, which never changes and is cheap to copy. To go on adding to the builder, call it as `(copy builder).compile()`. |
 
 A `GrammarError` refuses what can't be meant: features that contradict each other, a tag that's used
 only once, a spelling that's empty or has a space, a rule with no parts, a category that no words
@@ -71,8 +71,11 @@ can word the explanation yourself.
 
 `NoSentence` means that no sentence is short enough, and `NoWrongChoice` that `max_sentences` (100)
 in a row had nothing to ask. A search that runs past the machine's `max_steps` (ten million) fails
-with `GaveUp`, and never guesses. That took about a second and up to 260 MB when it was tried, with
-300 words that could be bracketed in any way, and with 14 when features also recorded the brackets.
+with `GaveUp`, and never guesses. That took about half a second and 180 MB when it was tried, with
+20 words that could be bracketed in any way, and features that recorded the brackets.
+
+Keep one Machine and reuse it. It gets faster as it learns a grammar, and it remembers the last
+eight. What it remembers changes no answer.
 
 ## How it works
 Each word and rule is compiled to a program, with one instruction for each feature
@@ -81,23 +84,45 @@ fails, lowering a few counts expires all its marks at once (src/marks.stet). The
 backtracks over those attempts. Before a word is called wrong, a chart parser looks for any other
 way to read the sentence.
 
-bench/main.stet gave these times on one core, for sentences of six or seven words:
+Three things keep it from doing the same work twice:
+- Words are tried as one if they differ only in features that no rule could see, such as a gloss
+  (src/visible.stet).
+- Each different attempt is run once, and its outcome is remembered (src/memo.stet). Where that
+  doesn't pay, the generator uses the scratch marks alone (src/unifier.stet).
+- What a blank needs is found by following its features through the sentence, by steps that are
+  also run once and remembered (src/wires.stet). Where features are tied in a way that those steps
+  can't describe, the whole sentence is run again (src/replay.stet).
+
+## Speed
+bench/course.stet makes a day's material for a language of 20,000 stems, 127,000 readings and 30
+rules, whose sentences have about 11 words. It takes about 0.8 s on one core, and 9 MB:
+
+| Part | Time |
+|-|-|
+| Building the grammar | 0.05 s |
+| 200,000 sentences | 0.2 s |
+| 100,000 exercises, each parsed again and with every option judged | 0.55 s |
+
+bench/main.stet gave these times, for sentences of six or seven words:
 
 | Dictionary | Building it | A sentence | An exercise |
 |-|-|-|-|
-| The demo's 101 readings | | 4 µs | 27 µs |
-| A million readings | 0.9 s | 4 µs | 27 µs |
-| A million, with a meaning feature for each stem | 1.9 s | 50 µs | 80 µs |
+| The demo's 101 readings | | 0.4 µs | 1.7 µs |
+| A million readings | 0.3 s | 0.5 µs | 2.1 µs |
+| A million, with a meaning feature for each stem | 0.5 s | 0.7 µs | 2.5 µs |
 
-A failed attempt at a word of four features takes about 70 ns.
+bench/unusual.stet has the slow cases. A new machine takes 3.5 µs for its first sentence in the
+demo's language, and 10 µs for its first exercise. If a rule can see the course's glosses, no two
+stems are alike, and a sentence takes 30 to 45 µs and an exercise 50 to 60 µs.
 
 ## What's proved
 - Trying a word or a rule allocates nothing, whether to generate, to parse or to fill a blank, and
-  nor does backtracking. Room is made when a search starts and after an attempt succeeds.
+  nor does backtracking or remembering a clash. Room is made when a search starts or a blank is
+  opened, and after an attempt succeeds.
 - A failed attempt leaves every cell and mark as it found them.
-- A word that's in the dictionary is only turned down, or explained as a wrong choice, after a parse
-  has found no sentence. That the parser is given the right words, and misses no reading, is only
-  tested.
+- A word that's in the dictionary is only turned down, or explained as a wrong choice, after the
+  parser has been asked and has said that there's no sentence. That the parser is given the right
+  words, misses no reading, and remembers its earlier answers rightly, is only tested.
 
 The compiler ensures that trying a word never alters its dictionary entry, since a grammar's tables
 are frozen.
@@ -109,6 +134,10 @@ On random grammars, these are compared with a slow model that shares none of the
 - A word fits just when some reading of the sentence does.
 - The wrong choices are just the words that don't fit and that break one agreement.
 - Both sides of a clash were really stated, have to be equal, and differ.
+
+src/plain has a plain version of the machine, which sees every feature and remembers nothing. On
+random grammars, the same seed has to give the same sentences, options and explanations in both.
+test/course.sh checks all that the full course prints against what the plain version printed.
 
 Indexes, including that an attempt stays inside its room, are checked at run time. A position that's
 outside its sentence panics.

@@ -43,7 +43,8 @@ fn time<E>(name: Str, rounds: Int, call: fn() -> Int fails E) fails E {
   Console.print("  {name}: {micros.to_fixed(2)} us (size {(F64(total) / F64(rounds)).to_fixed(1)})")
 }
 
-// Each word clashes with the rule at the last of its four features.
+// Each word clashes with the rule at the last of its four features. After the first few rounds, the
+// machine remembers that.
 fn time_failed_attempts() {
   words = 10_000
   common = [

@@ -92,7 +92,8 @@ pub fn GrammarBuilder.add_rule(
   @dictionary.add_rule(@syntax.add_production(production))
 }
 
-// Checks the grammar as a whole. The builder can go on to make a larger one.
+// Checks the grammar as a whole. It reuses the builder's memory, so a builder that goes on to make
+// a larger grammar is copied first.
 pub fn GrammarBuilder.compile(take self) -> Grammar fails GrammarError {
   GrammarBuilder { syntax: rules, dictionary, assembler } = take self
   var syntax = rules
