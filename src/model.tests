@@ -98,6 +98,26 @@ pub fn Model.accepts(self, category: Str, words: [Text]) -> Bool {
   @trees(category, words, "top").any(tree => @facts(tree).broken_agreements() == 0)
 }
 
+pub fn Model.spellings(self) -> List<Text> {
+  Set.of(@entries.filter(entry => entry.parts.is_empty()).map(entry => entry.name)).keys()
+}
+
+// Lists the phrases of a category that have one word or two.
+pub fn Model.short_phrases(self, category: Str) -> List<List<Text>> {
+  var rows = List<List<Text>>()
+  for first in @spellings() {
+    rows.push([first])
+    for second in @spellings() { rows.push([first, second]) }
+  }
+
+  rows.filter(words => @accepts(category, words))
+}
+
+// Whether this very tree makes these words a phrase of the category, and breaks no agreement.
+pub fn Model.derives(self, category: Str, words: [Text], tree: Tree) -> Bool {
+  @trees(category, words, "top").has(tree) and @facts(tree).broken_agreements() == 0
+}
+
 pub fn Model.facts(self, tree: Tree) -> Facts {
   var facts = Facts {}
   for (node, entry) in tree { facts.add(@entries[entry].roots(node)) }

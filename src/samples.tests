@@ -6,6 +6,7 @@ import ./bytecode { Instruction }
 import ./features { Assembler, Symbols }
 import ./model { Entry, Model, Tree }
 import ./visible { Mentions }
+import ./workspace { Tuning }
 
 fn pick(edit rng: Rng, choices: [Str]) -> Text { choices[rng.below(choices.size)] }
 
@@ -95,6 +96,120 @@ fn add_random_entry(
     model.entries.push(entry)
     return
   }
+}
+
+// Returns words that mostly have plain values and a gloss, and rules that mostly pass them along.
+pub fn course(edit rng: Rng, stems: Int) -> List<Entry> {
+  var entries = List<Entry>()
+  gloss = if rng.chance(0.7) { "gloss" } else { "a.gloss" }
+  for category in ["n", "v", "d"] {
+    for stem in 0..stems {
+      for _ in 0..rng.between(1, 4) {
+        var features = inflection(edit rng)
+        if rng.chance(0.8) {
+          features.insert(rng.below(features.size + 1), has(gloss, "{stem}"))
+        }
+
+        if rng.chance(0.02) { features.extend([shares("b", "t"), shares("a.c", "t")]) }
+        prefix = if rng.chance(0.9) { category } else { "n" }
+        name = "{prefix}{stem}{rng.below(4)}"
+        lemma: Text? = if rng.chance(0.9) { "{prefix}{stem}" } else { none }
+        entries.push(Entry { name, category, features, lemma })
+      }
+    }
+  }
+
+  categories = ["s", "p", "q", "n", "v", "d"]
+  for number in 0..rng.between(4, 9) {
+    // The first three get down to words, and a rule of one part only leads down the list.
+    rank = number % 3
+    size = rng.between(1, 3)
+    lowest = if number < 3 or size == 1 { rank + 1 } else { 0 }
+    features = links(edit rng, 1 + size)
+    parts = List.filled_by(size, at => part(categories[rng.between(lowest, 5)], features[1 + at]))
+    if number < 3 {
+      entries.push(Entry {
+        name: "bare {number}",
+        category: categories[rank],
+        features: [shares("a", "a")],
+        parts: parts.map(each_part => part(each_part.category, [shares("a", "a")])),
+      })
+    }
+
+    entries.push(Entry {
+      name: "rule {number}",
+      category: categories[rank],
+      features: features[0],
+      parts,
+    })
+  }
+
+  rng.shuffle(edit entries)
+  entries
+}
+
+fn any_value(edit rng: Rng) -> Str {
+  if rng.chance(0.5) { "x" } else { "y" }
+}
+
+fn inflection(edit rng: Rng) -> List<Feature> {
+  var inner = List<Feature>()
+  for name in ["n", "g", "c"] {
+    if rng.chance(0.8) { inner.push(has(name, any_value(edit rng))) }
+  }
+
+  var features: List<Feature> = if inner.is_empty() { [] } else { [group("a", inner)] }
+  if rng.chance(0.3) { features.push(has("b", any_value(edit rng))) }
+  features
+}
+
+fn links(edit rng: Rng, roots: Size) -> List<List<Feature>> {
+  var features = List.filled(roots, List<Feature>())
+  leaves = ["a.n", "a.g", "a.c", "b"]
+  for tag in 0..rng.between(0, 2) {
+    path = if rng.chance(0.6) { "a" } else { leaves[rng.below(4)] }
+    first = rng.below(roots)
+    for use in 0..rng.between(2, roots) {
+      used = if path != "a" and rng.chance(0.2) { leaves[rng.below(4)] } else { path }
+      features[(first + use) % roots].push(shares(used, "{tag}"))
+    }
+  }
+
+  for _ in 0..rng.between(0, 2) {
+    features[rng.below(roots)].push(has(leaves[rng.below(4)], any_value(edit rng)))
+  }
+
+  for edit list in features { rng.shuffle(edit list) }
+  features
+}
+
+// Returns a tangled grammar, whose blanks are mostly replayed, or one like a course's, whose blanks
+// mostly have slots.
+pub fn either_grammar(edit rng: Rng) -> (Model, Grammar) {
+  if rng.chance(0.5) { return random_grammar(edit rng) }
+  loop {
+    model = Model { entries: course(edit rng, stems: rng.between(1, 2)) }
+    return (model, compile(model) catch _ { continue })
+  }
+}
+
+fn compile(model: Model) -> Grammar {
+  var builder = GrammarBuilder()
+  for Entry { name, category, features, parts, lemma } in model.entries {
+    if parts.is_empty() {
+      builder.add_word(name, category, features, lemma)
+    } else {
+      builder.add_rule(name, category, features, parts)
+    }
+  }
+
+  builder.compile()
+}
+
+// A machine with this tuning turns to its memo at once, or nearly. If the memo is small, it keeps
+// forgetting, even in the middle of a search.
+pub fn tuning(seed: u64) -> Tuning {
+  Tuning { capacity: [1, 15, 200, 100_000, 100_000][seed % 5], warm_up: Int(seed % 3) }
 }
 
 // Restates a sentence's derivation in the model's terms.

@@ -3,7 +3,7 @@
 // same answers, down to the order of the options and the source that a clash names.
 import random { Rng }
 import ../../agreement {
-  Feature, GaveUp, Grammar, GrammarBuilder, Machine, Sentence, Verdict, group, has, part, shares,
+  Feature, GaveUp, Grammar, GrammarBuilder, Machine, Sentence, Verdict, has, part, shares,
 }
 import ../model { Entry }
 import ../samples
@@ -45,11 +45,9 @@ data Machines { real: Machine, plain: plain_machine.Machine }
 
 // The real machine may find an answer where the plain one gives up, so that ends a comparison.
 fn machines(seed: u64) -> Machines {
-  // With a small memo, the real one keeps forgetting, even in the middle of a search.
-  tuning = Tuning { capacity: [1, 15, 200, 100_000, 100_000][seed % 5], warm_up: Int(seed % 3) }
   max_steps = if seed % 4 == 0 { 150 } else { 100_000 }
   Machines {
-    real: Machine.tuned(seed, max_steps, tuning),
+    real: Machine.tuned(seed, max_steps, samples.tuning(seed)),
     plain: plain_machine.Machine(seed, max_steps),
   }
 }
@@ -130,14 +128,14 @@ test "tangled grammars get the plain version's answers" (seed: u64) {
 
 test "grammars like a course's get the plain version's answers" (seed: u64) {
   var rng = random.new(seed)
-  language = compile(course(edit rng, stems: rng.between(1, 5))) else return
+  language = compile(samples.course(edit rng, stems: rng.between(1, 5))) else return
   compare_languages([language], seed, rounds: 5)
 }
 
 test "so do grammars with many words of each kind" (seed: u64) {
   var rng = random.new(seed), entries = List<Entry>()
   has_glosses = rng.chance(0.7)
-  for entry in course(edit rng, stems: 1) {
+  for entry in samples.course(edit rng, stems: 1) {
     if not entry.parts.is_empty() {
       entries.push(entry)
       continue
@@ -164,7 +162,7 @@ test "so do grammars with over 64 sets of features in a category, or categories"
     Entry { name: "x{n}", category: "x{n}", features: [] }
   })
 
-  entries.append(course(edit rng, stems: 35))
+  entries.append(samples.course(edit rng, stems: 35))
   entries.push(Entry {
     name: "echo",
     category: "s",
@@ -177,7 +175,7 @@ test "so do grammars with over 64 sets of features in a category, or categories"
 
 test "the generator gives up after just as many steps" (seed: u64) {
   var rng = random.new(seed)
-  language = compile(course(edit rng, stems: 3)) else return
+  language = compile(samples.course(edit rng, stems: 3)) else return
   max_steps = rng.below(60)
   var real = Machine.tuned(seed, max_steps, Tuning { warm_up: 5 })
   var plain = plain_machine.Machine(seed, max_steps)
@@ -200,89 +198,4 @@ test "the same words and rules are refused" (seed: u64) {
       Entry { name: "r{n}", category, features: features[0], parts: [part("w", features[1])] }
     }
   }))
-}
-
-// Returns words that mostly have plain values and a gloss, and rules that mostly pass them along.
-fn course(edit rng: Rng, stems: Int) -> List<Entry> {
-  var entries = List<Entry>()
-  gloss = if rng.chance(0.7) { "gloss" } else { "a.gloss" }
-  for category in ["n", "v", "d"] {
-    for stem in 0..stems {
-      for _ in 0..rng.between(1, 4) {
-        var features = inflection(edit rng)
-        if rng.chance(0.8) {
-          features.insert(rng.below(features.size + 1), has(gloss, "{stem}"))
-        }
-
-        if rng.chance(0.02) { features.extend([shares("b", "t"), shares("a.c", "t")]) }
-        prefix = if rng.chance(0.9) { category } else { "n" }
-        name = "{prefix}{stem}{rng.below(4)}"
-        lemma: Text? = if rng.chance(0.9) { "{prefix}{stem}" } else { none }
-        entries.push(Entry { name, category, features, lemma })
-      }
-    }
-  }
-
-  categories = ["s", "p", "q", "n", "v", "d"]
-  for number in 0..rng.between(4, 9) {
-    // The first three get down to words, and a rule of one part only leads down the list.
-    rank = number % 3
-    size = rng.between(1, 3)
-    lowest = if number < 3 or size == 1 { rank + 1 } else { 0 }
-    features = links(edit rng, 1 + size)
-    parts = List.filled_by(size, at => part(categories[rng.between(lowest, 5)], features[1 + at]))
-    if number < 3 {
-      entries.push(Entry {
-        name: "bare {number}",
-        category: categories[rank],
-        features: [shares("a", "a")],
-        parts: parts.map(each_part => part(each_part.category, [shares("a", "a")])),
-      })
-    }
-
-    entries.push(Entry {
-      name: "rule {number}",
-      category: categories[rank],
-      features: features[0],
-      parts,
-    })
-  }
-
-  rng.shuffle(edit entries)
-  entries
-}
-
-fn any_value(edit rng: Rng) -> Str {
-  if rng.chance(0.5) { "x" } else { "y" }
-}
-
-fn inflection(edit rng: Rng) -> List<Feature> {
-  var inner = List<Feature>()
-  for name in ["n", "g", "c"] {
-    if rng.chance(0.8) { inner.push(has(name, any_value(edit rng))) }
-  }
-
-  var features: List<Feature> = if inner.is_empty() { [] } else { [group("a", inner)] }
-  if rng.chance(0.3) { features.push(has("b", any_value(edit rng))) }
-  features
-}
-
-fn links(edit rng: Rng, roots: Size) -> List<List<Feature>> {
-  var features = List.filled(roots, List<Feature>())
-  leaves = ["a.n", "a.g", "a.c", "b"]
-  for tag in 0..rng.between(0, 2) {
-    path = if rng.chance(0.6) { "a" } else { leaves[rng.below(4)] }
-    first = rng.below(roots)
-    for use in 0..rng.between(2, roots) {
-      used = if path != "a" and rng.chance(0.2) { leaves[rng.below(4)] } else { path }
-      features[(first + use) % roots].push(shares(used, "{tag}"))
-    }
-  }
-
-  for _ in 0..rng.between(0, 2) {
-    features[rng.below(roots)].push(has(leaves[rng.below(4)], any_value(edit rng)))
-  }
-
-  for edit list in features { rng.shuffle(edit list) }
-  features
 }
