@@ -1,5 +1,6 @@
 import random
 import ../agreement { GrammarBuilder, Machine, group, has, part, shares }
+import ./model { Model }
 import ./samples
 
 fn judged(text: Str, position: Int, word: Str) -> Text {
@@ -86,15 +87,26 @@ test "the chosen word is named first, even if its value reaches the clash throug
 }
 
 test "a verdict agrees with the model, and each clash is real" (seed: u64) {
-  var rng = random.new(seed), machine = Machine(seed)
+  var rng = random.new(seed)
   (model, grammar) = samples.random_grammar(edit rng)
+  expect_verdicts(model, grammar, samples.spellings, seed)
+}
+
+test "so do the verdicts in a grammar like a course's" (seed: u64) {
+  var rng = random.new(seed)
+  (model, grammar) = samples.course_grammar(edit rng)
+  expect_verdicts(model, grammar, rng.sample(model.spellings(), 4), seed)
+}
+
+fn expect_verdicts(model: Model, grammar: Grammar, words: [Text], seed: u64) {
+  var machine = Machine(seed)
   generated = machine.generate(grammar, "s", 4) catch _ { return }
   parsed = machine.parse(grammar, "s", generated.text()) else panic("a sentence can be parsed")
   for sentence in [generated, parsed] {
     tree = samples.tree_of(sentence, model)
-    expect model.facts(tree).broken_agreements() == 0
+    expect model.derives("s", generated.words(), tree)
     for position in 0..sentence.word_count() {
-      for word in samples.spellings {
+      for word in words {
         verdict = machine.judge(sentence, position, word)
         expect model.allows_verdict(tree, position, word, verdict)
       }

@@ -1,4 +1,5 @@
 import ../agreement { GrammarBuilder, has, part }
+import ./model { Model }
 import ./samples
 
 fn wrong_words(text: Str, position: Int, max_choices: Positive, seed: u64 = 1) -> List<Text> {
@@ -141,4 +142,65 @@ test "the wrong choices are just the model's" (seed: u64) { _ = compare_with_mod
 
 test "random grammars often have wrong choices to compare" {
   expect List.filled_by(100, seed => compare_with_model(u64(seed))).sum() >= 30
+}
+
+// Checks all that a learner is shown, and all that they're told about each option.
+fn expect_good_exercise(edit machine: Machine, model: Model, exercise: Exercise, max_choices: Int) {
+  Exercise { sentence, position, wrong_choices, options } = exercise
+  tree = samples.tree_of(sentence, model)
+  expect model.derives("s", sentence.words(), tree)
+
+  // The answer is the only option that makes a sentence of the prompt.
+  expect exercise.prompt().replace("___", exercise.answer()) == sentence.text()
+  expect exercise.prompt().words().get(position) == "___"
+  expect options.filter(option => {
+    model.accepts("s", exercise.prompt(gap: option).words().map(word => Text(word)))
+  }) == [exercise.answer()]
+
+  offered = wrong_choices.map(choice => choice.word)
+  possible = model.wrong_choices(tree, position)
+  expect options.sorted() == (offered + [Text(exercise.answer())]).sorted()
+  expect offered.all(word => possible.has(word))
+  expect not offered.is_empty()
+  expect Set.of(offered).size == offered.size == min(max_choices, possible.size)
+
+  forms = possible.filter(word => model.share_a_lemma(word, exercise.answer()))
+  expect offered.first_items(forms.size).all(word => forms.has(word))
+
+  expect machine.judge(sentence, position, exercise.answer()) == :fits
+  for WrongChoice { word, clash } in wrong_choices {
+    expect model.allows_verdict(tree, position, word, :clashes([clash]))
+    expect machine.judge(sentence, position, word) == :clashes([clash])
+  }
+}
+
+// Asks one machine for several exercises, and returns how many it had.
+fn compare_exercises(seed: u64) -> Int {
+  var rng = random.new(seed), total = 0
+  var machine = Machine.tuned(seed, 1_000_000, samples.tuning(seed))
+  (model, grammar) = samples.either_grammar(edit rng)
+  for _ in 0..4 {
+    var twin = copy machine
+    sentence = twin.generate(grammar, "s", 4) catch NoSentence(_) { return 0 }
+    max_choices = rng.between(1, 4)
+    exercise = machine.exercise(grammar, "s", 4, max_choices, 1) catch NoWrongChoice(_) {
+      tree = samples.tree_of(sentence, model)
+      expect every at in 0..sentence.word_count() { model.wrong_choices(tree, at).is_empty() }
+      continue
+    }
+
+    expect exercise.sentence.text() == sentence.text()
+    expect_good_exercise(edit machine, model, exercise, max_choices)
+    total += 1
+  }
+
+  total
+}
+
+test "a whole exercise is right by the model, and none is passed over" (seed: u64) {
+  _ = compare_exercises(seed)
+}
+
+test "random grammars often have exercises to compare" {
+  expect List.filled_by(20, seed => compare_exercises(u64(seed))).sum() >= 20
 }

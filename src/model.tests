@@ -58,8 +58,10 @@ pub fn Facts.labels(self) -> Map<Text, Int> {
   }
 }
 
-// Counts the sets of equal paths that are given two values, or both a value and features.
-pub fn Facts.broken_agreements(self) -> Int {
+pub fn Facts.broken_agreements(self) -> Int { @broken_labels().size }
+
+// Finds the sets of equal paths that are given two values, or both a value and features.
+fn Facts.broken_labels(self) -> Set<Int> {
   labels = @labels()
   var broken = Set<Int>()
   for (path, value) in @values {
@@ -70,7 +72,7 @@ pub fn Facts.broken_agreements(self) -> Int {
     }
   }
 
-  broken.size
+  broken
 }
 
 // A word if it has no parts, and then its name is its spelling. Otherwise it's a rule.
@@ -189,6 +191,18 @@ pub fn Model.is_wrong_choice(self, tree: Tree, position: Int, word: Str) -> Bool
     and @tries(tree, position, word).any(tried => @facts(tried).broken_agreements() == 1)
 }
 
+pub fn Model.wrong_choices(self, tree: Tree, position: Int) -> List<Text> {
+  @spellings().filter(word => @is_wrong_choice(tree, position, word))
+}
+
+pub fn Model.share_a_lemma(self, word: Str, other: Str) -> Bool {
+  @lemmas(word).any(lemma => @lemmas(other).has(lemma))
+}
+
+fn Model.lemmas(self, word: Str) -> List<Text> {
+  @entries.filter(entry => entry.name == word).map(entry => entry.lemma else entry.name)
+}
+
 // Whether this is a right thing to say of a word that's put at a position of a sentence.
 pub fn Model.allows_verdict(self, tree: Tree, position: Int, word: Str, verdict: Verdict) -> Bool {
   if not @entries.any(entry => entry.name == word) { return verdict is :unknown_word }
@@ -200,17 +214,29 @@ pub fn Model.allows_verdict(self, tree: Tree, position: Int, word: Str, verdict:
     else return verdict == :wrong_category(category)
 
   :clashes(clashes) = verdict else return false
-  clashes.size == fewest and tries.any(tried => {
-    @facts(tried).broken_agreements() == fewest and clashes.all(clash => @is_real(tried, clash))
-  })
+  clashes.size == fewest
+    and clashes.map(clash => clash.first.path).is_sorted()
+    and tries.any(tried => @explains(tried, position, clashes))
 }
 
-// Whether both sides say what the clash quotes them as saying, of paths that have to be equal.
-fn Model.is_real(self, tree: Tree, clash: Clash) -> Bool {
+// Whether each clash is real, and there's one for each agreement that the tree breaks.
+fn Model.explains(self, tree: Tree, position: Int, clashes: [Clash]) -> Bool {
+  broken = @facts(tree).broken_labels()
+  named = clashes.map(clash => @agreements_named(tree, clash))
+  broken.size == clashes.size
+    and named.all(labels => not labels.is_empty())
+    and broken.all(label => named.any(labels => labels.has(label)))
+    and clashes.all(clash => is_from(clash.first, position) or not is_from(clash.second, position))
+}
+
+fn is_from(side: Side, position: Int) -> Bool { side.source is :word(at, _) and at == position }
+
+// Lists the sets of equal paths in which both sides say what the clash quotes them as saying.
+fn Model.agreements_named(self, tree: Tree, clash: Clash) -> List<Int> {
+  if clash.first.value == clash.second.value { return [] }
   labels = @facts(tree).labels()
   seconds = @places(tree, clash.second).map(path => labels[path])
-  clash.first.value != clash.second.value
-    and @places(tree, clash.first).any(path => seconds.has(labels[path]))
+  @places(tree, clash.first).map(path => labels[path]).filter(label => seconds.has(label))
 }
 
 // Lists the paths of a tree at which a side's own source states its value.

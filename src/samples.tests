@@ -186,7 +186,10 @@ fn links(edit rng: Rng, roots: Size) -> List<List<Feature>> {
 // Returns a tangled grammar, whose blanks are mostly replayed, or one like a course's, whose blanks
 // mostly have slots.
 pub fn either_grammar(edit rng: Rng) -> (Model, Grammar) {
-  if rng.chance(0.5) { return random_grammar(edit rng) }
+  if rng.chance(0.5) { random_grammar(edit rng) } else { course_grammar(edit rng) }
+}
+
+pub fn course_grammar(edit rng: Rng) -> (Model, Grammar) {
   loop {
     model = Model { entries: course(edit rng, stems: rng.between(1, 2)) }
     return (model, compile(model) catch _ { continue })
