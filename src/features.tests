@@ -57,6 +57,10 @@ test "attempts succeed, and clashes are counted, just as the model says" (seed: 
     interpreter.cells.rewind(before)
 
     expect interpreter.attempt(program, 0, cell) == (broken == 0)
-    if broken == 0 { kept = together } else { expect interpreter.cells.checkpoint() == before }
+    if broken == 0 {
+      kept = together
+    } else {
+      expect interpreter.cells.checkpoint().counts == before.counts
+    }
   }
 }

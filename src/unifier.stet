@@ -47,11 +47,22 @@ internal type Direct {
   parts: List<Cell> = [],
   saved: List<Saved> = [],
 }
+  // Each open choice can still be gone back to, and that leaves the earlier ones as they are.
+  claim every choice in @saved { @interpreter.cells.can_rewind_to(choice.checkpoint) }
+  claim every later in 0..@saved.size {
+    every earlier in 0..later {
+      @saved[earlier].checkpoint.counts.are_within(@saved[later].checkpoint.counts)
+    }
+  }
 
 internal fn Direct.new() -> Direct { Direct {} }
 
+// The two unifiers give the same answers, so only this can tell a test which one gave them.
+internal fn Direct.was_used(self) -> Bool { not @parts.is_empty() }
+
 pub Direct is Unifier {
   fn begin(edit self, _syntax: Syntax, _category: CategoryId) -> Item {
+    @saved.clear()
     @interpreter.cells.clear()
     @interpreter.make_room(1)
     @parts.clear()
@@ -72,6 +83,7 @@ pub Direct is Unifier {
     item: Item,
     production: ProductionId,
   ) -> Outcome {
+    @saved.truncate(depth + 1)
     @interpreter.cells.rewind(@saved[depth].checkpoint)
     @parts.truncate(@saved[depth].part_count)
     if @interpreter.attempt(production.program(), 0, @parts[item]) { :fresh } else { :clash }

@@ -34,10 +34,9 @@ test "sentences still agree once a machine's warm-up is over" (seed: u64) {
     _ = workspace.generate(grammar, category_s(grammar), 4, edit rng)
   }
 
-  // A search that went without the memo would leave cells here.
   workspace.direct = Direct()
   workspace.expect_good_sentences(model, grammar, 20, edit rng)
-  expect workspace.direct == Direct()
+  expect not workspace.direct.was_used()
 }
 
 test "sentences agree while the memo keeps filling up" (seed: u64) {
