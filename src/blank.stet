@@ -38,13 +38,27 @@ internal fn Blank.new(syntax: Syntax, capacity: Size) -> Blank {
 }
 
 internal inline fn Blank.open(edit self, sentence: Sentence, position: Int) {
-  if position == @position and sentence.derivation == @nodes { return }
+  claim @is_open_at(sentence, position)
+
+  if position == @position and sentence.derivation == @nodes {
+    if @is_replayed { @replay.make_room(sentence.grammar.syntax) }
+    return
+  }
+
   @wires.empty_if_full(sentence.grammar.syntax)
   @position = position
   @nodes.clear()
   @nodes.extend(sentence.derivation)
   @is_replayed = @follow_slots(sentence.grammar.syntax, sentence.derivation) is none
   if @is_replayed { @replay.open(sentence, position) }
+}
+
+internal spec fn Blank.is_open_at(self, sentence: Sentence, position: Int) -> Bool {
+  @position == position and @nodes == sentence.derivation and @has_room(sentence.grammar.syntax)
+}
+
+internal spec fn Blank.has_room(self, syntax: Syntax) -> Bool {
+  not @is_replayed or @replay.has_room(syntax)
 }
 
 // Finds each slot's value, or returns none if the sentence has to be replayed.
@@ -105,6 +119,8 @@ inline fn Blank.cross(
 // Finds the reading of a kind that breaks the fewest agreements, among those of the blank's
 // category.
 internal inline fn Blank.closest(edit self, syntax: Syntax, kind: KindId) -> Miss? {
+  proved require @has_room(syntax)
+  claim @has_room(syntax)
   claim never allocates
 
   readings = syntax.kinds.row(kind)
@@ -135,6 +151,9 @@ internal fn Blank.explain(
   word: SpellingId,
   reading: ProductionId,
 ) -> List<Clash> {
+  proved require @has_room(sentence.grammar.syntax)
+  claim @has_room(sentence.grammar.syntax)
+
   Grammar { syntax, lexicon } = sentence.grammar
   if @is_replayed {
     return @replay.explain(

@@ -34,7 +34,7 @@ internal fn Instruction.write(self, edit bytes: List<u8>) {
   for number in [@group, u32(@name), value] { bytes.put_le32(number) }
 }
 
-internal data Program { roots: Int, code: [Instruction] }
+internal data Program { roots: Size, code: [Instruction] }
 
 // The number of registers that a program fills, which is also the most cells that it can add.
 internal fn Program.size(self) -> Int { @roots + @code.size }
@@ -64,8 +64,30 @@ internal fn Interpreter.new() -> Interpreter { Interpreter {} }
 
 // Makes room to run programs whose sizes add up to `size`.
 internal inline fn Interpreter.make_room(edit self, size: Size) {
+  claim @has_room_for(size)
+    and @cells.only_grew(old @cells)
+    and @registers.size >= old @registers.size
+
   @cells.make_room(size)
   if @registers.size < size { @registers.grow_to(size, 0) }
+}
+
+internal spec fn Interpreter.register_count(self) -> Int { @registers.size }
+
+internal spec fn Interpreter.has_room_for(self, size: Int) -> Bool {
+  size <= @cells.spare() and size <= @registers.size
+}
+
+// Whether all that's been used up since `earlier` is the room for a program of this size.
+internal spec fn Interpreter.used_at_most(self, size: Int, earlier: Interpreter) -> Bool {
+  @cells.builds_on(earlier.cells)
+    and @cells.size <= earlier.cells.size + size
+    and @registers.size == earlier.registers.size
+}
+
+// Whether each of the first `count` registers holds a cell.
+spec fn Interpreter.has_filled(self, count: Int) -> Bool {
+  count <= @registers.size and every register in 0..count { @registers[register] < @cells.size }
 }
 
 // Returns the cell that the last program to run put in a register.
@@ -73,11 +95,17 @@ internal inline fn Interpreter.register(self, register: Int) -> Cell { @register
 
 // Tries to unify one of a program's roots with a cell. If they clash, the attempt's marks expire.
 internal fn Interpreter.attempt(edit self, program: Program, root: Int, cell: Cell) -> Bool {
+  require cell < @cells.size
+  proved require @has_room_for(program.size())
   claim never allocates
+  claim never panics except [malformed]
+  claim @used_at_most(program.size(), old self)
   claim if not result { @cells.is_back_to(old @cells) }
 
   before = @cells.checkpoint()
   for register in 0..program.roots {
+    invariant @used_at_most(register, old self) and @has_filled(register)
+
     @registers[register] = if register == root { cell } else { @cells.add_root() }
   }
 
@@ -88,8 +116,9 @@ internal fn Interpreter.attempt(edit self, program: Program, root: Int, cell: Ce
 
 // Runs a program on new cells, and returns the cell of root 0.
 internal fn Interpreter.load(edit self, program: Program) -> Cell {
+  proved require @has_room_for(program.size())
   claim never allocates
-  claim @cells.builds_on(old @cells)
+  claim @used_at_most(program.size(), old self)
 
   if @find_contradiction(program) is not none { panic("a stored program agrees with itself") }
   @registers[0]
@@ -97,30 +126,50 @@ internal fn Interpreter.load(edit self, program: Program) -> Cell {
 
 // Runs a program on new cells, and returns the register of the first instruction that fails.
 internal fn Interpreter.find_contradiction(edit self, program: Program) -> Int? {
-  claim @cells.builds_on(old @cells)
+  proved require @has_room_for(program.size())
+  claim never panics except [malformed]
+  claim @used_at_most(program.size(), old self)
 
-  for register in 0..program.roots { @registers[register] = @cells.add_root() }
+  for register in 0..program.roots {
+    invariant @used_at_most(register, old self) and @has_filled(register)
+
+    @registers[register] = @cells.add_root()
+  }
 
   @run(program)
 }
 
 // Returns the register of the instruction that failed, if one did.
 inline fn Interpreter.run(edit self, program: Program) -> Int? {
-  claim @cells.builds_on(old @cells)
+  proved require @has_filled(program.roots)
+  proved require program.code.size <= @cells.spare() and program.size() <= @registers.size
+  claim never panics except [malformed]
+  claim @used_at_most(program.code.size, old self)
 
   for at, instruction in program.code {
+    invariant @used_at_most(at, old self) and @has_filled(program.roots + at)
+
     register = program.roots + at
+    if instruction.group >= register { malformed() }
     cell = @cells.feature(@registers[instruction.group], instruction.name) else return register
     @registers[register] = cell
 
     agrees = match instruction.operand {
       :anything => true
       :symbol(symbol) => @cells.assign(cell, symbol)
-      :same_as(other) => @cells.merge(cell, @registers[other])
+      :same_as(other) => if other <= register {
+        @cells.merge(cell, @registers[other])
+      } else {
+        malformed()
+      }
     }
 
     if not agrees { return register }
   }
 
   none
+}
+
+fn malformed() -> never {
+  panic("an instruction only reads registers that have been filled")
 }

@@ -70,6 +70,7 @@ internal fn Chart.parse(
   edit memo: Memo,
   max_steps: Size,
 ) -> u32? fails GaveUp {
+  memo.make_room(syntax)
   @keep_columns_for(syntax, category, words)
   var budget = Budget { max_steps, spent: @columns[@columns.size - 1].steps_spent }
 
@@ -160,6 +161,9 @@ inline fn Chart.use_phrase(
   edit memo: Memo,
   edit budget: Budget,
 ) fails GaveUp {
+  proved require memo.has_room(syntax)
+  claim memo.has_room(syntax)
+
   Edge { state: phrase, category, start, .. } = @phrases[last_part]
   column = @columns[start]
 

@@ -132,6 +132,9 @@ inline fn Machine.offer(
   spelling: SpellingId,
   edit found: List<WrongChoice>,
 ) -> Bool fails GaveUp {
+  proved require @workspace.blank.has_room(sentence.grammar.syntax)
+  claim @workspace.blank.has_room(sentence.grammar.syntax)
+
   // A word is only added after a parse of the whole sentence with its kind has found nothing.
   claim before Blank.explain(_, _, explained, _) {
     last Workspace.is_sentence(_, _, sentence.grammar.lexicon.kinds[explained]) returned false
@@ -149,6 +152,9 @@ inline fn Machine.offer(
 
 // If a parse gives up, that's only a failure once a word of its kind is really drawn.
 fn Machine.may_be_wrong(edit self, sentence: Sentence, kind: KindId) -> Bool {
+  proved require @workspace.blank.has_room(sentence.grammar.syntax)
+  claim @workspace.blank.has_room(sentence.grammar.syntax)
+
   (@workspace.wrong_reading(sentence, kind) catch _ { return true }) is not none
 }
 

@@ -144,6 +144,8 @@ inline fn Generator.find_match(
   edit unifier: any Unifier,
   edit budget: Budget,
 ) -> Progress fails GaveUp {
+  proved require unifier.has_room(syntax)
+  claim unifier.has_room(syntax)
   claim never allocates
 
   while not @choices.is_empty() {
@@ -189,6 +191,9 @@ inline fn Generator.follow(
   result: Item,
   edit unifier: any Unifier,
 ) -> Goal {
+  proved require unifier.has_room(syntax)
+  claim unifier.has_room(syntax)
+
   if taken.missing > 0 {
     return Goal {
       item: result,

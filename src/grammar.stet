@@ -39,7 +39,7 @@ pub type Grammar {
 // refused leaves the grammar as it was.
 pub type GrammarBuilder {
   // It has only the rules, until compiling shows which words they can tell apart.
-  syntax: Syntax = Syntax {},
+  syntax: Syntax = Syntax(),
   dictionary: Dictionary = Dictionary(),
   assembler: Assembler = Assembler(),
 }

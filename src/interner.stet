@@ -20,6 +20,7 @@ internal type Interner<T: Plain + Equal + Hashed> {
   items: List<T> = [],
   probes: Probes = Probes(),
 }
+  claim @heads.last() is some(head) and head.end == @items.size
 
 internal fn Interner.new() -> Interner<T> { Interner {} }
 
@@ -30,10 +31,18 @@ internal inline fn Interner.item_count(self) -> Size { @items.size }
 internal inline fn Interner.label(self, number: Int) -> u32 { @heads[number + 1].label }
 
 internal inline fn Interner.row(self, number: Int) -> [T] {
+  claim every size: Size {
+    if @rows_fit(size) { result.size <= size }
+  }
+
   @items[@heads[number].end..@heads[number + 1].end]
 }
 
 internal fn Interner.intern(edit self, label: u32, row: [T]) -> u32 {
+  claim every size: Size {
+    if (old self).rows_fit(size) and row.size <= size { @rows_fit(size) }
+  }
+
   hash = hash_of(label, row)
   known = @probes.find(hash, number => @label(number) == label and @row(number) == row)
   if known is some(number) { return number }
@@ -44,6 +53,11 @@ internal fn Interner.intern(edit self, label: u32, row: [T]) -> u32 {
     (start, head) = (@heads[earlier].end, @heads[earlier + 1])
     hash_of(head.label, @items[start..head.end])
   })
+}
+
+// Whether no row has more than `size` items.
+internal spec fn Interner.rows_fit(self, size: Int) -> Bool {
+  every at in 1..@heads.size { @heads[at].end - @heads[at - 1].end <= size }
 }
 
 inline fn hash_of<T: Plain + Hashed>(label: u32, row: [T]) -> u64 {

@@ -52,7 +52,7 @@ pub fn Machine.new(seed: i128, max_steps: Size = 10_000_000) -> Machine {
 }
 
 internal fn Machine.tuned(seed: i128, max_steps: Size, tuning: Tuning) -> Machine {
-  workspace = Workspace(Syntax {}, max_steps, tuning)
+  workspace = Workspace(Syntax(), max_steps, tuning)
   Machine { rng: random.new(seed), max_steps, workspace, tuning }
 }
 

@@ -25,22 +25,31 @@ internal type Memo {
   outcomes: Cache = Cache(),
   // The clashing lanes of each result.
   clashes: List<u64> = [],
+  // The most instructions that a result has.
+  longest_result: Size = 0,
+  // There's room to run two programs of this size.
   largest_program: Size = 0,
   interpreter: Interpreter = Interpreter(),
   copier: Copier = Copier(),
   roots: List<Cell> = [],
   code: List<Instruction> = [],
 }
+  claim @states.rows_fit(@longest_result)
+  claim 2 * @largest_program <= @interpreter.cells.room()
+  claim 2 * @largest_program <= @interpreter.register_count()
 
 internal fn Memo.new(syntax: Syntax, capacity: Size) -> Memo {
-  var memo = Memo { capacity, first_result: u32(syntax.productions.size) }
-  memo.make_room(max(syntax.largest_program, 2))
-  memo
+  Memo { capacity, first_result: u32(syntax.productions.size) }
 }
 
 // Makes room ahead of all attempts, so that none of them has to. One runs two programs.
-inline fn Memo.make_room(edit self, program_size: Size = 0) {
+internal inline fn Memo.make_room(edit self, syntax: Syntax) {
+  claim @has_room(syntax)
+
   @outcomes.make_room(@capacity)
+
+  // A result has the roots of a rule, or the two of a goal.
+  program_size = syntax.largest_program + 2 + @longest_result
   if program_size <= @largest_program { return }
   @largest_program = program_size
   @interpreter.cells.clear()
@@ -50,6 +59,7 @@ inline fn Memo.make_room(edit self, program_size: Size = 0) {
 // Tries a phrase as an item's next part. In place of the phrase it can have a rule, to make that
 // part by, and then the result is an item of that rule.
 inline fn Memo.attempt(edit self, syntax: Syntax, item: StateId, part: StateId) -> Outcome {
+  proved require @has_room(syntax)
   claim never allocates
 
   outcome = @outcomes.get(item, part) else return @run(syntax, item, part)
@@ -57,6 +67,7 @@ inline fn Memo.attempt(edit self, syntax: Syntax, item: StateId, part: StateId) 
 }
 
 fn Memo.run(edit self, syntax: Syntax, item: StateId, part: StateId) -> Outcome {
+  proved require @has_room(syntax)
   claim never allocates
 
   item_program = program(syntax, @states, item)
@@ -76,6 +87,8 @@ fn Memo.run(edit self, syntax: Syntax, item: StateId, part: StateId) -> Outcome 
 
 // Copies out the result of the attempt that just came out fresh.
 fn Memo.keep(edit self, syntax: Syntax, item: StateId, part: StateId) -> StateId {
+  claim @has_room(syntax)
+
   is_phrase = syntax.stages[@stage(syntax, part)].missing == 0
   stage = if is_phrase { syntax.stages[@stage(syntax, item)].after } else { @stage(syntax, part) }
 
@@ -88,7 +101,7 @@ fn Memo.keep(edit self, syntax: Syntax, item: StateId, part: StateId) -> StateId
   @code.clear()
   @copier.copy_out(@interpreter.cells, @roots, edit @code)
   state = @intern(stage)
-  @make_room(@roots.size + @code.size)
+  @make_room(syntax)
   @outcomes.put(item, part, state)
   state
 }
@@ -100,6 +113,8 @@ internal inline fn Memo.combine(
   item: StateId,
   part: StateId,
 ) -> StateId? {
+  proved require @has_room(syntax)
+  claim @has_room(syntax)
   claim if result is none { Memo.keep never called }
 
   match @attempt(syntax, item, part) {
@@ -110,6 +125,7 @@ internal inline fn Memo.combine(
 }
 
 fn Memo.intern(edit self, stage: StageId) -> StateId {
+  @longest_result = max(@longest_result, @code.size)
   number = @states.intern(u32(stage), @code)
   @clashes.grow_to(@states.count(), 0)
   @first_result + number
@@ -125,8 +141,12 @@ internal inline fn Memo.feature_count(self, result: StateId) -> Size {
 }
 
 pub Memo is Unifier {
+  spec fn has_room(self, syntax: Syntax) -> Bool {
+    syntax.largest_program + 2 + @longest_result <= @largest_program
+  }
+
   fn begin(edit self, syntax: Syntax, category: CategoryId) -> Item {
-    @make_room()
+    @make_room(syntax)
     @code.clear()
     @intern(syntax.goal_stage(category))
   }

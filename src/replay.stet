@@ -29,6 +29,8 @@ internal fn Replay.new() -> Replay { Replay {} }
 // Runs the sentence's derivation again, apart from the word at `position`. A value is credited to
 // whatever states it first, so the rules go first, and then the words from the nearest outward.
 internal fn Replay.open(edit self, sentence: Sentence, position: Int) {
+  claim @has_room(sentence.grammar.syntax)
+
   syntax = sentence.grammar.syntax
   @position = position
   @leaves.clear()
@@ -59,12 +61,21 @@ internal fn Replay.open(edit self, sentence: Sentence, position: Int) {
 }
 
 fn Replay.replay(edit self, syntax: Syntax, id: ProductionId, cell: Cell, position: u32?) {
+  proved require @has_room(syntax)
+  claim @has_room(syntax)
+
   if not @interpreter.attempt(id.program(), 0, cell) { panic("a sentence's own words agree") }
   @note_origins(syntax, id, position)
   @make_room(syntax)
 }
 
-fn Replay.make_room(edit self, syntax: Syntax) {
+internal spec fn Replay.has_room(self, syntax: Syntax) -> Bool {
+  @interpreter.has_room_for(syntax.largest_program)
+}
+
+internal fn Replay.make_room(edit self, syntax: Syntax) {
+  claim @has_room(syntax)
+
   @interpreter.make_room(syntax.largest_program)
   @origins.make_room(@interpreter.cells.size + syntax.largest_program, Origin {
     production: ProductionId(0),
@@ -93,12 +104,16 @@ fn Replay.category(self, syntax: Syntax) -> CategoryId { @leaves[@position].read
 
 // Finds the reading that breaks the fewest agreements, among those of the blank's category.
 internal fn Replay.closest(edit self, syntax: Syntax, readings: [ProductionId]) -> Miss? {
+  proved require @has_room(syntax)
+  claim @has_room(syntax)
   claim never allocates
   claim @interpreter.cells.is_back_to(old @interpreter.cells)
 
   var best: Miss? = none
   before = @interpreter.cells.checkpoint()
   for reading in readings {
+    invariant @has_room(syntax) and @interpreter.cells.is_back_to(old @interpreter.cells)
+
     if reading.category != @category(syntax) { continue }
     word = @interpreter.load(reading.program())
     broken = @interpreter.cells.merge_despite_clashes(word, @leaves[@position].cell)
@@ -119,6 +134,9 @@ internal fn Replay.explain(
   spellings: Names,
   words: [SpellingId],
 ) -> List<Clash> {
+  proved require @has_room(syntax)
+  claim @has_room(syntax)
+
   before = @interpreter.cells.checkpoint()
   origins_before = @origins.live
   word = @interpreter.load(reading.program())

@@ -17,10 +17,7 @@ internal fn add_slots(edit syntax: Syntax) {
     slots = find_slots(syntax, syntax.categories[number]) else continue
     for id in copy syntax.categories[number].productions {
       if not syntax.productions[id].parts.is_empty() { continue }
-      first = syntax.slot_values.size
-      syntax.productions[id].first_value = first
-      syntax.slot_values.grow_by(slots.size, no_value)
-
+      first = syntax.add_slot_values(id, slots.size)
       program = syntax.productions[id].program()
       for at, instruction in program.code {
         :symbol(value) = instruction.operand else continue

@@ -8,7 +8,7 @@ import ./features { Symbols }
 import ./grammar { GrammarError }
 import ./interner { Hashed, Interner }
 import ./names { Names }
-import ./slots { Slot }
+import ./slots { Slot, no_value }
 
 internal type CategoryId = index of Syntax.categories
 internal type ProductionId = index of Syntax.productions
@@ -88,19 +88,26 @@ internal fn Production.root_category(self, root: Int) -> CategoryId {
   if root == 0 { @category } else { @parts[root - 1] }
 }
 
-internal data Syntax {
-  categories: List<Category> = [],
-  category_names: Names = Names(),
-  productions: List<Production> = [],
+internal type Syntax {
+  internal categories: List<Category> = [],
+  internal category_names: Names = Names(),
+  internal readonly productions: List<Production> = [],
   // Those of finished phrases come first, and then those of goals, each in the order of categories.
-  stages: List<Stage> = [],
-  kinds: Interner<ProductionId> = Interner(),
-  kind_categories: List<CategorySet> = [],
-  slot_values: List<Symbol> = [],
-  symbols: Symbols = Symbols(),
-  largest_program: Size = 0,
-  digest: Digest = [0; 32],
+  internal readonly stages: List<Stage> = [],
+  internal kinds: Interner<ProductionId> = Interner(),
+  internal kind_categories: List<CategorySet> = [],
+  internal slot_values: List<Symbol> = [],
+  internal symbols: Symbols = Symbols(),
+  internal readonly largest_program: Size = 0,
+  internal digest: Digest = [0; 32],
 }
+  // All the room that's made for attempts is worked out from this.
+  claim every production in @productions {
+    1 + production.parts.size + production.code.size <= @largest_program
+  }
+  claim every stage in @stages { stage.missing <= @largest_program + 1 }
+
+internal fn Syntax.new() -> Syntax { Syntax {} }
 
 // Tells a machine which grammar it has been given, so that it can use what it remembers.
 internal type Digest = [u8; 32]
@@ -117,6 +124,14 @@ internal fn Syntax.add_production(edit self, take production: Production) -> Pro
   @largest_program = max(@largest_program, production.program().size())
   @productions.push(production)
   id
+}
+
+// Gives a production a row of `slot_values`, and returns where that starts.
+internal fn Syntax.add_slot_values(edit self, id: ProductionId, count: Size) -> Size {
+  first = @slot_values.size
+  @productions[id].first_value = first
+  @slot_values.grow_by(count, no_value)
+  first
 }
 
 // Rules of one part that lead in a circle could pile features on a phrase forever, and then there

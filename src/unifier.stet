@@ -15,19 +15,32 @@ internal type Outcome =
   | fresh
 
 internal trait Unifier {
+  // Whether any attempt that's made with this syntax will fit.
+  spec has_room(self, syntax: Syntax) -> Bool
+
   // Returns an item that needs one phrase of this category, with any features.
   begin(edit self, syntax: Syntax, category: CategoryId) -> Item
+    claim @has_room(syntax)
 
   // Makes room ahead of all the attempts of the choice at this depth, so that none of them has to.
   open(edit self, syntax: Syntax, depth: Int)
+    proved require @has_room(syntax)
+    claim @has_room(syntax)
 
   // Tries to make an item's next part by a production. The result is that item moved on, for a
   // word, and an item of the production, for a rule.
   try_part(edit self, syntax: Syntax, depth: Int, item: Item, production: ProductionId) -> Outcome
+    proved require @has_room(syntax)
+    claim @has_room(syntax)
+
   keep_part(edit self, syntax: Syntax, item: Item, production: ProductionId) -> Item
+    proved require @has_room(syntax)
+    claim @has_room(syntax)
 
   // Moves an item on, now that the rule that was making its next part is finished.
   finish_part(edit self, syntax: Syntax, item: Item, finished: Item) -> Item
+    proved require @has_room(syntax)
+    claim @has_room(syntax)
 
   // A bit for each lane of productions that's known to clash with an item's next part.
   clashing_lanes(self, item: Item) -> u64
@@ -61,6 +74,13 @@ internal fn Direct.new() -> Direct { Direct {} }
 internal fn Direct.was_used(self) -> Bool { not @parts.is_empty() }
 
 pub Direct is Unifier {
+  spec fn has_room(self, syntax: Syntax) -> Bool {
+    every choice in @saved {
+      choice.checkpoint.counts.size + syntax.largest_program <= @interpreter.cells.room()
+        and syntax.largest_program <= @interpreter.register_count()
+    }
+  }
+
   fn begin(edit self, _syntax: Syntax, _category: CategoryId) -> Item {
     @saved.clear()
     @interpreter.cells.clear()

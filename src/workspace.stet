@@ -106,6 +106,9 @@ inline fn Workspace.list_kinds(edit self, grammar: Grammar, spellings: [Spelling
 // Judges a word in the open blank.
 internal fn Workspace.judge(edit self, sentence: Sentence, word: SpellingId) -> Verdict
     fails GaveUp {
+  proved require @blank.has_room(sentence.grammar.syntax)
+  claim @blank.has_room(sentence.grammar.syntax)
+
   Grammar { syntax, lexicon } = sentence.grammar
   kind = lexicon.kinds[word]
   closest = @blank.closest(syntax, kind)
@@ -121,6 +124,9 @@ internal inline fn Workspace.wrong_reading(
   sentence: Sentence,
   kind: KindId,
 ) -> ProductionId? fails GaveUp {
+  proved require @blank.has_room(sentence.grammar.syntax)
+  claim @blank.has_room(sentence.grammar.syntax)
+
   // A word is only wrong after a parse of the whole sentence with its kind has found nothing.
   claim if succeeds and result is not none { last Workspace.is_sentence(_, _, kind) returned false }
 
