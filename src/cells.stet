@@ -6,6 +6,7 @@
 // so room for the cells is room for everything.
 import ./layout { Layout, Link }
 import ./marks { Marks }
+import ./meaning { Placing, feature_is_said, link_is_said, symbol_is_said }
 
 // The number of a feature's name, or of a value such as "plural".
 internal type Symbol = distinct u32
@@ -144,6 +145,15 @@ internal inline fn Cells.feature(edit self, group: Cell, name: Symbol) -> Cell? 
   claim never panics
   claim @builds_on(old self) and @size <= old @size + 1
   claim if result is some(cell) { cell < @size }
+  claim @layout == old @layout or result == old @size
+  claim every placing: Placing {
+    wanted = placing.world.feature(placing.thing(group), name)
+    match result {
+      some(cell) => placing.satisfies(@layout)
+        == (placing.satisfies(old @layout) and wanted == placing.thing(cell))
+      none => not placing.satisfies(old @layout) or wanted is none
+    }
+  }
 
   owner = @resolve(group)
   content = @contents.get(owner) else return @add_feature(owner, none, name)
@@ -161,10 +171,18 @@ inline fn Cells.add_feature(edit self, owner: Cell, last: Cell?, name: Symbol) -
     @layout.is_open(owner)
   }
 
+  proved require @layout.lacks(owner, name)
+
   claim never panics
   claim result == old @size and @layout == (old @layout).with_feature(owner, last, name)
   claim @builds_on(old self) and @size == old @size + 1
+  claim every placing: Placing {
+    placing.satisfies(@layout)
+      == (placing.satisfies(old @layout)
+        and placing.world.feature(placing.thing(owner), name) == placing.thing(result))
+  }
 
+  proof feature_is_said(@layout, owner, last, name)
   added = @size
   @layout = proof_only(@layout.with_feature(owner, last, name))
   @names[added] = name
@@ -210,9 +228,14 @@ internal inline fn Cells.assign(edit self, cell: Cell, symbol: Symbol) -> Bool {
   require cell < @size
   claim never panics
   claim @builds_on(old self) and @size == old @size
+  claim every placing: Placing {
+    is_true = placing.satisfies(old @layout) and placing.world.value(placing.thing(cell)) == symbol
+    is_true == (result and placing.satisfies(@layout))
+  }
 
   owner = @resolve(cell)
   if @contents.get(owner) is some(content) { return content == :symbol(symbol) }
+  proof symbol_is_said(@layout, owner, symbol)
   @layout = proof_only(@layout.with_symbol(owner, symbol))
   @contents.set(owner, :symbol(symbol))
   true
@@ -223,12 +246,18 @@ internal fn Cells.merge(edit self, left: Cell, right: Cell) -> Bool {
   require left < @size and right < @size
   claim never panics
   claim @builds_on(old self) and @size == old @size
+  claim every placing: Placing {
+    placing.unifies(old @layout, Pair { left, right }) == (result and placing.satisfies(@layout))
+  }
 
   var pair = Pair { left, right }
   @pending_count = 0
   loop {
     invariant @builds_on(old self) and @size == old @size
     invariant pair.left < @size and pair.right < @size and @has_sound_pending()
+    invariant every placing: Placing {
+      placing.unifies(old @layout, Pair { left, right }) == @is_met_by(placing, pair)
+    }
 
     if @join(pair) is not none { return false }
     pair = @pop_pending() else return true
@@ -241,6 +270,11 @@ internal fn Cells.merge_despite_clashes(edit self, left: Cell, right: Cell) -> I
   require left < @size and right < @size
   claim never panics
   claim @builds_on(old self) and @size == old @size
+  claim result >= 0
+  claim every placing: Placing {
+    placing.unifies(old @layout, Pair { left, right })
+      == (result == 0 and placing.satisfies(@layout))
+  }
 
   var pair = Pair { left, right }, found = 0
   @pending_count = 0
@@ -251,6 +285,10 @@ internal fn Cells.merge_despite_clashes(edit self, left: Cell, right: Cell) -> I
     // Each clash comes with a link, and there's room for as many clashes as links.
     invariant 0 <= found <= @links.live
     invariant every at in 0..found { @clashes[at].left < @size }
+    invariant every placing: Placing {
+      placing.unifies(old @layout, Pair { left, right })
+        == (found == 0 and @is_met_by(placing, pair))
+    }
 
     if @join(pair) is some(clash) {
       @clashes[found] = clash
@@ -260,9 +298,11 @@ internal fn Cells.merge_despite_clashes(edit self, left: Cell, right: Cell) -> I
     pair = @pop_pending() else break
   }
 
+  spec merged = @layout
   var distinct_count = 0
   for at in 0..found {
     invariant @builds_on(old self) and @size == old @size
+    invariant @layout == merged and (at == 0 or distinct_count > 0)
     invariant 0 <= distinct_count <= at and found <= @clashes.size
     invariant every other in 0..found { @clashes[other].left < @size }
 
@@ -289,6 +329,12 @@ inline fn Cells.join(edit self, pair: Pair) -> Pair? {
   claim @builds_on(old self) and @size == old @size and @has_sound_pending()
   claim @clashes == old @clashes
   claim if result is some(clash) { clash.left < @size and @links.live > old @links.live }
+  claim every placing: Placing {
+    (old self).is_met_by(placing, pair)
+      == (result is none
+        and placing.satisfies(@layout)
+        and placing.unites(@pending, 0, @pending_count))
+  }
 
   left = @resolve(pair.left)
   right = @resolve(pair.right)
@@ -307,6 +353,10 @@ inline fn Cells.join(edit self, pair: Pair) -> Pair? {
     }
   }
 
+  proof if not does_clash {
+    link_is_said(@layout, Link { dropped, kept, last: none }, @pending, 0, 0)
+  }
+
   @link(dropped, kept, none)
   if does_clash { Pair { left, right } } else { none }
 }
@@ -321,6 +371,10 @@ fn Cells.join_groups(edit self, left: Cell, left_first: Cell, right: Cell, right
   claim never panics
   claim @builds_on(old self) and @size == old @size and @has_sound_pending()
   claim @clashes == old @clashes
+  claim every placing: Placing {
+    (old self).is_met_by(placing, Pair { left, right })
+      == (placing.satisfies(@layout) and placing.unites(@pending, 0, @pending_count))
+  }
 
   spec layout = @layout
   spec start = @pending_count
@@ -345,6 +399,15 @@ fn Cells.join_groups(edit self, left: Cell, left_first: Cell, right: Cell, right
       every i in 0..j { @pending[i].left != @pending[j].left }
     }
 
+    invariant every cell: Cell {
+      if layout.counts(cell)
+          and layout.at(cell).group == left
+          and layout.at(cell).rank < layout.at(at).rank {
+        (right_last is not none and layout.lacks(right, layout.at(cell).name))
+          or any i in start..@pending_count { @pending[i].left == cell }
+      }
+    }
+
     name = @names[at]
     partner = @find_or_last(right_first, name)
     if @names[partner] != name {
@@ -359,6 +422,13 @@ fn Cells.join_groups(edit self, left: Cell, left_first: Cell, right: Cell, right
     at = @nexts.get(at) else break
   }
 
+  proof link_is_said(
+    layout,
+    Link { dropped: left, kept: right, last: right_last },
+    @pending,
+    start,
+    @pending_count,
+  )
   @link(left, right, right_last)
 }
 
@@ -410,6 +480,11 @@ internal spec fn Counts.are_within(self, later: Counts) -> Bool {
     and @links <= later.links
     and @contents <= later.contents
     and @nexts <= later.nexts
+}
+
+// Whether a placing satisfies the cells, and all that a merge has still to do.
+spec fn Cells.is_met_by(self, placing: Placing, next: Pair) -> Bool {
+  placing.unifies(@layout, next) and placing.unites(@pending, 0, @pending_count)
 }
 
 // Each pending pair's left cell is a different feature, which no longer counts.
