@@ -2,6 +2,7 @@
 // never becomes part of the graph. It's only read, while its instructions leave marks on cells.
 import ./cells { Cell, Cells, Symbol }
 import ./interner { Hashed }
+import ./meaning { Placing, Thing, World, has_a_world, new_cell_is_free, root_says_nothing }
 
 // A program starts with its roots in the first registers. Root 0 is the word or phrase itself, and
 // a rule has one more for each of its parts. Each instruction then fills the next register.
@@ -72,6 +73,240 @@ internal inline fn Interpreter.make_room(edit self, size: Size) {
   if @registers.size < size { @registers.grow_to(size, 0) }
 }
 
+// Returns the cell that the last program to run put in a register.
+internal inline fn Interpreter.register(self, register: Int) -> Cell { @registers[register] }
+
+// Tries to unify one of a program's roots with a cell. If they clash, the attempt's marks expire.
+internal fn Interpreter.attempt(edit self, program: Program, root: Int, cell: Cell) -> Bool {
+  require 0 <= root < program.roots and cell < @cells.size
+  proved require @has_room_for(program.size())
+  claim never allocates
+  claim never panics except [malformed]
+  claim @used_at_most(program.size(), old self)
+  claim if not result { @cells.is_back_to(old @cells) }
+
+  // It succeeds just when the program and the cells can all be true at once.
+  claim result == any placing: Placing {
+    placing.satisfies(old @cells.layout)
+      and program.describes(placing.world, root, placing.thing(cell))
+  }
+
+  // The cells then say all that they did and all that the program does, and nothing more.
+  claim if result {
+    @registers[root] == cell and @has_learned(program, old @cells)
+  }
+
+  claim every solution: Solution {
+    if solution.solves(program, old @cells) and solution.puts(root, cell) {
+      result and @can_reach(solution, program.size())
+    }
+  }
+
+  before = @cells.checkpoint()
+  @add_roots(program.roots, root, cell)
+  agrees = @run(program) is none
+  prove every placing: Placing {
+    every things: List<Thing> {
+      solution = Solution { placing, cell_count: before.counts.size, things }
+      if solution.solves(program, old @cells) and solution.puts(root, cell) { agrees }
+    }
+  }
+
+  if not agrees {
+    @cells.rewind(before)
+    return false
+  }
+
+  proof has_a_world(@cells.layout)
+  prove every placing: Placing {
+    if placing.satisfies(@cells.layout) {
+      @things(placing).get(root) == placing.thing(cell)
+        and program.describes(placing.world, root, placing.thing(cell))
+    }
+  }
+
+  true
+}
+
+// Runs a program on new cells, and returns the cell of root 0.
+internal fn Interpreter.load(edit self, program: Program) -> Cell {
+  proved require @has_room_for(program.size())
+  claim never allocates
+  claim @used_at_most(program.size(), old self)
+  claim result == @register(0) and @has_learned(program, old @cells)
+  claim every solution: Solution {
+    if solution.solves(program, old @cells) { @can_reach(solution, program.size()) }
+  }
+
+  if @find_contradiction(program) is not none { panic("a stored program agrees with itself") }
+  @registers[0]
+}
+
+// Runs a program on new cells, and returns the register of the first instruction that fails.
+internal fn Interpreter.find_contradiction(edit self, program: Program) -> Int? {
+  proved require @has_room_for(program.size())
+  claim never panics except [malformed]
+  claim @used_at_most(program.size(), old self)
+  claim if result is none { @has_learned(program, old @cells) }
+  claim every solution: Solution {
+    if solution.solves(program, old @cells) {
+      result is none and @can_reach(solution, program.size())
+    }
+  }
+
+  @add_roots(program.roots, -1, 0)
+  @run(program)
+}
+
+// Fills the first registers with new cells. If `root` is one of them, it gets `cell` instead.
+inline fn Interpreter.add_roots(edit self, count: Size, root: Int, cell: Cell) {
+  proved require @has_room_for(count) and (root < 0 or cell < @cells.size)
+  claim never panics
+  claim @used_at_most(count, old self) and @has_filled(count)
+  claim if 0 <= root < count { @registers[root] == cell }
+  claim every placing: Placing {
+    placing.satisfies(@cells.layout) == placing.satisfies(old @cells.layout)
+  }
+
+  claim every solution: Solution {
+    if solution.starts_from(old @cells, count) and (root < 0 or solution.puts(root, cell)) {
+      @can_reach(solution, count)
+    }
+  }
+
+  for register in 0..count {
+    invariant @used_at_most(register, old self) and @has_filled(register)
+    invariant if 0 <= root < register { @registers[root] == cell }
+    invariant every placing: Placing {
+      placing.satisfies(@cells.layout) == placing.satisfies(old @cells.layout)
+    }
+
+    invariant every solution: Solution {
+      if solution.starts_from(old @cells, count) and (root < 0 or solution.puts(root, cell)) {
+        @can_reach(solution, register)
+      }
+    }
+
+    spec before = self
+    proof root_says_nothing(@cells.layout, 0)
+    proof new_cell_is_free(@cells.layout, @cells.size)
+    @registers[register] = if register == root { cell } else { @cells.add_root() }
+    prove every solution: Solution {
+      every wider: Placing {
+        if solution.starts_from(old @cells, count)
+            and (root < 0 or solution.puts(root, cell))
+            and before.reaches(solution, register, wider) {
+          @reaches(
+            solution,
+            register + 1,
+            wider.moved(before.cells.size, solution.things[register]),
+          )
+        }
+      }
+    }
+  }
+}
+
+// Returns the register of the instruction that failed, if one did.
+inline fn Interpreter.run(edit self, program: Program) -> Int? {
+  proved require @has_filled(program.roots)
+  proved require program.code.size <= @cells.spare() and program.size() <= @registers.size
+  claim never panics except [malformed]
+  claim @used_at_most(program.code.size, old self)
+  claim @registers[..program.roots] == (old @registers)[..program.roots]
+  claim if result is none { @has_learned(program, old @cells) }
+  claim every solution: Solution {
+    if program.holds(solution.placing.world, solution.things)
+        and (old self).can_reach(solution, program.roots) {
+      result is none and @can_reach(solution, program.size())
+    }
+  }
+
+  for at, instruction in program.code {
+    invariant @used_at_most(at, old self) and @has_filled(program.roots + at)
+    invariant @registers[..program.roots] == (old @registers)[..program.roots]
+    invariant every done in 0..at { program.code[done].reads_up_to(program.roots + done) }
+    invariant every placing: Placing {
+      if placing.satisfies(@cells.layout) {
+        placing.satisfies(old @cells.layout) and every done in 0..at {
+          program.code[done].holds(placing.world, @things(placing), program.roots + done)
+        }
+      }
+    }
+
+    invariant every solution: Solution {
+      if program.holds(solution.placing.world, solution.things)
+          and (old self).can_reach(solution, program.roots) {
+        @can_reach(solution, program.roots + at)
+      }
+    }
+
+    if not @step(instruction, program.roots + at) { return program.roots + at }
+  }
+
+  none
+}
+
+// Runs one instruction, and returns false if it clashes.
+inline fn Interpreter.step(edit self, instruction: Instruction, register: Int) -> Bool {
+  proved require @has_filled(register) and 0 <= register < @registers.size and @cells.spare() >= 1
+  claim never panics except [malformed]
+  claim @used_at_most(1, old self)
+  claim every other in 0..register { @registers[other] == (old @registers)[other] }
+  claim if result {
+    @has_filled(register + 1) and instruction.reads_up_to(register)
+  }
+
+  claim every placing: Placing {
+    if result and placing.satisfies(@cells.layout) {
+      placing.satisfies(old @cells.layout)
+        and instruction.holds(placing.world, @things(placing), register)
+    }
+  }
+
+  claim every solution: Solution {
+    if instruction.holds(solution.placing.world, solution.things, register)
+        and (old self).can_reach(solution, register) {
+      result and @can_reach(solution, register + 1)
+    }
+  }
+
+  proof new_cell_is_free(@cells.layout, @cells.size)
+  if instruction.group >= register { malformed() }
+  cell = @cells.feature(@registers[instruction.group], instruction.name) else return false
+  @registers[register] = cell
+
+  agrees = match instruction.operand {
+    :anything => true
+    :symbol(symbol) => @cells.assign(cell, symbol)
+    :same_as(other) => {
+      if other > register { malformed() }
+      @cells.merge(cell, @registers[other])
+    }
+  }
+
+  // If a cell was added, it stands for the register's thing.
+  prove every solution: Solution {
+    every wider: Placing {
+      if instruction.holds(solution.placing.world, solution.things, register)
+          and (old self).reaches(solution, register, wider) {
+        moved = wider.moved(old @cells.size, solution.things[register])
+        moved.satisfies(old @cells.layout) and agrees and @reaches(solution, register + 1, moved)
+      }
+    }
+  }
+
+  agrees
+}
+
+fn malformed() -> never {
+  panic("an instruction only reads registers that have been filled")
+}
+
+spec fn Instruction.reads_up_to(self, register: Int) -> Bool {
+  @group < register and if @operand is :same_as(other) { other <= register }
+}
+
 internal spec fn Interpreter.register_count(self) -> Int { @registers.size }
 
 internal spec fn Interpreter.has_room_for(self, size: Int) -> Bool {
@@ -90,86 +325,73 @@ spec fn Interpreter.has_filled(self, count: Int) -> Bool {
   count <= @registers.size and every register in 0..count { @registers[register] < @cells.size }
 }
 
-// Returns the cell that the last program to run put in a register.
-internal inline fn Interpreter.register(self, register: Int) -> Cell { @registers[register] }
+// Whether all that a program says is true in a world, if its registers stand for these things.
+internal spec fn Program.holds(self, world: World, things: [Thing]) -> Bool {
+  every at in 0..@code.size { @code[at].holds(world, things, @roots + at) }
+}
 
-// Tries to unify one of a program's roots with a cell. If they clash, the attempt's marks expire.
-internal fn Interpreter.attempt(edit self, program: Program, root: Int, cell: Cell) -> Bool {
-  require cell < @cells.size
-  proved require @has_room_for(program.size())
-  claim never allocates
-  claim never panics except [malformed]
-  claim @used_at_most(program.size(), old self)
-  claim if not result { @cells.is_back_to(old @cells) }
-
-  before = @cells.checkpoint()
-  for register in 0..program.roots {
-    invariant @used_at_most(register, old self) and @has_filled(register)
-
-    @registers[register] = if register == root { cell } else { @cells.add_root() }
+spec fn Instruction.holds(self, world: World, things: [Thing], register: Int) -> Bool {
+  group = things.get(@group) else return false
+  thing = things.get(register) else return false
+  world.feature(group, @name) == thing and match @operand {
+    :anything => true
+    :symbol(symbol) => world.value(thing) == symbol
+    :same_as(other) => things.get(other) == thing
   }
-
-  if @run(program) is none { return true }
-  @cells.rewind(before)
-  false
 }
 
-// Runs a program on new cells, and returns the cell of root 0.
-internal fn Interpreter.load(edit self, program: Program) -> Cell {
-  proved require @has_room_for(program.size())
-  claim never allocates
-  claim @used_at_most(program.size(), old self)
-
-  if @find_contradiction(program) is not none { panic("a stored program agrees with itself") }
-  @registers[0]
-}
-
-// Runs a program on new cells, and returns the register of the first instruction that fails.
-internal fn Interpreter.find_contradiction(edit self, program: Program) -> Int? {
-  proved require @has_room_for(program.size())
-  claim never panics except [malformed]
-  claim @used_at_most(program.size(), old self)
-
-  for register in 0..program.roots {
-    invariant @used_at_most(register, old self) and @has_filled(register)
-
-    @registers[register] = @cells.add_root()
+// Whether a program can be true with this thing as one of its roots.
+internal spec fn Program.describes(self, world: World, root: Int, thing: Thing) -> Bool {
+  any things: List<Thing> {
+    @size() <= things.size and @holds(world, things) and things.get(root) == thing
   }
-
-  @run(program)
 }
 
-// Returns the register of the instruction that failed, if one did.
-inline fn Interpreter.run(edit self, program: Program) -> Int? {
-  proved require @has_filled(program.roots)
-  proved require program.code.size <= @cells.spare() and program.size() <= @registers.size
-  claim never panics except [malformed]
-  claim @used_at_most(program.code.size, old self)
+// The things that the registers' cells stand for.
+internal spec fn Interpreter.things(self, placing: Placing) -> [Thing] {
+  @registers.map(cell => placing.thing(cell))
+}
 
-  for at, instruction in program.code {
-    invariant @used_at_most(at, old self) and @has_filled(program.roots + at)
-
-    register = program.roots + at
-    if instruction.group >= register { malformed() }
-    cell = @cells.feature(@registers[instruction.group], instruction.name) else return register
-    @registers[register] = cell
-
-    agrees = match instruction.operand {
-      :anything => true
-      :symbol(symbol) => @cells.assign(cell, symbol)
-      :same_as(other) => if other <= register {
-        @cells.merge(cell, @registers[other])
-      } else {
-        malformed()
-      }
+// Whether the cells say all that the `earlier` ones did, and all that a program does.
+internal spec fn Interpreter.has_learned(self, program: Program, earlier: Cells) -> Bool {
+  every placing: Placing {
+    if placing.satisfies(@cells.layout) {
+      placing.satisfies(earlier.layout) and program.holds(placing.world, @things(placing))
     }
-
-    if not agrees { return register }
   }
-
-  none
 }
 
-fn malformed() -> never {
-  panic("an instruction only reads registers that have been filled")
+// One way for some cells and a program to be true together: a thing for each of the first
+// `cell_count` cells, and one for each register.
+internal spec data Solution { placing: Placing, cell_count: u32, things: List<Thing> }
+
+internal spec fn Solution.starts_from(self, cells: Cells, register_count: Int) -> Bool {
+  @placing.satisfies(cells.layout) and @cell_count == cells.size and register_count <= @things.size
+}
+
+internal spec fn Solution.solves(self, program: Program, cells: Cells) -> Bool {
+  @starts_from(cells, program.size()) and program.holds(@placing.world, @things)
+}
+
+// Whether a root and a cell stand for one thing.
+internal spec fn Solution.puts(self, root: Int, cell: Cell) -> Bool {
+  @things.get(root) == @placing.thing(cell)
+}
+
+// Whether a solution is still open to the cells, now that the first `count` registers are filled.
+internal spec fn Interpreter.can_reach(self, solution: Solution, count: Int) -> Bool {
+  any wider: Placing { @reaches(solution, count, wider) }
+}
+
+// Whether `wider` is a solution's placing, with things for the newer cells that satisfy those too.
+spec fn Interpreter.reaches(self, solution: Solution, count: Int, wider: Placing) -> Bool {
+  wider.satisfies(@cells.layout)
+    and identical(wider.world, solution.placing.world)
+    and solution.cell_count <= @cells.size
+    and (every cell: Cell {
+      if cell < solution.cell_count { wider.thing(cell) == solution.placing.thing(cell) }
+    })
+    and every register in 0..count {
+      @registers.get(register) is some(cell) and solution.things.get(register) == wider.thing(cell)
+    }
 }
