@@ -70,6 +70,8 @@ internal fn Chart.parse(
   edit memo: Memo,
   max_steps: Size,
 ) -> u32? fails GaveUp {
+  claim if (old memo).is_right(syntax) { memo.is_right(syntax) }
+
   memo.make_room(syntax)
   @keep_columns_for(syntax, category, words)
   var budget = Budget { max_steps, spent: @columns[@columns.size - 1].steps_spent }
@@ -163,6 +165,7 @@ inline fn Chart.use_phrase(
 ) fails GaveUp {
   proved require memo.has_room(syntax)
   claim memo.has_room(syntax)
+  claim if (old memo).is_right(syntax) { memo.is_right(syntax) }
 
   Edge { state: phrase, category, start, .. } = @phrases[last_part]
   column = @columns[start]

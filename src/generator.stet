@@ -59,6 +59,8 @@ internal fn Generator.search(
   edit unifier: any Unifier,
   edit rng: Rng,
 ) -> Ending fails GaveUp {
+  claim if (old unifier).is_right(grammar.syntax) { unifier.is_right(grammar.syntax) }
+
   Grammar { syntax, lexicon } = grammar
   var budget = Budget { max_steps }
 
@@ -67,6 +69,8 @@ internal fn Generator.search(
   // 4 and so on), which grow until one is long enough to try everything.
   var round = 1, run_length = 1
   loop {
+    invariant if (old unifier).is_right(syntax) { unifier.is_right(syntax) }
+
     @patience = least_patience * run_length
     @choices.clear()
     root = Goal {
@@ -81,6 +85,9 @@ internal fn Generator.search(
     @open(lexicon, root, max_words - syntax.categories[category].shortest, 1, edit rng)
 
     loop {
+      invariant unifier.has_room(syntax)
+        and if (old unifier).is_right(syntax) { unifier.is_right(syntax) }
+
       match @find_match(syntax, lexicon, edit unifier, edit budget) {
         :matched(taken, known) => {
           last = @choices.size - 1
@@ -146,6 +153,11 @@ inline fn Generator.find_match(
 ) -> Progress fails GaveUp {
   proved require unifier.has_room(syntax)
   claim unifier.has_room(syntax)
+  claim if (old unifier).is_right(syntax) { unifier.is_right(syntax) }
+  claim if succeeds and (old unifier).is_right(syntax) and result is :matched(taken, none) {
+    @choices.last() is some(choice) and unifier.may_keep(syntax, choice.goal.item, taken.production)
+  }
+
   claim never allocates
 
   while not @choices.is_empty() {
@@ -193,6 +205,7 @@ inline fn Generator.follow(
 ) -> Goal {
   proved require unifier.has_room(syntax)
   claim unifier.has_room(syntax)
+  claim if (old unifier).is_right(syntax) { unifier.is_right(syntax) }
 
   if taken.missing > 0 {
     return Goal {

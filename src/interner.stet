@@ -21,6 +21,8 @@ internal type Interner<T: Plain + Equal + Hashed> {
   probes: Probes = Probes(),
 }
   claim @heads.last() is some(head) and head.end == @items.size
+  claim every each_head in @heads { each_head.end <= @items.size }
+  claim @probes.count == @heads.size - 1
 
 internal fn Interner.new() -> Interner<T> { Interner {} }
 
@@ -39,6 +41,8 @@ internal inline fn Interner.row(self, number: Int) -> [T] {
 }
 
 internal fn Interner.intern(edit self, label: u32, row: [T]) -> u32 {
+  claim @entry(result) is some((kept_label, kept_row)) and kept_label == label and kept_row == row
+  claim @extends(old self)
   claim every size: Size {
     if (old self).rows_fit(size) and row.size <= size { @rows_fit(size) }
   }
@@ -53,6 +57,23 @@ internal fn Interner.intern(edit self, label: u32, row: [T]) -> u32 {
     (start, head) = (@heads[earlier].end, @heads[earlier + 1])
     hash_of(head.label, @items[start..head.end])
   })
+}
+
+// A row's label and items, if it has been given that number.
+internal spec fn Interner.entry(self, number: Int) -> (u32, [T])? {
+  (start, head) = (try @heads.get(number), try @heads.get(number + 1))
+  if start.end <= head.end <= @items.size {
+    (head.label, @items[start.end..head.end])
+  } else {
+    none
+  }
+}
+
+// Whether each of the earlier rows still has its number.
+internal spec fn Interner.extends(self, earlier: Interner<T>) -> Bool {
+  every number: Int {
+    earlier.entry(number) is none or identical(@entry(number), earlier.entry(number))
+  }
 }
 
 // Whether no row has more than `size` items.

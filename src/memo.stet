@@ -1,10 +1,11 @@
 // Runs each different attempt through the bytecode machine once, and remembers how it came out.
 // A language has endless sentences, but they're put together from the same few unifications.
-import ./bytecode { Instruction, Interpreter, Program }
-import ./cache { Cache }
+import ./bytecode { Instruction, Interpreter, Program, Solution }
+import ./cache { Cache, key_of }
 import ./cells { Cell }
 import ./copier { Copier }
 import ./interner { Interner }
+import ./meaning { Placing, Thing, World }
 import ./shuffle { Lane }
 import ./syntax { CategoryId, ProductionId, StageId, Syntax }
 import ./unifier { Item, Outcome, Unifier }
@@ -39,12 +40,16 @@ internal type Memo {
   claim 2 * @largest_program <= @interpreter.register_count()
 
 internal fn Memo.new(syntax: Syntax, capacity: Size) -> Memo {
+  claim result.is_right(syntax)
+
   Memo { capacity, first_result: u32(syntax.productions.size) }
 }
 
 // Makes room ahead of all attempts, so that none of them has to. One runs two programs.
 internal inline fn Memo.make_room(edit self, syntax: Syntax) {
   claim @has_room(syntax)
+  claim @outcomes.holds_the_same_as(old @outcomes)
+  claim if (old self).is_right(syntax) { @is_right(syntax) }
 
   @outcomes.make_room(@capacity)
 
@@ -62,22 +67,45 @@ inline fn Memo.attempt(edit self, syntax: Syntax, item: StateId, part: StateId) 
   proved require @has_room(syntax)
   claim never allocates
 
+  // It changes no outcome that's already kept, and no result.
+  claim every key: u64 {
+    every kept: u32 {
+      if (old @outcomes).holds(key, kept) { @outcomes.holds(key, kept) }
+    }
+  }
+
+  claim identical(@states, old @states) and @clashes == old @clashes
+
+  // A remembered answer is as right as one that's worked out.
+  claim if (old self).is_right(syntax) {
+    @is_right(syntax) and is_answer(syntax, @states, item, part, does_agree: result is not :clash)
+  }
+
   outcome = @outcomes.get(item, part) else return @run(syntax, item, part)
+  prove @outcomes.holds(key_of(item, part), outcome)
   if outcome == clashed { :clash } else { :known(outcome) }
 }
 
 fn Memo.run(edit self, syntax: Syntax, item: StateId, part: StateId) -> Outcome {
   proved require @has_room(syntax)
   claim never allocates
+  claim is_answer(syntax, @states, item, part, does_agree: result is not :clash)
+  claim every key: u64 {
+    every kept: u32 {
+      if key == key_of(item, part) and result is :clash {
+        not @outcomes.holds(key, kept) or kept == clashed or (old @outcomes).holds(key, kept)
+      } else {
+        @outcomes.holds(key, kept) == (old @outcomes).holds(key, kept)
+      }
+    }
+  }
 
   item_program = program(syntax, @states, item)
   part_program = program(syntax, @states, part)
-  @interpreter.cells.clear()
   agrees = if part_program.roots == 1 {
-    @interpreter.attempt(item_program, 1, @interpreter.load(part_program))
+    unify(edit @interpreter, part_program, 0, item_program, 1)
   } else {
-    _ = @interpreter.load(item_program)
-    @interpreter.attempt(part_program, 0, @interpreter.register(1))
+    unify(edit @interpreter, item_program, 1, part_program, 0)
   }
 
   if agrees { return :fresh }
@@ -85,9 +113,55 @@ fn Memo.run(edit self, syntax: Syntax, item: StateId, part: StateId) -> Outcome 
   :clash
 }
 
+// Unifies a root of each of two programs, on empty cells. The registers are then the second's.
+inline fn unify(
+  edit interpreter: Interpreter,
+  first: Program,
+  first_root: Size,
+  second: Program,
+  second_root: Size,
+) -> Bool {
+  require first_root < first.roots
+  proved require first.size() + second.size()
+    <= min(interpreter.cells.room(), interpreter.register_count())
+  claim interpreter.cells.room() == (old interpreter).cells.room()
+  claim interpreter.register_count() == (old interpreter).register_count()
+  claim result == can_agree(first, first_root, second, second_root)
+
+  interpreter.cells.clear()
+  spec empty = interpreter.cells
+  _ = interpreter.load(first)
+  cell = interpreter.register(first_root)
+
+  // The cell can stand for just those things that the first program describes.
+  prove every placing: Placing {
+    if placing.satisfies(interpreter.cells.layout) {
+      interpreter.things(placing).get(first_root) == placing.thing(cell)
+        and first.describes(placing.world, first_root, placing.thing(cell))
+    }
+  }
+
+  prove every world: World {
+    every things: List<Thing> {
+      if first.size() <= things.size and first.holds(world, things) {
+        solution = Solution { placing: Placing { world, things: SpecMap() }, cell_count: 0, things }
+        solution.solves(first, empty) and interpreter.can_reach(solution, first.size())
+      }
+    }
+  }
+
+  interpreter.attempt(second, second_root, cell)
+}
+
 // Copies out the result of the attempt that just came out fresh.
 fn Memo.keep(edit self, syntax: Syntax, item: StateId, part: StateId) -> StateId {
   claim @has_room(syntax)
+  claim if (old self).is_right(syntax)
+      and is_answer(syntax, old @states, item, part, does_agree: true) {
+    @is_right(syntax)
+  }
+
+  claim @states.extends(old @states)
 
   is_phrase = syntax.stages[@stage(syntax, part)].missing == 0
   stage = if is_phrase { syntax.stages[@stage(syntax, item)].after } else { @stage(syntax, part) }
@@ -116,6 +190,9 @@ internal inline fn Memo.combine(
   proved require @has_room(syntax)
   claim @has_room(syntax)
   claim if result is none { Memo.keep never called }
+  claim if (old self).is_right(syntax) {
+    @is_right(syntax) and is_answer(syntax, @states, item, part, does_agree: result is not none)
+  }
 
   match @attempt(syntax, item, part) {
     :clash => none
@@ -125,9 +202,15 @@ internal inline fn Memo.combine(
 }
 
 fn Memo.intern(edit self, stage: StageId) -> StateId {
+  claim result != clashed and @states.extends(old @states)
+
   @longest_result = max(@longest_result, @code.size)
   number = @states.intern(u32(stage), @code)
   @clashes.grow_to(@states.count(), 0)
+  if number >= clashed - @first_result {
+    panic("a memo is emptied long before it runs out of numbers")
+  }
+
   @first_result + number
 }
 
@@ -145,7 +228,15 @@ pub Memo is Unifier {
     syntax.largest_program + 2 + @longest_result <= @largest_program
   }
 
+  spec fn is_right(self, syntax: Syntax) -> Bool { are_right(@outcomes, syntax, @states) }
+
+  spec fn may_keep(self, syntax: Syntax, item: Item, production: ProductionId) -> Bool {
+    is_answer(syntax, @states, item, u32(production), does_agree: true)
+  }
+
   fn begin(edit self, syntax: Syntax, category: CategoryId) -> Item {
+    claim if (old self).is_right(syntax) { @is_right(syntax) }
+
     @make_room(syntax)
     @code.clear()
     @intern(syntax.goal_stage(category))
@@ -181,10 +272,58 @@ pub Memo is Unifier {
 }
 
 fn program(syntax: Syntax, states: Interner<Instruction>, state: StateId) -> Program {
+  claim program_of(syntax, states, state) == result
+
   if state < syntax.productions.size { return syntax.productions[ProductionId(state)].program() }
   number = state - syntax.productions.size
   Program {
     roots: 1 + syntax.stages[StageId(states.label(number))].missing,
     code: states.row(number),
+  }
+}
+
+spec fn program_of(syntax: Syntax, states: Interner<Instruction>, state: StateId) -> Program? {
+  if syntax.productions.get(state) is some(production) {
+    return Program { roots: 1 + production.parts.size, code: production.code }
+  }
+
+  (label, code) = try states.entry(state - syntax.productions.size)
+  Program { roots: 1 + (try syntax.stages.get(label)).missing, code }
+}
+
+// Whether there's a world in which one thing is a root of each of two programs.
+spec fn can_agree(first: Program, first_root: Int, second: Program, second_root: Int) -> Bool {
+  any world: World {
+    any thing: Thing {
+      first.describes(world, first_root, thing) and second.describes(world, second_root, thing)
+    }
+  }
+}
+
+// Whether this is the truth about whether an item's next part can be this phrase, or this rule's.
+spec fn is_answer(
+  syntax: Syntax,
+  states: Interner<Instruction>,
+  item: StateId,
+  part: StateId,
+  does_agree: Bool,
+) -> Bool {
+  program_of(syntax, states, item) is some(item_program)
+    and program_of(syntax, states, part) is some(part_program)
+    and does_agree == can_agree(item_program, 1, part_program, 0)
+}
+
+// Whether each attempt that's remembered as a clash can't agree, and each of the others can.
+spec fn are_right(outcomes: Cache, syntax: Syntax, states: Interner<Instruction>) -> Bool {
+  opaque
+
+  every item: StateId {
+    every part: StateId {
+      every outcome: u32 {
+        if outcomes.holds(key_of(item, part), outcome) {
+          is_answer(syntax, states, item, part, does_agree: outcome != clashed)
+        }
+      }
+    }
   }
 }

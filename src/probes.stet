@@ -3,7 +3,7 @@
 
 // A slot is 0 if it's empty. Otherwise its low bits are a number plus one, and the bits that no
 // number needs yet come from the hash, so that most wrong keys are never read.
-internal type Probes { slots: List<u32> = [0; 16], count: u32 = 0 }
+internal type Probes { slots: List<u32> = [0; 16], internal readonly count: u32 = 0 }
 
 internal fn Probes.new() -> Probes { Probes {} }
 

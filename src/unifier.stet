@@ -18,6 +18,12 @@ internal trait Unifier {
   // Whether any attempt that's made with this syntax will fit.
   spec has_room(self, syntax: Syntax) -> Bool
 
+  // Whether all that it remembers about which attempts clash is true.
+  spec is_right(self, syntax: Syntax) -> Bool
+
+  // Whether an attempt that's about to be kept really did agree.
+  spec may_keep(self, syntax: Syntax, item: Item, production: ProductionId) -> Bool
+
   // Returns an item that needs one phrase of this category, with any features.
   begin(edit self, syntax: Syntax, category: CategoryId) -> Item
     claim @has_room(syntax)
@@ -80,6 +86,9 @@ pub Direct is Unifier {
         and syntax.largest_program <= @interpreter.register_count()
     }
   }
+
+  spec fn is_right(self, _syntax: Syntax) -> Bool { true }
+  spec fn may_keep(self, _syntax: Syntax, _item: Item, _production: ProductionId) -> Bool { true }
 
   fn begin(edit self, _syntax: Syntax, _category: CategoryId) -> Item {
     @saved.clear()

@@ -49,11 +49,15 @@ internal type Workspace {
 }
 
 internal fn Workspace.new(syntax: Syntax, max_steps: Size, tuning: Tuning) -> Workspace {
+  claim result.memo.is_right(syntax)
+
   (memo, blank) = (Memo(syntax, tuning.capacity), Blank(syntax, tuning.capacity))
   Workspace { digest: syntax.digest, max_steps, tuning, memo, blank }
 }
 
 inline fn Workspace.empty_memo_if_full(edit self, syntax: Syntax) {
+  claim if (old @memo).is_right(syntax) { @memo.is_right(syntax) }
+
   if not @memo.is_full() { return }
 
   // If it filled up this soon, most attempts are new, and keeping them costs more than it saves.
@@ -69,6 +73,8 @@ internal fn Workspace.generate(
   max_words: Size,
   edit rng: Rng,
 ) -> Sentence? fails GaveUp {
+  claim if (old @memo).is_right(grammar.syntax) { @memo.is_right(grammar.syntax) }
+
   @empty_memo_if_full(grammar.syntax)
   @sentence_count += 1
 
@@ -92,6 +98,8 @@ internal fn Workspace.parse(
   category: CategoryId,
   take spellings: List<SpellingId>,
 ) -> Sentence? fails GaveUp {
+  claim if (old @memo).is_right(grammar.syntax) { @memo.is_right(grammar.syntax) }
+
   @empty_memo_if_full(grammar.syntax)
   @list_kinds(grammar, spellings)
   top = try @chart.parse(grammar.syntax, category, @words, edit @memo, @max_steps)
@@ -138,6 +146,8 @@ internal inline fn Workspace.wrong_reading(
 // A word that clashes with the sentence as it was made may still fit, if it or its neighbors are
 // read another way. Only a full parse can rule that out, but one will do for all words of a kind.
 internal fn Workspace.is_sentence(edit self, like: Sentence, kind: KindId) -> Bool fails GaveUp {
+  claim if (old @memo).is_right(like.grammar.syntax) { @memo.is_right(like.grammar.syntax) }
+
   syntax = like.grammar.syntax
   (category, position) =
     (syntax.productions[like.derivation[0].production].category, @blank.position)
