@@ -41,6 +41,11 @@ pub fn Machine.exercise(
   max_choices: Positive = default_max_choices,
   max_sentences: Size = 100,
 ) -> Exercise fails UnknownCategory | NoSentence | NoWrongChoice | GaveUp {
+  claim if succeeds { 1 <= result.wrong_choices.size <= max_choices }
+  claim if succeeds {
+    @are_wrong(result.sentence, result.position, result.wrong_choices)
+  }
+
   for _ in 0..max_sentences {
     sentence = @generate(grammar, category, max_words)
     for spelling in sentence.spellings { grammar.lexicon.prefetch(spelling) }
@@ -78,6 +83,9 @@ pub fn Machine.wrong_choices(
   max_choices: Positive = default_max_choices,
 ) -> List<WrongChoice> fails GaveUp {
   require 0 <= position < sentence.word_count()
+  claim if succeeds {
+    result.size <= max_choices and @are_wrong(sentence, position, result)
+  }
 
   lexicon = sentence.grammar.lexicon
   lexicon.list_forms(sentence.spellings[position], edit @forms)
@@ -87,6 +95,9 @@ pub fn Machine.wrong_choices(
   var found = List<WrongChoice>()
   @rng.shuffle(edit @forms)
   for at in 0..@forms.size {
+    invariant @workspace.is_open_in(sentence) and @workspace.blank.position == position
+    invariant found.size <= max_choices and @are_wrong(sentence, position, found)
+
     if found.size == max_choices { break }
     _ = @offer(sentence, @forms[at], edit found)
   }
@@ -97,6 +108,9 @@ pub fn Machine.wrong_choices(
   sets = shelf.word_sets
   var untried = Shuffle(u32(sets.count()), edit @rng), fruitful = Deque<Pool>(), fruitless = 0
   while found.size < max_choices {
+    invariant @workspace.is_open_in(sentence) and @workspace.blank.position == position
+    invariant found.size <= max_choices and @are_wrong(sentence, position, found)
+
     var pool = if untried.next() is some(set) {
       Pool { set, undrawn: Shuffle(u32(sets.row(set).size), edit @rng) }
     } else {
@@ -125,6 +139,16 @@ pub fn Machine.wrong_choices(
   found
 }
 
+// Whether the parser has found no sentence with any of these words in this place.
+spec fn Machine.are_wrong(self, sentence: Sentence, position: Int, choices: [WrongChoice]) -> Bool {
+  every choice in choices {
+    any word: SpellingId {
+      sentence.grammar.lexicon.spellings.spells(word, choice.word)
+        and @workspace.has_ruled_out(sentence, position, word)
+    }
+  }
+}
+
 // Returns whether a word is a wrong choice for the open blank, and if it is, adds it to `found`.
 inline fn Machine.offer(
   edit self,
@@ -132,8 +156,13 @@ inline fn Machine.offer(
   spelling: SpellingId,
   edit found: List<WrongChoice>,
 ) -> Bool fails GaveUp {
-  proved require @workspace.blank.has_room(sentence.grammar.syntax)
-  claim @workspace.blank.has_room(sentence.grammar.syntax)
+  proved require @workspace.is_open_in(sentence)
+  claim @workspace.is_open_in(sentence)
+    and @workspace.blank.position == old @workspace.blank.position
+  claim found.size <= old found.size + 1
+  claim if (old self).are_wrong(sentence, @workspace.blank.position, old found) {
+    @are_wrong(sentence, @workspace.blank.position, found)
+  }
 
   // A word is only added after a parse of the whole sentence with its kind has found nothing.
   claim before Blank.explain(_, _, explained, _) {
@@ -152,8 +181,9 @@ inline fn Machine.offer(
 
 // If a parse gives up, that's only a failure once a word of its kind is really drawn.
 fn Machine.may_be_wrong(edit self, sentence: Sentence, kind: KindId) -> Bool {
-  proved require @workspace.blank.has_room(sentence.grammar.syntax)
-  claim @workspace.blank.has_room(sentence.grammar.syntax)
+  proved require @workspace.is_open_in(sentence)
+  claim @workspace.is_open_in(sentence)
+    and @workspace.blank.position == old @workspace.blank.position
 
   (@workspace.wrong_reading(sentence, kind) catch _ { return true }) is not none
 }

@@ -57,6 +57,8 @@ internal fn Machine.tuned(seed: i128, max_steps: Size, tuning: Tuning) -> Machin
 }
 
 inline fn Machine.turn_to(edit self, grammar: Grammar) {
+  claim @workspace.digest == grammar.syntax.digest
+
   if @workspace.digest != grammar.syntax.digest { @switch_workspace(grammar) }
 }
 
@@ -100,6 +102,16 @@ pub fn Machine.judge(edit self, sentence: Sentence, position: Int, word: Str) ->
   // A word that the dictionary has is only turned down after a parse has found nothing.
   claim if succeeds and result is :clashes(_) | :wrong_category(_) {
     last Workspace.is_sentence returned false
+  }
+
+  // That parse was of this sentence, with this word in this place.
+  claim if succeeds and result is :clashes(_) | :wrong_category(_) {
+    sentence.grammar.lexicon.spellings.find(word) is some(known)
+      and @workspace.has_ruled_out(sentence, position, known)
+  }
+
+  claim if succeeds {
+    (result is :unknown_word) == (sentence.grammar.lexicon.spellings.find(word) is none)
   }
 
   spelling = sentence.grammar.lexicon.spellings.find(word) else return :unknown_word

@@ -66,9 +66,18 @@ fn Names.add(edit self, text: Str) -> u32 {
 internal inline fn Names.prefetch(self, number: u32) { @keys.prefetch(number) }
 
 internal inline fn Names.text(self, number: u32) -> Str {
+  claim @spells(number, result.bytes)
+
   size = @keys[number][max_short]
   if size == long_mark { return @long.key_at(Int(@keys[number].load_le64(0))) }
   @keys[number][..size].utf8() else panic("a key is made from a text")
+}
+
+internal spec fn Names.spells(self, number: u32, spelling: [u8]) -> Bool {
+  key = @keys.get(number) else return false
+  size = key[max_short]
+  if size != long_mark { return size <= key.size and key[..size] == spelling }
+  @long.entry_list().get(key.load_le64(0)) is some(entry) and entry.key.bytes == spelling
 }
 
 // Returns these texts with a space between each two.

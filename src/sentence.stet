@@ -1,6 +1,6 @@
 import ./dictionary { SpellingId }
 import ./grammar { Grammar }
-import ./syntax { ProductionId }
+import ./syntax { CategoryId, ProductionId }
 
 // A word or a rule in a sentence's tree. It's root number `root` of its parent, and starts at the
 // word at `position`. The top one has 0 for all three.
@@ -36,6 +36,10 @@ pub fn Sentence.words(self) -> List<Text> { List.filled_by(@word_count(), at => 
 
 // Returns the words with a space between each two.
 pub fn Sentence.text(self) -> Text { @grammar.lexicon.spellings.join(@spellings) }
+
+internal inline fn Sentence.category(self) -> CategoryId {
+  @grammar.syntax.productions[@derivation[0].production].category
+}
 
 internal fn Sentence.spellings_with(self, position: Int, word: SpellingId) -> List<SpellingId> {
   var spellings = @spellings

@@ -24,6 +24,9 @@ data Question {
   answers: List<(KindId, Bool)> = [],
 }
 
+// A row of words that the parser was given, and whether it found a phrase of the category in them.
+spec data Parse { category: CategoryId, words: List<KindId>, is_phrase: Bool }
+
 // What a machine remembers only saves time, so these change no answer.
 internal data Tuning {
   // A memo is emptied once it has this many results, or instructions.
@@ -46,10 +49,62 @@ internal type Workspace {
   internal blank: Blank,
   last_question: Question = Question {},
   words: List<KindId> = [],
+  parses: ProofOnly<List<Parse>> = proof_only([]),
+}
+  // Each answer that's remembered came from a parse of that row, with that kind in that place.
+  claim every (kind, is_phrase) in @last_question.answers {
+    Question { category, position, words, .. } = @last_question
+    0 <= position < words.size
+      and @parses.has(Parse { category, words: words.with_item_at(position, kind), is_phrase })
+  }
+  // Only a call of the parser, with this workspace's grammar, adds to the record of parses.
+  claim every method {
+    @digest == old @digest and (old @parses).is_prefix_of(@parses) and every parse in @parses {
+      (old @parses).has(parse)
+        or any Chart.parse(_, syntax, category, words, _, _) returned top {
+          syntax.digest == @digest
+            and parse == Parse { category, words, is_phrase: top is not none }
+        }
+    }
+  }
+
+// Whether the parser has said this of a sentence, with one word replaced by any of a kind.
+internal spec fn Workspace.has_parsed(
+  self,
+  like: Sentence,
+  position: Int,
+  kind: KindId,
+  is_phrase: Bool,
+) -> Bool {
+  Grammar { syntax, lexicon } = like.grammar
+  top = like.derivation.first() else return false
+  production = syntax.productions.get(Int(top.production)) else return false
+  kinds = like.spellings.map(spelling => lexicon.kinds.get(spelling) else 0)
+  @digest == syntax.digest and 0 <= position < kinds.size and @parses.has(Parse {
+    category: production.category,
+    words: kinds.with_item_at(position, kind),
+    is_phrase,
+  })
+}
+
+// Whether the parser has found no sentence with this word in this place.
+internal spec fn Workspace.has_ruled_out(
+  self,
+  like: Sentence,
+  position: Int,
+  word: SpellingId,
+) -> Bool {
+  like.grammar.lexicon.kinds.get(word) is some(kind)
+    and @has_parsed(like, position, kind, is_phrase: false)
+}
+
+// Whether it's for a sentence's grammar, and its blank is open in that sentence.
+internal spec fn Workspace.is_open_in(self, sentence: Sentence) -> Bool {
+  @digest == sentence.grammar.syntax.digest and @blank.is_open_at(sentence, @blank.position)
 }
 
 internal fn Workspace.new(syntax: Syntax, max_steps: Size, tuning: Tuning) -> Workspace {
-  claim result.memo.is_right(syntax)
+  claim result.memo.is_right(syntax) and result.digest == syntax.digest and result.parses.is_empty()
 
   (memo, blank) = (Memo(syntax, tuning.capacity), Blank(syntax, tuning.capacity))
   Workspace { digest: syntax.digest, max_steps, tuning, memo, blank }
@@ -107,6 +162,8 @@ internal fn Workspace.parse(
 }
 
 inline fn Workspace.list_kinds(edit self, grammar: Grammar, spellings: [SpellingId]) {
+  claim @words == spellings.map(spelling => grammar.lexicon.kinds.get(spelling) else 0)
+
   @words.clear()
   for spelling in spellings { @words.push(grammar.lexicon.kinds[spelling]) }
 }
@@ -114,8 +171,10 @@ inline fn Workspace.list_kinds(edit self, grammar: Grammar, spellings: [Spelling
 // Judges a word in the open blank.
 internal fn Workspace.judge(edit self, sentence: Sentence, word: SpellingId) -> Verdict
     fails GaveUp {
-  proved require @blank.has_room(sentence.grammar.syntax)
-  claim @blank.has_room(sentence.grammar.syntax)
+  proved require @is_open_in(sentence)
+  claim @is_open_in(sentence) and @blank.position == old @blank.position
+  claim if succeeds { result is not :unknown_word }
+  claim if succeeds and result is not :fits { @has_ruled_out(sentence, @blank.position, word) }
 
   Grammar { syntax, lexicon } = sentence.grammar
   kind = lexicon.kinds[word]
@@ -132,11 +191,14 @@ internal inline fn Workspace.wrong_reading(
   sentence: Sentence,
   kind: KindId,
 ) -> ProductionId? fails GaveUp {
-  proved require @blank.has_room(sentence.grammar.syntax)
-  claim @blank.has_room(sentence.grammar.syntax)
+  proved require @is_open_in(sentence)
+  claim @is_open_in(sentence) and @blank.position == old @blank.position
 
   // A word is only wrong after a parse of the whole sentence with its kind has found nothing.
   claim if succeeds and result is not none { last Workspace.is_sentence(_, _, kind) returned false }
+  claim if succeeds and result is not none {
+    @has_parsed(sentence, @blank.position, kind, is_phrase: false)
+  }
 
   miss = try @blank.closest(sentence.grammar.syntax, kind)
   if miss.broken != 1 or @is_sentence(sentence, kind) { return none }
@@ -146,11 +208,12 @@ internal inline fn Workspace.wrong_reading(
 // A word that clashes with the sentence as it was made may still fit, if it or its neighbors are
 // read another way. Only a full parse can rule that out, but one will do for all words of a kind.
 internal fn Workspace.is_sentence(edit self, like: Sentence, kind: KindId) -> Bool fails GaveUp {
+  proved require @digest == like.grammar.syntax.digest
+  claim if succeeds { @has_parsed(like, @blank.position, kind, is_phrase: result) }
   claim if (old @memo).is_right(like.grammar.syntax) { @memo.is_right(like.grammar.syntax) }
 
   syntax = like.grammar.syntax
-  (category, position) =
-    (syntax.productions[like.derivation[0].production].category, @blank.position)
+  (category, position) = (like.category(), @blank.position)
   @empty_memo_if_full(syntax)
   @list_kinds(like.grammar, like.spellings)
   @words[position] = 0
@@ -169,6 +232,7 @@ internal fn Workspace.is_sentence(edit self, like: Sentence, kind: KindId) -> Bo
 
   @words[position] = kind
   answer = @chart.parse(syntax, category, @words, edit @memo, @max_steps) is not none
+  @parses = proof_only(@parses + [Parse { category, words: @words, is_phrase: answer }])
   if question.answers.size < max_answers { question.answers.push((kind, answer)) }
   answer
 }
