@@ -32,6 +32,13 @@ internal type Blank {
   is_replayed: Bool = false,
   replay: Replay = Replay(),
 }
+  // The value that a slot needs is the one that's stated by whatever has the credit for it.
+  claim @slot_count <= max_slots and every slot in 0..@slot_count {
+    @values[slot] == no_value
+      or (@wires.statements.get(@credits[slot].statement) is some(statement)
+        and statement.slot == slot
+        and statement.value == @values[slot])
+  }
 
 internal fn Blank.new(syntax: Syntax, capacity: Size) -> Blank {
   Blank { wires: Wires(syntax, capacity) }
@@ -45,6 +52,7 @@ internal inline fn Blank.open(edit self, sentence: Sentence, position: Int) {
     return
   }
 
+  @slot_count = 0
   @wires.empty_if_full(sentence.grammar.syntax)
   @position = position
   @nodes.clear()
@@ -63,13 +71,15 @@ internal spec fn Blank.has_room(self, syntax: Syntax) -> Bool {
 
 // Finds each slot's value, or returns none if the sentence has to be replayed.
 fn Blank.follow_slots(edit self, syntax: Syntax, nodes: [Node]) -> Size? {
+  proved require @slot_count == 0
+
   // In preorder, a word is the last node that starts at its position.
   leaf = nodes.count(node => node.position <= @position) - 1
   @category = nodes[leaf].production.category
   slots = try syntax.categories[@category].slots
-  @slot_count = slots.size
   if slots.is_empty() { return 0 }
   for slot in 0..slots.size { (@values[slot], @credits[slot]) = (no_value, no_credit) }
+  @slot_count = slots.size
 
   // The wire goes up as far as it's shared, and then down from each rule that it has crossed.
   @first_exits.clear()
@@ -109,8 +119,9 @@ inline fn Blank.cross(
 
     // When two rules state a value, which is credited depends on how the machine merges them.
     if rank == @credits[slot].rank { return none }
-    @values[slot] = value
-    if rank < @credits[slot].rank { @credits[slot] = Credit { rank, statement: at } }
+    if rank < @credits[slot].rank {
+      (@values[slot], @credits[slot]) = (value, Credit { rank, statement: at })
+    }
   }
 
   crossing.first_exit
@@ -122,14 +133,21 @@ internal inline fn Blank.closest(edit self, syntax: Syntax, kind: KindId) -> Mis
   proved require @has_room(syntax)
   claim @has_room(syntax)
   claim never allocates
+  claim @is_back_to(old self)
+
+  claim @is_closest_of(syntax, kind, result)
 
   readings = syntax.kinds.row(kind)
   if @is_replayed { return @replay.closest(syntax, readings) }
   var best: Miss? = none
-  for reading in readings {
+  for done, reading in readings {
+    invariant @is_closest(syntax, readings[..done], best)
+
     if reading.category != @category { continue }
     var broken = 0
     for slot, value in syntax.slot_values[reading.first_value..][..@slot_count] {
+      invariant broken == @broken_slots(syntax, reading, slot).size
+
       broken += Int(@breaks(slot, value))
     }
 
@@ -152,7 +170,12 @@ internal fn Blank.explain(
   reading: ProductionId,
 ) -> List<Clash> {
   proved require @has_room(sentence.grammar.syntax)
-  claim @has_room(sentence.grammar.syntax)
+  claim @has_room(sentence.grammar.syntax) and @is_back_to(old self)
+
+  // There's a clash for each broken slot, and for nothing else.
+  claim if not @is_replayed {
+    @are_clashes_of(sentence, word, reading, @slot_count, result)
+  }
 
   Grammar { syntax, lexicon } = sentence.grammar
   if @is_replayed {
@@ -166,7 +189,9 @@ internal fn Blank.explain(
 
   slots = syntax.categories[@category].slots else panic("without slots, a sentence is replayed")
   var clashes = List<Clash>()
-  for slot in 0..slots.size {
+  for slot in 0..@slot_count {
+    invariant @are_clashes_of(sentence, word, reading, slot, clashes)
+
     value = syntax.slot_values[syntax.productions[reading].first_value + slot]
     if not @breaks(slot, value) { continue }
     first = Side {
@@ -182,6 +207,8 @@ internal fn Blank.explain(
 }
 
 inline fn Blank.side(self, sentence: Sentence, credit: Credit) -> Side {
+  claim @quotes(sentence, credit, result)
+
   syntax = sentence.grammar.syntax
   statement = @wires.statements[credit.statement]
   source: Source = if credit.rank == 0 {
@@ -193,4 +220,119 @@ inline fn Blank.side(self, sentence: Sentence, credit: Credit) -> Side {
   }
 
   Side { source, path: statement.path, value: syntax.symbols.text(statement.value) }
+}
+
+// Whether it asks the same as `earlier` did, and credits the same words and rules.
+internal spec fn Blank.is_back_to(self, earlier: Blank) -> Bool {
+  identical(self, Blank { ..earlier, replay: @replay }) and @replay.is_back_to(earlier.replay)
+}
+
+spec fn Blank.is_of_category(self, syntax: Syntax, reading: ProductionId) -> Bool {
+  syntax.productions.get(Int(reading)) is some(production) and production.category == @category
+}
+
+spec fn value_of(syntax: Syntax, reading: ProductionId, slot: Int) -> Symbol {
+  production = syntax.productions.get(Int(reading)) else return no_value
+  syntax.slot_values.get(production.first_value + slot) else no_value
+}
+
+// Those of the first `count` slots for which a reading has one value, and the blank needs another.
+spec fn Blank.broken_slots(self, syntax: Syntax, reading: ProductionId, count: Int) -> [Int] {
+  if count <= 0 { return [] }
+  slot = count - 1
+  (given, needed) = (value_of(syntax, reading, slot), @values.get(slot) else no_value)
+  is_broken = given != no_value and needed != no_value and given != needed
+  @broken_slots(syntax, reading, slot) + if is_broken { [slot] } else { [] }
+}
+
+// Whether these are the clashes of a word's closest reading, of which there's at least one. It says
+// nothing about a blank that's replayed.
+internal spec fn Blank.is_explanation(
+  self,
+  sentence: Sentence,
+  word: SpellingId,
+  clashes: [Clash],
+) -> Bool {
+  Grammar { syntax, lexicon } = sentence.grammar
+  @is_replayed or any miss: Miss {
+    lexicon.kinds.get(word) is some(kind)
+      and @is_closest_of(syntax, kind, miss)
+      and miss.broken > 0
+      and @are_clashes_of(sentence, word, miss.reading, @slot_count, clashes)
+  }
+}
+
+// Whether this is a kind's closest reading. It says nothing about a blank that's replayed.
+internal spec fn Blank.is_closest_of(self, syntax: Syntax, kind: KindId, found: Miss?) -> Bool {
+  @is_replayed
+    or (syntax.kinds.entry(kind) is some((_, readings)) and @is_closest(syntax, readings, found))
+}
+
+// Whether it has a reading of the blank's category if there's one, and none breaks fewer slots.
+spec fn Blank.is_closest(self, syntax: Syntax, readings: [ProductionId], found: Miss?) -> Bool {
+  miss = found else return every other in readings { not @is_of_category(syntax, other) }
+  readings.has(miss.reading)
+    and @is_of_category(syntax, miss.reading)
+    and miss.broken == @broken_slots(syntax, miss.reading, @slot_count).size
+    and every other in readings {
+      if @is_of_category(syntax, other) {
+        miss.broken <= @broken_slots(syntax, other, @slot_count).size
+      }
+    }
+}
+
+// Whether these explain a reading's broken slots, one by one, among the first `count`.
+spec fn Blank.are_clashes_of(
+  self,
+  sentence: Sentence,
+  word: SpellingId,
+  reading: ProductionId,
+  count: Int,
+  clashes: [Clash],
+) -> Bool {
+  slots = @broken_slots(sentence.grammar.syntax, reading, count)
+  clashes.size == slots.size
+    and every at, clash in clashes { @is_clash_at(sentence, word, reading, slots[at], clash) }
+}
+
+// Whether a clash has the word's value for a slot first, and then the statement that the sentence
+// needs another.
+spec fn Blank.is_clash_at(
+  self,
+  sentence: Sentence,
+  word: SpellingId,
+  reading: ProductionId,
+  slot: Int,
+  clash: Clash,
+) -> Bool {
+  Grammar { syntax, lexicon } = sentence.grammar
+  Side { source, path, value } = clash.first
+  source is :word(position, spelling)
+    and position == @position
+    and lexicon.spellings.spells(word, spelling)
+    and syntax.categories.get(Int(@category))?.slots is some(slots)
+    and slots.get(slot)?.text == path
+    and value is some(text)
+    and syntax.symbols.spells(value_of(syntax, reading, slot), text)
+    and @credits.get(slot) is some(credit)
+    and @quotes(sentence, credit, clash.second)
+}
+
+// Whether a side has the path and the value of the statement that has the credit, and names the
+// rule that made it or the word that has that rank.
+spec fn Blank.quotes(self, sentence: Sentence, credit: Credit, side: Side) -> Bool {
+  Grammar { syntax, lexicon } = sentence.grammar
+  statement = @wires.statements.get(credit.statement) else return false
+  side.path == statement.path
+    and side.value is some(text)
+    and syntax.symbols.spells(statement.value, text)
+    and match side.source {
+      :rule(name, category) => credit.rank == 0
+        and syntax.productions.get(Int(statement.production))?.name == name
+        and syntax.categories.get(Int(statement.category))?.name == category
+      :word(position, spelling) => credit.rank > 0
+        and position == @position + (if credit.rank % 2 == 0 { -1 } else { 1 }) * (credit.rank / 2)
+        and sentence.spellings.get(position) is some(word)
+        and lexicon.spellings.spells(word, spelling)
+    }
 }

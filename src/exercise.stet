@@ -139,12 +139,14 @@ pub fn Machine.wrong_choices(
   found
 }
 
-// Whether the parser has found no sentence with any of these words in this place.
+// Whether the parser has found no sentence with any of these words in this place, and each one's
+// clash is the only one that its closest reading has.
 spec fn Machine.are_wrong(self, sentence: Sentence, position: Int, choices: [WrongChoice]) -> Bool {
-  every choice in choices {
+  @workspace.blank.is_open_at(sentence, position) and every choice in choices {
     any word: SpellingId {
       sentence.grammar.lexicon.spellings.spells(word, choice.word)
         and @workspace.has_ruled_out(sentence, position, word)
+        and @workspace.blank.is_explanation(sentence, word, [choice.clash])
     }
   }
 }

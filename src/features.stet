@@ -31,6 +31,10 @@ inline fn Symbols.intern(edit self, text: Str) -> Symbol { Symbol(@names.intern(
 
 internal inline fn Symbols.text(self, symbol: Symbol) -> Str { @names.text(u32(symbol)) }
 
+internal spec fn Symbols.spells(self, symbol: Symbol, spelling: [u8]) -> Bool {
+  @names.spells(u32(symbol), spelling)
+}
+
 // Returns the path from a program's root to the feature in a register, as in "agreement.number".
 internal fn Symbols.path(self, program: Program, register: Int) -> Text {
   program.path(register).map(name => @text(name)).join(".")

@@ -114,6 +114,12 @@ pub fn Machine.judge(edit self, sentence: Sentence, position: Int, word: Str) ->
     (result is :unknown_word) == (sentence.grammar.lexicon.spellings.find(word) is none)
   }
 
+  claim if succeeds and result is :clashes(clashes) {
+    @workspace.blank.is_open_at(sentence, position)
+      and sentence.grammar.lexicon.spellings.find(word) is some(known)
+      and @workspace.blank.is_explanation(sentence, known, clashes)
+  }
+
   spelling = sentence.grammar.lexicon.spellings.find(word) else return :unknown_word
   @turn_to(sentence.grammar)
   @workspace.blank.open(sentence, position)

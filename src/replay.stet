@@ -86,6 +86,8 @@ internal fn Replay.make_room(edit self, syntax: Syntax) {
 
 // Credits the program that just ran with each symbol and group that it was the first to state.
 fn Replay.note_origins(edit self, syntax: Syntax, id: ProductionId, position: u32?) {
+  claim @origins.builds_on(old @origins)
+
   program = id.program()
   for at, instruction in program.code {
     @note(Origin { production: id, register: instruction.group, position })
@@ -102,12 +104,21 @@ fn Replay.note(edit self, origin: Origin) {
 
 fn Replay.category(self, syntax: Syntax) -> CategoryId { @leaves[@position].reading.category }
 
+// Whether it has the same sentence as `earlier`, with the same marks and the same origins.
+internal spec fn Replay.is_back_to(self, earlier: Replay) -> Bool {
+  @interpreter.cells.is_back_to(earlier.interpreter.cells)
+    and @origins.builds_on(earlier.origins)
+    and @origins.live == earlier.origins.live
+    and @leaves == earlier.leaves
+    and @position == earlier.position
+}
+
 // Finds the reading that breaks the fewest agreements, among those of the blank's category.
 internal fn Replay.closest(edit self, syntax: Syntax, readings: [ProductionId]) -> Miss? {
   proved require @has_room(syntax)
   claim @has_room(syntax)
   claim never allocates
-  claim @interpreter.cells.is_back_to(old @interpreter.cells)
+  claim @is_back_to(old self)
 
   var best: Miss? = none
   before = @interpreter.cells.checkpoint()
@@ -135,7 +146,7 @@ internal fn Replay.explain(
   words: [SpellingId],
 ) -> List<Clash> {
   proved require @has_room(syntax)
-  claim @has_room(syntax)
+  claim @has_room(syntax) and @is_back_to(old self)
 
   before = @interpreter.cells.checkpoint()
   origins_before = @origins.live

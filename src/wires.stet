@@ -91,6 +91,8 @@ internal inline fn Wires.cross(
   production: ProductionId,
   root: u32,
 ) -> Crossing? {
+  claim (old @statements).is_prefix_of(@statements)
+
   at = (@places.get(wire, u32(production)) else @add_place(syntax, wire, production)) + root
   if @outcomes[at] is :unknown { @outcomes[at] = @work_out(syntax, wire, production, root) }
   if @outcomes[at] is :regular(crossing) { crossing } else { none }
@@ -111,6 +113,8 @@ fn Wires.work_out(
   production: ProductionId,
   entry: u32,
 ) -> Outcome {
+  claim (old @statements).is_prefix_of(@statements)
+
   program = production.program()
   @interpreter.cells.clear()
   @interpreter.make_room(program.size() + @wires.row(wire).size)

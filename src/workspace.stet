@@ -8,6 +8,7 @@ import ./dictionary { SpellingId }
 import ./generator { Ending, Generator }
 import ./grammar { Grammar }
 import ./memo { Memo }
+import ./replay { Miss }
 import ./sentence { Sentence }
 import ./syntax { CategoryId, Digest, KindId, ProductionId, Syntax }
 import ./unifier { Direct }
@@ -173,7 +174,12 @@ internal fn Workspace.judge(edit self, sentence: Sentence, word: SpellingId) -> 
     fails GaveUp {
   proved require @is_open_in(sentence)
   claim @is_open_in(sentence) and @blank.position == old @blank.position
+  claim @blank.is_back_to(old @blank)
   claim if succeeds { result is not :unknown_word }
+  claim if succeeds and result is :clashes(clashes) {
+    @blank.is_explanation(sentence, word, clashes)
+  }
+
   claim if succeeds and result is not :fits { @has_ruled_out(sentence, @blank.position, word) }
 
   Grammar { syntax, lexicon } = sentence.grammar
@@ -193,6 +199,10 @@ internal inline fn Workspace.wrong_reading(
 ) -> ProductionId? fails GaveUp {
   proved require @is_open_in(sentence)
   claim @is_open_in(sentence) and @blank.position == old @blank.position
+  claim @blank.is_back_to(old @blank)
+  claim if succeeds and result is some(reading) {
+    @blank.is_closest_of(sentence.grammar.syntax, kind, Miss { reading, broken: 1 })
+  }
 
   // A word is only wrong after a parse of the whole sentence with its kind has found nothing.
   claim if succeeds and result is not none { last Workspace.is_sentence(_, _, kind) returned false }
