@@ -2,6 +2,7 @@
 // never becomes part of the graph. It's only read, while its instructions leave marks on cells.
 import ./cells { Cell, Cells, Symbol }
 import ./interner { Hashed }
+import ./layout { Layout }
 import ./meaning { Placing, Thing, World, has_a_world, new_cell_is_free, root_says_nothing }
 
 // A program starts with its roots in the first registers. Root 0 is the word or phrase itself, and
@@ -86,10 +87,7 @@ internal fn Interpreter.attempt(edit self, program: Program, root: Int, cell: Ce
   claim if not result { @cells.is_back_to(old @cells) }
 
   // It succeeds just when the program and the cells can all be true at once.
-  claim result == any placing: Placing {
-    placing.satisfies(old @cells.layout)
-      and program.describes(placing.world, root, placing.thing(cell))
-  }
+  claim result == program.can_be(root, cell, old @cells.layout)
 
   // The cells then say all that they did and all that the program does, and nothing more.
   claim if result {
@@ -126,6 +124,35 @@ internal fn Interpreter.attempt(edit self, program: Program, root: Int, cell: Ce
   }
 
   true
+}
+
+// Returns how many agreements would be broken if a program's root 0 were this cell.
+internal inline fn Interpreter.count_clashes(edit self, program: Program, cell: Cell) -> Int {
+  require program.roots > 0 and cell < @cells.size
+  proved require @has_room_for(program.size())
+  claim @cells.is_back_to(old @cells) and @registers.size == old @registers.size
+  claim result >= 0 and (result == 0) == program.can_be(0, cell, old @cells.layout)
+
+  before = @cells.checkpoint()
+  root = @load(program)
+  prove every placing: Placing {
+    every things: List<Thing> {
+      solution = Solution { placing, cell_count: before.counts.size, things }
+      if solution.solves(program, old @cells) { @can_reach(solution, program.size()) }
+    }
+  }
+
+  broken = @cells.merge_despite_clashes(root, cell)
+  proof has_a_world(@cells.layout)
+  prove every placing: Placing {
+    if broken == 0 and placing.satisfies(@cells.layout) {
+      @things(placing).get(0) == placing.thing(cell)
+        and program.describes(placing.world, 0, placing.thing(cell))
+    }
+  }
+
+  @cells.rewind(before)
+  broken
 }
 
 // Runs a program on new cells, and returns the cell of root 0.
@@ -344,6 +371,13 @@ spec fn Instruction.holds(self, world: World, things: [Thing], register: Int) ->
 internal spec fn Program.describes(self, world: World, root: Int, thing: Thing) -> Bool {
   any things: List<Thing> {
     @size() <= things.size and @holds(world, things) and things.get(root) == thing
+  }
+}
+
+// Whether a program and some cells can all be true at once, with a root and a cell as one thing.
+internal spec fn Program.can_be(self, root: Int, cell: Cell, layout: Layout) -> Bool {
+  any placing: Placing {
+    placing.satisfies(layout) and @describes(placing.world, root, placing.thing(cell))
   }
 }
 

@@ -1,6 +1,6 @@
 // Runs a whole sentence through the machine, apart from one word. Its cells then hold all that's
 // asked of that place, however the features are tied together, and where each value came from.
-import ./bytecode { Interpreter }
+import ./bytecode { Interpreter, Program }
 import ./cells { Cell }
 import ./clash { Clash, Side, Source }
 import ./dictionary { SpellingId }
@@ -113,6 +113,18 @@ internal spec fn Replay.is_back_to(self, earlier: Replay) -> Bool {
     and @position == earlier.position
 }
 
+// Whether a reading is of the blank's category, and can agree with all that's asked of it.
+spec fn Replay.admits(self, syntax: Syntax, reading: ProductionId) -> Bool {
+  leaf = @leaves.get(@position) else return false
+  word = syntax.productions.get(Int(reading)) else return false
+  syntax.productions.get(Int(leaf.reading))?.category == word.category
+    and Program { roots: 1 + word.parts.size, code: word.code }.can_be(
+      0,
+      leaf.cell,
+      @interpreter.cells.layout,
+    )
+}
+
 // Finds the reading that breaks the fewest agreements, among those of the blank's category.
 internal fn Replay.closest(edit self, syntax: Syntax, readings: [ProductionId]) -> Miss? {
   proved require @has_room(syntax)
@@ -120,15 +132,19 @@ internal fn Replay.closest(edit self, syntax: Syntax, readings: [ProductionId]) 
   claim never allocates
   claim @is_back_to(old self)
 
+  // A reading is said to break nothing just when one can be true along with the rest.
+  claim (result is some(miss) and miss.broken == 0)
+    == any reading in readings { (old self).admits(syntax, reading) }
+
   var best: Miss? = none
-  before = @interpreter.cells.checkpoint()
-  for reading in readings {
-    invariant @has_room(syntax) and @interpreter.cells.is_back_to(old @interpreter.cells)
+  for done, reading in readings {
+    invariant @has_room(syntax) and @is_back_to(old self)
+    invariant if best is some(miss) { miss.broken >= 0 }
+    invariant (best is some(miss) and miss.broken == 0)
+      == any other in readings[..done] { (old self).admits(syntax, other) }
 
     if reading.category != @category(syntax) { continue }
-    word = @interpreter.load(reading.program())
-    broken = @interpreter.cells.merge_despite_clashes(word, @leaves[@position].cell)
-    @interpreter.cells.rewind(before)
+    broken = @interpreter.count_clashes(reading.program(), @leaves[@position].cell)
     if best is some(known) and known.broken <= broken { continue }
     best = Miss { reading, broken }
   }
