@@ -100,6 +100,11 @@ pub fn Model.accepts(self, category: Str, words: [Text]) -> Bool {
   @trees(category, words, "top").any(tree => @facts(tree).broken_agreements() == 0)
 }
 
+// The different numbers of agreements that the trees over these words break.
+pub fn Model.breakages(self, category: Str, words: [Text]) -> Set<Int> {
+  Set.of(@trees(category, words, "top").map(tree => @facts(tree).broken_agreements()))
+}
+
 pub fn Model.spellings(self) -> List<Text> {
   Set.of(@entries.filter(entry => entry.parts.is_empty()).map(entry => entry.name)).keys()
 }
