@@ -71,6 +71,9 @@ internal fn Chart.parse(
   max_steps: Size,
 ) -> u32? fails GaveUp {
   claim if (old memo).is_right(syntax) { memo.is_right(syntax) }
+  claim if succeeds and result is some(top) {
+    @phrases.get(top) is some(phrase) and phrase.category == category and phrase.start == 0
+  }
 
   memo.make_room(syntax)
   @keep_columns_for(syntax, category, words)

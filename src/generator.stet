@@ -154,8 +154,10 @@ inline fn Generator.find_match(
   proved require unifier.has_room(syntax)
   claim unifier.has_room(syntax)
   claim if (old unifier).is_right(syntax) { unifier.is_right(syntax) }
-  claim if succeeds and (old unifier).is_right(syntax) and result is :matched(taken, none) {
-    @choices.last() is some(choice) and unifier.may_keep(syntax, choice.goal.item, taken.production)
+
+  // It only takes a word or a rule that agrees with the item that it's for.
+  claim if succeeds and (old unifier).is_right(syntax) and result is :matched(taken, _) {
+    @choices.last() is some(choice) and unifier.agrees(syntax, choice.goal.item, taken.production)
   }
 
   claim never allocates

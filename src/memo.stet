@@ -230,7 +230,7 @@ pub Memo is Unifier {
 
   spec fn is_right(self, syntax: Syntax) -> Bool { are_right(@outcomes, syntax, @states) }
 
-  spec fn may_keep(self, syntax: Syntax, item: Item, production: ProductionId) -> Bool {
+  spec fn agrees(self, syntax: Syntax, item: Item, production: ProductionId) -> Bool {
     is_answer(syntax, @states, item, u32(production), does_agree: true)
   }
 

@@ -21,8 +21,8 @@ internal trait Unifier {
   // Whether all that it remembers about which attempts clash is true.
   spec is_right(self, syntax: Syntax) -> Bool
 
-  // Whether an attempt that's about to be kept really did agree.
-  spec may_keep(self, syntax: Syntax, item: Item, production: ProductionId) -> Bool
+  // Whether a production can make an item's next part. Direct keeps no record that could say.
+  spec agrees(self, syntax: Syntax, item: Item, production: ProductionId) -> Bool
 
   // Returns an item that needs one phrase of this category, with any features.
   begin(edit self, syntax: Syntax, category: CategoryId) -> Item
@@ -88,7 +88,7 @@ pub Direct is Unifier {
   }
 
   spec fn is_right(self, _syntax: Syntax) -> Bool { true }
-  spec fn may_keep(self, _syntax: Syntax, _item: Item, _production: ProductionId) -> Bool { true }
+  spec fn agrees(self, _syntax: Syntax, _item: Item, _production: ProductionId) -> Bool { true }
 
   fn begin(edit self, _syntax: Syntax, _category: CategoryId) -> Item {
     @saved.clear()
