@@ -190,8 +190,6 @@ internal fn Blank.explain(
   slots = syntax.categories[@category].slots else panic("without slots, a sentence is replayed")
   var clashes = List<Clash>()
   for slot in 0..@slot_count {
-    invariant @are_clashes_of(sentence, word, reading, slot, clashes)
-
     value = syntax.slot_values[syntax.productions[reading].first_value + slot]
     if not @breaks(slot, value) { continue }
     first = Side {

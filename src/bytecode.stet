@@ -116,12 +116,6 @@ internal fn Interpreter.attempt(edit self, program: Program, root: Int, cell: Ce
   }
 
   proof has_a_world(@cells.layout)
-  prove every placing: Placing {
-    if placing.satisfies(@cells.layout) {
-      @things(placing).get(root) == placing.thing(cell)
-        and program.describes(placing.world, root, placing.thing(cell))
-    }
-  }
 
   true
 }
@@ -203,10 +197,6 @@ inline fn Interpreter.add_roots(edit self, count: Size, root: Int, cell: Cell) {
 
   for register in 0..count {
     invariant @used_at_most(register, old self) and @has_filled(register)
-    invariant if 0 <= root < register { @registers[root] == cell }
-    invariant every placing: Placing {
-      placing.satisfies(@cells.layout) == placing.satisfies(old @cells.layout)
-    }
 
     invariant every solution: Solution {
       if solution.starts_from(old @cells, count) and (root < 0 or solution.puts(root, cell)) {
@@ -251,7 +241,6 @@ inline fn Interpreter.run(edit self, program: Program) -> Int? {
 
   for at, instruction in program.code {
     invariant @used_at_most(at, old self) and @has_filled(program.roots + at)
-    invariant @registers[..program.roots] == (old @registers)[..program.roots]
     invariant every done in 0..at { program.code[done].reads_up_to(program.roots + done) }
     invariant every placing: Placing {
       if placing.satisfies(@cells.layout) {

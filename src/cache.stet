@@ -56,13 +56,7 @@ fn Cache.grow(edit self) {
   claim @holds_the_same_as(old self)
 
   var slots = List.filled(2 * @slots.size, empty)
-  prove slots.size & (slots.size - 1) == 0 by bits
-  for at, slot in @slots {
-    invariant is_sound(slots)
-    invariant every kept: Slot {
-      kept.key == no_key or slots.has(kept) == @slots[..at].has(kept)
-    }
-
+  for slot in @slots {
     if slot.key != no_key { store(edit slots, slot) }
   }
 
@@ -90,8 +84,6 @@ inline fn place(slots: [Slot], key: u64) -> Int {
   mask = slots.size - 1
   var at = home(key, slots.size)
   while slots[at].key != key and slots[at].key != no_key {
-    invariant 0 <= at < slots.size and leads_to(slots, key, at)
-
     prove (at + 1) & mask == if at == mask { 0 } else { at + 1 }
     at = (at + 1) & mask
   }

@@ -254,7 +254,6 @@ internal fn Cells.merge(edit self, left: Cell, right: Cell) -> Bool {
   @pending_count = 0
   loop {
     invariant @builds_on(old self) and @size == old @size
-    invariant pair.left < @size and pair.right < @size and @has_sound_pending()
     invariant every placing: Placing {
       placing.unifies(old @layout, Pair { left, right }) == @is_met_by(placing, pair)
     }

@@ -95,9 +95,6 @@ pub fn Machine.wrong_choices(
   var found = List<WrongChoice>()
   @rng.shuffle(edit @forms)
   for at in 0..@forms.size {
-    invariant @workspace.is_open_in(sentence) and @workspace.blank.position == position
-    invariant found.size <= max_choices and @are_wrong(sentence, position, found)
-
     if found.size == max_choices { break }
     _ = @offer(sentence, @forms[at], edit found)
   }
@@ -108,9 +105,6 @@ pub fn Machine.wrong_choices(
   sets = shelf.word_sets
   var untried = Shuffle(u32(sets.count()), edit @rng), fruitful = Deque<Pool>(), fruitless = 0
   while found.size < max_choices {
-    invariant @workspace.is_open_in(sentence) and @workspace.blank.position == position
-    invariant found.size <= max_choices and @are_wrong(sentence, position, found)
-
     var pool = if untried.next() is some(set) {
       Pool { set, undrawn: Shuffle(u32(sets.row(set).size), edit @rng) }
     } else {

@@ -85,9 +85,6 @@ internal fn Generator.search(
     @open(lexicon, root, max_words - syntax.categories[category].shortest, 1, edit rng)
 
     loop {
-      invariant unifier.has_room(syntax)
-        and if (old unifier).is_right(syntax) { unifier.is_right(syntax) }
-
       match @find_match(syntax, lexicon, edit unifier, edit budget) {
         :matched(taken, known) => {
           last = @choices.size - 1

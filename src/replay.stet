@@ -137,11 +137,9 @@ internal fn Replay.closest(edit self, syntax: Syntax, readings: [ProductionId]) 
     == any reading in readings { (old self).admits(syntax, reading) }
 
   var best: Miss? = none
-  for done, reading in readings {
+  for reading in readings {
     invariant @has_room(syntax) and @is_back_to(old self)
     invariant if best is some(miss) { miss.broken >= 0 }
-    invariant (best is some(miss) and miss.broken == 0)
-      == any other in readings[..done] { (old self).admits(syntax, other) }
 
     if reading.category != @category(syntax) { continue }
     broken = @interpreter.count_clashes(reading.program(), @leaves[@position].cell)

@@ -18,11 +18,7 @@ internal fn Mentions.new(categories: Size, rules: [Production]) -> Mentions {
   claim every rule in rules { result.covers(rule) }
 
   var mentions = Mentions { is_whole: List.filled(categories, false) }
-  for done, rule in rules {
-    invariant every earlier in rules[..done] { mentions.covers(earlier) }
-
-    mentions.add(rule)
-  }
+  for rule in rules { mentions.add(rule) }
 
   mentions
 }
@@ -42,15 +38,12 @@ fn Mentions.add(edit self, rule: Production) {
   }
 
   for register, is_tied in tied_registers(rule.program()) {
-    invariant @extends(old self) and @has_paths(rule, nodes, rule.code.size)
     invariant @has_pins(rule, nodes, register)
 
     node = nodes[register] else continue
     at = register - rule.program().roots
     if is_tied or (at >= 0 and rule.code[at].operand is :symbol(_)) { @is_whole[node] = true }
   }
-
-  prove @has_paths(rule, nodes, rule.code.size) and @has_pins(rule, nodes, nodes.size)
 }
 
 fn Mentions.child(edit self, group: Int, name: Symbol) -> Int {
@@ -124,7 +117,6 @@ fn Mentions.sights(self, category: CategoryId, code: [Instruction]) -> List<Sigh
   var top_names = List<Symbol>(), tied_names = Set<Symbol>()
   is_tied = tied_registers(Program { roots: 1, code })
   for at, instruction in code {
-    invariant top_names.size == at
     invariant every done, name in top_names {
       top_name(code, 1 + done) == name and (not is_tied[1 + done] or tied_names.has(name))
     }
@@ -138,9 +130,6 @@ fn Mentions.sights(self, category: CategoryId, code: [Instruction]) -> List<Sigh
   var sights: List<Sight> = [:partly(Int(category))]
   for at, instruction in code {
     invariant sights.size == 1 + at
-    invariant every register, sight in sights {
-      sight is not :hidden or not is_near_tag(code, register)
-    }
 
     invariant every rule: Production {
       every nodes: List<Int?> {

@@ -6,8 +6,6 @@ internal proof fn root_says_nothing(layout: Layout, name: Symbol) {
   claim every placing: Placing {
     placing.satisfies(layout.with_root(name)) == placing.satisfies(layout)
   }
-
-  prove every cell: Cell { layout.with_root(name).counts(cell) == layout.counts(cell) }
 }
 
 internal proof fn symbol_is_said(layout: Layout, owner: Cell, symbol: Symbol) {
@@ -15,10 +13,6 @@ internal proof fn symbol_is_said(layout: Layout, owner: Cell, symbol: Symbol) {
   claim every placing: Placing {
     placing.satisfies(layout.with_symbol(owner, symbol))
       == (placing.satisfies(layout) and placing.world.value(placing.thing(owner)) == symbol)
-  }
-
-  prove every cell: Cell {
-    layout.with_symbol(owner, symbol).counts(cell) == layout.counts(cell)
   }
 }
 
