@@ -116,13 +116,47 @@ demo's language, and 10 µs for its first exercise. If a rule can see the course
 stems are alike, and a sentence takes 30 to 45 µs and an exercise 50 to 60 µs.
 
 ## What's proved
+The proofs cover single attempts, and the steps from there to a verdict. None covers a whole search.
+So that a sentence satisfies all of its rules, and that no reading of a wrong choice fits, are still
+only tested. The proofs start from the compiled grammar, and say nothing of a call that panics or
+never ends, unless that's stated.
+
+**Unifying.** src/meaning.stet says what it means for features to agree, without any algorithm.
+- An attempt succeeds just when the word or rule can agree with all that the cells already say,
+  even if features contain themselves. The cells then say both, and nothing more.
+- A failed attempt leaves every cell and mark as it found them.
 - Trying a word or a rule allocates nothing, whether to generate, to parse or to fill a blank, and
   nor does backtracking or remembering a clash. Room is made when a search starts or a blank is
   opened, and after an attempt succeeds.
-- A failed attempt leaves every cell and mark as it found them.
-- A word that's in the dictionary is only turned down, or explained as a wrong choice, after the
-  parser has been asked and has said that there's no sentence. That the parser is given the right
-  words, misses no reading, and remembers its earlier answers rightly, is only tested.
+- Every attempt has had room made for it, and stays inside that room.
+
+**Remembering.**
+- The memo says that an attempt clashes just when it does, whether it runs it or looks it up.
+  Generating and parsing keep that true, as long as a memo stays with one grammar. A machine tells
+  grammars apart by a digest, which is only tested.
+- An attempt changes no outcome or result that the memo has already kept.
+- Through the memo, the generator only takes a word or a rule that agrees with the memo's copy of
+  what's asked of it. That the copy is faithful is only tested.
+
+**Refusing a word.**
+- `judge` only turns down a word that's in the dictionary, and `wrong_choices` and `exercise` only
+  offer one, if the parser found no sentence with that word's readings in that place, among the other
+  words' readings. That holds for remembered answers too. That the parser misses no reading is only
+  tested.
+- Trying or explaining one word leaves the blank as it was for the next.
+
+**Explaining.** Most blanks just need a value for each of a few features. For those:
+- A word is judged by its reading that breaks the fewest of them, and there's one clash for each
+  that it breaks. A wrong choice breaks exactly one.
+- A clash quotes the word's own value, and the other value from the statement that's credited with
+  it. Finding what the blank needs, and which word or rule said so, is only tested.
+
+Where features are tied and the sentence is run again, it's only proved that no clash is found just
+when a reading agrees with what was run. Counting and naming the clashes there is only tested.
+
+**Hiding a feature.** A feature is only marked as hidden if no rule mentions it for that category,
+or gives a value or a tag to a group that it's in, and the word has no tag under the same top name.
+That such a feature never clashes, and that just those are left out, is only tested.
 
 The compiler ensures that trying a word never alters its dictionary entry, since a grammar's tables
 are frozen.
@@ -131,13 +165,22 @@ are frozen.
 On random grammars, these are compared with a slow model that shares none of the machine's code
 (src/model.tests):
 - Every generated sentence satisfies all of its agreement rules, and one is found if one exists.
+  That's tried before and after a machine turns to its memo, and while the memo keeps filling up.
 - A word fits just when some reading of the sentence does.
 - The wrong choices are just the words that don't fit and that break one agreement.
-- Both sides of a clash were really stated, have to be equal, and differ.
+- Both sides of a clash were really stated, have to be equal, and differ. Each broken agreement has
+  a clash.
+- In a whole exercise, the answer is the only option that fits the prompt, the others are as many
+  wrong choices as were asked for or exist, and each has the clash that `judge` gives it.
+- Words break as many agreements without their hidden features as with them.
 
 src/plain has a plain version of the machine, which sees every feature and remembers nothing. On
 random grammars, the same seed has to give the same sentences, options and explanations in both.
 test/course.sh checks all that the full course prints against what the plain version printed.
 
-Indexes, including that an attempt stays inside its room, are checked at run time. A position that's
-outside its sentence panics.
+## What's checked at run time
+These panic if they're false:
+- An attempt is given a cell and a root that exist, and each instruction reads only registers that
+  have been filled. It's proved that nothing else can make the interpreter's attempt panic.
+- A wrong choice is explained by exactly one clash, even where the sentence is run again.
+- Other indexes are in range. That includes your position in a sentence.
