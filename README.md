@@ -140,9 +140,9 @@ never ends, unless that's stated.
 
 **Refusing a word.**
 - `judge` only turns down a word that's in the dictionary, and `wrong_choices` and `exercise` only
-  offer one, if the parser found no sentence with that word's readings in that place, among the other
-  words' readings. That holds for remembered answers too. That the parser misses no reading is only
-  tested.
+  offer one, if the parser found no sentence with that word's readings in that place, among the
+  other words' readings. That holds for remembered answers too. That the parser misses no reading is
+  only tested.
 - Trying or explaining one word leaves the blank as it was for the next.
 
 **Explaining.** Most blanks just need a value for each of a few features. For those:

@@ -122,7 +122,16 @@ pub fn Model.short_phrases(self, category: Str) -> List<List<Text>> {
 
 // Whether this very tree makes these words a phrase of the category, and breaks no agreement.
 pub fn Model.derives(self, category: Str, words: [Text], tree: Tree) -> Bool {
-  @trees(category, words, "top").has(tree) and @facts(tree).broken_agreements() == 0
+  var wanted: List<(Text, Text)> = [("top", category)]
+  for (node, number) in tree {
+    entry = @entries[number]
+    if wanted.pop() != (node, entry.category) { return false }
+    for at, each_part in reverse entry.parts { wanted.push(("{node}/{at}", each_part.category)) }
+  }
+
+  wanted.is_empty()
+    and @leaves(tree).map(leaf => @entries[tree[leaf].1].name) == words
+    and @facts(tree).broken_agreements() == 0
 }
 
 pub fn Model.facts(self, tree: Tree) -> Facts {

@@ -39,7 +39,13 @@ test "sentences still agree once a machine's warm-up is over" (seed: u64) {
   expect not workspace.direct.was_used()
 }
 
-test "sentences agree while the memo keeps filling up" (seed: u64) {
+test "sentences agree while the memo keeps filling up" (seed: u64) { expect_good_when_tuned(seed) }
+
+test "so do those of a grammar in which four words have too many trees to list" {
+  expect_good_when_tuned(38_654_705_695)
+}
+
+fn expect_good_when_tuned(seed: u64) {
   var rng = random.new(seed)
   (model, grammar) = samples.either_grammar(edit rng)
   var workspace = Workspace(grammar.syntax, 1_000_000, samples.tuning(seed))
