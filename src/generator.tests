@@ -1,6 +1,6 @@
 import random
 import ../agreement {
-  GaveUp, GrammarBuilder, Machine, NoSentence, UnknownCategory, has, part, shares,
+  GaveUp, Grammar, GrammarBuilder, Machine, NoSentence, UnknownCategory, has, part, shares,
 }
 import ./samples
 
@@ -88,4 +88,38 @@ test "a sentence is generated just when the model has one, and the model accepts
     expect sentence.word_count() <= max_words
     expect model.accepts("s", sentence.words())
   }
+}
+
+// Each word has a gloss, and only a singular verb has a future.
+fn glossed_stems(stems: Int) -> Grammar {
+  var builder = GrammarBuilder()
+  for number in ["singular", "dual", "plural"] {
+    builder.add_word("the-{number}", "article", [has("number", number)])
+    for stem in 0..stems {
+      features = [has("number", number), has("gloss", "{stem}")]
+      builder.add_word("noun{stem}-{number}", "noun", features)
+      for tense in ["past", "present", "future"] {
+        if tense == "future" and number != "singular" { continue }
+        builder.add_word("verb{stem}-{number}-{tense}", "verb", features + [has("tense", tense)])
+      }
+    }
+  }
+
+  agrees = shares("number", "number")
+  for tense in ["future", "pluperfect"] {
+    verb = part("verb", [agrees, has("tense", tense)])
+    builder.add_rule(tense, tense, [], [part("article", [agrees]), part("noun", [agrees]), verb])
+  }
+
+  builder.compile()
+}
+
+test "a gap in a paradigm doesn't make the search give up, however many stems have a gloss" {
+  grammar = glossed_stems(200)
+  var machine = Machine(1, max_steps: 100_000)
+  for _ in 0..50 {
+    expect machine.generate(grammar, "future").word(2).ends_with("-singular-future")
+  }
+
+  expect machine.generate(grammar, "pluperfect") fails NoSentence { .. }
 }
