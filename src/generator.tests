@@ -1,7 +1,8 @@
-import random
+import random { Rng }
 import ../agreement {
   GaveUp, Grammar, GrammarBuilder, Machine, NoSentence, UnknownCategory, has, part, shares,
 }
+import ./model { Entry, Model }
 import ./samples
 
 test "every short sentence comes up, and nothing else does" {
@@ -122,4 +123,65 @@ test "a gap in a paradigm doesn't make the search give up, however many stems ha
   }
 
   expect machine.generate(grammar, "pluperfect") fails NoSentence { .. }
+}
+
+// Puts the rules first, and adds some that no sentence uses, so that every feature can be seen.
+fn with_nothing_hidden(model: Model) -> Model {
+  (words, rules) = (
+    model.entries.filter(entry => entry.parts.is_empty()),
+    model.entries.filter(entry => not entry.parts.is_empty()),
+  )
+
+  tags = ["n", "g", "a", "b", "gloss"].map(name => shares(name, name))
+  echoes = Set.of(words.map(word => word.category)).map(category => {
+    Entry {
+      name: "echo",
+      category: "echo",
+      features: [],
+      parts: List.filled(2, part(category, tags)),
+    }
+  })
+
+  Model { entries: rules + echoes + words }
+}
+
+// Makes several words of each one, which differ only in a feature that no rule can see.
+fn with_twins(model: Model, edit rng: Rng) -> Model {
+  var entries = List<Entry>()
+  for entry in model.entries {
+    if not entry.parts.is_empty() {
+      entries.push(entry)
+      continue
+    }
+
+    for twin in 0..[1, 3, 30][rng.below(3)] {
+      features = entry.features + [has("note", "{twin}")]
+      entries.push(Entry { ..entry, name: "{entry.name}-{twin}", features })
+    }
+  }
+
+  Model { entries }
+}
+
+test "features that no rule can see never cost a search its answer" (seed: u64) {
+  var rng = random.new(seed)
+  model = with_nothing_hidden(samples.either_grammar(edit rng).0)
+  twins = with_twins(model, edit rng)
+  (bare, annotated) = (samples.compile(model), samples.compile(twins))
+  for _ in 0..10 {
+    max_words = rng.between(1, 4)
+    var machine = Machine.tuned(rng.next(), rng.below(100), samples.tuning(seed))
+    var other = copy machine
+    _ = machine.generate(bare, "s", max_words) catch error {
+      if error is NoSentence(_) {
+        expect other.generate(annotated, "s", max_words) fails NoSentence { .. }
+      }
+
+      continue
+    }
+
+    sentence = other.generate(annotated, "s", max_words)
+    expect sentence.word_count() <= max_words
+    expect twins.derives("s", sentence.words(), samples.tree_of(sentence, twins))
+  }
 }

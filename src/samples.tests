@@ -196,7 +196,7 @@ pub fn course_grammar(edit rng: Rng) -> (Model, Grammar) {
   }
 }
 
-fn compile(model: Model) -> Grammar {
+pub fn compile(model: Model) -> Grammar {
   var builder = GrammarBuilder()
   for Entry { name, category, features, parts, lemma } in model.entries {
     if parts.is_empty() {
