@@ -72,7 +72,9 @@ can word the explanation yourself.
 `NoSentence` means that no sentence is short enough, and `NoWrongChoice` that `max_sentences` (100)
 in a row had nothing to ask. A search that runs past the machine's `max_steps` (ten million) fails
 with `GaveUp`, and never guesses. That took about half a second and 180 MB when it was tried, with
-20 words that could be bracketed in any way, and features that recorded the brackets.
+20 words that could be bracketed in any way, and features that recorded the brackets. Features that
+no rule can see, such as glosses, are never the cause: before generating gives up, it searches again
+without them.
 
 Keep one Machine and reuse it. It gets faster as it learns a grammar, and it remembers the last
 eight. What it remembers changes no answer.
@@ -86,7 +88,8 @@ way to read the sentence.
 
 Three things keep it from doing the same work twice:
 - Words are tried as one if they differ only in features that no rule could see, such as a gloss
-  (src/visible.stet).
+  (src/visible.stet). The generator's first search still draws each of them, so that every gloss has
+  the same chance.
 - Each different attempt is run once, and its outcome is remembered (src/memo.stet). Where that
   doesn't pay, the generator uses the scratch marks alone (src/unifier.stet).
 - What a blank needs is found by following its features through the sentence, by steps that are
@@ -172,7 +175,8 @@ On random grammars, these are compared with a slow model that shares none of the
   a clash.
 - In a whole exercise, the answer is the only option that fits the prompt, the others are as many
   wrong choices as were asked for or exist, and each has the clash that `judge` gives it.
-- Words break as many agreements without their hidden features as with them.
+- Words break as many agreements without their hidden features as with them, and adding such
+  features never makes generating give up.
 
 src/plain has a plain version of the machine, which sees every feature and remembers nothing. On
 random grammars, the same seed has to give the same sentences, options and explanations in both.

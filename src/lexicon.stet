@@ -29,6 +29,12 @@ internal data Shelf {
   kinds: List<KindId> = [],
 }
 
+// Returns the position of an entry's production among its category's.
+internal inline fn Shelf.position(self, entry: u32) -> u32 {
+  lane = @lanes[entry]
+  if lane == shared_lane { @positions[entry] } else { lane }
+}
+
 internal type Lexicon {
   internal readonly spellings: Names,
   internal readonly kinds: List<KindId> = [],

@@ -5,6 +5,7 @@ import ../agreement { Feature, Grammar, GrammarBuilder, Sentence, group, has, pa
 import ./bytecode { Instruction }
 import ./features { Assembler, Symbols }
 import ./model { Entry, Model, Tree }
+import ./syntax { CategoryId }
 import ./visible { Mentions }
 import ./workspace { Tuning }
 
@@ -207,6 +208,10 @@ pub fn compile(model: Model) -> Grammar {
   }
 
   builder.compile()
+}
+
+pub fn category_s(grammar: Grammar) -> CategoryId {
+  CategoryId(grammar.syntax.category_names.find("s") else panic("each sample has it"))
 }
 
 // A machine with this tuning turns to its memo at once, or nearly. If the memo is small, it keeps

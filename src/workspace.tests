@@ -1,11 +1,7 @@
 // A machine makes its first sentences without its memo, so these go on until it's in use.
 import random
 import ./model { Model }
-import ./samples
-
-fn category_s(grammar: Grammar) -> CategoryId {
-  CategoryId(grammar.syntax.category_names.find("s") else panic("each sample has it"))
-}
+import ./samples { category_s }
 
 // Makes `count` sentences, and checks the tree of each against the model.
 fn Workspace.expect_good_sentences(

@@ -3,11 +3,12 @@
 // same answers, down to the order of the options and the source that a clash names.
 import random { Rng }
 import ../../agreement {
-  Feature, GaveUp, Grammar, GrammarBuilder, Machine, Sentence, Verdict, has, part, shares,
+  Feature, GaveUp, Grammar, GrammarBuilder, Machine, NoSentence, Sentence, Verdict, has, part,
+  shares,
 }
 import ../model { Entry }
 import ../samples
-import ../workspace { Tuning }
+import ../workspace { Tuning, Workspace }
 import ./grammar as plain_grammar
 import ./machine as plain_machine
 import ./sentence as plain_sentence
@@ -173,14 +174,21 @@ test "so do grammars with over 64 sets of features in a category, or categories"
   compare_languages([compile(entries) else return], seed, rounds: 2)
 }
 
-test "the generator gives up after just as many steps" (seed: u64) {
+// The plain version has no second search, by productions.
+test "the search by entries gives up after just as many steps" (seed: u64) {
   var rng = random.new(seed)
   language = compile(samples.course(edit rng, stems: 3)) else return
   max_steps = rng.below(60)
-  var real = Machine.tuned(seed, max_steps, Tuning { warm_up: 5 })
-  var plain = plain_machine.Machine(seed, max_steps)
+  var real = Workspace(language.real.syntax, max_steps, Tuning { warm_up: 5 })
+  var plain = plain_machine.Machine(seed, max_steps), real_rng = random.new(seed)
+  category = samples.category_s(language.real)
   for _ in 0..20 {
-    expect (real.generate(language.real, "s").text() catch error { "{error}" })
+    made = real.generate_by(:entries, language.real, category, 12, edit real_rng)
+        ?.text() catch error {
+      some("{error}")
+    }
+
+    expect (made else "{NoSentence { max_words: 12 }}")
       == (plain.generate(language.plain, "s").text() catch error { "{error}" })
   }
 }
