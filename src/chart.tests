@@ -91,3 +91,29 @@ test "words are parsed just when the model accepts them" (seed: u64) {
     if parsed is some(sentence) { expect sentence.words() == words }
   }
 }
+
+// Two of this word make a phrase in `readings` squared ways, each with different features.
+fn add_ambiguous_pair(edit builder: GrammarBuilder, word: Str, category: Str, readings: Int) {
+  for n in 0..readings { builder.add_word(word, word, [has("n", "{n}")]) }
+  builder.add_rule(
+    category,
+    category,
+    [shares("n.left", "left"), shares("n.right", "right")],
+    [part(word, [shares("n", "left")]), part(word, [shares("n", "right")])],
+  )
+}
+
+test "two very ambiguous phrases side by side don't stall a parse" {
+  var builder = GrammarBuilder(), machine = Machine(1)
+  add_ambiguous_pair(edit builder, "a", "first", 400)
+  add_ambiguous_pair(edit builder, "b", "second", 400)
+  builder.add_word("c", "c", [])
+  builder.add_rule("rest", "rest", [], [part("second"), part("c")])
+  builder.add_rule(
+    "all",
+    "s",
+    [shares("n", "n")],
+    [part("first", [shares("n", "n")]), part("rest")],
+  )
+  expect machine.parse(builder.compile(), "s", "a a b b c") is not none
+}
