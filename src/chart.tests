@@ -117,3 +117,38 @@ test "two very ambiguous phrases side by side don't stall a parse" {
   )
   expect machine.parse(builder.compile(), "s", "a a b b c") is not none
 }
+
+// Why an item that ends where a phrase starts has no use for it.
+type Obstacle = other_category | other_next_word | too_few_words
+
+test "a parse of few steps is quick, whatever keeps its many items from its many phrases" {
+  var builder = GrammarBuilder(), machine = Machine(1)
+  add_ambiguous_pair(edit builder, "a", "first", 400)
+
+  // The phrases that start after the first one differ in their features, or in where they end.
+  is_long = each(false, true)
+  add_ambiguous_pair(edit builder, "b", "second", if is_long { 1 } else { 400 })
+  builder.add_rule("longer", "second", [], [part("second"), part("more")])
+  for word in ["more", "end", "other"] { builder.add_word(word, word, []) }
+  builder.add_rule("rest", "rest", [], [part("second"), part("end")])
+  builder.add_rule("good", "s", [], [part("first"), part("rest")])
+
+  // The other rules keep the first phrase's features, so their items take turns, with one each for
+  // every way to read it.
+  needs: List<Text> = match each(Obstacle.all) {
+    :other_category => ["other", "end"]
+    :other_next_word => ["second", "other"]
+    :too_few_words => ["second", "end", "end"]
+  }
+
+  kept = [shares("n", "n")]
+  builder.add_rule(
+    "crowd",
+    "s",
+    kept,
+    [part("first", kept)] + needs.map(category => part(category)),
+  )
+  builder.add_rule("crowd", "s", kept, [part("first", kept), part("rest"), part("end")])
+  text = "a a b b " + "more ".repeat(if is_long { 100_000 } else { 0 }) + "end"
+  expect machine.parse(builder.compile(), "s", text) is not none
+}
