@@ -10,7 +10,7 @@ import ./syntax {
   the_end,
 }
 
-// A column's edges are searched one by one for a twin, until there are this many.
+// A column's edges are searched one by one, until there are this many.
 const few_edges = 16
 
 // A phrase, or an item, which is the beginning of one.
@@ -26,6 +26,9 @@ data Edge {
   previous: u32 = 0,
   last_part: u32 = 0,
 }
+
+// This is all that decides whether an item has a use for a phrase, apart from features.
+inline fn Edge.need(self) -> (u32, u32) { (u32(@category), u32(@after)) }
 
 // How things stand between two words.
 data Column {
@@ -45,6 +48,8 @@ internal type Chart {
   items: List<Edge> = [],
   phrases: List<Edge> = [],
   columns: List<Column> = [],
+  // Where a column has more than a few items, the same places here list them by their needs.
+  by_need: List<u32> = [],
   // What the columns were made for. The next parse keeps those that would come out the same.
   category: CategoryId = CategoryId(0),
   words: List<KindId> = [],
@@ -135,6 +140,7 @@ fn Chart.keep_columns_for(edit self, syntax: Syntax, category: CategoryId, words
 }
 
 inline fn Chart.close_column(edit self, steps_spent: Int) {
+  if @items.size - @first_item > few_edges { @sort_by_need() }
   @columns.push(Column {
     first_item: u32(@first_item),
     item_count: u32(@items.size),
@@ -142,6 +148,12 @@ inline fn Chart.close_column(edit self, steps_spent: Int) {
     wanted: @wanted,
     steps_spent,
   })
+}
+
+fn Chart.sort_by_need(edit self) {
+  @by_need.grow_to(@items.size, 0)
+  for at in @first_item..@items.size { @by_need[at] = u32(at) }
+  @by_need[@first_item..@items.size].sort_by(at => @items[at].need())
 }
 
 inline fn Chart.add_word(
@@ -180,14 +192,57 @@ inline fn Chart.use_phrase(
     @add(state, start, opening.stage, opening.rule, 0, last_part, memo, edit budget)
   }
 
-  for previous in reverse column.first_item..column.item_count {
-    item = @items[previous]
-    stage = syntax.stages[item.after]
-    if not (item.category == category) & @can_go_on(stage) { continue }
-    budget.spend()
-    state = memo.combine(syntax, item.state, phrase) else continue
-    @add(state, item.start, stage, item.production, previous, last_part, memo, edit budget)
+  if column.item_count - column.first_item > few_edges {
+    for previous in reverse @find_takers(syntax, column, category) {
+      @extend(syntax, previous, last_part, edit memo, edit budget)
+    }
+
+    return
   }
+
+  for previous in reverse column.first_item..column.item_count {
+    if @can_take(syntax, previous, category) {
+      @extend(syntax, previous, last_part, edit memo, edit budget)
+    }
+  }
+}
+
+// Lists the items of a crowded column that can take a phrase of this category, in order. The others
+// cost no steps, so they mustn't take time either, and all that have one need are passed at once.
+fn Chart.find_takers(self, syntax: Syntax, column: Column, category: CategoryId) -> List<u32> {
+  var takers = List<u32>(), rest = @by_need[column.first_item..column.item_count]
+  while rest.first() is some(first) {
+    count = rest.partition_point(at => @items[at].need() == @items[first].need())
+    if @can_take(syntax, first, category) { takers.extend(rest[..count]) }
+    rest = rest[count..]
+  }
+
+  takers.sort()
+  takers
+}
+
+inline fn Chart.can_take(self, syntax: Syntax, item: u32, category: CategoryId) -> Bool {
+  (@items[item].category == category) & @can_go_on(syntax.stages[@items[item].after])
+}
+
+// Tries a phrase as an item's next part.
+inline fn Chart.extend(
+  edit self,
+  syntax: Syntax,
+  previous: u32,
+  last_part: u32,
+  edit memo: Memo,
+  edit budget: Budget,
+) fails GaveUp {
+  proved require memo.has_room(syntax)
+  claim memo.has_room(syntax)
+  claim if (old memo).is_right(syntax) { memo.is_right(syntax) }
+
+  item = @items[previous]
+  budget.spend()
+  state = memo.combine(syntax, item.state, @phrases[last_part].state) else return
+  stage = syntax.stages[item.after]
+  @add(state, item.start, stage, item.production, previous, last_part, memo, edit budget)
 }
 
 // Whether the words that are left could follow an edge at this stage.

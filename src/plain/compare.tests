@@ -174,6 +174,30 @@ test "so do grammars with over 64 sets of features in a category, or categories"
   compare_languages([compile(entries) else return], seed, rounds: 2)
 }
 
+test "so do grammars whose words have so many readings that the chart is crowded" (seed: u64) {
+  var rng = random.new(seed), entries = List<Entry>()
+  for at, spelling in samples.spellings {
+    for value in rng.sample(List.filled_by(12, n => "{n}"), 8) {
+      features = [has("n", value), has("g", "{at % 2}")]
+      entries.push(Entry { name: spelling, category: ["v", "w"][rng.below(2)], features })
+    }
+  }
+
+  // The last part asks for a value, so that a clash shows which rule a parse has taken.
+  agrees = [shares("n", "n")]
+  for number in 0..8 {
+    var parts = List.filled_by(rng.between(1, 3), at => {
+      needs: List<Feature> = if at == 0 or rng.chance(0.3) { agrees } else { [] }
+      part(["v", "v", "v", "w", "w", "w", "s"][rng.below(7)], needs)
+    })
+
+    parts.push(part(["v", "w"][rng.below(2)], [has("g", "0")]))
+    entries.push(Entry { name: "rule {number}", category: "s", features: agrees, parts })
+  }
+
+  compare_languages([compile(entries) else return], seed, rounds: 4)
+}
+
 // The plain version has no second search, by productions.
 test "the search by entries gives up after just as many steps" (seed: u64) {
   var rng = random.new(seed)
