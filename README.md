@@ -141,11 +141,15 @@ never ends, unless that's stated.
 - Through the memo, the generator only takes a word or a rule that agrees with the memo's copy of
   what's asked of it. That the copy is faithful is only tested.
 
-**Refusing a word.**
+**Accepting or refusing a word.**
+- `judge` only says that a word fits if one of its readings meets all that the blank was found to
+  need, or the parser found a sentence with that word's readings in that place.
 - `judge` only turns down a word that's in the dictionary, and `wrong_choices` and `exercise` only
   offer one, if the parser found no sentence with that word's readings in that place, among the
   other words' readings. That holds for remembered answers too. That the parser misses no reading is
   only tested.
+- An exercise's options are its answer and its wrong choices, and nothing else. That no wrong choice
+  is overlooked is only tested.
 - Trying or explaining one word leaves the blank as it was for the next.
 
 **Explaining.** Most blanks just need a value for each of a few features. For those:

@@ -136,6 +136,7 @@ internal inline fn Blank.closest(edit self, syntax: Syntax, kind: KindId) -> Mis
   claim @is_back_to(old self)
 
   claim @is_closest_of(syntax, kind, result)
+  claim if result is some(miss) and miss.broken == 0 { @admits(syntax, kind) }
 
   readings = syntax.kinds.row(kind)
   if @is_replayed { return @replay.closest(syntax, readings) }
@@ -241,6 +242,18 @@ spec fn Blank.broken_slots(self, syntax: Syntax, reading: ProductionId, count: I
   (given, needed) = (value_of(syntax, reading, slot), @values.get(slot) else no_value)
   is_broken = given != no_value and needed != no_value and given != needed
   @broken_slots(syntax, reading, slot) + if is_broken { [slot] } else { [] }
+}
+
+// Whether a kind has a reading that gives the blank all that it needs.
+internal spec fn Blank.admits(self, syntax: Syntax, kind: KindId) -> Bool {
+  (_, readings) = syntax.kinds.entry(kind) else return false
+  any reading in readings {
+    if @is_replayed {
+      @replay.admits(syntax, reading)
+    } else {
+      @is_of_category(syntax, reading) and @broken_slots(syntax, reading, @slot_count).is_empty()
+    }
+  }
 }
 
 // Whether these are the clashes of a word's closest reading, of which there's at least one. It says

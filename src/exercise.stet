@@ -21,6 +21,18 @@ pub fn Exercise.prompt(self, gap: Str = "___") -> Text {
   words.join(" ")
 }
 
+// Whether the learner is shown the answer and the wrong choices, and nothing else.
+spec fn Exercise.has_right_options(self) -> Bool {
+  answer = @sentence.spellings.get(@position) else return false
+  spellings = @sentence.grammar.lexicon.spellings
+  @options.size == @wrong_choices.size + 1
+    and (any option in @options { spellings.spells(answer, option) })
+    and (every choice in @wrong_choices { @options.has(choice.word) })
+    and every option in @options {
+      spellings.spells(answer, option) or any choice in @wrong_choices { choice.word == option }
+    }
+}
+
 pub data NoWrongChoice { max_sentences: Int }
 
 NoWrongChoice is Shown {
@@ -45,6 +57,8 @@ pub fn Machine.exercise(
   claim if succeeds {
     @are_wrong(result.sentence, result.position, result.wrong_choices)
   }
+
+  claim if succeeds { result.has_right_options() }
 
   for _ in 0..max_sentences {
     sentence = @generate(grammar, category, max_words)

@@ -111,6 +111,12 @@ pub fn Machine.judge(edit self, sentence: Sentence, position: Int, word: Str) ->
       and @workspace.has_ruled_out(sentence, position, known)
   }
 
+  claim if succeeds and result is :fits {
+    @workspace.blank.is_open_at(sentence, position)
+      and sentence.grammar.lexicon.spellings.find(word) is some(known)
+      and @workspace.has_let_in(sentence, known)
+  }
+
   claim if succeeds {
     (result is :unknown_word) == (sentence.grammar.lexicon.spellings.find(word) is none)
   }

@@ -114,7 +114,7 @@ internal spec fn Replay.is_back_to(self, earlier: Replay) -> Bool {
 }
 
 // Whether a reading is of the blank's category, and can agree with all that's asked of it.
-spec fn Replay.admits(self, syntax: Syntax, reading: ProductionId) -> Bool {
+internal spec fn Replay.admits(self, syntax: Syntax, reading: ProductionId) -> Bool {
   leaf = @leaves.get(@position) else return false
   word = syntax.productions.get(Int(reading)) else return false
   syntax.productions.get(Int(leaf.reading))?.category == word.category

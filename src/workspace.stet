@@ -99,6 +99,14 @@ internal spec fn Workspace.has_ruled_out(
     and @has_parsed(like, position, kind, is_phrase: false)
 }
 
+// Whether a reading of this word breaks nothing in the open blank, or the parser has found a
+// sentence with the word in that place.
+internal spec fn Workspace.has_let_in(self, like: Sentence, word: SpellingId) -> Bool {
+  kind = like.grammar.lexicon.kinds.get(word) else return false
+  @blank.admits(like.grammar.syntax, kind)
+    or @has_parsed(like, @blank.position, kind, is_phrase: true)
+}
+
 // Whether it's for a sentence's grammar, and its blank is open in that sentence.
 internal spec fn Workspace.is_open_in(self, sentence: Sentence) -> Bool {
   @digest == sentence.grammar.syntax.digest and @blank.is_open_at(sentence, @blank.position)
@@ -203,6 +211,7 @@ internal fn Workspace.judge(edit self, sentence: Sentence, word: SpellingId) -> 
   }
 
   claim if succeeds and result is not :fits { @has_ruled_out(sentence, @blank.position, word) }
+  claim if succeeds and result is :fits { @has_let_in(sentence, word) }
 
   Grammar { syntax, lexicon } = sentence.grammar
   kind = lexicon.kinds[word]
