@@ -130,13 +130,15 @@ never ends, unless that's stated.
 - A failed attempt leaves every cell and mark as it found them.
 - Trying a word or a rule allocates nothing, whether to generate, to parse or to fill a blank, and
   nor does backtracking or remembering a clash. Room is made when a search starts or a blank is
-  opened, and after an attempt succeeds.
+  opened, and after an attempt succeeds. The parser's loop around its attempts isn't covered, and
+  nor is finding what a blank needs.
 - Every attempt has had room made for it, and stays inside that room.
 
 **Remembering.**
 - The memo says that an attempt clashes just when it does, whether it runs it or looks it up.
   Generating and parsing keep that true, as long as a memo stays with one grammar. A machine tells
-  grammars apart by a digest, which is only tested.
+  grammars apart by a digest, which is only tested. So is a second record of clashes, by which the
+  generator skips words without asking the memo.
 - An attempt changes no outcome or result that the memo has already kept.
 - Through the memo, the generator only takes a word or a rule that agrees with the memo's copy of
   what's asked of it. That the copy is faithful is only tested.
