@@ -7,6 +7,19 @@
 - **What does it mean for a reading to "fit"?** It's taken as widely as a learner would: the words
   make a sentence under any reading of any of them, and by any rules. So "run" isn't a wrong choice
   in "the sheep runs", although that sentence was made with one sheep.
+- **Should a clash blame a word that could be read another way?** It's explained by the reading that
+  the sentence was made with. So "these" in "___ sheep runs" is said to clash with "sheep", although
+  "these sheep" is good, and "runs" is what rules it out. And a sentence that's stored as text and
+  parsed again may get another reading: in the benchmark's course, 2% of the wrong choices are then
+  explained differently, and 6 in 300,000 by two clashes. The alternative is to blame a word that
+  has no reading that would do, which changes the explanations that a seed gives.
+- **What should a word of another category be told, if that category could stand there?** In place
+  of "she" in "she runs", "Ann" fits, but "dogs" is only told that it isn't a pronoun. The
+  alternative is to look for the closest tree by any rules, and name the clash of number.
+- **Should glosses change how often things come up?** They do, as the rule on picking says below. A
+  rule that shares its category with 10,000 glossed names is hardly ever picked. The alternative is
+  to ignore hidden features when picking. That would also make dead ends cheap, but it changes the
+  sentences that a seed gives.
 
 ## Rules that must always hold
 1. Every sentence that I'm given satisfies all of its agreement rules.
@@ -18,14 +31,20 @@
 
 ## Other rules that a user would notice
 - Spellings, names and values are compared byte for byte, so fold a learner's case and accents first.
+- Only ASCII spaces part words, so a spelling may have a no-break space in it.
 - Any feature can be the broken agreement, including one such as a verb's kind of object.
 - A wrong choice always has a reading of the blank's own category.
 - A clash is explained against the sentence as it was generated or parsed, by the word's reading
   that breaks the fewest agreements. Several clashes come in the order of their first sides' paths.
-- A value is credited to a rule if one states it, and otherwise to the nearest word that does.
+- A value is credited to a rule if one states it, and otherwise to the nearest word that does. But
+  where a word's tags join two features that both have the value, either source may be credited.
 - The generator picks among a category's rules and its different sets of features, and then among
-  the words that have that set. So a rare form comes up about as often as a common one.
-- A seed gives the same sentences, options and explanations as it did before the machine was tuned.
+  the words that have that set. So a rare form comes up about as often as a common one, unless each
+  stem has a feature of its own, such as a gloss. Then each word is a set by itself.
+- If generating runs out of steps, and some words differ only in features that no rule can see, it
+  searches once more with those words as one set. So it can take twice `max_steps`.
+- A seed gives the same sentences, options and explanations as it did before the machine was tuned,
+  up to the first call that would then have given up.
 - A parse takes no steps for a phrase that the categories around it rule out. Whether a search gives
   up doesn't depend on what the machine remembers.
 - Sentences are drawn independently, so one can come up twice.

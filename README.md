@@ -76,6 +76,13 @@ with `GaveUp`, and never guesses. That took about half a second and 180 MB when 
 no rule can see, such as glosses, are never the cause: before generating gives up, it searches again
 without them.
 
+Two things make generating give up although there are sentences to find:
+- A rule can see a feature that differs for each stem, as when it passes glosses up, and an early
+  word can lead to a dead end. With 20,000 stems, and a tense that only one number of three had, a
+  quarter of the calls gave up, and the average call took over a second.
+- `max_words` is huge, and the rules tend to grow a sentence without end. That took 4 GB when it was
+  tried, so set it to the longest sentence that you want.
+
 Keep one Machine and reuse it. It gets faster as it learns a grammar, and it remembers the last
 eight. What it remembers changes no answer.
 
@@ -117,6 +124,10 @@ bench/main.stet gave these times, for sentences of six or seven words:
 bench/unusual.stet has the slow cases. A new machine takes 3.5 µs for its first sentence in the
 demo's language, and 10 µs for its first exercise. If a rule can see the course's glosses, no two
 stems are alike, and a sentence takes 30 to 45 µs and an exercise 50 to 60 µs.
+
+Dead ends are slow in a large dictionary even if its glosses are hidden: among 20,000 stems, one can
+cost a new machine 0.2 s. And a blank that has some wrong choices, but fewer than `max_choices`,
+takes a pass over its whole category, which is 20 ms for half a million words.
 
 ## What's proved
 The proofs cover single attempts, and the steps from there to a verdict. None covers a whole search.
