@@ -185,3 +185,35 @@ test "features that no rule can see never cost a search its answer" (seed: u64) 
     expect twins.derives("s", sentence.words(), samples.tree_of(sentence, twins))
   }
 }
+
+// A phrase is one of 10,000 names, each with its own gloss, or else it's "the dog".
+fn glossed_names() -> Grammar {
+  var builder = GrammarBuilder()
+  singular = has("num", "sg")
+  for n in 0..10_000 {
+    builder.add_word("name{n}", "NP", [singular, has("gloss", "{n}")])
+  }
+
+  for word in ["the", "dog", "runs"] { builder.add_word(word, word, [singular]) }
+
+  agrees = shares("num", "num")
+  builder.add_rule("phrase", "NP", [agrees], [part("the"), part("dog", [agrees])])
+  builder.add_rule("clause", "S", [], [part("NP", [agrees]), part("runs", [agrees])])
+  builder.compile()
+}
+
+fn times_in_2000(grammar: Grammar, text: Str) -> Int {
+  var machine = Machine(1)
+  List.filled_by(2_000, _ => machine.generate(grammar, "S").text()).count(made => made == text)
+}
+
+test "glossed names don't crowd out a rule of their category" {
+  expect 900 <= times_in_2000(glossed_names(), "the dog runs") <= 1_100
+}
+
+test "a spelling comes up no more often for having many glosses" {
+  var builder = GrammarBuilder()
+  for n in 0..9 { builder.add_word("bank", "S", [has("gloss", "{n}")]) }
+  builder.add_word("dog", "S", [])
+  expect 900 <= times_in_2000(builder.compile(), "dog") <= 1_100
+}
