@@ -217,3 +217,41 @@ test "a spelling comes up no more often for having many glosses" {
   builder.add_word("dog", "S", [])
   expect 900 <= times_in_2000(builder.compile(), "dog") <= 1_100
 }
+
+// Gives most words a note that no rule mentions, and some of them more readings with other notes.
+fn with_notes(model: Model, edit rng: Rng) -> Model {
+  var entries = List<Entry>()
+  for entry in model.entries {
+    if not entry.parts.is_empty() or rng.chance(0.2) {
+      entries.push(entry)
+      continue
+    }
+
+    for _ in 0..rng.between(1, 3) {
+      var features = entry.features
+      note = has(["note", "notes.first"][rng.below(2)], "{rng.below(9)}")
+      features.insert(rng.below(features.size + 1), note)
+      entries.push(Entry { ..entry, features })
+    }
+  }
+
+  Model { entries }
+}
+
+// If every seed and limit gets the same from two grammars, each sentence is as likely in both.
+fn expect_same_sentences(one: Model, other: Model, seed: u64) {
+  var rng = random.new(seed)
+  var machine = Machine.tuned(seed, rng.below(100), samples.tuning(seed)), twin = copy machine
+  (first, second) = (samples.compile(one), samples.compile(other))
+  for _ in 0..20 {
+    max_words = rng.between(1, 6)
+    expect (machine.generate(first, "s", max_words).text() catch error { "{error}" })
+      == (twin.generate(second, "s", max_words).text() catch error { "{error}" })
+  }
+}
+
+test "features that no rule mentions change no sentence, and no failure" (seed: u64) {
+  var rng = random.new(seed)
+  (model, _) = samples.either_grammar(edit rng)
+  expect_same_sentences(model, with_notes(model, edit rng), seed)
+}
