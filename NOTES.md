@@ -16,10 +16,6 @@
 - **What should a word of another category be told, if that category could stand there?** In place
   of "she" in "she runs", "Ann" fits, but "dogs" is only told that it isn't a pronoun. The
   alternative is to look for the closest tree by any rules, and name the clash of number.
-- **Should glosses change how often things come up?** They do, as the rule on picking says below. A
-  rule that shares its category with 10,000 glossed names is hardly ever picked. The alternative is
-  to ignore hidden features when picking. That would also make dead ends cheap, but it changes the
-  sentences that a seed gives.
 
 ## Rules that must always hold
 1. Every sentence that I'm given satisfies all of its agreement rules.
@@ -38,13 +34,9 @@
   that breaks the fewest agreements. Several clashes come in the order of their first sides' paths.
 - A value is credited to a rule if one states it, and otherwise to the nearest word that does. But
   where a word's tags join two features that both have the value, either source may be credited.
-- The generator picks among a category's rules and its different sets of features, and then among
-  the words that have that set. So a rare form comes up about as often as a common one, unless each
-  stem has a feature of its own, such as a gloss. Then each word is a set by itself.
-- If generating runs out of steps, and some words differ only in features that no rule can see, it
-  searches once more with those words as one set. So it can take twice `max_steps`.
-- A seed gives the same sentences, options and explanations as it did before the machine was tuned,
-  up to the first call that would then have given up.
+- The generator picks among a category's rules and its different sets of features, and then evenly
+  among the spellings that have that set. So a rare form comes up about as often as a common one.
+  Features that no rule mentions don't tell sets apart.
 - A parse takes no steps for a phrase that the categories around it rule out. Whether a search gives
   up doesn't depend on what the machine remembers.
 - Sentences are drawn independently, so one can come up twice.

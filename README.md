@@ -73,8 +73,7 @@ can word the explanation yourself.
 in a row had nothing to ask. A search that runs past the machine's `max_steps` (ten million) fails
 with `GaveUp`, and never guesses. That took about half a second and 180 MB when it was tried, with
 20 words that could be bracketed in any way, and features that recorded the brackets. Features that
-no rule can see, such as glosses, are never the cause: before generating gives up, it searches again
-without them.
+no rule can see, such as glosses, are never the cause.
 
 Two things make generating give up although there are sentences to find:
 - A rule can see a feature that differs for each stem, as when it passes glosses up, and an early
@@ -95,8 +94,7 @@ way to read the sentence.
 
 Three things keep it from doing the same work twice:
 - Words are tried as one if they differ only in features that no rule could see, such as a gloss
-  (src/visible.stet). The generator's first search still draws each of them, so that every gloss has
-  the same chance.
+  (src/visible.stet).
 - Each different attempt is run once, and its outcome is remembered (src/memo.stet). Where that
   doesn't pay, the generator uses the scratch marks alone (src/unifier.stet).
 - What a blank needs is found by following its features through the sentence, by steps that are
@@ -125,9 +123,8 @@ bench/unusual.stet has the slow cases. A new machine takes 3.5 µs for its first
 demo's language, and 10 µs for its first exercise. If a rule can see the course's glosses, no two
 stems are alike, and a sentence takes 30 to 45 µs and an exercise 50 to 60 µs.
 
-Dead ends are slow in a large dictionary even if its glosses are hidden: among 20,000 stems, one can
-cost a new machine 0.2 s. And a blank that has some wrong choices, but fewer than `max_choices`,
-takes a pass over its whole category, which is 20 ms for half a million words.
+A blank that has some wrong choices, but fewer than `max_choices`, takes a pass over its whole
+category, which is 20 ms for half a million words.
 
 ## What's proved
 The proofs cover single attempts, and the steps from there to a verdict. None covers a whole search.
@@ -195,7 +192,8 @@ On random grammars, these are compared with a slow model that shares none of the
 - Words break as many agreements without their hidden features as with them, and adding such
   features never makes generating give up.
 
-src/plain has a plain version of the machine, which sees every feature and remembers nothing. On
+src/plain has a plain version of the machine, which hides features in its own way and remembers
+nothing. On
 random grammars, the same seed has to give the same sentences, options and explanations in both.
 test/course.sh checks all that the full course prints against what the plain version printed.
 

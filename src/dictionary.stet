@@ -5,17 +5,14 @@ import ./bytecode { Instruction }
 import ./cells { Symbol }
 import ./interner { Interner }
 import ./names { Names }
-import ./syntax { CategoryId, ProductionId }
+import ./syntax { CategoryId }
 
 internal type SpellingId = u32
 
-// One of the ways to make a category: a rule, or all the words that have exactly the same features.
+// All the words of a category that have exactly the same features.
 internal type EntryId = u32
 
 internal data Reading { entry: EntryId, spelling: SpellingId, lemma: u32 }
-
-// A rule's entry has this label, and its row is its production.
-internal const rule_label: u32 = 0xffff_ffff
 
 internal type Dictionary {
   // Code with 0 for every value, labeled by its category.
@@ -54,12 +51,6 @@ internal fn Dictionary.add_word(
     spelling: @spellings.intern(spelling),
     lemma: @lemmas.intern(lemma),
   })
-}
-
-internal fn Dictionary.add_rule(edit self, rule: ProductionId) {
-  @values.clear()
-  leb128.put(edit @values, u64(u32(rule)))
-  _ = @entries.intern(rule_label, @values)
 }
 
 // Replaces `values` with those in an entry's row.

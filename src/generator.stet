@@ -12,10 +12,6 @@ import ./unifier { Item, Unifier }
 // The dead ends that the shortest run may meet before the search starts again.
 const least_patience = 16
 
-// What a choice draws from. Entries give each gloss the same chance, but then a dead end is met
-// again for each of them. A production stands for all its entries, and is tried once.
-internal type Draw = entries | productions
-
 // An item whose next part is to be made.
 data Goal {
   item: Item,
@@ -30,9 +26,8 @@ data Goal {
 data Choice {
   goal: Goal,
   untried: Shuffle,
-  // What it took, and where that entry's spellings are in the lexicon.
+  // What it took.
   expansion: u32 = 0,
-  entry: u32 = 0,
   // How many words the sentence can gain, beyond the fewest that its goals need.
   spare_words: Int,
   // How many phrases are still to be made, including this one.
@@ -60,7 +55,6 @@ internal fn Generator.search(
   category: CategoryId,
   max_words: Size,
   max_steps: Size,
-  draw: Draw,
   edit unifier: any Unifier,
   edit rng: Rng,
 ) -> Ending fails GaveUp {
@@ -87,23 +81,20 @@ internal fn Generator.search(
     }
 
     unifier.open(syntax, 0)
-    @open(grammar, draw, root, max_words - syntax.categories[category].shortest, 1, edit rng)
+    @open(syntax, root, max_words - syntax.categories[category].shortest, 1, edit rng)
 
     loop {
-      match @find_match(syntax, lexicon, draw, edit unifier, edit budget) {
+      match @find_match(syntax, lexicon, edit unifier, edit budget) {
         :matched(taken, known) => {
           last = @choices.size - 1
           Choice { goal, spare_words, goals_left, .. } = @choices[last]
           state = known else unifier.keep_part(syntax, goal.item, taken.production)
           left = goals_left - 1 + taken.missing
-          if left == 0 {
-            if draw is :productions { @pick_entries(lexicon, edit rng) }
-            return :found
-          }
+          if left == 0 { return :found }
 
           next = @follow(syntax, last, taken, state, edit unifier)
           unifier.open(syntax, last + 1)
-          @open(grammar, draw, next, spare_words - taken.extra_words, left, edit rng)
+          @open(syntax, next, spare_words - taken.extra_words, left, edit rng)
           if known is none and unifier.is_full() { return :out_of_room }
         }
         :exhausted => return :no_phrase
@@ -123,13 +114,13 @@ internal fn Generator.search(
 internal fn Generator.sentence(self, grammar: Grammar, edit rng: Rng) -> Sentence {
   Grammar { syntax, lexicon } = grammar
 
-  // The words' entries are gathered without a branch, which couldn't be foreseen.
+  // The words' productions are gathered without a branch, which couldn't be foreseen.
   var words = List.filled(@choices.size, u32(0)), position: u32 = 0
   nodes = @choices.map(choice => {
     Goal { parent, root, .. } = choice.goal
     taken = choice.taken(syntax)
     node = Node { production: taken.production, parent, root, position }
-    words[position] = choice.entry
+    words[position] = u32(taken.production)
     position += u32(Int(taken.missing == 0))
     node
   })
@@ -144,17 +135,6 @@ internal fn Generator.sentence(self, grammar: Grammar, edit rng: Rng) -> Sentenc
   Sentence(grammar, nodes, words)
 }
 
-// Gives each choice one of the entries of the production that it took.
-fn Generator.pick_entries(edit self, lexicon: Lexicon, edit rng: Rng) {
-  for edit choice in @choices {
-    shelf = lexicon.shelves[Int(choice.goal.category)]
-    at = Shuffle(shelf.entry_count, edit rng)
-        .first_where(at => shelf.position(at) == choice.expansion)
-      else panic("each production comes from an entry")
-    choice.entry = shelf.first_entry + at
-  }
-}
-
 inline fn Choice.taken(self, syntax: Syntax) -> Expansion {
   syntax.categories[@goal.category].expansions[@expansion]
 }
@@ -164,7 +144,6 @@ inline fn Generator.find_match(
   edit self,
   syntax: Syntax,
   lexicon: Lexicon,
-  draw: Draw,
   edit unifier: any Unifier,
   edit budget: Budget,
 ) -> Progress fails GaveUp {
@@ -183,14 +162,12 @@ inline fn Generator.find_match(
     depth = @choices.size - 1
     edit choice = @choices[depth]
     category = choice.goal.category
+    shelf = lexicon.shelves[Int(category)]
     loop {
-      // Entries that are known to clash are passed over, but each still counts as a step.
+      // Productions that are known to clash are passed over, but each still counts as a step.
       untried_count = choice.untried.remaining
-      drawn = match draw {
-        :entries => choice.draw_entry(lexicon, unifier.clashing_lanes(choice.goal.item))
-        :productions => choice.untried.next()
-      }
-
+      open_lanes = shelf.used_lanes & ~unifier.clashing_lanes(choice.goal.item)
+      drawn = choice.untried.next_in_lanes(shelf.lanes, open_lanes)
       budget.spend(untried_count - choice.untried.remaining)
       choice.expansion = drawn else break
       expansion = category.expansions[choice.expansion]
@@ -210,15 +187,6 @@ inline fn Generator.find_match(
   }
 
   :exhausted
-}
-
-// Moves on to the next entry that isn't in these lanes, and returns its production's position.
-inline fn Choice.draw_entry(edit self, lexicon: Lexicon, closed_lanes: u64) -> u32? {
-  shelf = lexicon.shelves[Int(@goal.category)]
-  at = try @untried.next_in_lanes(shelf.lanes, shelf.used_lanes & ~closed_lanes)
-  @entry = shelf.first_entry + at
-  lexicon.words.prefetch(@entry)
-  shelf.position(at)
 }
 
 // Returns the goal that comes after a choice, whose attempt gave `result`. There has to be one.
@@ -259,17 +227,12 @@ inline fn Generator.follow(
 
 inline fn Generator.open(
   edit self,
-  grammar: Grammar,
-  draw: Draw,
+  syntax: Syntax,
   goal: Goal,
   spare_words: Int,
   goals_left: Int,
   edit rng: Rng,
 ) {
-  count = match draw {
-    :entries => grammar.lexicon.shelves[Int(goal.category)].entry_count
-    :productions => u32(grammar.syntax.categories[goal.category].productions.size)
-  }
-
+  count = u32(syntax.categories[goal.category].productions.size)
   @choices.push(Choice { goal, untried: Shuffle(count, edit rng), spare_words, goals_left })
 }

@@ -89,7 +89,7 @@ pub fn GrammarBuilder.add_rule(
     parts: parts.map(each_part => @syntax.intern_category(each_part.category)),
   }
 
-  @dictionary.add_rule(@syntax.add_production(production))
+  _ = @syntax.add_production(production)
 }
 
 // Checks the grammar as a whole. It reuses the builder's memory, so a builder that goes on to make

@@ -1,6 +1,6 @@
 // The tables that lead from a spelling to what the rules see of it, and back.
 import ./bytecode { Instruction }
-import ./dictionary { Dictionary, EntryId, Reading, SpellingId, fill, rule_label, unpack }
+import ./dictionary { Dictionary, EntryId, Reading, SpellingId, fill, unpack }
 import ./interner { Interner }
 import ./names { Names }
 import ./rows { Rows }
@@ -8,38 +8,39 @@ import ./shuffle { Lane }
 import ./syntax { CategoryId, KindId, Production, ProductionId, Syntax }
 import ./visible { Mentions }
 
-// An entry's lane is the position of its production among its category's, so a search can pass over
-// entries at one byte each. The productions that don't get a lane of their own share this one.
+// A production's lane is its position among its category's, so a search can pass over those that
+// clash by a bit for each. The productions that don't get a lane of their own share this one.
 internal const shared_lane: Lane = 62
 const no_lane: Lane = 63
 
-// A category's entries, in the order that they were added, and its words.
+// A category's productions and words.
 internal data Shelf {
-  // The number of its first entry in `Lexicon.words`.
-  first_entry: u32 = 0,
-  entry_count: u32 = 0,
-  // Each entry's lane, and then `no_lane` up to a power of two.
+  // Each production's lane, and then `no_lane` up to a power of two.
   lanes: List<Lane> = [],
   used_lanes: u64 = 0,
-  // The position of each entry's production, if any are in the shared lane.
-  positions: List<u32> = [],
   // Its spellings, in sets that have exactly the same entries.
   word_sets: Rows,
   // The kinds of those spellings.
   kinds: List<KindId> = [],
 }
 
-// Returns the position of an entry's production among its category's.
-internal inline fn Shelf.position(self, entry: u32) -> u32 {
-  lane = @lanes[entry]
-  if lane == shared_lane { @positions[entry] } else { lane }
+fn Shelf.new(production_count: Size, spelling_count: Size) -> Shelf {
+  var shelf = Shelf { word_sets: Rows(spelling_count) }
+  for position in 0..production_count {
+    lane = Lane(min(position, Int(shared_lane)))
+    shelf.lanes.push(lane)
+    shelf.used_lanes |= 1 << lane
+  }
+
+  shelf.lanes.grow_to(1 << max(production_count - 1, 0).bit_width(), no_lane)
+  shelf
 }
 
 internal type Lexicon {
   internal readonly spellings: Names,
   internal readonly kinds: List<KindId> = [],
   internal readonly shelves: List<Shelf>,
-  // The spellings of each entry, shelf by shelf.
+  // The spellings of each production, once each.
   internal readonly words: Rows = Rows(0),
   // The lemmas of each spelling, and the spellings of each lemma.
   lemmas: Rows = Rows(0),
@@ -71,17 +72,8 @@ internal fn Lexicon.new(take dictionary: Dictionary, edit syntax: Syntax) -> Lex
   productions = classify(shapes, entries, edit syntax)
   drop(entries)
 
-  shelves = List.filled(syntax.categories.size, Shelf { word_sets: Rows(spelling_count) })
+  shelves = syntax.categories.map(category => Shelf(category.productions.size, spelling_count))
   var lexicon = Lexicon { spellings, shelves }
-  places = lexicon.shelve(productions, syntax)
-  lexicon.words = Rows.gather(
-    places.size,
-    spelling_count,
-    readings.size,
-    at => places[readings[at].entry],
-    at => readings[at].spelling,
-  )
-
   by_spelling = Rows.gather(
     spelling_count,
     readings.size,
@@ -90,8 +82,8 @@ internal fn Lexicon.new(take dictionary: Dictionary, edit syntax: Syntax) -> Lex
     at => u32(at),
   )
   lexicon.find_kinds(readings, by_spelling, productions, edit syntax)
-  lexicon.gather_word_sets(readings, by_spelling, places, syntax)
-  drop(places)
+  lexicon.gather_word_sets(readings, by_spelling, productions.size, syntax)
+  lexicon.gather_words(readings, by_spelling, productions, syntax)
   drop(productions)
   lexicon.gather_forms(readings, by_spelling, lemma_count)
   lexicon
@@ -114,8 +106,6 @@ fn classify(
   var row = List<u32>()
   List.filled_by(entries.count(), entry => {
     unpack(entries.row(entry), edit row)
-    if entries.label(entry) == rule_label { return ProductionId(row[0]) }
-
     (shape, kept) = views[entries.label(entry)]
     values.clear()
     for at in kept { values.push(row[at]) }
@@ -127,34 +117,31 @@ fn classify(
   })
 }
 
-// Puts each entry on its category's shelf, and returns where its spellings will be in `words`.
-fn Lexicon.shelve(edit self, productions: [ProductionId], syntax: Syntax) -> List<u32> {
-  var positions = List.filled(syntax.productions.size, u32(0))
-  for category in syntax.categories {
-    for at, id in category.productions { positions[Int(id)] = u32(at) }
+fn Lexicon.gather_words(
+  edit self,
+  readings: [Reading],
+  by_spelling: Rows,
+  productions: [ProductionId],
+  syntax: Syntax,
+) {
+  // A spelling has one chance among a production's, however many glosses it has.
+  var is_first = List.filled(readings.size, false)
+  var latest = List<SpellingId?>.filled(syntax.productions.size, none)
+  for spelling in 0..u32(by_spelling.count()) {
+    for at in by_spelling.row(spelling) {
+      edit last = latest[Int(productions[readings[at].entry])]
+      is_first[at] = last != spelling
+      last = spelling
+    }
   }
 
-  for id in productions { @shelves[Int(id.category)].entry_count += 1 }
-  var total: u32 = 0
-  for edit shelf in @shelves {
-    shelf.first_entry = total
-    total += shelf.entry_count
-  }
-
-  places = productions.map(id => {
-    edit shelf = @shelves[Int(id.category)]
-    lane = Lane(min(positions[Int(id)], u32(shared_lane)))
-    shelf.lanes.push(lane)
-    shelf.used_lanes |= 1 << lane
-    if id.category.productions.size > shared_lane { shelf.positions.push(positions[Int(id)]) }
-    shelf.first_entry + u32(shelf.lanes.size - 1)
-  })
-
-  for edit shelf in @shelves {
-    shelf.lanes.grow_to(1 << max(shelf.lanes.size - 1, 0).bit_width(), no_lane)
-  }
-
-  places
+  @words = Rows.gather(
+    syntax.productions.size,
+    by_spelling.count(),
+    readings.size,
+    at => if is_first[at] { u32(productions[readings[at].entry]) } else { none },
+    at => readings[at].spelling,
+  )
 }
 
 fn Lexicon.find_kinds(
@@ -183,14 +170,17 @@ fn Lexicon.gather_word_sets(
   edit self,
   readings: [Reading],
   by_spelling: Rows,
-  places: [u32],
+  entry_count: Size,
   syntax: Syntax,
 ) {
+  var reading_counts = List.filled(entry_count, u32(0))
+  for reading in readings { reading_counts[reading.entry] += 1 }
+
   // A spelling that has an entry to itself is alone in its set, and needs no lookup.
   var keys = Interner<EntryId>(), key = List<EntryId>(), sharers = List<(SpellingId, u32)>()
   for spelling in 0..by_spelling.count() {
     row = by_spelling.row(spelling)
-    if row.any(at => @words.row(places[readings[at].entry]).size == 1) { continue }
+    if row.any(at => reading_counts[readings[at].entry] == 1) { continue }
     key.clear()
     for at in row { key.push_unique(readings[at].entry) }
     key.sort()

@@ -46,8 +46,7 @@ pub type Machine {
 }
 
 // One search, to generate a sentence or to parse one, fails with GaveUp after `max_steps`. A step
-// is trying a word or a rule, or keeping one feature of a parsed phrase. If words differ only in
-// features that no rule can see, generating first gets a second search, which tries them as one.
+// is trying a word or a rule, or keeping one feature of a parsed phrase.
 pub fn Machine.new(seed: i128, max_steps: Size = 10_000_000) -> Machine {
   Machine.tuned(seed, max_steps, Tuning {})
 }

@@ -72,26 +72,40 @@ fn tied_registers(program: Program) -> List<Bool> {
 }
 
 // The instructions of a word that matter, and which of the word's values they have.
-internal data Visible { code: List<Instruction> = [], values: List<Int> = [] }
+internal type Visible {
+  internal readonly code: List<Instruction> = [],
+  internal readonly values: List<Int> = [],
+  // The new number of each of the word's registers that's been kept.
+  registers: List<Register?>,
+}
+
+// Keeps one of a word's features, after the groups that it's in, and returns its new register.
+fn Visible.keep(edit self, word: [Instruction], register: Int) -> Register {
+  if @registers[register] is some(kept) { return kept }
+  var instruction = word[register - 1]
+  instruction.group = @keep(word, instruction.group)
+  if instruction.operand is :same_as(other) { instruction.operand = :same_as(@keep(word, other)) }
+  @code.push(instruction)
+  @registers[register] = Register(@code.size)
+  Register(@code.size)
+}
 
 type Sight = hidden | partly(Int) | wholly
 
+// Returns the code that a word would have if its hidden features had never been written. A group is
+// only kept along with something in it, or a gloss could still set a word apart by its group.
 internal fn Mentions.visible(self, category: CategoryId, code: [Instruction]) -> Visible {
   sights = @sights(category, code)
-  var visible = Visible {}, renumbered: List<Register> = [0], value_count = 0
+  var visible = Visible { registers: [0] }, value_count = 0
+  visible.registers.grow_by(code.size, none)
   for at, instruction in code {
-    renumbered.push(Register(1 + visible.code.size))
-    if instruction.operand is :symbol(_) { value_count += 1 }
-    if sights[1 + at] is :hidden { continue }
-
-    var kept = Instruction { ..instruction, group: renumbered[instruction.group] }
-    match instruction.operand {
-      :anything => {}
-      :symbol(_) => visible.values.push(value_count - 1)
-      :same_as(other) => kept.operand = :same_as(renumbered[other])
+    is_value = instruction.operand is :symbol(_)
+    if sights[1 + at] is :wholly or (is_value and sights[1 + at] is :partly(_)) {
+      _ = visible.keep(code, 1 + at)
+      if is_value { visible.values.push(value_count) }
     }
 
-    visible.code.push(kept)
+    if is_value { value_count += 1 }
   }
 
   visible

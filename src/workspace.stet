@@ -5,7 +5,7 @@ import ./budget { GaveUp }
 import ./chart { Chart }
 import ./clash { Clash, Verdict }
 import ./dictionary { SpellingId }
-import ./generator { Draw, Ending, Generator }
+import ./generator { Ending, Generator }
 import ./grammar { Grammar }
 import ./memo { Memo }
 import ./replay { Miss }
@@ -139,40 +139,18 @@ internal fn Workspace.generate(
 ) -> Sentence? fails GaveUp {
   claim if (old @memo).is_right(grammar.syntax) { @memo.is_right(grammar.syntax) }
 
-  before = rng
-  @generate_by(:entries, grammar, category, max_words, edit rng) catch gave_up {
-    if grammar.lexicon.words.count() == grammar.syntax.productions.size { fail gave_up }
-
-    // Some entries differ only in hidden features. This is the search that a grammar without those
-    // would have had, so they can't be the reason for giving up.
-    rng = before
-    @generate_by(:productions, grammar, category, max_words, edit rng)
-  }
-}
-
-internal fn Workspace.generate_by(
-  edit self,
-  draw: Draw,
-  grammar: Grammar,
-  category: CategoryId,
-  max_words: Size,
-  edit rng: Rng,
-) -> Sentence? fails GaveUp {
-  claim if (old @memo).is_right(grammar.syntax) { @memo.is_right(grammar.syntax) }
-
   @empty_memo_if_full(grammar.syntax)
   @sentence_count += 1
 
   var ending = Ending.out_of_room
   if @does_memo_pay and @sentence_count > @tuning.warm_up {
     before = rng
-    ending = @generator.search(grammar, category, max_words, @max_steps, draw, edit @memo, edit rng)
+    ending = @generator.search(grammar, category, max_words, @max_steps, edit @memo, edit rng)
     if ending is :out_of_room { rng = before }
   }
 
   if ending is :out_of_room {
-    ending =
-      @generator.search(grammar, category, max_words, @max_steps, draw, edit @direct, edit rng)
+    ending = @generator.search(grammar, category, max_words, @max_steps, edit @direct, edit rng)
   }
 
   if ending is :found { @generator.sentence(grammar, edit rng) } else { none }

@@ -3,12 +3,11 @@
 // same answers, down to the order of the options and the source that a clash names.
 import random { Rng }
 import ../../agreement {
-  Feature, GaveUp, Grammar, GrammarBuilder, Machine, NoSentence, Sentence, Verdict, has, part,
-  shares,
+  Feature, GaveUp, Grammar, GrammarBuilder, Machine, Sentence, Verdict, has, part, shares,
 }
 import ../model { Entry }
 import ../samples
-import ../workspace { Tuning, Workspace }
+import ../workspace { Tuning }
 import ./grammar as plain_grammar
 import ./machine as plain_machine
 import ./sentence as plain_sentence
@@ -198,21 +197,14 @@ test "so do grammars whose words have so many readings that the chart is crowded
   compare_languages([compile(entries) else return], seed, rounds: 4)
 }
 
-// The plain version has no second search, by productions.
-test "the search by entries gives up after just as many steps" (seed: u64) {
+test "a search gives up after just as many steps" (seed: u64) {
   var rng = random.new(seed)
   language = compile(samples.course(edit rng, stems: 3)) else return
   max_steps = rng.below(60)
-  var real = Workspace(language.real.syntax, max_steps, Tuning { warm_up: 5 })
-  var plain = plain_machine.Machine(seed, max_steps), real_rng = random.new(seed)
-  category = samples.category_s(language.real)
+  var real = Machine.tuned(seed, max_steps, Tuning { warm_up: 5 })
+  var plain = plain_machine.Machine(seed, max_steps)
   for _ in 0..20 {
-    made = real.generate_by(:entries, language.real, category, 12, edit real_rng)
-        ?.text() catch error {
-      some("{error}")
-    }
-
-    expect (made else "{NoSentence { max_words: 12 }}")
+    expect (real.generate(language.real, "s").text() catch error { "{error}" })
       == (plain.generate(language.plain, "s").text() catch error { "{error}" })
   }
 }

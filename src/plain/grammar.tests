@@ -4,6 +4,7 @@ import ../bytecode { Instruction, Interpreter, Program }
 import ../features { Feature }
 import ../grammar { GrammarError, Part }
 import ./features as plain_features { Symbols, assemble }
+import ./idle { Rules }
 
 internal type CategoryId = index of Tables.categories
 internal type ProductionId = index of Tables.productions
@@ -22,8 +23,8 @@ internal data Category {
   shortest: Int = 0,
 }
 
-// One way to make a category. The words of a category that have the same features are a single
-// production, so that a search tries them all in one attempt.
+// One way to make a category. The words of a category that have the same features, apart from idle
+// ones, are a single production, so that a search tries them all in one attempt.
 internal data Production {
   category: CategoryId,
   code: List<Instruction>,
@@ -60,11 +61,15 @@ internal fn Tables.forms_of(self, spelling: SpellingId) -> List<SpellingId> {
 // A compiled grammar. Nothing can change it, and a copy shares the original's tables.
 pub type Grammar { internal readonly tables: Frozen<Tables> }
 
+// A reading as its author wrote it. Those with the same category and code have the same entry.
+data Word { spelling: SpellingId, category: CategoryId, features: List<Feature>, entry: Int }
+
 // A grammar that's still being written. Words and rules may come in any order, and one that's
 // refused leaves the grammar as it was.
 pub type GrammarBuilder {
   tables: Tables = Tables {},
-  word_productions: Map<(CategoryId, List<Instruction>), ProductionId> = Map(),
+  words: List<Word> = [],
+  entries: Map<(CategoryId, List<Instruction>), Int> = Map(),
   lemma_ids: Map<Text, LemmaId> = Map(),
   interpreter: Interpreter = Interpreter(),
 }
@@ -90,13 +95,9 @@ pub fn GrammarBuilder.add_word(
   }
 
   category_id = @tables.intern_category(category)
-  reading = @word_productions.get_or_insert_by((category_id, code), () => {
-    @tables.add_production(Production { category: category_id, code, kind: :words([]) })
-  })
-
   spelling_id = @tables.intern_spelling(spelling)
-  @tables.spellings[spelling_id].readings.push_unique(reading)
-  if edit @tables.productions[reading].kind is :words(words) { words.push(spelling_id) }
+  entry = @entries.get_or_insert((category_id, code), @entries.size)
+  @words.push(Word { spelling: spelling_id, category: category_id, features, entry })
   @add_form(spelling_id, lemma else spelling)
 }
 
@@ -140,9 +141,29 @@ pub fn GrammarBuilder.add_rule(
 pub fn GrammarBuilder.compile(self) -> Grammar fails GrammarError {
   var tables = @tables
   tables.refuse_cycles()
+  tables.add_words(@words)
   tables.measure()
-  tables.gather_word_sets()
+  tables.gather_word_sets(@words)
   Grammar { tables: Frozen.of(tables) }
+}
+
+fn Tables.add_words(edit self, words: [Word]) {
+  rules = Rules(@productions, @symbols)
+  var known = Map<(CategoryId, List<Instruction>), ProductionId>(), interpreter = Interpreter()
+  for Word { spelling, category, features, .. } in words {
+    kept = rules.without_idle(category, features)
+    code = assemble([kept[..]], edit @symbols, edit interpreter) catch _ {
+      panic("they agreed when there were more of them")
+    }
+
+    reading = known.get_or_insert_by((category, code), () => {
+      @add_production(Production { category, code, kind: :words([]) })
+    })
+
+    if @spellings[spelling].readings.has(reading) { continue }
+    @spellings[spelling].readings.push(reading)
+    if edit @productions[reading].kind is :words(spellings) { spellings.push(spelling) }
+  }
 }
 
 fn Tables.intern_category(edit self, name: Str) -> CategoryId {
@@ -211,16 +232,19 @@ fn fewest_words(parts: [CategoryId], shortest: [Int?]) -> Int? {
   total
 }
 
-fn Tables.gather_word_sets(edit self) {
-  var sets = Map<List<ProductionId>, List<SpellingId>>()
-  for id: SpellingId, spelling in @spellings {
-    sets.get_or_insert(spelling.readings.sorted(), []).push(id)
+fn Tables.gather_word_sets(edit self, words: [Word]) {
+  var entries = List.filled(@spellings.size, List<Int>())
+  for word in words { entries[Int(word.spelling)].push_unique(word.entry) }
+
+  var sets = Map<List<Int>, List<SpellingId>>()
+  for spelling, own in entries {
+    sets.get_or_insert(own.sorted(), []).push(SpellingId(spelling))
   }
 
-  for readings, spellings in sets {
+  for _, spellings in sets {
     id = WordSetId(@word_sets.size)
     @word_sets.push(spellings)
-    for reading in readings {
+    for reading in @spellings[spellings[0]].readings {
       edit known = @categories[@productions[reading].category].word_sets
       if known.last() != id { known.push(id) }
     }
