@@ -1,6 +1,6 @@
 import random { Rng }
 import ../agreement {
-  GaveUp, Grammar, GrammarBuilder, Machine, NoSentence, UnknownCategory, has, part, shares,
+  Feature, GaveUp, Grammar, GrammarBuilder, Machine, NoSentence, UnknownCategory, has, part, shares,
 }
 import ./model { Entry, Model }
 import ./samples
@@ -187,7 +187,7 @@ test "features that no rule can see never cost a search its answer" (seed: u64) 
 }
 
 // A phrase is one of 10,000 names, each with its own gloss, or else it's "the dog".
-fn glossed_names() -> Grammar {
+fn glossed_names(is_carried: Bool) -> Grammar {
   var builder = GrammarBuilder()
   singular = has("num", "sg")
   for n in 0..10_000 {
@@ -198,7 +198,9 @@ fn glossed_names() -> Grammar {
 
   agrees = shares("num", "num")
   builder.add_rule("phrase", "NP", [agrees], [part("the"), part("dog", [agrees])])
-  builder.add_rule("clause", "S", [], [part("NP", [agrees]), part("runs", [agrees])])
+  meaning: List<Feature> = if is_carried { [shares("who", "who")] } else { [] }
+  subject: List<Feature> = if is_carried { [agrees, shares("gloss", "who")] } else { [agrees] }
+  builder.add_rule("clause", "S", meaning, [part("NP", subject), part("runs", [agrees])])
   builder.compile()
 }
 
@@ -208,7 +210,7 @@ fn times_in_2000(grammar: Grammar, text: Str) -> Int {
 }
 
 test "glossed names don't crowd out a rule of their category" {
-  expect 900 <= times_in_2000(glossed_names(), "the dog runs") <= 1_100
+  expect 900 <= times_in_2000(glossed_names(each(false, true)), "the dog runs") <= 1_100
 }
 
 test "a spelling comes up no more often for having many glosses" {
@@ -254,4 +256,71 @@ test "features that no rule mentions change no sentence, and no failure" (seed: 
   var rng = random.new(seed)
   (model, _) = samples.either_grammar(edit rng)
   expect_same_sentences(model, with_notes(model, edit rng), seed)
+}
+
+// How a noun's gloss gets to its sentence.
+type Route = alone | in_a_group
+
+// Only a singular verb has a future, and a sentence takes the glosses of its noun and its verb.
+fn carried_glosses(stems: Int, route: Route, article: [Feature] = []) -> GrammarBuilder {
+  var builder = GrammarBuilder()
+  (subject, prefix) = if route is :alone { ("noun", "") } else { ("NP", "head.") }
+  for num in ["sg", "du", "pl"] {
+    builder.add_word("the-{num}", "article", [has("num", num)])
+    for stem in 0..stems {
+      noun = [has("{prefix}num", num), has("{prefix}gloss", "stem {stem}")]
+      builder.add_word("noun{stem}-{num}", "noun", noun)
+      for tense in ["present", "future"] {
+        if tense == "future" and num != "sg" { continue }
+        verb = [has("num", num), has("tense", tense), has("gloss", "stem {stem}")]
+        builder.add_word("verb{stem}-{num}-{tense}", "verb", verb)
+      }
+    }
+  }
+
+  head = [shares("head", "head")]
+  if route is :in_a_group { builder.add_rule("phrase", "NP", head, [part("noun", head)]) }
+  builder.add_rule(
+    "clause",
+    "S",
+    [shares("who", "who"), shares("does", "does")],
+    [
+      part("article", article.list() + [shares("num", "num")]),
+      part(subject, [shares("{prefix}num", "num"), shares("{prefix}gloss", "who")]),
+      part("verb", [shares("num", "num"), has("tense", "future"), shares("gloss", "does")]),
+    ],
+  )
+
+  builder
+}
+
+test "a gap in a paradigm doesn't make the search give up when rules pass glosses up" {
+  grammar = carried_glosses(20_000, each(Route.all)).compile()
+  var machine = Machine(1)
+  for _ in 0..1_000 {
+    sentence = machine.generate(grammar, "S")
+    expect sentence.word(0) == "the-sg" and sentence.word(1).ends_with("-sg")
+    expect sentence.word(2).ends_with("-sg-future")
+  }
+}
+
+test "glosses that are passed up don't hide that there's no sentence, or add steps" {
+  grammar = carried_glosses(20_000, each(Route.all), [has("num", "du")]).compile()
+  var machine = Machine(1), hasty = Machine(1, max_steps: 20)
+  expect machine.generate(grammar, "S") fails NoSentence { .. }
+  expect hasty.generate(grammar, "S") fails NoSentence { .. }
+}
+
+test "a gloss that's passed up still counts where a rule asks for it" {
+  route = each(Route.all)
+  var builder = carried_glosses(20, route), machine = Machine(1)
+  builder.add_rule("question", "Q", [], [part("S", [has("who", "stem 7")])])
+  grammar = builder.compile()
+  path = if route is :alone { "gloss" } else { "head.gloss" }
+  for _ in 0..50 {
+    sentence = machine.generate(grammar, "Q")
+    expect sentence.word(1) == "noun7-sg"
+    expect machine.judge(sentence, 1, "noun8-sg").text()
+      == "\"noun8-sg\" has {path} = stem 8, but the rule \"question\" gives its S who = stem 7"
+  }
 }
