@@ -1,6 +1,7 @@
 import random { Rng }
 import ../agreement {
-  Feature, GaveUp, Grammar, GrammarBuilder, Machine, NoSentence, UnknownCategory, has, part, shares,
+  Feature, GaveUp, Grammar, GrammarBuilder, Machine, NoSentence, Part, UnknownCategory, group, has,
+  part, shares,
 }
 import ./model { Entry, Model }
 import ./samples
@@ -323,4 +324,67 @@ test "a gloss that's passed up still counts where a rule asks for it" {
     expect machine.judge(sentence, 1, "noun8-sg").text()
       == "\"noun8-sg\" has {path} = stem 8, but the rule \"question\" gives its S who = stem 7"
   }
+}
+
+// Has each rule pass up its parts' notes, or what they've made of them, in any of several ways.
+fn with_notes_carried(model: Model, edit rng: Rng) -> Model {
+  var entries = model.entries
+  for edit entry in entries {
+    is_headed = rng.chance(0.3)
+    for at, edit each_part in entry.parts {
+      from = ["note", "notes", "notes.first", "meaning", "meaning.p0"][rng.below(5)]
+      each_part.features.push(shares(from, "note {at}"))
+      if is_headed and at == 0 and from == "meaning" {
+        entry.features.push(shares("meaning", "note {at}"))
+        break
+      }
+
+      entry.features.push(shares("meaning.p{at}", "note {at}"))
+      if rng.chance(0.2) { entry.features.push(shares("topic{at}", "note {at}")) }
+    }
+  }
+
+  Model { entries }
+}
+
+test "features that rules only carry up change no sentence, and no failure" (seed: u64) {
+  var rng = random.new(seed)
+  (model, _) = samples.either_grammar(edit rng)
+  expect_same_sentences(model, with_notes_carried(with_notes(model, edit rng), edit rng), seed)
+}
+
+// Puts the features of each word without tags in a group, which `depth` rules carry up whole. One
+// more takes out all but the notes.
+fn with_heads(model: Model, depth: Int) -> Model {
+  var entries = model.entries, categories = Set<Text>()
+  for edit entry in entries {
+    if not entry.parts.is_empty() or entry.features.any(feature => feature.value is :tag(_)) {
+      continue
+    }
+
+    categories.add(entry.category)
+    (entry.category, entry.features) = ("{entry.category} 0", [group("head0", entry.features)])
+  }
+
+  tags = ["n", "g", "a", "b", "gloss"].map(name => shares(name, name))
+  for category in categories {
+    for level in 0..depth {
+      parts: List<Part> = [part("{category} {level}", [shares("head{level}", "head")])]
+      features: List<Feature> = [shares("head{level + 1}", "head")]
+      entries.push(Entry { name: "lift", category: "{category} {level + 1}", features, parts })
+    }
+
+    parts: List<Part> = [part("{category} {depth}", [group("head{depth}", tags)])]
+    entries.push(Entry { name: "open", category, features: tags, parts })
+  }
+
+  Model { entries }
+}
+
+test "nor do those that ride up in a group with others that are compared" (seed: u64) {
+  var rng = random.new(seed)
+  (model, _) = samples.either_grammar(edit rng)
+  depth = rng.between(1, 5)
+  noted = with_notes(model, edit rng)
+  expect_same_sentences(with_heads(model, depth), with_heads(noted, depth), seed)
 }
