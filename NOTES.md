@@ -24,6 +24,7 @@
 4. Each wrong choice that I'm offered breaks exactly one agreement.
 5. An explanation names the features that really clash, and where each came from.
 6. A failed attempt allocates nothing, and leaves no mark behind.
+7. Idle features change neither how likely a sentence is, nor whether I get one.
 
 ## Other rules that a user would notice
 - Spellings, names and values are compared byte for byte, so fold a learner's case and accents first.
@@ -36,7 +37,7 @@
   where a word's tags join two features that both have the value, either source may be credited.
 - The generator picks among a category's rules and its different sets of features, and then evenly
   among the spellings that have that set. So a rare form comes up about as often as a common one.
-  Features that no rule mentions don't tell sets apart.
+  Idle features don't tell sets apart.
 - A parse takes no steps for a phrase that the categories around it rule out. Whether a search gives
   up doesn't depend on what the machine remembers.
 - Sentences are drawn independently, so one can come up twice.

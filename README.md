@@ -72,11 +72,17 @@ can word the explanation yourself.
 `NoSentence` means that no sentence is short enough, and `NoWrongChoice` that `max_sentences` (100)
 in a row had nothing to ask. A search that runs past the machine's `max_steps` (ten million) fails
 with `GaveUp`, and never guesses. That took about half a second and 180 MB when it was tried, with
-20 words that could be bracketed in any way, and features that recorded the brackets. Features that
-no rule can see, such as glosses, are never the cause.
+20 words that could be bracketed in any way, and features that recorded the brackets.
+
+A word's feature is *idle* if no rule mentions it, or if rules only carry it from a part up to its
+phrase, alone or inside a group, and nothing gives it a value or ties it to another part's. A gloss
+usually is, even if rules build a sentence's meaning from it. Idle features are left out when the
+grammar is compiled, so they change neither how likely a sentence is, nor the steps that it takes.
+A feature isn't left out if a rule ties it, or a group that it's in, to any other feature of a part,
+or looks for features inside its value, or if the word has a tag of its own under the same top name.
 
 Two things make generating give up although there are sentences to find:
-- A rule can see a feature that differs for each stem, as when it passes glosses up, and an early
+- A feature differs for each stem and isn't left out, as when a rule compares glosses, and an early
   word can lead to a dead end. With 20,000 stems, and a tense that only one number of three had, a
   quarter of the calls gave up, and the average call took over a second.
 - `max_words` is huge, and the rules tend to grow a sentence without end. That took 4 GB when it was
@@ -93,8 +99,7 @@ backtracks over those attempts. Before a word is called wrong, a chart parser lo
 way to read the sentence.
 
 Three things keep it from doing the same work twice:
-- Words are tried as one if they differ only in features that no rule could see, such as a gloss
-  (src/visible.stet).
+- Words are tried as one if they differ only in idle features (src/visible.stet).
 - Each different attempt is run once, and its outcome is remembered (src/memo.stet). Where that
   doesn't pay, the generator uses the scratch marks alone (src/unifier.stet).
 - What a blank needs is found by following its features through the sentence, by steps that are
@@ -120,7 +125,7 @@ bench/main.stet gave these times, for sentences of six or seven words:
 | A million, with a meaning feature for each stem | 0.5 s | 0.7 µs | 2.5 µs |
 
 bench/unusual.stet has the slow cases. A new machine takes 3.5 µs for its first sentence in the
-demo's language, and 10 µs for its first exercise. If a rule can see the course's glosses, no two
+demo's language, and 10 µs for its first exercise. If a rule compares the course's glosses, no two
 stems are alike, and a sentence takes 30 to 45 µs and an exercise 50 to 60 µs.
 
 A blank that has some wrong choices, but fewer than `max_choices`, takes a pass over its whole
@@ -171,9 +176,11 @@ never ends, unless that's stated.
 Where features are tied and the sentence is run again, it's only proved that no clash is found just
 when a reading agrees with what was run. Counting and naming the clashes there is only tested.
 
-**Hiding a feature.** A feature is only marked as hidden if no rule mentions it for that category,
-or gives a value or a tag to a group that it's in, and the word has no tag under the same top name.
-That such a feature never clashes, and that just those are left out, is only tested.
+**Leaving a feature out.** A feature is only marked as idle if the word has no tag under the same top
+name, and no chain of rules can carry it to one that gives it a value or features, or that ties it or
+its group to another feature of a part. That starts from a copy of each rule with its tags merged.
+It's only tested that the copy is faithful, that such a feature never clashes, that every idle
+feature is marked, and that just those are left out.
 
 The compiler ensures that trying a word never alters its dictionary entry, since a grammar's tables
 are frozen.
@@ -189,13 +196,15 @@ On random grammars, these are compared with a slow model that shares none of the
   a clash.
 - In a whole exercise, the answer is the only option that fits the prompt, the others are as many
   wrong choices as were asked for or exist, and each has the clash that `judge` gives it.
-- Words break as many agreements without their hidden features as with them, and adding such
-  features never makes generating give up.
+- Words break as many agreements without their idle features as with them.
 
-src/plain has a plain version of the machine, which hides features in its own way and remembers
-nothing. On
-random grammars, the same seed has to give the same sentences, options and explanations in both.
-test/course.sh checks all that the full course prints against what the plain version printed.
+Adding idle features to a random grammar has to leave each sentence and each failure of `generate`
+as it was, at any limit.
+
+src/plain has a plain version of the machine, which finds idle features in its own way and remembers
+nothing. On random grammars, the same seed has to give the same sentences, options and explanations
+in both. test/course.sh checks all that the full course prints against what the plain version
+printed.
 
 ## What's checked at run time
 These panic if they're false:

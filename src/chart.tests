@@ -41,6 +41,7 @@ test "the features that a parse keeps count against its limit" {
   var builder = GrammarBuilder()
   builder.add_word("a", "word", List.filled_by(100, n => has("all.f{n}", "x")))
   builder.add_rule("lift", "s", [shares("all", "all")], [part("word", [shares("all", "all")])])
+  builder.add_rule("compare", "pair", [], List.filled(2, part("s", [shares("all", "all")])))
   var frugal = Machine(1, max_steps: 100), ample = Machine(1, max_steps: 102)
   expect frugal.parse(builder.compile(), "s", "a") fails GaveUp { max_steps: 100 }
   expect ample.parse(builder.compile(), "s", "a") is not none

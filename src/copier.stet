@@ -1,6 +1,6 @@
 // Copies the result of a successful attempt out of the scratch marks, as a program that rebuilds
 // it. Features come out in a fixed order, so graphs that say the same thing get the same code.
-import ./bytecode { Instruction, Operand, Register }
+import ./bytecode { Instruction, Interpreter, Operand, Program, Register }
 import ./cells { Cell, Cells }
 import ./marks { Marks }
 
@@ -15,22 +15,25 @@ internal type Copier {
 internal fn Copier.new() -> Copier { Copier {} }
 
 // Appends a program with these roots to `code`. A root can't be given a tag, so none of them is
-// reached from another.
+// reached from another. Root 0 comes last, so a part's instructions never refer to a phrase's.
 internal fn Copier.copy_out(edit self, cells: Cells, roots: [Cell], edit code: List<Instruction>) {
   @registers.keep_oldest(0)
   @registers.make_room(cells.size, 0)
   @queue.clear()
-  for at, root in roots { @queue.push((cells.resolve(root), Register(at))) }
 
   var visited = 0, register = Register(roots.size)
-  while @queue.get(visited) is some((cell, group)) {
-    visited += 1
-    cells.list_features(cell, edit @features)
-    for at in 0..@features.size {
-      feature = @features[at]
-      operand = @reach(cells, cells.resolve(feature), register)
-      code.push(Instruction { group, name: cells.name(feature), operand })
-      register += 1
+  for turn in 1..=roots.size {
+    root = if turn < roots.size { turn } else { 0 }
+    @queue.push((cells.resolve(roots[root]), Register(root)))
+    while @queue.get(visited) is some((cell, group)) {
+      visited += 1
+      cells.list_features(cell, edit @features)
+      for at in 0..@features.size {
+        feature = @features[at]
+        operand = @reach(cells, cells.resolve(feature), register)
+        code.push(Instruction { group, name: cells.name(feature), operand })
+        register += 1
+      }
     }
   }
 }
@@ -42,4 +45,15 @@ fn Copier.reach(edit self, cells: Cells, cell: Cell, register: Register) -> Oper
   @registers.set(cell, register)
   @queue.push((cell, register))
   :anything
+}
+
+// Returns code that says the same as a program, in which features that share a value have all
+// that's said of them on one register. The others just refer to that one, or repeat its symbol.
+internal fn merged(program: Program) -> List<Instruction> {
+  var interpreter = Interpreter(), copier = Copier(), code = List<Instruction>()
+  interpreter.make_room(program.size())
+  _ = interpreter.load(program)
+  roots = List.filled_by(program.roots, root => interpreter.register(root))
+  copier.copy_out(interpreter.cells, roots, edit code)
+  code
 }

@@ -1,4 +1,4 @@
-import random
+import random { Rng }
 import ../agreement { Feature, Grammar, group, has, shares }
 import ./model { Entry, Model }
 import ./samples
@@ -40,6 +40,16 @@ fn as_compiled(model: Model, grammar: Grammar) -> Model {
 test "the features that compiling hides never break an agreement, in any tree" (seed: u64) {
   var rng = random.new(seed)
   (model, grammar) = samples.either_grammar(edit rng)
+  expect_same_breakages(model, grammar, edit rng)
+}
+
+test "nor do they where rules carry features a long way before they're compared" (seed: u64) {
+  var rng = random.new(seed)
+  (model, grammar) = samples.relay_grammar(edit rng)
+  expect_same_breakages(model, grammar, edit rng)
+}
+
+fn expect_same_breakages(model: Model, grammar: Grammar, edit rng: Rng) {
   (compiled, spellings) = (as_compiled(model, grammar), model.spellings())
   for _ in 0..20 {
     words = List.filled_by(rng.between(1, 3), _ => spellings[rng.below(spellings.size)])

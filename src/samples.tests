@@ -184,6 +184,55 @@ fn links(edit rng: Rng, roots: Size) -> List<List<Feature>> {
   features
 }
 
+// Returns a grammar whose rules mostly carry features up under other names, and seldom compare one.
+pub fn relay_grammar(edit rng: Rng) -> (Model, Grammar) {
+  categories = ["s", "p", "q", "w"]
+  var model = Model {}
+  for _ in 0..6 {
+    features = ["a.a", "a.b", "b"].filter_map(path => {
+      if rng.chance(0.7) { has(path, any_value(edit rng)) } else { none }
+    })
+
+    model.entries.push(Entry { name: spellings[rng.below(4)], category: "w", features })
+  }
+
+  // Each category has a rule of one part that leads down, and the last two rules may be recursive.
+  paths = ["a", "a", "a", "b", "a.a", "a.b", "b.a"]
+  for number in 0..5 {
+    loop {
+      size = if number < 3 { 1 } else { 2 }
+      var features = List.filled(1 + size, List<Feature>())
+      for tag in 0..rng.between(1, 2) {
+        for root in [Int(rng.chance(0.1)), rng.between(1, size)] {
+          features[root].push(shares(pick(edit rng, paths), "{tag}"))
+        }
+      }
+
+      if number == 0 or rng.chance(0.2) {
+        features[size].push(has(pick(edit rng, paths[3..]), any_value(edit rng)))
+      }
+
+      rank = if number < 3 { number } else { rng.below(3) }
+      parts = List.filled_by(size, at => {
+        part(categories[if number < 3 { rank + 1 } else { rng.between(rank, 3) }], features[1 + at])
+      })
+
+      entry = Entry {
+        name: "rule {number}",
+        category: categories[rank],
+        features: features[0],
+        parts,
+      }
+
+      if (Model { entries: [entry] }).facts([("top", 0)]).broken_agreements() > 0 { continue }
+      model.entries.push(entry)
+      break
+    }
+  }
+
+  (model, compile(model))
+}
+
 // Returns a tangled grammar, whose blanks are mostly replayed, or one like a course's, whose blanks
 // mostly have slots.
 pub fn either_grammar(edit rng: Rng) -> (Model, Grammar) {

@@ -1,27 +1,54 @@
-// Works out which of a word's features a rule could ever look at. The others, such as a gloss,
-// can't clash with anything, so words that differ only in those are tried as one.
+// Works out which of a word's features a rule could ever compare. The others are *idle*: no rule
+// mentions them, or rules only carry them up from a part to its phrase. They can't clash with
+// anything, so words that differ only in those are one production.
 part proofs/visible
 
-import ./bytecode { Instruction, Operand, Program, Register }
+import ./bytecode { Instruction, Program, Register }
 import ./cells { Symbol }
+import ./copier { merged }
 import ./syntax { CategoryId, Production }
 
+// Something that a rule does with a feature of one of its parts, other than carrying it up.
+type Use =
+  // It's tied to another feature of a part, or is in a group that is.
+  | tied
+  | given_a_value
+  // It has features, which are the children of this node.
+  | opened(Int)
+
+// The uses of a feature, by the rules that it's in and all those that it can be carried up to.
+type Sight = Set<Use>
+
+// A phrase has `node` as this feature of `group`, so it gets the uses of that feature.
+data Carry { group: Int, name: Symbol, node: Int }
+
 // The paths that rules mention in their parts, as a tree for each category. A category's number is
-// its tree's root.
+// its tree's root. Each feature that a rule gives to its phrase has a node too, outside the trees.
 internal type Mentions {
   children: Map<(Int, Symbol), Int> = Map(),
-  // Whether a rule gives this path a value or a tag, so that all that's under it matters too.
-  is_whole: List<Bool>,
+  sights: List<Sight>,
+  carries: List<Carry> = [],
 }
 
 internal fn Mentions.new(categories: Size, rules: [Production]) -> Mentions {
-  claim every rule in rules { result.covers(rule) }
+  Mentions.of_merged(categories, rules.map(rule => Production {
+    ..rule,
+    code: merged(rule.program()),
+  }))
+}
 
-  var mentions = Mentions { is_whole: List.filled(categories, false) }
+fn Mentions.of_merged(categories: Size, rules: [Production]) -> Mentions {
+  claim result.covers_all(rules)
+
+  var mentions = Mentions { sights: List.filled(categories, Sight()) }
   for rule in rules { mentions.add(rule) }
+  while mentions.carry_uses() {}
 
   mentions
 }
+
+// Where one of a rule's registers is.
+data Place { node: Int, is_in_part: Bool }
 
 fn Mentions.add(edit self, rule: Production) {
   claim @covers(rule)
@@ -29,46 +56,103 @@ fn Mentions.add(edit self, rule: Production) {
     if (old self).covers(other) { @covers(other) }
   }
 
-  var nodes: List<Int?> = [none]
-  for category in rule.parts { nodes.push(Int(category)) }
+  var places = List.filled_by(1 + rule.parts.size, root => {
+    Place { node: Int(rule.root_category(root)), is_in_part: root > 0 }
+  })
+
   for at, instruction in rule.code {
-    invariant @extends(old self) and @has_paths(rule, nodes, at)
+    invariant @extends(old self) and @has_places(rule, places, at)
 
-    nodes.push(nodes[instruction.group].map(group => @child(group, instruction.name)))
-  }
+    is_in_part = places[instruction.group].is_in_part
+    node = if is_in_part {
+      @add_mention(instruction, places)
+    } else {
+      @add_carry(instruction, places)
+    }
 
-  for register, is_tied in tied_registers(rule.program()) {
-    invariant @has_pins(rule, nodes, register)
-
-    node = nodes[register] else continue
-    at = register - rule.program().roots
-    if is_tied or (at >= 0 and rule.code[at].operand is :symbol(_)) { @is_whole[node] = true }
+    places.push(Place { node, is_in_part })
   }
 }
 
-fn Mentions.child(edit self, group: Int, name: Symbol) -> Int {
-  claim @extends(old self) and @children.get((group, name)) == result
+// Notes what an instruction does with a part's feature, and returns that feature's node.
+fn Mentions.add_mention(edit self, instruction: Instruction, places: [Place]) -> Int {
+  claim @extends(old self) and @has_mention(instruction, places, result)
 
-  node = @children.get_or_insert((group, name), @is_whole.size)
-  if node == @is_whole.size { @is_whole.push(false) }
+  group = places[instruction.group].node
+  node = @children.get_or_insert((group, instruction.name), @sights.size)
+  if node == @sights.size { @sights.push(Sight()) }
+  @note(group, :opened(group))
+  match instruction.operand {
+    :anything => {}
+    :symbol(_) => @note(node, :given_a_value)
+    :same_as(other) => {
+      @note(node, :tied)
+      @note(places[other].node, :tied)
+    }
+  }
+
   node
 }
 
-// Says of each register whether it has a tag.
-fn tied_registers(program: Program) -> List<Bool> {
-  claim result.size == program.size()
-  claim every register, is_tied in result {
-    is_tied or not has_tag(program.code, program.roots, register)
+// Notes what an instruction puts in a rule's phrase, and returns its node.
+fn Mentions.add_carry(edit self, instruction: Instruction, places: [Place]) -> Int {
+  claim @extends(old self) and @has_carry(instruction, places, result)
+
+  node = if instruction.operand is :same_as(other) { places[other].node } else { @sights.size }
+  if node == @sights.size { @sights.push(Sight()) }
+  @carries.push(Carry { group: places[instruction.group].node, name: instruction.name, node })
+  node
+}
+
+fn Mentions.note(edit self, node: Int, use: Use) {
+  claim @extends(old self) and @has_use(node, use)
+
+  @sights[node].add(use)
+}
+
+// Gives what's carried the uses of where it goes, and returns whether any of those were new.
+fn Mentions.carry_uses(edit self) -> Bool {
+  claim @extends(old self) and (result or @is_settled())
+
+  var has_changed = false
+  for at in 0..@carries.size {
+    invariant @extends(old self)
+    invariant has_changed
+      or (identical(self, old self) and every carry in @carries[..at] { @has_carried(carry) })
+
+    missing = @missing_uses(@carries[at])
+    if missing.is_empty() { continue }
+    for use in missing { @note(@carries[at].node, use) }
+    has_changed = true
   }
 
-  var is_tied = List.filled(program.size(), false)
-  for at, instruction in program.code {
-    :same_as(other) = instruction.operand else continue
-    is_tied[program.roots + at] = true
-    is_tied[other] = true
+  has_changed
+}
+
+fn Mentions.missing_uses(self, carry: Carry) -> Sight {
+  claim if result.is_empty() { @has_carried(carry) }
+
+  @look(@sights[carry.group], carry.name).difference(@sights[carry.node])
+}
+
+// Returns the sight of one of a group's features.
+fn Mentions.look(self, group: Sight, name: Symbol) -> Sight {
+  claim every outer in group {
+    every inner: Use {
+      if @leads_to(outer, name, inner) { result.has(inner) }
+    }
   }
 
-  is_tied
+  var sight = Sight()
+  for use in group {
+    match use {
+      :tied => sight.add(:tied)
+      :given_a_value => {}
+      :opened(parent) => sight.add_all(@sights[@children.get((parent, name)) else continue])
+    }
+  }
+
+  sight
 }
 
 // The instructions of a word that matter, and which of the word's values they have.
@@ -80,6 +164,7 @@ internal type Visible {
 }
 
 // Keeps one of a word's features, after the groups that it's in, and returns its new register.
+// allow(may-not-terminate): an instruction only refers to the registers before its own.
 fn Visible.keep(edit self, word: [Instruction], register: Int) -> Register {
   if @registers[register] is some(kept) { return kept }
   var instruction = word[register - 1]
@@ -90,17 +175,15 @@ fn Visible.keep(edit self, word: [Instruction], register: Int) -> Register {
   Register(@code.size)
 }
 
-type Sight = hidden | partly(Int) | wholly
-
-// Returns the code that a word would have if its hidden features had never been written. A group is
+// Returns the code that a word would have if its idle features had never been written. A group is
 // only kept along with something in it, or a gloss could still set a word apart by its group.
 internal fn Mentions.visible(self, category: CategoryId, code: [Instruction]) -> Visible {
-  sights = @sights(category, code)
+  sights = @sights_of_word(category, code)
   var visible = Visible { registers: [0] }, value_count = 0
   visible.registers.grow_by(code.size, none)
   for at, instruction in code {
     is_value = instruction.operand is :symbol(_)
-    if sights[1 + at] is :wholly or (is_value and sights[1 + at] is :partly(_)) {
+    if sights[1 + at].has(:tied) or (is_value and not sights[1 + at].is_empty()) {
       _ = visible.keep(code, 1 + at)
       if is_value { visible.values.push(value_count) }
     }
@@ -108,21 +191,27 @@ internal fn Mentions.visible(self, category: CategoryId, code: [Instruction]) ->
     if is_value { value_count += 1 }
   }
 
+  // A group clashes with a value even if all that it holds is idle. It's then given one feature
+  // that says nothing, and is the same for every word.
+  for Instruction { group, .. } in code {
+    if visible.registers[group] is none and sights[group].has(:given_a_value) {
+      kept = visible.keep(code, group)
+      visible.code.push(Instruction { group: kept, name: code[group - 1].name, operand: :anything })
+    }
+  }
+
   visible
 }
 
-// Says how much the rules can see of each of a word's registers.
-fn Mentions.sights(self, category: CategoryId, code: [Instruction]) -> List<Sight> {
+// Returns the sight of each of a word's registers.
+fn Mentions.sights_of_word(self, category: CategoryId, code: [Instruction]) -> List<Sight> {
   claim result.size == 1 + code.size
 
-  // A feature is only hidden if no rule can reach it, whether by its own path or by a tag.
+  // A feature is only out of sight if no rule can compare it, however far it's carried.
   claim every register, sight in result {
-    if sight is :hidden {
-      not is_near_tag(code, register) and every rule: Production {
-        if @covers(rule) {
-          not mentions(rule, category, code, register)
-            and not is_pinned(rule, category, code, register)
-        }
+    if sight.is_empty() {
+      not is_near_tag(code, register) and every rules: List<Production> {
+        if @covers_all(rules) { not is_compared_in_word(rules, category, code, register, []) }
       }
     }
   }
@@ -141,31 +230,39 @@ fn Mentions.sights(self, category: CategoryId, code: [Instruction]) -> List<Sigh
     if is_tied[1 + at] { tied_names.add(top_names[at]) }
   }
 
-  var sights: List<Sight> = [:partly(Int(category))]
+  var sights: List<Sight> = [@sights[Int(category)]]
+  proof root_is_sound(self, category, code, sights[0])
   for at, instruction in code {
     invariant sights.size == 1 + at
-
-    invariant every rule: Production {
-      every nodes: List<Int?> {
-        if @has_tree(rule, nodes) {
-          every register, sight in sights { is_sound(sight, rule, nodes, category, code, register) }
-        }
-      }
+    invariant every register, sight in sights {
+      @is_sound(sight, category, code, register)
+        and (not is_near_tag(code, register) or sight.has(:tied))
     }
 
-    is_forced = tied_names.has(top_names[at])
-    sights.push(
-      if is_forced { :wholly } else { @look(sights[instruction.group], instruction.name) }
-    )
+    var sight = @look(sights[instruction.group], instruction.name)
+    if tied_names.has(top_names[at]) { sight.add(:tied) }
+    proof feature_is_sound(self, category, code, at, sights[instruction.group], sight)
+    sights.push(sight)
   }
 
   sights
 }
 
-fn Mentions.look(self, group: Sight, name: Symbol) -> Sight {
-  :partly(parent) = group else return group
-  node = @children.get((parent, name)) else return :hidden
-  if @is_whole[node] { :wholly } else { :partly(node) }
+// Says of each register whether it has a tag.
+fn tied_registers(program: Program) -> List<Bool> {
+  claim result.size == program.size()
+  claim every register, is_tied in result {
+    is_tied or not has_tag(program.code, program.roots, register)
+  }
+
+  var is_tied = List.filled(program.size(), false)
+  for at, instruction in program.code {
+    :same_as(other) = instruction.operand else continue
+    is_tied[program.roots + at] = true
+    is_tied[other] = true
+  }
+
+  is_tied
 }
 
 spec fn has_tag(code: [Instruction], roots: Int, register: Int) -> Bool {
@@ -192,45 +289,67 @@ spec fn is_near_tag(code: [Instruction], register: Int) -> Bool {
   }
 }
 
-// Whether a rule's register is in a part of this category, at the path of a word's register.
-spec fn is_same_path(
-  rule: Production,
-  theirs: Int,
+// Whether the rules can compare what's at a path under one of a word's registers.
+spec fn is_compared_in_word(
+  rules: [Production],
   category: CategoryId,
   code: [Instruction],
-  ours: Int,
+  register: Int,
+  path: [Symbol],
 ) -> Bool {
-  decreases ours
+  decreases register
 
-  if ours == 0 { return rule.parts.get(theirs - 1) == category }
-  their_step = rule.code.get(theirs - 1 - rule.parts.size) else return false
-  our_step = code.get(ours - 1) else return false
-  their_step.name == our_step.name
-    and our_step.group < ours
-    and is_same_path(rule, their_step.group, category, code, our_step.group)
+  if register == 0 {
+    return any steps: Int { is_compared(rules, category, path, steps) }
+  }
+
+  step = code.get(register - 1) else return false
+  step.group < register
+    and is_compared_in_word(rules, category, code, step.group, [step.name] + path)
 }
 
-spec fn mentions(rule: Production, category: CategoryId, code: [Instruction], ours: Int) -> Bool {
-  any theirs: Register { is_same_path(rule, theirs, category, code, ours) }
+// Whether a path of a category can be followed, within this many steps, to a rule that compares it.
+spec fn is_compared(rules: [Production], category: CategoryId, path: [Symbol], steps: Int) -> Bool {
+  decreases steps
+
+  steps > 0 and any rule in rules {
+    any at, wanted in rule.parts {
+      wanted == category and is_compared_at(rules, rule, 1 + at, path, steps - 1)
+    }
+  }
 }
 
-// Whether a rule gives a value or a tag to a word's feature, or to a group that it's in.
-spec fn is_pinned(rule: Production, category: CategoryId, code: [Instruction], ours: Int) -> Bool {
-  decreases ours
+// The same, for a path under a rule's register. It's followed into a part, and out of a phrase.
+spec fn is_compared_at(
+  rules: [Production],
+  rule: Production,
+  register: Int,
+  path: [Symbol],
+  steps: Int,
+) -> Bool {
+  decreases steps
 
-  step = code.get(ours - 1) else return false
-  (any theirs: Register {
-    is_same_path(rule, theirs, category, code, ours) and pins(rule, theirs)
-  }) or (step.group < ours and is_pinned(rule, category, code, step.group))
+  if steps <= 0 { return false }
+  if register == 0 { return is_compared(rules, rule.category, path, steps - 1) }
+  any at, step in rule.code {
+    filled = 1 + rule.parts.size + at
+    is_about_it = register == filled or (step.operand is :same_as(other) and register == other)
+    if not is_in_a_part(rule, step.group) {
+      is_about_it and is_compared_at(rules, rule, step.group, [step.name] + path, steps - 1)
+    } else {
+      (is_about_it and step.operand is :same_as(_))
+        or (is_about_it and step.operand is :symbol(_) and path.is_empty())
+        or (step.group == register
+          and (path.is_empty()
+            or (path[0] == step.name
+              and is_compared_at(rules, rule, filled, path[1..], steps - 1))))
+    }
+  }
 }
 
-spec fn pins(rule: Production, register: Int) -> Bool {
-  roots = 1 + rule.parts.size
-  has_tag(rule.code, roots, register)
-    or rule.code.get(register - roots)?.operand is some(:symbol(_))
-}
+spec fn is_in_a_part(rule: Production, register: Int) -> Bool {
+  decreases register
 
-// Whether the trees have all that a rule mentions.
-internal spec fn Mentions.covers(self, rule: Production) -> Bool {
-  any nodes: List<Int?> { @has_tree(rule, nodes) }
+  step = rule.code.get(register - 1 - rule.parts.size) else return register > 0
+  step.group < register and is_in_a_part(rule, step.group)
 }

@@ -132,6 +132,12 @@ test "grammars like a course's get the plain version's answers" (seed: u64) {
   compare_languages([language], seed, rounds: 5)
 }
 
+test "so do grammars whose rules mostly carry features up" (seed: u64) {
+  var rng = random.new(seed)
+  language = compile(samples.relay_grammar(edit rng).0.entries) else panic("it has compiled once")
+  compare_languages([language], seed, rounds: 5)
+}
+
 test "so do grammars with many words of each kind" (seed: u64) {
   var rng = random.new(seed), entries = List<Entry>()
   has_glosses = rng.chance(0.7)

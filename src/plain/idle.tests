@@ -1,5 +1,5 @@
 // Leaves a word's idle features out, by following each one's path through the cells of the rules.
-import ../../agreement { Feature }
+import ../../agreement { Feature, group }
 import ../bytecode { Interpreter }
 import ../cells { Cell, Cells }
 import ./features { Symbols }
@@ -11,12 +11,15 @@ internal type Rules {
   features: Map<(Cell, Text), Cell> = Map(),
   values: Set<Cell> = Set(),
   groups: Set<Cell> = Set(),
-  // The cells that there's more than one way to, or that have a value.
+  // The cells that there's more than one way to from a rule's parts.
   tied: Set<Cell> = Set(),
+  // For each cell of a phrase, those that it can be merged with in the rules above it.
+  above: Map<Cell, Set<Cell>> = Map(),
 }
 
 internal fn Rules.new(productions: [Production], symbols: Symbols) -> Rules {
   var rules = Rules {}, interpreter = Interpreter(), seen = Set<Cell>()
+  var phrases = List<(Cell, CategoryId)>()
   for rule in productions {
     interpreter.make_room(rule.program().size())
     phrase = interpreter.load(rule.program())
@@ -26,11 +29,24 @@ internal fn Rules.new(productions: [Production], symbols: Symbols) -> Rules {
       rules.tied.extend(rules.explore(interpreter.cells, symbols, root, edit seen))
     }
 
-    rules.tied.extend(rules.explore(interpreter.cells, symbols, phrase, edit seen))
+    _ = rules.explore(interpreter.cells, symbols, phrase, edit seen)
+    phrases.push((phrase, rule.category))
   }
 
-  rules.tied.add_all(rules.values)
-  rules
+  for cell in seen { rules.above[cell] = Set() }
+  for (phrase, category) in phrases {
+    rules.above[phrase] = Set.of(rules.parts.get(category) else [])
+  }
+
+  loop {
+    before = copy rules.above
+    for (outer, name), inner in copy rules.features {
+      met = rules.step(rules.above[outer].keys(), name)
+      rules.above[inner].extend(met)
+    }
+
+    if rules.above == before { return rules }
+  }
 }
 
 // Notes all that's under a root, and returns the cells there that had been seen before.
@@ -71,17 +87,38 @@ fn Rules.met_by(self, category: CategoryId, path: Str) -> List<Cell> {
 }
 
 fn Rules.step(self, cells: [Cell], name: Str) -> List<Cell> {
-  cells.filter_map(cell => if @tied.has(cell) { cell } else { @features.get((cell, Text(name))) })
+  var met = Set.of(cells.filter(cell => @tied.has(cell)))
+  for cell in cells {
+    inner = @features.get((cell, Text(name))) else continue
+    met.add(inner)
+    met.add_all(@above[inner])
+  }
+
+  met.keys()
 }
 
 internal fn Rules.without_idle(self, category: CategoryId, written: [Feature]) -> List<Feature> {
   all = flatten(written, "")
   tagged = all.filter(feature => feature.value is :tag(_)).map(feature => top_name(feature))
-  all.filter(feature => {
+  var kept = all.filter(feature => {
     tagged.has(top_name(feature)) or @met_by(category, feature.path).any(cell => {
       @tied.has(cell) or (feature.value is :symbol(_) and (@values.has(cell) or @groups.has(cell)))
     })
   })
+
+  // A group that a rule gives a value to has to stay a group.
+  for feature in all {
+    names = feature.path.split('.').list()
+    for count in 1..names.size {
+      path = names[..count].join(".")
+      if kept.any(other => other.path.starts_with("{path}.")) { continue }
+      if @met_by(category, path).any(cell => @values.has(cell)) {
+        kept.push(group("{path}.{names[count - 1]}", []))
+      }
+    }
+  }
+
+  kept
 }
 
 // Gives each feature its whole path, so that the only groups left are empty.
