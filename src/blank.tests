@@ -1,5 +1,5 @@
 import random
-import ../agreement { GrammarBuilder, Machine, group, has, part, shares }
+import ../agreement { Feature, GrammarBuilder, Machine, group, has, part, shares }
 import ./model { Model }
 import ./samples
 
@@ -17,7 +17,7 @@ test judged {
   "this dog runs", 2, "cat"    => `it isn't of the category "verb"`
   "this dog runs", 2, "Runs"   => "it isn't in the dictionary"
   "these dogs run", 2, "runs"  => `"runs" has agreement.number = singular, but "dogs" has agreement.number = plural`
-  "the sheep runs", 0, "these" => `"these" has agreement.number = plural, but "sheep" has agreement.number = singular`
+  "the sheep runs", 0, "these" => `"these" has agreement.number = plural, but "runs" has agreement.number = singular`
   "I see her", 2, "she"        => `"she" has case = subject, but the rule "transitive clause" gives its phrase case = object`
 }
 
@@ -84,6 +84,84 @@ test "the chosen word is named first, even if its value reaches the clash throug
   var machine = Machine(1)
   expect machine.judge(machine.generate(builder.compile(), "s"), 0, "bad").text()
     == `"bad" has a = x, but the rule "r" gives its word c = y`
+}
+
+test "a clash blames the word that insists, whatever the machine judged before" {
+  var machine = Machine(1)
+  dog = machine.parse(samples.sheep(), "S", "this dog runs") else panic("it's good English")
+  sheep = machine.parse(samples.sheep(), "S", "this sheep runs") else panic("it's good English")
+  expect machine.judge(dog, 0, "these").text() == `"these" has num = pl, but "dog" has num = sg`
+  expect machine.judge(sheep, 0, "these").text() == `"these" has num = pl, but "runs" has num = sg`
+  expect machine.judge(sheep, 2, "run").text() == `"run" has num = pl, but "this" has num = sg`
+}
+
+fn german(text: Str) -> Sentence {
+  var builder = GrammarBuilder(), machine = Machine(1)
+  (m, f, sg, pl) = (has("gen", "m"), has("gen", "f"), has("num", "sg"), has("num", "pl"))
+  (nom, dat) = (has("case", "nom"), has("case", "dat"))
+  builder.add_word("der", "article", [m, nom, sg])
+  builder.add_word("der", "article", [f, dat, sg])
+  builder.add_word("die", "article", [f, nom, sg])
+  builder.add_word("die", "article", [nom, pl])
+  builder.add_word("dem", "article", [m, dat, sg])
+  builder.add_word("Hund", "noun", [m, sg])
+  builder.add_word("Katze", "noun", [f, sg])
+  builder.add_word("Katzen", "noun", [f, pl])
+  builder.add_word("schlaeft", "verb", [sg])
+  (num, gen) = (shares("num", "num"), shares("gen", "gen"))
+  parts = [part("article", [num, gen, nom]), part("noun", [num, gen]), part("verb", [num])]
+  builder.add_rule("clause", "S", [], parts)
+  machine.parse(builder.compile(), "S", text) else panic("it's good German")
+}
+
+test "an article that could be plural isn't blamed for a plural noun" {
+  var machine = Machine(1)
+  sentence = german("die Katze schlaeft")
+  expected = `"Katzen" has num = pl, but "schlaeft" has num = sg`
+  expect machine.judge(sentence, 1, "Katzen").text() == expected
+  expect machine.wrong_choices(sentence, 1).any(choice => choice.clash.text() == expected)
+}
+
+test "the nearest word is blamed if none insists, and a rule ahead of any" {
+  var machine = Machine(1)
+  sentence = german("der Hund schlaeft")
+  expect machine.judge(sentence, 1, "Katze").text() == `"Katze" has gen = f, but "der" has gen = m`
+  expect machine.judge(sentence, 0, "dem").text()
+    == `"dem" has case = dat, but the rule "clause" gives its article case = nom`
+}
+
+// Puts a plural in place of "one" in "one near far". "near" is read as the first of its readings.
+fn blamed(first: [Feature], second: [Feature], second_category: Str = "near") -> Text {
+  var builder = GrammarBuilder(), machine = Machine(1)
+  builder.add_word("one", "blank", [has("a.num", "sg")])
+  builder.add_word("many", "blank", [has("a.num", "pl")])
+  builder.add_word("near", "near", first)
+  builder.add_word("near", second_category, second)
+  builder.add_word("far", "far", [has("a.num", "sg")])
+  parts = ["blank", "near", "far"].map(category => part(category, [shares("a.num", "num")]))
+  builder.add_rule("row", "s", [], parts)
+  sentence = machine.parse(builder.compile(), "s", "one near far") else panic("all are singular")
+  :clashes([clash]) = machine.judge(sentence, 0, "many") else panic("it breaks one agreement")
+  :word(_, spelling) = clash.second.source else panic("no rule states a value")
+  spelling
+}
+
+test "a word insists if none of its readings of that category can take the chosen value" {
+  singular = [has("a.num", "sg")]
+  expect blamed(singular, [has("a.num", "pl")]) == "far"
+  expect blamed(singular, []) == "far"
+  expect blamed(singular, [group("a.num", [])]) == "far"
+  expect blamed(singular, [has("a.num", "du")]) == "near"
+  expect blamed(singular, [has("a.num.kind", "mass")]) == "near"
+  expect blamed(singular, [has("a", "none")]) == "near"
+  expect blamed(singular, [has("b", "du"), shares("b", "t"), shares("a.num", "t")]) == "near"
+  expect blamed(singular, [has("a.num", "pl")], second_category: "far") == "near"
+}
+
+test "a word can insist at a path that only its own tag brings into the agreement" {
+  tagged = [has("b", "sg"), shares("b", "t"), shares("a.num", "t")]
+  expect blamed(tagged, [has("b", "du"), has("a.num", "du")]) == "near"
+  expect blamed(tagged, [has("b", "pl"), has("a.num", "pl")]) == "far"
 }
 
 test "a verdict agrees with the model, and each clash is real" (seed: u64) {

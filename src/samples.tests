@@ -361,3 +361,17 @@ pub fn english() -> Grammar {
   )
   builder.compile()
 }
+
+// A smaller scrap, whose only feature is a number.
+pub fn sheep() -> Grammar {
+  var builder = GrammarBuilder()
+  builder.add_word("dog", "noun", [has("num", "sg")])
+  for (category, one, many) in [("article", "this", "these"), ("noun", "sheep", "sheep"), ("verb", "runs", "run")] {
+    builder.add_word(one, category, [has("num", "sg")])
+    builder.add_word(many, category, [has("num", "pl")])
+  }
+
+  parts = ["article", "noun", "verb"].map(category => part(category, [shares("num", "num")]))
+  builder.add_rule("clause", "S", [], parts)
+  builder.compile()
+}
