@@ -176,6 +176,12 @@ test "so do the verdicts in a grammar like a course's" (seed: u64) {
   expect_verdicts(model, grammar, rng.sample(model.spellings(), 4), seed)
 }
 
+test "so do they where several words state a value, and only some insist" (seed: u64) {
+  var rng = random.new(seed)
+  (model, grammar) = samples.ambiguous_grammar(edit rng)
+  expect_verdicts(model, grammar, samples.spellings, seed)
+}
+
 fn expect_verdicts(model: Model, grammar: Grammar, words: [Text], seed: u64) {
   var machine = Machine(seed)
   generated = machine.generate(grammar, "s", 4) catch _ { return }

@@ -241,6 +241,44 @@ fn Model.explains(self, tree: Tree, position: Int, clashes: [Clash]) -> Bool {
     and named.all(labels => not labels.is_empty())
     and broken.all(label => named.any(labels => labels.has(label)))
     and clashes.all(clash => is_from(clash.first, position) or not is_from(clash.second, position))
+    and clashes.all(clash => @blames_rightly(tree, position, clash))
+}
+
+// Whether a value that clashes with the chosen word's is credited to a rule if one states it, or
+// else to the nearest word that insists, or else to the nearest that states it.
+fn Model.blames_rightly(self, tree: Tree, position: Int, clash: Clash) -> Bool {
+  (some(chosen), some(needed)) = (clash.first.value, clash.second.value) else return true
+  if not is_from(clash.first, position) { return true }
+
+  (labels, leaves) = (@facts(tree).labels(), @leaves(tree))
+  @agreements_named(tree, clash).any(label => {
+    var stating = List<(Int, Text)>()
+    for at, (node, number) in tree {
+      for (path, value) in @facts([(node, number)]).values {
+        if value != needed or labels[path] != label { continue }
+        place = leaves.find(at) else return clash.second.source is :rule(_, _)
+        if place != position { stating.push((place, path.trim_prefix("{node}."))) }
+      }
+    }
+
+    insisting = stating.filter(((place, path)) => @insists(tree[leaves[place]].1, path, chosen))
+    suspects = if insisting.is_empty() { stating } else { insisting }
+
+    // If there are none, the chosen word states both values.
+    (nearest, _) =
+      suspects.min_by(((place, _)) => ((place - position).abs(), place)) else return true
+    is_from(clash.second, nearest) and suspects.has((nearest, clash.second.path))
+  })
+}
+
+// Whether no reading with this entry's spelling and category can have this value at this path.
+fn Model.insists(self, number: Int, path: Str, value: Str) -> Bool {
+  Entry { name, category, .. } = @entries[number]
+  @entries.filter(entry => entry.name == name and entry.category == category).all(reading => {
+    var facts = Facts {}
+    facts.add([("word", reading.features + [Feature { path, value: :symbol(value) }])])
+    facts.broken_agreements() > 0
+  })
 }
 
 fn is_from(side: Side, position: Int) -> Bool { side.source is :word(at, _) and at == position }

@@ -1,7 +1,7 @@
 // Grammars for tests. The random ones have so few names that their features often overlap, clash
 // and contain themselves.
 import random { Rng }
-import ../agreement { Feature, Grammar, GrammarBuilder, Sentence, group, has, part, shares }
+import ../agreement { Feature, Grammar, GrammarBuilder, Part, Sentence, group, has, part, shares }
 import ./bytecode { Instruction }
 import ./features { Assembler, Symbols }
 import ./model { Entry, Model, Tree }
@@ -233,6 +233,43 @@ pub fn relay_grammar(edit rng: Rng) -> (Model, Grammar) {
   (model, compile(model))
 }
 
+// Returns a grammar in which four words share a value, and most of them can be read in several
+// ways.
+pub fn ambiguous_grammar(edit rng: Rng) -> (Model, Grammar) {
+  var model = Model {}
+  has_tags = rng.chance(0.5)
+  for name in spellings {
+    for category in ["v", "w"] {
+      for _ in 0..rng.between(1, 2) {
+        (value, other) = (pick(edit rng, ["x", "y", "z"]), pick(edit rng, ["x", "y", "z"]))
+        features: List<Feature> = match rng.below(if has_tags { 16 } else { 13 }) {
+          0 => [has("b", value)]
+          1 => [has(pick(edit rng, ["a", "a.n.n"]), value)]
+          13 => [has("b", value), shares("b", "t"), shares("a.n", "t")]
+          14 => [has("a.n", value), shares("a.g", "t"), shares("a.n", "t")]
+          15 => [has("b", value), has("a.n", value), shares("b", "t"), shares("a.n", "t")]
+          else => [has("a.n", value), has(pick(edit rng, ["a.g", "b", "b"]), other)]
+        }
+
+        model.entries.push(Entry { name, category, features })
+      }
+    }
+  }
+
+  for (category, inner) in [("p", "w"), ("q", "p"), ("s", "q")] {
+    features: List<Feature> = [shares(pick(edit rng, ["a", "a.n"]), "t")]
+    var parts: List<Part> = [part(pick(edit rng, ["v", "w"]), features), part(inner, features)]
+    if rng.chance(0.1) {
+      parts[0].features.push(has(pick(edit rng, ["a.n", "a.g"]), "x"))
+    }
+
+    rng.shuffle(edit parts)
+    model.entries.push(Entry { name: "rule {category}", category, features, parts })
+  }
+
+  (model, compile(model))
+}
+
 // Returns a tangled grammar, whose blanks are mostly replayed, or one like a course's, whose blanks
 // mostly have slots.
 pub fn either_grammar(edit rng: Rng) -> (Model, Grammar) {
@@ -366,7 +403,11 @@ pub fn english() -> Grammar {
 pub fn sheep() -> Grammar {
   var builder = GrammarBuilder()
   builder.add_word("dog", "noun", [has("num", "sg")])
-  for (category, one, many) in [("article", "this", "these"), ("noun", "sheep", "sheep"), ("verb", "runs", "run")] {
+  for (category, one, many) in [
+    ("article", "this", "these"),
+    ("noun", "sheep", "sheep"),
+    ("verb", "runs", "run"),
+  ] {
     builder.add_word(one, category, [has("num", "sg")])
     builder.add_word(many, category, [has("num", "pl")])
   }

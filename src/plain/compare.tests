@@ -138,6 +138,12 @@ test "so do grammars whose rules mostly carry features up" (seed: u64) {
   compare_languages([language], seed, rounds: 5)
 }
 
+test "so do grammars in which only some words insist" (seed: u64) {
+  var rng = random.new(seed)
+  (model, _) = samples.ambiguous_grammar(edit rng)
+  compare_languages([compile(model.entries) else panic("it has compiled once")], seed, rounds: 3)
+}
+
 test "so do grammars with many words of each kind" (seed: u64) {
   var rng = random.new(seed), entries = List<Entry>()
   has_glosses = rng.chance(0.7)
