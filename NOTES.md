@@ -7,12 +7,6 @@
 - **What does it mean for a reading to "fit"?** It's taken as widely as a learner would: the words
   make a sentence under any reading of any of them, and by any rules. So "run" isn't a wrong choice
   in "the sheep runs", although that sentence was made with one sheep.
-- **Should a clash blame a word that could be read another way?** It's explained by the reading that
-  the sentence was made with. So "these" in "___ sheep runs" is said to clash with "sheep", although
-  "these sheep" is good, and "runs" is what rules it out. And a sentence that's stored as text and
-  parsed again may get another reading: in the benchmark's course, 2% of the wrong choices are then
-  explained differently, and 6 in 300,000 by two clashes. The alternative is to blame a word that
-  has no reading that would do, which changes the explanations that a seed gives.
 - **What should a word of another category be told, if that category could stand there?** In place
   of "she" in "she runs", "Ann" fits, but "dogs" is only told that it isn't a pronoun. The
   alternative is to look for the closest tree by any rules, and name the clash of number.
@@ -25,6 +19,8 @@
 5. An explanation names the features that really clash, and where each came from.
 6. A failed attempt allocates nothing, and leaves no mark behind.
 7. Idle features change neither how likely a sentence is, nor whether I get one.
+8. A clash of plain values never blames a word that doesn't insist, when another that states the same
+   value in that agreement does.
 
 ## Other rules that a user would notice
 - Spellings, names and values are compared byte for byte, so fold a learner's case and accents first.
@@ -33,8 +29,8 @@
 - A wrong choice always has a reading of the blank's own category.
 - A clash is explained against the sentence as it was generated or parsed, by the word's reading
   that breaks the fewest agreements. Several clashes come in the order of their first sides' paths.
-- A value is credited to a rule if one states it, and otherwise to the nearest word that does. But
-  where a word's tags join two features that both have the value, either source may be credited.
+- Whether a word insists is decided at the path that the clash would quote for it. A reading clashes
+  there if it has another value or a group, or a plain value on the way to that path.
 - The generator picks among a category's rules and its different sets of features, and then evenly
   among the spellings that have that set. So a rare form comes up about as often as a common one.
   Idle features don't tell sets apart.

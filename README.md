@@ -69,6 +69,12 @@ A word fits if the sentence is good under any reading of any of its words, by an
 has two sides, each with a feature's path, its value, and the word or rule that stated it, so you
 can word the explanation yourself.
 
+Where the chosen word's plain value clashes with another, a rule that states the other is blamed.
+Otherwise it's the nearest word that states it and *insists*, which means that none of its readings
+in that category could take the chosen value. Of two as near, it's the left. So "these" in
+"___ sheep runs" clashes with "runs". If no word insists, the nearest is named, although it has a
+reading that would take the value, and only something else rules that reading out.
+
 `NoSentence` means that no sentence is short enough, and `NoWrongChoice` that `max_sentences` (100)
 in a row had nothing to ask. A search that runs past the machine's `max_steps` (ten million) fails
 with `GaveUp`, and never guesses. That took about half a second and 180 MB when it was tried, with
@@ -170,8 +176,10 @@ never ends, unless that's stated.
 **Explaining.** Most blanks just need a value for each of a few features. For those:
 - A word is judged by its reading that breaks the fewest of them, and there's one clash for each
   that it breaks. A wrong choice breaks exactly one.
-- A clash quotes the word's own value, and the other value from the statement that's credited with
-  it. Finding what the blank needs, and which word or rule said so, is only tested.
+- A clash quotes the word's own value, and the other value from the statement that's blamed.
+- Unless a rule was found to state that value, the blame goes to the nearest of the words that were
+  found to state it and to insist, if there is one. Finding what the blank needs, which words and
+  rules said so, and whether a word insists, is only tested.
 
 Where features are tied and the sentence is run again, it's only proved that no clash is found just
 when a reading agrees with what was run. Counting and naming the clashes there is only tested.
@@ -193,7 +201,7 @@ On random grammars, these are compared with a slow model that shares none of the
 - A word fits just when some reading of the sentence does.
 - The wrong choices are just the words that don't fit and that break one agreement.
 - Both sides of a clash were really stated, have to be equal, and differ. Each broken agreement has
-  a clash.
+  a clash, which blames the right rule or word.
 - In a whole exercise, the answer is the only option that fits the prompt, the others are as many
   wrong choices as were asked for or exist, and each has the clash that `judge` gives it.
 - Words break as many agreements without their idle features as with them.

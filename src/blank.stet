@@ -7,6 +7,7 @@ import ./clash { Clash, Side, Source }
 import ./cells { Symbol }
 import ./dictionary { SpellingId }
 import ./grammar { Grammar }
+import ./insistence { insists }
 import ./replay { Miss, Replay }
 import ./sentence { Node, Sentence }
 import ./slots { max_slots, no_value }
@@ -29,6 +30,8 @@ internal type Blank {
   slot_count: Size = 0,
   values: [Symbol; max_slots] = [no_value; max_slots],
   credits: [Credit; max_slots] = [no_credit; max_slots],
+  // All that the other words state, since one that insists is blamed ahead of a nearer one.
+  suspects: List<Credit> = [],
   is_replayed: Bool = false,
   replay: Replay = Replay(),
 }
@@ -80,6 +83,7 @@ fn Blank.follow_slots(edit self, syntax: Syntax, nodes: [Node]) -> Size? {
   if slots.is_empty() { return 0 }
   for slot in 0..slots.size { (@values[slot], @credits[slot]) = (no_value, no_credit) }
   @slot_count = slots.size
+  @suspects.clear()
 
   // The wire goes up as far as it's shared, and then down from each rule that it has crossed.
   @first_exits.clear()
@@ -119,6 +123,7 @@ inline fn Blank.cross(
 
     // When two rules state a value, which is credited depends on how the machine merges them.
     if rank == @credits[slot].rank { return none }
+    if rank > 0 { @suspects.push(Credit { rank, statement: at }) }
     if rank < @credits[slot].rank {
       (@values[slot], @credits[slot]) = (value, Credit { rank, statement: at })
     }
@@ -180,12 +185,7 @@ internal fn Blank.explain(
 
   Grammar { syntax, lexicon } = sentence.grammar
   if @is_replayed {
-    return @replay.explain(
-      syntax,
-      reading,
-      lexicon.spellings,
-      sentence.spellings_with(@position, word),
-    )
+    return @replay.explain(sentence.grammar, reading, sentence.spellings_with(@position, word))
   }
 
   slots = syntax.categories[@category].slots else panic("without slots, a sentence is replayed")
@@ -199,10 +199,45 @@ internal fn Blank.explain(
       value: syntax.symbols.text(value),
     }
 
-    clashes.push(Clash { first, second: @side(sentence, @credits[slot]) })
+    clashes.push(Clash { first, second: @side(sentence, @culprit(sentence, slot, value)) })
   }
 
   clashes
+}
+
+// Returns the statement that's blamed when a word has the wrong value for a slot.
+fn Blank.culprit(self, sentence: Sentence, slot: Int, value: Symbol) -> Credit {
+  claim @is_to_blame(sentence, slot, value, result)
+
+  if @credits[slot].rank == 0 { return @credits[slot] }
+  var nearest: Credit? = none
+  for done, suspect in @suspects {
+    invariant @is_nearest_to_insist(sentence, slot, value, @suspects[..done], nearest)
+
+    if nearest is some(known) and known.rank <= suspect.rank { continue }
+    if @is_insisting(sentence, slot, value, suspect) { nearest = suspect }
+  }
+
+  nearest else @credits[slot]
+}
+
+// Whether a word states what a slot needs, and has no reading that could take this value instead.
+inline fn Blank.is_insisting(
+  self,
+  sentence: Sentence,
+  slot: Int,
+  value: Symbol,
+  suspect: Credit,
+) -> Bool {
+  statement = @wires.statements[suspect.statement]
+  if statement.slot != slot or statement.value != @values[slot] { return false }
+  word = sentence.spellings[@position_of(suspect)]
+  insists(sentence.grammar, word, statement.production, statement.names, value)
+}
+
+inline fn Blank.position_of(self, word: Credit) -> Int {
+  distance = Int(word.rank / 2)
+  if word.rank % 2 == 0 { @position - distance } else { @position + distance }
 }
 
 inline fn Blank.side(self, sentence: Sentence, credit: Credit) -> Side {
@@ -213,8 +248,7 @@ inline fn Blank.side(self, sentence: Sentence, credit: Credit) -> Side {
   source: Source = if credit.rank == 0 {
     :rule(syntax.productions[statement.production].name, syntax.categories[statement.category].name)
   } else {
-    distance = Int(credit.rank / 2)
-    position = if credit.rank % 2 == 0 { @position - distance } else { @position + distance }
+    position = @position_of(credit)
     :word(position, sentence.word(position))
   }
 
@@ -325,12 +359,46 @@ spec fn Blank.is_clash_at(
     and slots.get(slot)?.text == path
     and value is some(text)
     and syntax.symbols.spells(value_of(syntax, reading, slot), text)
-    and @credits.get(slot) is some(credit)
-    and @quotes(sentence, credit, clash.second)
+    and any credit: Credit {
+      @is_to_blame(sentence, slot, value_of(syntax, reading, slot), credit)
+        and @quotes(sentence, credit, clash.second)
+    }
 }
 
-// Whether a side has the path and the value of the statement that has the credit, and names the
-// rule that made it or the word that has that rank.
+// Whether it's the nearest word that insists, or else whatever has the credit for the slot's value,
+// if that's a rule or no word insists.
+spec fn Blank.is_to_blame(
+  self,
+  sentence: Sentence,
+  slot: Int,
+  value: Symbol,
+  blamed: Credit,
+) -> Bool {
+  credit = @credits.get(slot) else return false
+  if credit.rank == 0 { return blamed == credit }
+  @is_nearest_to_insist(sentence, slot, value, @suspects, blamed)
+    or (blamed == credit and @is_nearest_to_insist(sentence, slot, value, @suspects, none))
+}
+
+spec fn Blank.is_nearest_to_insist(
+  self,
+  sentence: Sentence,
+  slot: Int,
+  value: Symbol,
+  suspects: [Credit],
+  found: Credit?,
+) -> Bool {
+  (if found is some(word) {
+    suspects.has(word) and @is_insisting(sentence, slot, value, word)
+  })
+    and every other in suspects {
+      (found is some(word) and word.rank <= other.rank)
+        or not @is_insisting(sentence, slot, value, other)
+    }
+}
+
+// Whether a side has the path and the value of a credit's statement, and names the rule that made
+// it or the word that has that rank.
 spec fn Blank.quotes(self, sentence: Sentence, credit: Credit, side: Side) -> Bool {
   Grammar { syntax, lexicon } = sentence.grammar
   statement = @wires.statements.get(credit.statement) else return false

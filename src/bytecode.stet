@@ -36,6 +36,10 @@ internal fn Instruction.write(self, edit bytes: List<u8>) {
   for number in [@group, u32(@name), value] { bytes.put_le32(number) }
 }
 
+internal fn has_tags(code: [Instruction]) -> Bool {
+  code.any(instruction => instruction.operand is :same_as(_))
+}
+
 internal data Program { roots: Size, code: [Instruction] }
 
 // The number of registers that a program fills, which is also the most cells that it can add.

@@ -1,5 +1,5 @@
 // The tables that lead from a spelling to what the rules see of it, and back.
-import ./bytecode { Instruction }
+import ./bytecode { Instruction, has_tags }
 import ./dictionary { Dictionary, EntryId, Reading, SpellingId, fill, unpack }
 import ./interner { Interner }
 import ./names { Names }
@@ -36,12 +36,18 @@ fn Shelf.new(production_count: Size, spelling_count: Size) -> Shelf {
   shelf
 }
 
+type WholeReadings = Map<(SpellingId, CategoryId), List<List<Instruction>>>
+
 internal type Lexicon {
   internal readonly spellings: Names,
   internal readonly kinds: List<KindId> = [],
   internal readonly shelves: List<Shelf>,
   // The spellings of each production, once each.
   internal readonly words: Rows = Rows(0),
+  // A tag can bring a feature into an agreement, though it's idle in the word's other readings.
+  // They still decide whether the word insists, so such a word's readings are kept as they were
+  // written.
+  internal readonly whole_readings: WholeReadings,
   // The lemmas of each spelling, and the spellings of each lemma.
   lemmas: Rows = Rows(0),
   forms: Rows = Rows(0),
@@ -70,10 +76,11 @@ internal fn Lexicon.new(take dictionary: Dictionary, edit syntax: Syntax) -> Lex
   (spelling_count, lemma_count) = (spellings.count(), lemmas.count())
   drop(lemmas)
   productions = classify(shapes, entries, edit syntax)
+  whole_readings = find_whole_readings(shapes, entries, readings)
   drop(entries)
 
   shelves = syntax.categories.map(category => Shelf(category.productions.size, spelling_count))
-  var lexicon = Lexicon { spellings, shelves }
+  var lexicon = Lexicon { spellings, shelves, whole_readings }
   by_spelling = Rows.gather(
     spelling_count,
     readings.size,
@@ -115,6 +122,34 @@ fn classify(
     category = CategoryId(visible_shapes.label(shape))
     syntax.add_production(Production { category, code: fill(visible_shapes.row(shape), values) })
   })
+}
+
+// Finds the words that have a reading with a tag, and one of another shape in the same category.
+fn find_whole_readings(
+  shapes: Interner<Instruction>,
+  entries: Interner<u8>,
+  readings: [Reading],
+) -> WholeReadings {
+  var tagged = Map<(SpellingId, CategoryId), u32>(), whole = WholeReadings(), values = List<u32>()
+  for Reading { entry, spelling, .. } in readings {
+    shape = entries.label(entry)
+    if has_tags(shapes.row(shape)) { tagged[(spelling, CategoryId(shapes.label(shape)))] = shape }
+  }
+
+  for Reading { entry, spelling, .. } in readings {
+    shape = entries.label(entry)
+    word = (spelling, CategoryId(shapes.label(shape)))
+    if tagged.get(word) is some(other) and other != shape { whole[word] = [] }
+  }
+
+  for Reading { entry, spelling, .. } in readings {
+    shape = entries.label(entry)
+    edit known = whole.get((spelling, CategoryId(shapes.label(shape)))) else continue
+    unpack(entries.row(entry), edit values)
+    known.push(fill(shapes.row(shape), values))
+  }
+
+  whole
 }
 
 fn Lexicon.gather_words(

@@ -1,16 +1,20 @@
 // Runs a whole sentence through the machine, apart from one word. Its cells then hold all that's
 // asked of that place, however the features are tied together, and where each value came from.
 import ./bytecode { Interpreter, Program }
-import ./cells { Cell }
+import ./cells { Cell, Symbol }
 import ./clash { Clash, Side, Source }
 import ./dictionary { SpellingId }
-import ./names { Names }
+import ./grammar { Grammar }
+import ./insistence { insists }
 import ./marks { Marks }
 import ./sentence { Sentence }
 import ./syntax { CategoryId, ProductionId, Syntax }
 
 // The instruction that gave a cell its content. `position` is none for a rule.
 data Origin { production: ProductionId, register: u32, position: u32? }
+
+// A value that a rule or one of the other words gives to a cell.
+data Stated { origin: Origin, cell: Cell, value: Symbol }
 
 data Leaf { reading: ProductionId, cell: Cell }
 
@@ -20,6 +24,8 @@ internal data Miss { reading: ProductionId, broken: Int }
 internal type Replay {
   interpreter: Interpreter = Interpreter(),
   origins: Marks<Origin> = Marks(),
+  // The rules' come first, and then the words' from the nearest outward.
+  stated: List<Stated> = [],
   leaves: List<Leaf> = [],
   position: Int = 0,
 }
@@ -34,6 +40,7 @@ internal fn Replay.open(edit self, sentence: Sentence, position: Int) {
   syntax = sentence.grammar.syntax
   @position = position
   @leaves.clear()
+  @stated.clear()
   @origins.keep_oldest(0)
   @interpreter.cells.clear()
   @make_room(syntax)
@@ -66,6 +73,7 @@ fn Replay.replay(edit self, syntax: Syntax, id: ProductionId, cell: Cell, positi
 
   if not @interpreter.attempt(id.program(), 0, cell) { panic("a sentence's own words agree") }
   @note_origins(syntax, id, position)
+  @note_values(syntax, id, position)
   @make_room(syntax)
 }
 
@@ -102,6 +110,15 @@ fn Replay.note(edit self, origin: Origin) {
   if @origins.get(cell) is none { @origins.set(cell, origin) }
 }
 
+fn Replay.note_values(edit self, syntax: Syntax, id: ProductionId, position: u32?) {
+  program = id.program()
+  for at, instruction in program.code {
+    :symbol(value) = instruction.operand else continue
+    origin = Origin { production: id, register: u32(program.roots + at), position }
+    @stated.push(Stated { origin, cell: @interpreter.register(origin.register), value })
+  }
+}
+
 fn Replay.category(self, syntax: Syntax) -> CategoryId { @leaves[@position].reading.category }
 
 // Whether it has the same sentence as `earlier`, with the same marks and the same origins.
@@ -109,6 +126,7 @@ internal spec fn Replay.is_back_to(self, earlier: Replay) -> Bool {
   @interpreter.cells.is_back_to(earlier.interpreter.cells)
     and @origins.builds_on(earlier.origins)
     and @origins.live == earlier.origins.live
+    and @stated == earlier.stated
     and @leaves == earlier.leaves
     and @position == earlier.position
 }
@@ -154,29 +172,27 @@ internal fn Replay.closest(edit self, syntax: Syntax, readings: [ProductionId]) 
 // has that word in the blank.
 internal fn Replay.explain(
   edit self,
-  syntax: Syntax,
+  grammar: Grammar,
   reading: ProductionId,
-  spellings: Names,
   words: [SpellingId],
 ) -> List<Clash> {
-  proved require @has_room(syntax)
-  claim @has_room(syntax) and @is_back_to(old self)
+  proved require @has_room(grammar.syntax)
+  claim @has_room(grammar.syntax) and @is_back_to(old self)
 
+  syntax = grammar.syntax
   before = @interpreter.cells.checkpoint()
   origins_before = @origins.live
-  word = @interpreter.load(reading.program())
+  word = @interpreter.load(syntax.productions[reading].program())
   @note_origins(syntax, reading, u32(@position))
 
   broken = @interpreter.cells.merge_despite_clashes(word, @leaves[@position].cell)
   var clashes = List.filled_by(broken, at => {
     pair = @interpreter.cells.clash(at)
-    left = @side(syntax, pair.left, spellings, words)
-    right = @side(syntax, pair.right, spellings, words)
-    is_chosen = right.source is :word(position, _) and position == @position
-    if is_chosen {
-      Clash { first: right, second: left }
-    } else {
-      Clash { first: left, second: right }
+    is_chosen = @origin(pair.right).position == u32(@position)
+    (first, second) = if is_chosen { (pair.right, pair.left) } else { (pair.left, pair.right) }
+    Clash {
+      first: @side(grammar, words, first, @origin(first)),
+      second: @side(grammar, words, second, @culprit(grammar, words, first, second)),
     }
   })
 
@@ -186,16 +202,47 @@ internal fn Replay.explain(
   clashes
 }
 
-fn Replay.side(self, syntax: Syntax, cell: Cell, spellings: Names, words: [SpellingId]) -> Side {
-  origin = @origins.get(cell) else panic("only a cell that was given content can clash")
+fn Replay.origin(self, cell: Cell) -> Origin {
+  @origins.get(cell) else panic("only a cell that was given content can clash")
+}
+
+// Returns what's blamed for the second of two cells that have clashed. If both have plain values
+// and the first is the chosen word's, that's a rule, or else the nearest word that insists.
+fn Replay.culprit(
+  self,
+  grammar: Grammar,
+  words: [SpellingId],
+  first: Cell,
+  second: Cell,
+) -> Origin {
+  cells = @interpreter.cells
+  credited = @origin(second)
+  if @origin(first).position != u32(@position) or credited.position is none { return credited }
+  some(:symbol(chosen)) = cells.content(first) else return credited
+  some(:symbol(needed)) = cells.content(second) else return credited
+
+  var nearest: Origin? = none
+  for Stated { origin, cell, value } in @stated {
+    if value != needed or cells.resolve(cell) != cells.resolve(second) { continue }
+    position = origin.position else return origin
+    path = grammar.syntax.productions[origin.production].program().path(origin.register)
+    if insists(grammar, words[position], origin.production, path, chosen) { return origin }
+    if nearest is none { nearest = origin }
+  }
+
+  nearest else credited
+}
+
+fn Replay.side(self, grammar: Grammar, words: [SpellingId], cell: Cell, origin: Origin) -> Side {
+  Grammar { syntax, lexicon } = grammar
   production = syntax.productions[origin.production]
   program = production.program()
 
   source: Source = if origin.position is some(position) {
-    :word(position, spellings.text(words[position]))
+    :word(position, lexicon.spellings.text(words[position]))
   } else {
     category = production.root_category(program.root_of(origin.register))
-    :rule(production.name, category.name)
+    :rule(production.name, syntax.categories[category].name)
   }
 
   value: Text? = if @interpreter.cells.content(cell) is some(:symbol(symbol)) {

@@ -22,6 +22,7 @@ internal data Statement {
   // The category of the root that it's given to.
   category: CategoryId,
   path: Text,
+  names: List<Symbol>,
 }
 
 // What a production does with a wire that enters at one of its roots.
@@ -142,6 +143,7 @@ fn Wires.work_out(
       production,
       category: production.root_category(program.root_of(register)),
       path: syntax.symbols.path(program, register),
+      names: program.path(register),
     })
   }
 

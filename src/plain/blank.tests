@@ -1,7 +1,7 @@
 // A sentence with one word left out. It holds all that the rules and the other words ask of that
 // place, so that any number of readings can be tried against it.
-import ../bytecode { Interpreter }
-import ../cells { Cell }
+import ../bytecode { Instruction, Interpreter, Program }
+import ../cells { Cell, Symbol }
 import ../clash { Clash, Side, Source }
 import ./grammar { CategoryId, ProductionId, SpellingId, Tables }
 import ../marks { Marks }
@@ -18,6 +18,8 @@ internal data Miss { reading: ProductionId, broken: Int }
 internal type Blank {
   interpreter: Interpreter = Interpreter(),
   origins: Marks<Origin> = Marks(),
+  // Each value that the rest of the sentence states, in the order that they were run.
+  stated: List<(Origin, Cell, Symbol)> = [],
   leaves: List<Leaf> = [],
   internal readonly position: Int = 0,
 }
@@ -30,6 +32,7 @@ internal fn Blank.open(edit self, sentence: Sentence, position: Int) {
   tables = sentence.grammar.tables
   @position = position
   @leaves.clear()
+  @stated.clear()
   @origins.keep_oldest(0)
   @interpreter.cells.clear()
   @make_room(tables)
@@ -58,6 +61,14 @@ internal fn Blank.open(edit self, sentence: Sentence, position: Int) {
 fn Blank.replay(edit self, tables: Tables, id: ProductionId, cell: Cell, position: u32?) {
   if not @interpreter.attempt(id.program(), 0, cell) { panic("a sentence's own words agree") }
   @note_origins(tables, id, position)
+  for at, instruction in id.code {
+    :symbol(value) = instruction.operand else continue
+    register = u32(id.program().roots + at)
+    @stated.push(
+      (Origin { production: id, register, position }, @interpreter.register(register), value)
+    )
+  }
+
   @make_room(tables)
 }
 
@@ -122,13 +133,12 @@ internal fn Blank.explain(
   broken = @interpreter.cells.merge_despite_clashes(word, @leaves[@position].cell)
   var clashes = List.filled_by(broken, at => {
     pair = @interpreter.cells.clash(at)
-    left = @side(tables, pair.left, words)
-    right = @side(tables, pair.right, words)
-    is_chosen = right.source is :word(position, _) and position == @position
-    if is_chosen {
-      Clash { first: right, second: left }
-    } else {
-      Clash { first: left, second: right }
+    var first = pair.left, second = pair.right
+    if @origin(second).position == u32(@position) { swap(edit first, edit second) }
+    blamed = @find_culprit(tables, first, second, words) else @origin(second)
+    Clash {
+      first: @side(tables, first, @origin(first), words),
+      second: @side(tables, second, blamed, words),
     }
   })
 
@@ -138,8 +148,51 @@ internal fn Blank.explain(
   clashes
 }
 
-fn Blank.side(self, tables: Tables, cell: Cell, words: [SpellingId]) -> Side {
-  origin = @origins.get(cell) else panic("only a cell that was given content can clash")
+fn Blank.origin(self, cell: Cell) -> Origin {
+  @origins.get(cell) else panic("only a cell that was given content can clash")
+}
+
+// Returns none if the second cell's own origin is to be named.
+fn Blank.find_culprit(
+  self,
+  tables: Tables,
+  first: Cell,
+  second: Cell,
+  words: [SpellingId],
+) -> Origin? {
+  cells = @interpreter.cells
+  if @origin(first).position != u32(@position) or @origin(second).position is none { return none }
+  some(:symbol(chosen)) = cells.content(first) else return none
+  some(:symbol(needed)) = cells.content(second) else return none
+  sources = @stated.filter_map(((origin, cell, value)) => {
+    if value == needed and cells.resolve(cell) == cells.resolve(second) { origin } else { none }
+  })
+
+  rules = sources.filter(origin => origin.position is none)
+  insisting = sources.filter(origin => {
+    position = origin.position else return false
+    taken = tables.productions[origin.production]
+    tables.spellings[words[position]].written.all(((category, code)) => {
+      category != taken.category
+        or not can_have(code, taken.program().path(origin.register), chosen)
+    })
+  })
+
+  (rules + insisting + sources).first()
+}
+
+fn can_have(code: [Instruction], path: [Symbol], value: Symbol) -> Bool {
+  var interpreter = Interpreter()
+  interpreter.make_room(1 + code.size + path.size)
+  var cell = interpreter.load(Program { roots: 1, code })
+  for name in path {
+    cell = interpreter.cells.feature(cell, name) else return false
+  }
+
+  interpreter.cells.assign(cell, value)
+}
+
+fn Blank.side(self, tables: Tables, cell: Cell, origin: Origin, words: [SpellingId]) -> Side {
   production = tables.productions[origin.production]
   program = production.program()
 

@@ -37,7 +37,13 @@ internal type Kind = rule(Text) | words(List<SpellingId>)
 
 internal fn Production.program(self) -> Program { Program { roots: 1 + @parts.size, code: @code } }
 
-internal data Spelling { text: Text, readings: List<ProductionId> = [], lemmas: List<LemmaId> = [] }
+internal data Spelling {
+  text: Text,
+  readings: List<ProductionId> = [],
+  // The category and the code of each reading, with its idle features.
+  written: List<(CategoryId, List<Instruction>)> = [],
+  lemmas: List<LemmaId> = [],
+}
 
 internal data Tables {
   symbols: Symbols = Symbols(),
@@ -96,6 +102,7 @@ pub fn GrammarBuilder.add_word(
 
   category_id = @tables.intern_category(category)
   spelling_id = @tables.intern_spelling(spelling)
+  @tables.spellings[spelling_id].written.push((category_id, code))
   entry = @entries.get_or_insert((category_id, code), @entries.size)
   @words.push(Word { spelling: spelling_id, category: category_id, features, entry })
   @add_form(spelling_id, lemma else spelling)
