@@ -1,4 +1,5 @@
 import random
+import sim
 import ../agreement { GaveUp, Grammar, GrammarBuilder, Machine, has, part, shares }
 import ./samples
 
@@ -152,4 +153,65 @@ test "a parse of few steps is quick, whatever keeps its many items from its many
   builder.add_rule("crowd", "s", kept, [part("first", kept), part("rest"), part("end")])
   text = "a a b b " + "more ".repeat(if is_long { 100_000 } else { 0 }) + "end"
   expect machine.parse(builder.compile(), "s", text) is not none
+}
+
+// A chart and its memo, without the machine, which allocates to read a text and to return a
+// sentence.
+type Parser { grammar: Grammar, category: CategoryId, memo: Memo, chart: Chart = Chart() }
+
+fn Parser.new(grammar: Grammar, category: Str) -> Parser {
+  number = grammar.syntax.category_names.find(category) else panic("the grammar has it")
+  Parser { grammar, category: CategoryId(number), memo: Memo(grammar.syntax, 100_000) }
+}
+
+// Returns whether the words were parsed, and how many bytes that allocated.
+fn Parser.measure(edit self, text: Str) -> (Bool, Int) {
+  spellings = @grammar.lexicon.spellings.find_words(text) else panic("the grammar has them")
+  words = spellings.map(spelling => @grammar.lexicon.kinds[spelling])
+  @memo.make_room(@grammar.syntax)
+  var is_parsed = false
+  bytes = sim.bytes_allocated(() => {
+    is_parsed = @chart.parse(@grammar.syntax, @category, words, edit @memo, 1_000_000) is not none
+  })
+
+  (is_parsed, bytes)
+}
+
+// The chart has only parsed the good text, so it has room for what succeeds, and has seen no
+// failure.
+fn expect_free_refusal(grammar: Grammar, good: Str, bad: Str) {
+  var parser = Parser(grammar, "S")
+  _ = parser.measure(bad)
+  parser.chart = Chart()
+  expect parser.measure(good) is (true, bytes) and bytes > 0
+  for _ in 0..3 { expect parser.measure(bad) == (false, 0) }
+}
+
+test "an attempt that fails at a rule's later part allocates nothing" {
+  var machine = Machine(1)
+  expect machine.parse(samples.sheep(), "S", "these dog runs") is none
+  expect_free_refusal(samples.sheep(), good: "this dog runs", bad: "these dog runs")
+}
+
+// Each of its rules asks for two good words, and the first of those leaves an item for each rule.
+fn pairs(rule_count: Int) -> Grammar {
+  var builder = GrammarBuilder()
+  for word in ["good", "bad"] { builder.add_word(word, "word", [has("is", word)]) }
+  for _ in 0..rule_count {
+    builder.add_rule("pair", "S", [], List.filled(2, part("word", [has("is", "good")])))
+  }
+
+  builder.compile()
+}
+
+test "nor does one that fails at a rule's first part" {
+  expect_free_refusal(pairs(1), good: "good good", bad: "bad good")
+}
+
+test "nor do those that fail against a crowded column" {
+  expect_free_refusal(
+    pairs(each(few_edges, few_edges + 1, 300)),
+    good: "good good",
+    bad: "good bad",
+  )
 }
