@@ -182,6 +182,9 @@ inline fn Chart.use_phrase(
   claim memo.has_room(syntax)
   claim if (old memo).is_right(syntax) { memo.is_right(syntax) }
 
+  // If every attempt fails, nothing is left in the chart.
+  claim if Memo.combine never returned some(_) { identical(self, old self) }
+
   Edge { state: phrase, category, start, .. } = @phrases[last_part]
   column = @columns[start]
 
@@ -210,6 +213,8 @@ inline fn Chart.use_phrase(
 // Lists the items of a crowded column that can take a phrase of this category, in order. The others
 // cost no steps, so they mustn't take time either, and all that have one need are passed at once.
 fn Chart.find_takers(self, syntax: Syntax, column: Column, category: CategoryId) -> List<u32> {
+  claim never allocates
+
   var takers = List<u32>(), rest = @by_need[column.first_item..column.item_count]
   while rest.first() is some(first) {
     count = rest.partition_point(at => @items[at].need() == @items[first].need())
@@ -237,6 +242,9 @@ inline fn Chart.extend(
   proved require memo.has_room(syntax)
   claim memo.has_room(syntax)
   claim if (old memo).is_right(syntax) { memo.is_right(syntax) }
+
+  // A failed attempt leaves nothing in the chart.
+  claim if Memo.combine returned none { identical(self, old self) }
 
   item = @items[previous]
   budget.spend()

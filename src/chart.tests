@@ -215,3 +215,16 @@ test "nor do those that fail against a crowded column" {
     bad: "good bad",
   )
 }
+
+// The second parse tries the last word again, and what succeeds there already has its room.
+test "no failed attempt allocates, among those that succeed in a random grammar" (seed: u64) {
+  var rng = random.new(seed)
+  (model, grammar) = samples.either_grammar(edit rng)
+  var parser = Parser(grammar, "s")
+  spellings = model.spellings()
+  for _ in 0..30 {
+    text = List.filled_by(rng.between(1, 4), _ => spellings[rng.below(spellings.size)]).join(" ")
+    (is_parsed, _) = parser.measure(text)
+    expect parser.measure(text) == (is_parsed, 0)
+  }
+}
