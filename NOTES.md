@@ -17,7 +17,7 @@
 3. I'm never told that a word is wrong when some reading of it fits.
 4. Each wrong choice that I'm offered breaks exactly one agreement.
 5. An explanation names the features that really clash, and where each came from.
-6. A failed attempt allocates nothing, and leaves no mark behind.
+6. A failed attempt allocates nothing, in a parse too, and leaves no mark behind.
 7. Idle features change neither how likely a sentence is, nor whether I get one.
 8. A clash of plain values never blames a word that doesn't insist, when another that states the same
    value in that agreement does.

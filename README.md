@@ -149,8 +149,10 @@ never ends, unless that's stated.
 - A failed attempt leaves every cell and mark as it found them.
 - Trying a word or a rule allocates nothing, whether to generate, to parse or to fill a blank, and
   nor does backtracking or remembering a clash. Room is made when a search starts or a blank is
-  opened, and after an attempt succeeds. The parser's loop around its attempts isn't covered, and
-  nor is finding what a blank needs.
+  opened, and after an attempt succeeds. Finding what a blank needs isn't covered.
+- In a parse, a failed attempt at a rule's later part leaves the chart as it was, and a phrase whose
+  attempts all fail adds nothing to it. That the loop around those attempts allocates nothing when
+  one fails is only tested, by counting bytes.
 - Every attempt has had room made for it, and stays inside that room.
 
 **Remembering.**

@@ -2,6 +2,7 @@
 // the bottom up, and keeps each different phrase over each span once, however many ways it was
 // made. It leaves out what the categories alone rule out: a phrase that nothing on its left has a
 // place for, or that the next word can't follow.
+import sorted
 import ./budget { Budget, GaveUp }
 import ./memo { Memo, StateId }
 import ./sentence { Node }
@@ -50,6 +51,8 @@ internal type Chart {
   columns: List<Column> = [],
   // Where a column has more than a few items, the same places here list them by their needs.
   by_need: List<u32> = [],
+  // Scratch space with room for all the items of any such column.
+  takers: List<u32> = [],
   // What the columns were made for. The next parse keeps those that would come out the same.
   category: CategoryId = CategoryId(0),
   words: List<KindId> = [],
@@ -151,6 +154,7 @@ inline fn Chart.close_column(edit self, steps_spent: Int) {
 }
 
 fn Chart.sort_by_need(edit self) {
+  @takers.grow_to(@items.size - @first_item, 0)
   @by_need.grow_to(@items.size, 0)
   for at in @first_item..@items.size { @by_need[at] = u32(at) }
   @by_need[@first_item..@items.size].sort_by(at => @items[at].need())
@@ -183,7 +187,9 @@ inline fn Chart.use_phrase(
   claim if (old memo).is_right(syntax) { memo.is_right(syntax) }
 
   // If every attempt fails, nothing is left in the chart.
-  claim if Memo.combine never returned some(_) { identical(self, old self) }
+  claim if Memo.combine never returned some(_) {
+    identical(self, Chart { ..old self, takers: @takers }) and @takers.size == old @takers.size
+  }
 
   Edge { state: phrase, category, start, .. } = @phrases[last_part]
   column = @columns[start]
@@ -196,8 +202,8 @@ inline fn Chart.use_phrase(
   }
 
   if column.item_count - column.first_item > few_edges {
-    for previous in reverse @find_takers(syntax, column, category) {
-      @extend(syntax, previous, last_part, edit memo, edit budget)
+    for at in reverse 0..@find_takers(syntax, column, category) {
+      @extend(syntax, @takers[at], last_part, edit memo, edit budget)
     }
 
     return
@@ -210,20 +216,25 @@ inline fn Chart.use_phrase(
   }
 }
 
-// Lists the items of a crowded column that can take a phrase of this category, in order. The others
-// cost no steps, so they mustn't take time either, and all that have one need are passed at once.
-fn Chart.find_takers(self, syntax: Syntax, column: Column, category: CategoryId) -> List<u32> {
+// Puts the items of a crowded column that can take a phrase of this category in `takers`, in order,
+// and returns how many there are. The others cost no steps, so they mustn't take time either, and
+// all that have one need are passed at once.
+fn Chart.find_takers(edit self, syntax: Syntax, column: Column, category: CategoryId) -> Int {
   claim never allocates
 
-  var takers = List<u32>(), rest = @by_need[column.first_item..column.item_count]
+  var found = 0, rest = @by_need[column.first_item..column.item_count]
   while rest.first() is some(first) {
     count = rest.partition_point(at => @items[at].need() == @items[first].need())
-    if @can_take(syntax, first, category) { takers.extend(rest[..count]) }
+    if @can_take(syntax, first, category) {
+      @takers[found..found + count].copy_from(rest[..count])
+      found += count
+    }
+
     rest = rest[count..]
   }
 
-  takers.sort()
-  takers
+  sorted.sort_unstable(edit @takers[..found], (a, b) => a < b)
+  found
 }
 
 inline fn Chart.can_take(self, syntax: Syntax, item: u32, category: CategoryId) -> Bool {
