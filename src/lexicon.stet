@@ -130,6 +130,8 @@ fn find_whole_readings(
   entries: Interner<u8>,
   readings: [Reading],
 ) -> WholeReadings {
+  if not any shape in 0..shapes.count() { has_tags(shapes.row(shape)) } { return WholeReadings() }
+
   var tagged = Map<(SpellingId, CategoryId), u32>(), whole = WholeReadings(), values = List<u32>()
   for Reading { entry, spelling, .. } in readings {
     shape = entries.label(entry)
