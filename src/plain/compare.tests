@@ -132,7 +132,11 @@ test "grammars like a course's get the plain version's answers" (seed: u64) {
   compare_languages([language], seed, rounds: 5)
 }
 
-test "so do grammars whose rules mostly carry features up" (seed: u64) {
+test "so do grammars whose rules mostly carry features up" (seed: u64) { compare_relays(seed) }
+
+test "so does one that carries a group to where a tied value is" { compare_relays(30_064_771_106) }
+
+fn compare_relays(seed: u64) {
   var rng = random.new(seed)
   language = compile(samples.relay_grammar(edit rng).0.entries) else panic("it has compiled once")
   compare_languages([language], seed, rounds: 5)
