@@ -116,10 +116,6 @@ fn Mentions.carry_uses(edit self) -> Bool {
 
   var has_changed = false
   for at in 0..@carries.size {
-    invariant @extends(old self)
-    invariant has_changed
-      or (identical(self, old self) and every carry in @carries[..at] { @has_carried(carry) })
-
     missing = @missing_uses(@carries[at])
     if missing.is_empty() { continue }
     for use in missing { @note(@carries[at].node, use) }

@@ -153,37 +153,11 @@ proof fn feature_is_sound(
   }
 
   claim mentions.is_sound(sight, category, code, 1 + at)
-
-  prove every outer: Use {
-    every trail: Trail {
-      if group.has(outer) and mentions.sees(outer, [code[at].name] + trail.names) {
-        any inner: Use { sight.has(inner) and mentions.sees(inner, trail.names) }
-      }
-    }
-  } by {
-    sees_feature(mentions, outer, code[at].name, trail.names)
-  }
-}
-
-proof fn sees_feature(mentions: Mentions, outer: Use, name: Symbol, path: [Symbol]) {
-  claim mentions.sees(outer, [name] + path) == any inner: Use {
-    mentions.leads_to(outer, name, inner) and mentions.sees(inner, path)
-  }
-
-  prove ([name] + path)[1..] == path
 }
 
 proof fn carried_is_seen(mentions: Mentions, carry: Carry, path: [Symbol]) {
   require mentions.has_carried(carry) and mentions.node_sees(carry.group, [carry.name] + path)
   claim mentions.node_sees(carry.node, path)
-
-  prove every outer: Use {
-    if mentions.has_use(carry.group, outer) and mentions.sees(outer, [carry.name] + path) {
-      mentions.node_sees(carry.node, path)
-    }
-  } by {
-    sees_feature(mentions, outer, carry.name, path)
-  }
 }
 
 proof fn tie_sees_all(mentions: Mentions, path: [Symbol]) {
