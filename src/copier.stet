@@ -5,6 +5,8 @@ import ./cells { Cell, Cells }
 import ./marks { Marks }
 
 internal type Copier {
+  // Whether features that share a symbol stay tied. That only matters once one of them has clashed.
+  does_tie_symbols: Bool = false,
   // The register of each cell that's been reached, so that sharing and cycles are kept.
   registers: Marks<Register> = Marks(),
   // The cells that have been reached, in the order that their features are copied.
@@ -39,18 +41,22 @@ internal fn Copier.copy_out(edit self, cells: Cells, roots: [Cell], edit code: L
 }
 
 fn Copier.reach(edit self, cells: Cells, cell: Cell, register: Register) -> Operand {
-  if cells.content(cell) is some(:symbol(symbol)) { return :symbol(symbol) }
   if @registers.get(cell) is some(earlier) { return :same_as(earlier) }
+  if cells.content(cell) is some(:symbol(symbol)) {
+    if @does_tie_symbols { @registers.set(cell, register) }
+    return :symbol(symbol)
+  }
 
   @registers.set(cell, register)
   @queue.push((cell, register))
   :anything
 }
 
-// Returns code that says the same as a program, in which features that share a value have all
-// that's said of them on one register. The others just refer to that one, or repeat its symbol.
+// Returns code that says the same as a program. Of the features that are tied together, one has all
+// that's said of them, and the others just refer to it.
 internal fn merged(program: Program) -> List<Instruction> {
-  var interpreter = Interpreter(), copier = Copier(), code = List<Instruction>()
+  var interpreter = Interpreter(), code = List<Instruction>()
+  var copier = Copier { does_tie_symbols: true }
   interpreter.make_room(program.size())
   _ = interpreter.load(program)
   roots = List.filled_by(program.roots, root => interpreter.register(root))

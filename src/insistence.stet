@@ -41,11 +41,8 @@ fn clashes_at(code: [Instruction], path: [Symbol], value: Symbol) -> Bool {
   for depth, name in path {
     at = code.find_last_where(step => step.group == register and step.name == name)
       else return false
-    register = match code[at].operand {
-      :anything => 1 + at
-      :same_as(other) => other
-      :symbol(own) => return own != value or depth < path.size - 1
-    }
+    register = if code[at].operand is :same_as(other) { other } else { 1 + at }
+    if code[register - 1].operand is :symbol(own) { return own != value or depth < path.size - 1 }
   }
 
   code.any(step => step.group == register)

@@ -49,6 +49,12 @@ test "nor do they where rules carry features a long way before they're compared"
   expect_same_breakages(model, grammar, edit rng)
 }
 
+test "nor do they under a value that's tied" {
+  var rng = random.new(321_969_668_787_917_807)
+  (model, grammar) = samples.either_grammar(edit rng)
+  expect_same_breakages(model, grammar, edit rng)
+}
+
 fn expect_same_breakages(model: Model, grammar: Grammar, edit rng: Rng) {
   (compiled, spellings) = (as_compiled(model, grammar), model.spellings())
   for _ in 0..20 {

@@ -47,3 +47,18 @@ test "a group of idle features still clashes with a value, and doesn't set its w
   expect machine.judge(machine.generate(grammar, "s"), 0, "eat").text()
     == `"eat" has a group at object, but the rule "alone" gives its verb object = none`
 }
+
+test "two groups that are tied are compared, even if the rule wants a value there" {
+  var builder = GrammarBuilder(), machine = Machine(1)
+  builder.add_word("good", "word", [])
+  builder.add_word("bad", "word", [has("a.n", "x"), has("b.n", "y")])
+  builder.add_rule(
+    "r",
+    "s",
+    [],
+    [part("word", [shares("a", "t"), shares("b", "t"), has("a", "x")])],
+  )
+  sentence = machine.generate(builder.compile(), "s")
+  expect machine.judge(sentence, 0, "bad") is :clashes([_, _])
+  expect machine.wrong_choices(sentence, 0).is_empty()
+}

@@ -33,9 +33,6 @@ internal fn Rules.new(productions: [Production], symbols: Symbols) -> Rules {
     phrases.push((phrase, rule.category))
   }
 
-  // A group clashes with a value whatever it holds, so nothing is compared under a tied value.
-  rules.tied.remove_all(rules.values)
-
   for cell in seen { rules.above[cell] = Set() }
   for (phrase, category) in phrases {
     rules.above[phrase] = Set.of(rules.parts.get(category) else [])
