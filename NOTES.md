@@ -1,15 +1,10 @@
 # Notes
 
 ## Open questions
-- **What is "one agreement"?** It's taken to be one value that several features have to share, such
-  as the number of a subject and its verb, or the case that a rule asks of a noun. A word with the
-  wrong number and the wrong gender breaks two, even if one rule shares both.
-- **What does it mean for a reading to "fit"?** It's taken as widely as a learner would: the words
-  make a sentence under any reading of any of them, and by any rules. So "run" isn't a wrong choice
-  in "the sheep runs", although that sentence was made with one sheep.
-- **What should a word of another category be told, if that category could stand there?** In place
-  of "she" in "she runs", "Ann" fits, but "dogs" is only told that it isn't a pronoun. The
-  alternative is to look for the closest tree by any rules, and name the clash of number.
+- **Should glosses also be left out when wrong choices are drawn?** After the answer's own forms,
+  they're drawn from sets of words that have exactly the same features, glosses included. So among
+  many glossed words, a rare kind of mistake is seldom offered. The alternative is to use the
+  generator's sets, which would offer each kind about as often.
 
 ## Rules that must always hold
 1. Every sentence that I'm given satisfies all of its agreement rules.
@@ -23,17 +18,24 @@
    value in that agreement does.
 
 ## Other rules that a user would notice
+- One agreement is one value that several features have to share, such as the number of a subject
+  and its verb, or the case that a rule asks of a noun. A word with the wrong number and the wrong
+  gender breaks two, even if one rule shares both.
+- A word of another category that doesn't fit is only told that, even if its category could stand
+  there by another rule.
 - Spellings, names and values are compared byte for byte, so fold a learner's case and accents first.
 - Only ASCII spaces part words, so a spelling may have a no-break space in it.
 - Any feature can be the broken agreement, including one such as a verb's kind of object.
 - A wrong choice always has a reading of the blank's own category.
 - A clash is explained against the sentence as it was generated or parsed, by the word's reading
   that breaks the fewest agreements. Several clashes come in the order of their first sides' paths.
+  A sentence that's parsed again may be read another way, and so be explained differently.
 - Whether a word insists is decided at the path that the clash would quote for it. A reading clashes
   there if it has another value or a group, or a plain value on the way to that path.
 - The generator picks among a category's rules and its different sets of features, and then evenly
   among the spellings that have that set. So a rare form comes up about as often as a common one.
   Idle features don't tell sets apart.
+- A group clashes with a rule's plain value even if all that it holds is idle.
 - A parse takes no steps for a phrase that the categories around it rule out. Whether a search gives
   up doesn't depend on what the machine remembers.
 - Sentences are drawn independently, so one can come up twice.

@@ -78,19 +78,21 @@ reading that would take the value, and only something else rules that reading ou
 `NoSentence` means that no sentence is short enough, and `NoWrongChoice` that `max_sentences` (100)
 in a row had nothing to ask. A search that runs past the machine's `max_steps` (ten million) fails
 with `GaveUp`, and never guesses. That took about half a second and 180 MB when it was tried, with
-20 words that could be bracketed in any way, and features that recorded the brackets.
+20 words that could be bracketed in any way, and features that recorded the brackets. A parse keeps
+those even if they only hold glosses, so such rules can make `exercise` and `judge` give up too.
 
 A word's feature is *idle* if no rule mentions it, or if rules only carry it from a part up to its
 phrase, alone or inside a group, and nothing gives it a value or ties it to another part's. A gloss
 usually is, even if rules build a sentence's meaning from it. Idle features are left out when the
 grammar is compiled, so they change neither how likely a sentence is, nor the steps that it takes.
 A feature isn't left out if a rule ties it, or a group that it's in, to any other feature of a part,
-or looks for features inside its value, or if the word has a tag of its own under the same top name.
+even one that no word has, or looks for features inside its value. Nor is it if the word has a tag of
+its own under the same top name. Such a feature tells words apart when they're picked.
 
 Two things make generating give up although there are sentences to find:
 - A feature differs for each stem and isn't left out, as when a rule compares glosses, and an early
-  word can lead to a dead end. With 20,000 stems, and a tense that only one number of three had, a
-  quarter of the calls gave up, and the average call took over a second.
+  word can lead to a dead end. With 20,000 stems, and a tense that only one number of three had, 5
+  calls of 40 gave up, and the average call took 0.7 s.
 - `max_words` is huge, and the rules tend to grow a sentence without end. That took 4 GB when it was
   tried, so set it to the longest sentence that you want.
 
