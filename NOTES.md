@@ -1,10 +1,10 @@
 # Notes
 
 ## Open questions
-- **Should glosses also be left out when wrong choices are drawn?** After the answer's own forms,
-  they're drawn from sets of words that have exactly the same features, glosses included. So among
-  many glossed words, a rare kind of mistake is seldom offered. The alternative is to use the
-  generator's sets, which would offer each kind about as often.
+- **If a rule or a tag ties two of a word's paths together, is a mistake at both?** It's taken to
+  be, since they're one agreement. So a topic that practises either path is offered that word, and
+  the clash may quote the other path, or two neighbors that the word ties together. The alternative
+  is to go by the path that the clash quotes.
 
 ## Rules that must always hold
 1. Every sentence that I'm given satisfies all of its agreement rules.
@@ -13,9 +13,14 @@
 4. Each wrong choice that I'm offered breaks exactly one agreement.
 5. An explanation names the features that really clash, and where each came from.
 6. A failed attempt allocates nothing, in a parse too, and leaves no mark behind.
-7. Idle features change neither how likely a sentence is, nor whether I get one.
+7. Idle features change neither how likely a sentence is, nor whether I get one, unless my topic
+   asks for them. They never change which wrong choices are drawn.
 8. A clash of plain values never blames a word that doesn't insist, when another that states the same
    value in that agreement does.
+9. Every exercise on my worksheet meets its topic, in its blank and in each wrong choice.
+10. No sentence or prompt comes twice on a worksheet, and it's short only if nothing more could be
+    added.
+11. Every rule that holds for a single exercise holds on a worksheet.
 
 ## Other rules that a user would notice
 - One agreement is one value that several features have to share, such as the number of a subject
@@ -38,5 +43,13 @@
 - A group clashes with a rule's plain value even if all that it holds is idle.
 - A parse takes no steps for a phrase that the categories around it rule out. Whether a search gives
   up doesn't depend on what the machine remembers.
-- Sentences are drawn independently, so one can come up twice.
+- Outside a worksheet, sentences are drawn independently, so one can come up twice.
+- After the answer's own forms, wrong choices are drawn from sets of words that have the same
+  readings, apart from idle features. So a rare kind of mistake is offered about as often as a common
+  one.
+- A short worksheet has no room for another exercise, but another seed may give a longer one.
+- A topic's names have to be names in the grammar, and its values have to be values there, in any
+  word or rule and at any path. A word or a rule that was refused doesn't count.
+- All that's done to find one exercise of a worksheet shares one limit on steps, including the parses
+  that show that it has a wrong choice. Its choices are then drawn as a single exercise's are.
 - A feature may contain itself, through tags.
