@@ -86,7 +86,7 @@ pub fn Machine.exercise(
 }
 
 // Some spellings that have the same readings, and those of them that haven't been drawn.
-data Pool { set: u32, undrawn: Shuffle }
+data Pool { set: WordSetId, undrawn: Shuffle }
 
 // Returns different words that each break one agreement at `position`. There are `max_choices` of
 // them, unless the dictionary has fewer. Other forms of the right word come first.
@@ -115,33 +115,18 @@ pub fn Machine.wrong_choices(
 
   // If one word of a set isn't a wrong choice then none is, so each set is tried once. Those that
   // gave a choice then take turns, which keeps the mistakes varied.
-  shelf = lexicon.shelves[Int(@workspace.blank.category)]
-  sets = shelf.word_sets
-  var untried = Shuffle(u32(sets.count()), edit @rng), fruitful = Deque<Pool>(), fruitless = 0
+  sets = lexicon.shelves[Int(@workspace.blank.category)].word_sets
+  var untried = Shuffle(u32(sets.size), edit @rng), fruitful = Deque<Pool>()
   while found.size < max_choices {
-    var pool = if untried.next() is some(set) {
-      Pool { set, undrawn: Shuffle(u32(sets.row(set).size), edit @rng) }
+    var pool = if untried.next() is some(at) {
+      Pool { set: sets[at], undrawn: Shuffle(u32(lexicon.word_sets.row(sets[at]).size), edit @rng) }
     } else {
       fruitful.pop_front() else break
     }
 
     drawn = pool.undrawn.next() else continue
-    if @offer(sentence, sets.row(pool.set)[drawn], edit found) {
-      if pool.undrawn.remaining > 0 { fruitful.push_back(pool) }
-      continue
-    }
-
-    // There are often thousands of sets, of only a few kinds. If no kind will do, the other sets
-    // needn't be tried. They still draw their random numbers, which later sentences depend on.
-    fruitless += 1
-    if found.is_empty()
-        and fruitless == shelf.kinds.size
-        and fruitless < untried.remaining
-        and not shelf.kinds.any(kind => @may_be_wrong(sentence, kind)) {
-      if sets.has_only_single_items() { break }
-      while untried.next() is some(set) { _ = Shuffle(u32(sets.row(set).size), edit @rng) }
-      break
-    }
+    is_wrong = @offer(sentence, lexicon.word_sets.row(pool.set)[drawn], edit found)
+    if is_wrong and pool.undrawn.remaining > 0 { fruitful.push_back(pool) }
   }
 
   found
@@ -187,15 +172,6 @@ inline fn Machine.offer(
     take @workspace.blank.explain(sentence, spelling, reading) else panic("it breaks one agreement")
   found.push(WrongChoice { word: lexicon.spellings.text(spelling), clash })
   true
-}
-
-// If a parse gives up, that's only a failure once a word of its kind is really drawn.
-fn Machine.may_be_wrong(edit self, sentence: Sentence, kind: KindId) -> Bool {
-  proved require @workspace.is_open_in(sentence)
-  claim @workspace.is_open_in(sentence)
-    and @workspace.blank.position == old @workspace.blank.position
-
-  (@workspace.wrong_reading(sentence, kind) catch _ { return true }) is not none
 }
 
 // The words that one call has found. There are usually so few that searching them beats hashing.

@@ -1,6 +1,6 @@
 // The tables that lead from a spelling to what the rules see of it, and back.
 import ./bytecode { Instruction, has_tags }
-import ./dictionary { Dictionary, EntryId, Reading, SpellingId, fill, unpack }
+import ./dictionary { Dictionary, Reading, SpellingId, fill, unpack }
 import ./interner { Interner }
 import ./names { Names }
 import ./rows { Rows }
@@ -13,19 +13,20 @@ import ./visible { Mentions }
 internal const shared_lane: Lane = 62
 const no_lane: Lane = 63
 
+// Spellings are in one set if their readings are the same productions, in any order.
+internal type WordSetId = u32
+
 // A category's productions and words.
 internal data Shelf {
   // Each production's lane, and then `no_lane` up to a power of two.
   lanes: List<Lane> = [],
   used_lanes: u64 = 0,
-  // Its spellings, in sets that have exactly the same entries.
-  word_sets: Rows,
-  // The kinds of those spellings.
-  kinds: List<KindId> = [],
+  // The word sets that have a reading of it.
+  word_sets: List<WordSetId> = [],
 }
 
-fn Shelf.new(production_count: Size, spelling_count: Size) -> Shelf {
-  var shelf = Shelf { word_sets: Rows(spelling_count) }
+fn Shelf.new(production_count: Size) -> Shelf {
+  var shelf = Shelf {}
   for position in 0..production_count {
     lane = Lane(min(position, Int(shared_lane)))
     shelf.lanes.push(lane)
@@ -44,6 +45,8 @@ internal type Lexicon {
   internal readonly shelves: List<Shelf>,
   // The spellings of each production, once each.
   internal readonly words: Rows = Rows(0),
+  // The spellings of each word set.
+  internal readonly word_sets: Rows = Rows(0),
   // A tag can bring a feature into an agreement, though it's idle in the word's other readings.
   // They still decide whether the word insists, so such a word's readings are kept as they were
   // written.
@@ -79,7 +82,7 @@ internal fn Lexicon.new(take dictionary: Dictionary, edit syntax: Syntax) -> Lex
   whole_readings = find_whole_readings(shapes, entries, readings)
   drop(entries)
 
-  shelves = syntax.categories.map(category => Shelf(category.productions.size, spelling_count))
+  shelves = syntax.categories.map(category => Shelf(category.productions.size))
   var lexicon = Lexicon { spellings, shelves, whole_readings }
   by_spelling = Rows.gather(
     spelling_count,
@@ -89,7 +92,7 @@ internal fn Lexicon.new(take dictionary: Dictionary, edit syntax: Syntax) -> Lex
     at => u32(at),
   )
   lexicon.find_kinds(readings, by_spelling, productions, edit syntax)
-  lexicon.gather_word_sets(readings, by_spelling, productions.size, syntax)
+  lexicon.gather_word_sets(syntax)
   lexicon.gather_words(readings, by_spelling, productions, syntax)
   drop(productions)
   lexicon.gather_forms(readings, by_spelling, lemma_count)
@@ -194,54 +197,24 @@ fn Lexicon.find_kinds(
     for at in by_spelling.row(spelling) { row.push_unique(productions[readings[at].entry]) }
     syntax.kinds.intern(0, row)
   })
-
-  for kind in 0..u32(syntax.kinds.count()) {
-    for reading in syntax.kinds.row(kind) {
-      edit known = @shelves[Int(reading.category)].kinds
-      if known.last() != kind { known.push(kind) }
-    }
-  }
 }
 
-fn Lexicon.gather_word_sets(
-  edit self,
-  readings: [Reading],
-  by_spelling: Rows,
-  entry_count: Size,
-  syntax: Syntax,
-) {
-  var reading_counts = List.filled(entry_count, u32(0))
-  for reading in readings { reading_counts[reading.entry] += 1 }
+fn Lexicon.gather_word_sets(edit self, syntax: Syntax) {
+  var sets = Interner<ProductionId>(), readings = List<ProductionId>()
+  set_of_kind = List.filled_by(syntax.kinds.count(), kind => {
+    readings.clear()
+    readings.extend(syntax.kinds.row(kind))
+    readings.sort_by(reading => Int(reading))
+    sets.intern(0, readings)
+  })
 
-  // A spelling that has an entry to itself is alone in its set, and needs no lookup.
-  var keys = Interner<EntryId>(), key = List<EntryId>(), sharers = List<(SpellingId, u32)>()
-  for spelling in 0..by_spelling.count() {
-    row = by_spelling.row(spelling)
-    if row.any(at => reading_counts[readings[at].entry] == 1) { continue }
-    key.clear()
-    for at in row { key.push_unique(readings[at].entry) }
-    key.sort()
-    sharers.push((u32(spelling), keys.intern(0, key)))
-  }
-
-  count = by_spelling.count()
-  sets = Rows.gather(keys.count(), count, sharers.size, at => sharers[at].1, at => sharers[at].0)
-  var passed = 0
-  for spelling in 0..u32(count) {
-    if sharers.get(passed) is some((sharer, set)) and sharer == spelling {
-      passed += 1
-      if sets.row(set)[0] == spelling { @add_word_set(sets.row(set), syntax) }
-    } else {
-      @add_word_set([spelling], syntax)
+  count = @kinds.size
+  @word_sets = Rows.gather(sets.count(), count, count, at => set_of_kind[@kinds[at]], at => u32(at))
+  for set in 0..u32(sets.count()) {
+    for reading in sets.row(set) {
+      edit known = @shelves[Int(reading.category)].word_sets
+      if known.last() != set { known.push(set) }
     }
-  }
-}
-
-inline fn Lexicon.add_word_set(edit self, set: [SpellingId], syntax: Syntax) {
-  readings = syntax.kinds.row(@kinds[set[0]])
-  for at, reading in readings {
-    if readings[..at].any(earlier => earlier.category == reading.category) { continue }
-    @shelves[Int(reading.category)].word_sets.push(set)
   }
 }
 

@@ -7,9 +7,10 @@ import ./budget { GaveUp }
 import ./clash { Clash, Verdict }
 import ./dictionary { SpellingId }
 import ./grammar { Grammar }
+import ./lexicon { WordSetId }
 import ./sentence { Sentence }
 import ./shuffle { Shuffle }
-import ./syntax { CategoryId, KindId, Syntax }
+import ./syntax { CategoryId, Syntax }
 import ./workspace { Tuning, Workspace }
 
 const default_max_words = 12

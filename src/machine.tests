@@ -1,4 +1,4 @@
-import ../agreement { GrammarBuilder, has, part }
+import ../agreement { GrammarBuilder, has, part, shares }
 import ./model { Model }
 import ./samples
 
@@ -28,6 +28,22 @@ test "a form of another category isn't a wrong choice" {
   builder.add_word("run", "verb", [])
   builder.add_word("runner", "noun", [], lemma: "run")
   expect machine.wrong_choices(machine.generate(builder.compile(), "verb"), 0).is_empty()
+}
+
+test "a rare kind of mistake is offered as often as one that many glossed words make" {
+  var builder = GrammarBuilder(), machine = Machine(1)
+  builder.add_word("der", "article", [has("num", "sg"), has("gen", "m")])
+  builder.add_word("Hund", "noun", [has("num", "sg"), has("gen", "m"), has("gloss", "dog")])
+  builder.add_word("Leute", "noun", [has("num", "pl"), has("gen", "m"), has("gloss", "people")])
+  for n in 0..1_000 {
+    builder.add_word("noun{n}", "noun", [has("num", "sg"), has("gen", "f"), has("gloss", "{n}")])
+  }
+
+  agrees = [shares("num", "num"), shares("gen", "gen")]
+  builder.add_rule("phrase", "S", [], [part("article", agrees), part("noun", agrees)])
+  sentence = machine.parse(builder.compile(), "S", "der Hund") else panic("it's good German")
+  offers = List.filled_by(2_000, _ => machine.wrong_choices(sentence, 1, max_choices: 1)[0].word)
+  expect 900 <= offers.count(word => word == "Leute") <= 1_100
 }
 
 test "an exercise hides one word, and shuffles it among the wrong ones" {

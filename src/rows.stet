@@ -64,5 +64,3 @@ internal inline fn Rows.row(self, number: Int) -> [u32] {
 }
 
 internal inline fn Rows.prefetch(self, number: Int) { @heads.prefetch(number) }
-
-internal fn Rows.has_only_single_items(self) -> Bool { @starts.size == 1 }

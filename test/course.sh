@@ -2,4 +2,4 @@
 # Runs the full course of bench/course.stet. The hash is of what the plain version printed for it.
 set -e
 stet build bench/course.stet -o tmp/course
-[ "$(tmp/course --print | cksum)" = "3285927280 79923129" ]
+[ "$(tmp/course --print | cksum)" = "3664997848 79781845" ]

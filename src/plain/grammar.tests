@@ -54,7 +54,7 @@ internal data Tables {
   spelling_ids: Map<Text, SpellingId> = Map(),
   // The forms of each word.
   lemmas: List<List<SpellingId>> = [],
-  // The spellings, in sets that have exactly the same readings. Compiling works them out.
+  // The spellings, in sets that have the same readings, apart from idle features.
   word_sets: List<List<SpellingId>> = [],
   largest_program: Size = 0,
 }
@@ -67,15 +67,14 @@ internal fn Tables.forms_of(self, spelling: SpellingId) -> List<SpellingId> {
 // A compiled grammar. Nothing can change it, and a copy shares the original's tables.
 pub type Grammar { internal readonly tables: Frozen<Tables> }
 
-// A reading as its author wrote it. Those with the same category and code have the same entry.
-data Word { spelling: SpellingId, category: CategoryId, features: List<Feature>, entry: Int }
+// A reading as its author wrote it.
+data Word { spelling: SpellingId, category: CategoryId, features: List<Feature> }
 
 // A grammar that's still being written. Words and rules may come in any order, and one that's
 // refused leaves the grammar as it was.
 pub type GrammarBuilder {
   tables: Tables = Tables {},
   words: List<Word> = [],
-  entries: Map<(CategoryId, List<Instruction>), Int> = Map(),
   lemma_ids: Map<Text, LemmaId> = Map(),
   interpreter: Interpreter = Interpreter(),
 }
@@ -103,8 +102,7 @@ pub fn GrammarBuilder.add_word(
   category_id = @tables.intern_category(category)
   spelling_id = @tables.intern_spelling(spelling)
   @tables.spellings[spelling_id].written.push((category_id, code))
-  entry = @entries.get_or_insert((category_id, code), @entries.size)
-  @words.push(Word { spelling: spelling_id, category: category_id, features, entry })
+  @words.push(Word { spelling: spelling_id, category: category_id, features })
   @add_form(spelling_id, lemma else spelling)
 }
 
@@ -150,7 +148,7 @@ pub fn GrammarBuilder.compile(self) -> Grammar fails GrammarError {
   tables.refuse_cycles()
   tables.add_words(@words)
   tables.measure()
-  tables.gather_word_sets(@words)
+  tables.gather_word_sets()
   Grammar { tables: Frozen.of(tables) }
 }
 
@@ -239,13 +237,11 @@ fn fewest_words(parts: [CategoryId], shortest: [Int?]) -> Int? {
   total
 }
 
-fn Tables.gather_word_sets(edit self, words: [Word]) {
-  var entries = List.filled(@spellings.size, List<Int>())
-  for word in words { entries[Int(word.spelling)].push_unique(word.entry) }
-
+fn Tables.gather_word_sets(edit self) {
   var sets = Map<List<Int>, List<SpellingId>>()
-  for spelling, own in entries {
-    sets.get_or_insert(own.sorted(), []).push(SpellingId(spelling))
+  for at, spelling in @spellings {
+    readings = spelling.readings.map(reading => Int(reading))
+    sets.get_or_insert(readings.sorted(), []).push(SpellingId(at))
   }
 
   for _, spellings in sets {
