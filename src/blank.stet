@@ -150,18 +150,61 @@ internal inline fn Blank.closest(edit self, syntax: Syntax, kind: KindId) -> Mis
     invariant @is_closest(syntax, readings[..done], best)
 
     if reading.category != @category { continue }
-    var broken = 0
-    for slot, value in syntax.slot_values[reading.first_value..][..@slot_count] {
-      invariant broken == @broken_slots(syntax, reading, slot).size
-
-      broken += Int(@breaks(slot, value))
-    }
-
+    broken = @count_broken(syntax, reading)
     if best is some(known) and known.broken <= broken { continue }
     best = Miss { reading, broken }
   }
 
   best
+}
+
+// If a kind's closest readings break one agreement, returns the first of them that breaks it at
+// this path or under it. Every agreement is under the empty path.
+internal inline fn Blank.near_miss(
+  edit self,
+  syntax: Syntax,
+  kind: KindId,
+  path: [Symbol],
+) -> ProductionId? {
+  proved require @has_room(syntax)
+  claim @has_room(syntax) and @is_back_to(old self)
+  claim never allocates
+  claim if result is some(reading) { @is_closest_of(syntax, kind, Miss { reading, broken: 1 }) }
+
+  miss = try @closest(syntax, kind)
+  if miss.broken != 1 { return none }
+  if path.is_empty() { return miss.reading }
+  for reading in syntax.kinds.row(kind) {
+    if reading.category == @category and @breaks_only_at(syntax, reading, path) { return reading }
+  }
+
+  none
+}
+
+fn Blank.breaks_only_at(edit self, syntax: Syntax, reading: ProductionId, path: [Symbol]) -> Bool {
+  proved require @has_room(syntax)
+  claim @has_room(syntax) and @is_back_to(old self)
+
+  if @is_replayed { return @replay.breaks_only_at(syntax, reading, path) }
+  if @count_broken(syntax, reading) != 1 { return false }
+
+  slots = syntax.categories[@category].slots else panic("without slots, a sentence is replayed")
+  for slot, value in syntax.slot_values[reading.first_value..][..@slot_count] {
+    if @breaks(slot, value) { return slots[slot].path.starts_with(path) }
+  }
+
+  false
+}
+
+inline fn Blank.count_broken(self, syntax: Syntax, reading: ProductionId) -> Int {
+  var broken = 0
+  for slot, value in syntax.slot_values[reading.first_value..][..@slot_count] {
+    invariant broken == @broken_slots(syntax, reading, slot).size
+
+    broken += Int(@breaks(slot, value))
+  }
+
+  broken
 }
 
 inline fn Blank.breaks(self, slot: Int, value: Symbol) -> Bool {

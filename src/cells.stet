@@ -139,6 +139,41 @@ internal fn Cells.list_features(self, cell: Cell, edit features: List<Cell>) {
   }
 }
 
+// Returns the resolved cell at a path, if anything has mentioned it.
+internal fn Cells.find(self, root: Cell, path: [Symbol]) -> Cell? {
+  var cell = @resolve(root)
+  for name in path {
+    some(:group(first)) = @contents.get(cell) else return none
+    found = @find_or_last(first, name)
+    if @names[found] != name { return none }
+    cell = @resolve(found)
+  }
+
+  cell
+}
+
+// Whether `inner` is the same as `outer`, or lies under it. `reached` needs room for every cell.
+internal fn Cells.contains(self, outer: Cell, inner: Cell, edit reached: Marks<Bool>) -> Bool {
+  reached.keep_oldest(0)
+  reached.set(@resolve(outer), true)
+
+  var visited = 0
+  while visited < reached.live {
+    group = reached.marked(visited)
+    visited += 1
+    some(:group(first)) = @contents.get(group) else continue
+
+    var next: Cell? = first
+    while next is some(feature) {
+      cell = @resolve(feature)
+      if reached.get(cell) is none { reached.set(cell, true) }
+      next = @nexts.get(feature)
+    }
+  }
+
+  reached.get(@resolve(inner)) is not none
+}
+
 // Returns a group's feature, adding it if it's new, or none if `group` holds a symbol.
 internal inline fn Cells.feature(edit self, group: Cell, name: Symbol) -> Cell? {
   require group < @size < @names.size

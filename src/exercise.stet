@@ -101,6 +101,22 @@ pub fn Machine.wrong_choices(
     result.size <= max_choices and @are_wrong(sentence, position, result)
   }
 
+  @draw_wrong_choices(sentence, position, max_choices, practised: [])
+}
+
+// The same, for just the agreements at one path of the word or under it.
+fn Machine.draw_wrong_choices(
+  edit self,
+  sentence: Sentence,
+  position: Int,
+  max_choices: Positive,
+  practised: [Symbol],
+) -> List<WrongChoice> fails GaveUp {
+  require 0 <= position < sentence.word_count()
+  claim if succeeds {
+    result.size <= max_choices and @are_wrong(sentence, position, result)
+  }
+
   lexicon = sentence.grammar.lexicon
   lexicon.list_forms(sentence.spellings[position], edit @forms)
   @turn_to(sentence.grammar)
@@ -110,7 +126,7 @@ pub fn Machine.wrong_choices(
   @rng.shuffle(edit @forms)
   for at in 0..@forms.size {
     if found.size == max_choices { break }
-    _ = @offer(sentence, @forms[at], edit found)
+    _ = @offer(sentence, @forms[at], practised, edit found)
   }
 
   // If one word of a set isn't a wrong choice then none is, so each set is tried once. Those that
@@ -125,7 +141,7 @@ pub fn Machine.wrong_choices(
     }
 
     drawn = pool.undrawn.next() else continue
-    is_wrong = @offer(sentence, lexicon.word_sets.row(pool.set)[drawn], edit found)
+    is_wrong = @offer(sentence, lexicon.word_sets.row(pool.set)[drawn], practised, edit found)
     if is_wrong and pool.undrawn.remaining > 0 { fruitful.push_back(pool) }
   }
 
@@ -149,6 +165,7 @@ inline fn Machine.offer(
   edit self,
   sentence: Sentence,
   spelling: SpellingId,
+  practised: [Symbol],
   edit found: List<WrongChoice>,
 ) -> Bool fails GaveUp {
   proved require @workspace.is_open_in(sentence)
@@ -165,7 +182,7 @@ inline fn Machine.offer(
   }
 
   lexicon = sentence.grammar.lexicon
-  reading = @workspace.wrong_reading(sentence, lexicon.kinds[spelling]) else return false
+  reading = @workspace.wrong_reading(sentence, lexicon.kinds[spelling], practised) else return false
   if not @offered.add(spelling) { return true }
 
   [clash] =

@@ -29,6 +29,8 @@ internal fn Symbols.count(self) -> Size { @names.count() }
 
 inline fn Symbols.intern(edit self, text: Str) -> Symbol { Symbol(@names.intern(text)) }
 
+internal fn Symbols.find(self, text: Str) -> Symbol? { Symbol(try @names.find(text)) }
+
 internal inline fn Symbols.text(self, symbol: Symbol) -> Str { @names.text(u32(symbol)) }
 
 internal spec fn Symbols.spells(self, symbol: Symbol, spelling: [u8]) -> Bool {

@@ -4,6 +4,7 @@ part exercise
 import random { Rng }
 import ./blank { Blank }
 import ./budget { GaveUp }
+import ./cells { Symbol }
 import ./clash { Clash, Verdict }
 import ./dictionary { SpellingId }
 import ./grammar { Grammar }

@@ -160,6 +160,36 @@ test "random grammars often have wrong choices to compare" {
   expect List.filled_by(100, seed => compare_with_model(u64(seed))).sum() >= 30
 }
 
+// Practises each of a few paths at one random blank, and returns how many wrong choices they had.
+fn compare_practised_paths(seed: u64) -> Int {
+  var rng = random.new(seed), machine = Machine(seed), total = 0
+  (model, grammar) = samples.any_grammar(edit rng)
+  sentence = machine.generate(grammar, "s", 4) catch NoSentence(_) { return 0 }
+  (tree, position) = (samples.tree_of(sentence, model), rng.below(sentence.word_count()))
+  for path in ["a", "a.n", "a.g", "b", "b.n", "n"] {
+    names = path.split('.').filter_map(name => grammar.syntax.symbols.find(name))
+    if names.size < path.split('.').count() { continue }
+    choices = machine.draw_wrong_choices(sentence, position, 99, names)
+    expect choices.map(choice => choice.word).sorted()
+      == model.wrong_choices_at(tree, position, path).sorted()
+    for WrongChoice { word, clash } in choices {
+      expect model.allows_clash_at(tree, position, word, path, clash)
+    }
+
+    total += choices.size
+  }
+
+  total
+}
+
+test "the wrong choices at a practised path are just the model's" (seed: u64) {
+  _ = compare_practised_paths(seed)
+}
+
+test "random grammars often have wrong choices at a practised path" {
+  expect List.filled_by(100, seed => compare_practised_paths(u64(seed))).sum() >= 30
+}
+
 // Checks all that a learner is shown, and all that they're told about each option.
 fn expect_good_exercise(edit machine: Machine, model: Model, exercise: Exercise, max_choices: Int) {
   Exercise { sentence, position, wrong_choices, options } = exercise

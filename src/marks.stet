@@ -60,6 +60,13 @@ internal inline fn Marks.set(edit self, cell: u32, value: T) {
   @live += 1
 }
 
+// Returns a cell that has a mark, counting from the one that was marked first.
+internal inline fn Marks.marked(self, number: Int) -> u32 {
+  require 0 <= number < @live
+
+  @log[number].cell
+}
+
 // Expires every mark but the oldest `count`.
 internal inline fn Marks.keep_oldest(edit self, count: u32) {
   require count <= @live

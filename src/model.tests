@@ -58,6 +58,39 @@ pub fn Facts.labels(self) -> Map<Text, Int> {
   }
 }
 
+// Says where each name leads from each label.
+fn steps_between(labels: Map<Text, Int>) -> Map<(Int, Text), Int> {
+  var steps = Map<(Int, Text), Int>()
+  for path, label in labels {
+    if path.cut_last('.') is (parent, some(name)) { steps[(labels[parent], Text(name))] = label }
+  }
+
+  steps
+}
+
+// Returns a path's label, even if it was only written under another path that's equal to its group.
+fn Facts.label_of(self, path: Str) -> Int? {
+  (labels, names) = (@labels(), path.split('.').list())
+  steps = steps_between(labels)
+  var label = labels[names[0]]
+  for name in names[1..] { label = try steps.get((label, Text(name))) }
+  label
+}
+
+// Finds the labels of a path and of all that's under it.
+fn Facts.labels_under(self, path: Str) -> Set<Int> {
+  var found = Set<Int>()
+  found.add(@label_of(path) else return Set())
+  steps = steps_between(@labels())
+  for _ in 0..steps.size {
+    for (outer, _), inner in steps {
+      if found.has(outer) { found.add(inner) }
+    }
+  }
+
+  found
+}
+
 pub fn Facts.broken_agreements(self) -> Int { @broken_labels().size }
 
 // Finds the sets of equal paths that are given two values, or both a value and features.
@@ -207,6 +240,34 @@ pub fn Model.is_wrong_choice(self, tree: Tree, position: Int, word: Str) -> Bool
 
 pub fn Model.wrong_choices(self, tree: Tree, position: Int) -> List<Text> {
   @spellings().filter(word => @is_wrong_choice(tree, position, word))
+}
+
+// Lists the tries of a word that break one agreement, which is at this path of it or under it.
+fn Model.misses_at(self, tree: Tree, position: Int, word: Str, path: Str) -> List<Tree> {
+  prefix = "{tree[@leaves(tree)[position]].0}.{path}"
+  @tries(tree, position, word).filter(tried => {
+    facts = @facts(tried)
+    facts.broken_labels().keys() is [only] and facts.labels_under(prefix).has(only)
+  })
+}
+
+// The wrong choices of a topic that practises this path.
+pub fn Model.wrong_choices_at(self, tree: Tree, position: Int, path: Str) -> List<Text> {
+  @spellings().filter(word => {
+    not @misses_at(tree, position, word, path).is_empty() and not @fits(tree, position, word)
+  })
+}
+
+// Whether a word can be offered with this clash, by a topic that practises this path.
+pub fn Model.allows_clash_at(
+  self,
+  tree: Tree,
+  position: Int,
+  word: Str,
+  path: Str,
+  clash: Clash,
+) -> Bool {
+  @misses_at(tree, position, word, path).any(tried => @explains(tried, position, [clash]))
 }
 
 pub fn Model.share_a_lemma(self, word: Str, other: Str) -> Bool {

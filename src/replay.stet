@@ -28,6 +28,7 @@ internal type Replay {
   stated: List<Stated> = [],
   leaves: List<Leaf> = [],
   position: Int = 0,
+  reached: Marks<Bool> = Marks(),
 }
 
 internal fn Replay.new() -> Replay { Replay {} }
@@ -85,6 +86,7 @@ internal fn Replay.make_room(edit self, syntax: Syntax) {
   claim @has_room(syntax)
 
   @interpreter.make_room(syntax.largest_program)
+  @reached.make_room(@interpreter.cells.size + syntax.largest_program, false)
   @origins.make_room(@interpreter.cells.size + syntax.largest_program, Origin {
     production: ProductionId(0),
     register: 0,
@@ -166,6 +168,27 @@ internal fn Replay.closest(edit self, syntax: Syntax, readings: [ProductionId]) 
   }
 
   best
+}
+
+// Whether a reading breaks just one agreement, which is at this path of the word or under it.
+internal fn Replay.breaks_only_at(
+  edit self,
+  syntax: Syntax,
+  reading: ProductionId,
+  path: [Symbol],
+) -> Bool {
+  proved require @has_room(syntax)
+  claim @has_room(syntax) and @is_back_to(old self)
+
+  before = @interpreter.cells.checkpoint()
+  word = @interpreter.load(reading.program())
+  edit cells = @interpreter.cells
+  is_there = cells.merge_despite_clashes(word, @leaves[@position].cell) == 1
+    and cells.find(word, path) is some(outer)
+    and cells.contains(outer, cells.clash(0).left, edit @reached)
+
+  cells.rewind(before)
+  is_there
 }
 
 // Returns a clash for each agreement that a reading breaks, in the order of their paths. `words`

@@ -276,6 +276,15 @@ pub fn either_grammar(edit rng: Rng) -> (Model, Grammar) {
   if rng.chance(0.5) { random_grammar(edit rng) } else { course_grammar(edit rng) }
 }
 
+// Returns a grammar of any of the four sorts.
+pub fn any_grammar(edit rng: Rng) -> (Model, Grammar) {
+  match rng.below(6) {
+    0 => relay_grammar(edit rng)
+    1 => ambiguous_grammar(edit rng)
+    else => either_grammar(edit rng)
+  }
+}
+
 pub fn course_grammar(edit rng: Rng) -> (Model, Grammar) {
   loop {
     model = Model { entries: course(edit rng, stems: rng.between(1, 2)) }

@@ -2,6 +2,7 @@
 import random { Rng }
 import ./blank { Blank }
 import ./budget { GaveUp }
+import ./cells { Symbol }
 import ./chart { Chart }
 import ./clash { Clash, Verdict }
 import ./dictionary { SpellingId }
@@ -200,11 +201,13 @@ internal fn Workspace.judge(edit self, sentence: Sentence, word: SpellingId) -> 
   :clashes(@blank.explain(sentence, word, miss.reading))
 }
 
-// If words of this kind are wrong choices for the open blank, returns their closest reading.
+// If words of this kind are wrong choices for the open blank, returns their reading that breaks one
+// agreement, at the practised path or under it.
 internal inline fn Workspace.wrong_reading(
   edit self,
   sentence: Sentence,
   kind: KindId,
+  practised: [Symbol],
 ) -> ProductionId? fails GaveUp {
   proved require @is_open_in(sentence)
   claim @is_open_in(sentence) and @blank.position == old @blank.position
@@ -219,9 +222,8 @@ internal inline fn Workspace.wrong_reading(
     @has_parsed(sentence, @blank.position, kind, is_phrase: false)
   }
 
-  miss = try @blank.closest(sentence.grammar.syntax, kind)
-  if miss.broken != 1 or @is_sentence(sentence, kind) { return none }
-  miss.reading
+  reading = try @blank.near_miss(sentence.grammar.syntax, kind, practised)
+  if @is_sentence(sentence, kind) { none } else { reading }
 }
 
 // A word that clashes with the sentence as it was made may still fit, if it or its neighbors are
