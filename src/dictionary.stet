@@ -53,6 +53,23 @@ internal fn Dictionary.add_word(
   })
 }
 
+// The entries that a compiled grammar keeps, since a topic can ask for their idle features.
+internal data Written { shapes: Interner<Instruction>, entries: Interner<u8> }
+
+internal fn Written.has_name(self, name: Symbol) -> Bool {
+  any shape in 0..@shapes.count() { @shapes.row(shape).any(step => step.name == name) }
+}
+
+internal fn Written.has_value(self, value: Symbol) -> Bool {
+  var values = List<u32>()
+  for entry in 0..@entries.count() {
+    unpack(@entries.row(entry), edit values)
+    if values.has(u32(value)) { return true }
+  }
+
+  false
+}
+
 // Replaces `values` with those in an entry's row.
 internal inline fn unpack(row: [u8], edit values: List<u32>) {
   values.clear()

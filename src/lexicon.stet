@@ -1,6 +1,6 @@
 // The tables that lead from a spelling to what the rules see of it, and back.
 import ./bytecode { Instruction, has_tags }
-import ./dictionary { Dictionary, Reading, SpellingId, fill, unpack }
+import ./dictionary { Dictionary, Reading, SpellingId, Written, fill, unpack }
 import ./interner { Interner }
 import ./names { Names }
 import ./rows { Rows }
@@ -51,6 +51,7 @@ internal type Lexicon {
   // They still decide whether the word insists, so such a word's readings are kept as they were
   // written.
   internal readonly whole_readings: WholeReadings,
+  internal readonly written: Written,
   // The lemmas of each spelling, and the spellings of each lemma.
   lemmas: Rows = Rows(0),
   forms: Rows = Rows(0),
@@ -72,7 +73,7 @@ internal inline fn Lexicon.prefetch(self, spelling: SpellingId) {
   @lemmas.prefetch(spelling)
 }
 
-// Gives `syntax` its words' productions and kinds too. Each of the dictionary's tables is freed as
+// Gives `syntax` its words' productions and kinds too. Each table that isn't kept is freed as
 // soon as it's been used, since this is when a program needs the most memory.
 internal fn Lexicon.new(take dictionary: Dictionary, edit syntax: Syntax) -> Lexicon {
   Dictionary { shapes, entries, spellings, lemmas, readings, .. } = take dictionary
@@ -80,10 +81,9 @@ internal fn Lexicon.new(take dictionary: Dictionary, edit syntax: Syntax) -> Lex
   drop(lemmas)
   productions = classify(shapes, entries, edit syntax)
   whole_readings = find_whole_readings(shapes, entries, readings)
-  drop(entries)
 
   shelves = syntax.categories.map(category => Shelf(category.productions.size))
-  var lexicon = Lexicon { spellings, shelves, whole_readings }
+  var lexicon = Lexicon { spellings, shelves, whole_readings, written: Written { shapes, entries } }
   by_spelling = Rows.gather(
     spelling_count,
     readings.size,

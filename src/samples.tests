@@ -425,3 +425,34 @@ pub fn sheep() -> Grammar {
   builder.add_rule("clause", "S", [], parts)
   builder.compile()
 }
+
+// A scrap of German, whose nouns have a gloss and state no case.
+pub fn german(does_noun_share_case: Bool = true) -> GrammarBuilder {
+  var builder = GrammarBuilder()
+  for (word, its_case, gender) in [
+    ("der", "dat", "f"),
+    ("der", "nom", "m"),
+    ("den", "acc", "m"),
+    ("dem", "dat", "m"),
+    ("die", "nom", "f"),
+    ("die", "acc", "f"),
+  ] {
+    builder.add_word(word, "article", [has("case", its_case), has("gen", gender)])
+  }
+
+  builder.add_word("Hund", "noun", [has("gen", "m"), has("gloss", "dog")])
+  builder.add_word("Katze", "noun", [has("gen", "f"), has("gloss", "cat")])
+  builder.add_word("sieht", "verb", [has("obj", "acc")])
+  builder.add_word("hilft", "verb", [has("obj", "dat")])
+
+  (case, gen) = (shares("case", "case"), shares("gen", "gen"))
+  noun = part("noun", if does_noun_share_case { [case, gen] } else { [gen] })
+  builder.add_rule("phrase", "NP", [case], [part("article", [case, gen]), noun])
+  parts = [
+    part("NP", [has("case", "nom")]),
+    part("verb", [shares("obj", "case")]),
+    part("NP", [case]),
+  ]
+  builder.add_rule("clause", "S", [], parts)
+  builder
+}

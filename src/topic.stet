@@ -1,0 +1,111 @@
+// What a worksheet is about, and the mistakes that a teacher can make in saying so.
+import ./bytecode { Instruction, Operand, Program }
+import ./cells { Symbol }
+import ./features { Assembler, Feature, FeatureError }
+import ./grammar { Grammar }
+import ./syntax { CategoryId }
+
+pub data Topic {
+  // The blank's category.
+  category: Text,
+  // Values that the blank has, whether its word states them or the sentence gives them to it.
+  values: List<Feature> = [],
+  // Each wrong choice breaks an agreement at this path of the word, or under it.
+  practised: Text? = none,
+}
+
+pub type TopicError =
+  | no_words(Text)
+  | bad_features(FeatureError)
+  | tag(Text)
+  | unknown_name(Text)
+  | unknown_value(Text)
+
+TopicError is Shown {
+  fn text(self) -> Text {
+    match self {
+      :no_words(category) => "the category \"{category}\" has no words of its own to leave blank"
+      :bad_features(error) => "in the topic, {error}"
+      :tag(tag) => "the topic has the tag \"{tag}\", but it can only have values"
+      :unknown_name(name) => "the grammar has no feature \"{name}\""
+      :unknown_value(value) => "the grammar has no value \"{value}\""
+    }
+  }
+}
+
+// A value that the blank has to have.
+internal data Wanted { path: List<Symbol>, value: Symbol }
+
+// A topic that has no mistakes, in one grammar's own numbers.
+internal type CheckedTopic {
+  internal readonly category: CategoryId,
+  internal readonly values: List<Wanted>,
+  // A program that states those values.
+  internal readonly code: List<Instruction>,
+  // It's empty if any agreement may be broken.
+  internal readonly practised: List<Symbol>,
+}
+
+internal fn Topic.check(self, grammar: Grammar, category: CategoryId) -> CheckedTopic
+    fails TopicError {
+  if grammar.lexicon.shelves[Int(category)].word_sets.is_empty() { fail :no_words(@category) }
+  refuse_tags(@values)
+  code = assemble(grammar, @values)
+
+  var values = List<Wanted>(), practised = List<Symbol>()
+  for at, instruction in code {
+    :symbol(value) = instruction.operand else continue
+    values.push(Wanted { path: Program { roots: 1, code }.path(1 + at), value })
+  }
+
+  if @practised is some(path) {
+    practised = assemble(grammar, [Feature { path, value: :group([]) }]).map(step => step.name)
+  }
+
+  CheckedTopic { category, values, code, practised }
+}
+
+fn refuse_tags(features: [Feature]) fails TopicError {
+  for feature in features {
+    match feature.value {
+      :symbol(_) => {}
+      :tag(tag) => fail :tag(tag)
+      :group(inner) => refuse_tags(inner)
+    }
+  }
+}
+
+// A grammar's symbols are frozen, so features are assembled with their own, and then renumbered.
+fn assemble(grammar: Grammar, features: [Feature]) -> List<Instruction> fails TopicError {
+  var assembler = Assembler()
+  assembler.assemble([features]) catch error { fail :bad_features(error) }
+  assembler.code.map(step => {
+    name = find_name(grammar, assembler.symbols.text(step.name))
+    operand: Operand = if step.operand is :symbol(value) {
+      :symbol(find_value(grammar, assembler.symbols.text(value)))
+    } else {
+      step.operand
+    }
+
+    Instruction { group: step.group, name, operand }
+  })
+}
+
+// Having a symbol isn't enough, since names and values share them, and refused words leave theirs.
+fn find_name(grammar: Grammar, text: Str) -> Symbol fails TopicError {
+  Grammar { syntax, lexicon } = grammar
+  name = syntax.symbols.find(text) else fail :unknown_name(text)
+  is_used = syntax.productions.any(production => production.code.any(step => step.name == name))
+    or lexicon.written.has_name(name)
+  if is_used { name } else { fail :unknown_name(text) }
+}
+
+fn find_value(grammar: Grammar, text: Str) -> Symbol fails TopicError {
+  Grammar { syntax, lexicon } = grammar
+  value = syntax.symbols.find(text) else fail :unknown_value(text)
+  is_used = syntax.productions.any(production => {
+    production.code.any(step => step.operand == :symbol(value))
+  })
+
+  if is_used or lexicon.written.has_value(value) { value } else { fail :unknown_value(text) }
+}
