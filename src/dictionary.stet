@@ -5,7 +5,8 @@ import ./bytecode { Instruction }
 import ./cells { Symbol }
 import ./interner { Interner }
 import ./names { Names }
-import ./syntax { CategoryId }
+import ./rows { Rows }
+import ./syntax { CategoryId, ProductionId }
 
 internal type SpellingId = u32
 
@@ -54,7 +55,13 @@ internal fn Dictionary.add_word(
 }
 
 // The entries that a compiled grammar keeps, since a topic can ask for their idle features.
-internal data Written { shapes: Interner<Instruction>, entries: Interner<u8> }
+internal data Written {
+  shapes: Interner<Instruction> = Interner(),
+  entries: Interner<u8> = Interner(),
+  // The production of each entry, and the entries of each spelling.
+  productions: List<ProductionId> = [],
+  by_spelling: Rows = Rows(0),
+}
 
 internal fn Written.has_name(self, name: Symbol) -> Bool {
   any shape in 0..@shapes.count() { @shapes.row(shape).any(step => step.name == name) }

@@ -51,7 +51,8 @@ internal type Lexicon {
   // They still decide whether the word insists, so such a word's readings are kept as they were
   // written.
   internal readonly whole_readings: WholeReadings,
-  internal readonly written: Written,
+  internal readonly written: Written = Written {},
+  internal readonly mentions: Mentions,
   // The lemmas of each spelling, and the spellings of each lemma.
   lemmas: Rows = Rows(0),
   forms: Rows = Rows(0),
@@ -79,11 +80,12 @@ internal fn Lexicon.new(take dictionary: Dictionary, edit syntax: Syntax) -> Lex
   Dictionary { shapes, entries, spellings, lemmas, readings, .. } = take dictionary
   (spelling_count, lemma_count) = (spellings.count(), lemmas.count())
   drop(lemmas)
-  productions = classify(shapes, entries, edit syntax)
+  mentions = Mentions(syntax.categories.size, syntax.productions)
+  productions = classify(shapes, entries, mentions, edit syntax)
   whole_readings = find_whole_readings(shapes, entries, readings)
 
   shelves = syntax.categories.map(category => Shelf(category.productions.size))
-  var lexicon = Lexicon { spellings, shelves, whole_readings, written: Written { shapes, entries } }
+  var lexicon = Lexicon { spellings, shelves, whole_readings, mentions }
   by_spelling = Rows.gather(
     spelling_count,
     readings.size,
@@ -94,8 +96,14 @@ internal fn Lexicon.new(take dictionary: Dictionary, edit syntax: Syntax) -> Lex
   lexicon.find_kinds(readings, by_spelling, productions, edit syntax)
   lexicon.gather_word_sets(syntax)
   lexicon.gather_words(readings, by_spelling, productions, syntax)
-  drop(productions)
   lexicon.gather_forms(readings, by_spelling, lemma_count)
+  lexicon.written = Written {
+    by_spelling: by_spelling.renumbered(at => readings[at].entry),
+    shapes,
+    entries,
+    productions,
+  }
+
   lexicon
 }
 
@@ -103,10 +111,10 @@ internal fn Lexicon.new(take dictionary: Dictionary, edit syntax: Syntax) -> Lex
 fn classify(
   shapes: Interner<Instruction>,
   entries: Interner<u8>,
+  mentions: Mentions,
   edit syntax: Syntax,
 ) -> List<ProductionId> {
   rule_count = syntax.productions.size
-  mentions = Mentions(syntax.categories.size, syntax.productions)
   var visible_shapes = Interner<Instruction>(), classes = Interner<u32>(), values = List<u32>()
   views = List.filled_by(shapes.count(), shape => {
     visible = mentions.visible(CategoryId(shapes.label(shape)), shapes.row(shape))

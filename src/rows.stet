@@ -55,6 +55,16 @@ internal inline fn Rows.push(edit self, row: [u32]) {
   @starts.push(u32(@items.size))
 }
 
+// Replaces each item, in the same memory. The new ones have to be under the limit too.
+internal inline fn Rows.renumbered(take self, item_of: fn(u32) -> u32) -> Rows {
+  for edit item in @items { item = item_of(item) }
+  for edit head in @heads {
+    if head < @limit { head = item_of(head) }
+  }
+
+  self
+}
+
 internal inline fn Rows.count(self) -> Size { @heads.size }
 
 internal inline fn Rows.row(self, number: Int) -> [u32] {

@@ -9,5 +9,7 @@ test "rows hold what lists would, whether they're gathered or pushed" (pairs: Li
   gathered = Rows.gather(6, 256, pairs.size, at => row_of[at], at => pairs[at].1)
   for rows in [gathered, pushed] {
     expect List.filled_by(rows.count(), number => rows.row(number).list()) == model
+    halved = rows.renumbered(item => item / 2)
+    for number, row in model { expect halved.row(number) == row.map(item => item / 2) }
   }
 }

@@ -6,6 +6,7 @@ import ./bytecode { Instruction }
 import ./features { Assembler, Symbols }
 import ./model { Entry, Model, Tree }
 import ./syntax { CategoryId }
+import ./topic { CheckedTopic, Topic }
 import ./visible { Mentions }
 import ./workspace { Tuning }
 
@@ -307,6 +308,11 @@ pub fn compile(model: Model) -> Grammar {
 
 pub fn category_s(grammar: Grammar) -> CategoryId {
   CategoryId(grammar.syntax.category_names.find("s") else panic("each sample has it"))
+}
+
+pub fn checked(topic: Topic, grammar: Grammar) -> CheckedTopic {
+  category = grammar.syntax.category_names.find(topic.category) else panic("the sample has it")
+  topic.check(grammar, CategoryId(category))
 }
 
 // A machine with this tuning turns to its memo at once, or nearly. If the memo is small, it keeps

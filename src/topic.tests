@@ -3,8 +3,7 @@ import ./samples
 
 fn mistake(topic: Topic, take builder: GrammarBuilder = samples.german()) -> Text? {
   grammar = builder.compile()
-  category = grammar.syntax.category_names.find(topic.category) else panic("the sample has it")
-  _ = topic.check(grammar, CategoryId(category)) catch error { return "{error}" }
+  _ = samples.checked(topic, grammar) catch error { return "{error}" }
   none
 }
 

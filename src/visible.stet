@@ -199,6 +199,22 @@ internal fn Mentions.visible(self, category: CategoryId, code: [Instruction]) ->
   visible
 }
 
+// Whether a feature would be idle, if a word had it. If so, nothing else can give it a value.
+internal fn Mentions.is_idle(
+  self,
+  category: CategoryId,
+  word: [Instruction],
+  path: [Symbol],
+) -> Bool {
+  var code = word.list(), register: Register = 0
+  for name in path {
+    code.push(Instruction { group: register, name, operand: :anything })
+    register = Register(code.size)
+  }
+
+  @sights_of_word(category, code)[register].is_empty()
+}
+
 // Returns the sight of each of a word's registers.
 fn Mentions.sights_of_word(self, category: CategoryId, code: [Instruction]) -> List<Sight> {
   claim result.size == 1 + code.size

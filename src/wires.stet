@@ -1,7 +1,7 @@
 // Follows a blank's slots through one word or rule. A wire says at what path each slot is found in
 // one node of a sentence. The machine runs a production to see which of those paths it gives a
 // value, and where they come out in its other roots. That's done once, and remembered.
-import ./bytecode { Interpreter, Program }
+import ./bytecode { Interpreter, Program, has_tags }
 import ./cache { Cache }
 import ./cells { Cell, Cells, Symbol }
 import ./interner { Interner }
@@ -172,6 +172,20 @@ fn first_to_state(interpreter: Interpreter, program: Program, cell: Cell) -> Int
   }
 
   panic("only an instruction gives a cell a symbol")
+}
+
+// Unless some word or rule does this, no sentence can tie two paths of one word together.
+internal fn ties_paths_of_one_root(program: Program) -> Bool {
+  if not has_tags(program.code) { return false }
+
+  var interpreter = Interpreter(), routes = Routes {}
+  interpreter.make_room(program.size())
+  _ = interpreter.load(program)
+  for root in 0..program.roots {
+    if not routes.explore(interpreter.cells, interpreter.register(root)) { return true }
+  }
+
+  false
 }
 
 // The way from one root to each cell under it.
