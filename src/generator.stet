@@ -4,13 +4,11 @@ import random { Rng }
 import ./budget { Budget, GaveUp }
 import ./grammar { Grammar }
 import ./lexicon { Lexicon, shared_lane }
+import ./patience { Patience }
 import ./sentence { Node, Sentence }
 import ./shuffle { Lane, Shuffle }
 import ./syntax { CategoryId, Expansion, Stage, StageId, Syntax }
 import ./unifier { Item, Unifier }
-
-// The dead ends that the shortest run may meet before the search starts again.
-const least_patience = 16
 
 // An item whose next part is to be made.
 data Goal {
@@ -42,7 +40,7 @@ internal type Ending = found | no_phrase | out_of_room
 internal type Generator {
   // After a search, these are its tree in preorder.
   choices: List<Choice> = [],
-  patience: Int = 0,
+  patience: Patience = Patience(),
 }
 
 internal fn Generator.new() -> Generator { Generator {} }
@@ -62,15 +60,10 @@ internal fn Generator.search(
 
   Grammar { syntax, lexicon } = grammar
   var budget = Budget { max_steps }
-
-  // After a bad early choice, backtracking would try every way to fill the words between it and the
-  // clash. So the search starts again now and then, after runs of Luby's lengths (1, 1, 2, 1, 1, 2,
-  // 4 and so on), which grow until one is long enough to try everything.
-  var round = 1, run_length = 1
+  @patience = Patience()
   loop {
     invariant if (old unifier).is_right(syntax) { unifier.is_right(syntax) }
 
-    @patience = least_patience * run_length
     @choices.clear()
     root = Goal {
       item: unifier.begin(syntax, category),
@@ -102,11 +95,7 @@ internal fn Generator.search(
       }
     }
 
-    (round, run_length) = if round % (2 * run_length) == 0 {
-      (round, 2 * run_length)
-    } else {
-      (round + 1, 1)
-    }
+    @patience.start_next_run()
   }
 }
 
@@ -181,8 +170,7 @@ inline fn Generator.find_match(
       }
     }
 
-    if @patience == 0 { return :out_of_patience }
-    @patience -= 1
+    if not @patience.bear_dead_end() { return :out_of_patience }
     _ = @choices.pop()
   }
 
