@@ -1,7 +1,7 @@
 // What the generator needs in order to try productions. There are two ways to provide it, which
 // give the same answers: the memo, and the scratch marks alone.
-import ./bytecode { Interpreter }
-import ./cells { Cell, Checkpoint }
+import ./bytecode { Interpreter, Program }
+import ./cells { Cell, Checkpoint, Symbol }
 import ./shuffle { Lane }
 import ./syntax { CategoryId, ProductionId, Syntax }
 
@@ -65,6 +65,8 @@ internal type Direct {
   // The cells of each rule's parts.
   parts: List<Cell> = [],
   saved: List<Saved> = [],
+  // The size of the largest program that it's given from outside the grammar.
+  extra_room: Size,
 }
   // Each open choice can still be gone back to, and that leaves the earlier ones as they are.
   claim every choice in @saved { @interpreter.cells.can_rewind_to(choice.checkpoint) }
@@ -74,16 +76,45 @@ internal type Direct {
     }
   }
 
-internal fn Direct.new() -> Direct { Direct {} }
+internal fn Direct.new(extra_room: Size = 0) -> Direct { Direct { extra_room } }
+
+// Tries to make a program true of an item's next part, which is then still to be made.
+internal fn Direct.try_extra(
+  edit self,
+  syntax: Syntax,
+  depth: Int,
+  item: Item,
+  program: Program,
+) -> Bool {
+  require program.size() <= @extra_room
+  proved require @has_room(syntax)
+  claim @has_room(syntax)
+
+  @go_back_to(depth)
+  @interpreter.attempt(program, 0, @parts[item])
+}
+
+inline fn Direct.go_back_to(edit self, depth: Int) {
+  @saved.truncate(depth + 1)
+  @interpreter.cells.rewind(@saved[depth].checkpoint)
+  @parts.truncate(@saved[depth].part_count)
+}
+
+// Whether the sentence so far gives this value to an item's next part.
+internal fn Direct.has_value(self, item: Item, path: [Symbol], value: Symbol) -> Bool {
+  cells = @interpreter.cells
+  cells.find(@parts[item], path) is some(cell) and cells.content(cell) == :symbol(value)
+}
 
 // The two unifiers give the same answers, so only this can tell a test which one gave them.
 internal fn Direct.was_used(self) -> Bool { not @parts.is_empty() }
 
 pub Direct is Unifier {
   spec fn has_room(self, syntax: Syntax) -> Bool {
+    size = max(syntax.largest_program, @extra_room)
     every choice in @saved {
-      choice.checkpoint.counts.size + syntax.largest_program <= @interpreter.cells.room()
-        and syntax.largest_program <= @interpreter.register_count()
+      choice.checkpoint.counts.size + size <= @interpreter.cells.room()
+        and size <= @interpreter.register_count()
     }
   }
 
@@ -100,7 +131,7 @@ pub Direct is Unifier {
   }
 
   fn open(edit self, syntax: Syntax, depth: Int) {
-    @interpreter.make_room(syntax.largest_program)
+    @interpreter.make_room(max(syntax.largest_program, @extra_room))
     @saved.truncate(depth)
     @saved.push(Saved { checkpoint: @interpreter.cells.checkpoint(), part_count: @parts.size })
   }
@@ -112,9 +143,7 @@ pub Direct is Unifier {
     item: Item,
     production: ProductionId,
   ) -> Outcome {
-    @saved.truncate(depth + 1)
-    @interpreter.cells.rewind(@saved[depth].checkpoint)
-    @parts.truncate(@saved[depth].part_count)
+    @go_back_to(depth)
     if @interpreter.attempt(production.program(), 0, @parts[item]) { :fresh } else { :clash }
   }
 

@@ -1,0 +1,304 @@
+// Goes through the trees that have a blank with a topic's values, in a random order. It takes the
+// rules from the top down to the blank first, then the answer, and then the rest from the inside
+// out. So the other words are picked to suit the blank, and a rare topic isn't left to luck.
+import random { Rng }
+import ./answers { Answers, find_answers }
+import ./budget { Budget, GaveUp }
+import ./bytecode { Program }
+import ./grammar { Grammar }
+import ./patience { Patience }
+import ./sentence { Node }
+import ./shuffle { Shuffle }
+import ./syntax { CategoryId, ProductionId, Syntax }
+import ./topic { CheckedTopic }
+import ./unifier { Direct, Item }
+
+type Role = holds_blank | is_blank | beside_blank
+
+// A phrase that's still to be made, and the place in `goals` of the one to make after it.
+data Goal { item: Item, category: CategoryId, role: Role, next: Size? }
+
+// One way to go on from a goal.
+data Move {
+  // It's none for the move that makes the goal itself the blank.
+  production: ProductionId?,
+  // The part that holds the blank.
+  part: Int? = none,
+  // The fewest words that it leads to, beyond the fewest that its goal needs.
+  extra_words: Int = 0,
+}
+
+data Choice {
+  goal: Goal,
+  untried: Shuffle,
+  // How many words the sentence can gain, beyond the fewest that its goals need.
+  spare_words: Int,
+  // The size of `goals` when it was opened.
+  goal_count: Size,
+  // What it took, and the item of that rule's first part.
+  taken: ProductionId? = none,
+  first_part: Item = 0,
+}
+
+// A derivation, the position of its blank, and the place in `answers` of the words that go there.
+internal data Tree { derivation: List<Node>, position: Int, answers: Int }
+
+internal type Progress<T> = found(T) | exhausted | out_of_patience
+
+internal type Trees {
+  internal readonly topic: CheckedTopic,
+  internal readonly answers: List<Answers>,
+  root: CategoryId,
+  spare_words: Int,
+  // The moves toward the blank, from each category.
+  descents: List<List<Move>>,
+  choices: List<Choice> = [],
+  goals: List<Goal> = [],
+  // The blank's item, and the answers that it took.
+  blank: Item = 0,
+  taken_answers: Int = 0,
+  // The sentence so far, with the topic's values put on its blank.
+  direct: Direct,
+  // The same without them, which shows whether the sentence gives them by itself.
+  unaided: Direct = Direct(),
+}
+
+internal fn Trees.new(
+  grammar: Grammar,
+  root: CategoryId,
+  take topic: CheckedTopic,
+  max_words: Size,
+) -> Trees {
+  syntax = grammar.syntax
+  detours = find_detours(syntax, topic.category)
+  var descents = List.filled_by(detours.size, at => list_descents(syntax, CategoryId(at), detours))
+  descents[Int(topic.category)].push(Move { production: none })
+  for at, edit moves in descents {
+    detour = detours[at] else continue
+    for edit move in moves { move.extra_words -= detour }
+  }
+
+  // A root that can't hold the blank has no moves, so its spare words don't matter.
+  fewest_words = syntax.categories[root].shortest.saturating_add(detours[Int(root)] else 0)
+  Trees {
+    answers: find_answers(grammar, topic),
+    direct: Direct(extra_room: 1 + topic.code.size),
+    topic,
+    root,
+    spare_words: max_words - fewest_words,
+    descents,
+  }
+}
+
+// Says how many more words than its fewest each category needs to hold the blank, if it can.
+fn find_detours(syntax: Syntax, blank: CategoryId) -> List<Int?> {
+  var detours = List<Int?>.filled(syntax.categories.size, none), has_changed = true
+  detours[Int(blank)] = 0
+  while has_changed {
+    has_changed = false
+    for at in 0..detours.size {
+      moves = list_descents(syntax, CategoryId(at), detours)
+      least = moves.map(move => move.extra_words).min() else continue
+      if detours[at] is some(known) and known <= least { continue }
+      detours[at] = least
+      has_changed = true
+    }
+  }
+
+  detours
+}
+
+// Lists each part of a category's rules that can hold the blank, with the whole detour that it
+// takes.
+fn list_descents(syntax: Syntax, category: CategoryId, detours: [Int?]) -> List<Move> {
+  var moves = List<Move>()
+  for expansion in category.expansions {
+    for part, inner in expansion.production.parts {
+      extra_words = expansion.extra_words.saturating_add(detours[Int(inner)] else continue)
+      moves.push(Move { production: expansion.production, part, extra_words })
+    }
+  }
+
+  moves
+}
+
+// Starts again, in a new order.
+internal fn Trees.restart(edit self, syntax: Syntax, edit rng: Rng) {
+  claim @has_room(syntax)
+
+  @choices.clear()
+  @goals.clear()
+  item = @direct.begin(syntax, @root)
+  @open(
+    syntax,
+    Goal { item, category: @root, role: :holds_blank, next: none },
+    @spare_words,
+    edit rng,
+  )
+}
+
+internal spec fn Trees.has_room(self, syntax: Syntax) -> Bool { @direct.has_room(syntax) }
+
+// Finds a tree that hasn't come up since the last restart.
+internal fn Trees.find_next(
+  edit self,
+  syntax: Syntax,
+  edit patience: Patience,
+  edit budget: Budget,
+  edit rng: Rng,
+) -> Progress<Tree> fails GaveUp {
+  proved require @has_room(syntax)
+  claim @has_room(syntax)
+
+  loop {
+    move = match @find_move(syntax, edit patience, edit budget) {
+      :found(found) => found
+      :exhausted => return :exhausted
+      :out_of_patience => return :out_of_patience
+    }
+
+    spare_words = @choices[@choices.size - 1].spare_words - move.extra_words
+    if @follow(syntax, move) is some(next) {
+      @open(syntax, next, spare_words, edit rng)
+    } else if @gives_unstated_values(syntax, edit budget) {
+      return :found(@tree(syntax))
+    } else if not patience.bear_dead_end() {
+      return :out_of_patience
+    }
+  }
+}
+
+fn Trees.open(edit self, syntax: Syntax, goal: Goal, spare_words: Int, edit rng: Rng) {
+  proved require @has_room(syntax)
+  claim @has_room(syntax)
+
+  count = match goal.role {
+    :holds_blank => @descents[Int(goal.category)].size
+    :is_blank => @answers.size
+    :beside_blank => goal.category.expansions.size
+  }
+
+  @direct.open(syntax, @choices.size)
+  untried = Shuffle(u32(count), edit rng)
+  @choices.push(Choice { goal, untried, spare_words, goal_count: @goals.size })
+}
+
+inline fn Trees.move_from(self, syntax: Syntax, goal: Goal, number: u32) -> Move {
+  match goal.role {
+    :holds_blank => @descents[Int(goal.category)][number]
+    :is_blank => Move { production: @answers[number].production }
+    :beside_blank => {
+      expansion = goal.category.expansions[number]
+      Move { production: expansion.production, extra_words: expansion.extra_words }
+    }
+  }
+}
+
+// Tries moves, and backs out of dead ends, until an attempt succeeds.
+fn Trees.find_move(
+  edit self,
+  syntax: Syntax,
+  edit patience: Patience,
+  edit budget: Budget,
+) -> Progress<Move> fails GaveUp {
+  proved require @has_room(syntax)
+  claim @has_room(syntax)
+  claim never allocates
+
+  while not @choices.is_empty() {
+    depth = @choices.size - 1
+    Choice { goal, spare_words, .. } = @choices[depth]
+    while @choices[depth].untried.next() is some(number) {
+      budget.spend()
+      move = @move_from(syntax, goal, number)
+      if move.extra_words > spare_words { continue }
+      agrees = match move.production {
+        some(production) => @direct.try_part(syntax, depth, goal.item, production) is not :clash
+        none => @direct.try_extra(syntax, depth, goal.item, Program { roots: 1, code: @topic.code })
+      }
+
+      if not agrees { continue }
+      if goal.role is :is_blank { (@blank, @taken_answers) = (goal.item, number) }
+      return :found(move)
+    }
+
+    if not patience.bear_dead_end() { return :out_of_patience }
+    _ = @choices.pop()
+  }
+
+  :exhausted
+}
+
+// Keeps the last choice's move, and returns the goal that comes after it, unless the tree is whole.
+fn Trees.follow(edit self, syntax: Syntax, move: Move) -> Goal? {
+  proved require @has_room(syntax)
+  claim @has_room(syntax)
+
+  edit choice = @choices[@choices.size - 1]
+  choice.taken = move.production
+  @goals.truncate(choice.goal_count)
+  production = move.production else return Goal { ..choice.goal, role: :is_blank }
+  choice.first_part = @direct.keep_part(syntax, choice.goal.item, production)
+
+  var next = choice.goal.next
+  for part, category in reverse production.parts {
+    if move.part == part { continue }
+    @goals.push(Goal { item: choice.first_part + u32(part), category, role: :beside_blank, next })
+    next = @goals.size - 1
+  }
+
+  part = move.part else return @goals[try next]
+  item = choice.first_part + u32(part)
+  Goal { item, category: production.parts[part], role: :holds_blank, next }
+}
+
+// So far it's only known that the topic's values don't clash with the tree.
+fn Trees.gives_unstated_values(edit self, syntax: Syntax, edit budget: Budget) -> Bool
+    fails GaveUp {
+  unstated = @answers[@taken_answers].unstated
+  if unstated.is_empty() { return true }
+
+  _ = @unaided.begin(syntax, @root)
+  for Choice { goal, taken, .. } in @choices {
+    production = taken else continue
+    budget.spend()
+    @unaided.open(syntax, 0)
+    if @unaided.try_part(syntax, 0, goal.item, production) is :clash {
+      panic("it agreed when more was asked of it")
+    }
+
+    _ = @unaided.keep_part(syntax, goal.item, production)
+  }
+
+  unstated.all(wanted => @unaided.has_value(@blank, wanted.path, wanted.value))
+}
+
+// A phrase that's still to be put in a derivation.
+data Branch { item: Item, parent: u32, root: u32 }
+
+// Puts the choices in preorder.
+fn Trees.tree(self, syntax: Syntax) -> Tree {
+  // The blank has two choices, and the later one is its word.
+  var depths = List.filled(@choices.size, 0)
+  for depth, choice in @choices { depths[choice.goal.item] = depth }
+
+  var tree = Tree { derivation: [], position: 0, answers: @taken_answers }, position: u32 = 0
+  var branches: List<Branch> = [Branch { item: @choices[0].goal.item, parent: 0, root: 0 }]
+  while branches.pop() is some(Branch { item, parent, root }) {
+    choice = @choices[depths[item]]
+    production = choice.taken else panic("each phrase of a whole tree has been made")
+    for part in reverse 0..u32(production.parts.size) {
+      branches.push(Branch {
+        item: choice.first_part + part,
+        parent: u32(tree.derivation.size),
+        root: part + 1,
+      })
+    }
+
+    tree.derivation.push(Node { production, parent, root, position })
+    if item == @blank { tree.position = position }
+    if production.parts.is_empty() { position += 1 }
+  }
+
+  tree
+}
