@@ -8,6 +8,7 @@ import ./src/features
 import ./src/grammar
 import ./src/machine
 import ./src/sentence
+import ./src/topic
 
 pub type Feature = features.Feature
 pub type Value = features.Value
@@ -21,6 +22,8 @@ pub type Machine = machine.Machine
 pub type Sentence = sentence.Sentence
 pub type Exercise = machine.Exercise
 pub type WrongChoice = machine.WrongChoice
+pub type Topic = topic.Topic
+pub type TopicError = topic.TopicError
 pub type Positive = machine.Positive
 pub type UnknownCategory = machine.UnknownCategory
 pub type NoSentence = machine.NoSentence

@@ -65,6 +65,8 @@ internal type Chart {
   // The state and the start of each of its edges, once it has more than a few.
   seen: Set<(StateId, u32)> = Set(),
   branches: List<Branch> = [],
+  // What the last parse took, including the columns that it kept.
+  internal readonly steps_spent: Int = 0,
 }
 
 internal fn Chart.new() -> Chart { Chart {} }
@@ -86,6 +88,7 @@ internal fn Chart.parse(
   memo.make_room(syntax)
   @keep_columns_for(syntax, category, words)
   var budget = Budget { max_steps, spent: @columns[@columns.size - 1].steps_spent }
+  @steps_spent = budget.spent
 
   for end in @columns.size..=words.size {
     wanted = @columns[end - 1].wanted
@@ -107,6 +110,7 @@ internal fn Chart.parse(
       }
 
       @use_phrase(syntax, u32(visited), edit memo, edit budget)
+      @steps_spent = budget.spent
       visited += 1
     }
 

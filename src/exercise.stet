@@ -1,7 +1,7 @@
 // Finds the wrong choices for a blank, and makes exercises of them.
 part of machine
 
-// A word that doesn't fit, with the one agreement that its closest reading breaks.
+// A word that doesn't fit, with the one agreement that a closest reading of it breaks.
 pub data WrongChoice { word: Text, clash: Clash }
 
 // A sentence with one word to be filled in. `options` has that word and the wrong ones, shuffled.
@@ -12,14 +12,26 @@ pub type Exercise {
   pub readonly options: List<Text>,
 }
 
+inline fn Exercise.new(
+  take sentence: Sentence,
+  position: Int,
+  take wrong_choices: List<WrongChoice>,
+  edit rng: Rng,
+) -> Exercise {
+  var options = List.filled_by(wrong_choices.size + 1, at => {
+    Text(
+      if wrong_choices.get(at) is some(choice) { choice.word[..] } else { sentence.word(position) }
+    )
+  })
+
+  rng.shuffle(edit options)
+  Exercise { sentence, position, wrong_choices, options }
+}
+
 pub fn Exercise.answer(self) -> Str { @sentence.word(@position) }
 
 // Returns the sentence with `gap` in place of the answer.
-pub fn Exercise.prompt(self, gap: Str = "___") -> Text {
-  var words = @sentence.words()
-  words[@position] = gap
-  words.join(" ")
-}
+pub fn Exercise.prompt(self, gap: Str = default_gap) -> Text { @sentence.prompt(@position, gap) }
 
 // Whether the learner is shown the answer and the wrong choices, and nothing else.
 spec fn Exercise.has_right_options(self) -> Bool {
@@ -66,19 +78,7 @@ pub fn Machine.exercise(
     for position in Shuffle(u32(sentence.word_count()), edit @rng) {
       wrong_choices = @wrong_choices(sentence, position, max_choices)
       if wrong_choices.is_empty() { continue }
-
-      var options = List.filled_by(wrong_choices.size + 1, at => {
-        Text(
-          if wrong_choices.get(at) is some(choice) {
-            choice.word[..]
-          } else {
-            sentence.word(position)
-          }
-        )
-      })
-
-      @rng.shuffle(edit options)
-      return Exercise { sentence, position, wrong_choices, options }
+      return Exercise(sentence, position, wrong_choices, edit @rng)
     }
   }
 

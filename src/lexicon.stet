@@ -1,10 +1,11 @@
 // The tables that lead from a spelling to what the rules see of it, and back.
+import random { Rng }
 import ./bytecode { Instruction, has_tags }
 import ./dictionary { Dictionary, Reading, SpellingId, Written, fill, unpack }
 import ./interner { Interner }
 import ./names { Names }
 import ./rows { Rows }
-import ./shuffle { Lane }
+import ./shuffle { Lane, Shuffle }
 import ./syntax { CategoryId, KindId, Production, ProductionId, Syntax }
 import ./visible { Mentions }
 
@@ -45,8 +46,9 @@ internal type Lexicon {
   internal readonly shelves: List<Shelf>,
   // The spellings of each production, once each.
   internal readonly words: Rows = Rows(0),
-  // The spellings of each word set.
+  // The spellings of each word set, and the word sets of each production.
   internal readonly word_sets: Rows = Rows(0),
+  production_sets: Rows = Rows(0),
   // A tag can bring a feature into an agreement, though it's idle in the word's other readings.
   // They still decide whether the word insists, so such a word's readings are kept as they were
   // written.
@@ -66,6 +68,22 @@ internal fn Lexicon.list_forms(self, spelling: SpellingId, edit forms: List<Spel
     @kinds.prefetch(form)
     @spellings.prefetch(form)
   }
+}
+
+internal fn Lexicon.sets_of(self, word: ProductionId) -> [WordSetId] {
+  @production_sets.row(u32(word))
+}
+
+// Shuffles a production's word sets, so that each of its spellings is as likely to be in the first.
+internal fn Lexicon.shuffle_sets_of(self, word: ProductionId, edit rng: Rng) -> Shuffle {
+  sets = @sets_of(word)
+  var first: u32 = 0, passed = rng.below(@words.row(u32(word)).size)
+  while passed >= @word_sets.row(sets[first]).size {
+    passed -= @word_sets.row(sets[first]).size
+    first += 1
+  }
+
+  Shuffle.starting_at(first, u32(sets.size), edit rng)
 }
 
 // Starts to fetch what an exercise reads about a word, since it's seldom in the processor's cache.
@@ -218,12 +236,23 @@ fn Lexicon.gather_word_sets(edit self, syntax: Syntax) {
 
   count = @kinds.size
   @word_sets = Rows.gather(sets.count(), count, count, at => set_of_kind[@kinds[at]], at => u32(at))
+
+  var pairs = List<(u32, WordSetId)>()
   for set in 0..u32(sets.count()) {
     for reading in sets.row(set) {
+      pairs.push((u32(reading), set))
       edit known = @shelves[Int(reading.category)].word_sets
       if known.last() != set { known.push(set) }
     }
   }
+
+  @production_sets = Rows.gather(
+    syntax.productions.size,
+    sets.count(),
+    pairs.size,
+    at => pairs[at].0,
+    at => pairs[at].1,
+  )
 }
 
 fn Lexicon.gather_forms(edit self, readings: [Reading], by_spelling: Rows, lemma_count: Size) {

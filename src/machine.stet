@@ -1,17 +1,23 @@
 // The calls that a program makes once it has a grammar.
-part exercise
+part exercise, worksheet
 
 import random { Rng }
+import ./answers { may_have_wrong_choices }
 import ./blank { Blank }
-import ./budget { GaveUp }
+import ./budget { Budget, GaveUp }
 import ./cells { Symbol }
 import ./clash { Clash, Verdict }
 import ./dictionary { SpellingId }
 import ./grammar { Grammar }
 import ./lexicon { WordSetId }
-import ./sentence { Sentence }
+import ./odometer { Odometer }
+import ./patience { Patience }
+import ./printed { Printed }
+import ./sentence { Sentence, default_gap }
 import ./shuffle { Shuffle }
 import ./syntax { CategoryId, Syntax }
+import ./topic { Topic, TopicError }
+import ./trees { Progress, Trees }
 import ./workspace { Tuning, Workspace }
 
 const default_max_words = 12

@@ -2,6 +2,8 @@ import ./dictionary { SpellingId }
 import ./grammar { Grammar }
 import ./syntax { CategoryId, ProductionId }
 
+internal const default_gap = "___"
+
 // A word or a rule in a sentence's tree. It's root number `root` of its parent, and starts at the
 // word at `position`. The top one has 0 for all three.
 internal data Node { production: ProductionId, parent: u32, root: u32, position: u32 }
@@ -36,6 +38,17 @@ pub fn Sentence.words(self) -> List<Text> { List.filled_by(@word_count(), at => 
 
 // Returns the words with a space between each two.
 pub fn Sentence.text(self) -> Text { @grammar.lexicon.spellings.join(@spellings) }
+
+internal fn Sentence.prompt(self, position: Int, gap: Str) -> Text {
+  var words = @words()
+  words[position] = gap
+  words.join(" ")
+}
+
+// The word has to have the reading that the derivation takes there.
+internal fn Sentence.respell(edit self, position: Int, word: SpellingId) {
+  @spellings[position] = word
+}
 
 internal inline fn Sentence.category(self) -> CategoryId {
   @grammar.syntax.productions[@derivation[0].production].category

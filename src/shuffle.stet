@@ -27,6 +27,12 @@ internal inline fn Shuffle.new(size: u32, edit rng: Rng) -> Shuffle {
   }
 }
 
+internal fn Shuffle.starting_at(first: u32, size: u32, edit rng: Rng) -> Shuffle {
+  require first < size
+
+  Shuffle { ..Shuffle(size, edit rng), at: first }
+}
+
 pub Shuffle is Iterator {
   fn next(edit self) -> u32? {
     while @remaining > 0 {

@@ -40,8 +40,14 @@ data Choice {
   first_part: Item = 0,
 }
 
-// A derivation, the position of its blank, and the place in `answers` of the words that go there.
-internal data Tree { derivation: List<Node>, position: Int, answers: Int }
+internal data Tree {
+  derivation: List<Node> = [],
+  // The position of its blank, and the place in `answers` of the words that go there.
+  position: Int = 0,
+  answers: Int,
+  // The productions of its other words, from left to right.
+  others: List<ProductionId> = [],
+}
 
 internal type Progress<T> = found(T) | exhausted | out_of_patience
 
@@ -282,7 +288,7 @@ fn Trees.tree(self, syntax: Syntax) -> Tree {
   var depths = List.filled(@choices.size, 0)
   for depth, choice in @choices { depths[choice.goal.item] = depth }
 
-  var tree = Tree { derivation: [], position: 0, answers: @taken_answers }, position: u32 = 0
+  var tree = Tree { answers: @taken_answers }, position: u32 = 0
   var branches: List<Branch> = [Branch { item: @choices[0].goal.item, parent: 0, root: 0 }]
   while branches.pop() is some(Branch { item, parent, root }) {
     choice = @choices[depths[item]]
@@ -296,8 +302,9 @@ fn Trees.tree(self, syntax: Syntax) -> Tree {
     }
 
     tree.derivation.push(Node { production, parent, root, position })
-    if item == @blank { tree.position = position }
-    if production.parts.is_empty() { position += 1 }
+    if not production.parts.is_empty() { continue }
+    if item == @blank { tree.position = position } else { tree.others.push(production) }
+    position += 1
   }
 
   tree

@@ -171,6 +171,8 @@ internal fn Workspace.parse(
   Sentence(grammar, @chart.derivation(grammar.syntax, top), spellings)
 }
 
+internal fn Workspace.last_parse_steps(self) -> Int { @chart.steps_spent }
+
 inline fn Workspace.list_kinds(edit self, grammar: Grammar, spellings: [SpellingId]) {
   claim @words == spellings.map(spelling => grammar.lexicon.kinds.get(spelling) else 0)
 

@@ -1,0 +1,63 @@
+// Keeps the sentences and prompts that a worksheet has, and spells trees in ways that repeat none.
+import random { Rng }
+import ./answers { Answers }
+import ./budget { Budget, GaveUp }
+import ./dictionary { SpellingId }
+import ./grammar { Grammar }
+import ./lexicon { WordSetId }
+import ./odometer { Odometer }
+import ./sentence { Sentence, default_gap }
+import ./shuffle { Shuffle }
+import ./trees { Tree }
+
+// Where a blank is, the place of its answers, and the word sets that the other words are from.
+data Frame { position: Int, answers: Int, sets: List<WordSetId> }
+
+internal type Printed {
+  internal readonly sentences: Set<Text> = Set(),
+  internal readonly prompts: Set<Text> = Set(),
+  // The frames that have nothing new left. It can take a step for each exercise to find that out.
+  used_up: Set<Frame> = Set(),
+}
+
+internal fn Printed.new() -> Printed { Printed {} }
+
+internal fn Printed.add(edit self, sentence: Sentence, position: Int) {
+  @sentences.add(sentence.text())
+  @prompts.add(sentence.prompt(position, default_gap))
+}
+
+// Spells a tree with one of the answers in its blank, and a word from each of `sets` around it.
+// Returns none if every way to do that repeats a sentence or a prompt.
+internal fn Printed.spell_anew(
+  edit self,
+  grammar: Grammar,
+  tree: Tree,
+  answers: Answers,
+  sets: [WordSetId],
+  edit budget: Budget,
+  edit rng: Rng,
+) -> Sentence? fails GaveUp {
+  frame = Frame { position: tree.position, answers: tree.answers, sets: sets.list() }
+  if @used_up.has(frame) { return none }
+
+  word_sets = grammar.lexicon.word_sets
+  var sentence = Sentence(grammar, tree.derivation, List.filled(sets.size + 1, SpellingId(0)))
+  var words = Odometer(sets.map(set => Shuffle(u32(word_sets.row(set).size), edit rng)))
+  while words.turn() {
+    budget.spend()
+    for at, number in words.numbers {
+      sentence.respell(at + Int(at >= tree.position), word_sets.row(sets[at])[number])
+    }
+
+    if @prompts.has(sentence.prompt(tree.position, default_gap)) { continue }
+    for at in Shuffle(u32(answers.spellings.size), edit rng) {
+      budget.spend()
+      sentence.respell(tree.position, answers.spellings[at])
+      if not @sentences.has(sentence.text()) { return sentence }
+    }
+  }
+
+  @used_up.add(frame)
+  none
+}

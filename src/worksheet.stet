@@ -1,0 +1,121 @@
+// Makes a list of exercises on one topic. For each, it finds a tree, then a word set for each place
+// around the blank, and then the spellings. Whether there's a wrong choice doesn't depend on that
+// last step, so a large dictionary doesn't make it slower to learn that nothing is left.
+part of machine
+
+// Returns `count` exercises that meet a topic, of which no two have the same sentence or prompt.
+// There are only fewer if no other could be added. Each exercise has `max_steps` to be found in.
+pub fn Machine.worksheet(
+  edit self,
+  grammar: Grammar,
+  category: Str,
+  count: Size,
+  topic: Topic,
+  max_words: Size = default_max_words,
+  max_choices: Positive = default_max_choices,
+) -> List<Exercise> fails UnknownCategory | TopicError | GaveUp {
+  root = find_category(grammar, category)
+  checked = topic.check(grammar, find_category(grammar, topic.category))
+  if not may_have_wrong_choices(grammar.syntax, grammar.lexicon.mentions, checked) { return [] }
+  var trees = Trees(grammar, root, checked, max_words)
+  if trees.answers.is_empty() { return [] }
+
+  @turn_to(grammar)
+  var exercises = List<Exercise>(), printed = Printed()
+  while exercises.size < count {
+    (sentence, position) = @find_blank(grammar, edit trees, edit printed) else break
+    wrong_choices = @draw_wrong_choices(sentence, position, max_choices, checked.practised)
+    if wrong_choices.is_empty() { panic("the search has seen a wrong choice for this blank") }
+    printed.add(sentence, position)
+    exercises.push(Exercise(sentence, position, wrong_choices, edit @rng))
+  }
+
+  exercises
+}
+
+// Finds a new sentence, and a blank in it that meets the topic and has a wrong choice.
+fn Machine.find_blank(
+  edit self,
+  grammar: Grammar,
+  edit trees: Trees,
+  edit printed: Printed,
+) -> (Sentence, Int)? fails GaveUp {
+  var budget = Budget { max_steps: @max_steps }, patience = Patience()
+  loop {
+    match @run_search(grammar, edit trees, edit printed, edit patience, edit budget) {
+      :found(blank) => return blank
+      :exhausted => return none
+      :out_of_patience => patience.start_next_run()
+    }
+  }
+}
+
+fn Machine.run_search(
+  edit self,
+  grammar: Grammar,
+  edit trees: Trees,
+  edit printed: Printed,
+  edit patience: Patience,
+  edit budget: Budget,
+) -> Progress<(Sentence, Int)> fails GaveUp {
+  Grammar { syntax, lexicon } = grammar
+  trees.restart(syntax, edit @rng)
+  loop {
+    tree = match trees.find_next(syntax, edit patience, edit budget, edit @rng) {
+      :found(found) => found
+      :exhausted => return :exhausted
+      :out_of_patience => return :out_of_patience
+    }
+
+    answers = trees.answers[tree.answers]
+    var ways = Odometer(tree.others.map(word => lexicon.shuffle_sets_of(word, edit @rng)))
+    var prospect: Prospect? = none
+    while prospect != :no_near_miss and ways.turn() {
+      budget.spend()
+      sets =
+        List.filled_by(tree.others.size, at => lexicon.sets_of(tree.others[at])[ways.numbers[at]])
+      spelled = printed.spell_anew(grammar, tree, answers, sets, edit budget, edit @rng)
+      if spelled is some(sentence) {
+        prospect =
+          @look_for_wrong_choice(sentence, tree.position, trees.topic.practised, edit budget)
+        if prospect == :found { return :found((sentence, tree.position)) }
+      }
+
+      if not patience.bear_dead_end() { return :out_of_patience }
+    }
+  }
+}
+
+type Prospect =
+  | found
+  // Some words break one agreement of the tree, but each can be read so that it fits among these.
+  | all_fit
+  // No word does, so it's no use to spell the tree another way.
+  | no_near_miss
+
+// The parses count toward `budget`, since one search may look at a great many blanks.
+fn Machine.look_for_wrong_choice(
+  edit self,
+  sentence: Sentence,
+  position: Int,
+  practised: [Symbol],
+  edit budget: Budget,
+) -> Prospect fails GaveUp {
+  Grammar { syntax, lexicon } = sentence.grammar
+  @workspace.blank.open(sentence, position)
+  sets = lexicon.shelves[Int(@workspace.blank.category)].word_sets
+  var prospect = Prospect.no_near_miss
+  for at in Shuffle(u32(sets.size), edit @rng) {
+    budget.spend()
+    word = lexicon.word_sets.row(sets[at])[0]
+    if @workspace.blank.near_miss(syntax, lexicon.kinds[word], practised) is none { continue }
+
+    words = sentence.spellings_with(position, word)
+    parsed = @workspace.parse(sentence.grammar, sentence.category(), words)
+    budget.spend(@workspace.last_parse_steps())
+    if parsed is none { return :found }
+    prospect = :all_fit
+  }
+
+  prospect
+}
