@@ -191,7 +191,13 @@ test "random grammars often have wrong choices at a practised path" {
 }
 
 // Checks all that a learner is shown, and all that they're told about each option.
-fn expect_good_exercise(edit machine: Machine, model: Model, exercise: Exercise, max_choices: Int) {
+fn expect_good_exercise(
+  edit machine: Machine,
+  model: Model,
+  exercise: Exercise,
+  max_choices: Int,
+  practised: Str? = none,
+) {
   Exercise { sentence, position, wrong_choices, options } = exercise
   tree = samples.tree_of(sentence, model)
   expect model.derives("s", sentence.words(), tree)
@@ -204,7 +210,7 @@ fn expect_good_exercise(edit machine: Machine, model: Model, exercise: Exercise,
   }) == [exercise.answer()]
 
   offered = wrong_choices.map(choice => choice.word)
-  possible = model.wrong_choices(tree, position)
+  possible = model.wrong_choices_at(tree, position, practised)
   expect options.sorted() == (offered + [Text(exercise.answer())]).sorted()
   expect offered.all(word => possible.has(word))
   expect not offered.is_empty()
@@ -216,7 +222,13 @@ fn expect_good_exercise(edit machine: Machine, model: Model, exercise: Exercise,
   expect machine.judge(sentence, position, exercise.answer()) == :fits
   for WrongChoice { word, clash } in wrong_choices {
     expect model.allows_verdict(tree, position, word, :clashes([clash]))
-    expect machine.judge(sentence, position, word) == :clashes([clash])
+    verdict = machine.judge(sentence, position, word)
+    if practised is some(path) {
+      expect model.allows_clash_at(tree, position, word, path, clash)
+      expect model.allows_verdict(tree, position, word, verdict)
+    } else {
+      expect verdict == :clashes([clash])
+    }
   }
 }
 
@@ -249,4 +261,78 @@ test "a whole exercise is right by the model, and none is passed over" (seed: u6
 
 test "random grammars often have exercises to compare" {
   expect List.filled_by(20, seed => compare_exercises(u64(seed))).sum() >= 20
+}
+
+// Checks that no row of words makes an exercise that the worksheet has room for.
+fn expect_nothing_left(model: Model, topic: Topic, max_words: Int, exercises: [Exercise]) {
+  sentences = Set.of(exercises.map(exercise => exercise.sentence.text()))
+  prompts = Set.of(exercises.map(exercise => exercise.prompt()))
+  for words in samples.all_rows(max_words, model.spellings()) {
+    if sentences.has(words.join(" ")) { continue }
+    for position in 0..words.size {
+      var prompt = copy words
+      prompt[position] = "___"
+      expect prompts.has(prompt.join(" ")) or not model.has_exercise(words, position, topic)
+    }
+  }
+}
+
+// Asks for worksheets on a few random topics, and returns how many weren't empty.
+fn compare_worksheets(seed: u64) -> Int {
+  var rng = random.new(seed), total = 0
+  var machine = Machine.tuned(seed, 10_000_000, samples.tuning(seed))
+  (model, grammar) = samples.any_grammar(edit rng)
+
+  // The model has to go through every row of words.
+  shortest = grammar.syntax.categories[samples.category_s(grammar)].shortest
+  max_words = if model.spellings().size > 10 {
+    2
+  } else if model.spellings().size > 4 {
+    3
+  } else {
+    max(3, min(shortest, 4))
+  }
+
+  for _ in 0..3 {
+    topic = samples.random_topic(model, edit rng)
+    (count, max_choices) = (if rng.chance(0.3) { 2 } else { 1_000 }, rng.between(1, 4))
+    exercises = machine.worksheet(
+      grammar,
+      "s",
+      count,
+      topic,
+      max_words,
+      max_choices,
+    ) catch TopicError(_) {
+      continue
+    }
+
+    expect exercises.size <= count
+    expect Set.of(exercises.map(exercise => exercise.sentence.text())).size == exercises.size
+    expect Set.of(exercises.map(exercise => exercise.prompt())).size == exercises.size
+    if exercises.size < count { expect_nothing_left(model, topic, max_words, exercises) }
+    for Exercise { sentence, position, .. } in exercises {
+      expect sentence.word_count() <= max_words
+      expect samples.trees_of(sentence, position, model)
+        .any(tree => model.meets(tree, position, topic))
+    }
+
+    for exercise in rng.sample(exercises, 4) {
+      expect_good_exercise(edit machine, model, exercise, max_choices, topic.practised)
+    }
+
+    total += Int(not exercises.is_empty())
+  }
+
+  total
+}
+
+test "a worksheet is right by the model, and is only short if nothing could be added" (seed: u64) {
+  set_time_limit(120s)
+  _ = compare_worksheets(seed)
+}
+
+test "random topics often have worksheets to compare" {
+  set_time_limit(120s)
+  expect List.filled_by(30, seed => compare_worksheets(u64(seed))).sum() >= 10
 }

@@ -4,6 +4,7 @@
 import ./clash { Clash, Side, Verdict }
 import ./features { Feature }
 import ./grammar { Part }
+import ./topic { Topic }
 
 pub data Facts {
   paths: Set<Text> = Set(),
@@ -242,6 +243,30 @@ pub fn Model.wrong_choices(self, tree: Tree, position: Int) -> List<Text> {
   @spellings().filter(word => @is_wrong_choice(tree, position, word))
 }
 
+// Whether the word at a position has a topic's category, and the tree gives it all of the values.
+pub fn Model.meets(self, tree: Tree, position: Int, topic: Topic) -> Bool {
+  (node, number) = tree[@leaves(tree)[position]]
+  if @entries[number].category != topic.category { return false }
+
+  var wanted = Facts {}
+  wanted.add([(node, topic.values)])
+  facts = @facts(tree)
+  labels = facts.labels()
+  wanted.values.all(((path, value)) => {
+    label = facts.label_of(path)
+    facts.values.any(stated => labels[stated.0] == label and stated.1 == value)
+  })
+}
+
+// Whether these words, read in any way, make an exercise on a topic with its blank at a position.
+pub fn Model.has_exercise(self, words: [Text], position: Int, topic: Topic) -> Bool {
+  @trees("s", words, "top").any(tree => {
+    @meets(tree, position, topic)
+      and @facts(tree).broken_agreements() == 0
+      and not @wrong_choices_at(tree, position, topic.practised).is_empty()
+  })
+}
+
 // Lists the tries of a word that break one agreement, which is at this path of it or under it.
 fn Model.misses_at(self, tree: Tree, position: Int, word: Str, path: Str) -> List<Tree> {
   prefix = "{tree[@leaves(tree)[position]].0}.{path}"
@@ -251,8 +276,9 @@ fn Model.misses_at(self, tree: Tree, position: Int, word: Str, path: Str) -> Lis
   })
 }
 
-// The wrong choices of a topic that practises this path.
-pub fn Model.wrong_choices_at(self, tree: Tree, position: Int, path: Str) -> List<Text> {
+// The wrong choices of a topic that practises this path, or none.
+pub fn Model.wrong_choices_at(self, tree: Tree, position: Int, practised: Str?) -> List<Text> {
+  path = practised else return @wrong_choices(tree, position)
   @spellings().filter(word => {
     not @misses_at(tree, position, word, path).is_empty() and not @fits(tree, position, word)
   })

@@ -5,9 +5,9 @@ import ../agreement { Feature, Grammar, GrammarBuilder, Part, Sentence, group, h
 import ./bytecode { Instruction }
 import ./features { Assembler, Symbols }
 import ./model { Entry, Model, Tree }
+import ./sentence as sentences { Node }
 import ./syntax { CategoryId }
 import ./topic { CheckedTopic, Topic }
-import ./visible { Mentions }
 import ./workspace { Tuning }
 
 fn pick(edit rng: Rng, choices: [Str]) -> Text { choices[rng.below(choices.size)] }
@@ -310,6 +310,24 @@ pub fn category_s(grammar: Grammar) -> CategoryId {
   CategoryId(grammar.syntax.category_names.find("s") else panic("each sample has it"))
 }
 
+// It may have a name or a value that the grammar lacks, or contradict itself.
+pub fn random_topic(model: Model, edit rng: Rng) -> Topic {
+  words = model.entries.filter(entry => entry.parts.is_empty())
+  paths = ["a", "a.n", "a.n", "a.g", "a.c", "a.a", "b", "b.n", "n", "g"]
+  var topic = Topic { category: words[rng.below(words.size)].category }
+  for _ in 0..[0, 1, 1, 1, 2][rng.below(5)] {
+    stated = words[rng.below(words.size)].features.filter(feature => feature.value is not :tag(_))
+    if stated.is_empty() or rng.chance(0.3) {
+      topic.values.push(has(pick(edit rng, paths), any_value(edit rng)))
+    } else {
+      topic.values.push(stated[rng.below(stated.size)])
+    }
+  }
+
+  if rng.chance(0.5) { topic.practised = pick(edit rng, paths) }
+  topic
+}
+
 pub fn checked(topic: Topic, grammar: Grammar) -> CheckedTopic {
   category = grammar.syntax.category_names.find(topic.category) else panic("the sample has it")
   topic.check(grammar, CategoryId(category))
@@ -323,20 +341,10 @@ pub fn tuning(seed: u64) -> Tuning {
 
 // Restates a sentence's derivation in the model's terms.
 pub fn tree_of(sentence: Sentence, model: Model) -> Tree {
-  syntax = sentence.grammar.syntax
-  mentions =
-    Mentions(syntax.categories.size, syntax.productions.filter(each_one => each_one.name != ""))
   var tree = Tree(), nodes: List<Text> = ["top"], position = 0
   for each_node in sentence.derivation {
-    production = syntax.productions[each_node.production]
-    number = model.entries.find_where(entry => {
-      if not production.parts.is_empty() { return entry.name == production.name }
-      entry.name == sentence.word(position)
-        and entry.category == syntax.categories[production.category].name
-        and mentions.visible(production.category, code_of(entry, syntax.symbols)).code
-          == production.code
-    })
-
+    production = sentence.grammar.syntax.productions[each_node.production]
+    number = model.entries.find_where(entry => is_entry_of(entry, each_node, sentence))
     node = nodes.pop() else panic("a derivation is one tree")
     tree.push((node, number else panic("a derivation has only the grammar's words and rules")))
     for at in reverse 0..production.parts.size { nodes.push("{node}/{at}") }
@@ -345,6 +353,28 @@ pub fn tree_of(sentence: Sentence, model: Model) -> Tree {
 
   expect nodes.is_empty() and position == sentence.word_count()
   tree
+}
+
+// The same, once for each of a word's readings that differ from its own only in idle features.
+pub fn trees_of(sentence: Sentence, position: Int, model: Model) -> List<Tree> {
+  leaf = sentence.derivation.count(node => node.position <= position) - 1
+  var tree = tree_of(sentence, model), trees = List<Tree>()
+  for number, entry in model.entries {
+    tree[leaf].1 = number
+    if is_entry_of(entry, sentence.derivation[leaf], sentence) { trees.push(tree) }
+  }
+
+  trees
+}
+
+fn is_entry_of(entry: Entry, node: Node, sentence: Sentence) -> Bool {
+  Grammar { syntax, lexicon } = sentence.grammar
+  production = syntax.productions[node.production]
+  if not production.parts.is_empty() { return entry.name == production.name }
+  entry.name == sentence.word(node.position)
+    and entry.category == syntax.categories[production.category].name
+    and lexicon.mentions.visible(production.category, code_of(entry, syntax.symbols)).code
+      == production.code
 }
 
 fn code_of(entry: Entry, symbols: Symbols) -> List<Instruction> {
@@ -357,12 +387,12 @@ pub fn random_row(edit rng: Rng, size: Size) -> List<Text> {
   List.filled_by(size, _ => spellings[rng.below(spellings.size)])
 }
 
-// Lists every row of up to `max_words` of the random grammars' spellings.
-pub fn all_rows(max_words: Int) -> List<List<Text>> {
+// Lists every row of up to `max_words` of these words.
+pub fn all_rows(max_words: Int, words: [Text] = spellings) -> List<List<Text>> {
   if max_words == 0 { return [[]] }
   var rows: List<List<Text>> = [[]]
-  for row in all_rows(max_words - 1) {
-    for spelling in spellings { rows.push(row + [spelling]) }
+  for row in all_rows(max_words - 1, words) {
+    for word in words { rows.push(row + [word]) }
   }
 
   rows
