@@ -259,6 +259,18 @@ test "features that no rule mentions change no sentence, and no failure" (seed: 
   expect_same_sentences(model, with_notes(model, edit rng), seed)
 }
 
+test "nor do they change a worksheet, or its wrong choices" (seed: u64) {
+  var rng = random.new(seed)
+  (model, plain) = samples.either_grammar(edit rng)
+  noted = samples.compile(with_notes(model, edit rng))
+  var machine = Machine(seed, rng.below(1_000)), twin = copy machine
+  for _ in 0..5 {
+    topic = samples.random_topic(model, edit rng)
+    expect samples.print_worksheet(edit machine, plain, topic)
+      == samples.print_worksheet(edit twin, noted, topic)
+  }
+}
+
 // How a noun's gloss gets to its sentence.
 type Route = alone | in_a_group
 

@@ -336,3 +336,17 @@ test "random topics often have worksheets to compare" {
   set_time_limit(120s)
   expect List.filled_by(30, seed => compare_worksheets(u64(seed))).sum() >= 10
 }
+
+test "what a machine remembers changes no worksheet, and no failure" (seed: u64) {
+  var rng = random.new(seed)
+  (model, grammar) = samples.any_grammar(edit rng)
+  max_steps = rng.below(300)
+  var used = Machine.tuned(seed, max_steps, samples.tuning(seed))
+  for _ in 0..5 {
+    _ = used.exercise(grammar, "s", 5, max_sentences: 3).position catch _ { 0 }
+    var fresh = Machine { ..Machine(seed, max_steps), rng: used.rng }
+    topic = samples.random_topic(model, edit rng)
+    expect samples.print_worksheet(edit used, grammar, topic)
+      == samples.print_worksheet(edit fresh, grammar, topic)
+  }
+}

@@ -1,7 +1,9 @@
 // Grammars for tests. The random ones have so few names that their features often overlap, clash
 // and contain themselves.
 import random { Rng }
-import ../agreement { Feature, Grammar, GrammarBuilder, Part, Sentence, group, has, part, shares }
+import ../agreement {
+  Feature, Grammar, GrammarBuilder, Machine, Part, Sentence, group, has, part, shares,
+}
 import ./bytecode { Instruction }
 import ./features { Assembler, Symbols }
 import ./model { Entry, Model, Tree }
@@ -326,6 +328,12 @@ pub fn random_topic(model: Model, edit rng: Rng) -> Topic {
 
   if rng.chance(0.5) { topic.practised = pick(edit rng, paths) }
   topic
+}
+
+// Prints all of a short worksheet, or else its failure.
+pub fn print_worksheet(edit machine: Machine, grammar: Grammar, topic: Topic) -> List<Text> {
+  exercises = machine.worksheet(grammar, "s", 5, topic, 5) catch error { return ["{error}"] }
+  exercises.map(exercise => "{exercise.prompt()} {exercise.options} {exercise.wrong_choices}")
 }
 
 pub fn checked(topic: Topic, grammar: Grammar) -> CheckedTopic {

@@ -138,3 +138,102 @@ test "a worksheet gives up if a search runs out of steps" {
     max_steps: 1,
   }
 }
+
+fn with_many_nouns() -> GrammarBuilder {
+  var builder = german()
+  for n in 0..20_000 {
+    builder.add_word("noun{n}", "noun", [has("gen", "m"), has("gloss", "{n}")])
+  }
+
+  builder
+}
+
+fn glossed(gloss: Str) -> Topic { Topic { category: "noun", values: [has("gloss", gloss)] } }
+
+// A search that sifted the dictionary, or whose limit was for the whole worksheet, would give up.
+test "one word of a large dictionary takes few steps for each exercise, which are varied" {
+  grammar = with_many_nouns().compile()
+  var machine = Machine(1, max_steps: 500)
+  cats = machine.worksheet(grammar, "S", 1_000, glossed("cat"))
+  expect cats.size == 1_000 and cats.all(exercise => exercise.answer() == "Katze")
+  for verb in ["sieht", "hilft"] {
+    expect cats.count(exercise => exercise.sentence.word(2) == verb) >= 100
+  }
+
+  for position in [1, 4] {
+    expect cats.count(exercise => exercise.position == position) >= 100
+  }
+
+  others = machine.worksheet(grammar, "S", 1_000, glossed("12345"))
+  expect others.size == 1_000 and others.all(exercise => exercise.answer() == "noun12345")
+  expect machine.worksheet(grammar, "S", 1_000, dative("article", "case")).size == 1_000
+}
+
+// Each of these nouns can be either number, as "sheep" can, but "dog" is singular.
+fn flock(count: Int) -> GrammarBuilder {
+  var builder = GrammarBuilder()
+  builder.add_word("dog", "noun", [has("num", "sg")])
+  for (article, num) in [("this", "sg"), ("these", "pl")] {
+    builder.add_word(article, "article", [has("num", num)])
+    for n in 0..count { builder.add_word("sheep{n}", "noun", [has("num", num)]) }
+  }
+
+  agrees = shares("num", "num")
+  builder.add_rule(
+    "phrase",
+    "S",
+    [],
+    [part("article", [agrees, has("near", "yes")]), part("noun", [agrees])],
+  )
+  builder
+}
+
+test "the one neighbor that makes a choice wrong is found among thousands that don't" {
+  var machine = Machine(1, max_steps: 500)
+  exercises = machine.worksheet(flock(5_000).compile(), "S", 10, Topic { category: "article" })
+  expect keys(exercises) == ["___ dog: this, not these"]
+}
+
+test "a word is no likelier for having fewer readings than the others" {
+  var builder = flock(9), machine = Machine(1)
+  builder.add_word("that", "article", [has("near", "no")])
+  (grammar, topic) = (builder.compile(), Topic { category: "article", values: [has("num", "sg")] })
+  asked = List.filled_by(2_000, _ => machine.worksheet(grammar, "S", 1, topic)[0].prompt())
+  expect 150 <= asked.count(prompt => prompt == "___ dog") <= 250
+}
+
+test "prompts are compared as printed, even if a word is spelled like the gap" (seed: u64) {
+  var builder = GrammarBuilder()
+  builder.add_word("___", "line", [])
+  builder.add_word("ka", "noun", [has("num", "sg")])
+  builder.add_word("ki", "noun", [has("num", "pl")])
+  noun = part("noun", [has("num", "sg")])
+  builder.add_rule("before", "S", [], [part("line"), noun])
+  builder.add_rule("after", "S", [], [noun, part("line")])
+  expect prompts(sheet(builder, Topic { category: "noun" }, seed)) == ["___ ___"]
+}
+
+test "a mistake is at each path that a word ties to it, but not at a neighbor's" {
+  var builder = GrammarBuilder()
+  builder.add_word("one", "noun", [has("num", "sg")])
+  builder.add_word("is", "verb", [has("subject.num", "sg")])
+  builder.add_word("are", "verb", [
+    has("own.num", "pl"),
+    shares("own", "t"),
+    shares("subject", "t"),
+  ])
+  parts = [part("noun", [shares("num", "t")]), part("verb", [shares("subject.num", "t")])]
+  builder.add_rule("clause", "S", [], parts)
+  tied = Topic { category: "verb", practised: each("own", "own.num", "subject", "subject.num") }
+  expect keys(sheet(builder, tied)) == ["one ___: is, not are"]
+  expect sheet(builder, Topic { category: "verb", practised: "num" }).is_empty()
+}
+
+test "a topic that the dictionary rules out is empty, even if there are too many sentences to try" {
+  var builder = german(does_noun_share_case: false), machine = Machine(1, max_steps: 500)
+  builder.add_rule("more", "S", [], [part("S"), part("S")])
+  grammar = builder.compile()
+  for topic in [dative("noun"), Topic { category: "noun", practised: "gloss" }] {
+    expect machine.worksheet(grammar, "S", 10, topic, max_words: 100).is_empty()
+  }
+}
