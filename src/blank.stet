@@ -158,6 +158,13 @@ internal inline fn Blank.closest(edit self, syntax: Syntax, kind: KindId) -> Mis
   best
 }
 
+// Returns false if the blank needs nothing at this path or under it.
+internal fn Blank.may_clash_at(self, syntax: Syntax, path: [Symbol]) -> Bool {
+  if @is_replayed { return true }
+  slots = syntax.categories[@category].slots else panic("without slots, a sentence is replayed")
+  any at, slot in slots { @values[at] != no_value and slot.path.starts_with(path) }
+}
+
 // If a kind's closest readings break one agreement, returns the first of them that breaks it at
 // this path or under it. Every agreement is under the empty path.
 internal inline fn Blank.near_miss(

@@ -103,6 +103,8 @@ fn Machine.look_for_wrong_choice(
 ) -> Prospect fails GaveUp {
   Grammar { syntax, lexicon } = sentence.grammar
   @workspace.blank.open(sentence, position)
+  if not @workspace.blank.may_clash_at(syntax, practised) { return :no_near_miss }
+
   sets = lexicon.shelves[Int(@workspace.blank.category)].word_sets
   var prospect = Prospect.no_near_miss
   for at in Shuffle(u32(sets.size), edit @rng) {

@@ -237,3 +237,17 @@ test "a topic that the dictionary rules out is empty, even if there are too many
     expect machine.worksheet(grammar, "S", 10, topic, max_words: 100).is_empty()
   }
 }
+
+test "a blank that needs nothing at the practised path is passed over without trying each word" {
+  var builder = GrammarBuilder(), machine = Machine(1, max_steps: 5_000)
+  for n in 0..5_000 {
+    builder.add_word("noun{n}", "noun", [has("gen", ["m", "f"][n % 2]), has("gloss", "{n}")])
+  }
+
+  builder.add_rule("echo", "echo", [], List.filled(2, part("noun", [shares("gloss", "gloss")])))
+  for word in ["ach", "der"] { builder.add_word(word, word, []) }
+  builder.add_rule("call", "S", [], [part("ach"), part("noun")])
+  builder.add_rule("phrase", "S", [], [part("der"), part("noun", [has("gen", "m")])])
+  topic = Topic { category: "noun", values: [has("gloss", "0")], practised: "gen" }
+  expect prompts(machine.worksheet(builder.compile(), "S", 10, topic)) == ["der ___"]
+}
