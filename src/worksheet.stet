@@ -68,21 +68,32 @@ fn Machine.run_search(
     }
 
     answers = trees.answers[tree.answers]
+    practised = trees.topic.practised
     var ways = Odometer(tree.others.map(word => lexicon.shuffle_sets_of(word, edit @rng)))
-    var prospect: Prospect? = none
-    while prospect != :no_near_miss and ways.turn() {
+    while ways.turn() {
       budget.spend()
       sets =
         List.filled_by(tree.others.size, at => lexicon.sets_of(tree.others[at])[ways.numbers[at]])
       spelled = printed.spell_anew(grammar, tree, answers, sets, edit budget, edit @rng)
       if spelled is some(sentence) {
-        prospect =
-          @look_for_wrong_choice(sentence, tree.position, trees.topic.practised, edit budget)
-        if prospect == :found { return :found((sentence, tree.position)) }
+        match @look_for_wrong_choice(
+          sentence,
+          tree.position,
+          practised,
+          edit patience,
+          edit budget,
+        ) {
+          :found => return :found((sentence, tree.position))
+          :all_fit => {}
+          :no_near_miss => break
+          :out_of_patience => return :out_of_patience
+        }
       }
 
       if not patience.bear_dead_end() { return :out_of_patience }
     }
+
+    if not patience.bear_dead_end() { return :out_of_patience }
   }
 }
 
@@ -92,6 +103,7 @@ type Prospect =
   | all_fit
   // No word does, so it's no use to spell the tree another way.
   | no_near_miss
+  | out_of_patience
 
 // The parses count toward `budget`, since one search may look at a great many blanks.
 fn Machine.look_for_wrong_choice(
@@ -99,6 +111,7 @@ fn Machine.look_for_wrong_choice(
   sentence: Sentence,
   position: Int,
   practised: [Symbol],
+  edit patience: Patience,
   edit budget: Budget,
 ) -> Prospect fails GaveUp {
   Grammar { syntax, lexicon } = sentence.grammar
@@ -116,6 +129,7 @@ fn Machine.look_for_wrong_choice(
     parsed = @workspace.parse(sentence.grammar, sentence.category(), words)
     budget.spend(@workspace.last_parse_steps())
     if parsed is none { return :found }
+    if not patience.bear_dead_end() { return :out_of_patience }
     prospect = :all_fit
   }
 

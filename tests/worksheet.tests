@@ -251,3 +251,23 @@ test "a blank that needs nothing at the practised path is passed over without tr
   topic = Topic { category: "noun", values: [has("gloss", "0")], practised: "gen" }
   expect prompts(machine.worksheet(builder.compile(), "S", 10, topic)) == ["der ___"]
 }
+
+test "a search doesn't use up its steps on a blank where thousands of different words all fit" {
+  var builder = GrammarBuilder()
+  for n in 0..5_000 {
+    builder.add_word("noun{n}", "noun", [has("gen", ["m", "f"][n % 2]), has("gloss", "{n}")])
+  }
+
+  builder.add_rule("echo", "echo", [], List.filled(2, part("noun", [shares("gloss", "gloss")])))
+  for (word, gender) in [("le", "m"), ("les", "m"), ("les", "f")] {
+    builder.add_word(word, "article", [has("gen", gender)])
+  }
+
+  agrees = [shares("gen", "gen")]
+  builder.add_rule("phrase", "S", [], [part("article", agrees), part("noun", agrees)])
+  grammar = builder.compile()
+  var machine = Machine(1, max_steps: 5_000)
+  for _ in 0..20 {
+    expect prompts(machine.worksheet(grammar, "S", 1, glossed("0"))) == ["le ___"]
+  }
+}
