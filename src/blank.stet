@@ -150,7 +150,13 @@ internal inline fn Blank.closest(edit self, syntax: Syntax, kind: KindId) -> Mis
     invariant @is_closest(syntax, readings[..done], best)
 
     if reading.category != @category { continue }
-    broken = @count_broken(syntax, reading)
+    var broken = 0
+    for slot, value in syntax.slot_values[reading.first_value..][..@slot_count] {
+      invariant broken == @broken_slots(syntax, reading, slot).size
+
+      broken += Int(@breaks(slot, value))
+    }
+
     if best is some(known) and known.broken <= broken { continue }
     best = Miss { reading, broken }
   }
@@ -177,11 +183,14 @@ internal inline fn Blank.near_miss(
   claim @has_room(syntax) and @is_back_to(old self)
   claim never allocates
   claim if result is some(reading) { @is_closest_of(syntax, kind, Miss { reading, broken: 1 }) }
+  claim if result is some(reading) { @only_breaks_under(syntax, reading, path) }
 
   miss = try @closest(syntax, kind)
   if miss.broken != 1 { return none }
   if path.is_empty() { return miss.reading }
   for reading in syntax.kinds.row(kind) {
+    invariant @has_room(syntax) and @is_back_to(old self)
+
     if reading.category == @category and @breaks_only_at(syntax, reading, path) { return reading }
   }
 
@@ -191,27 +200,22 @@ internal inline fn Blank.near_miss(
 fn Blank.breaks_only_at(edit self, syntax: Syntax, reading: ProductionId, path: [Symbol]) -> Bool {
   proved require @has_room(syntax)
   claim @has_room(syntax) and @is_back_to(old self)
+  claim if result and not @is_replayed { @broken_slots(syntax, reading, @slot_count).size == 1 }
+  claim if result { @only_breaks_under(syntax, reading, path) }
 
   if @is_replayed { return @replay.breaks_only_at(syntax, reading, path) }
-  if @count_broken(syntax, reading) != 1 { return false }
-
   slots = syntax.categories[@category].slots else panic("without slots, a sentence is replayed")
-  for slot, value in syntax.slot_values[reading.first_value..][..@slot_count] {
-    if @breaks(slot, value) { return slots[slot].path.starts_with(path) }
-  }
-
-  false
-}
-
-inline fn Blank.count_broken(self, syntax: Syntax, reading: ProductionId) -> Int {
   var broken = 0
   for slot, value in syntax.slot_values[reading.first_value..][..@slot_count] {
     invariant broken == @broken_slots(syntax, reading, slot).size
+    invariant every at in @broken_slots(syntax, reading, slot) { @is_slot_under(syntax, at, path) }
 
-    broken += Int(@breaks(slot, value))
+    if not @breaks(slot, value) { continue }
+    if not slots[slot].path.starts_with(path) { return false }
+    broken += 1
   }
 
-  broken
+  broken == 1
 }
 
 inline fn Blank.breaks(self, slot: Int, value: Symbol) -> Bool {
@@ -326,6 +330,34 @@ spec fn Blank.broken_slots(self, syntax: Syntax, reading: ProductionId, count: I
   (given, needed) = (value_of(syntax, reading, slot), @values.get(slot) else no_value)
   is_broken = given != no_value and needed != no_value and given != needed
   @broken_slots(syntax, reading, slot) + if is_broken { [slot] } else { [] }
+}
+
+spec fn Blank.is_slot_under(self, syntax: Syntax, at: Int, path: [Symbol]) -> Bool {
+  syntax.categories.get(Int(@category))?.slots is some(slots)
+    and slots.get(at) is some(slot)
+    and slot.path.starts_with(path)
+}
+
+// Whether each slot that a reading breaks is at this path or under it. It says nothing about a
+// blank that's replayed.
+internal spec fn Blank.only_breaks_under(
+  self,
+  syntax: Syntax,
+  reading: ProductionId,
+  path: [Symbol],
+) -> Bool {
+  @is_replayed
+    or path.is_empty()
+    or every at in @broken_slots(syntax, reading, @slot_count) { @is_slot_under(syntax, at, path) }
+}
+
+// The same, for the feature of the chosen word that a clash quotes.
+internal spec fn Blank.quotes_under(self, syntax: Syntax, clash: Clash, path: [Symbol]) -> Bool {
+  @is_replayed
+    or path.is_empty()
+    or (syntax.categories.get(Int(@category))?.slots is some(slots) and any slot in slots {
+      slot.text == clash.first.path and slot.path.starts_with(path)
+    })
 }
 
 // Whether a kind has a reading that gives the blank all that it needs.

@@ -117,6 +117,8 @@ fn Machine.draw_wrong_choices(
     result.size <= max_choices and @are_wrong(sentence, position, result)
   }
 
+  claim if succeeds { @are_under(sentence, result, practised) }
+
   lexicon = sentence.grammar.lexicon
   lexicon.list_forms(sentence.spellings[position], edit @forms)
   @turn_to(sentence.grammar)
@@ -160,6 +162,18 @@ spec fn Machine.are_wrong(self, sentence: Sentence, position: Int, choices: [Wro
   }
 }
 
+// Whether each one's clash is at this path of its word, or under it.
+spec fn Machine.are_under(
+  self,
+  sentence: Sentence,
+  choices: [WrongChoice],
+  path: [Symbol],
+) -> Bool {
+  every choice in choices {
+    @workspace.blank.quotes_under(sentence.grammar.syntax, choice.clash, path)
+  }
+}
+
 // Returns whether a word is a wrong choice for the open blank, and if it is, adds it to `found`.
 inline fn Machine.offer(
   edit self,
@@ -174,6 +188,10 @@ inline fn Machine.offer(
   claim found.size <= old found.size + 1
   claim if (old self).are_wrong(sentence, @workspace.blank.position, old found) {
     @are_wrong(sentence, @workspace.blank.position, found)
+  }
+
+  claim if (old self).are_under(sentence, old found, practised) {
+    @are_under(sentence, found, practised)
   }
 
   // A word is only added after a parse of the whole sentence with its kind has found nothing.

@@ -27,6 +27,10 @@ internal fn Printed.add(edit self, sentence: Sentence, position: Int) {
   @prompts.add(sentence.prompt(position, default_gap))
 }
 
+internal spec fn Printed.lacks(self, sentence: Text, prompt: Text) -> Bool {
+  not @sentences.has(sentence) and not @prompts.has(prompt)
+}
+
 // Spells a tree with one of the answers in its blank, and a word from each of `sets` around it.
 // Returns none if every way to do that repeats a sentence or a prompt.
 internal fn Printed.spell_anew(
@@ -38,6 +42,11 @@ internal fn Printed.spell_anew(
   edit budget: Budget,
   edit rng: Rng,
 ) -> Sentence? fails GaveUp {
+  claim @sentences == old @sentences and @prompts == old @prompts
+  claim if succeeds and result is some(made) {
+    @lacks(made.text(), made.prompt(tree.position, default_gap))
+  }
+
   frame = Frame { position: tree.position, answers: tree.answers, sets: sets.list() }
   if @used_up.has(frame) { return none }
 
@@ -45,15 +54,14 @@ internal fn Printed.spell_anew(
   var sentence = Sentence(grammar, tree.derivation, List.filled(sets.size + 1, SpellingId(0)))
   var words = Odometer(sets.map(set => Shuffle(u32(word_sets.row(set).size), edit rng)))
   while words.turn() {
-    budget.spend()
     for at, number in words.numbers {
       sentence.respell(at + Int(at >= tree.position), word_sets.row(sets[at])[number])
     }
 
-    if @prompts.has(sentence.prompt(tree.position, default_gap)) { continue }
     for at in Shuffle(u32(answers.spellings.size), edit rng) {
       budget.spend()
       sentence.respell(tree.position, answers.spellings[at])
+      if @prompts.has(sentence.prompt(tree.position, default_gap)) { break }
       if not @sentences.has(sentence.text()) { return sentence }
     }
   }

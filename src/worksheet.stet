@@ -14,6 +14,28 @@ pub fn Machine.worksheet(
   max_words: Size = default_max_words,
   max_choices: Positive = default_max_choices,
 ) -> List<Exercise> fails UnknownCategory | TopicError | GaveUp {
+  claim if succeeds { result.size <= count }
+  claim if succeeds {
+    every exercise in result {
+      1 <= exercise.wrong_choices.size <= max_choices and exercise.has_right_options()
+    }
+  }
+
+  // So what's proved of a single exercise's wrong choices is true of these.
+  claim before Exercise.new(asked, at, choices, _) {
+    last Machine.draw_wrong_choices(_, asked, at, _, _) returned choices
+  }
+
+  // No exercise gives away another's answer.
+  claim if succeeds {
+    every later in 0..result.size {
+      every earlier in 0..later {
+        result[earlier].sentence.text() != result[later].sentence.text()
+          and result[earlier].prompt() != result[later].prompt()
+      }
+    }
+  }
+
   root = find_category(grammar, category)
   checked = topic.check(grammar, find_category(grammar, topic.category))
   if not may_have_wrong_choices(grammar.syntax, grammar.lexicon.mentions, checked) { return [] }
@@ -23,6 +45,10 @@ pub fn Machine.worksheet(
   @turn_to(grammar)
   var exercises = List<Exercise>(), printed = Printed()
   while exercises.size < count {
+    invariant every made in exercises {
+      printed.sentences.has(made.sentence.text()) and printed.prompts.has(made.prompt())
+    }
+
     (sentence, position) = @find_blank(grammar, edit trees, edit printed) else break
     wrong_choices = @draw_wrong_choices(sentence, position, max_choices, checked.practised)
     if wrong_choices.is_empty() { panic("the search has seen a wrong choice for this blank") }
@@ -40,6 +66,11 @@ fn Machine.find_blank(
   edit trees: Trees,
   edit printed: Printed,
 ) -> (Sentence, Int)? fails GaveUp {
+  claim printed.sentences == old printed.sentences and printed.prompts == old printed.prompts
+  claim if succeeds and result is some((made, position)) {
+    printed.lacks(made.text(), made.prompt(position, default_gap))
+  }
+
   var budget = Budget { max_steps: @max_steps }, patience = Patience()
   loop {
     match @run_search(grammar, edit trees, edit printed, edit patience, edit budget) {
@@ -58,6 +89,11 @@ fn Machine.run_search(
   edit patience: Patience,
   edit budget: Budget,
 ) -> Progress<(Sentence, Int)> fails GaveUp {
+  claim printed.sentences == old printed.sentences and printed.prompts == old printed.prompts
+  claim if succeeds and result is :found((made, position)) {
+    printed.lacks(made.text(), made.prompt(position, default_gap))
+  }
+
   Grammar { syntax, lexicon } = grammar
   trees.restart(syntax, edit @rng)
   loop {

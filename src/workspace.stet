@@ -216,6 +216,7 @@ internal inline fn Workspace.wrong_reading(
   claim @blank.is_back_to(old @blank)
   claim if succeeds and result is some(reading) {
     @blank.is_closest_of(sentence.grammar.syntax, kind, Miss { reading, broken: 1 })
+      and @blank.only_breaks_under(sentence.grammar.syntax, reading, practised)
   }
 
   // A word is only wrong after a parse of the whole sentence with its kind has found nothing.
