@@ -1,5 +1,6 @@
-// Times the work that a machine's memory helps least with: tiny jobs, and awkward grammars.
-import agreement { Feature, Grammar, GrammarBuilder, Machine, has, part, shares }
+// Times the work that a machine's memory helps least with: tiny jobs, awkward grammars and
+// worksheets.
+import agreement { Feature, Grammar, GrammarBuilder, Machine, Topic, has, part, shares }
 import ../demo/velari
 import ./language
 
@@ -34,6 +35,22 @@ fn main() {
   time("an exercise, if a rule compares glosses", 5_000, _ => {
     machine.exercise(glossed, "sentence").options.size
   })
+
+  dative: List<Feature> = [has("agreement.case", "dative")]
+  articles = Topic { category: "article", values: dative, practised: "agreement.case" }
+  one_noun = Topic {
+    category: "noun",
+    values: [has("gloss", "bab")],
+    practised: "agreement.number",
+  }
+
+  for (name, grammar) in [("the course", language.grammar()), ("compared glosses", glossed)] {
+    for topic in [articles, one_noun] {
+      time("a worksheet of 1,000 on the {topic.category}, with {name}", 1, _ => {
+        machine.worksheet(grammar, "sentence", 1_000, topic).size
+      })
+    }
+  }
 
   plain = brackets([], [], [])
   time("parsing 200 words that can be bracketed in any way", 3, _ => {

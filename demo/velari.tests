@@ -1,4 +1,4 @@
-import agreement { Machine }
+import agreement { Machine, Topic }
 
 // The rest of this file knows Velari only by its spellings, as a teacher would.
 fn ending_of(word: Str, stems: [Str]) -> Str? {
@@ -61,5 +61,19 @@ test "a teacher accepts each answer, and none of the wrong choices" (seed: u64) 
       words[exercise.position] = choice.word
       expect not is_velari(words)
     }
+  }
+}
+
+test "a teacher finds only dative articles on their worksheet, and mistakes of case" (seed: u64) {
+  var machine = Machine(seed)
+  values: List<Feature> = [has("agreement.case", "dative")]
+  topic = Topic { category: "article", values, practised: "agreement.case" }
+  exercises = machine.worksheet(grammar(), "sentence", 20, topic)
+  expect exercises.size == 20
+  for exercise in exercises {
+    wrong = exercise.wrong_choices.map(choice => choice.word).sorted().join(" ")
+    expect is_velari(exercise.sentence.words())
+    expect "{exercise.answer()}: {wrong}" is "lul: lo lon" | "lith: li lin" | "lai: la lam"
+      | "leth: les"
   }
 }
