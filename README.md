@@ -39,8 +39,8 @@ mira: "mira" has agreement.number = singular, but "zorunt" has subject.number = 
 mires: it fits
 ```
 
-demo/main.stet prints a worksheet in a fuller language, with number, gender and case, which
-demo/velari.stet defines. Build it with `stet build demo/main.stet -o tmp/demo`.
+demo/main.stet prints some exercises and a worksheet in a fuller language, with number, gender and
+case, which demo/velari.stet defines. Build it with `stet build demo/main.stet -o tmp/demo`.
 
 ## Describing a language
 | Call | What it does |
@@ -60,6 +60,7 @@ can make up, and rules of one part that lead in a circle.
 | Call | What it returns |
 |-|-|
 | `machine.exercise(grammar, category)` | A sentence with a blank, up to `max_choices` (3) wrong choices, and the shuffled options. |
+| `machine.worksheet(grammar, category, count, topic)` | A list of such exercises on one topic, with no repeats. See [Worksheets](#worksheets). |
 | `machine.generate(grammar, category)` | A random sentence of up to `max_words` (12). |
 | `machine.parse(grammar, category, text)` | The sentence that you wrote or stored, or none if it isn't one. |
 | `machine.wrong_choices(sentence, position)` | Wrong words for one place, each with its clash. Other forms of the right word come first. |
@@ -84,7 +85,8 @@ those even if they only hold glosses, so such rules can make `exercise` and `jud
 A word's feature is *idle* if no rule mentions it, or if rules only carry it from a part up to its
 phrase, alone or inside a group, and nothing gives it a value or ties it to another part's. A gloss
 usually is, even if rules build a sentence's meaning from it. Idle features are left out when the
-grammar is compiled, so they change neither how likely a sentence is, nor the steps that it takes.
+grammar is compiled, so they change neither how likely a sentence is, nor the steps that it takes,
+nor which wrong choices are drawn.
 A feature isn't left out if a rule ties it, or a group that it's in, to any other feature of a part,
 even one that no word has, or looks for features inside its value. Nor is it if the word has a tag of
 its own under the same top name. Such a feature tells words apart when they're picked.
@@ -99,12 +101,36 @@ Two things make generating give up although there are sentences to find:
 Keep one Machine and reuse it. It gets faster as it learns a grammar, and it remembers the last
 eight. What it remembers changes no answer.
 
+## Worksheets
+```stet
+topic = Topic { category: "article", values: [has("case", "dative")], practised: "case" }
+exercises = machine.worksheet(grammar, "sentence", 20, topic)
+```
+| A topic's part | What it asks for |
+|-|-|
+| `category` | The blank's category. |
+| `values` (optional) | Values that the blank has, because its reading states them, or a rule or an agreement gives them to it. Merely not clashing isn't enough. Idle features count, so you can ask for a gloss. |
+| `practised` (optional) | A path. Each wrong choice then has a reading that breaks just one agreement, at that path of the word or under it. It comes with that clash, even if `judge` would pick another reading that's as close. |
+
+`max_words` and `max_choices` are as for one exercise. No two exercises print the same sentence, or
+the same prompt. A worksheet is only short, or empty, if no other exercise could be added to it.
+
+A `TopicError` refuses a category that has no words of its own, values that contradict each other, a
+tag, a path with an empty name, and a name or a value that's nowhere in the grammar.
+
+Each exercise has `max_steps` to be found in, and if they run out, the whole call fails with `GaveUp`.
+Showing that nothing is left can take trying every tree of rules and sets of features, though not
+every spelling. So with recursive rules, a topic that can't be met may give up where you'd expect an
+empty worksheet, and a lower `max_words` helps. It's empty at once if no word has an idle value that
+you ask for, or if the practised path is idle.
+
 ## How it works
 Each word and rule is compiled to a program, with one instruction for each feature
 (src/bytecode.stet). Running it writes scratch marks on cells (src/cells.stet). When an attempt
 fails, lowering a few counts expires all its marks at once (src/marks.stet). The generator
 backtracks over those attempts. Before a word is called wrong, a chart parser looks for any other
-way to read the sentence.
+way to read the sentence. A worksheet starts from the words that could answer its topic
+(src/answers.stet), and builds each sentence outward from its blank (src/trees.stet).
 
 Three things keep it from doing the same work twice:
 - Words are tried as one if they differ only in idle features (src/visible.stet).
@@ -116,7 +142,7 @@ Three things keep it from doing the same work twice:
 
 ## Speed
 bench/course.stet makes a day's material for a language of 20,000 stems, 127,000 readings and 30
-rules, whose sentences have about 11 words. It takes about 0.8 s on one core, and 9 MB:
+rules, whose sentences have about 11 words. It takes about 0.8 s on one core, and 11 MB:
 
 | Part | Time |
 |-|-|
@@ -136,8 +162,9 @@ bench/unusual.stet has the slow cases. A new machine takes 3.5 µs for its first
 demo's language, and 10 µs for its first exercise. If a rule compares the course's glosses, no two
 stems are alike, and a sentence takes 30 to 45 µs and an exercise 50 to 60 µs.
 
-A blank that has some wrong choices, but fewer than `max_choices`, takes a pass over its whole
-category, which is 20 ms for half a million words.
+A worksheet of 1,000 exercises on the course takes 10 to 20 ms, even on one noun's gloss. Each call
+reads the dictionary once, which is 1 ms of that. If a rule compares the glosses, it takes from 0.1
+to 2.5 s, since a blank that has few wrong choices then takes a pass over its whole category.
 
 ## What's proved
 The proofs cover single attempts, and the steps from there to a verdict. None covers a whole search.
@@ -188,6 +215,14 @@ never ends, unless that's stated.
 Where features are tied and the sentence is run again, it's only proved that no clash is found just
 when a reading agrees with what was run. Counting and naming the clashes there is only tested.
 
+**Worksheets.**
+- No two exercises have the same sentence or the same prompt, and there are no more than you asked
+  for. That there are enough, and that each blank meets the topic, is only tested.
+- Each has from one to `max_choices` wrong choices, and its options are just those and its answer.
+  They're drawn by the same code as a single exercise's, so what's proved of those holds for them.
+- Where a blank just needs a value for each of a few features, each clash is at the path that the
+  choices were drawn for, or under it. That this is the topic's path is only tested.
+
 **Leaving a feature out.** A feature is only marked as idle if the word has no tag under the same top
 name, and no chain of rules can carry it to one that gives it a value or features, or that ties it or
 its group to another feature of a part. That starts from a copy of each rule with its tags merged.
@@ -208,19 +243,22 @@ On random grammars, these are compared with a slow model that shares none of the
   a clash, which blames the right rule or word.
 - In a whole exercise, the answer is the only option that fits the prompt, the others are as many
   wrong choices as were asked for or exist, and each has the clash that `judge` gives it.
+- The same goes for a worksheet on a random topic, where each blank has the topic's values and each
+  clash is at its path. A short one has no room for an exercise on any row of words.
 - Words break as many agreements without their idle features as with them.
 
 Adding idle features to a random grammar has to leave each sentence and each failure of `generate`
-as it was, at any limit.
+as it was, at any limit. Neither they nor what a machine remembers may change a worksheet.
 
 src/plain has a plain version of the machine, which finds idle features in its own way and remembers
-nothing. On random grammars, the same seed has to give the same sentences, options and explanations
-in both. test/course.sh checks all that the full course prints against what the plain version
-printed.
+nothing. It makes no worksheets. On random grammars, the same seed has to give the same sentences,
+options and explanations in both. test/course.sh checks all that the full course prints against what
+the plain version printed.
 
 ## What's checked at run time
 These panic if they're false:
 - An attempt is given a cell and a root that exist, and each instruction reads only registers that
   have been filled. It's proved that nothing else can make the interpreter's attempt panic.
 - A wrong choice is explained by exactly one clash, even where the sentence is run again.
+- A blank that a worksheet's search has picked gets at least one wrong choice.
 - Other indexes are in range. That includes your position in a sentence.
