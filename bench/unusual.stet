@@ -44,8 +44,9 @@ fn main() {
     practised: "agreement.number",
   }
 
+  topics = [articles, one_noun]
   for (name, grammar) in [("the course", language.grammar()), ("compared glosses", glossed)] {
-    for topic in [articles, one_noun] {
+    for topic in topics {
       time("a worksheet of 1,000 on the {topic.category}, with {name}", 1, _ => {
         machine.worksheet(grammar, "sentence", 1_000, topic).size
       })

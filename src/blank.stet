@@ -189,8 +189,6 @@ internal inline fn Blank.near_miss(
   if miss.broken != 1 { return none }
   if path.is_empty() { return miss.reading }
   for reading in syntax.kinds.row(kind) {
-    invariant @has_room(syntax) and @is_back_to(old self)
-
     if reading.category == @category and @breaks_only_at(syntax, reading, path) { return reading }
   }
 

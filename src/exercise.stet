@@ -127,6 +127,9 @@ fn Machine.draw_wrong_choices(
   var found = List<WrongChoice>()
   @rng.shuffle(edit @forms)
   for at in 0..@forms.size {
+    // The prover can find this by itself, but only by a long search.
+    invariant @are_wrong(sentence, position, found) and @are_under(sentence, found, practised)
+
     if found.size == max_choices { break }
     _ = @offer(sentence, @forms[at], practised, edit found)
   }
@@ -136,6 +139,9 @@ fn Machine.draw_wrong_choices(
   sets = lexicon.shelves[Int(@workspace.blank.category)].word_sets
   var untried = Shuffle(u32(sets.size), edit @rng), fruitful = Deque<Pool>()
   while found.size < max_choices {
+    // This shortens the prover's search too.
+    invariant @are_wrong(sentence, position, found) and @are_under(sentence, found, practised)
+
     var pool = if untried.next() is some(at) {
       Pool { set: sets[at], undrawn: Shuffle(u32(lexicon.word_sets.row(sets[at]).size), edit @rng) }
     } else {
