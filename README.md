@@ -120,9 +120,9 @@ tag, a path with an empty name, and a name or a value that's nowhere in the gram
 
 Each exercise has `max_steps` to be found in, and if they run out, the whole call fails with `GaveUp`.
 Showing that nothing is left can take trying every tree of rules and sets of features, though not
-every spelling. So with recursive rules, a topic that can't be met may give up where you'd expect an
-empty worksheet, and a lower `max_words` helps. It's empty at once if no word has an idle value that
-you ask for, or if the practised path is idle.
+every spelling. So if rules are recursive, or read one sentence in a great many ways, a call may give
+up where you'd expect a short or empty worksheet, and a lower `max_words` helps. It's empty at once
+if no word has an idle value that you ask for, or if the practised path is idle.
 
 ## How it works
 Each word and rule is compiled to a program, with one instruction for each feature

@@ -332,6 +332,13 @@ test "a worksheet is right by the model, and is only short if nothing could be a
   _ = compare_worksheets(seed)
 }
 
+test "a worksheet gives up, and isn't cut short, if a few sentences have too many trees to try" {
+  var rng = random.new(20_788), machine = Machine(1, max_steps: 100_000)
+  (_, grammar) = samples.any_grammar(edit rng)
+  topic = Topic { category: "v" }
+  expect machine.worksheet(grammar, "s", 1_000, topic, max_words: 3) fails GaveUp { .. }
+}
+
 test "random topics often have worksheets to compare" {
   set_time_limit(120s)
   expect List.filled_by(30, seed => compare_worksheets(u64(seed))).sum() >= 10
