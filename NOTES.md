@@ -1,10 +1,10 @@
 # Notes
 
 ## Open questions
-- **If a rule or a tag ties two of a word's paths together, is a mistake at both?** It's taken to
-  be, since they're one agreement. So a topic that practises either path is offered that word, and
-  the clash may quote the other path, or two neighbors that the word ties together. The alternative
-  is to go by the path that the clash quotes.
+- **If a spelling in a lesson also has a reading outside it, does that reading still count against
+  calling a word wrong?** It's taken to, since rules 3 and 8 outrank the lesson. So a word isn't
+  offered if it, or a neighbor, has any reading that makes it fit, and whether a word insists goes by
+  all of its readings. The alternative would mark good sentences wrong, and disagree with `judge`.
 
 ## Rules that must always hold
 1. Every sentence that I'm given satisfies all of its agreement rules.
@@ -19,16 +19,20 @@
    value in that agreement does.
 9. Every exercise on my worksheet meets its topic, in its blank and in each wrong choice.
 10. No sentence or prompt comes twice on a worksheet, and it's short only if nothing more could be
-    added.
+    added. With a lesson, that means nothing more from the lesson's words.
 11. Every rule that holds for a single exercise holds on a worksheet.
+12. Every word on my worksheet, in a sentence or among the options, is from my lesson.
 
 ## Other rules that a user would notice
 - One agreement is one value that several features have to share, such as the number of a subject
   and its verb, or the case that a rule asks of a noun. A word with the wrong number and the wrong
   gender breaks two, even if one rule shares both.
+- Paths of a word that a rule or a tag ties are one agreement, so a mistake there is at both. The
+  clash may quote either path, or two neighbors that the word ties together.
 - A word of another category that doesn't fit is only told that, even if its category could stand
   there by another rule.
-- Spellings, names and values are compared byte for byte, so fold a learner's case and accents first.
+- Spellings, lemmas, names and values are compared byte for byte, so fold a learner's case and
+  accents first.
 - Only ASCII spaces part words, so a spelling may have a no-break space in it.
 - Any feature can be the broken agreement, including one such as a verb's kind of object.
 - A wrong choice always has a reading of the blank's own category.
@@ -50,6 +54,11 @@
 - A short worksheet has no room for another exercise, but another seed may give a longer one.
 - A topic's names have to be names in the grammar, and its values have to be values there, in any
   word or rule and at any path. A word or a rule that was refused doesn't count.
+- A lesson has readings, and not spellings. So it's a reading with a listed lemma that has to stand
+  in the sentence, meet the topic or break one agreement, and that a wrong choice's clash quotes. Only
+  a listed lemma makes a word one of the answer's own forms.
+- If a lesson has several unknown lemmas, the error names the first. A refused word's lemma is
+  unknown.
 - All that's done to find one exercise of a worksheet shares one limit on steps, including the parses
   that show that it has a wrong choice. Its choices are then drawn as a single exercise's are.
 - A feature may contain itself, through tags.
