@@ -1,3 +1,5 @@
+import codec
+import sha256 { Sha256 }
 import ../agreement { GrammarBuilder, has, part, shares }
 import ./model { Model }
 import ./samples
@@ -356,4 +358,19 @@ test "what a machine remembers changes no worksheet, and no failure" (seed: u64)
     expect samples.print_worksheet(edit used, grammar, topic)
       == samples.print_worksheet(edit fresh, grammar, topic)
   }
+}
+
+// The hash is of what was printed before topics had lessons.
+test "worksheets with no lesson stay as they were, seed for seed" {
+  var hash = Sha256()
+  for seed in 0..300 {
+    var rng = random.new(seed), machine = Machine(seed, max_steps: 3_000)
+    (model, grammar) = samples.any_grammar(edit rng)
+    for _ in 0..5 {
+      topic = samples.random_topic(model, edit rng)
+      hash.add("{samples.print_worksheet(edit machine, grammar, topic)}")
+    }
+  }
+
+  expect codec.hex(hash.digest_with("")[..8]) == "ae0fc593610a935b"
 }
