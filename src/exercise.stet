@@ -101,16 +101,17 @@ pub fn Machine.wrong_choices(
     result.size <= max_choices and @are_wrong(sentence, position, result)
   }
 
-  @draw_wrong_choices(sentence, position, max_choices, practised: [])
+  @draw_wrong_choices(sentence, position, max_choices, [], sentence.grammar.lexicon.vocabulary)
 }
 
-// The same, for just the agreements at one path of the word or under it.
+// The same, for just the agreements at one path of the word or under it, and just these words.
 fn Machine.draw_wrong_choices(
   edit self,
   sentence: Sentence,
   position: Int,
   max_choices: Positive,
   practised: [Symbol],
+  vocabulary: Vocabulary,
 ) -> List<WrongChoice> fails GaveUp {
   require 0 <= position < sentence.word_count()
   claim if succeeds {
@@ -136,20 +137,23 @@ fn Machine.draw_wrong_choices(
 
   // If one word of a set isn't a wrong choice then none is, so each set is tried once. Those that
   // gave a choice then take turns, which keeps the mistakes varied.
-  sets = lexicon.shelves[Int(@workspace.blank.category)].word_sets
+  sets = vocabulary.sets_in(@workspace.blank.category)
   var untried = Shuffle(u32(sets.size), edit @rng), fruitful = Deque<Pool>()
   while found.size < max_choices {
     // This shortens the prover's search too.
     invariant @are_wrong(sentence, position, found) and @are_under(sentence, found, practised)
 
     var pool = if untried.next() is some(at) {
-      Pool { set: sets[at], undrawn: Shuffle(u32(lexicon.word_sets.row(sets[at]).size), edit @rng) }
+      Pool {
+        set: sets[at],
+        undrawn: Shuffle(u32(vocabulary.word_sets.row(sets[at]).size), edit @rng),
+      }
     } else {
       fruitful.pop_front() else break
     }
 
     drawn = pool.undrawn.next() else continue
-    is_wrong = @offer(sentence, lexicon.word_sets.row(pool.set)[drawn], practised, edit found)
+    is_wrong = @offer(sentence, vocabulary.word_sets.row(pool.set)[drawn], practised, edit found)
     if is_wrong and pool.undrawn.remaining > 0 { fruitful.push_back(pool) }
   }
 

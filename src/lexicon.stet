@@ -1,29 +1,24 @@
 // The tables that lead from a spelling to what the rules see of it, and back.
-import random { Rng }
 import ./bytecode { Instruction, has_tags }
 import ./dictionary { Dictionary, Reading, SpellingId, Written, fill, unpack }
 import ./interner { Interner }
 import ./names { Names }
 import ./rows { Rows }
-import ./shuffle { Lane, Shuffle }
+import ./shuffle { Lane }
 import ./syntax { CategoryId, KindId, Production, ProductionId, Syntax }
 import ./visible { Mentions }
+import ./vocabulary { Vocabulary }
 
 // A production's lane is its position among its category's, so a search can pass over those that
 // clash by a bit for each. The productions that don't get a lane of their own share this one.
 internal const shared_lane: Lane = 62
 const no_lane: Lane = 63
 
-// Spellings are in one set if their readings are the same productions, in any order.
-internal type WordSetId = u32
-
-// A category's productions and words.
+// A category's productions.
 internal data Shelf {
   // Each production's lane, and then `no_lane` up to a power of two.
   lanes: List<Lane> = [],
   used_lanes: u64 = 0,
-  // The word sets that have a reading of it.
-  word_sets: List<WordSetId> = [],
 }
 
 fn Shelf.new(production_count: Size) -> Shelf {
@@ -42,13 +37,11 @@ type WholeReadings = Map<(SpellingId, CategoryId), List<List<Instruction>>>
 
 internal type Lexicon {
   internal readonly spellings: Names,
-  internal readonly kinds: List<KindId> = [],
+  internal readonly kinds: List<KindId>,
   internal readonly shelves: List<Shelf>,
   // The spellings of each production, once each.
   internal readonly words: Rows = Rows(0),
-  // The spellings of each word set, and the word sets of each production.
-  internal readonly word_sets: Rows = Rows(0),
-  production_sets: Rows = Rows(0),
+  internal readonly vocabulary: Frozen<Vocabulary>,
   // A tag can bring a feature into an agreement, though it's idle in the word's other readings.
   // They still decide whether the word insists, so such a word's readings are kept as they were
   // written.
@@ -70,22 +63,6 @@ internal fn Lexicon.list_forms(self, spelling: SpellingId, edit forms: List<Spel
   }
 }
 
-internal fn Lexicon.sets_of(self, word: ProductionId) -> [WordSetId] {
-  @production_sets.row(u32(word))
-}
-
-// Shuffles a production's word sets, so that each of its spellings is as likely to be in the first.
-internal fn Lexicon.shuffle_sets_of(self, word: ProductionId, edit rng: Rng) -> Shuffle {
-  sets = @sets_of(word)
-  var first: u32 = 0, passed = rng.below(@words.row(u32(word)).size)
-  while passed >= @word_sets.row(sets[first]).size {
-    passed -= @word_sets.row(sets[first]).size
-    first += 1
-  }
-
-  Shuffle.starting_at(first, u32(sets.size), edit rng)
-}
-
 // Starts to fetch what an exercise reads about a word, since it's seldom in the processor's cache.
 internal inline fn Lexicon.prefetch(self, spelling: SpellingId) {
   @kinds.prefetch(spelling)
@@ -103,7 +80,6 @@ internal fn Lexicon.new(take dictionary: Dictionary, edit syntax: Syntax) -> Lex
   whole_readings = find_whole_readings(shapes, entries, readings)
 
   shelves = syntax.categories.map(category => Shelf(category.productions.size))
-  var lexicon = Lexicon { spellings, shelves, whole_readings, mentions }
   by_spelling = Rows.gather(
     spelling_count,
     readings.size,
@@ -111,8 +87,9 @@ internal fn Lexicon.new(take dictionary: Dictionary, edit syntax: Syntax) -> Lex
     at => readings[at].spelling,
     at => u32(at),
   )
-  lexicon.find_kinds(readings, by_spelling, productions, edit syntax)
-  lexicon.gather_word_sets(syntax)
+  kinds = find_kinds(readings, by_spelling, productions, edit syntax)
+  vocabulary = Frozen.of(gather_word_sets(kinds, syntax))
+  var lexicon = Lexicon { spellings, kinds, shelves, vocabulary, whole_readings, mentions }
   lexicon.gather_words(readings, by_spelling, productions, syntax)
   lexicon.gather_forms(readings, by_spelling, lemma_count)
   lexicon.written = Written {
@@ -210,22 +187,21 @@ fn Lexicon.gather_words(
   )
 }
 
-fn Lexicon.find_kinds(
-  edit self,
+fn find_kinds(
   readings: [Reading],
   by_spelling: Rows,
   productions: [ProductionId],
   edit syntax: Syntax,
-) {
+) -> List<KindId> {
   var row = List<ProductionId>()
-  @kinds = List.filled_by(by_spelling.count(), spelling => {
+  List.filled_by(by_spelling.count(), spelling => {
     row.clear()
     for at in by_spelling.row(spelling) { row.push_unique(productions[readings[at].entry]) }
     syntax.kinds.intern(0, row)
   })
 }
 
-fn Lexicon.gather_word_sets(edit self, syntax: Syntax) {
+fn gather_word_sets(kinds: [KindId], syntax: Syntax) -> Vocabulary {
   var sets = Interner<ProductionId>(), readings = List<ProductionId>()
   set_of_kind = List.filled_by(syntax.kinds.count(), kind => {
     readings.clear()
@@ -234,25 +210,9 @@ fn Lexicon.gather_word_sets(edit self, syntax: Syntax) {
     sets.intern(0, readings)
   })
 
-  count = @kinds.size
-  @word_sets = Rows.gather(sets.count(), count, count, at => set_of_kind[@kinds[at]], at => u32(at))
-
-  var pairs = List<(u32, WordSetId)>()
-  for set in 0..u32(sets.count()) {
-    for reading in sets.row(set) {
-      pairs.push((u32(reading), set))
-      edit known = @shelves[Int(reading.category)].word_sets
-      if known.last() != set { known.push(set) }
-    }
-  }
-
-  @production_sets = Rows.gather(
-    syntax.productions.size,
-    sets.count(),
-    pairs.size,
-    at => pairs[at].0,
-    at => pairs[at].1,
-  )
+  count = kinds.size
+  word_sets = Rows.gather(sets.count(), count, count, at => set_of_kind[kinds[at]], at => u32(at))
+  Vocabulary(syntax, sets, word_sets)
 }
 
 fn Lexicon.gather_forms(edit self, readings: [Reading], by_spelling: Rows, lemma_count: Size) {

@@ -9,15 +9,15 @@ import ./cells { Symbol }
 import ./clash { Clash, Verdict }
 import ./dictionary { SpellingId }
 import ./grammar { Grammar }
-import ./lexicon { WordSetId }
 import ./odometer { Odometer }
 import ./patience { Patience }
 import ./printed { Printed }
 import ./sentence { Sentence, default_gap }
 import ./shuffle { Shuffle }
 import ./syntax { CategoryId, Syntax }
-import ./topic { Topic, TopicError }
+import ./topic { CheckedTopic, Topic, TopicError }
 import ./trees { Progress, Trees }
+import ./vocabulary { Vocabulary, WordSetId }
 import ./workspace { Tuning, Workspace }
 
 const default_max_words = 12

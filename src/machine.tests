@@ -171,7 +171,7 @@ fn compare_practised_paths(seed: u64) -> Int {
   for path in ["a", "a.n", "a.g", "b", "b.n", "n"] {
     names = path.split('.').filter_map(name => grammar.syntax.symbols.find(name))
     if names.size < path.split('.').count() { continue }
-    choices = machine.draw_wrong_choices(sentence, position, 99, names)
+    choices = machine.draw_wrong_choices(sentence, position, 99, names, grammar.lexicon.vocabulary)
     expect choices.map(choice => choice.word).sorted()
       == model.wrong_choices_at(tree, position, path).sorted()
     for WrongChoice { word, clash } in choices {

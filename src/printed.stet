@@ -4,11 +4,11 @@ import ./answers { Answers }
 import ./budget { Budget, GaveUp }
 import ./dictionary { SpellingId }
 import ./grammar { Grammar }
-import ./lexicon { WordSetId }
 import ./odometer { Odometer }
 import ./sentence { Sentence, default_gap }
 import ./shuffle { Shuffle }
 import ./trees { Tree }
+import ./vocabulary { Vocabulary, WordSetId }
 
 // Where a blank is, the place of its answers, and the word sets that the other words are from.
 data Frame { position: Int, answers: Int, sets: List<WordSetId> }
@@ -36,6 +36,7 @@ internal spec fn Printed.lacks(self, sentence: Text, prompt: Text) -> Bool {
 internal fn Printed.spell_anew(
   edit self,
   grammar: Grammar,
+  vocabulary: Vocabulary,
   tree: Tree,
   answers: Answers,
   sets: [WordSetId],
@@ -50,7 +51,7 @@ internal fn Printed.spell_anew(
   frame = Frame { position: tree.position, answers: tree.answers, sets: sets.list() }
   if @used_up.has(frame) { return none }
 
-  word_sets = grammar.lexicon.word_sets
+  word_sets = vocabulary.word_sets
   var sentence = Sentence(grammar, tree.derivation, List.filled(sets.size + 1, SpellingId(0)))
   var words = Odometer(sets.map(set => Shuffle(u32(word_sets.row(set).size), edit rng)))
   while words.turn() {

@@ -4,6 +4,7 @@ import ./cells { Symbol }
 import ./features { Assembler, Feature, FeatureError }
 import ./grammar { Grammar }
 import ./syntax { CategoryId }
+import ./vocabulary { Vocabulary }
 
 pub data Topic {
   // The blank's category.
@@ -44,11 +45,13 @@ internal type CheckedTopic {
   internal readonly code: List<Instruction>,
   // It's empty if any agreement may be broken.
   internal readonly practised: List<Symbol>,
+  // The words that its worksheets are made from.
+  internal readonly vocabulary: Frozen<Vocabulary>,
 }
 
 internal fn Topic.check(self, grammar: Grammar, category: CategoryId) -> CheckedTopic
     fails TopicError {
-  if grammar.lexicon.shelves[Int(category)].word_sets.is_empty() { fail :no_words(@category) }
+  if grammar.lexicon.vocabulary.sets_in(category).is_empty() { fail :no_words(@category) }
   refuse_tags(@values)
   code = assemble(grammar, @values)
 
@@ -62,7 +65,7 @@ internal fn Topic.check(self, grammar: Grammar, category: CategoryId) -> Checked
     practised = assemble(grammar, [Feature { path, value: :group([]) }]).map(step => step.name)
   }
 
-  CheckedTopic { category, values, code, practised }
+  CheckedTopic { category, values, code, practised, vocabulary: grammar.lexicon.vocabulary }
 }
 
 fn refuse_tags(features: [Feature]) fails TopicError {

@@ -23,7 +23,7 @@ pub fn Machine.worksheet(
 
   // So what's proved of a single exercise's wrong choices is true of these.
   claim before Exercise.new(asked, at, choices, _) {
-    last Machine.draw_wrong_choices(_, asked, at, _, _) returned choices
+    last Machine.draw_wrong_choices(_, asked, at, _, _, _) returned choices
   }
 
   // No exercise gives away another's answer.
@@ -50,7 +50,8 @@ pub fn Machine.worksheet(
     }
 
     (sentence, position) = @find_blank(grammar, edit trees, edit printed) else break
-    wrong_choices = @draw_wrong_choices(sentence, position, max_choices, checked.practised)
+    wrong_choices =
+      @draw_wrong_choices(sentence, position, max_choices, checked.practised, checked.vocabulary)
     if wrong_choices.is_empty() { panic("the search has seen a wrong choice for this blank") }
     printed.add(sentence, position)
     exercises.push(Exercise(sentence, position, wrong_choices, edit @rng))
@@ -94,7 +95,7 @@ fn Machine.run_search(
     printed.lacks(made.text(), made.prompt(position, default_gap))
   }
 
-  Grammar { syntax, lexicon } = grammar
+  syntax = grammar.syntax
   trees.restart(syntax, edit @rng)
   loop {
     tree = match trees.find_next(syntax, edit patience, edit budget, edit @rng) {
@@ -104,18 +105,20 @@ fn Machine.run_search(
     }
 
     answers = trees.answers[tree.answers]
-    practised = trees.topic.practised
-    var ways = Odometer(tree.others.map(word => lexicon.shuffle_sets_of(word, edit @rng)))
+    vocabulary = trees.topic.vocabulary
+    var ways = Odometer(tree.others.map(word => vocabulary.shuffle_sets_of(word, edit @rng)))
     while ways.turn() {
       budget.spend()
-      sets =
-        List.filled_by(tree.others.size, at => lexicon.sets_of(tree.others[at])[ways.numbers[at]])
-      spelled = printed.spell_anew(grammar, tree, answers, sets, edit budget, edit @rng)
+      sets = List.filled_by(
+        tree.others.size,
+        at => vocabulary.sets_of(tree.others[at])[ways.numbers[at]],
+      )
+      spelled = printed.spell_anew(grammar, vocabulary, tree, answers, sets, edit budget, edit @rng)
       if spelled is some(sentence) {
         match @look_for_wrong_choice(
           sentence,
           tree.position,
-          practised,
+          trees.topic,
           edit patience,
           edit budget,
         ) {
@@ -146,19 +149,20 @@ fn Machine.look_for_wrong_choice(
   edit self,
   sentence: Sentence,
   position: Int,
-  practised: [Symbol],
+  topic: CheckedTopic,
   edit patience: Patience,
   edit budget: Budget,
 ) -> Prospect fails GaveUp {
   Grammar { syntax, lexicon } = sentence.grammar
+  CheckedTopic { practised, vocabulary, .. } = topic
   @workspace.blank.open(sentence, position)
   if not @workspace.blank.may_clash_at(syntax, practised) { return :no_near_miss }
 
-  sets = lexicon.shelves[Int(@workspace.blank.category)].word_sets
+  sets = vocabulary.sets_in(@workspace.blank.category)
   var prospect = Prospect.no_near_miss
   for at in Shuffle(u32(sets.size), edit @rng) {
     budget.spend()
-    word = lexicon.word_sets.row(sets[at])[0]
+    word = vocabulary.word_sets.row(sets[at])[0]
     if @workspace.blank.near_miss(syntax, lexicon.kinds[word], practised) is none { continue }
 
     words = sentence.spellings_with(position, word)
