@@ -9,11 +9,12 @@ import ./rows { Rows }
 import ./syntax { CategoryId, ProductionId }
 
 internal type SpellingId = u32
+internal type LemmaId = u32
 
 // All the words of a category that have exactly the same features.
 internal type EntryId = u32
 
-internal data Reading { entry: EntryId, spelling: SpellingId, lemma: u32 }
+internal data Reading { entry: EntryId, spelling: SpellingId, lemma: LemmaId }
 
 internal type Dictionary {
   // Code with 0 for every value, labeled by its category.
@@ -61,6 +62,8 @@ internal data Written {
   // The production of each entry, and the entries of each spelling.
   productions: List<ProductionId> = [],
   by_spelling: Rows = Rows(0),
+  // The lemma of each of those readings, since a lesson may have only some of a spelling's.
+  lemmas: Rows = Rows(0),
 }
 
 internal fn Written.has_name(self, name: Symbol) -> Bool {

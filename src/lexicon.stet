@@ -37,6 +37,7 @@ type WholeReadings = Map<(SpellingId, CategoryId), List<List<Instruction>>>
 
 internal type Lexicon {
   internal readonly spellings: Names,
+  internal readonly lemma_names: Names,
   internal readonly kinds: List<KindId>,
   internal readonly shelves: List<Shelf>,
   // The spellings of each production, once each.
@@ -50,7 +51,7 @@ internal type Lexicon {
   internal readonly mentions: Mentions,
   // The lemmas of each spelling, and the spellings of each lemma.
   lemmas: Rows = Rows(0),
-  forms: Rows = Rows(0),
+  internal readonly forms: Rows = Rows(0),
 }
 
 // Replaces `forms` with each spelling that shares a lemma with this one, including itself.
@@ -74,7 +75,6 @@ internal inline fn Lexicon.prefetch(self, spelling: SpellingId) {
 internal fn Lexicon.new(take dictionary: Dictionary, edit syntax: Syntax) -> Lexicon {
   Dictionary { shapes, entries, spellings, lemmas, readings, .. } = take dictionary
   (spelling_count, lemma_count) = (spellings.count(), lemmas.count())
-  drop(lemmas)
   mentions = Mentions(syntax.categories.size, syntax.productions)
   productions = classify(shapes, entries, mentions, edit syntax)
   whole_readings = find_whole_readings(shapes, entries, readings)
@@ -89,10 +89,20 @@ internal fn Lexicon.new(take dictionary: Dictionary, edit syntax: Syntax) -> Lex
   )
   kinds = find_kinds(readings, by_spelling, productions, edit syntax)
   vocabulary = Frozen.of(gather_word_sets(kinds, syntax))
-  var lexicon = Lexicon { spellings, kinds, shelves, vocabulary, whole_readings, mentions }
+  var lexicon = Lexicon {
+    spellings,
+    lemma_names: lemmas,
+    kinds,
+    shelves,
+    vocabulary,
+    whole_readings,
+    mentions,
+  }
+
   lexicon.gather_words(readings, by_spelling, productions, syntax)
   lexicon.gather_forms(readings, by_spelling, lemma_count)
   lexicon.written = Written {
+    lemmas: by_spelling.renumbered(at => readings[at].lemma),
     by_spelling: by_spelling.renumbered(at => readings[at].entry),
     shapes,
     entries,
@@ -212,7 +222,7 @@ fn gather_word_sets(kinds: [KindId], syntax: Syntax) -> Vocabulary {
 
   count = kinds.size
   word_sets = Rows.gather(sets.count(), count, count, at => set_of_kind[kinds[at]], at => u32(at))
-  Vocabulary(syntax, sets, word_sets)
+  Vocabulary(syntax, sets, word_sets, lesson: none)
 }
 
 fn Lexicon.gather_forms(edit self, readings: [Reading], by_spelling: Rows, lemma_count: Size) {

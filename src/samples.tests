@@ -471,7 +471,7 @@ pub fn sheep() -> Grammar {
 }
 
 // A scrap of German, whose nouns have a gloss and state no case.
-pub fn german(does_noun_share_case: Bool = true) -> GrammarBuilder {
+pub fn german(does_noun_share_case: Bool = true, article_lemma: Str? = none) -> GrammarBuilder {
   var builder = GrammarBuilder()
   for (word, its_case, gender) in [
     ("der", "dat", "f"),
@@ -481,7 +481,7 @@ pub fn german(does_noun_share_case: Bool = true) -> GrammarBuilder {
     ("die", "nom", "f"),
     ("die", "acc", "f"),
   ] {
-    builder.add_word(word, "article", [has("case", its_case), has("gen", gender)])
+    builder.add_word(word, "article", [has("case", its_case), has("gen", gender)], article_lemma)
   }
 
   builder.add_word("Hund", "noun", [has("gen", "m"), has("gloss", "dog")])
@@ -498,5 +498,23 @@ pub fn german(does_noun_share_case: Bool = true) -> GrammarBuilder {
     part("NP", [case]),
   ]
   builder.add_rule("clause", "S", [], parts)
+  builder
+}
+
+// The same with a few more words, so that there are lessons to pick. Its articles have two lemmas.
+pub fn primer() -> GrammarBuilder {
+  var builder = german(article_lemma: "der")
+  for (word, its_case, gender) in [
+    ("ein", "nom", "m"),
+    ("einen", "acc", "m"),
+    ("einem", "dat", "m"),
+    ("eine", "nom", "f"),
+    ("eine", "acc", "f"),
+    ("einer", "dat", "f"),
+  ] {
+    builder.add_word(word, "article", [has("case", its_case), has("gen", gender)], lemma: "ein")
+  }
+
+  builder.add_word("Mann", "noun", [has("gen", "m"), has("gloss", "man")])
   builder
 }

@@ -1,6 +1,8 @@
-// The words that worksheets and wrong choices are drawn from, in sets that behave alike.
+// The words that worksheets and wrong choices are drawn from, in sets that behave alike. They're
+// a whole dictionary's, or a lesson's.
 import random { Rng }
 import ./interner { Interner }
+import ./lesson { Lesson }
 import ./rows { Rows }
 import ./shuffle { Shuffle }
 import ./syntax { CategoryId, ProductionId, Syntax }
@@ -14,13 +16,16 @@ internal type Vocabulary {
   // The word sets that have a reading of each production, and of each category.
   production_sets: Rows,
   category_sets: List<List<WordSetId>>,
+  // It's none for a whole dictionary.
+  lesson: Lesson?,
 }
 
-// `sets` has the readings of each word set.
+// `sets` has the readings that each word set may be drawn for.
 internal fn Vocabulary.new(
   syntax: Syntax,
   sets: Interner<ProductionId>,
   take word_sets: Rows,
+  take lesson: Lesson?,
 ) -> Vocabulary {
   var pairs = List<(u32, WordSetId)>()
   var category_sets = List.filled(syntax.categories.size, List<WordSetId>())
@@ -40,7 +45,7 @@ internal fn Vocabulary.new(
     at => pairs[at].1,
   )
 
-  Vocabulary { word_sets, production_sets, category_sets }
+  Vocabulary { word_sets, production_sets, category_sets, lesson }
 }
 
 internal fn Vocabulary.sets_of(self, word: ProductionId) -> [WordSetId] {

@@ -1,0 +1,57 @@
+// Narrows a dictionary to the readings that have some lemmas. It only looks at those lemmas' forms.
+import ./dictionary { LemmaId, SpellingId }
+import ./grammar { Grammar }
+import ./interner { Interner }
+import ./lexicon { Lexicon }
+import ./rows { Rows }
+import ./syntax { ProductionId }
+import ./vocabulary { Vocabulary }
+
+internal type Lesson {
+  internal readonly lemmas: Set<LemmaId>,
+  // Each form of those lemmas, in the dictionary's order, and its readings that have one of them.
+  internal readonly readings: Map<SpellingId, List<ProductionId>>,
+}
+
+internal fn Lesson.new(grammar: Grammar, take lemmas: Set<LemmaId>) -> Lesson {
+  Lexicon { forms, written, .. } = grammar.lexicon
+  var spellings = Set<SpellingId>(), readings = Map<SpellingId, List<ProductionId>>()
+  for lemma in lemmas { spellings.extend(forms.row(lemma)) }
+  for spelling in spellings.keys().sorted() {
+    var own = List<ProductionId>()
+    for at, entry in written.by_spelling.row(spelling) {
+      if lemmas.has(written.lemmas.row(spelling)[at]) {
+        own.push_unique(written.productions[entry])
+      }
+    }
+
+    readings[spelling] = own
+  }
+
+  Lesson { lemmas, readings }
+}
+
+// A reading from outside the lesson can still make a word fit, so those have to be the same too for
+// two spellings to share a set.
+internal fn Lesson.into_vocabulary(take self, grammar: Grammar) -> Vocabulary {
+  Grammar { syntax, lexicon } = grammar
+  var wholes = Interner<ProductionId>(), sets = Interner<ProductionId>()
+  members = @readings.map((spelling, own) => {
+    whole = wholes.intern(0, in_order(syntax.kinds.row(lexicon.kinds[spelling])))
+    (sets.intern(whole, in_order(own)), spelling)
+  })
+
+  word_sets = Rows.gather(
+    sets.count(),
+    lexicon.spellings.count(),
+    members.size,
+    at => members[at].0,
+    at => members[at].1,
+  )
+
+  Vocabulary(syntax, sets, word_sets, self)
+}
+
+fn in_order(readings: [ProductionId]) -> List<ProductionId> {
+  readings.sorted_by(reading => Int(reading))
+}
