@@ -171,12 +171,13 @@ internal fn Blank.may_clash_at(self, syntax: Syntax, path: [Symbol]) -> Bool {
   any at, slot in slots { @values[at] != no_value and slot.path.starts_with(path) }
 }
 
-// If a kind's closest readings break one agreement, returns the first of them that breaks it at
-// this path or under it. Every agreement is under the empty path.
+// If a kind's closest readings break one agreement, returns the first of them that's `allowed` and
+// breaks it at this path or under it. Every agreement is under the empty path.
 internal inline fn Blank.near_miss(
   edit self,
   syntax: Syntax,
   kind: KindId,
+  allowed: [ProductionId],
   path: [Symbol],
 ) -> ProductionId? {
   proved require @has_room(syntax)
@@ -184,12 +185,14 @@ internal inline fn Blank.near_miss(
   claim never allocates
   claim if result is some(reading) { @is_closest_of(syntax, kind, Miss { reading, broken: 1 }) }
   claim if result is some(reading) { @only_breaks_under(syntax, reading, path) }
+  claim if result is some(reading) { allowed.has(reading) }
 
   miss = try @closest(syntax, kind)
   if miss.broken != 1 { return none }
-  if path.is_empty() { return miss.reading }
+  if path.is_empty() and allowed.has(miss.reading) { return miss.reading }
   for reading in syntax.kinds.row(kind) {
-    if reading.category == @category and @breaks_only_at(syntax, reading, path) { return reading }
+    if reading.category != @category or not @breaks_only_at(syntax, reading, path) { continue }
+    if allowed.has(reading) { return reading }
   }
 
   none

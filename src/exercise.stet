@@ -121,7 +121,7 @@ fn Machine.draw_wrong_choices(
   claim if succeeds { @are_under(sentence, result, practised) }
 
   lexicon = sentence.grammar.lexicon
-  lexicon.list_forms(sentence.spellings[position], edit @forms)
+  lexicon.list_forms(sentence.spellings[position], vocabulary, edit @forms)
   @turn_to(sentence.grammar)
   @workspace.blank.open(sentence, position)
   @offered.clear()
@@ -132,7 +132,7 @@ fn Machine.draw_wrong_choices(
     invariant @are_wrong(sentence, position, found) and @are_under(sentence, found, practised)
 
     if found.size == max_choices { break }
-    _ = @offer(sentence, @forms[at], practised, edit found)
+    _ = @offer(sentence, @forms[at], practised, vocabulary, edit found)
   }
 
   // If one word of a set isn't a wrong choice then none is, so each set is tried once. Those that
@@ -153,7 +153,8 @@ fn Machine.draw_wrong_choices(
     }
 
     drawn = pool.undrawn.next() else continue
-    is_wrong = @offer(sentence, vocabulary.word_sets.row(pool.set)[drawn], practised, edit found)
+    is_wrong =
+      @offer(sentence, vocabulary.word_sets.row(pool.set)[drawn], practised, vocabulary, edit found)
     if is_wrong and pool.undrawn.remaining > 0 { fruitful.push_back(pool) }
   }
 
@@ -190,6 +191,7 @@ inline fn Machine.offer(
   sentence: Sentence,
   spelling: SpellingId,
   practised: [Symbol],
+  vocabulary: Vocabulary,
   edit found: List<WrongChoice>,
 ) -> Bool fails GaveUp {
   proved require @workspace.is_open_in(sentence)
@@ -210,7 +212,9 @@ inline fn Machine.offer(
   }
 
   lexicon = sentence.grammar.lexicon
-  reading = @workspace.wrong_reading(sentence, lexicon.kinds[spelling], practised) else return false
+  allowed = vocabulary.readings_of(sentence.grammar, spelling)
+  reading = @workspace.wrong_reading(sentence, lexicon.kinds[spelling], allowed, practised)
+    else return false
   if not @offered.add(spelling) { return true }
 
   [clash] =

@@ -3,17 +3,16 @@ import ./samples
 import ./syntax { CategoryId }
 
 // Spells each of a lesson's word sets that has a reading of this category.
-fn sets_in(category: Str, take builder: GrammarBuilder, lemmas: [Str]) -> List<Text> {
+fn sets_in(category: Str, take builder: GrammarBuilder, lemmas: [Text]) -> List<Text> {
   grammar = builder.compile()
   Grammar { syntax, lexicon } = grammar
-  known = lemmas.map(lemma => lexicon.lemma_names.find(lemma) else panic("the sample has it"))
-  vocabulary = Lesson(grammar, Set.of(known)).into_vocabulary(grammar)
+  vocabulary = samples.vocabulary(grammar, lemmas)
   id = CategoryId(syntax.category_names.find(category) else panic("the sample has it"))
   vocabulary.sets_in(id).map(set => lexicon.spellings.join(vocabulary.word_sets.row(set)))
 }
 
 test "a lesson has every form of its lemmas, in an order that its own doesn't change" {
-  lemmas = each(["der", "Hund", "Mann", "Hund"], ["Mann", "der", "Hund", "der"])
+  lemmas: List<Text> = each(["der", "Hund", "Mann", "Hund"], ["Mann", "der", "Hund", "der"])
   expect sets_in("article", samples.primer(), lemmas) == ["der", "den", "dem", "die"]
   expect sets_in("noun", samples.primer(), lemmas) == ["Hund Mann"]
   expect sets_in("verb", samples.primer(), lemmas).is_empty()

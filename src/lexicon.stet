@@ -54,10 +54,19 @@ internal type Lexicon {
   internal readonly forms: Rows = Rows(0),
 }
 
-// Replaces `forms` with each spelling that shares a lemma with this one, including itself.
-internal fn Lexicon.list_forms(self, spelling: SpellingId, edit forms: List<SpellingId>) {
+// Replaces `forms` with each spelling that shares one of a vocabulary's lemmas with this one,
+// including itself.
+internal fn Lexicon.list_forms(
+  self,
+  spelling: SpellingId,
+  vocabulary: Vocabulary,
+  edit forms: List<SpellingId>,
+) {
   forms.clear()
-  for lemma in @lemmas.row(spelling) { forms.extend(@forms.row(lemma)) }
+  for lemma in @lemmas.row(spelling) {
+    if vocabulary.has_lemma(lemma) { forms.extend(@forms.row(lemma)) }
+  }
+
   for form in forms.first_items(16) {
     @kinds.prefetch(form)
     @spellings.prefetch(form)

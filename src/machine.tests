@@ -192,6 +192,37 @@ test "random grammars often have wrong choices at a practised path" {
   expect List.filled_by(100, seed => compare_practised_paths(u64(seed))).sum() >= 30
 }
 
+// Draws from a random lesson at each blank of a sentence, and returns how many wrong choices it
+// had.
+fn compare_lessons(seed: u64) -> Int {
+  var rng = random.new(seed), machine = Machine(seed), total = 0
+  (whole, grammar) = samples.with_mixed_lemmas(samples.any_grammar(edit rng).0, edit rng)
+  sentence = machine.generate(grammar, "s", 4) catch NoSentence(_) { return 0 }
+  lesson = samples.random_lesson(whole, edit rng)
+  (model, vocabulary) = (Model { ..whole, lesson }, samples.vocabulary(grammar, lesson))
+  tree = samples.tree_of(sentence, model)
+  for position in 0..sentence.word_count() {
+    choices = machine.draw_wrong_choices(sentence, position, 99, [], vocabulary)
+    expect choices.map(choice => choice.word).sorted()
+      == model.wrong_choices(tree, position).sorted()
+    for WrongChoice { word, clash } in choices {
+      expect model.allows_clash_at(tree, position, word, none, clash)
+    }
+
+    total += choices.size
+  }
+
+  total
+}
+
+test "the wrong choices from a lesson are just the model's" (seed: u64) {
+  _ = compare_lessons(seed)
+}
+
+test "random lessons often have wrong choices to compare" {
+  expect List.filled_by(100, seed => compare_lessons(u64(seed))).sum() >= 30
+}
+
 // Checks all that a learner is shown, and all that they're told about each option.
 fn expect_good_exercise(
   edit machine: Machine,

@@ -125,7 +125,18 @@ pub fn Entry.roots(self, node: Str) -> List<(Text, List<Feature>)> {
   roots
 }
 
-pub data Model { entries: List<Entry> = [] }
+// A lesson limits the readings that exercises are made from. All of them still decide what fits.
+pub data Model { entries: List<Entry> = [], lesson: List<Text>? = none }
+
+fn Model.is_in_lesson(self, entry: Entry) -> Bool {
+  lesson = @lesson else return true
+  lesson.has(entry.lemma else entry.name)
+}
+
+// Whether a tree's word at this position is one of the lesson's readings.
+pub fn Model.is_taught(self, tree: Tree, position: Int) -> Bool {
+  @is_in_lesson(@entries[tree[@leaves(tree)[position]].1])
+}
 
 // Each node of a tree, with the number of its entry.
 pub type Tree = List<(Text, Int)>
@@ -235,8 +246,7 @@ fn Model.tries(self, tree: Tree, position: Int, word: Str) -> List<Tree> {
 }
 
 pub fn Model.is_wrong_choice(self, tree: Tree, position: Int, word: Str) -> Bool {
-  not @fits(tree, position, word)
-    and @tries(tree, position, word).any(tried => @facts(tried).broken_agreements() == 1)
+  not @fits(tree, position, word) and not @misses_at(tree, position, word, none).is_empty()
 }
 
 pub fn Model.wrong_choices(self, tree: Tree, position: Int) -> List<Text> {
@@ -262,17 +272,22 @@ pub fn Model.meets(self, tree: Tree, position: Int, topic: Topic) -> Bool {
 pub fn Model.has_exercise(self, words: [Text], position: Int, topic: Topic) -> Bool {
   @trees("s", words, "top").any(tree => {
     @meets(tree, position, topic)
+      and (every at in 0..words.size { @is_taught(tree, at) })
       and @facts(tree).broken_agreements() == 0
       and not @wrong_choices_at(tree, position, topic.practised).is_empty()
   })
 }
 
-// Lists the tries of a word that break one agreement, which is at this path of it or under it.
-fn Model.misses_at(self, tree: Tree, position: Int, word: Str, path: Str) -> List<Tree> {
-  prefix = "{tree[@leaves(tree)[position]].0}.{path}"
+// Lists the lesson's tries of a word that break one agreement, which is at the practised path of it
+// or under it, if there is one.
+fn Model.misses_at(self, tree: Tree, position: Int, word: Str, practised: Str?) -> List<Tree> {
+  node = tree[@leaves(tree)[position]].0
   @tries(tree, position, word).filter(tried => {
+    if not @is_taught(tried, position) { return false }
     facts = @facts(tried)
-    facts.broken_labels().keys() is [only] and facts.labels_under(prefix).has(only)
+    [only] = facts.broken_labels().keys() else return false
+    path = practised else return true
+    facts.labels_under("{node}.{path}").has(only)
   })
 }
 
@@ -284,13 +299,13 @@ pub fn Model.wrong_choices_at(self, tree: Tree, position: Int, practised: Str?) 
   })
 }
 
-// Whether a word can be offered with this clash, by a topic that practises this path.
+// Whether a word can be offered with this clash, by a topic that practises this path, or none.
 pub fn Model.allows_clash_at(
   self,
   tree: Tree,
   position: Int,
   word: Str,
-  path: Str,
+  path: Str?,
   clash: Clash,
 ) -> Bool {
   @misses_at(tree, position, word, path).any(tried => @explains(tried, position, [clash]))
@@ -301,7 +316,9 @@ pub fn Model.share_a_lemma(self, word: Str, other: Str) -> Bool {
 }
 
 fn Model.lemmas(self, word: Str) -> List<Text> {
-  @entries.filter(entry => entry.name == word).map(entry => entry.lemma else entry.name)
+  @entries
+    .filter(entry => entry.name == word and @is_in_lesson(entry))
+    .map(entry => entry.lemma else entry.name)
 }
 
 // Whether this is a right thing to say of a word that's put at a position of a sentence.

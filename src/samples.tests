@@ -6,10 +6,12 @@ import ../agreement {
 }
 import ./bytecode { Instruction }
 import ./features { Assembler, Symbols }
+import ./lesson as lessons { Lesson }
 import ./model { Entry, Model, Tree }
 import ./sentence as sentences { Node }
 import ./syntax { CategoryId }
 import ./topic { CheckedTopic, Topic }
+import ./vocabulary as vocabularies { Vocabulary }
 import ./workspace { Tuning }
 
 fn pick(edit rng: Rng, choices: [Str]) -> Text { choices[rng.below(choices.size)] }
@@ -330,6 +332,24 @@ pub fn random_topic(model: Model, edit rng: Rng) -> Topic {
   topic
 }
 
+// Gives many words a lemma that they share with others, so that a spelling often has several.
+pub fn with_mixed_lemmas(take model: Model, edit rng: Rng) -> (Model, Grammar) {
+  for edit entry in model.entries {
+    if entry.parts.is_empty() and rng.chance(0.5) { entry.lemma = "lemma {rng.below(4)}" }
+  }
+
+  (model, compile(model))
+}
+
+pub fn lemmas(model: Model) -> List<Text> {
+  words = model.entries.filter(entry => entry.parts.is_empty())
+  Set.of(words.map(word => word.lemma else word.name)).keys()
+}
+
+pub fn random_lesson(model: Model, edit rng: Rng) -> List<Text> {
+  lemmas(model).filter(_ => rng.chance(0.75))
+}
+
 // Prints all of a short worksheet, or else its failure.
 pub fn print_worksheet(edit machine: Machine, grammar: Grammar, topic: Topic) -> List<Text> {
   exercises = machine.worksheet(grammar, "s", 5, topic, 5) catch error { return ["{error}"] }
@@ -339,6 +359,12 @@ pub fn print_worksheet(edit machine: Machine, grammar: Grammar, topic: Topic) ->
 pub fn checked(topic: Topic, grammar: Grammar) -> CheckedTopic {
   category = grammar.syntax.category_names.find(topic.category) else panic("the sample has it")
   topic.check(grammar, CategoryId(category))
+}
+
+pub fn vocabulary(grammar: Grammar, lesson: [Text]) -> Vocabulary {
+  known =
+    lesson.map(lemma => grammar.lexicon.lemma_names.find(lemma) else panic("the sample has it"))
+  Lesson(grammar, Set.of(known)).into_vocabulary(grammar)
 }
 
 // A machine with this tuning turns to its memo at once, or nearly. If the memo is small, it keeps

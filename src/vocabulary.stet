@@ -1,6 +1,8 @@
 // The words that worksheets and wrong choices are drawn from, in sets that behave alike. They're
 // a whole dictionary's, or a lesson's.
 import random { Rng }
+import ./dictionary { LemmaId, SpellingId }
+import ./grammar { Grammar }
 import ./interner { Interner }
 import ./lesson { Lesson }
 import ./rows { Rows }
@@ -46,6 +48,21 @@ internal fn Vocabulary.new(
   )
 
   Vocabulary { word_sets, production_sets, category_sets, lesson }
+}
+
+internal inline fn Vocabulary.has_lemma(self, lemma: LemmaId) -> Bool {
+  lesson = @lesson else return true
+  lesson.lemmas.has(lemma)
+}
+
+// Returns the readings that one of its words may be drawn for.
+internal inline fn Vocabulary.readings_of(
+  self,
+  grammar: Grammar,
+  word: SpellingId,
+) -> [ProductionId] {
+  lesson = @lesson else return grammar.syntax.kinds.row(grammar.lexicon.kinds[word])
+  lesson.readings.get(word) else panic("a word that's drawn is from the lesson")
 }
 
 internal fn Vocabulary.sets_of(self, word: ProductionId) -> [WordSetId] {

@@ -163,7 +163,10 @@ fn Machine.look_for_wrong_choice(
   for at in Shuffle(u32(sets.size), edit @rng) {
     budget.spend()
     word = vocabulary.word_sets.row(sets[at])[0]
-    if @workspace.blank.near_miss(syntax, lexicon.kinds[word], practised) is none { continue }
+    allowed = vocabulary.readings_of(sentence.grammar, word)
+    if @workspace.blank.near_miss(syntax, lexicon.kinds[word], allowed, practised) is none {
+      continue
+    }
 
     words = sentence.spellings_with(position, word)
     parsed = @workspace.parse(sentence.grammar, sentence.category(), words)

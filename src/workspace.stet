@@ -203,12 +203,14 @@ internal fn Workspace.judge(edit self, sentence: Sentence, word: SpellingId) -> 
   :clashes(@blank.explain(sentence, word, miss.reading))
 }
 
-// If words of this kind are wrong choices for the open blank, returns their reading that breaks one
-// agreement, at the practised path or under it.
+// If words of this kind are wrong choices for the open blank, returns an `allowed` reading that
+// breaks one agreement, at the practised path or under it. None of their other readings fits
+// either.
 internal inline fn Workspace.wrong_reading(
   edit self,
   sentence: Sentence,
   kind: KindId,
+  allowed: [ProductionId],
   practised: [Symbol],
 ) -> ProductionId? fails GaveUp {
   proved require @is_open_in(sentence)
@@ -217,6 +219,7 @@ internal inline fn Workspace.wrong_reading(
   claim if succeeds and result is some(reading) {
     @blank.is_closest_of(sentence.grammar.syntax, kind, Miss { reading, broken: 1 })
       and @blank.only_breaks_under(sentence.grammar.syntax, reading, practised)
+      and allowed.has(reading)
   }
 
   // A word is only wrong after a parse of the whole sentence with its kind has found nothing.
@@ -225,7 +228,7 @@ internal inline fn Workspace.wrong_reading(
     @has_parsed(sentence, @blank.position, kind, is_phrase: false)
   }
 
-  reading = try @blank.near_miss(sentence.grammar.syntax, kind, practised)
+  reading = try @blank.near_miss(sentence.grammar.syntax, kind, allowed, practised)
   if @is_sentence(sentence, kind) { none } else { reading }
 }
 
