@@ -34,8 +34,9 @@ internal fn find_answers(grammar: Grammar, topic: CheckedTopic) -> List<Answers>
   var found = List<Answers>(), values = List<u32>()
   var places = List<u32?>.filled(grammar.syntax.productions.size, none)
   for spelling in 0..u32(written.by_spelling.count()) {
-    for entry in written.by_spelling.row(spelling) {
+    for reading, entry in written.by_spelling.row(spelling) {
       demand = demands[written.entries.label(entry)] else continue
+      if not topic.vocabulary.has_lemma(written.lemmas.row(spelling)[reading]) { continue }
       unpack(written.entries.row(entry), edit values)
       if demand.stated.any(((at, value)) => values[at] != u32(value)) { continue }
 

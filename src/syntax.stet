@@ -153,25 +153,37 @@ internal fn Syntax.measure(edit self) fails GrammarError {
     if category.productions.is_empty() { fail :no_words(category.name) }
   }
 
+  shortest = @find_shortest(List.filled_by(@productions.size, at => ProductionId(at)))
+  for at, edit category in @categories {
+    category.shortest = shortest[at] else fail :no_words(category.name)
+  }
+
+  for edit production in @productions {
+    production.shortest =
+      fewest_words(production.parts, shortest) else panic("each category has words")
+  }
+}
+
+// Returns the fewest words of each category that can be made from just these productions.
+internal fn Syntax.find_shortest(self, usable: [ProductionId]) -> List<Int?> {
   var shortest = List<Int?>.filled(@categories.size, none), has_changed = true
   while has_changed {
     has_changed = false
-    for edit production in @productions {
-      production.shortest = fewest_words(production.parts, shortest) else continue
-      edit best = shortest[Int(production.category)]
-      if best is some(known) and known <= production.shortest { continue }
-      best = production.shortest
+    for id in usable {
+      Production { category, parts, .. } = @productions[id]
+      count = fewest_words(parts, shortest) else continue
+      edit best = shortest[Int(category)]
+      if best is some(known) and known <= count { continue }
+      best = count
       has_changed = true
     }
   }
 
-  for at, edit category in @categories {
-    category.shortest = shortest[at] else fail :no_words(category.name)
-  }
+  shortest
 }
 
 // The answer is a lower bound, so it's still true when it stops at the largest Int.
-fn fewest_words(parts: [CategoryId], shortest: [Int?]) -> Int? {
+internal fn fewest_words(parts: [CategoryId], shortest: [Int?]) -> Int? {
   if parts.is_empty() { return 1 }
 
   var total = 0

@@ -1,8 +1,10 @@
 // What a worksheet is about, and the mistakes that a teacher can make in saying so.
 import ./bytecode { Instruction, Operand, Program }
 import ./cells { Symbol }
+import ./dictionary { LemmaId }
 import ./features { Assembler, Feature, FeatureError }
 import ./grammar { Grammar }
+import ./lesson { Lesson }
 import ./syntax { CategoryId }
 import ./vocabulary { Vocabulary }
 
@@ -13,6 +15,9 @@ pub data Topic {
   values: List<Feature> = [],
   // Each wrong choice breaks an agreement at this path of the word, or under it.
   practised: Text? = none,
+  // Lemmas. Sentences, answers and wrong choices are then made only from the readings that have
+  // one.
+  lesson: List<Text>? = none,
 }
 
 pub type TopicError =
@@ -21,6 +26,7 @@ pub type TopicError =
   | tag(Text)
   | unknown_name(Text)
   | unknown_value(Text)
+  | unknown_lemma(Text)
 
 TopicError is Shown {
   fn text(self) -> Text {
@@ -30,6 +36,7 @@ TopicError is Shown {
       :tag(tag) => "the topic has the tag \"{tag}\", but it can only have values"
       :unknown_name(name) => "the grammar has no feature \"{name}\""
       :unknown_value(value) => "the grammar has no value \"{value}\""
+      :unknown_lemma(lemma) => "no word of the grammar has the lemma \"{lemma}\""
     }
   }
 }
@@ -65,7 +72,17 @@ internal fn Topic.check(self, grammar: Grammar, category: CategoryId) -> Checked
     practised = assemble(grammar, [Feature { path, value: :group([]) }]).map(step => step.name)
   }
 
-  CheckedTopic { category, values, code, practised, vocabulary: grammar.lexicon.vocabulary }
+  CheckedTopic { category, values, code, practised, vocabulary: @find_vocabulary(grammar) }
+}
+
+fn Topic.find_vocabulary(self, grammar: Grammar) -> Frozen<Vocabulary> fails TopicError {
+  names = @lesson else return grammar.lexicon.vocabulary
+  var lemmas = Set<LemmaId>()
+  for name in names {
+    lemmas.add(grammar.lexicon.lemma_names.find(name) else fail :unknown_lemma(name))
+  }
+
+  Frozen.of(Lesson(grammar, lemmas).into_vocabulary(grammar))
 }
 
 fn refuse_tags(features: [Feature]) fails TopicError {

@@ -18,6 +18,8 @@ test "a mistake in a topic is named" {
   expect mistake(article([has("kase", "dat")])) == `the grammar has no feature "kase"`
   expect mistake(article([], "kase")) == `the grammar has no feature "kase"`
   expect mistake(article([], "case.kase")) == `the grammar has no feature "kase"`
+  expect mistake(Topic { category: "noun", lesson: ["Hund", "Hunt", "Kaze"] })
+    == `no word of the grammar has the lemma "Hunt"`
   expect mistake(article([], "")) == `in the topic, the path "" has an empty name in it`
   expect mistake(article([has("case", "dat"), has("case", "acc")]))
     == "in the topic, case contradicts the features before it"
@@ -48,4 +50,6 @@ test "what only a refused word had is nowhere in the grammar" {
   )
   expect mistake(article([], "num"), builder) == `the grammar has no feature "num"`
   expect mistake(article([has("gen", "sg")]), builder) == `the grammar has no value "sg"`
+  expect mistake(Topic { category: "noun", lesson: ["das"] }, builder)
+    == `no word of the grammar has the lemma "das"`
 }

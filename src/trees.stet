@@ -9,9 +9,10 @@ import ./grammar { Grammar }
 import ./patience { Patience }
 import ./sentence { Node }
 import ./shuffle { Shuffle }
-import ./syntax { CategoryId, ProductionId, Syntax }
+import ./syntax { CategoryId, ProductionId, Syntax, fewest_words }
 import ./topic { CheckedTopic }
 import ./unifier { Direct, Item }
+import ./vocabulary { Vocabulary }
 
 type Role = holds_blank | is_blank | beside_blank
 
@@ -56,8 +57,9 @@ internal type Trees {
   internal readonly answers: List<Answers>,
   root: CategoryId,
   spare_words: Int,
-  // The moves toward the blank, from each category.
+  // The moves toward the blank from each category, and those that make it without one.
   descents: List<List<Move>>,
+  expansions: List<List<Move>>,
   choices: List<Choice> = [],
   goals: List<Goal> = [],
   // The blank's item, and the answers that it took.
@@ -76,8 +78,11 @@ internal fn Trees.new(
   max_words: Size,
 ) -> Trees {
   syntax = grammar.syntax
-  detours = find_detours(syntax, topic.category)
-  var descents = List.filled_by(detours.size, at => list_descents(syntax, CategoryId(at), detours))
+  usable = find_usable(syntax, topic.vocabulary)
+  shortest = syntax.find_shortest(usable)
+  expansions = list_expansions(syntax, usable, shortest)
+  detours = find_detours(syntax, expansions, topic.category)
+  var descents = expansions.map(moves => list_descents(syntax, moves, detours))
   descents[Int(topic.category)].push(Move { production: none })
   for at, edit moves in descents {
     detour = detours[at] else continue
@@ -85,25 +90,49 @@ internal fn Trees.new(
   }
 
   // A root that can't hold the blank has no moves, so its spare words don't matter.
-  fewest_words = syntax.categories[root].shortest.saturating_add(detours[Int(root)] else 0)
+  fewest = (shortest[Int(root)] else 0).saturating_add(detours[Int(root)] else 0)
   Trees {
     answers: find_answers(grammar, topic),
     direct: Direct(extra_room: 1 + topic.code.size),
     topic,
     root,
-    spare_words: max_words - fewest_words,
+    spare_words: max_words - fewest,
     descents,
+    expansions,
   }
 }
 
+// Lists the rules, and the productions that a vocabulary has words for.
+fn find_usable(syntax: Syntax, vocabulary: Vocabulary) -> List<ProductionId> {
+  var usable = List<ProductionId>()
+  for id: ProductionId, production in syntax.productions {
+    if not production.parts.is_empty() or not vocabulary.sets_of(id).is_empty() { usable.push(id) }
+  }
+
+  usable
+}
+
+// A rule is left out if one of its parts can't be made, or each search would have to find that out.
+fn list_expansions(syntax: Syntax, usable: [ProductionId], shortest: [Int?]) -> List<List<Move>> {
+  var expansions = List.filled(shortest.size, List<Move>())
+  for production in usable {
+    category = Int(production.category)
+    count = fewest_words(production.parts, shortest) else continue
+    fewest = shortest[category] else panic("this production makes it")
+    expansions[category].push(Move { production, extra_words: count - fewest })
+  }
+
+  expansions
+}
+
 // Says how many more words than its fewest each category needs to hold the blank, if it can.
-fn find_detours(syntax: Syntax, blank: CategoryId) -> List<Int?> {
+fn find_detours(syntax: Syntax, expansions: [List<Move>], blank: CategoryId) -> List<Int?> {
   var detours = List<Int?>.filled(syntax.categories.size, none), has_changed = true
   detours[Int(blank)] = 0
   while has_changed {
     has_changed = false
     for at in 0..detours.size {
-      moves = list_descents(syntax, CategoryId(at), detours)
+      moves = list_descents(syntax, expansions[at], detours)
       least = moves.map(move => move.extra_words).min() else continue
       if detours[at] is some(known) and known <= least { continue }
       detours[at] = least
@@ -116,12 +145,13 @@ fn find_detours(syntax: Syntax, blank: CategoryId) -> List<Int?> {
 
 // Lists each part of a category's rules that can hold the blank, with the whole detour that it
 // takes.
-fn list_descents(syntax: Syntax, category: CategoryId, detours: [Int?]) -> List<Move> {
+fn list_descents(syntax: Syntax, expansions: [Move], detours: [Int?]) -> List<Move> {
   var moves = List<Move>()
-  for expansion in category.expansions {
-    for part, inner in expansion.production.parts {
+  for expansion in expansions {
+    production = expansion.production else panic("an expansion has a production")
+    for part, inner in production.parts {
       extra_words = expansion.extra_words.saturating_add(detours[Int(inner)] else continue)
-      moves.push(Move { production: expansion.production, part, extra_words })
+      moves.push(Move { production, part, extra_words })
     }
   }
 
@@ -181,7 +211,7 @@ fn Trees.open(edit self, syntax: Syntax, goal: Goal, spare_words: Int, edit rng:
   count = match goal.role {
     :holds_blank => @descents[Int(goal.category)].size
     :is_blank => @answers.size
-    :beside_blank => goal.category.expansions.size
+    :beside_blank => @expansions[Int(goal.category)].size
   }
 
   @direct.open(syntax, @choices.size)
@@ -189,14 +219,11 @@ fn Trees.open(edit self, syntax: Syntax, goal: Goal, spare_words: Int, edit rng:
   @choices.push(Choice { goal, untried, spare_words, goal_count: @goals.size })
 }
 
-inline fn Trees.move_from(self, syntax: Syntax, goal: Goal, number: u32) -> Move {
+inline fn Trees.move_from(self, goal: Goal, number: u32) -> Move {
   match goal.role {
     :holds_blank => @descents[Int(goal.category)][number]
     :is_blank => Move { production: @answers[number].production }
-    :beside_blank => {
-      expansion = goal.category.expansions[number]
-      Move { production: expansion.production, extra_words: expansion.extra_words }
-    }
+    :beside_blank => @expansions[Int(goal.category)][number]
   }
 }
 
@@ -216,7 +243,7 @@ fn Trees.find_move(
     Choice { goal, spare_words, .. } = @choices[depth]
     while @choices[depth].untried.next() is some(number) {
       budget.spend()
-      move = @move_from(syntax, goal, number)
+      move = @move_from(goal, number)
       if move.extra_words > spare_words { continue }
       agrees = match move.production {
         some(production) => @direct.try_part(syntax, depth, goal.item, production) is not :clash

@@ -1,40 +1,9 @@
-import ../agreement {
-  Exercise, GaveUp, GrammarBuilder, Machine, Topic, UnknownCategory, has, part, shares,
-}
+import ../agreement { GaveUp, GrammarBuilder, Machine, Topic, UnknownCategory, has, part, shares }
 import ../src/samples { german }
+import ./sheets { clashes_of, keys, prompts, sheet }
 
 fn dative(category: Str, take practised: Text? = none) -> Topic {
   Topic { category, values: [has("case", "dat")], practised }
-}
-
-fn sheet(
-  take builder: GrammarBuilder,
-  topic: Topic,
-  seed: u64 = 1,
-  count: Size = 10,
-) -> List<Exercise> {
-  var machine = Machine(seed)
-  machine.worksheet(builder.compile(), "S", count, topic)
-}
-
-fn prompts(exercises: [Exercise]) -> List<Text> {
-  exercises.map(exercise => exercise.prompt()).sorted()
-}
-
-fn keys(exercises: [Exercise]) -> List<Text> {
-  lines = exercises.map(exercise => {
-    wrong = exercise.wrong_choices.map(choice => choice.word).sorted()
-    "{exercise.prompt()}: {exercise.answer()}, not {wrong.join(" or ")}"
-  })
-
-  lines.sorted()
-}
-
-// The different clashes that a word is offered with.
-fn clashes_of(word: Str, exercises: [Exercise]) -> List<Text> {
-  choices =
-    exercises.flat_map(exercise => exercise.wrong_choices.filter(choice => choice.word == word))
-  Set.of(choices.map(choice => choice.clash.text())).keys()
 }
 
 test "a worksheet on the case of dative articles offers only mistakes of case" (seed: u64) {

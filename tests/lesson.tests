@@ -1,0 +1,97 @@
+import ../agreement { Exercise, GrammarBuilder, Machine, Topic, has }
+import ../src/samples { primer }
+import ./sheets { clashes_of, keys, sheet }
+
+fn dative(take lesson: List<Text>?) -> Topic {
+  Topic { category: "article", values: [has("case", "dat")], practised: "case", lesson }
+}
+
+fn glossed(gloss: Str, take lesson: List<Text>) -> Topic {
+  Topic { category: "noun", values: [has("gloss", gloss)], lesson }
+}
+
+fn printed(exercises: [Exercise]) -> List<Text> {
+  exercises.map(exercise => "{exercise.prompt()} {exercise.options} {exercise.wrong_choices}")
+}
+
+test "a worksheet keeps to its lesson, in its sentences and its options" (seed: u64) {
+  exercises = sheet(primer(), dative(["der", "Hund", "hilft"]), seed)
+  expect keys(exercises) == ["der Hund hilft ___ Hund: dem, not den or der"]
+  expect clashes_of("den", exercises) == [`"den" has case = acc, but "hilft" has obj = dat`]
+
+  expect keys(sheet(primer(), dative(["ein", "Hund", "Katze", "hilft"]), seed)) == [
+    "ein Hund hilft ___ Hund: einem, not ein or einen",
+    "ein Hund hilft ___ Katze: einer, not eine",
+    "eine Katze hilft ___ Hund: einem, not ein or einen",
+    "eine Katze hilft ___ Katze: einer, not eine",
+  ]
+}
+
+test "any of a lesson's exercises can come first, whatever its order and its repeats" {
+  listed = dative(["ein", "Hund", "Katze", "hilft"])
+  jumbled = dative(["hilft", "Katze", "ein", "Hund", "ein"])
+  var firsts = Set<Text>()
+  for seed in 1..=200 {
+    [first] = sheet(primer(), listed, u64(seed), 1) else panic("there are four to pick from")
+    firsts.add(first.prompt())
+    for count in [1, 10] {
+      expect printed(sheet(primer(), jumbled, u64(seed), count))
+        == printed(sheet(primer(), listed, u64(seed), count))
+    }
+  }
+
+  expect firsts.size == 4
+}
+
+test "a blank is only asked if the lesson has a wrong choice for it" (seed: u64) {
+  exercises = sheet(primer(), glossed("dog", ["der", "Hund", "Katze", "hilft"]), seed)
+  expect exercises.map(exercise => exercise.sentence.text()).sorted()
+    == ["der Hund hilft dem Hund", "der Hund hilft der Katze", "die Katze hilft dem Hund"]
+  expect keys(exercises).all(key => key.ends_with(": Hund, not Katze"))
+  expect sheet(primer(), glossed("dog", ["der", "Hund", "Mann", "hilft"]), seed).is_empty()
+}
+
+test "a lesson that can't meet a topic gives an empty worksheet, and no error" {
+  topic = each(
+    dative([]),
+    dative(["Hund", "hilft"]),
+    dative(["der", "Hund", "sieht"]),
+    glossed("cat", ["der", "Hund", "Mann", "hilft"]),
+  )
+
+  expect sheet(primer(), topic).is_empty()
+}
+
+test "an unknown lemma is refused, even if it's a word's form, and even for a count of 0" {
+  count = each(0, 10)
+  expect sheet(primer(), dative(["der", "Hunt", "hilft"]), 1, count) fails :unknown_lemma("Hunt")
+  expect sheet(primer(), dative(["dem", "Hund", "hilft"]), 1, count) fails :unknown_lemma("dem")
+  expect sheet(primer(), glossed("cow", []), 1, count) fails :unknown_value("cow")
+}
+
+fn with_many_nouns() -> GrammarBuilder {
+  var builder = primer()
+  for n in 0..20_000 {
+    builder.add_word("noun{n}", "noun", [has("gen", "m"), has("gloss", "{n}")])
+  }
+
+  builder
+}
+
+// A search that sifted the dictionary would give up.
+test "a small lesson in a large dictionary takes few steps for each exercise" {
+  (grammar, small) = (with_many_nouns().compile(), dative(["der", "Hund", "hilft"]))
+  var machine = Machine(1, max_steps: 2_000)
+  expect printed(machine.worksheet(grammar, "S", 10, small)) == printed(sheet(primer(), small))
+
+  lesson = List.filled_by(30, n => "noun{600 * n}") + ["der", "hilft"]
+  expect machine.worksheet(grammar, "S", 1_000, dative(lesson)).size == 900
+}
+
+test "a machine doesn't keep one call's lesson for the next" (seed: u64) {
+  var machine = Machine(seed)
+  grammar = primer().compile()
+  expect machine.worksheet(grammar, "S", 10, dative(["der", "Hund", "hilft"])).size == 1
+  expect machine.worksheet(grammar, "S", 10, dative(["ein", "Hund", "Katze", "hilft"])).size == 4
+  expect machine.worksheet(grammar, "S", 100, dative(none)).size == 18
+}
