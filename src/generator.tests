@@ -5,6 +5,7 @@ import ../agreement {
 }
 import ./model { Entry, Model }
 import ./samples
+import ./topic as topics { Topic }
 
 test "every short sentence comes up, and nothing else does" {
   grammar = samples.english()
@@ -266,8 +267,10 @@ test "nor do they change a worksheet, or its wrong choices" (seed: u64) {
   var machine = Machine(seed, rng.below(1_000)), twin = copy machine
   for _ in 0..5 {
     topic = samples.random_topic(model, edit rng)
-    expect samples.print_worksheet(edit machine, plain, topic)
-      == samples.print_worksheet(edit twin, noted, topic)
+    for asked in [topic, Topic { ..topic, lesson: samples.random_lesson(model, edit rng) }] {
+      expect samples.print_worksheet(edit machine, plain, asked)
+        == samples.print_worksheet(edit twin, noted, asked)
+    }
   }
 }
 

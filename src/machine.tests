@@ -256,8 +256,8 @@ fn expect_good_exercise(
   for WrongChoice { word, clash } in wrong_choices {
     expect model.allows_verdict(tree, position, word, :clashes([clash]))
     verdict = machine.judge(sentence, position, word)
-    if practised is some(path) {
-      expect model.allows_clash_at(tree, position, word, path, clash)
+    if practised is not none or model.lesson is not none {
+      expect model.allows_clash_at(tree, position, word, practised, clash)
       expect model.allows_verdict(tree, position, word, verdict)
     } else {
       expect verdict == :clashes([clash])
@@ -312,9 +312,21 @@ fn expect_nothing_left(model: Model, topic: Topic, max_words: Int, exercises: [E
 
 // Asks for worksheets on a few random topics, and returns how many weren't empty.
 fn compare_worksheets(seed: u64) -> Int {
-  var rng = random.new(seed), total = 0
-  var machine = Machine.tuned(seed, 10_000_000, samples.tuning(seed))
+  var rng = random.new(seed)
   (model, grammar) = samples.any_grammar(edit rng)
+  compare_topics(model, grammar, seed, edit rng)
+}
+
+// The same, with a random lesson.
+fn compare_lesson_worksheets(seed: u64) -> Int {
+  var rng = random.new(seed)
+  (model, grammar) = samples.with_mixed_lemmas(samples.any_grammar(edit rng).0, edit rng)
+  lesson = samples.random_lesson(model, edit rng)
+  compare_topics(Model { ..model, lesson }, grammar, seed, edit rng)
+}
+
+fn compare_topics(model: Model, grammar: Grammar, seed: u64, edit rng: Rng) -> Int {
+  var machine = Machine.tuned(seed, 10_000_000, samples.tuning(seed)), total = 0
 
   // The model has to go through every row of words.
   shortest = grammar.syntax.categories[samples.category_s(grammar)].shortest
@@ -327,7 +339,7 @@ fn compare_worksheets(seed: u64) -> Int {
   }
 
   for _ in 0..3 {
-    topic = samples.random_topic(model, edit rng)
+    topic = Topic { ..samples.random_topic(model, edit rng), lesson: model.lesson }
     (count, max_choices) = (if rng.chance(0.3) { 2 } else { 1_000 }, rng.between(1, 4))
     exercises = machine.worksheet(
       grammar,
@@ -347,7 +359,10 @@ fn compare_worksheets(seed: u64) -> Int {
     for Exercise { sentence, position, .. } in exercises {
       expect sentence.word_count() <= max_words
       expect samples.trees_of(sentence, position, model)
-        .any(tree => model.meets(tree, position, topic))
+        .any(tree => model.meets(tree, position, topic) and model.is_taught(tree, position))
+      for at in 0..sentence.word_count() {
+        expect samples.trees_of(sentence, at, model).any(tree => model.is_taught(tree, at))
+      }
     }
 
     for exercise in rng.sample(exercises, 4) {
@@ -377,6 +392,18 @@ test "random topics often have worksheets to compare" {
   expect List.filled_by(30, seed => compare_worksheets(u64(seed))).sum() >= 10
 }
 
+test "a lesson's worksheet is right by the model, and is only short if it allows no more" (
+  seed: u64,
+) {
+  set_time_limit(120s)
+  _ = compare_lesson_worksheets(seed)
+}
+
+test "random lessons often have worksheets to compare" {
+  set_time_limit(120s)
+  expect List.filled_by(60, seed => compare_lesson_worksheets(u64(seed))).sum() >= 10
+}
+
 test "what a machine remembers changes no worksheet, and no failure" (seed: u64) {
   var rng = random.new(seed)
   (model, grammar) = samples.any_grammar(edit rng)
@@ -386,8 +413,10 @@ test "what a machine remembers changes no worksheet, and no failure" (seed: u64)
     _ = used.exercise(grammar, "s", 5, max_sentences: 3).position catch _ { 0 }
     var fresh = Machine { ..Machine(seed, max_steps), rng: used.rng }
     topic = samples.random_topic(model, edit rng)
-    expect samples.print_worksheet(edit used, grammar, topic)
-      == samples.print_worksheet(edit fresh, grammar, topic)
+    for asked in [Topic { ..topic, lesson: samples.random_lesson(model, edit rng) }, topic] {
+      expect samples.print_worksheet(edit used, grammar, asked)
+        == samples.print_worksheet(edit fresh, grammar, asked)
+    }
   }
 }
 

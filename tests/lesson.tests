@@ -1,4 +1,4 @@
-import ../agreement { Exercise, GrammarBuilder, Machine, Topic, has }
+import ../agreement { Exercise, GrammarBuilder, Machine, Topic, has, part, shares }
 import ../src/samples { primer }
 import ./sheets { clashes_of, keys, sheet }
 
@@ -94,4 +94,56 @@ test "a machine doesn't keep one call's lesson for the next" (seed: u64) {
   expect machine.worksheet(grammar, "S", 10, dative(["der", "Hund", "hilft"])).size == 1
   expect machine.worksheet(grammar, "S", 10, dative(["ein", "Hund", "Katze", "hilft"])).size == 4
   expect machine.worksheet(grammar, "S", 100, dative(none)).size == 18
+}
+
+// "See" is a masculine lake and a feminine sea, and each has its own lemma.
+fn with_homonyms() -> GrammarBuilder {
+  var builder = primer()
+  builder.add_word("See", "noun", [has("gen", "m"), has("gloss", "lake")], lemma: "lake")
+  builder.add_word("See", "noun", [has("gen", "f"), has("gloss", "sea")], lemma: "sea")
+  builder
+}
+
+test "a reading from outside the lesson is neither in a sentence nor an answer" (seed: u64) {
+  expect keys(sheet(with_homonyms(), dative(["ein", "lake", "hilft"]), seed))
+    == ["ein See hilft ___ See: einem, not ein or einen"]
+  expect sheet(with_homonyms(), glossed("sea", ["der", "lake", "Katze", "hilft"]), seed).is_empty()
+}
+
+test "a word isn't wrong if it, or a neighbor, fits by a reading from outside the lesson" {
+  expect sheet(with_homonyms(), glossed("dog", ["der", "Hund", "sea", "hilft"])).is_empty()
+  genders = Topic { ..dative(["ein", "lake", "hilft"]), practised: "gen" }
+  expect sheet(with_homonyms(), genders).is_empty()
+}
+
+test "it's a wrong choice's reading in the lesson that breaks one agreement, and that's quoted" {
+  var builder = primer()
+  builder.add_word("des", "article", [has("case", "acc"), has("gen", "m")], lemma: "other")
+  builder.add_word("des", "article", [has("case", "gen"), has("gen", "m")], lemma: "der")
+  builder.add_word("die", "article", [has("case", "nom"), has("gen", "m")], lemma: "other")
+  exercises =
+    sheet(builder, Topic { ..dative(["der", "Hund", "hilft"]), practised: each(none, "case") })
+  expect keys(exercises) == ["der Hund hilft ___ Hund: dem, not den or der or des"]
+  expect clashes_of("des", exercises) == [`"des" has case = gen, but "hilft" has obj = dat`]
+}
+
+test "a lemma from outside the lesson doesn't make a word one of the answer's forms" (seed: u64) {
+  var builder = primer(), machine = Machine(seed)
+  builder.add_word("Hund", "verb", [], lemma: "other")
+  builder.add_word("Katze", "verb", [], lemma: "other")
+  builder.add_word("Hündin", "noun", [has("gen", "f")], lemma: "Hund")
+  topic = glossed("dog", ["der", "Hund", "Katze", "hilft"])
+  exercises = machine.worksheet(builder.compile(), "S", 10, topic, max_choices: 1)
+  expect exercises.size == 5 and keys(exercises).all(key => key.ends_with("not Hündin"))
+}
+
+test "words and rules that a lesson can't use cost no steps, even if no two nouns are alike" {
+  var builder = with_many_nouns(), machine = Machine(1, max_steps: 500)
+  builder.add_rule("echo", "echo", [], List.filled(2, part("noun", [shares("gloss", "gloss")])))
+  builder.add_word("ach", "cry", [])
+  builder.add_rule("more", "S", [], [part("S"), part("S"), part("cry")])
+  grammar = builder.compile()
+  for (lesson, count) in [(dative(["der", "Hund", "hilft"]), 1), (dative(["der", "Hund"]), 0)] {
+    expect machine.worksheet(grammar, "S", 10, lesson, max_words: 100).size == count
+  }
 }
