@@ -1,6 +1,6 @@
 // What the dictionary alone says about a topic. It lets a search start from the few words that
 // could meet one, and saves it from trying every sentence when none could.
-import ./bytecode { Instruction, Program }
+import ./bytecode { Instruction, Operand, Program }
 import ./cells { Symbol }
 import ./dictionary { SpellingId, unpack }
 import ./grammar { Grammar }
@@ -84,13 +84,36 @@ internal fn may_have_wrong_choices(
   words = syntax.categories[topic.category].productions.filter(
     id => id.parts.is_empty() and not id.code.is_empty()
   )
-  if words.any(word => has_feature_under(word.program(), topic.practised)) { return true }
+  may_differ = if topic.vocabulary.lesson is none {
+    words.any(word => not features_under(word.program(), topic.practised).is_empty())
+  } else {
+    has_contrast(syntax, topic)
+  }
 
-  // A word that says nothing there can only clash by another of its paths that's tied to it.
+  if may_differ { return true }
+
+  // A word that says no more there than the answer does can only clash by another of its paths
+  // that's tied to it.
   words.any(word => not mentions.is_idle(topic.category, word.code, topic.practised))
     and syntax.productions.any(production => ties_paths_of_one_root(production.program()))
 }
 
-fn has_feature_under(word: Program, path: [Symbol]) -> Bool {
-  any register in 1..word.size() { word.path(register).starts_with(path) }
+// A lesson's words often all say the same at the practised path, as when its nouns have one gender.
+fn has_contrast(syntax: Syntax, topic: CheckedTopic) -> Bool {
+  words = syntax.categories[topic.category].productions.filter(
+    id => not topic.vocabulary.sets_of(id).is_empty()
+  )
+  first = words.first() else return false
+  usual = features_under(first.program(), topic.practised)
+  words.any(word => features_under(word.program(), topic.practised) != usual)
+}
+
+fn features_under(word: Program, path: [Symbol]) -> Set<(List<Symbol>, Operand)> {
+  var features = Set<(List<Symbol>, Operand)>()
+  for at, step in word.code {
+    own = word.path(1 + at)
+    if own.starts_with(path) { features.add((own, step.operand)) }
+  }
+
+  features
 }

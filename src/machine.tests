@@ -404,6 +404,22 @@ test "random lessons often have worksheets to compare" {
   expect List.filled_by(60, seed => compare_lesson_worksheets(u64(seed))).sum() >= 10
 }
 
+test "a lesson of every lemma, in any order, gives what no lesson does" (seed: u64) {
+  var rng = random.new(seed)
+  (model, grammar) = samples.with_mixed_lemmas(samples.any_grammar(edit rng).0, edit rng)
+  var lesson = samples.lemmas(model)
+  for _ in 0..5 {
+    rng.shuffle(edit lesson)
+    topic = samples.random_topic(model, edit rng)
+    var machine = Machine(seed, max_steps: 3_000), twin = copy machine
+    kept = samples.print_worksheet(edit machine, grammar, Topic { ..topic, lesson })
+    free = samples.print_worksheet(edit twin, grammar, topic)
+
+    // Only a lesson is seen to have no contrast without a search.
+    expect kept == free or (kept.is_empty() and free == ["{GaveUp { max_steps: 3_000 }}"])
+  }
+}
+
 test "what a machine remembers changes no worksheet, and no failure" (seed: u64) {
   var rng = random.new(seed)
   (model, grammar) = samples.any_grammar(edit rng)

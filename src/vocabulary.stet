@@ -19,7 +19,7 @@ internal type Vocabulary {
   production_sets: Rows,
   category_sets: List<List<WordSetId>>,
   // It's none for a whole dictionary.
-  lesson: Lesson?,
+  internal readonly lesson: Lesson?,
 }
 
 // `sets` has the readings that each word set may be drawn for.

@@ -147,3 +147,34 @@ test "words and rules that a lesson can't use cost no steps, even if no two noun
     expect machine.worksheet(grammar, "S", 10, lesson, max_words: 100).size == count
   }
 }
+
+test "a lesson with nothing to contrast is empty, even if there are too many sentences to try" {
+  var builder = primer(), machine = Machine(1, max_steps: 500)
+  builder.add_rule("more", "S", [], [part("S"), part("S")])
+  topic = Topic {
+    category: "noun",
+    practised: each(none, "gen"),
+    lesson: ["der", "Hund", "Mann", "hilft"],
+  }
+
+  expect machine.worksheet(builder.compile(), "S", 10, topic, max_words: 100).is_empty()
+}
+
+test "a contrast may be at a path that's tied, or with a word that says nothing" {
+  var builder = GrammarBuilder()
+  builder.add_word("ki", "noun", [has("gen", "f")])
+  builder.add_word("ku", "noun", [has("gen", "m")])
+  builder.add_rule(
+    "call",
+    "S",
+    [],
+    [part("noun", [has("sex", "m"), shares("sex", "t"), shares("gen", "t")])],
+  )
+  expect keys(sheet(builder, Topic { category: "noun", practised: "sex", lesson: ["ki", "ku"] }))
+    == ["___: ku, not ki"]
+
+  var untied = primer()
+  untied.add_word("Kind", "noun", [])
+  topic = Topic { category: "noun", practised: "gen", lesson: ["ein", "Kind", "Hund", "hilft"] }
+  expect sheet(untied, topic, count: 100).size == 5
+}
