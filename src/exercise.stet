@@ -119,6 +119,7 @@ fn Machine.draw_wrong_choices(
   }
 
   claim if succeeds { @are_under(sentence, result, practised) }
+  claim if succeeds { are_from(vocabulary, sentence.grammar, result) }
 
   lexicon = sentence.grammar.lexicon
   lexicon.list_forms(sentence.spellings[position], vocabulary, edit @forms)
@@ -185,6 +186,14 @@ spec fn Machine.are_under(
   }
 }
 
+spec fn are_from(vocabulary: Vocabulary, grammar: Grammar, choices: [WrongChoice]) -> Bool {
+  every choice in choices {
+    any word: SpellingId {
+      grammar.lexicon.spellings.spells(word, choice.word) and vocabulary.has_word(word)
+    }
+  }
+}
+
 // Returns whether a word is a wrong choice for the open blank, and if it is, adds it to `found`.
 inline fn Machine.offer(
   edit self,
@@ -204,6 +213,10 @@ inline fn Machine.offer(
 
   claim if (old self).are_under(sentence, old found, practised) {
     @are_under(sentence, found, practised)
+  }
+
+  claim if are_from(vocabulary, sentence.grammar, old found) {
+    are_from(vocabulary, sentence.grammar, found)
   }
 
   // A word is only added after a parse of the whole sentence with its kind has found nothing.

@@ -14,10 +14,25 @@ internal type Lesson {
 }
 
 internal fn Lesson.new(grammar: Grammar, take lemmas: Set<LemmaId>) -> Lesson {
+  claim every word: SpellingId {
+    if result.readings.has(word) { is_form_of(grammar, lemmas, word) }
+  }
+
   Lexicon { forms, written, .. } = grammar.lexicon
-  var spellings = Set<SpellingId>(), readings = Map<SpellingId, List<ProductionId>>()
-  for lemma in lemmas { spellings.extend(forms.row(lemma)) }
-  for spelling in spellings.keys().sorted() {
+  var spellings = List<SpellingId>(), readings = Map<SpellingId, List<ProductionId>>()
+  for lemma in lemmas {
+    invariant every word in spellings { is_form_of(grammar, lemmas, word) }
+
+    spellings.extend(forms.row(lemma))
+  }
+
+  spellings.sort()
+  spellings.dedup()
+  for spelling in spellings {
+    invariant every word: SpellingId {
+      if readings.has(word) { is_form_of(grammar, lemmas, word) }
+    }
+
     var own = List<ProductionId>()
     for at, entry in written.by_spelling.row(spelling) {
       if lemmas.has(written.lemmas.row(spelling)[at]) {
@@ -31,9 +46,17 @@ internal fn Lesson.new(grammar: Grammar, take lemmas: Set<LemmaId>) -> Lesson {
   Lesson { lemmas, readings }
 }
 
+spec fn is_form_of(grammar: Grammar, lemmas: Set<LemmaId>, word: SpellingId) -> Bool {
+  any lemma: LemmaId {
+    lemmas.has(lemma) and grammar.lexicon.forms.holds(lemma, word)
+  }
+}
+
 // A reading from outside the lesson can still make a word fit, so those have to be the same too for
 // two spellings to share a set.
 internal fn Lesson.into_vocabulary(take self, grammar: Grammar) -> Vocabulary {
+  claim result.lesson is some(lesson) and identical(lesson, self)
+
   Grammar { syntax, lexicon } = grammar
   var wholes = Interner<ProductionId>(), sets = Interner<ProductionId>()
   members = @readings.map((spelling, own) => {

@@ -68,9 +68,20 @@ internal inline fn Rows.renumbered(take self, item_of: fn(u32) -> u32) -> Rows {
 internal inline fn Rows.count(self) -> Size { @heads.size }
 
 internal inline fn Rows.row(self, number: Int) -> [u32] {
+  claim every item in result { @holds(number, item) }
+
   head = @heads[number]
   if head < @limit { return @heads[number..number + 1] }
   @items[@starts[head - @limit]..@starts[head - @limit + 1]]
+}
+
+// Whether a row has an item. It's false if there's no such row.
+internal spec fn Rows.holds(self, number: Int, item: u32) -> Bool {
+  head = @heads.get(number) else return false
+  if head < @limit { return head == item }
+  start = @starts.get(head - @limit) else return false
+  end = @starts.get(head - @limit + 1) else return false
+  start <= end <= @items.size and @items[start..end].has(item)
 }
 
 internal inline fn Rows.prefetch(self, number: Int) { @heads.prefetch(number) }

@@ -1,7 +1,7 @@
 // What a worksheet is about, and the mistakes that a teacher can make in saying so.
 import ./bytecode { Instruction, Operand, Program }
 import ./cells { Symbol }
-import ./dictionary { LemmaId }
+import ./dictionary { LemmaId, SpellingId }
 import ./features { Assembler, Feature, FeatureError }
 import ./grammar { Grammar }
 import ./lesson { Lesson }
@@ -58,6 +58,8 @@ internal type CheckedTopic {
 
 internal fn Topic.check(self, grammar: Grammar, category: CategoryId) -> CheckedTopic
     fails TopicError {
+  claim if succeeds { @covers(grammar, result.vocabulary) }
+
   if grammar.lexicon.vocabulary.sets_in(category).is_empty() { fail :no_words(@category) }
   refuse_tags(@values)
   code = assemble(grammar, @values)
@@ -76,13 +78,34 @@ internal fn Topic.check(self, grammar: Grammar, category: CategoryId) -> Checked
 }
 
 fn Topic.find_vocabulary(self, grammar: Grammar) -> Frozen<Vocabulary> fails TopicError {
+  claim if succeeds { @covers(grammar, result) }
+
   names = @lesson else return grammar.lexicon.vocabulary
   var lemmas = Set<LemmaId>()
   for name in names {
+    invariant every lemma in lemmas {
+      any listed in names { grammar.lexicon.lemma_names.find(listed) == lemma }
+    }
+
     lemmas.add(grammar.lexicon.lemma_names.find(name) else fail :unknown_lemma(name))
   }
 
   Frozen.of(Lesson(grammar, lemmas).into_vocabulary(grammar))
+}
+
+// Whether a word is a form of one of the lesson's lemmas. Any word will do if there's no lesson.
+internal spec fn Topic.teaches(self, grammar: Grammar, word: SpellingId) -> Bool {
+  names = @lesson else return true
+  any name in names {
+    grammar.lexicon.lemma_names.find(name) is some(lemma)
+      and grammar.lexicon.forms.holds(lemma, word)
+  }
+}
+
+internal spec fn Topic.covers(self, grammar: Grammar, vocabulary: Vocabulary) -> Bool {
+  every word: SpellingId {
+    if vocabulary.has_word(word) { @teaches(grammar, word) }
+  }
 }
 
 fn refuse_tags(features: [Feature]) fails TopicError {

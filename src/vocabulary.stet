@@ -55,12 +55,19 @@ internal inline fn Vocabulary.has_lemma(self, lemma: LemmaId) -> Bool {
   lesson.lemmas.has(lemma)
 }
 
+internal fn Vocabulary.has_word(self, word: SpellingId) -> Bool {
+  lesson = @lesson else return true
+  lesson.readings.has(word)
+}
+
 // Returns the readings that one of its words may be drawn for.
 internal inline fn Vocabulary.readings_of(
   self,
   grammar: Grammar,
   word: SpellingId,
 ) -> [ProductionId] {
+  claim @has_word(word)
+
   lesson = @lesson else return grammar.syntax.kinds.row(grammar.lexicon.kinds[word])
   lesson.readings.get(word) else panic("a word that's drawn is from the lesson")
 }

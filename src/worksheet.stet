@@ -36,6 +36,11 @@ pub fn Machine.worksheet(
     }
   }
 
+  // A learner never meets a word from outside the lesson.
+  claim if succeeds {
+    every exercise in result { exercise.keeps_to(topic, grammar) }
+  }
+
   root = find_category(grammar, category)
   checked = topic.check(grammar, find_category(grammar, topic.category))
   if not may_have_wrong_choices(grammar.syntax, grammar.lexicon.mentions, checked) { return [] }
@@ -50,6 +55,10 @@ pub fn Machine.worksheet(
     }
 
     (sentence, position) = @find_blank(grammar, edit trees, edit printed) else break
+    if not sentence.spellings.all(word => checked.vocabulary.has_word(word)) {
+      panic("a tree is spelled with the lesson's words")
+    }
+
     wrong_choices =
       @draw_wrong_choices(sentence, position, max_choices, checked.practised, checked.vocabulary)
     if wrong_choices.is_empty() { panic("the search has seen a wrong choice for this blank") }
@@ -58,6 +67,16 @@ pub fn Machine.worksheet(
   }
 
   exercises
+}
+
+spec fn Exercise.keeps_to(self, topic: Topic, grammar: Grammar) -> Bool {
+  (every word in @sentence.spellings { topic.teaches(grammar, word) })
+    and every choice in @wrong_choices {
+      any word: SpellingId {
+        @sentence.grammar.lexicon.spellings.spells(word, choice.word)
+          and topic.teaches(grammar, word)
+      }
+    }
 }
 
 // Finds a new sentence, and a blank in it that meets the topic and has a wrong choice.
