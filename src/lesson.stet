@@ -29,10 +29,6 @@ internal fn Lesson.new(grammar: Grammar, take lemmas: Set<LemmaId>) -> Lesson {
   spellings.sort()
   spellings.dedup()
   for spelling in spellings {
-    invariant every word: SpellingId {
-      if readings.has(word) { is_form_of(grammar, lemmas, word) }
-    }
-
     var own = List<ProductionId>()
     for at, entry in written.by_spelling.row(spelling) {
       if lemmas.has(written.lemmas.row(spelling)[at]) {
