@@ -40,6 +40,14 @@ fn stem_of(number: Int) -> Text {
   }
 }
 
+// Returns the lemmas of a first lesson, which has fifty words and no adverbs or conjunctions.
+pub fn lesson() -> List<Text> {
+  List.filled_by(30, n => stem_of(4 * n))
+    + List.filled_by(8, n => stem_of(4 * n + 1))
+    + List.filled_by(9, n => "{stem_of(4 * n + 6)}ar")
+    + ["l", "su", "ek"]
+}
+
 pub fn add_words(edit builder: GrammarBuilder, stems: Stems) {
   for n in 0..stems.nouns {
     decline(edit builder, stem_of(4 * n), "noun", noun_endings, n % 2)

@@ -44,6 +44,7 @@ fn main() {
     practised: "agreement.number",
   }
 
+  lesson = Topic { ..articles, lesson: language.lesson() }
   topics = [articles, one_noun]
   for (name, grammar) in [("the course", language.grammar()), ("compared glosses", glossed)] {
     for topic in topics {
@@ -51,6 +52,10 @@ fn main() {
         machine.worksheet(grammar, "sentence", 1_000, topic).size
       })
     }
+
+    time("a worksheet of 1,000 on a lesson of fifty, with {name}", 1, _ => {
+      machine.worksheet(grammar, "sentence", 1_000, lesson).size
+    })
   }
 
   plain = brackets([], [], [])

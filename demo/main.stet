@@ -16,11 +16,12 @@ fn main() -> u8 {
     show(number, machine.exercise(grammar, "sentence", max_words: 8))
   }
 
-  Console.print("\nThe case of dative articles")
+  Console.print("\nThe case of dative articles, in the words of lesson one")
   topic = Topic {
     category: "article",
     values: [has("agreement.case", "dative")],
     practised: "agreement.case",
+    lesson: ["l", "dorn", "mir", "zor", "hul", "su"],
   }
 
   for at, exercise in machine.worksheet(grammar, "sentence", 5, topic, max_words: 8) {
