@@ -111,18 +111,28 @@ exercises = machine.worksheet(grammar, "sentence", 20, topic)
 | `category` | The blank's category. |
 | `values` (optional) | Values that the blank has, because its reading states them, or a rule or an agreement gives them to it. Merely not clashing isn't enough. Idle features count, so you can ask for a gloss. |
 | `practised` (optional) | A path. Each wrong choice then has a reading that breaks just one agreement, at that path of the word or under it. It comes with that clash, even if `judge` would pick another reading that's as close. |
+| `lesson` (optional) | A list of lemmas, in any order. The sentences, answers and wrong choices are made only from the readings that have them. Every form counts, and small words such as articles have to be listed too. |
 
 `max_words` and `max_choices` are as for one exercise. No two exercises print the same sentence, or
 the same prompt. A worksheet is only short, or empty, if no other exercise could be added to it.
 
 A `TopicError` refuses a category that has no words of its own, values that contradict each other, a
-tag, a path with an empty name, and a name or a value that's nowhere in the grammar.
+tag, a path with an empty name, a name or a value that's nowhere in the grammar, and a lemma that no
+word has. That's all checked against the whole grammar, so a lesson that can't meet its topic just
+gives an empty worksheet.
+
+A lesson doesn't change what's good grammar. A word isn't offered if it or a neighbor has a reading
+outside the lesson that makes it fit. `judge` and `wrong_choices` still go by the whole dictionary,
+even for a worksheet's sentence, so `judge` may explain a choice by a reading outside the lesson.
 
 Each exercise has `max_steps` to be found in, and if they run out, the whole call fails with `GaveUp`.
 Showing that nothing is left can take trying every tree of rules and sets of features, though not
 every spelling. So if rules are recursive, or read one sentence in a great many ways, a call may give
 up where you'd expect a short or empty worksheet, and a lower `max_words` helps. It's empty at once
-if no word has an idle value that you ask for, or if the practised path is idle.
+if no word has an idle value that you ask for, or if the practised path is idle. The same goes for a
+lesson that lacks a category that every sentence needs. It goes for one whose words all say the same
+at the practised path too, unless the grammar ties two paths of one word or phrase. Of 3,000 random
+lessons on the course, 10 gave up. Those had no verb or preposition for the topic's case.
 
 ## How it works
 Each word and rule is compiled to a program, with one instruction for each feature
@@ -130,7 +140,8 @@ Each word and rule is compiled to a program, with one instruction for each featu
 fails, lowering a few counts expires all its marks at once (src/marks.stet). The generator
 backtracks over those attempts. Before a word is called wrong, a chart parser looks for any other
 way to read the sentence. A worksheet starts from the words that could answer its topic
-(src/answers.stet), and builds each sentence outward from its blank (src/trees.stet).
+(src/answers.stet), and builds each sentence outward from its blank (src/trees.stet). A
+lesson gives it smaller tables of words to draw from (src/lesson.stet).
 
 Three things keep it from doing the same work twice:
 - Words are tried as one if they differ only in idle features (src/visible.stet).
@@ -142,7 +153,7 @@ Three things keep it from doing the same work twice:
 
 ## Speed
 bench/course.stet makes a day's material for a language of 20,000 stems, 127,000 readings and 30
-rules, whose sentences have about 11 words. It takes about 0.8 s on one core, and 11 MB:
+rules, whose sentences have about 11 words. It takes about 0.8 s on one core, and 12 MB:
 
 | Part | Time |
 |-|-|
@@ -164,7 +175,8 @@ stems are alike, and a sentence takes 30 to 45 µs and an exercise 50 to 60 µs.
 
 A worksheet of 1,000 exercises on the course takes 10 to 20 ms, even on one noun's gloss. Each call
 reads the dictionary once, which is 1 ms of that. If a rule compares the glosses, it takes from 0.1
-to 2.5 s, since a blank that has few wrong choices then takes a pass over its whole category.
+to 2.5 s, since a blank that has few wrong choices then takes a pass over its whole category. With
+a lesson of fifty words, it takes 10 to 15 ms either way.
 
 ## What's proved
 The proofs cover single attempts, and the steps from there to a verdict. None covers a whole search.
@@ -222,6 +234,9 @@ when a reading agrees with what was run. Counting and naming the clashes there i
   They're drawn by the same code as a single exercise's, so what's proved of those holds for them.
 - Where a blank just needs a value for each of a few features, each clash is at the path that the
   choices were drawn for, or under it. That this is the topic's path is only tested.
+- With a lesson, each word of a sentence and each wrong choice is in the grammar's table of forms for
+  a listed lemma. That rests on a check of each word, on every call. That the table is right, and
+  that a word is used in one of the lesson's readings, is only tested.
 
 **Leaving a feature out.** A feature is only marked as idle if the word has no tag under the same top
 name, and no chain of rules can carry it to one that gives it a value or features, or that ties it or
@@ -245,10 +260,13 @@ On random grammars, these are compared with a slow model that shares none of the
   wrong choices as were asked for or exist, and each has the clash that `judge` gives it.
 - The same goes for a worksheet on a random topic, where each blank has the topic's values and each
   clash is at its path. A short one has no room for an exercise on any row of words.
+- It goes for a random lesson too, where each word has to be one of the lesson's readings, and a
+  spelling often has others.
 - Words break as many agreements without their idle features as with them.
 
 Adding idle features to a random grammar has to leave each sentence and each failure of `generate`
-as it was, at any limit. Neither they nor what a machine remembers may change a worksheet.
+as it was, at any limit. Neither they nor what a machine remembers may change a worksheet. A lesson
+of every lemma has to give the same worksheet as no lesson, unless that gives up and it's empty.
 
 src/plain has a plain version of the machine, which finds idle features in its own way and remembers
 nothing. It makes no worksheets. On random grammars, the same seed has to give the same sentences,
@@ -261,4 +279,5 @@ These panic if they're false:
   have been filled. It's proved that nothing else can make the interpreter's attempt panic.
 - A wrong choice is explained by exactly one clash, even where the sentence is run again.
 - A blank that a worksheet's search has picked gets at least one wrong choice.
+- Each word that's drawn for a worksheet is one of its lesson's.
 - Other indexes are in range. That includes your position in a sentence.
