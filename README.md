@@ -179,10 +179,10 @@ to 2.5 s, since a blank that has few wrong choices then takes a pass over its wh
 a lesson of fifty words, it takes 10 to 15 ms either way.
 
 ## What's proved
-The proofs cover single attempts, and the steps from there to a verdict. None covers a whole search.
-So that a sentence satisfies all of its rules, and that no reading of a wrong choice fits, are still
-only tested. The proofs start from the compiled grammar, and say nothing of a call that panics or
-never ends, unless that's stated.
+The proofs cover a single *attempt*, which tries one word or rule, and the steps from there to a
+verdict. None covers a whole search, to generate or to parse. So two main rules are only tested: a
+sentence satisfies all of its rules, and no reading of a wrong choice fits. Unless it's stated, the
+proofs say nothing of compiling a grammar, or of a call that gives up, panics or never ends.
 
 **Unifying.** src/meaning.stet says what it means for features to agree, without any algorithm.
 - An attempt succeeds just when the word or rule can agree with all that the cells already say,
@@ -196,27 +196,27 @@ never ends, unless that's stated.
   one fails is only tested, by counting bytes.
 - Every attempt has had room made for it, and stays inside that room.
 
-**Remembering.**
+**Remembering.** The *memo* is a machine's record of how attempts came out.
 - The memo says that an attempt clashes just when it does, whether it runs it or looks it up.
   Generating and parsing keep that true, as long as a memo stays with one grammar. A machine tells
   grammars apart by a digest, which is only tested. So is a second record of clashes, by which the
   generator skips words without asking the memo.
 - An attempt changes no outcome or result that the memo has already kept.
-- Through the memo, the generator only takes a word or a rule that agrees with the memo's copy of
-  what's asked of it. That the copy is faithful is only tested.
+- When the generator uses the memo, it only takes a word or a rule that agrees with the memo's copy
+  of what's asked of it. That the copy is faithful is only tested. This doesn't cover sentences made
+  without the memo, which include a machine's first 32 in a grammar, and all of a worksheet's.
 
 **Accepting or refusing a word.**
 - `judge` only says that a word fits if one of its readings meets all that the blank was found to
   need, or the parser found a sentence with that word's readings in that place.
-- `judge` only turns down a word that's in the dictionary, and `wrong_choices` and `exercise` only
-  offer one, if the parser found no sentence with that word's readings in that place, among the
-  other words' readings. That holds for remembered answers too. That the parser misses no reading is
-  only tested.
+- A word of the dictionary is only called wrong, by `judge`, `wrong_choices` or `exercise`, if the
+  parser was given the sentence with that word in it and found no way to read it. That holds for
+  remembered answers too. That the parser is right, in accepting or in refusing, is only tested.
 - An exercise's options are its answer and its wrong choices, and nothing else. That no wrong choice
   is overlooked is only tested.
 - Trying or explaining one word leaves the blank as it was for the next.
 
-**Explaining.** Most blanks just need a value for each of a few features. For those:
+**Explaining.** Most blanks are *simple*: they just need a value for each of a few features. For those:
 - A word is judged by its reading that breaks the fewest of them, and there's one clash for each
   that it breaks. A wrong choice breaks exactly one.
 - A clash quotes the word's own value, and the other value from the statement that's blamed.
@@ -224,19 +224,21 @@ never ends, unless that's stated.
   found to state it and to insist, if there is one. Finding what the blank needs, which words and
   rules said so, and whether a word insists, is only tested.
 
-Where features are tied and the sentence is run again, it's only proved that no clash is found just
-when a reading agrees with what was run. Counting and naming the clashes there is only tested.
+A blank isn't simple if, for example, any word of its category has a tag, or two rules state the same
+value for it. The whole sentence is then run again, and all that's proved is that a reading clashes
+just when it can't agree with what was run. Counting and naming those clashes is only tested.
 
 **Worksheets.**
 - No two exercises have the same sentence or the same prompt, and there are no more than you asked
   for. That there are enough, and that each blank meets the topic, is only tested.
-- Each has from one to `max_choices` wrong choices, and its options are just those and its answer.
-  They're drawn by the same code as a single exercise's, so what's proved of those holds for them.
-- Where a blank just needs a value for each of a few features, each clash is at the path that the
-  choices were drawn for, or under it. That this is the topic's path is only tested.
-- With a lesson, each word of a sentence and each wrong choice is in the grammar's table of forms for
-  a listed lemma. That rests on a check of each word, on every call. That the table is right, and
-  that a word is used in one of the lesson's readings, is only tested.
+- Each has at most `max_choices` wrong choices, and its options are just those and its answer. What's
+  proved of a single exercise's wrong choices holds for these too. That there's at least one is
+  checked on every call.
+- For a simple blank, each clash is at the path that the choices were drawn for, or under it. That
+  this is the topic's path is only tested.
+- With a lesson, each word of a sentence and each wrong choice is a form of a listed lemma. That's
+  checked on every call, against the grammar's table of forms. It's only tested that the table is
+  right, and that a word is used in one of the lesson's readings.
 
 **Leaving a feature out.** A feature is only marked as idle if the word has no tag under the same top
 name, and no chain of rules can carry it to one that gives it a value or features, or that ties it or
