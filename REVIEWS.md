@@ -64,3 +64,67 @@ of the two rules and `max_words` of 15, 8 of 10 did. README.md admits such a lim
   `agreement.gender` give up with no lesson at all. So did 2 of the 500 random lessons.
 - **A reading that wasn't taught can empty a worksheet.** It's the open question in NOTES.md. If "See"
   is both a lake (m) and a sea (f), a lesson of ein and lake has no exercise on an article's gender.
+
+## 2027-01-08, at a1def5e
+Two more bugs, in how often a word comes up and in how long a sentence takes. Again no sentence,
+choice or verdict was found to be wrong. The code is the same as in the review above.
+
+**Tried,** from another project that imports the package:
+- Longer sentences and whom a clash blames, against another new model. 14,000 exercises of five to
+  eight words, from 3,500 random grammars, had 37,000 wrong choices and 280,000 verdicts. All matched,
+  down to each clash's text. 6,200 were from worksheets. The model gave up on 500 of the grammars,
+  part way, as too ambiguous.
+- How often each word comes up, and the same features written in another order.
+- 459 topics on a copy of the course, with and without its lesson, and a worksheet of 100,000.
+- Verbs with lists of objects, relative clauses and left-recursive rules, at up to 100 words.
+- Twelve grammars by turns on one machine, against a new machine each time, also after giving up.
+- Words of 32, 33 and 200 features, a chain of 2,000 rules and a lemma of 200,000 forms. With one
+  spelling of 10,000 readings, `exercise` ran past 100 s, but no real language has that.
+
+The bugs' counts and times are of calls in a row on a new `Machine(seed: 1)`, with the default limits.
+
+### Bug 3. A word whose features are written in another order crowds out the rest
+**Input.** The articles are "le" (`num` = sg, `gen` = m) and "la" (sg, f). Add 999 nouns with
+`[has("num", "sg"), has("gen", "m")]`, and then the noun "odd" with
+`[has("gen", "m"), has("num", "sg")]`. S is an article and a noun, which share `num` and `gen`. Call
+`generate` 10,000 times.
+
+**The right answer** has "odd" about 10 times. All 1,000 nouns have the same set of features, and
+NOTES.md says that the generator picks "evenly among the spellings that have that set". Nothing tells
+an author that the order matters.
+
+**What it did.** "odd" was in 5,021 sentences. Written like the others, it was in 6.
+- It was on 100 of 100 worksheets of ten exercises on the article's `gen`, against 1 of 100.
+- Stating a feature twice, as in `num`, `gen`, `num`, does the same.
+- On the course, one added noun whose `agreement` is gender = sun, number = singular, case =
+  nominative was in 2,064 sentences of 10,000, among 12,000 stems. With number first, it was in none.
+
+### Bug 4. A few idioms make the course take minutes
+**Input.** To bench/language.stet's grammar, add ten rules that each make a "verb phrase" of a verb
+and a noun. The phrase shares `subject` with the verb, the noun has `agreement.case` = accusative, and
+the rule gives each part a `gloss`. The pairs are "to mab" and "bab", "to fed" and "kab", and likewise
+vef pab, pig vab, kok feb, bul meb, sum seb, map bib, fer kib and ves pib. Call `generate` for
+"sentence" 30,000 times.
+
+**The right answer** takes a second or two. README.md lists the slow cases, and gives 30 to 45 µs for
+a sentence "if a rule compares the course's glosses". Each idiom has words that meet it.
+
+**What it did.** It took 226 s, which is 7.5 ms for a sentence. With just the first idiom it took
+76 s, and with none 0.03 s. It only had README.md's speed, at 0.8 s, when the ten rules made a
+category that no sentence uses, as bench/unusual.stet's do. On the copy of the course, an exercise
+took 8 ms, and a worksheet of 1,000 took 6 s.
+
+### Known gaps, for the owner to decide
+- **A misspelled feature name gives bad sentences, with no warning.** If "dogs" has `nmu` = pl in
+  place of `num`, 22 sentences of 100 are "dogs runs". The name just counts as idle.
+- **A topic with a name at the wrong path is empty, with no error.** README.md's own example, `case` =
+  dative, is so on the course, whose path is `agreement.case`. So is `agreement.case` = plural.
+- **A learner can be told of a mistake that they didn't make.** Let "sheep" be sg or pl, and of the
+  third person. In "sheep are", "is" fits. But "am" is told `"am" has num = sg, but "sheep" has num =
+  pl`, as well as its real mistake of person.
+- **A mistake of case can be called one of category.** If a second rule takes a nominative pronoun as
+  the subject, "he" fits in place of "sheep" in "sheep is". "him" is only told that it isn't a noun.
+- **A worksheet that should be short or empty can give up with no recursion or ambiguity,** which are
+  the causes that README.md names. Take 12 articles and 12 nouns that agree in pairs, by two numbers
+  and six classes, and an S of four such NPs. Asking for all 20,736 exercises on the article's number
+  takes 0.4 s. Asking for 20,737 fails with GaveUp and returns none, on each of three seeds.
