@@ -182,6 +182,13 @@ test "so do they where several words state a value, and only some insist" (seed:
   expect_verdicts(model, grammar, samples.spellings, seed)
 }
 
+test "a word is quoted as it was written, though others say the same in other words" (seed: u64) {
+  var rng = random.new(seed)
+  (plain, _) = samples.any_grammar(edit rng)
+  model = samples.with_synonyms(plain, features => samples.reworded(features, edit rng))
+  expect_verdicts(model, samples.compile(model), rng.sample(model.spellings(), 4), seed)
+}
+
 fn expect_verdicts(model: Model, grammar: Grammar, words: [Text], seed: u64) {
   var machine = Machine(seed)
   generated = machine.generate(grammar, "s", 4) catch _ { return }

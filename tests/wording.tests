@@ -1,5 +1,7 @@
 // How a word's features were written mustn't change how often it comes up.
-import ../agreement { Feature, GrammarBuilder, Machine, group, has, part, shares }
+import random
+import ../agreement { Feature, Grammar, GrammarBuilder, Machine, group, has, part, shares }
+import ../src/samples
 
 type Wording = other_order | repeated | other_order_in_a_group
 
@@ -52,4 +54,23 @@ test "nor is it offered more often as a wrong choice" {
 
 test "a noun that really has another set of features is in half of the sentences" {
   expect odd_ones_in_10_000(french([has("num", "sg")], :other_order)) >= 4_000
+}
+
+fn ask(edit machine: Machine, grammar: Grammar) -> Text {
+  exercise = machine.exercise(grammar, "s", 4, max_sentences: 2) catch error { return "{error}" }
+  "{exercise.prompt()} {exercise.options}"
+}
+
+// If every seed gets the same from two grammars, each word is as likely in both.
+test "words come up as if they were written alike, so long as they say the same" (seed: u64) {
+  var rng = random.new(seed), machine = Machine(seed), twin = Machine(seed)
+  (model, _) = samples.any_grammar(edit rng)
+  alike = samples.compile(samples.with_synonyms(model, features => features.list()))
+  unlike =
+    samples.compile(samples.with_synonyms(model, features => samples.reworded(features, edit rng)))
+  for _ in 0..10 {
+    expect (machine.generate(alike, "s", 4).text() catch error { "{error}" })
+      == (twin.generate(unlike, "s", 4).text() catch error { "{error}" })
+    expect ask(edit machine, alike) == ask(edit twin, unlike)
+  }
 }

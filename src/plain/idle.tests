@@ -2,6 +2,7 @@
 import ../../agreement { Feature, group }
 import ../bytecode { Interpreter }
 import ../cells { Cell, Cells }
+import ../samples { flatten }
 import ./features { Symbols }
 import ./grammar { CategoryId, Production }
 
@@ -98,7 +99,7 @@ fn Rules.step(self, cells: [Cell], name: Str) -> List<Cell> {
 }
 
 internal fn Rules.without_idle(self, category: CategoryId, written: [Feature]) -> List<Feature> {
-  all = flatten(written, "")
+  all = flatten(written)
   tagged = all.filter(feature => feature.value is :tag(_)).map(feature => top_name(feature))
   var kept = all.filter(feature => {
     tagged.has(top_name(feature)) or @met_by(category, feature.path).any(cell => {
@@ -119,18 +120,6 @@ internal fn Rules.without_idle(self, category: CategoryId, written: [Feature]) -
   }
 
   kept
-}
-
-// Gives each feature its whole path, so that the only groups left are empty.
-fn flatten(written: [Feature], prefix: Str) -> List<Feature> {
-  written.flat_map(feature => {
-    path = "{prefix}{feature.path}"
-    if feature.value is :group(inner) and not inner.is_empty() {
-      flatten(inner, "{path}.")
-    } else {
-      [Feature { path, value: feature.value }]
-    }
-  })
 }
 
 fn top_name(feature: Feature) -> Text { feature.path.cut('.').0 }
