@@ -1,10 +1,7 @@
 # Notes
 
 ## Open questions
-- **If a spelling in a lesson also has a reading outside it, does that reading still count against
-  calling a word wrong?** It's taken to, since rules 3 and 8 outrank the lesson. So a word isn't
-  offered if it, or a neighbor, has any reading that makes it fit, and whether a word insists goes by
-  all of its readings. The alternative would mark good sentences wrong, and disagree with `judge`.
+None.
 
 ## Rules that must always hold
 1. Every sentence that I'm given satisfies all of its agreement rules.
@@ -22,6 +19,7 @@
     added. With a lesson, that means nothing more from the lesson's words.
 11. Every rule that holds for a single exercise holds on a worksheet.
 12. Every word on my worksheet, in a sentence or among the options, is from my lesson.
+13. Words that have the same features come up equally often, however I wrote those features.
 
 ## Other rules that a user would notice
 - One agreement is one value that several features have to share, such as the number of a subject
@@ -44,6 +42,10 @@
 - The generator picks among a category's rules and its different sets of features, and then evenly
   among the spellings that have that set. So a rare form comes up about as often as a common one.
   Idle features don't tell sets apart.
+- Words have the same set of features if they say the same, whatever the order, the repeats, the
+  names of their tags, and which of two tied paths has the value. An empty group says nothing. Two
+  paths that are tied aren't the same as two that just have equal values. A clash quotes a path at
+  which that word's author stated the value.
 - A group clashes with a rule's plain value even if all that it holds is idle.
 - A parse takes no steps for a phrase that the categories around it rule out. Whether a search gives
   up doesn't depend on what the machine remembers.
@@ -57,6 +59,7 @@
 - A lesson has readings, and not spellings. So it's a reading with a listed lemma that has to stand
   in the sentence, meet the topic or break one agreement, and that a wrong choice's clash quotes. Only
   a listed lemma makes a word one of the answer's own forms.
+- A reading outside the lesson still decides whether a word fits, and whether it insists.
 - If a lesson has several unknown lemmas, the error names the first. A refused word's lemma is
   unknown.
 - All that's done to find one exercise of a worksheet shares one limit on steps, including the parses

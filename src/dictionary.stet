@@ -66,6 +66,13 @@ internal data Written {
   lemmas: Rows = Rows(0),
 }
 
+// Returns the shape that one of a word's readings was written in.
+internal fn Written.shape_of(self, word: SpellingId, reading: ProductionId) -> [Instruction] {
+  entry = @by_spelling.row(word).first_where(own => @productions[own] == reading)
+    else panic("it's one of the word's readings")
+  @shapes.row(@entries.label(entry))
+}
+
 internal fn Written.has_name(self, name: Symbol) -> Bool {
   any shape in 0..@shapes.count() { @shapes.row(shape).any(step => step.name == name) }
 }

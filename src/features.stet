@@ -39,8 +39,10 @@ internal spec fn Symbols.spells(self, symbol: Symbol, spelling: [u8]) -> Bool {
 
 // Returns the path from a program's root to the feature in a register, as in "agreement.number".
 internal fn Symbols.path(self, program: Program, register: Int) -> Text {
-  program.path(register).map(name => @text(name)).join(".")
+  @join(program.path(register))
 }
+
+internal fn Symbols.join(self, path: [Symbol]) -> Text { path.map(name => @text(name)).join(".") }
 
 data Tag { register: Register, is_shared: Bool }
 

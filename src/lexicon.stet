@@ -1,5 +1,7 @@
 // The tables that lead from a spelling to what the rules see of it, and back.
-import ./bytecode { Instruction, has_tags }
+import ./bytecode { Instruction, Program, has_tags }
+import ./cells { Symbol }
+import ./copier { merged }
 import ./dictionary { Dictionary, Reading, SpellingId, Written, fill, unpack }
 import ./interner { Interner }
 import ./names { Names }
@@ -8,6 +10,7 @@ import ./shuffle { Lane }
 import ./syntax { CategoryId, KindId, Production, ProductionId, Syntax }
 import ./visible { Mentions }
 import ./vocabulary { Vocabulary }
+import ./wording { Wording }
 
 // A production's lane is its position among its category's, so a search can pass over those that
 // clash by a bit for each. The productions that don't get a lane of their own share this one.
@@ -121,7 +124,8 @@ internal fn Lexicon.new(take dictionary: Dictionary, edit syntax: Syntax) -> Lex
   lexicon
 }
 
-// Returns each entry's production. Entries share one if the rules see the same in them.
+// Returns each entry's production. Entries share one if the rules see the same in them, however
+// that was written.
 fn classify(
   shapes: Interner<Instruction>,
   entries: Interner<u8>,
@@ -131,8 +135,10 @@ fn classify(
   rule_count = syntax.productions.size
   var visible_shapes = Interner<Instruction>(), classes = Interner<u32>(), values = List<u32>()
   views = List.filled_by(shapes.count(), shape => {
-    visible = mentions.visible(CategoryId(shapes.label(shape)), shapes.row(shape))
-    (visible_shapes.intern(shapes.label(shape), visible.code), visible.values)
+    visible = mentions.visible(CategoryId(shapes.label(shape)), numbered(shapes.row(shape)))
+    kept = visible.filter_map(step => if step.operand is :symbol(at) { u32(at) } else { none })
+    bare = fill(visible, List.filled(kept.size, u32(0)))
+    (visible_shapes.intern(shapes.label(shape), bare), kept)
   })
 
   var row = List<u32>()
@@ -147,6 +153,21 @@ fn classify(
     category = CategoryId(visible_shapes.label(shape))
     syntax.add_production(Production { category, code: fill(visible_shapes.row(shape), values) })
   })
+}
+
+// Returns a shape's merged code. In place of each value, it has that value's position in an entry.
+fn numbered(shape: [Instruction]) -> List<Instruction> {
+  written = Program { roots: 1, code: shape }
+  wording = Wording(written)
+  var code = merged(written)
+  for at in 0..code.size {
+    if code[at].operand is not :symbol(_) { continue }
+    register = wording.registers_stating(0, Program { roots: 1, code }.path(1 + at))[0]
+    position = shape[..register - 1].count(earlier => earlier.operand is :symbol(_))
+    code[at].operand = :symbol(Symbol(position))
+  }
+
+  code
 }
 
 // Finds the words that have a reading with a tag, and one of another shape in the same category.

@@ -1,6 +1,6 @@
 // Runs a whole sentence through the machine, apart from one word. Its cells then hold all that's
 // asked of that place, however the features are tied together, and where each value came from.
-import ./bytecode { Interpreter, Program }
+import ./bytecode { Interpreter, Program, has_tags }
 import ./cells { Cell, Symbol }
 import ./clash { Clash, Side, Source }
 import ./dictionary { SpellingId }
@@ -9,12 +9,33 @@ import ./insistence { insists }
 import ./marks { Marks }
 import ./sentence { Sentence }
 import ./syntax { CategoryId, ProductionId, Syntax }
+import ./wording { Wording }
 
 // The instruction that gave a cell its content. `position` is none for a rule.
 data Origin { production: ProductionId, register: u32, position: u32? }
 
 // A value that a rule or one of the other words gives to a cell.
 data Stated { origin: Origin, cell: Cell, value: Symbol }
+
+// An origin, and the path that its author gave it under one of the roots.
+data Quote { origin: Origin, root: Int, path: List<Symbol> }
+
+// Lists the places where a word or a rule states what an origin does. Words that share a production
+// may state it at different paths, if they tie those together.
+fn Origin.quotes(self, grammar: Grammar, words: [SpellingId]) -> List<Quote> {
+  program = grammar.syntax.productions[@production].program()
+  quote = Quote { origin: self, root: program.root_of(@register), path: program.path(@register) }
+  position = @position else return [quote]
+  if not has_tags(program.code) { return [quote] }
+
+  written = Program {
+    roots: 1,
+    code: grammar.lexicon.written.shape_of(words[position], @production),
+  }
+
+  registers = Wording(written).registers_stating(0, quote.path)
+  registers.map(register => Quote { ..quote, path: written.path(register) })
+}
 
 data Leaf { reading: ProductionId, cell: Cell }
 
@@ -213,9 +234,10 @@ internal fn Replay.explain(
     pair = @interpreter.cells.clash(at)
     is_chosen = @origin(pair.right).position == u32(@position)
     (first, second) = if is_chosen { (pair.right, pair.left) } else { (pair.left, pair.right) }
+    blamed = @culprit(grammar, words, first, second) else @origin(second).quotes(grammar, words)[0]
     Clash {
-      first: @side(grammar, words, first, @origin(first)),
-      second: @side(grammar, words, second, @culprit(grammar, words, first, second)),
+      first: @side(grammar, words, first, @origin(first).quotes(grammar, words)[0]),
+      second: @side(grammar, words, second, blamed),
     }
   })
 
@@ -229,43 +251,41 @@ fn Replay.origin(self, cell: Cell) -> Origin {
   @origins.get(cell) else panic("only a cell that was given content can clash")
 }
 
-// Returns what's blamed for the second of two cells that have clashed. If both have plain values
-// and the first is the chosen word's, that's a rule, or else the nearest word that insists.
+// Returns what's blamed for the second of two cells that have clashed, or none for its own origin.
+// If both have plain values and the first is the chosen word's, that's a rule, or else the nearest
+// word that insists.
 fn Replay.culprit(
   self,
   grammar: Grammar,
   words: [SpellingId],
   first: Cell,
   second: Cell,
-) -> Origin {
+) -> Quote? {
   cells = @interpreter.cells
-  credited = @origin(second)
-  if @origin(first).position != u32(@position) or credited.position is none { return credited }
-  some(:symbol(chosen)) = cells.content(first) else return credited
-  some(:symbol(needed)) = cells.content(second) else return credited
+  if @origin(first).position != u32(@position) or @origin(second).position is none { return none }
+  some(:symbol(chosen)) = cells.content(first) else return none
+  some(:symbol(needed)) = cells.content(second) else return none
 
-  var nearest: Origin? = none
+  var nearest: Quote? = none
   for Stated { origin, cell, value } in @stated {
     if value != needed or cells.resolve(cell) != cells.resolve(second) { continue }
-    position = origin.position else return origin
-    path = grammar.syntax.productions[origin.production].program().path(origin.register)
-    if insists(grammar, words[position], origin.production, path, chosen) { return origin }
-    if nearest is none { nearest = origin }
+    for quote in origin.quotes(grammar, words) {
+      position = origin.position else return quote
+      if insists(grammar, words[position], origin.production, quote.path, chosen) { return quote }
+      if nearest is none { nearest = quote }
+    }
   }
 
-  nearest else credited
+  nearest
 }
 
-fn Replay.side(self, grammar: Grammar, words: [SpellingId], cell: Cell, origin: Origin) -> Side {
+fn Replay.side(self, grammar: Grammar, words: [SpellingId], cell: Cell, quote: Quote) -> Side {
   Grammar { syntax, lexicon } = grammar
-  production = syntax.productions[origin.production]
-  program = production.program()
-
-  source: Source = if origin.position is some(position) {
+  source: Source = if quote.origin.position is some(position) {
     :word(position, lexicon.spellings.text(words[position]))
   } else {
-    category = production.root_category(program.root_of(origin.register))
-    :rule(production.name, syntax.categories[category].name)
+    rule = syntax.productions[quote.origin.production]
+    :rule(rule.name, syntax.categories[rule.root_category(quote.root)].name)
   }
 
   value: Text? = if @interpreter.cells.content(cell) is some(:symbol(symbol)) {
@@ -274,5 +294,5 @@ fn Replay.side(self, grammar: Grammar, words: [SpellingId], cell: Cell, origin: 
     none
   }
 
-  Side { source, path: syntax.symbols.path(program, origin.register), value }
+  Side { source, path: syntax.symbols.join(quote.path), value }
 }

@@ -4,7 +4,8 @@ import random { Rng }
 import ../agreement {
   Feature, Grammar, GrammarBuilder, Machine, Part, Sentence, group, has, part, shares,
 }
-import ./bytecode { Instruction }
+import ./bytecode { Instruction, Program }
+import ./copier { merged }
 import ./features { Assembler, Symbols }
 import ./lesson as lessons { Lesson }
 import ./model { Entry, Model, Tree }
@@ -376,7 +377,7 @@ pub fn reworded(features: [Feature], edit rng: Rng) -> List<Feature> {
 }
 
 // Gives each feature its whole path, so that the only groups left are empty.
-pub fn flatten(written: [Feature], prefix: Str = "") -> List<Feature> {
+fn flatten(written: [Feature], prefix: Str = "") -> List<Feature> {
   written.flat_map(feature => {
     path = "{prefix}{feature.path}"
     if feature.value is :group(inner) and not inner.is_empty() {
@@ -462,14 +463,14 @@ fn is_entry_of(entry: Entry, node: Node, sentence: Sentence) -> Bool {
   if not production.parts.is_empty() { return entry.name == production.name }
   entry.name == sentence.word(node.position)
     and entry.category == syntax.categories[production.category].name
-    and lexicon.mentions.visible(production.category, code_of(entry, syntax.symbols)).code
+    and lexicon.mentions.visible(production.category, code_of(entry, syntax.symbols))
       == production.code
 }
 
 fn code_of(entry: Entry, symbols: Symbols) -> List<Instruction> {
   var assembler = Assembler(symbols)
   assembler.assemble([entry.features[..]])
-  assembler.code
+  merged(Program { roots: 1, code: assembler.code })
 }
 
 pub fn random_row(edit rng: Rng, size: Size) -> List<Text> {

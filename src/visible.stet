@@ -6,6 +6,7 @@ part proofs/visible
 import ./bytecode { Instruction, Program, Register }
 import ./cells { Symbol }
 import ./copier { merged }
+import ./excerpt { excerpt }
 import ./syntax { CategoryId, Production }
 
 // Something that a rule does with a feature of one of its parts, other than carrying it up.
@@ -151,53 +152,18 @@ fn Mentions.look(self, group: Sight, name: Symbol) -> Sight {
   sight
 }
 
-// The instructions of a word that matter, and which of the word's values they have.
-internal type Visible {
-  internal readonly code: List<Instruction> = [],
-  internal readonly values: List<Int> = [],
-  // The new number of each of the word's registers that's been kept.
-  registers: List<Register?>,
-}
-
-// Keeps one of a word's features, after the groups that it's in, and returns its new register.
-// allow(may-not-terminate): an instruction only refers to the registers before its own.
-fn Visible.keep(edit self, word: [Instruction], register: Int) -> Register {
-  if @registers[register] is some(kept) { return kept }
-  var instruction = word[register - 1]
-  instruction.group = @keep(word, instruction.group)
-  if instruction.operand is :same_as(other) { instruction.operand = :same_as(@keep(word, other)) }
-  @code.push(instruction)
-  @registers[register] = Register(@code.size)
-  Register(@code.size)
-}
-
-// Returns the code that a word would have if its idle features had never been written. A group is
-// only kept along with something in it, or a gloss could still set a word apart by its group.
-internal fn Mentions.visible(self, category: CategoryId, code: [Instruction]) -> Visible {
+// Returns a word's merged code without its idle features. A group is only kept along with something
+// in it, or a gloss could still set a word apart by its group.
+internal fn Mentions.visible(self, category: CategoryId, code: [Instruction]) -> List<Instruction> {
   sights = @sights_of_word(category, code)
-  var visible = Visible { registers: [0] }, value_count = 0
-  visible.registers.grow_by(code.size, none)
-  for at, instruction in code {
-    is_value = instruction.operand is :symbol(_)
-    if sights[1 + at].has(:tied) or (is_value and not sights[1 + at].is_empty()) {
-      _ = visible.keep(code, 1 + at)
-      if is_value { visible.values.push(value_count) }
-    }
-
-    if is_value { value_count += 1 }
-  }
-
-  // A group clashes with a value even if all that it holds is idle. It's then given one feature
-  // that says nothing, and is the same for every word.
-  for Instruction { group, .. } in code {
-    if visible.registers[group] is none and sights[group].has(:given_a_value) {
-      kept = visible.keep(code, group)
-      visible.code.push(Instruction { group: kept, name: code[group - 1].name, operand: :anything })
-    }
-  }
-
-  visible
+  excerpt(
+    Program { roots: 1, code },
+    register => not sights[register].is_empty(),
+    register => may_get_a_value(sights[register]),
+  )
 }
+
+fn may_get_a_value(sight: Sight) -> Bool { sight.has(:given_a_value) or sight.has(:tied) }
 
 // Whether a feature would be idle, if a word had it. If so, nothing else can give it a value.
 internal fn Mentions.is_idle(

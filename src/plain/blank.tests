@@ -6,6 +6,7 @@ import ../clash { Clash, Side, Source }
 import ./grammar { CategoryId, ProductionId, SpellingId, Tables }
 import ../marks { Marks }
 import ./sentence { Sentence }
+import ./wording { paths_stating }
 
 // The instruction that gave a cell its content. `position` is none for a rule.
 data Origin { production: ProductionId, register: u32, position: u32? }
@@ -135,9 +136,10 @@ internal fn Blank.explain(
     pair = @interpreter.cells.clash(at)
     var first = pair.left, second = pair.right
     if @origin(second).position == u32(@position) { swap(edit first, edit second) }
-    blamed = @find_culprit(tables, first, second, words) else @origin(second)
+    blamed =
+      @find_culprit(tables, first, second, words) else quotes(tables, @origin(second), words)[0]
     Clash {
-      first: @side(tables, first, @origin(first), words),
+      first: @side(tables, first, quotes(tables, @origin(first), words)[0], words),
       second: @side(tables, second, blamed, words),
     }
   })
@@ -146,6 +148,15 @@ internal fn Blank.explain(
   @origins.keep_oldest(origins_before)
   clashes.sort_by(clash => clash.first.path[..])
   clashes
+}
+
+data Quote { origin: Origin, path: List<Symbol> }
+
+fn quotes(tables: Tables, origin: Origin, words: [SpellingId]) -> List<Quote> {
+  path = tables.productions[origin.production].program().path(origin.register)
+  position = origin.position else return [Quote { origin, path }]
+  written = tables.spellings[words[position]].wordings[origin.production]
+  paths_stating(written, path).map(own => Quote { origin, path: own })
 }
 
 fn Blank.origin(self, cell: Cell) -> Origin {
@@ -159,22 +170,23 @@ fn Blank.find_culprit(
   first: Cell,
   second: Cell,
   words: [SpellingId],
-) -> Origin? {
+) -> Quote? {
   cells = @interpreter.cells
   if @origin(first).position != u32(@position) or @origin(second).position is none { return none }
   some(:symbol(chosen)) = cells.content(first) else return none
   some(:symbol(needed)) = cells.content(second) else return none
-  sources = @stated.filter_map(((origin, cell, value)) => {
-    if value == needed and cells.resolve(cell) == cells.resolve(second) { origin } else { none }
-  })
+  sources = @stated
+    .filter_map(((origin, cell, value)) => {
+      if value == needed and cells.resolve(cell) == cells.resolve(second) { origin } else { none }
+    })
+    .flat_map(origin => quotes(tables, origin, words))
 
-  rules = sources.filter(origin => origin.position is none)
-  insisting = sources.filter(origin => {
+  rules = sources.filter(quote => quote.origin.position is none)
+  insisting = sources.filter((Quote { origin, path }) => {
     position = origin.position else return false
     taken = tables.productions[origin.production]
     tables.spellings[words[position]].written.all(((category, code)) => {
-      category != taken.category
-        or not can_have(code, taken.program().path(origin.register), chosen)
+      category != taken.category or not can_have(code, path, chosen)
     })
   })
 
@@ -192,7 +204,8 @@ fn can_have(code: [Instruction], path: [Symbol], value: Symbol) -> Bool {
   interpreter.cells.assign(cell, value)
 }
 
-fn Blank.side(self, tables: Tables, cell: Cell, origin: Origin, words: [SpellingId]) -> Side {
+fn Blank.side(self, tables: Tables, cell: Cell, quote: Quote, words: [SpellingId]) -> Side {
+  origin = quote.origin
   production = tables.productions[origin.production]
   program = production.program()
 
@@ -216,5 +229,5 @@ fn Blank.side(self, tables: Tables, cell: Cell, origin: Origin, words: [Spelling
     none
   }
 
-  Side { source, path: tables.symbols.path(program, origin.register), value }
+  Side { source, path: quote.path.map(name => tables.symbols.text(name)).join("."), value }
 }

@@ -5,6 +5,7 @@ import ../features { Feature }
 import ../grammar { GrammarError, Part }
 import ./features as plain_features { Symbols, assemble }
 import ./idle { Rules }
+import ./wording { restated }
 
 internal type CategoryId = index of Tables.categories
 internal type ProductionId = index of Tables.productions
@@ -42,6 +43,8 @@ internal data Spelling {
   readings: List<ProductionId> = [],
   // The category and the code of each reading, with its idle features.
   written: List<(CategoryId, List<Instruction>)> = [],
+  // How each of its productions was first written.
+  wordings: Map<ProductionId, List<Instruction>> = Map(),
   lemmas: List<LemmaId> = [],
 }
 
@@ -68,7 +71,7 @@ internal fn Tables.forms_of(self, spelling: SpellingId) -> List<SpellingId> {
 pub type Grammar { internal readonly tables: Frozen<Tables> }
 
 // A reading as its author wrote it.
-data Word { spelling: SpellingId, category: CategoryId, features: List<Feature> }
+data Word { spelling: SpellingId, category: CategoryId, code: List<Instruction> }
 
 // A grammar that's still being written. Words and rules may come in any order, and one that's
 // refused leaves the grammar as it was.
@@ -102,7 +105,7 @@ pub fn GrammarBuilder.add_word(
   category_id = @tables.intern_category(category)
   spelling_id = @tables.intern_spelling(spelling)
   @tables.spellings[spelling_id].written.push((category_id, code))
-  @words.push(Word { spelling: spelling_id, category: category_id, features })
+  @words.push(Word { spelling: spelling_id, category: category_id, code })
   @add_form(spelling_id, lemma else spelling)
 }
 
@@ -155,8 +158,8 @@ pub fn GrammarBuilder.compile(self) -> Grammar fails GrammarError {
 fn Tables.add_words(edit self, words: [Word]) {
   rules = Rules(@productions, @symbols)
   var known = Map<(CategoryId, List<Instruction>), ProductionId>(), interpreter = Interpreter()
-  for Word { spelling, category, features, .. } in words {
-    kept = rules.without_idle(category, features)
+  for Word { spelling, category, code: written } in words {
+    kept = rules.without_idle(category, restated(written, @symbols))
     code = assemble([kept[..]], edit @symbols, edit interpreter) catch _ {
       panic("they agreed when there were more of them")
     }
@@ -167,6 +170,7 @@ fn Tables.add_words(edit self, words: [Word]) {
 
     if @spellings[spelling].readings.has(reading) { continue }
     @spellings[spelling].readings.push(reading)
+    @spellings[spelling].wordings[reading] = written
     if edit @productions[reading].kind is :words(spellings) { spellings.push(spelling) }
   }
 }

@@ -2,7 +2,6 @@
 import ../../agreement { Feature, group }
 import ../bytecode { Interpreter }
 import ../cells { Cell, Cells }
-import ../samples { flatten }
 import ./features { Symbols }
 import ./grammar { CategoryId, Production }
 
@@ -98,24 +97,22 @@ fn Rules.step(self, cells: [Cell], name: Str) -> List<Cell> {
   met.keys()
 }
 
-internal fn Rules.without_idle(self, category: CategoryId, written: [Feature]) -> List<Feature> {
-  all = flatten(written)
+// Each of the features has to have its whole path.
+internal fn Rules.without_idle(self, category: CategoryId, all: [Feature]) -> List<Feature> {
   tagged = all.filter(feature => feature.value is :tag(_)).map(feature => top_name(feature))
   var kept = all.filter(feature => {
-    tagged.has(top_name(feature)) or @met_by(category, feature.path).any(cell => {
-      @tied.has(cell) or (feature.value is :symbol(_) and (@values.has(cell) or @groups.has(cell)))
-    })
+    feature.value is not :group(_)
+      and (tagged.has(top_name(feature)) or @met_by(category, feature.path)
+        .any(cell => { @tied.has(cell) or @values.has(cell) or @groups.has(cell) }))
   })
 
-  // A group that a rule gives a value to has to stay a group.
-  for feature in all {
-    names = feature.path.split('.').list()
-    for count in 1..names.size {
-      path = names[..count].join(".")
-      if kept.any(other => other.path.starts_with("{path}.")) { continue }
-      if @met_by(category, path).any(cell => @values.has(cell)) {
-        kept.push(group("{path}.{names[count - 1]}", []))
-      }
+  // A group that may be given a value has to stay a group.
+  for feature in reverse all {
+    (path, some(_)) = feature.path.cut_last('.') else continue
+    if kept.any(other => other.path.starts_with("{path}.")) { continue }
+    if tagged.has(top_name(feature))
+        or @met_by(category, path).any(cell => @values.has(cell) or @tied.has(cell)) {
+      kept.push(group("{path}.{path.cut_last('.').1 else path}", []))
     }
   }
 
