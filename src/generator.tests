@@ -368,6 +368,38 @@ test "features that rules only carry up change no sentence, and no failure" (see
   expect_same_sentences(model, with_notes_carried(with_notes(model, edit rng), edit rng), seed)
 }
 
+fn print_exercise(edit machine: Machine, grammar: Grammar) -> Text {
+  exercise = machine.exercise(grammar, "s", 5, max_sentences: 2) catch error { return "{error}" }
+  "{exercise.prompt()} {exercise.options} {exercise.wrong_choices}"
+}
+
+fn print_verdict(edit machine: Machine, grammar: Grammar, text: Str, word: Str) -> Text {
+  parsed = machine.parse(grammar, "s", text) catch error { return "{error}" }
+  machine.judge(parsed else return "none", 0, word).text() catch error { "then {error}" }
+}
+
+// The limit is low, so that one more step would often make a call give up.
+fn expect_same_answers(one: Model, other: Model, seed: u64) {
+  var rng = random.new(seed), source = Machine(seed)
+  var machine = Machine.tuned(seed, rng.below(200), samples.tuning(seed)), twin = copy machine
+  (first, second) = (samples.compile(one), samples.compile(other))
+  for word in rng.sample(one.spellings(), 5) {
+    expect print_exercise(edit machine, first) == print_exercise(edit twin, second)
+    topic = samples.random_topic(one, edit rng)
+    expect samples.print_worksheet(edit machine, first, topic)
+      == samples.print_worksheet(edit twin, second, topic)
+    text = source.generate(first, "s", 5).text() catch NoSentence(_) { return }
+    expect print_verdict(edit machine, first, text, word)
+      == print_verdict(edit twin, second, text, word)
+  }
+}
+
+test "nor do they change a parse, a verdict, an exercise or a worksheet" (seed: u64) {
+  var rng = random.new(seed)
+  (model, _) = samples.any_grammar(edit rng)
+  expect_same_answers(model, with_notes_carried(with_notes(model, edit rng), edit rng), seed)
+}
+
 // Puts the features of each word without tags in a group, which `depth` rules carry up whole. One
 // more takes out all but the notes.
 fn with_heads(model: Model, depth: Int) -> Model {
@@ -396,7 +428,9 @@ fn with_heads(model: Model, depth: Int) -> Model {
   Model { entries }
 }
 
-test "nor do those that ride up in a group with others that are compared" (seed: u64) {
+test "notes that ride up in a group with features that are compared change no sentence" (
+  seed: u64,
+) {
   var rng = random.new(seed)
   (model, _) = samples.either_grammar(edit rng)
   depth = rng.between(1, 5)
