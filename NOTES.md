@@ -10,8 +10,9 @@ None.
 4. Each wrong choice that I'm offered breaks exactly one agreement.
 5. An explanation names the features that really clash, and where each came from.
 6. A failed attempt allocates nothing, in a parse too, and leaves no mark behind.
-7. Idle features change neither how likely a sentence is, nor whether I get one, unless my topic
-   asks for them. They never change which wrong choices are drawn.
+7. Idle features change neither how likely a sentence is, nor whether I get a sentence, a parse, a
+   verdict, an exercise or a worksheet, unless my topic asks for them. They never change which wrong
+   choices are drawn.
 8. A clash of plain values never blames a word that doesn't insist, when another that states the same
    value in that agreement does.
 9. Every exercise on my worksheet meets its topic, in its blank and in each wrong choice.

@@ -120,5 +120,6 @@ fn brackets(whole: [Feature], left: [Feature], right: [Feature]) -> Grammar {
   var builder = GrammarBuilder()
   builder.add_word("a", "s", [has("tree", "leaf")])
   builder.add_rule("join", "s", whole, [part("s", left), part("s", right)])
+  builder.add_rule("echo", "echo", [], List.filled(2, part("s", [shares("tree", "tree")])))
   builder.compile()
 }

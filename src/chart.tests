@@ -94,8 +94,14 @@ test "words are parsed just when the model accepts them" (seed: u64) {
   }
 }
 
+// Adds a rule that no sentence uses, so that a category's `n` isn't idle, and a parse keeps it.
+fn compare_n(edit builder: GrammarBuilder, category: Str) {
+  builder.add_rule("knot", "knot", [], [part(category, [shares("n", "t"), shares("m", "t")])])
+}
+
 // Two of this word make a phrase in `readings` squared ways, each with different features.
 fn add_ambiguous_pair(edit builder: GrammarBuilder, word: Str, category: Str, readings: Int) {
+  compare_n(edit builder, category)
   for n in 0..readings { builder.add_word(word, word, [has("n", "{n}")]) }
   builder.add_rule(
     category,
@@ -109,6 +115,7 @@ test "two very ambiguous phrases side by side don't stall a parse" {
   var builder = GrammarBuilder(), machine = Machine(1)
   add_ambiguous_pair(edit builder, "a", "first", 400)
   add_ambiguous_pair(edit builder, "b", "second", 400)
+  compare_n(edit builder, "s")
   builder.add_word("c", "c", [])
   builder.add_rule("rest", "rest", [], [part("second"), part("c")])
   builder.add_rule(
@@ -144,6 +151,7 @@ test "a parse of few steps is quick, whatever keeps its many items from its many
   }
 
   kept = [shares("n", "n")]
+  compare_n(edit builder, "s")
   builder.add_rule(
     "crowd",
     "s",

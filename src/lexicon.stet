@@ -88,6 +88,7 @@ internal fn Lexicon.new(take dictionary: Dictionary, edit syntax: Syntax) -> Lex
   Dictionary { shapes, entries, spellings, lemmas, readings, .. } = take dictionary
   (spelling_count, lemma_count) = (spellings.count(), lemmas.count())
   mentions = Mentions(syntax.categories.size, syntax.productions)
+  mentions.trim_rules(shapes, edit syntax)
   productions = classify(shapes, entries, mentions, edit syntax)
   whole_readings = find_whole_readings(shapes, entries, readings)
 

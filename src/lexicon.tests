@@ -3,34 +3,42 @@ import ../agreement { Feature, Grammar, group, has, shares }
 import ./model { Entry, Model }
 import ./samples
 
-// Turns a word's compiled code back into features.
-fn features_of(word: Production, syntax: Syntax) -> List<Feature> {
-  var features = List<Feature>()
-  for at, instruction in word.code {
-    path = syntax.symbols.path(word.program(), 1 + at)
-    match instruction.operand {
-      :anything => features.push(group(path, []))
-      :symbol(value) => features.push(has(path, syntax.symbols.text(value)))
-      :same_as(other) => features.extend([
-        shares(path, "{at}"),
-        shares(syntax.symbols.path(word.program(), other), "{at}"),
-      ])
-    }
+// Turns compiled code back into the features of each root.
+fn features_of(production: Production, syntax: Syntax) -> List<List<Feature>> {
+  program = production.program()
+  var features = List.filled(program.roots, List<Feature>())
+  for at, instruction in program.code {
+    register = program.roots + at
+    path = syntax.symbols.path(program, register)
+    features[program.root_of(register)].push(match instruction.operand {
+      :anything => group(path, [])
+      :symbol(value) => has(path, syntax.symbols.text(value))
+      :same_as(_) => shares(path, "{at}")
+    })
+
+    :same_as(other) = instruction.operand else continue
+    features[program.root_of(other)].push(shares(syntax.symbols.path(program, other), "{at}"))
   }
 
   features
 }
 
-// Returns the model's rules, with its words as they were compiled.
+// Returns the model's rules and words as they were compiled.
 fn as_compiled(model: Model, grammar: Grammar) -> Model {
   Grammar { syntax, lexicon } = grammar
   var entries = model.entries.filter(entry => not entry.parts.is_empty())
+  for number, edit rule in entries {
+    features = features_of(syntax.productions[ProductionId(number)], syntax)
+    rule.features = features[0]
+    for at, edit each_part in rule.parts { each_part.features = features[1 + at] }
+  }
+
   for name in model.spellings() {
     spelling = lexicon.spellings.find(name) else panic("the grammar has the model's words")
     for reading in syntax.kinds.row(lexicon.kinds[spelling]) {
       word = syntax.productions[reading]
       category = syntax.categories[word.category].name
-      entries.push(Entry { name, category, features: features_of(word, syntax) })
+      entries.push(Entry { name, category, features: features_of(word, syntax)[0] })
     }
   }
 

@@ -23,7 +23,7 @@ data Quote { origin: Origin, root: Int, path: List<Symbol> }
 // Lists the places where a word or a rule states what an origin does. Words that share a production
 // may state it at different paths, if they tie those together.
 fn Origin.quotes(self, grammar: Grammar, words: [SpellingId]) -> List<Quote> {
-  program = grammar.syntax.productions[@production].program()
+  program = grammar.syntax.productions[@production].as_written()
   quote = Quote { origin: self, root: program.root_of(@register), path: program.path(@register) }
   position = @position else return [quote]
   if not has_tags(program.code) { return [quote] }
@@ -93,7 +93,7 @@ fn Replay.replay(edit self, syntax: Syntax, id: ProductionId, cell: Cell, positi
   proved require @has_room(syntax)
   claim @has_room(syntax)
 
-  if not @interpreter.attempt(id.program(), 0, cell) { panic("a sentence's own words agree") }
+  if not @interpreter.attempt(id.as_written(), 0, cell) { panic("a sentence's own words agree") }
   @note_origins(syntax, id, position)
   @note_values(syntax, id, position)
   @make_room(syntax)
@@ -119,7 +119,7 @@ internal fn Replay.make_room(edit self, syntax: Syntax) {
 fn Replay.note_origins(edit self, syntax: Syntax, id: ProductionId, position: u32?) {
   claim @origins.builds_on(old @origins)
 
-  program = id.program()
+  program = id.as_written()
   for at, instruction in program.code {
     @note(Origin { production: id, register: instruction.group, position })
     if instruction.operand is :symbol(_) {
@@ -134,7 +134,7 @@ fn Replay.note(edit self, origin: Origin) {
 }
 
 fn Replay.note_values(edit self, syntax: Syntax, id: ProductionId, position: u32?) {
-  program = id.program()
+  program = id.as_written()
   for at, instruction in program.code {
     :symbol(value) = instruction.operand else continue
     origin = Origin { production: id, register: u32(program.roots + at), position }

@@ -46,7 +46,9 @@ internal data Category {
 // A rule, or all the words of a category that no rule can tell apart. Words have no parts or name.
 internal data Production {
   category: CategoryId,
+  // Compiling leaves out what's idle. A rule is kept as it was written too, for explanations.
   code: List<Instruction>,
+  written: List<Instruction> = [],
   name: Text = "",
   parts: List<CategoryId> = [],
   shortest: Int = 1,
@@ -84,6 +86,11 @@ internal data Stage {
 
 internal fn Production.program(self) -> Program { Program { roots: 1 + @parts.size, code: @code } }
 
+// Words may have been written in many ways, so theirs is just their program.
+internal fn Production.as_written(self) -> Program {
+  if @parts.is_empty() { @program() } else { Program { roots: 1 + @parts.size, code: @written } }
+}
+
 internal fn Production.root_category(self, root: Int) -> CategoryId {
   if root == 0 { @category } else { @parts[root - 1] }
 }
@@ -103,7 +110,8 @@ internal type Syntax {
 }
   // All the room that's made for attempts is worked out from this.
   claim every production in @productions {
-    1 + production.parts.size + production.code.size <= @largest_program
+    1 + production.parts.size + max(production.code.size, production.written.size)
+      <= @largest_program
   }
   claim every stage in @stages { stage.missing <= @largest_program + 1 }
 
@@ -121,9 +129,15 @@ internal inline fn Syntax.intern_category(edit self, name: Str) -> CategoryId {
 internal fn Syntax.add_production(edit self, take production: Production) -> ProductionId {
   id = ProductionId(@productions.size)
   @categories[production.category].productions.push(id)
-  @largest_program = max(@largest_program, production.program().size())
+  size = 1 + production.parts.size + max(production.code.size, production.written.size)
+  @largest_program = max(@largest_program, size)
   @productions.push(production)
   id
+}
+
+internal fn Syntax.trim_rule(edit self, id: ProductionId, take code: List<Instruction>) {
+  @largest_program = max(@largest_program, 1 + @productions[id].parts.size + code.size)
+  @productions[id].code = code
 }
 
 // Gives a production a row of `slot_values`, and returns where that starts.
@@ -273,12 +287,13 @@ internal fn Syntax.find_digest(self) -> Digest {
   }
 
   for production in @productions {
-    for number in [Int(production.category), production.parts.size, production.code.size] {
-      bytes.put_le32(u32(number))
+    for number in [Int(production.category), production.parts.size] { bytes.put_le32(u32(number)) }
+    for category in production.parts { bytes.put_le32(u32(category)) }
+    for code in [production.code[..], production.written[..]] {
+      bytes.put_le32(u32(code.size))
+      for instruction in code { instruction.write(edit bytes) }
     }
 
-    for category in production.parts { bytes.put_le32(u32(category)) }
-    for instruction in production.code { instruction.write(edit bytes) }
     add_if_long(edit hash, edit bytes)
   }
 

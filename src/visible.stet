@@ -1,13 +1,14 @@
 // Works out which of a word's features a rule could ever compare. The others are *idle*: no rule
 // mentions them, or rules only carry them up from a part to its phrase. They can't clash with
 // anything, so words that differ only in those are one production.
-part proofs/visible
+part carried, proofs/visible
 
 import ./bytecode { Instruction, Program, Register }
 import ./cells { Symbol }
 import ./copier { merged }
 import ./excerpt { excerpt }
-import ./syntax { CategoryId, Production }
+import ./interner { Interner }
+import ./syntax { CategoryId, Production, ProductionId, Syntax }
 
 // Something that a rule does with a feature of one of its parts, other than carrying it up.
 type Use =

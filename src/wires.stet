@@ -7,7 +7,8 @@ import ./cells { Cell, Cells, Symbol }
 import ./interner { Interner }
 import ./marks { Marks }
 import ./slots { Slot }
-import ./syntax { CategoryId, ProductionId, Syntax }
+import ./syntax { CategoryId, Production, ProductionId, Syntax }
+import ./wording { Wording }
 
 internal type WireId = u32
 
@@ -136,14 +137,15 @@ fn Wires.work_out(
   for (slot, cell) in ends {
     content = @interpreter.cells.content(cell) else continue
     :symbol(value) = content else return :irregular
-    register = first_to_state(@interpreter, program, cell)
+    written = production.as_written()
+    register = first_to_state(@interpreter, syntax.productions[production], cell)
     @statements.push(Statement {
       slot,
       value,
       production,
-      category: production.root_category(program.root_of(register)),
-      path: syntax.symbols.path(program, register),
-      names: program.path(register),
+      category: production.root_category(written.root_of(register)),
+      path: syntax.symbols.path(written, register),
+      names: written.path(register),
     })
   }
 
@@ -163,12 +165,17 @@ fn Wires.find_ends(edit self, wire: WireId, root: Cell) -> List<(u32, Cell)>? {
   ends
 }
 
-// Returns the register of the first instruction that gave a cell its symbol.
-fn first_to_state(interpreter: Interpreter, program: Program, cell: Cell) -> Int {
+// Returns the register of the first instruction that gives a cell its symbol, in a production as it
+// was written. The interpreter has run its compiled program.
+fn first_to_state(interpreter: Interpreter, production: Production, cell: Cell) -> Int {
+  program = production.program()
   for at, instruction in program.code {
     register = program.roots + at
     is_there = interpreter.cells.resolve(interpreter.register(register)) == cell
-    if is_there and instruction.operand is :symbol(_) { return register }
+    if not is_there or instruction.operand is not :symbol(_) { continue }
+    if production.parts.is_empty() { return register }
+    wording = Wording(production.as_written())
+    return wording.registers_stating(program.root_of(register), program.path(register))[0]
   }
 
   panic("only an instruction gives a cell a symbol")

@@ -63,3 +63,21 @@ test is_about_cats {
   "dog cat" => false
   "cat"     => false
 }
+
+test "a rule can't reach into a plain value, even just to carry something out of it" {
+  var builder = compounds(), machine = Machine(1)
+  head = [shares("gloss.head.head", "head")]
+  builder.add_rule("title", "title", head, [part("N", head)])
+  expect machine.parse(builder.compile(), "title", "dog dog") is none
+  expect machine.parse(builder.compile(), "title", "dog dog dog") is not none
+}
+
+test "nor can it if the value gets there because a gloss is carried to two places" {
+  var builder = GrammarBuilder(), machine = Machine(1)
+  builder.add_word("it", "N", [])
+  twice = [shares("left", "gloss"), shares("right", "gloss")]
+  builder.add_rule("copy", "NP", twice, [part("N", [shares("gloss", "gloss")])])
+  inner = shares("right.head.word", "word")
+  builder.add_rule("title", "title", [inner], [part("NP", [has("left.head", "dog"), inner])])
+  expect machine.parse(builder.compile(), "title", "it") is none
+}

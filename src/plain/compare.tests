@@ -13,7 +13,14 @@ import ./machine as plain_machine
 import ./sentence as plain_sentence
 
 // One language, compiled by each version.
-data Language { real: Grammar, plain: plain_grammar.Grammar, spellings: List<Text> }
+data Language {
+  real: Grammar,
+  plain: plain_grammar.Grammar,
+  // The plain one with the real one's rules, which carry nothing idle. It only decides which of a
+  // sentence's readings is found first, since that depends on which phrases are twins.
+  trimmed: plain_grammar.Grammar,
+  spellings: List<Text>,
+}
 
 // Both versions have to refuse the same entries and grammars, in the same words.
 fn compile(entries: [Entry]) -> Language? {
@@ -33,7 +40,10 @@ fn compile(entries: [Entry]) -> Language? {
   refused = refusal(() => { _ = plain.compile() })
   expect refusal(() => { _ = real.compile() }) == refused
   if refused is not none { return none }
-  Language { real: real.compile(), plain: plain.compile(), spellings: spellings.keys() }
+  (ours, theirs) = (real.compile(), plain.compile())
+  rules = ours.syntax.productions.filter(production => not production.parts.is_empty())
+  trimmed = theirs.with_rules(rules.map(rule => rule.code))
+  Language { real: ours, plain: theirs, trimmed, spellings: spellings.keys() }
 }
 
 fn refusal<E: Shown>(call: fn() fails E) -> Text? {
@@ -73,18 +83,27 @@ fn Machines.compare(edit self, language: Language, max_words: Size, edit rng: Rn
   var words = exercise.sentence.words()
   for _ in 0..3 {
     text = words.join(" ")
-    plain = @plain.parse(language.plain, "s", text) catch error {
-      if error is GaveUp(gave_up) { fail gave_up }
-      panic("the grammar has this category")
-    }
-
+    plain = @parse_plainly(language.plain, text)
+    trimmed = @parse_plainly(language.trimmed, text)
     real = @real.parse(language.real, "s", text) catch _ { panic("the plain version could tell") }
-    expect (real is none) == (plain is none)
-    if (real, plain) is (some(ours), some(theirs)) {
+    expect (real is none) == (plain is none) and (real is none) == (trimmed is none)
+    if (real, trimmed) is (some(ours), some(first)) {
+      theirs = plain_sentence.Sentence(language.plain, first.derivation, first.spellings)
       @compare_blanks(language, ours, theirs, edit rng)
     }
 
     words[rng.below(words.size)] = language.spellings[rng.below(language.spellings.size)]
+  }
+}
+
+fn Machines.parse_plainly(
+  edit self,
+  grammar: plain_grammar.Grammar,
+  text: Str,
+) -> plain_sentence.Sentence? fails GaveUp {
+  @plain.parse(grammar, "s", text) catch error {
+    if error is GaveUp(gave_up) { fail gave_up }
+    panic("the grammar has this category")
   }
 }
 
@@ -209,6 +228,14 @@ test "so do grammars whose words have so many readings that the chart is crowded
     parts.push(part(["v", "w"][rng.below(2)], [has("g", "0")]))
     entries.push(Entry { name: "rule {number}", category: "s", features: agrees, parts })
   }
+
+  // Without this, a phrase's `n` could be idle, and the chart wouldn't keep it.
+  entries.push(Entry {
+    name: "ask",
+    category: "q",
+    features: [],
+    parts: [part("s", [has("n", "0")])],
+  })
 
   compare_languages([compile(entries) else return], seed, rounds: 4)
 }

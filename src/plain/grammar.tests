@@ -70,6 +70,20 @@ internal fn Tables.forms_of(self, spelling: SpellingId) -> List<SpellingId> {
 // A compiled grammar. Nothing can change it, and a copy shares the original's tables.
 pub type Grammar { internal readonly tables: Frozen<Tables> }
 
+// Returns the same grammar with other code for each of its rules.
+internal fn Grammar.with_rules(self, codes: [List<Instruction>]) -> Grammar {
+  var tables = @tables
+  tables.edit_value(own => {
+    for at, code in codes {
+      edit rule = own.productions[ProductionId(at)]
+      rule.code = code
+      own.largest_program = max(own.largest_program, rule.program().size())
+    }
+  })
+
+  Grammar { tables }
+}
+
 // A reading as its author wrote it.
 data Word { spelling: SpellingId, category: CategoryId, code: List<Instruction> }
 
