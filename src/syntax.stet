@@ -210,6 +210,9 @@ internal inline fn Syntax.goal_stage(self, category: CategoryId) -> StageId {
   StageId(@categories.size + Int(category))
 }
 
+// A rule's stages are numbered from its last part back.
+internal fn Production.stage_before(self, part: Int) -> StageId { StageId(Int(@stage) - part) }
+
 internal fn Syntax.add_stages(edit self) {
   for missing in 0..=1 {
     for at in 0..@categories.size {

@@ -1,7 +1,9 @@
 // Goes through the trees that have a blank with a topic's values, in a random order. It takes the
 // rules from the top down to the blank first, then the answer, and then the rest from the inside
-// out. So the other words are picked to suit the blank, and a rare topic isn't left to luck.
+// out. So the other words are picked to suit the blank, and a rare topic isn't left to luck. A
+// phrase that can't be made to suit them is moved ahead of them.
 import random { Rng }
+import ./agenda { Agenda, Goal, Turn }
 import ./answers { Answers, find_answers }
 import ./budget { Budget, GaveUp }
 import ./bytecode { Program }
@@ -14,11 +16,6 @@ import ./topic { CheckedTopic }
 import ./unifier { Direct, Item }
 import ./vocabulary { Vocabulary }
 
-type Role = holds_blank | is_blank | beside_blank
-
-// A phrase that's still to be made, and the place in `goals` of the one to make after it.
-data Goal { item: Item, category: CategoryId, role: Role, next: Size? }
-
 // One way to go on from a goal.
 data Move {
   // It's none for the move that makes the goal itself the blank.
@@ -30,12 +27,13 @@ data Move {
 }
 
 data Choice {
-  goal: Goal,
+  turn: Turn,
   untried: Shuffle,
   // How many words the sentence can gain, beyond the fewest that its goals need.
   spare_words: Int,
-  // The size of `goals` when it was opened.
-  goal_count: Size,
+  has_matched: Bool = false,
+  // Another goal may take its place, but only once, and only until it has led to a tree.
+  is_settled: Bool = false,
   // What it took, and the item of that rule's first part.
   taken: ProductionId? = none,
   first_part: Item = 0,
@@ -61,7 +59,9 @@ internal type Trees {
   descents: List<List<Move>>,
   expansions: List<List<Move>>,
   choices: List<Choice> = [],
-  goals: List<Goal> = [],
+  agenda: Agenda,
+  // How many goals have had no move that agreed.
+  failures: Int = 0,
   // The blank's item, and the answers that it took.
   blank: Item = 0,
   taken_answers: Int = 0,
@@ -94,6 +94,7 @@ internal fn Trees.new(
   Trees {
     answers: find_answers(grammar, topic),
     direct: Direct(extra_room: 1 + topic.code.size),
+    agenda: Agenda(syntax),
     topic,
     root,
     spare_words: max_words - fewest,
@@ -163,14 +164,16 @@ internal fn Trees.restart(edit self, syntax: Syntax, edit rng: Rng) {
   claim @has_room(syntax)
 
   @choices.clear()
-  @goals.clear()
-  item = @direct.begin(syntax, @root)
-  @open(
-    syntax,
-    Goal { item, category: @root, role: :holds_blank, next: none },
-    @spare_words,
-    edit rng,
-  )
+  @agenda.keep_oldest(0)
+  @agenda.push(Goal {
+    item: @direct.begin(syntax, @root),
+    category: @root,
+    role: :holds_blank,
+    stage: syntax.goal_stage(@root),
+    parent: none,
+  })
+
+  @open(syntax, @spare_words, edit rng)
 }
 
 internal spec fn Trees.has_room(self, syntax: Syntax) -> Bool { @direct.has_room(syntax) }
@@ -187,36 +190,42 @@ internal fn Trees.find_next(
   claim @has_room(syntax)
 
   loop {
-    move = match @find_move(syntax, edit patience, edit budget) {
+    move = match @find_move(syntax, edit patience, edit budget, edit rng) {
       :found(found) => found
       :exhausted => return :exhausted
       :out_of_patience => return :out_of_patience
     }
 
     spare_words = @choices[@choices.size - 1].spare_words - move.extra_words
-    if @follow(syntax, move) is some(next) {
-      @open(syntax, next, spare_words, edit rng)
-    } else if @gives_unstated_values(syntax, edit budget) {
-      return :found(@tree(syntax))
-    } else if not patience.bear_dead_end() {
-      return :out_of_patience
+    @follow(syntax, move)
+    if not @agenda.is_empty() {
+      @open(syntax, spare_words, edit rng)
+      continue
     }
+
+    for edit choice in @choices { choice.is_settled = true }
+    if @gives_unstated_values(syntax, edit budget) { return :found(@tree(syntax)) }
+    if not patience.bear_dead_end() { return :out_of_patience }
   }
 }
 
-fn Trees.open(edit self, syntax: Syntax, goal: Goal, spare_words: Int, edit rng: Rng) {
+fn Trees.open(edit self, syntax: Syntax, spare_words: Int, edit rng: Rng) {
   proved require @has_room(syntax)
   claim @has_room(syntax)
 
-  count = match goal.role {
-    :holds_blank => @descents[Int(goal.category)].size
+  @direct.open(syntax, @choices.size)
+  turn = @agenda.take_next()
+  @choices.push(@choice_for(turn, spare_words, edit rng))
+}
+
+fn Trees.choice_for(self, turn: Turn, spare_words: Int, edit rng: Rng) -> Choice {
+  count = match turn.goal.role {
+    :holds_blank => @descents[Int(turn.goal.category)].size
     :is_blank => @answers.size
-    :beside_blank => @expansions[Int(goal.category)].size
+    :beside_blank => @expansions[Int(turn.goal.category)].size
   }
 
-  @direct.open(syntax, @choices.size)
-  untried = Shuffle(u32(count), edit rng)
-  @choices.push(Choice { goal, untried, spare_words, goal_count: @goals.size })
+  Choice { turn, untried: Shuffle(u32(count), edit rng), spare_words }
 }
 
 inline fn Trees.move_from(self, goal: Goal, number: u32) -> Move {
@@ -233,6 +242,7 @@ fn Trees.find_move(
   syntax: Syntax,
   edit patience: Patience,
   edit budget: Budget,
+  edit rng: Rng,
 ) -> Progress<Move> fails GaveUp {
   proved require @has_room(syntax)
   claim @has_room(syntax)
@@ -240,7 +250,7 @@ fn Trees.find_move(
 
   while not @choices.is_empty() {
     depth = @choices.size - 1
-    Choice { goal, spare_words, .. } = @choices[depth]
+    (goal, spare_words) = (@choices[depth].turn.goal, @choices[depth].spare_words)
     while @choices[depth].untried.next() is some(number) {
       budget.spend()
       move = @move_from(goal, number)
@@ -255,34 +265,68 @@ fn Trees.find_move(
       return :found(move)
     }
 
-    if not patience.bear_dead_end() { return :out_of_patience }
+    if not @choices[depth].has_matched { @blame(goal) }
+    @agenda.undo(@choices[depth].turn)
     _ = @choices.pop()
+    if depth == 0 or @give_way(depth - 1, edit rng) { continue }
+    if @choices[depth - 1].untried.remaining > 0 and not patience.bear_dead_end() {
+      return :out_of_patience
+    }
   }
 
   :exhausted
 }
 
-// Keeps the last choice's move, and returns the goal that comes after it, unless the tree is whole.
-fn Trees.follow(edit self, syntax: Syntax, move: Move) -> Goal? {
+// A goal can only go first along with the phrases that it's in, so they're blamed too.
+fn Trees.blame(edit self, failed: Goal) {
+  @failures += 1
+  var goal = failed
+  loop {
+    @agenda.blame(goal, @failures)
+    goal = @choices[goal.parent else return].turn.goal
+  }
+}
+
+// Replaces a choice that has led to a dead end, if another goal would now go ahead of it. That
+// saves trying all of its other moves when they aren't the cause.
+fn Trees.give_way(edit self, depth: Int, edit rng: Rng) -> Bool {
+  if replace(edit @choices[depth].is_settled, true) { return false }
+  Choice { turn, spare_words, .. } = @choices[depth]
+  @agenda.undo(turn)
+  next = @agenda.take_next()
+  if next.place == turn.place { return false }
+
+  @choices[depth] = Choice { ..@choice_for(next, spare_words, edit rng), is_settled: true }
+  true
+}
+
+// Keeps the last choice's move, and adds the goals that it leads to.
+fn Trees.follow(edit self, syntax: Syntax, move: Move) {
   proved require @has_room(syntax)
   claim @has_room(syntax)
 
-  edit choice = @choices[@choices.size - 1]
-  choice.taken = move.production
-  @goals.truncate(choice.goal_count)
-  production = move.production else return Goal { ..choice.goal, role: :is_blank }
-  choice.first_part = @direct.keep_part(syntax, choice.goal.item, production)
+  depth = @choices.size - 1
+  edit choice = @choices[depth]
+  (choice.taken, choice.has_matched) = (move.production, true)
+  Turn { goal, rest, .. } = choice.turn
+  @agenda.keep_oldest(rest)
+  production = move.production else return @agenda.push(Goal { ..goal, role: :is_blank })
+  choice.first_part = @direct.keep_part(syntax, goal.item, production)
 
-  var next = choice.goal.next
+  var holder: Goal? = none
   for part, category in reverse production.parts {
-    if move.part == part { continue }
-    @goals.push(Goal { item: choice.first_part + u32(part), category, role: :beside_blank, next })
-    next = @goals.size - 1
+    inner = Goal {
+      item: choice.first_part + u32(part),
+      category,
+      role: :beside_blank,
+      stage: production.stage_before(part),
+      parent: depth,
+    }
+
+    if move.part == part { holder = inner } else { @agenda.push(inner) }
   }
 
-  part = move.part else return @goals[try next]
-  item = choice.first_part + u32(part)
-  Goal { item, category: production.parts[part], role: :holds_blank, next }
+  if holder is some(inner) { @agenda.push(Goal { ..inner, role: :holds_blank }) }
 }
 
 // So far it's only known that the topic's values don't clash with the tree.
@@ -292,7 +336,7 @@ fn Trees.gives_unstated_values(edit self, syntax: Syntax, edit budget: Budget) -
   if unstated.is_empty() { return true }
 
   _ = @unaided.begin(syntax, @root)
-  for Choice { goal, taken, .. } in @choices {
+  for Choice { turn: Turn { goal, .. }, taken, .. } in @choices {
     production = taken else continue
     budget.spend()
     @unaided.open(syntax, 0)
@@ -313,10 +357,10 @@ data Branch { item: Item, parent: u32, root: u32 }
 fn Trees.tree(self, syntax: Syntax) -> Tree {
   // The blank has two choices, and the later one is its word.
   var depths = List.filled(@choices.size, 0)
-  for depth, choice in @choices { depths[choice.goal.item] = depth }
+  for depth, choice in @choices { depths[choice.turn.goal.item] = depth }
 
   var tree = Tree { answers: @taken_answers }, position: u32 = 0
-  var branches: List<Branch> = [Branch { item: @choices[0].goal.item, parent: 0, root: 0 }]
+  var branches: List<Branch> = [Branch { item: @choices[0].turn.goal.item, parent: 0, root: 0 }]
   while branches.pop() is some(Branch { item, parent, root }) {
     choice = @choices[depths[item]]
     production = choice.taken else panic("each phrase of a whole tree has been made")

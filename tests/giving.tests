@@ -21,7 +21,12 @@ pub fn Giving.new(verb_position: Int) -> Giving {
 
   giving.add_verbs("give", giver: 0, taker: 0)
   (agr, kind) = (shares("agr", "agr"), shares("kind", "kind"))
-  giving.builder.add_rule("phrase", "NP", [agr, kind], [part("article", [agr]), part("noun", [agr, kind])])
+  giving.builder.add_rule(
+    "phrase",
+    "NP",
+    [agr, kind],
+    [part("article", [agr]), part("noun", [agr, kind])],
+  )
 
   var parts: List<Part> = [
     part("NP", [has("agr.case", "nom"), shares("agr.num", "num"), shares("kind", "giver")]),
@@ -39,7 +44,9 @@ fn Giving.add_forms(edit self, its_case: Str, gender: Str, number: Str) {
   agr: List<Feature> = [has("agr.case", its_case), has("agr.gen", gender), has("agr.num", number)]
   ending = "{its_case}-{gender}-{number}"
   @add_word("the-{ending}", "article", agr)
-  for kind in 0..20 { @add_word("k{kind}-{ending}", "noun", agr + [has("kind", "k{kind}")]) }
+  for kind in 0..20 {
+    @add_word("k{kind}-{ending}", "noun", agr + [has("kind", "k{kind}")])
+  }
 }
 
 pub fn Giving.add_verbs(edit self, stem: Str, giver: Int, taker: Int) {
