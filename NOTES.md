@@ -43,6 +43,8 @@ None.
 - The generator picks among a category's rules and its different sets of features, and then evenly
   among the spellings that have that set. So a rare form comes up about as often as a common one.
   Idle features don't tell sets apart.
+- Words are picked from left to right, or outward from a worksheet's blank, but one that couldn't be
+  made to agree is then picked first. That lasts for the rest of the call.
 - Words have the same set of features if they say the same, whatever the order, the repeats, the
   names of their tags, and which of two tied paths has the value. An empty group says nothing. Two
   paths that are tied aren't the same as two that just have equal values. A clash quotes a path at

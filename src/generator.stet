@@ -1,5 +1,5 @@
-// Finds a random derivation, from the top down and from left to right. It backtracks, so it finds
-// one whenever one exists and the budget lasts.
+// Finds a random derivation, from the top down and from left to right. That order lets it use the
+// memo, but may meet a clash late, so it stops after a few dead ends.
 import random { Rng }
 import ./budget { Budget, GaveUp }
 import ./grammar { Grammar }
@@ -35,7 +35,7 @@ data Choice {
 // A match has no item yet if the unifier has still to keep it.
 type Progress = matched(Expansion, Item?) | exhausted | out_of_patience
 
-internal type Ending = found | no_phrase | out_of_room
+internal type Ending = found | no_phrase | out_of_room | out_of_patience
 
 internal type Generator {
   // After a search, these are its tree in preorder.
@@ -45,8 +45,8 @@ internal type Generator {
 
 internal fn Generator.new() -> Generator { Generator {} }
 
-// Fills in `choices`, unless the category has no phrase that's short enough or the unifier fills
-// up.
+// Fills in `choices`, unless the category has no phrase that's short enough, the unifier fills
+// up, or there are too many dead ends.
 internal fn Generator.search(
   edit self,
   grammar: Grammar,
@@ -61,41 +61,35 @@ internal fn Generator.search(
   Grammar { syntax, lexicon } = grammar
   var budget = Budget { max_steps }
   @patience = Patience()
+  @choices.clear()
+  root = Goal {
+    item: unifier.begin(syntax, category),
+    category,
+    after: syntax.stages[syntax.goal_stage(category)].after,
+    parent: 0,
+    root: 0,
+  }
+
+  unifier.open(syntax, 0)
+  @open(syntax, root, max_words - syntax.categories[category].shortest, 1, edit rng)
+
   loop {
-    invariant if (old unifier).is_right(syntax) { unifier.is_right(syntax) }
+    match @find_match(syntax, lexicon, edit unifier, edit budget) {
+      :matched(taken, known) => {
+        last = @choices.size - 1
+        Choice { goal, spare_words, goals_left, .. } = @choices[last]
+        state = known else unifier.keep_part(syntax, goal.item, taken.production)
+        left = goals_left - 1 + taken.missing
+        if left == 0 { return :found }
 
-    @choices.clear()
-    root = Goal {
-      item: unifier.begin(syntax, category),
-      category,
-      after: syntax.stages[syntax.goal_stage(category)].after,
-      parent: 0,
-      root: 0,
-    }
-
-    unifier.open(syntax, 0)
-    @open(syntax, root, max_words - syntax.categories[category].shortest, 1, edit rng)
-
-    loop {
-      match @find_match(syntax, lexicon, edit unifier, edit budget) {
-        :matched(taken, known) => {
-          last = @choices.size - 1
-          Choice { goal, spare_words, goals_left, .. } = @choices[last]
-          state = known else unifier.keep_part(syntax, goal.item, taken.production)
-          left = goals_left - 1 + taken.missing
-          if left == 0 { return :found }
-
-          next = @follow(syntax, last, taken, state, edit unifier)
-          unifier.open(syntax, last + 1)
-          @open(syntax, next, spare_words - taken.extra_words, left, edit rng)
-          if known is none and unifier.is_full() { return :out_of_room }
-        }
-        :exhausted => return :no_phrase
-        :out_of_patience => break
+        next = @follow(syntax, last, taken, state, edit unifier)
+        unifier.open(syntax, last + 1)
+        @open(syntax, next, spare_words - taken.extra_words, left, edit rng)
+        if known is none and unifier.is_full() { return :out_of_room }
       }
+      :exhausted => return :no_phrase
+      :out_of_patience => return :out_of_patience
     }
-
-    @patience.start_next_run()
   }
 }
 
@@ -115,12 +109,7 @@ internal fn Generator.sentence(self, grammar: Grammar, edit rng: Rng) -> Sentenc
   })
 
   words.truncate(position)
-  for edit word in words {
-    spellings = lexicon.words.row(word)
-    word = spellings[rng.below(spellings.size)]
-    lexicon.spellings.prefetch(word)
-  }
-
+  lexicon.spell(edit words, edit rng)
   Sentence(grammar, nodes, words)
 }
 

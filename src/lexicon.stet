@@ -1,4 +1,5 @@
 // The tables that lead from a spelling to what the rules see of it, and back.
+import random { Rng }
 import ./bytecode { Instruction, Program, has_tags }
 import ./cells { Symbol }
 import ./copier { merged }
@@ -73,6 +74,15 @@ internal fn Lexicon.list_forms(
   for form in forms.first_items(16) {
     @kinds.prefetch(form)
     @spellings.prefetch(form)
+  }
+}
+
+// Replaces each production's number with one of its spellings, which are all as likely.
+internal inline fn Lexicon.spell(self, edit words: [u32], edit rng: Rng) {
+  for edit word in words {
+    spellings = @words.row(word)
+    word = spellings[rng.below(spellings.size)]
+    @spellings.prefetch(word)
   }
 }
 

@@ -3,21 +3,22 @@
 // out. So the other words are picked to suit the blank, and a rare topic isn't left to luck. A
 // phrase that can't be made to suit them is moved ahead of them.
 import random { Rng }
-import ./agenda { Agenda, Goal, Turn }
+import ./agenda { Agenda, Goal, Role, Turn }
 import ./answers { Answers, find_answers }
 import ./budget { Budget, GaveUp }
-import ./bytecode { Program }
+import ./bytecode { Instruction, Program }
 import ./grammar { Grammar }
+import ./menu { Menu }
 import ./patience { Patience }
 import ./sentence { Node }
 import ./shuffle { Shuffle }
-import ./syntax { CategoryId, ProductionId, Syntax, fewest_words }
+import ./syntax { CategoryId, ProductionId, Syntax }
 import ./topic { CheckedTopic }
 import ./unifier { Direct, Item }
 import ./vocabulary { Vocabulary }
 
 // One way to go on from a goal.
-data Move {
+internal data Move {
   // It's none for the move that makes the goal itself the blank.
   production: ProductionId?,
   // The part that holds the blank.
@@ -44,20 +45,27 @@ internal data Tree {
   // The position of its blank, and the place in `answers` of the words that go there.
   position: Int = 0,
   answers: Int,
-  // The productions of its other words, from left to right.
+  // The productions of its other words, from left to right. Without a blank, that's all of them.
   others: List<ProductionId> = [],
 }
 
 internal type Progress<T> = found(T) | exhausted | out_of_patience
 
+// What a topic asks of a tree.
+internal data Target {
+  // A program that states the blank's values.
+  code: List<Instruction> = [],
+  answers: List<Answers> = [],
+  // The moves toward the blank from each category.
+  descents: List<List<Move>> = [],
+}
+
 internal type Trees {
-  internal readonly topic: CheckedTopic,
-  internal readonly answers: List<Answers>,
+  internal readonly target: Frozen<Target>,
+  vocabulary: Frozen<Vocabulary>,
   root: CategoryId,
+  root_role: Role,
   spare_words: Int,
-  // The moves toward the blank from each category, and those that make it without one.
-  descents: List<List<Move>>,
-  expansions: List<List<Move>>,
   choices: List<Choice> = [],
   agenda: Agenda,
   // How many goals have had no move that agreed.
@@ -74,15 +82,12 @@ internal type Trees {
 internal fn Trees.new(
   grammar: Grammar,
   root: CategoryId,
-  take topic: CheckedTopic,
+  topic: CheckedTopic,
   max_words: Size,
 ) -> Trees {
-  syntax = grammar.syntax
-  usable = find_usable(syntax, topic.vocabulary)
-  shortest = syntax.find_shortest(usable)
-  expansions = list_expansions(syntax, usable, shortest)
-  detours = find_detours(syntax, expansions, topic.category)
-  var descents = expansions.map(moves => list_descents(syntax, moves, detours))
+  (syntax, menus) = (grammar.syntax, topic.vocabulary.menus[..])
+  detours = find_detours(syntax, menus, topic.category)
+  var descents = menus.map(menu => list_descents(syntax, menu, detours))
   descents[Int(topic.category)].push(Move { production: none })
   for at, edit moves in descents {
     detour = detours[at] else continue
@@ -90,50 +95,56 @@ internal fn Trees.new(
   }
 
   // A root that can't hold the blank has no moves, so its spare words don't matter.
-  fewest = (shortest[Int(root)] else 0).saturating_add(detours[Int(root)] else 0)
+  fewest = (menus[Int(root)].shortest else 0).saturating_add(detours[Int(root)] else 0)
   Trees {
-    answers: find_answers(grammar, topic),
-    direct: Direct(extra_room: 1 + topic.code.size),
-    agenda: Agenda(syntax),
-    topic,
+    target: Frozen.of(Target { code: topic.code, answers: find_answers(grammar, topic), descents }),
+    vocabulary: topic.vocabulary,
     root,
+    root_role: :holds_blank,
     spare_words: max_words - fewest,
-    descents,
-    expansions,
+    agenda: Agenda(syntax),
+    direct: Direct(extra_room: 1 + topic.code.size),
   }
 }
 
-// Lists the rules, and the productions that a vocabulary has words for.
-fn find_usable(syntax: Syntax, vocabulary: Vocabulary) -> List<ProductionId> {
-  var usable = List<ProductionId>()
-  for id: ProductionId, production in syntax.productions {
-    if not production.parts.is_empty() or not vocabulary.sets_of(id).is_empty() { usable.push(id) }
+// Returns a random tree that has no blank, if the category has one that's short enough.
+internal fn find_tree(
+  grammar: Grammar,
+  root: CategoryId,
+  max_words: Size,
+  max_steps: Size,
+  edit rng: Rng,
+) -> Tree? fails GaveUp {
+  syntax = grammar.syntax
+  var budget = Budget { max_steps }, patience = Patience()
+  var trees = Trees {
+    target: Frozen.of(Target {}),
+    vocabulary: grammar.lexicon.vocabulary,
+    root,
+    root_role: :beside_blank,
+    spare_words: max_words - syntax.categories[root].shortest,
+    agenda: Agenda(syntax),
+    direct: Direct(),
   }
 
-  usable
-}
-
-// A rule is left out if one of its parts can't be made, or each search would have to find that out.
-fn list_expansions(syntax: Syntax, usable: [ProductionId], shortest: [Int?]) -> List<List<Move>> {
-  var expansions = List.filled(shortest.size, List<Move>())
-  for production in usable {
-    category = Int(production.category)
-    count = fewest_words(production.parts, shortest) else continue
-    fewest = shortest[category] else panic("this production makes it")
-    expansions[category].push(Move { production, extra_words: count - fewest })
+  loop {
+    trees.restart(syntax, edit rng)
+    match trees.find_next(syntax, edit patience, edit budget, edit rng) {
+      :found(tree) => return tree
+      :exhausted => return none
+      :out_of_patience => patience.start_next_run()
+    }
   }
-
-  expansions
 }
 
 // Says how many more words than its fewest each category needs to hold the blank, if it can.
-fn find_detours(syntax: Syntax, expansions: [List<Move>], blank: CategoryId) -> List<Int?> {
+fn find_detours(syntax: Syntax, menus: [Menu], blank: CategoryId) -> List<Int?> {
   var detours = List<Int?>.filled(syntax.categories.size, none), has_changed = true
   detours[Int(blank)] = 0
   while has_changed {
     has_changed = false
     for at in 0..detours.size {
-      moves = list_descents(syntax, expansions[at], detours)
+      moves = list_descents(syntax, menus[at], detours)
       least = moves.map(move => move.extra_words).min() else continue
       if detours[at] is some(known) and known <= least { continue }
       detours[at] = least
@@ -146,12 +157,12 @@ fn find_detours(syntax: Syntax, expansions: [List<Move>], blank: CategoryId) -> 
 
 // Lists each part of a category's rules that can hold the blank, with the whole detour that it
 // takes.
-fn list_descents(syntax: Syntax, expansions: [Move], detours: [Int?]) -> List<Move> {
+fn list_descents(syntax: Syntax, menu: Menu, detours: [Int?]) -> List<Move> {
   var moves = List<Move>()
-  for expansion in expansions {
-    production = expansion.production else panic("an expansion has a production")
+  for candidate in menu.candidates {
+    production = candidate.production
     for part, inner in production.parts {
-      extra_words = expansion.extra_words.saturating_add(detours[Int(inner)] else continue)
+      extra_words = candidate.extra_words.saturating_add(detours[Int(inner)] else continue)
       moves.push(Move { production, part, extra_words })
     }
   }
@@ -168,7 +179,7 @@ internal fn Trees.restart(edit self, syntax: Syntax, edit rng: Rng) {
   @agenda.push(Goal {
     item: @direct.begin(syntax, @root),
     category: @root,
-    role: :holds_blank,
+    role: @root_role,
     stage: syntax.goal_stage(@root),
     parent: none,
   })
@@ -220,9 +231,9 @@ fn Trees.open(edit self, syntax: Syntax, spare_words: Int, edit rng: Rng) {
 
 fn Trees.choice_for(self, turn: Turn, spare_words: Int, edit rng: Rng) -> Choice {
   count = match turn.goal.role {
-    :holds_blank => @descents[Int(turn.goal.category)].size
-    :is_blank => @answers.size
-    :beside_blank => @expansions[Int(turn.goal.category)].size
+    :holds_blank => @target.descents[Int(turn.goal.category)].size
+    :is_blank => @target.answers.size
+    :beside_blank => @vocabulary.menus[Int(turn.goal.category)].candidates.size
   }
 
   Choice { turn, untried: Shuffle(u32(count), edit rng), spare_words }
@@ -230,9 +241,12 @@ fn Trees.choice_for(self, turn: Turn, spare_words: Int, edit rng: Rng) -> Choice
 
 inline fn Trees.move_from(self, goal: Goal, number: u32) -> Move {
   match goal.role {
-    :holds_blank => @descents[Int(goal.category)][number]
-    :is_blank => Move { production: @answers[number].production }
-    :beside_blank => @expansions[Int(goal.category)][number]
+    :holds_blank => @target.descents[Int(goal.category)][number]
+    :is_blank => Move { production: @target.answers[number].production }
+    :beside_blank => {
+      candidate = @vocabulary.menus[Int(goal.category)].candidates[number]
+      Move { production: candidate.production, extra_words: candidate.extra_words }
+    }
   }
 }
 
@@ -257,7 +271,8 @@ fn Trees.find_move(
       if move.extra_words > spare_words { continue }
       agrees = match move.production {
         some(production) => @direct.try_part(syntax, depth, goal.item, production) is not :clash
-        none => @direct.try_extra(syntax, depth, goal.item, Program { roots: 1, code: @topic.code })
+        none =>
+          @direct.try_extra(syntax, depth, goal.item, Program { roots: 1, code: @target.code })
       }
 
       if not agrees { continue }
@@ -332,7 +347,8 @@ fn Trees.follow(edit self, syntax: Syntax, move: Move) {
 // So far it's only known that the topic's values don't clash with the tree.
 fn Trees.gives_unstated_values(edit self, syntax: Syntax, edit budget: Budget) -> Bool
     fails GaveUp {
-  unstated = @answers[@taken_answers].unstated
+  if @root_role is not :holds_blank { return true }
+  unstated = @target.answers[@taken_answers].unstated
   if unstated.is_empty() { return true }
 
   _ = @unaided.begin(syntax, @root)

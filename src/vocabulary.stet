@@ -5,6 +5,7 @@ import ./dictionary { LemmaId, SpellingId }
 import ./grammar { Grammar }
 import ./interner { Interner }
 import ./lesson { Lesson }
+import ./menu { Menu, list_menus }
 import ./rows { Rows }
 import ./shuffle { Shuffle }
 import ./syntax { CategoryId, ProductionId, Syntax }
@@ -18,6 +19,7 @@ internal type Vocabulary {
   // The word sets that have a reading of each production, and of each category.
   production_sets: Rows,
   category_sets: List<List<WordSetId>>,
+  internal readonly menus: List<Menu>,
   // It's none for a whole dictionary.
   internal readonly lesson: Lesson?,
 }
@@ -47,7 +49,19 @@ internal fn Vocabulary.new(
     at => pairs[at].1,
   )
 
-  Vocabulary { word_sets, production_sets, category_sets, lesson }
+  var usable = List<ProductionId>()
+  for id: ProductionId, production in syntax.productions {
+    is_rule = not production.parts.is_empty()
+    if is_rule or not production_sets.row(u32(id)).is_empty() { usable.push(id) }
+  }
+
+  Vocabulary {
+    word_sets,
+    production_sets,
+    category_sets,
+    menus: list_menus(syntax, usable),
+    lesson,
+  }
 }
 
 internal inline fn Vocabulary.has_lemma(self, lemma: LemmaId) -> Bool {

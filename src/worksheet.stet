@@ -45,7 +45,7 @@ pub fn Machine.worksheet(
   checked = topic.check(grammar, find_category(grammar, topic.category))
   if not may_have_wrong_choices(grammar.syntax, grammar.lexicon.mentions, checked) { return [] }
   var trees = Trees(grammar, root, checked, max_words)
-  if trees.answers.is_empty() { return [] }
+  if trees.target.answers.is_empty() { return [] }
 
   @turn_to(grammar)
   var exercises = List<Exercise>(), printed = Printed()
@@ -54,7 +54,7 @@ pub fn Machine.worksheet(
       printed.sentences.has(made.sentence.text()) and printed.prompts.has(made.prompt())
     }
 
-    (sentence, position) = @find_blank(grammar, edit trees, edit printed) else break
+    (sentence, position) = @find_blank(grammar, checked, edit trees, edit printed) else break
     if not sentence.spellings.all(word => checked.vocabulary.has_word(word)) {
       panic("a tree is spelled with the lesson's words")
     }
@@ -83,6 +83,7 @@ spec fn Exercise.keeps_to(self, topic: Topic, grammar: Grammar) -> Bool {
 fn Machine.find_blank(
   edit self,
   grammar: Grammar,
+  topic: CheckedTopic,
   edit trees: Trees,
   edit printed: Printed,
 ) -> (Sentence, Int)? fails GaveUp {
@@ -93,7 +94,7 @@ fn Machine.find_blank(
 
   var budget = Budget { max_steps: @max_steps }, patience = Patience()
   loop {
-    match @run_search(grammar, edit trees, edit printed, edit patience, edit budget) {
+    match @run_search(grammar, topic, edit trees, edit printed, edit patience, edit budget) {
       :found(blank) => return blank
       :exhausted => return none
       :out_of_patience => patience.start_next_run()
@@ -104,6 +105,7 @@ fn Machine.find_blank(
 fn Machine.run_search(
   edit self,
   grammar: Grammar,
+  topic: CheckedTopic,
   edit trees: Trees,
   edit printed: Printed,
   edit patience: Patience,
@@ -123,8 +125,8 @@ fn Machine.run_search(
       :out_of_patience => return :out_of_patience
     }
 
-    answers = trees.answers[tree.answers]
-    vocabulary = trees.topic.vocabulary
+    answers = trees.target.answers[tree.answers]
+    vocabulary = topic.vocabulary
     var ways = Odometer(tree.others.map(word => vocabulary.shuffle_sets_of(word, edit @rng)))
     while ways.turn() {
       budget.spend()
@@ -134,13 +136,7 @@ fn Machine.run_search(
       )
       spelled = printed.spell_anew(grammar, vocabulary, tree, answers, sets, edit budget, edit @rng)
       if spelled is some(sentence) {
-        match @look_for_wrong_choice(
-          sentence,
-          tree.position,
-          trees.topic,
-          edit patience,
-          edit budget,
-        ) {
+        match @look_for_wrong_choice(sentence, tree.position, topic, edit patience, edit budget) {
           :found => return :found((sentence, tree.position))
           :all_fit => {}
           :no_near_miss => break

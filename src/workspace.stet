@@ -12,6 +12,7 @@ import ./memo { Memo }
 import ./replay { Miss }
 import ./sentence { Sentence }
 import ./syntax { CategoryId, Digest, KindId, ProductionId, Syntax }
+import ./trees { find_tree }
 import ./unifier { Direct }
 
 // The answers that are kept for one blank. They're searched one by one.
@@ -143,18 +144,26 @@ internal fn Workspace.generate(
   @empty_memo_if_full(grammar.syntax)
   @sentence_count += 1
 
+  before = rng
   var ending = Ending.out_of_room
   if @does_memo_pay and @sentence_count > @tuning.warm_up {
-    before = rng
     ending = @generator.search(grammar, category, max_words, @max_steps, edit @memo, edit rng)
-    if ending is :out_of_room { rng = before }
   }
 
   if ending is :out_of_room {
+    rng = before
     ending = @generator.search(grammar, category, max_words, @max_steps, edit @direct, edit rng)
   }
 
-  if ending is :found { @generator.sentence(grammar, edit rng) } else { none }
+  if ending is :found { return @generator.sentence(grammar, edit rng) }
+  if ending is :no_phrase { return none }
+
+  // With the same numbers it starts on the same rules, so easier ones don't crowd those out.
+  rng = before
+  tree = try find_tree(grammar, category, max_words, @max_steps, edit rng)
+  var words = tree.others.map(word => u32(word))
+  grammar.lexicon.spell(edit words, edit rng)
+  Sentence(grammar, tree.derivation, words)
 }
 
 internal fn Workspace.parse(

@@ -1,148 +1,144 @@
-// Finds a random derivation, from the top down and from left to right. It backtracks, so it finds
-// one whenever one exists and the budget lasts.
+// Finds a random derivation, from the top down. It backtracks, so it finds one whenever one exists
+// and the budget lasts.
 import random { Rng }
 import ../budget { Budget, GaveUp }
 import ../bytecode { Interpreter }
-import ../cells { Cell, Checkpoint }
+import ../cells { Cell }
 import ./grammar { CategoryId, ProductionId, Tables }
 import ./shuffle { Shuffle }
 
 // The dead ends that the shortest run may meet before the search starts again.
 const least_patience = 16
 
-// A phrase that's still to be made. `next` is the one to its right, so the goals form linked lists
-// that share their tails, and backtracking has none to rebuild.
-data Goal { category: CategoryId, cell: Cell, next: u32? }
+// A phrase that's still to be made, and the rule and the part at each step down to it.
+data Goal { category: CategoryId, cell: Cell, route: List<(ProductionId, Int)> = [] }
 
-// A goal, the productions that it has left to try, and the state to try each from.
-data Choice {
-  goal: Goal,
-  untried: Shuffle,
-  checkpoint: Checkpoint,
-  goal_count: Size,
-  // How many words the sentence can gain, beyond the fewest that its goals need.
-  spare_words: Int,
-}
+type Progress = found | exhausted | out_of_patience
 
-type Progress = matched(ProductionId) | exhausted | out_of_patience
-
-internal type Generator {
-  goals: List<Goal> = [],
-  choices: List<Choice> = [],
-  // The production that each choice took, which is the tree in preorder.
-  internal readonly derivation: List<ProductionId> = [],
+type Generator {
+  budget: Budget,
+  // Whether the goal that failed last goes first. If not, they go from left to right.
+  does_reorder: Bool,
+  interpreter: Interpreter = Interpreter(),
   patience: Int = 0,
+  failures: Int = 0,
+  last_failures: Map<(ProductionId, Int), Int> = Map(),
+  // The productions of the tree that was found, each after the parts that lead down to it.
+  nodes: List<(List<Int>, ProductionId)> = [],
 }
 
-internal fn Generator.new() -> Generator { Generator {} }
-
-// Fills in `derivation`, or returns false if the category has no phrase that's short enough.
-internal fn Generator.search(
-  edit self,
+// Returns a tree in preorder, or none if the category has no phrase that's short enough.
+internal fn find_derivation(
   tables: Tables,
   category: CategoryId,
   max_words: Size,
-  edit interpreter: Interpreter,
+  max_steps: Size,
   edit rng: Rng,
-  edit budget: Budget,
-) -> Bool fails GaveUp {
-  // After a bad early choice, backtracking would try every way to fill the words between it and the
-  // clash. So the search starts again now and then, after runs of Luby's lengths (1, 1, 2, 1, 1, 2,
-  // 4 and so on), which grow until one is long enough to try everything.
+) -> List<ProductionId>? fails GaveUp {
+  before = rng
+  var generator = Generator { budget: Budget { max_steps }, does_reorder: false }
+  var progress = generator.run(tables, category, max_words, 1, edit rng)
+  if progress is :out_of_patience {
+    (rng, generator) = (before, Generator { budget: Budget { max_steps }, does_reorder: true })
+  }
+
+  // The runs have Luby's lengths (1, 1, 2, 1, 1, 2, 4 and so on), which grow until one is long
+  // enough to try everything.
   var round = 1, run_length = 1
-  loop {
-    @patience = least_patience * run_length
-    @goals.clear()
-    @choices.clear()
-    @derivation.clear()
-    interpreter.cells.clear()
-    interpreter.make_room(1)
-    root = Goal { category, cell: interpreter.cells.add_root(), next: none }
-    @open(tables, root, max_words - category.shortest, edit interpreter, edit rng)
-
-    loop {
-      match @find_match(tables, edit interpreter, edit budget) {
-        :matched(id) => if not @advance(tables, id, edit interpreter, edit rng) { return true }
-        :exhausted => return false
-        :out_of_patience => break
-      }
-    }
-
+  while progress is :out_of_patience {
+    progress = generator.run(tables, category, max_words, run_length, edit rng)
     (round, run_length) = if round % (2 * run_length) == 0 {
       (round, 2 * run_length)
     } else {
       (round + 1, 1)
     }
   }
+
+  if progress is :exhausted { return none }
+  generator.nodes.sorted_by(node => node.0[..]).map(node => node.1)
 }
 
-// Tries productions, and backs out of dead ends, until an attempt succeeds.
-fn Generator.find_match(
+fn Generator.run(
   edit self,
   tables: Tables,
-  edit interpreter: Interpreter,
-  edit budget: Budget,
+  category: CategoryId,
+  max_words: Size,
+  run_length: Int,
+  edit rng: Rng,
 ) -> Progress fails GaveUp {
-  while not @choices.is_empty() {
-    edit choice = @choices[@choices.size - 1]
-    interpreter.cells.rewind(choice.checkpoint)
-    category = tables.categories[choice.goal.category]
-    while choice.untried.next() is some(at) {
-      budget.spend()
-      id = category.productions[at]
-      if id.shortest - category.shortest > choice.spare_words { continue }
-      if interpreter.attempt(id.program(), 0, choice.goal.cell) { return :matched(id) }
+  @patience = least_patience * run_length
+  @interpreter.cells.clear()
+  @interpreter.make_room(1)
+  root = Goal { category, cell: @interpreter.cells.add_root() }
+  progress = @make(tables, [root], max_words - category.shortest, edit rng)
+  if progress is :exhausted and not @does_reorder and @patience == 0 { return :out_of_patience }
+  progress
+}
+
+// Makes all of the goals, of which the leftmost is last.
+fn Generator.make(
+  edit self,
+  tables: Tables,
+  goals: [Goal],
+  spare_words: Int,
+  edit rng: Rng,
+  may_give_way: Bool = true,
+) -> Progress fails GaveUp {
+  if goals.is_empty() { return :found }
+  place = @next_place(goals)
+  var rest = goals.list(), is_first_match = true
+  goal = rest.swap_remove(place)
+  category = tables.categories[goal.category]
+  @interpreter.make_room(tables.largest_program)
+  checkpoint = @interpreter.cells.checkpoint()
+
+  candidates = category.productions
+  var untried = candidates.size
+  for at in Shuffle(u32(candidates.size), edit rng) {
+    untried -= 1
+    @budget.spend()
+    id = candidates[at]
+    spare = spare_words - (id.shortest - category.shortest)
+    if spare < 0 or not @interpreter.attempt(id.program(), 0, goal.cell) { continue }
+
+    progress = @make(tables, rest + @parts_of(tables, goal, id).reversed(), spare, edit rng)
+    if progress is :found { @nodes.push((goal.route.map(step => step.1), id)) }
+    if progress is not :exhausted { return progress }
+
+    @interpreter.cells.rewind(checkpoint)
+    if replace(edit is_first_match, false) and may_give_way and @next_place(goals) != place {
+      return @make(tables, goals, spare_words, edit rng, may_give_way: false)
     }
 
+    if @does_reorder and untried == 0 { continue }
     if @patience == 0 { return :out_of_patience }
     @patience -= 1
-    _ = @choices.pop()
+  }
+
+  if is_first_match and @does_reorder {
+    @failures += 1
+    for step in goal.route { @last_failures[step] = @failures }
   }
 
   :exhausted
 }
 
-// Makes goals of the parts of the production that just matched, and opens a choice for the next
-// goal. Returns false if there's none, and so the derivation is complete.
-fn Generator.advance(
-  edit self,
-  tables: Tables,
-  id: ProductionId,
-  edit interpreter: Interpreter,
-  edit rng: Rng,
-) -> Bool {
-  choice = @choices[@choices.size - 1]
-  @derivation.truncate(@choices.size - 1)
-  @derivation.push(id)
-
-  @goals.truncate(choice.goal_count)
-  var next = choice.goal.next
-  for at, category in reverse id.parts {
-    @goals.push(Goal { category, cell: interpreter.register(1 + at), next })
-    next = u32(@goals.size - 1)
-  }
-
-  goal = @goals[next else return false]
-  spare_words = choice.spare_words - (id.shortest - choice.goal.category.shortest)
-  @open(tables, goal, spare_words, edit interpreter, edit rng)
-  true
+fn Generator.next_place(self, goals: [Goal]) -> Int {
+  places = List.filled_by(goals.size, at => at)
+  places.max_by(at => (@last_failure(goals[at]), at)) else panic("there's a goal")
 }
 
-// Makes room ahead of all the choice's attempts, so that none of them has to.
-fn Generator.open(
-  edit self,
-  tables: Tables,
-  goal: Goal,
-  spare_words: Int,
-  edit interpreter: Interpreter,
-  edit rng: Rng,
-) {
-  interpreter.make_room(tables.largest_program)
-  @choices.push(Choice {
-    goal,
-    untried: Shuffle(u32(goal.category.productions.size), edit rng),
-    checkpoint: interpreter.cells.checkpoint(),
-    goal_count: @goals.size,
-    spare_words,
+fn Generator.last_failure(self, goal: Goal) -> Int {
+  @last_failures.get(goal.route.last() else return 0) else 0
+}
+
+// Makes goals of the parts of the production that just matched.
+fn Generator.parts_of(self, tables: Tables, goal: Goal, id: ProductionId) -> List<Goal> {
+  List.filled_by(id.parts.size, at => {
+    Goal {
+      category: id.parts[at],
+      cell: @interpreter.register(1 + at),
+      route: goal.route + [(id, at)],
+    }
   })
 }

@@ -6,7 +6,7 @@ import ../bytecode { Interpreter }
 import ./chart { Chart }
 import ../clash { Clash, Verdict }
 import ../machine { NoSentence, NoWrongChoice, Positive, UnknownCategory, WrongChoice }
-import ./generator { Generator }
+import ./generator { find_derivation }
 import ./grammar { CategoryId, Grammar, SpellingId, WordSetId }
 import ./sentence { Sentence }
 import ./shuffle { Shuffle }
@@ -20,7 +20,6 @@ pub type Machine {
   rng: Rng,
   max_steps: Size,
   interpreter: Interpreter = Interpreter(),
-  generator: Generator = Generator(),
   chart: Chart = Chart(),
   blank: Blank = Blank(),
 }
@@ -39,24 +38,15 @@ pub fn Machine.generate(
   max_words: Size = default_max_words,
 ) -> Sentence fails UnknownCategory | NoSentence | GaveUp {
   root = find_category(grammar, category)
-  var budget = Budget { max_steps: @max_steps }
-  if not @generator.search(
-    grammar.tables,
-    root,
-    max_words,
-    edit @interpreter,
-    edit @rng,
-    edit budget,
-  ) {
-    fail NoSentence { max_words }
-  }
+  derivation = find_derivation(grammar.tables, root, max_words, @max_steps, edit @rng)
+    else fail NoSentence { max_words }
 
-  spellings = @generator.derivation.filter_map(id => {
+  spellings = derivation.filter_map(id => {
     :words(words) = grammar.tables.productions[id].kind else return none
     words[@rng.below(words.size)]
   })
 
-  Sentence(grammar, @generator.derivation, spellings)
+  Sentence(grammar, derivation, spellings)
 }
 
 // Reads words that have spaces between them. Returns none unless the grammar knows them all, and
