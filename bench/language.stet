@@ -182,3 +182,38 @@ fn add_verb_rules(edit builder: GrammarBuilder) {
   head = [doer]
   for (name, parts) in rules { builder.add_rule(name, "verb phrase", head, parts) }
 }
+
+// The stems of each idiom's verb and noun.
+pub const idioms: List<(Text, Text)> = [
+  ("mab", "bab"),
+  ("fed", "kab"),
+  ("vef", "pab"),
+  ("pig", "vab"),
+  ("kok", "feb"),
+  ("bul", "meb"),
+  ("sum", "seb"),
+  ("map", "bib"),
+  ("fer", "kib"),
+  ("ves", "pib"),
+]
+
+// Its rules then name glosses, so no two nouns are alike to them, and no two verbs.
+pub fn with_idioms(count: Size = idioms.size, stems: Stems = Stems {}) -> Grammar {
+  var builder = GrammarBuilder()
+  add_words(edit builder, stems)
+  add_rules(edit builder)
+  for (verb, noun) in idioms[..count] {
+    doer = shares("subject", "doer")
+    builder.add_rule(
+      "idiom",
+      "verb phrase",
+      [doer],
+      [
+        part("verb", [doer, has("gloss", "to {verb}")]),
+        part("noun", [has("agreement.case", "accusative"), has("gloss", noun)]),
+      ],
+    )
+  }
+
+  builder.compile()
+}
