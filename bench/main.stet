@@ -43,19 +43,19 @@ fn time<E>(name: Str, rounds: Int, call: fn() -> Int fails E) fails E {
   Console.print("  {name}: {micros.to_fixed(2)} us (size {(F64(total) / F64(rounds)).to_fixed(1)})")
 }
 
-// Each word clashes with the rule at the last of its four features. After the first few rounds, the
-// machine remembers that.
+// Each stem has a plural and a dative, but not both at once, so no one value rules its forms out.
+// After the first few rounds, the machine remembers that they clash.
 fn time_failed_attempts() {
   words = 10_000
-  common = [
-    has("agreement.number", "plural"),
-    has("agreement.gender", "sun"),
-    has("agreement.case", "dative"),
-  ]
   var builder = GrammarBuilder(), machine = Machine(1)
-  builder.add_rule("impossible", "sentence", [], [part("noun", common + [has("meaning", "none")])])
+  needs = [has("number", "plural"), has("case", "dative")]
+  builder.add_rule("impossible", "sentence", [], [part("noun", needs)])
+  builder.add_rule("idiom", "idiom", [], [part("noun", [has("meaning", "0")])])
   for n in 0..words {
-    builder.add_word("n{n}", "noun", common + [has("meaning", "{n}")])
+    for (number, its_case) in [("plural", "nominative"), ("singular", "dative")] {
+      features = [has("number", number), has("case", its_case), has("meaning", "{n}")]
+      builder.add_word("n{n}-{number}", "noun", features)
+    }
   }
 
   grammar = builder.compile()

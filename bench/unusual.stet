@@ -46,7 +46,12 @@ fn main() {
 
   lesson = Topic { ..articles, lesson: language.lesson() }
   topics = [articles, one_noun]
-  for (name, grammar) in [("the course", language.grammar()), ("compared glosses", glossed)] {
+  grammars = [
+    ("the course", language.grammar()),
+    ("idioms", language.with_idioms()),
+    ("compared glosses", glossed),
+  ]
+  for (name, grammar) in grammars {
     for topic in topics {
       time("a worksheet of 1,000 on the {topic.category}, with {name}", 1, _ => {
         machine.worksheet(grammar, "sentence", 1_000, topic).size
@@ -104,13 +109,14 @@ fn dialect(number: Int) -> Grammar {
   builder.compile()
 }
 
-// No two stems of the course are then alike to the rules.
+// Three sentences in eight start by saying a stem twice, so no two stems are alike to the rules.
 fn glosses_in_sight() -> Grammar {
   var builder = GrammarBuilder()
   language.add_words(edit builder, language.Stems {})
   language.add_rules(edit builder)
   for category in ["noun", "adjective", "verb"] {
-    builder.add_rule("echo", "echo", [], List.filled(2, part(category, [shares("gloss", "gloss")])))
+    twice = part(category, [shares("gloss", "gloss")])
+    builder.add_rule("echo", "sentence", [], [twice, twice, part("clause")])
   }
 
   builder.compile()

@@ -3,6 +3,7 @@
 import random { Rng }
 import ./budget { Budget, GaveUp }
 import ./grammar { Grammar }
+import ./index { Shortlist }
 import ./lexicon { Lexicon, shared_lane }
 import ./patience { Patience }
 import ./sentence { Node, Sentence }
@@ -23,6 +24,8 @@ data Goal {
 
 data Choice {
   goal: Goal,
+  // Without a shortlist, it tries all of its category's productions.
+  shortlist: Shortlist?,
   untried: Shuffle,
   // What it took.
   expansion: u32 = 0,
@@ -71,7 +74,7 @@ internal fn Generator.search(
   }
 
   unifier.open(syntax, 0)
-  @open(syntax, root, max_words - syntax.categories[category].shortest, 1, edit rng)
+  @open(grammar, root, max_words - syntax.categories[category].shortest, 1, unifier, edit rng)
 
   loop {
     match @find_match(syntax, lexicon, edit unifier, edit budget) {
@@ -84,7 +87,7 @@ internal fn Generator.search(
 
         next = @follow(syntax, last, taken, state, edit unifier)
         unifier.open(syntax, last + 1)
-        @open(syntax, next, spare_words - taken.extra_words, left, edit rng)
+        @open(grammar, next, spare_words - taken.extra_words, left, unifier, edit rng)
         if known is none and unifier.is_full() { return :out_of_room }
       }
       :exhausted => return :no_phrase
@@ -144,8 +147,14 @@ inline fn Generator.find_match(
     loop {
       // Productions that are known to clash are passed over, but each still counts as a step.
       untried_count = choice.untried.remaining
-      open_lanes = shelf.used_lanes & ~unifier.clashing_lanes(choice.goal.item)
-      drawn = choice.untried.next_in_lanes(shelf.lanes, open_lanes)
+      drawn = if choice.shortlist is some(shortlist) {
+        index = lexicon.vocabulary.menus[Int(category)].index
+        choice.untried.next().map(number => index.position(shortlist, number))
+      } else {
+        open_lanes = shelf.used_lanes & ~unifier.clashing_lanes(choice.goal.item)
+        choice.untried.next_in_lanes(shelf.lanes, open_lanes)
+      }
+
       budget.spend(untried_count - choice.untried.remaining)
       choice.expansion = drawn else break
       expansion = category.expansions[choice.expansion]
@@ -204,12 +213,15 @@ inline fn Generator.follow(
 
 inline fn Generator.open(
   edit self,
-  syntax: Syntax,
+  grammar: Grammar,
   goal: Goal,
   spare_words: Int,
   goals_left: Int,
+  unifier: any Unifier,
   edit rng: Rng,
 ) {
-  count = u32(syntax.categories[goal.category].productions.size)
-  @choices.push(Choice { goal, untried: Shuffle(count, edit rng), spare_words, goals_left })
+  menu = grammar.lexicon.vocabulary.menus[Int(goal.category)]
+  shortlist = menu.index.shortlist(path => unifier.value_at(grammar.syntax, goal.item, path))
+  untried = Shuffle(shortlist?.size else u32(menu.candidates.size), edit rng)
+  @choices.push(Choice { goal, shortlist, untried, spare_words, goals_left })
 }

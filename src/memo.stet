@@ -2,7 +2,7 @@
 // A language has endless sentences, but they're put together from the same few unifications.
 import ./bytecode { Instruction, Interpreter, Program, Solution }
 import ./cache { Cache, key_of }
-import ./cells { Cell }
+import ./cells { Cell, Symbol }
 import ./copier { Copier }
 import ./interner { Interner }
 import ./meaning { Placing, Thing, World }
@@ -260,6 +260,18 @@ pub Memo is Unifier {
 
   inline fn finish_part(edit self, syntax: Syntax, item: Item, finished: Item) -> Item {
     @combine(syntax, item, finished) else panic("a phrase agrees with what it was made for")
+  }
+
+  fn value_at(self, syntax: Syntax, item: Item, path: [Symbol]) -> Symbol? {
+    Program { roots, code } = program(syntax, @states, item)
+    var register = 1
+    for name in path {
+      at = try code.find_where(step => step.group == register and step.name == name)
+      register = if code[at].operand is :same_as(other) { other } else { roots + at }
+    }
+
+    :symbol(value) = code[register - roots].operand else return none
+    value
   }
 
   inline fn clashing_lanes(self, item: Item) -> u64 { @clashes[item - @first_result] }

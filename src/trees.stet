@@ -8,7 +8,8 @@ import ./answers { Answers, find_answers }
 import ./budget { Budget, GaveUp }
 import ./bytecode { Instruction, Program }
 import ./grammar { Grammar }
-import ./menu { Menu }
+import ./index { Shortlist }
+import ./menu { Candidate, Menu }
 import ./patience { Patience }
 import ./sentence { Node }
 import ./shuffle { Shuffle }
@@ -29,6 +30,8 @@ internal data Move {
 
 data Choice {
   turn: Turn,
+  // Without a shortlist, it tries all of its goal's moves.
+  shortlist: Shortlist? = none,
   untried: Shuffle,
   // How many words the sentence can gain, beyond the fewest that its goals need.
   spare_words: Int,
@@ -56,6 +59,8 @@ internal data Target {
   // A program that states the blank's values.
   code: List<Instruction> = [],
   answers: List<Answers> = [],
+  // It has the production of each of those.
+  menu: Menu,
   // The moves toward the blank from each category.
   descents: List<List<Move>> = [],
 }
@@ -96,8 +101,10 @@ internal fn Trees.new(
 
   // A root that can't hold the blank has no moves, so its spare words don't matter.
   fewest = (menus[Int(root)].shortest else 0).saturating_add(detours[Int(root)] else 0)
+  answers = find_answers(grammar, topic)
+  menu = Menu(syntax, 1, answers.map(answer => Candidate { production: answer.production }))
   Trees {
-    target: Frozen.of(Target { code: topic.code, answers: find_answers(grammar, topic), descents }),
+    target: Frozen.of(Target { code: topic.code, answers, menu, descents }),
     vocabulary: topic.vocabulary,
     root,
     root_role: :holds_blank,
@@ -118,7 +125,7 @@ internal fn find_tree(
   syntax = grammar.syntax
   var budget = Budget { max_steps }, patience = Patience()
   var trees = Trees {
-    target: Frozen.of(Target {}),
+    target: Frozen.of(Target { menu: Menu(syntax, none, []) }),
     vocabulary: grammar.lexicon.vocabulary,
     root,
     root_role: :beside_blank,
@@ -226,28 +233,30 @@ fn Trees.open(edit self, syntax: Syntax, spare_words: Int, edit rng: Rng) {
 
   @direct.open(syntax, @choices.size)
   turn = @agenda.take_next()
-  @choices.push(@choice_for(turn, spare_words, edit rng))
+  @choices.push(@choice_for(syntax, turn, spare_words, edit rng))
 }
 
-fn Trees.choice_for(self, turn: Turn, spare_words: Int, edit rng: Rng) -> Choice {
-  count = match turn.goal.role {
-    :holds_blank => @target.descents[Int(turn.goal.category)].size
-    :is_blank => @target.answers.size
-    :beside_blank => @vocabulary.menus[Int(turn.goal.category)].candidates.size
+fn Trees.choice_for(self, syntax: Syntax, turn: Turn, spare_words: Int, edit rng: Rng) -> Choice {
+  goal = turn.goal
+  if goal.role is :holds_blank {
+    count = @target.descents[Int(goal.category)].size
+    return Choice { turn, untried: Shuffle(u32(count), edit rng), spare_words }
   }
 
-  Choice { turn, untried: Shuffle(u32(count), edit rng), spare_words }
+  menu = @menu_of(goal)
+  shortlist = menu.index.shortlist(path => @direct.value_at(syntax, goal.item, path))
+  untried = Shuffle(shortlist?.size else u32(menu.candidates.size), edit rng)
+  Choice { turn, shortlist, untried, spare_words }
+}
+
+inline fn Trees.menu_of(self, goal: Goal) -> read Menu {
+  if goal.role is :is_blank { @target.menu } else { @vocabulary.menus[Int(goal.category)] }
 }
 
 inline fn Trees.move_from(self, goal: Goal, number: u32) -> Move {
-  match goal.role {
-    :holds_blank => @target.descents[Int(goal.category)][number]
-    :is_blank => Move { production: @target.answers[number].production }
-    :beside_blank => {
-      candidate = @vocabulary.menus[Int(goal.category)].candidates[number]
-      Move { production: candidate.production, extra_words: candidate.extra_words }
-    }
-  }
+  if goal.role is :holds_blank { return @target.descents[Int(goal.category)][number] }
+  Candidate { production, extra_words } = @menu_of(goal).candidates[number]
+  Move { production, extra_words }
 }
 
 // Tries moves, and backs out of dead ends, until an attempt succeeds.
@@ -264,9 +273,10 @@ fn Trees.find_move(
 
   while not @choices.is_empty() {
     depth = @choices.size - 1
-    (goal, spare_words) = (@choices[depth].turn.goal, @choices[depth].spare_words)
-    while @choices[depth].untried.next() is some(number) {
+    Choice { turn: Turn { goal, .. }, shortlist, spare_words, .. } = @choices[depth]
+    while @choices[depth].untried.next() is some(drawn) {
       budget.spend()
+      number = shortlist.map(listed => @menu_of(goal).index.position(listed, drawn)) else drawn
       move = @move_from(goal, number)
       if move.extra_words > spare_words { continue }
       agrees = match move.production {
@@ -283,7 +293,7 @@ fn Trees.find_move(
     if not @choices[depth].has_matched { @blame(goal) }
     @agenda.undo(@choices[depth].turn)
     _ = @choices.pop()
-    if depth == 0 or @give_way(depth - 1, edit rng) { continue }
+    if depth == 0 or @give_way(syntax, depth - 1, edit rng) { continue }
     if @choices[depth - 1].untried.remaining > 0 and not patience.bear_dead_end() {
       return :out_of_patience
     }
@@ -304,14 +314,18 @@ fn Trees.blame(edit self, failed: Goal) {
 
 // Replaces a choice that has led to a dead end, if another goal would now go ahead of it. That
 // saves trying all of its other moves when they aren't the cause.
-fn Trees.give_way(edit self, depth: Int, edit rng: Rng) -> Bool {
+fn Trees.give_way(edit self, syntax: Syntax, depth: Int, edit rng: Rng) -> Bool {
+  proved require @has_room(syntax)
+  claim @has_room(syntax)
+
   if replace(edit @choices[depth].is_settled, true) { return false }
   Choice { turn, spare_words, .. } = @choices[depth]
   @agenda.undo(turn)
   next = @agenda.take_next()
   if next.place == turn.place { return false }
 
-  @choices[depth] = Choice { ..@choice_for(next, spare_words, edit rng), is_settled: true }
+  @direct.go_back_to(depth)
+  @choices[depth] = Choice { ..@choice_for(syntax, next, spare_words, edit rng), is_settled: true }
   true
 }
 
@@ -363,7 +377,7 @@ fn Trees.gives_unstated_values(edit self, syntax: Syntax, edit budget: Budget) -
     _ = @unaided.keep_part(syntax, goal.item, production)
   }
 
-  unstated.all(wanted => @unaided.has_value(@blank, wanted.path, wanted.value))
+  unstated.all(wanted => @unaided.value_at(syntax, @blank, wanted.path) == wanted.value)
 }
 
 // A phrase that's still to be put in a derivation.

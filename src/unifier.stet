@@ -48,6 +48,9 @@ internal trait Unifier {
     proved require @has_room(syntax)
     claim @has_room(syntax)
 
+  // The value that the sentence so far gives to an item's next part, as its choice is opened.
+  value_at(self, syntax: Syntax, item: Item, path: [Symbol]) -> Symbol?
+
   // A bit for each lane of productions that's known to clash with an item's next part.
   clashing_lanes(self, item: Item) -> u64
   note_clash(edit self, item: Item, lane: Lane)
@@ -94,16 +97,10 @@ internal fn Direct.try_extra(
   @interpreter.attempt(program, 0, @parts[item])
 }
 
-inline fn Direct.go_back_to(edit self, depth: Int) {
+internal inline fn Direct.go_back_to(edit self, depth: Int) {
   @saved.truncate(depth + 1)
   @interpreter.cells.rewind(@saved[depth].checkpoint)
   @parts.truncate(@saved[depth].part_count)
-}
-
-// Whether the sentence so far gives this value to an item's next part.
-internal fn Direct.has_value(self, item: Item, path: [Symbol], value: Symbol) -> Bool {
-  cells = @interpreter.cells
-  cells.find(@parts[item], path) is some(cell) and cells.content(cell) == :symbol(value)
 }
 
 // The two unifiers give the same answers, so only this can tell a test which one gave them.
@@ -152,6 +149,12 @@ pub Direct is Unifier {
     first = Item(@parts.size)
     for root in 1..=production.parts.size { @parts.push(@interpreter.register(root)) }
     first
+  }
+
+  fn value_at(self, _syntax: Syntax, item: Item, path: [Symbol]) -> Symbol? {
+    cells = @interpreter.cells
+    some(:symbol(value)) = cells.content(try cells.find(@parts[item], path)) else return none
+    value
   }
 
   fn finish_part(edit self, _syntax: Syntax, item: Item, _finished: Item) -> Item { item + 1 }

@@ -2,8 +2,8 @@
 // and the budget lasts.
 import random { Rng }
 import ../budget { Budget, GaveUp }
-import ../bytecode { Interpreter }
-import ../cells { Cell }
+import ../bytecode { Interpreter, Program }
+import ../cells { Cell, Symbol }
 import ./grammar { CategoryId, ProductionId, Tables }
 import ./shuffle { Shuffle }
 
@@ -92,7 +92,7 @@ fn Generator.make(
   @interpreter.make_room(tables.largest_program)
   checkpoint = @interpreter.cells.checkpoint()
 
-  candidates = category.productions
+  candidates = @candidates(tables, goal)
   var untried = candidates.size
   for at in Shuffle(u32(candidates.size), edit rng) {
     untried -= 1
@@ -121,6 +121,40 @@ fn Generator.make(
   }
 
   :exhausted
+}
+
+// In a large category, it leaves out the words that have the wrong value at one path, which most of
+// them have. It takes the path that leaves the fewest.
+fn Generator.candidates(self, tables: Tables, goal: Goal) -> List<ProductionId> {
+  all = tables.categories[goal.category].productions
+  if all.size <= 64 { return all }
+
+  values = Map.of(all, id => (id, values_of(tables.productions[id].program())))
+  paths = Set.of(all.flat_map(id => values[id].keys())).keys()
+  in_order = paths.sorted_by(path => path.map(name => tables.symbols.text(name)).join("."))
+  cells = @interpreter.cells
+  lists = in_order.filter_map(path => {
+    some(:symbol(needed)) = cells.content(try cells.find(goal.cell, path)) else return none
+    silent = all.filter(id => not values[id].has(path))
+    if 2 * silent.size > all.size { return none }
+    all.filter(id => values[id].get(path) == needed) + silent
+  })
+
+  lists.min_by(list => list.size) else all
+}
+
+fn values_of(word: Program) -> Map<List<Symbol>, Symbol> {
+  var values = Map<List<Symbol>, Symbol>()
+  if word.roots > 1 { return values }
+  for at, instruction in word.code {
+    values[word.path(1 + at)] = match instruction.operand {
+      :anything => continue
+      :symbol(value) => value
+      :same_as(other) => values.get(word.path(other)) else continue
+    }
+  }
+
+  values
 }
 
 fn Generator.next_place(self, goals: [Goal]) -> Int {
