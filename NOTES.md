@@ -66,5 +66,7 @@ None.
 - If a lesson has several unknown lemmas, the error names the first. A refused word's lemma is
   unknown.
 - All that's done to find one exercise of a worksheet shares one limit on steps, including the parses
-  that show that it has a wrong choice. Its choices are then drawn as a single exercise's are.
+  that show that it has a wrong choice. Its choices are then drawn as a single exercise's are. To
+  show that nothing is left, the limit starts again each time that the search passes a sentence that
+  the worksheet has, up to once for each word on the worksheet.
 - A feature may contain itself, through tags.

@@ -16,7 +16,7 @@ import ./sentence { Sentence, default_gap }
 import ./shuffle { Shuffle }
 import ./syntax { CategoryId, Syntax }
 import ./topic { CheckedTopic, Topic, TopicError }
-import ./trees { Progress, Trees }
+import ./trees { Progress, Tree, Trees }
 import ./vocabulary { Vocabulary, WordSetId }
 import ./workspace { Tuning, Workspace }
 

@@ -44,17 +44,18 @@ pub fn Machine.worksheet(
   root = find_category(grammar, category)
   checked = topic.check(grammar, find_category(grammar, topic.category))
   if not may_have_wrong_choices(grammar.syntax, grammar.lexicon.mentions, checked) { return [] }
-  var trees = Trees(grammar, root, checked, max_words)
+  trees = Trees(grammar, root, checked, max_words)
   if trees.target.answers.is_empty() { return [] }
 
   @turn_to(grammar)
   var exercises = List<Exercise>(), printed = Printed()
+  var hunts = Hunts { fresh: Hunt { trees }, sweep: Hunt { trees } }
   while exercises.size < count {
     invariant every made in exercises {
       printed.sentences.has(made.sentence.text()) and printed.prompts.has(made.prompt())
     }
 
-    (sentence, position) = @find_blank(grammar, checked, edit trees, edit printed) else break
+    (sentence, position) = @find_blank(grammar, checked, edit hunts, edit printed) else break
     if not sentence.spellings.all(word => checked.vocabulary.has_word(word)) {
       panic("a tree is spelled with the lesson's words")
     }
@@ -79,12 +80,40 @@ spec fn Exercise.keeps_to(self, topic: Topic, grammar: Grammar) -> Bool {
     }
 }
 
+// A search through a topic's trees, which can stop and go on later.
+data Hunt {
+  trees: Trees,
+  has_started: Bool = false,
+  site: Site? = none,
+  // How many more times its steps and its patience start again, as it passes what's already
+  // printed.
+  free_passes: Int = 0,
+}
+
+// The tree that a hunt has come to.
+data Site {
+  tree: Tree,
+  // The ways to take a word set for each place around the blank.
+  ways: Odometer,
+  // The word sets that are still to be tried in the blank, or none if it's done with that way.
+  untried: Shuffle? = none,
+  has_near_miss: Bool = false,
+}
+
+// Starting afresh keeps exercises varied, but is slow to find the last few, or that there are none.
+// So once an exercise has taken a while, that takes turns with one sweep, which lasts for the whole
+// worksheet and only moves on from what has nothing left.
+data Hunts { fresh: Hunt, sweep: Hunt }
+
+// The sweep joins in after one part in this many of an exercise's steps.
+const head_start = 64
+
 // Finds a new sentence, and a blank in it that meets the topic and has a wrong choice.
 fn Machine.find_blank(
   edit self,
   grammar: Grammar,
   topic: CheckedTopic,
-  edit trees: Trees,
+  edit hunts: Hunts,
   edit printed: Printed,
 ) -> (Sentence, Int)? fails GaveUp {
   claim printed.sentences == old printed.sentences and printed.prompts == old printed.prompts
@@ -93,20 +122,30 @@ fn Machine.find_blank(
   }
 
   var budget = Budget { max_steps: @max_steps }, patience = Patience()
+  var is_slow = false, is_sweeping = false
   loop {
-    match @run_search(grammar, topic, edit trees, edit printed, edit patience, edit budget) {
-      :found(blank) => return blank
+    hunts.fresh.has_started = false
+    edit hunt = if is_sweeping { hunts.sweep } else { hunts.fresh }
+    match @go_on(grammar, topic, edit hunt, edit printed, edit patience, edit budget) {
+      :found(blank) => {
+        // The sweep will meet this sentence once for each place that the blank can have.
+        hunts.sweep.free_passes += blank.0.word_count()
+        return blank
+      }
       :exhausted => return none
       :out_of_patience => patience.start_next_run()
     }
+
+    is_slow |= budget.spent >= @max_steps / head_start
+    is_sweeping = is_slow and not is_sweeping
   }
 }
 
-fn Machine.run_search(
+fn Machine.go_on(
   edit self,
   grammar: Grammar,
   topic: CheckedTopic,
-  edit trees: Trees,
+  edit hunt: Hunt,
   edit printed: Printed,
   edit patience: Patience,
   edit budget: Budget,
@@ -116,39 +155,56 @@ fn Machine.run_search(
     printed.lacks(made.text(), made.prompt(position, default_gap))
   }
 
-  syntax = grammar.syntax
-  trees.restart(syntax, edit @rng)
-  loop {
-    tree = match trees.find_next(syntax, edit patience, edit budget, edit @rng) {
-      :found(found) => found
-      :exhausted => return :exhausted
-      :out_of_patience => return :out_of_patience
-    }
+  (syntax, vocabulary) = (grammar.syntax, topic.vocabulary)
+  if not replace(edit hunt.has_started, true) {
+    hunt.trees.restart(syntax, edit @rng)
+    hunt.site = none
+  }
 
-    answers = trees.target.answers[tree.answers]
-    vocabulary = topic.vocabulary
-    var ways = Odometer(tree.others.map(word => vocabulary.shuffle_sets_of(word, edit @rng)))
-    while ways.turn() {
-      budget.spend()
-      sets = List.filled_by(
-        tree.others.size,
-        at => vocabulary.sets_of(tree.others[at])[ways.numbers[at]],
-      )
-      spelled = printed.spell_anew(grammar, vocabulary, tree, answers, sets, edit budget, edit @rng)
-      if spelled is some(sentence) {
-        match @look_for_wrong_choice(sentence, tree.position, topic, edit patience, edit budget) {
-          :found => return :found((sentence, tree.position))
-          :all_fit => {}
-          :no_near_miss => break
-          :out_of_patience => return :out_of_patience
-        }
+  loop {
+    edit site = hunt.site else {
+      tree = match hunt.trees.find_next(syntax, edit patience, edit budget, edit @rng) {
+        :found(found) => found
+        :exhausted => return :exhausted
+        :out_of_patience => return :out_of_patience
       }
 
-      if not patience.bear_dead_end() { return :out_of_patience }
+      ways = Odometer(tree.others.map(word => vocabulary.shuffle_sets_of(word, edit @rng)))
+      hunt.site = Site { tree, ways }
+      continue
+    }
+
+    if site.untried is none and not site.ways.turn() {
+      hunt.site = none
+      continue
+    }
+
+    budget.spend()
+    answers = hunt.trees.target.answers[site.tree.answers]
+    sets = site.sets(vocabulary)
+    spelled =
+      printed.spell_anew(grammar, vocabulary, site.tree, answers, sets, edit budget, edit @rng)
+    if spelled is some(sentence) {
+      match @look_for_wrong_choice(sentence, edit site, topic, edit patience, edit budget) {
+        :found => return :found((sentence, site.tree.position))
+        :all_fit => site.untried = none
+        :no_near_miss => hunt.site = none
+        :out_of_patience => return :out_of_patience
+      }
+    } else {
+      site.untried = none
+      if hunt.free_passes > 0 {
+        hunt.free_passes -= 1
+        (budget.spent, patience) = (0, Patience())
+      }
     }
 
     if not patience.bear_dead_end() { return :out_of_patience }
   }
+}
+
+fn Site.sets(self, vocabulary: Vocabulary) -> List<WordSetId> {
+  List.filled_by(@tree.others.size, at => vocabulary.sets_of(@tree.others[at])[@ways.numbers[at]])
 }
 
 type Prospect =
@@ -159,23 +215,28 @@ type Prospect =
   | no_near_miss
   | out_of_patience
 
-// The parses count toward `budget`, since one search may look at a great many blanks.
+// The parses count toward `budget`, since one search may look at a great many blanks. A wrong
+// choice stays untried, so that the site finds it again for its next spelling.
 fn Machine.look_for_wrong_choice(
   edit self,
   sentence: Sentence,
-  position: Int,
+  edit site: Site,
   topic: CheckedTopic,
   edit patience: Patience,
   edit budget: Budget,
 ) -> Prospect fails GaveUp {
   Grammar { syntax, lexicon } = sentence.grammar
   CheckedTopic { practised, vocabulary, .. } = topic
+  position = site.tree.position
   @workspace.blank.open(sentence, position)
   if not @workspace.blank.may_clash_at(syntax, practised) { return :no_near_miss }
 
   sets = vocabulary.sets_in(@workspace.blank.category)
-  var prospect = Prospect.no_near_miss
-  for at in Shuffle(u32(sets.size), edit @rng) {
+  var untried = site.untried else Shuffle(u32(sets.size), edit @rng), is_patient = true
+  loop {
+    site.untried = untried
+    if not is_patient { return :out_of_patience }
+    at = untried.next() else break
     budget.spend()
     word = vocabulary.word_sets.row(sets[at])[0]
     allowed = vocabulary.readings_of(sentence.grammar, word)
@@ -183,13 +244,13 @@ fn Machine.look_for_wrong_choice(
       continue
     }
 
+    site.has_near_miss = true
     words = sentence.spellings_with(position, word)
     parsed = @workspace.parse(sentence.grammar, sentence.category(), words)
     budget.spend(@workspace.last_parse_steps())
     if parsed is none { return :found }
-    if not patience.bear_dead_end() { return :out_of_patience }
-    prospect = :all_fit
+    is_patient = patience.bear_dead_end()
   }
 
-  prospect
+  if site.has_near_miss { :all_fit } else { :no_near_miss }
 }
