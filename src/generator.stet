@@ -77,6 +77,8 @@ internal fn Generator.search(
   @open(grammar, root, max_words - syntax.categories[category].shortest, 1, unifier, edit rng)
 
   loop {
+    invariant if (old unifier).is_right(syntax) { unifier.is_right(syntax) }
+
     match @find_match(syntax, lexicon, edit unifier, edit budget) {
       :matched(taken, known) => {
         last = @choices.size - 1

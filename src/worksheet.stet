@@ -90,6 +90,8 @@ data Hunt {
   free_passes: Int = 0,
 }
 
+spec fn Hunt.has_room(self, syntax: Syntax) -> Bool { not @has_started or @trees.has_room(syntax) }
+
 // The tree that a hunt has come to.
 data Site {
   tree: Tree,
@@ -116,6 +118,8 @@ fn Machine.find_blank(
   edit hunts: Hunts,
   edit printed: Printed,
 ) -> (Sentence, Int)? fails GaveUp {
+  proved require hunts.sweep.has_room(grammar.syntax)
+  claim hunts.sweep.has_room(grammar.syntax)
   claim printed.sentences == old printed.sentences and printed.prompts == old printed.prompts
   claim if succeeds and result is some((made, position)) {
     printed.lacks(made.text(), made.prompt(position, default_gap))
@@ -150,6 +154,8 @@ fn Machine.go_on(
   edit patience: Patience,
   edit budget: Budget,
 ) -> Progress<(Sentence, Int)> fails GaveUp {
+  proved require hunt.has_room(grammar.syntax)
+  claim hunt.has_room(grammar.syntax)
   claim printed.sentences == old printed.sentences and printed.prompts == old printed.prompts
   claim if succeeds and result is :found((made, position)) {
     printed.lacks(made.text(), made.prompt(position, default_gap))
@@ -162,6 +168,8 @@ fn Machine.go_on(
   }
 
   loop {
+    invariant hunt.trees.has_room(syntax)
+
     edit site = hunt.site else {
       tree = match hunt.trees.find_next(syntax, edit patience, edit budget, edit @rng) {
         :found(found) => found
