@@ -327,6 +327,16 @@ test "glosses that are passed up don't hide that there's no sentence, or add ste
   expect hasty.generate(grammar, "S") fails NoSentence { .. }
 }
 
+test "a gap in a paradigm takes few steps even if a rule names a gloss, so that no stems are alike" {
+  var builder = carried_glosses(2_000, each(Route.all)), machine = Machine(1, max_steps: 1_000)
+  builder.add_rule("idiom", "Q", [], [part("S", [has("who", "stem 7"), has("does", "stem 8")])])
+  grammar = builder.compile()
+  for _ in 0..100 {
+    expect machine.generate(grammar, "S").word(2).ends_with("-sg-future")
+    expect machine.generate(grammar, "Q").text() == "the-sg noun7-sg verb8-sg-future"
+  }
+}
+
 test "a gloss that's passed up still counts where a rule asks for it" {
   route = each(Route.all)
   var builder = carried_glosses(20, route), machine = Machine(1)
@@ -428,12 +438,11 @@ fn with_heads(model: Model, depth: Int) -> Model {
   Model { entries }
 }
 
-test "notes that ride up in a group with features that are compared change no sentence" (
-  seed: u64,
-) {
+test "notes that ride up in a group with features that are compared change nothing" (seed: u64) {
   var rng = random.new(seed)
   (model, _) = samples.either_grammar(edit rng)
   depth = rng.between(1, 5)
   noted = with_notes(model, edit rng)
   expect_same_sentences(with_heads(model, depth), with_heads(noted, depth), seed)
+  expect_same_answers(with_heads(model, depth), with_heads(noted, depth), seed)
 }

@@ -9,7 +9,11 @@ const few_productions = 64
 // A path, and the positions of the productions that state each value there, or state none.
 data Column { path: List<Symbol>, stating: Map<Symbol, List<u32>> = Map(), silent: List<u32> = [] }
 
-internal type Index { columns: List<Column> = [] }
+internal type Index { columns: List<Column> = [], paradigm: Paradigm? = none }
+
+// The paths that have few values, such as tense and number, and the rows of values that productions
+// have there. It shows at once that no stem has a plural future, though many have each.
+data Paradigm { paths: List<List<Symbol>>, forms: Set<List<Symbol?>> }
 
 // The productions that state one value at a column's path, and then those that state none.
 internal data Shortlist { column: u32, value: Symbol, size: u32 }
@@ -22,7 +26,7 @@ internal fn Index.new(syntax: Syntax, productions: [ProductionId]) -> Index {
   columns.retain(column => 2 * column.stating.map((_, own) => own.size).sum() >= productions.size)
   for edit column in columns { column.find_silent(productions.size) }
   columns.sort_by(column => syntax.symbols.join(column.path))
-  Index { columns }
+  Index { paradigm: find_paradigm(columns, productions.size), columns }
 }
 
 // Returns a column for each path that a word has.
@@ -64,6 +68,36 @@ fn Column.find_silent(edit self, count: Size) {
   }
 }
 
+// Returns none unless there are far fewer forms than productions.
+fn find_paradigm(columns: [Column], count: Size) -> Paradigm? {
+  width = columns.count(column => column.has_few_values())
+  var paradigm = Paradigm { paths: [], forms: Set() }
+  var values = List<Symbol?>.filled(count * width, none)
+  for column in columns {
+    if not column.has_few_values() { continue }
+    for value, positions in column.stating {
+      for position in positions { values[position * width + paradigm.paths.size] = value }
+    }
+
+    paradigm.paths.push(column.path)
+  }
+
+  for position in 0..count { paradigm.forms.add(values[position * width..][..width]) }
+  if paradigm.forms.size * few_productions <= count { paradigm } else { none }
+}
+
+fn Column.has_few_values(self) -> Bool { @stating.size <= few_productions }
+
+fn Paradigm.has_form(self, value_at: fn([Symbol]) -> Symbol?) -> Bool {
+  @forms.any(form => {
+    for at, path in @paths {
+      if form[at] is some(own) and value_at(path) is some(needed) and own != needed { return false }
+    }
+
+    true
+  })
+}
+
 // Returns the shortest list that has every production that could agree with the values that are
 // asked for, or none if they all have to be tried.
 internal inline fn Index.shortlist(self, value_at: fn([Symbol]) -> Symbol?) -> Shortlist? {
@@ -75,7 +109,9 @@ internal inline fn Index.shortlist(self, value_at: fn([Symbol]) -> Symbol?) -> S
     best = Shortlist { column: u32(at), value, size }
   }
 
-  best
+  shortlist = try best
+  is_gap = @paradigm is some(paradigm) and not paradigm.has_form(value_at)
+  if is_gap { Shortlist { ..shortlist, size: 0 } } else { shortlist }
 }
 
 // Returns the position of one of a shortlist's productions.

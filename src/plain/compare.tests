@@ -208,6 +208,27 @@ test "so do grammars with over 64 sets of features in a category, or categories"
   compare_languages([compile(entries) else return], seed, rounds: 2)
 }
 
+test "so do grammars whose stems are all different, and all lack some forms" (seed: u64) {
+  var rng = random.new(seed), entries = List<Entry>()
+  for (number, gender) in rng.sample([("x", "x"), ("x", "y"), ("y", "x"), ("y", "y")], 2) {
+    for stem in 0..rng.between(62, 68) {
+      features: List<Feature> = [has("n", number), has("g", gender), has("gloss", "{stem}")]
+      entries.push(Entry { name: "{stem}{number}{gender}", category: "w", features })
+    }
+  }
+
+  for needs in [has("g", "x"), has("g", "y"), has("gloss", "0")] {
+    entries.push(Entry {
+      name: "r",
+      category: "s",
+      features: [],
+      parts: [part("w", [has("n", "x"), needs])],
+    })
+  }
+
+  compare_languages([compile(entries) else panic("it has no mistakes")], seed, rounds: 2)
+}
+
 test "so do grammars whose words have so many readings that the chart is crowded" (seed: u64) {
   var rng = random.new(seed), entries = List<Entry>()
   for at, spelling in samples.spellings {

@@ -124,23 +124,36 @@ fn Generator.make(
 }
 
 // In a large category, it leaves out the words that have the wrong value at one path, which most of
-// them have. It takes the path that leaves the fewest.
+// them have. It takes the path that leaves the fewest. If they have few forms, and none of those
+// will do, it leaves them all out.
 fn Generator.candidates(self, tables: Tables, goal: Goal) -> List<ProductionId> {
   all = tables.categories[goal.category].productions
   if all.size <= 64 { return all }
 
   values = Map.of(all, id => (id, values_of(tables.productions[id].program())))
   paths = Set.of(all.flat_map(id => values[id].keys())).keys()
-  in_order = paths.sorted_by(path => path.map(name => tables.symbols.text(name)).join("."))
-  cells = @interpreter.cells
-  lists = in_order.filter_map(path => {
-    some(:symbol(needed)) = cells.content(try cells.find(goal.cell, path)) else return none
-    silent = all.filter(id => not values[id].has(path))
-    if 2 * silent.size > all.size { return none }
-    all.filter(id => values[id].get(path) == needed) + silent
+  common = paths
+    .filter(path => 2 * all.count(id => values[id].has(path)) >= all.size)
+    .sorted_by(path => path.map(name => tables.symbols.text(name)).join("."))
+  lists = common.filter_map(path => {
+    needed = try @value_at(goal, path)
+    all.filter(id => values[id].get(path) == needed) + all.filter(id => not values[id].has(path))
   })
 
+  inflected = common.filter(path => Set.of(all.filter_map(id => values[id].get(path))).size <= 64)
+  forms = Set.of(all.map(id => inflected.map(path => values[id].get(path))))
+  is_gap = all.all(id => inflected.any(path => {
+    values[id].get(path) is some(own) and @value_at(goal, path) is some(needed) and own != needed
+  }))
+
+  if is_gap and 64 * forms.size <= all.size { return [] }
   lists.min_by(list => list.size) else all
+}
+
+fn Generator.value_at(self, goal: Goal, path: [Symbol]) -> Symbol? {
+  cells = @interpreter.cells
+  some(:symbol(value)) = cells.content(try cells.find(goal.cell, path)) else return none
+  value
 }
 
 fn values_of(word: Program) -> Map<List<Symbol>, Symbol> {
