@@ -287,3 +287,36 @@ test "the same words and rules are refused" (seed: u64) {
     }
   }))
 }
+
+test "so do grammars whose rules reach deep into what they carry" (seed: u64) {
+  var rng = random.new(seed), entries = List<Entry>()
+  categories = ["s", "p", "q", "w"]
+  for number in 0..10 {
+    rank = min(number / 2, 3)
+    size = if rank == 3 { 0 } else { 1 + Int(rng.chance(0.3)) }
+    var features = List.filled(1 + size, List<Feature>())
+    for tag in 0..if size > 0 { rng.between(1, 3) } else { Int(rng.chance(0.1)) } {
+      for root in [0, if rng.chance(0.1) { 0 } else { size - rng.below(max(size, 1)) }] {
+        features[root].push(shares(deep_path(edit rng), "{tag}"))
+      }
+    }
+
+    if rng.chance(if size > 0 { 0.25 } else { 0.6 }) {
+      features[rng.below(1 + size)].push(has(deep_path(edit rng), "{rng.below(2)}"))
+    }
+
+    parts = List.filled_by(size, at => part(categories[rank + 1], features[1 + at]))
+    entries.push(Entry {
+      name: "e{number}",
+      category: categories[rank],
+      features: features[0],
+      parts,
+    })
+  }
+
+  compare_languages([compile(entries) else return], seed, rounds: 5)
+}
+
+fn deep_path(edit rng: Rng) -> Text {
+  List.filled_by([1, 1, 2, 3][rng.below(4)], _ => ["a", "b"][rng.below(2)]).join(".")
+}
