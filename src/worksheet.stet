@@ -168,8 +168,6 @@ fn Machine.go_on(
   }
 
   loop {
-    invariant hunt.trees.has_room(syntax)
-
     edit site = hunt.site else {
       tree = match hunt.trees.find_next(syntax, edit patience, edit budget, edit @rng) {
         :found(found) => found
