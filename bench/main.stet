@@ -1,5 +1,5 @@
 // Times the machine on Velari, with its own few words and with a million more.
-import agreement { Feature, Grammar, GrammarBuilder, Machine, has, part }
+import agreement { Feature, Grammar, GrammarBuilder, Machine, has, part, shares }
 import ../demo/velari
 
 const extra_stems = 55_556  // Each has 18 forms.
@@ -43,19 +43,15 @@ fn time<E>(name: Str, rounds: Int, call: fn() -> Int fails E) fails E {
   Console.print("  {name}: {micros.to_fixed(2)} us (size {(F64(total) / F64(rounds)).to_fixed(1)})")
 }
 
-// Each stem has a plural and a dative, but not both at once, so no one value rules its forms out.
+// The rule ties two features that differ in each word, so there's no value to look words up by.
 // After the first few rounds, the machine remembers that they clash.
 fn time_failed_attempts() {
   words = 10_000
   var builder = GrammarBuilder(), machine = Machine(1)
-  needs = [has("number", "plural"), has("case", "dative")]
+  needs = [shares("meaning", "same"), shares("opposite", "same")]
   builder.add_rule("impossible", "sentence", [], [part("noun", needs)])
-  builder.add_rule("idiom", "idiom", [], [part("noun", [has("meaning", "0")])])
   for n in 0..words {
-    for (number, its_case) in [("plural", "nominative"), ("singular", "dative")] {
-      features = [has("number", number), has("case", its_case), has("meaning", "{n}")]
-      builder.add_word("n{n}-{number}", "noun", features)
-    }
+    builder.add_word("n{n}", "noun", [has("meaning", "{n}"), has("opposite", "not {n}")])
   }
 
   grammar = builder.compile()
