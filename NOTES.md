@@ -1,7 +1,10 @@
 # Notes
 
 ## Open questions
-None.
+- **Is a gloss idle if the word has a tag of its own under the same top name?** It's taken not to be,
+  as README.md says, since the tag could bring it into an agreement. So it tells words apart when
+  they're picked, even where the tag only ties it to another gloss. Rules that just carry it still
+  cost a parse nothing.
 
 ## Rules that must always hold
 1. Every sentence that I'm given satisfies all of its agreement rules.
@@ -52,6 +55,7 @@ None.
 - A group clashes with a rule's plain value even if all that it holds is idle.
 - A parse takes no steps for a phrase that the categories around it rule out. Whether a search gives
   up doesn't depend on what the machine remembers.
+- If `generate` meets more than sixteen dead ends, it starts a second search, with a limit of its own.
 - Outside a worksheet, sentences are drawn independently, so one can come up twice.
 - After the answer's own forms, wrong choices are drawn from sets of words that have the same
   readings, apart from idle features. So a rare kind of mistake is offered about as often as a common

@@ -78,25 +78,19 @@ reading that would take the value, and only something else rules that reading ou
 
 `NoSentence` means that no sentence is short enough, and `NoWrongChoice` that `max_sentences` (100)
 in a row had nothing to ask. A search that runs past the machine's `max_steps` (ten million) fails
-with `GaveUp`, and never guesses. That took about half a second and 180 MB when it was tried, with
-20 words that could be bracketed in any way, and features that recorded the brackets. A parse keeps
-those even if they only hold glosses, so such rules can make `exercise` and `judge` give up too.
+with `GaveUp`, and never guesses. See [What can still give up](#what-can-still-give-up-or-be-slow).
+
+Words that have the same features come up equally often, whatever the order, the repeats or the names
+of their tags, and whether you used paths or groups.
 
 A word's feature is *idle* if no rule mentions it, or if rules only carry it from a part up to its
 phrase, alone or inside a group, and nothing gives it a value or ties it to another part's. A gloss
-usually is, even if rules build a sentence's meaning from it. Idle features are left out when the
-grammar is compiled, so they change neither how likely a sentence is, nor the steps that it takes,
-nor which wrong choices are drawn.
+usually is, even if rules build a sentence's meaning from it. Idle features are left out of words and
+rules when the grammar is compiled, so they change neither how likely a sentence is, nor the steps
+that it takes to make or parse one, nor which wrong choices are drawn.
 A feature isn't left out if a rule ties it, or a group that it's in, to any other feature of a part,
 even one that no word has, or looks for features inside its value. Nor is it if the word has a tag of
 its own under the same top name. Such a feature tells words apart when they're picked.
-
-Two things make generating give up although there are sentences to find:
-- A feature differs for each stem and isn't left out, as when a rule compares glosses, and an early
-  word can lead to a dead end. With 20,000 stems, and a tense that only one number of three had, 5
-  calls of 40 gave up, and the average call took 0.7 s.
-- `max_words` is huge, and the rules tend to grow a sentence without end. That took 4 GB when it was
-  tried, so set it to the longest sentence that you want.
 
 Keep one Machine and reuse it. It gets faster as it learns a grammar, and it remembers the last
 eight. What it remembers changes no answer.
@@ -126,13 +120,32 @@ outside the lesson that makes it fit. `judge` and `wrong_choices` still go by th
 even for a worksheet's sentence, so `judge` may explain a choice by a reading outside the lesson.
 
 Each exercise has `max_steps` to be found in, and if they run out, the whole call fails with `GaveUp`.
-Showing that nothing is left can take trying every tree of rules and sets of features, though not
-every spelling. So if rules are recursive, or read one sentence in a great many ways, a call may give
-up where you'd expect a short or empty worksheet, and a lower `max_words` helps. It's empty at once
-if no word has an idle value that you ask for, or if the practised path is idle. The same goes for a
-lesson that lacks a category that every sentence needs. It goes for one whose words all say the same
-at the practised path too, unless the grammar ties two paths of one word or phrase. Of 3,000 random
-lessons on the course, 10 gave up. Those had no verb or preposition for the topic's case.
+You needn't know how many there are, since going through those that the worksheet already has doesn't
+use the steps up. It's empty at once if no word has an idle value that you ask for, or if the
+practised path is idle. The same goes for a lesson that lacks a category that every sentence needs.
+It goes for one whose words all say the same at the practised path too, unless the grammar ties two
+paths of one word or phrase.
+
+## What can still give up or be slow
+Running out of the default steps takes about a second.
+- **A parse, if a sentence has a great many readings that differ in features that aren't idle.**
+  Exercises, worksheets and `judge` parse too. That happened with 20 words that could be bracketed in
+  any way, whose features recorded the brackets, and it took 190 MB. One rule that asks for part of
+  such a feature is enough, even if your sentences never use it.
+- **A worksheet that should be short or empty, if very many trees add nothing to it.** Showing that
+  nothing is left takes trying every tree of rules and sets of features, though not every spelling.
+  A tree adds nothing if its blank has no wrong choice, or only fails to clash with the topic's values,
+  or if it reads a sentence in yet another way. Recursive rules are the usual cause, and then a lower
+  `max_words` helps. On the course, dative plural articles practising gender give up.
+- **Any search, if many words restrict each other and few combinations agree, or none.** One word that
+  decides the others is no trouble, wherever it stands.
+- **Any search, if `max_words` is huge and the rules tend to grow a sentence without end.** That can
+  take gigabytes, so set it to the longest sentence that you want.
+- **A large category whose stems all differ to the rules,** as they do once a rule names a gloss, is
+  sometimes tried word by word, which takes milliseconds. That's when a blank has few wrong choices, or
+  when the few words that fit can't be looked up by a value, as when a rule ties two of a word's own
+  features, or asks through a group that the word ties to another. It takes longer still if thousands
+  of near misses each have to be parsed, only to find that they fit.
 
 ## How it works
 Each word and rule is compiled to a program, with one instruction for each feature
@@ -143,8 +156,13 @@ way to read the sentence. A worksheet starts from the words that could answer it
 (src/answers.stet), and builds each sentence outward from its blank (src/trees.stet). A
 lesson gives it smaller tables of words to draw from (src/lesson.stet).
 
+In a worksheet's search, a phrase that couldn't be made is moved ahead of the others
+(src/agenda.stet). The generator goes from left to right, and turns to that search after sixteen dead
+ends. Both look a large category's words up by their values (src/index.stet).
+
 Three things keep it from doing the same work twice:
-- Words are tried as one if they differ only in idle features (src/visible.stet).
+- Words are tried as one if they differ only in idle features (src/visible.stet), and so are parsed
+  phrases (src/carried.stet).
 - Each different attempt is run once, and its outcome is remembered (src/memo.stet). Where that
   doesn't pay, the generator uses the scratch marks alone (src/unifier.stet).
 - What a blank needs is found by following its features through the sentence, by steps that are
@@ -153,30 +171,37 @@ Three things keep it from doing the same work twice:
 
 ## Speed
 bench/course.stet makes a day's material for a language of 20,000 stems, 127,000 readings and 30
-rules, whose sentences have about 11 words. It takes about 0.8 s on one core, and 12 MB:
+rules, whose sentences have about 11 words. It takes about 1 s on one core, and 13 MB:
 
 | Part | Time |
 |-|-|
-| Building the grammar | 0.05 s |
-| 200,000 sentences | 0.2 s |
-| 100,000 exercises, each parsed again and with every option judged | 0.55 s |
+| Building the grammar | 0.06 s |
+| 200,000 sentences | 0.25 s |
+| 100,000 exercises, each parsed again and with every option judged | 0.7 s |
 
 bench/main.stet gave these times, for sentences of six or seven words:
 
 | Dictionary | Building it | A sentence | An exercise |
 |-|-|-|-|
-| The demo's 101 readings | | 0.4 µs | 1.7 µs |
-| A million readings | 0.3 s | 0.5 µs | 2.1 µs |
-| A million, with a meaning feature for each stem | 0.5 s | 0.7 µs | 2.5 µs |
+| The demo's 101 readings | | 0.8 µs | 2.5 µs |
+| A million readings | 0.4 s | 1 µs | 3.3 µs |
+| A million, with a meaning feature for each stem | 0.7 s | 1 µs | 3.3 µs |
 
-bench/unusual.stet has the slow cases. A new machine takes 3.5 µs for its first sentence in the
-demo's language, and 10 µs for its first exercise. If a rule compares the course's glosses, no two
-stems are alike, and a sentence takes 30 to 45 µs and an exercise 50 to 60 µs.
+bench/idioms.stet adds ten idioms to the course, each of which names the glosses of a verb and a noun.
+No two stems are then alike, and a sentence takes 10 to 12 µs and an exercise 20 to 25 µs.
+
+bench/unusual.stet has the other slow cases. A new machine takes 5 µs for its first sentence in the
+demo's language, and 12 µs for its first exercise. If three of the course's sentences in eight have
+two words whose glosses a rule compares, a sentence takes 18 µs and an exercise 35 µs.
+
+A sentence whose deciding word comes late takes longer too. With three noun phrases of twenty kinds,
+it took about 50 µs with their verb last, and under 5 µs with it first.
 
 A worksheet of 1,000 exercises on the course takes 10 to 20 ms, even on one noun's gloss. Each call
-reads the dictionary once, which is 1 ms of that. If a rule compares the glosses, it takes from 0.1
-to 2.5 s, since a blank that has few wrong choices then takes a pass over its whole category. With
-a lesson of fifty words, it takes 10 to 15 ms either way.
+reads the dictionary once, which is 1 ms of that. With idioms or compared glosses it took 35 to 85 ms,
+but it can take seconds if its blanks have few wrong choices. With a lesson of fifty words, it takes
+10 to 17 ms either way. The last exercises that a topic has are the slowest to find. Asking for too
+many took 0.6 s when there were 20,736, and 10 to 18 s when there were about 250,000.
 
 ## What's proved
 The proofs cover a single *attempt*, which tries one word or rule, and the steps from there to a
@@ -204,7 +229,8 @@ proofs say nothing of compiling a grammar, or of a call that gives up, panics or
 - An attempt changes no outcome or result that the memo has already kept.
 - When the generator uses the memo, it only takes a word or a rule that agrees with the memo's copy
   of what's asked of it. That the copy is faithful is only tested. This doesn't cover sentences made
-  without the memo, which include a machine's first 32 in a grammar, and all of a worksheet's.
+  without the memo, which include a machine's first 32 in a grammar, those that meet more than
+  sixteen dead ends, and all of a worksheet's.
 
 **Accepting or refusing a word.**
 - `judge` only says that a word fits if one of its readings meets all that the blank was found to
@@ -244,7 +270,7 @@ just when it can't agree with what was run. Counting and naming those clashes is
 name, and no chain of rules can carry it to one that gives it a value or features, or that ties it or
 its group to another feature of a part. That starts from a copy of each rule with its tags merged.
 It's only tested that the copy is faithful, that such a feature never clashes, that every idle
-feature is marked, and that just those are left out.
+feature is marked, and that just those are left out. Leaving them out of rules is only tested.
 
 The compiler ensures that trying a word never alters its dictionary entry, since a grammar's tables
 are frozen.
@@ -264,16 +290,22 @@ On random grammars, these are compared with a slow model that shares none of the
   clash is at its path. A short one has no room for an exercise on any row of words.
 - It goes for a random lesson too, where each word has to be one of the lesson's readings, and a
   spelling often has others.
-- Words break as many agreements without their idle features as with them.
+- Words and rules break as many agreements without their idle features as with them.
 
-Adding idle features to a random grammar has to leave each sentence and each failure of `generate`
-as it was, at any limit. Neither they nor what a machine remembers may change a worksheet. A lesson
-of every lemma has to give the same worksheet as no lesson, unless that gives up and it's empty.
+Adding idle features to a random grammar, and rules that carry them, has to leave each sentence,
+parse, verdict, exercise, worksheet and failure as it was, at any limit. Rewording a word's features
+has to leave each sentence and its options as they were. What a machine remembers may not change a
+worksheet. A lesson of every lemma has to give the same worksheet as no lesson, unless that gives up
+and it's empty.
 
-src/plain has a plain version of the machine, which finds idle features in its own way and remembers
-nothing. It makes no worksheets. On random grammars, the same seed has to give the same sentences,
-options and explanations in both. test/course.sh checks all that the full course prints against what
-the plain version printed.
+On other random grammars, a small limit on steps has to be enough to find a word that decides the
+others, to find one that's named among thousands, and to finish a short worksheet.
+
+src/plain has a plain version of the machine, which finds a word's idle features in its own way, keeps
+each rule whole and remembers nothing. It makes no worksheets. On random grammars, the same seed has
+to give the same sentences, options and explanations in both. It borrows the real one's compiled rules
+only to pick among a parsed sentence's readings. test/course.sh checks all that the full course prints
+against what the plain version printed, and test/idioms.sh checks its speed with idioms.
 
 ## What's checked at run time
 These panic if they're false:

@@ -1,4 +1,5 @@
 # Reviews
+Bugs 1 to 4 below have since been fixed, and so has the last gap of the second review.
 
 ## 2027-01-08, at b73b0f3
 Two bugs, in which a call gives up although it has plenty to return. No sentence, choice or verdict
