@@ -10,12 +10,12 @@ pub const nominative_articles = Topic {
 // Each word is its own lemma.
 pub data Giving { builder: GrammarBuilder = GrammarBuilder(), lemmas: List<Text> = [] }
 
-// It has 510 words, which make 648 sentences.
-pub fn Giving.new(verb_position: Int) -> Giving {
+// With nouns of every kind, it has 510 words, which make 648 sentences.
+pub fn Giving.new(verb_position: Int, missing_kinds: [Int] = []) -> Giving {
   var giving = Giving {}
   for its_case in ["nom", "dat", "acc", "gen"] {
     for gender in ["m", "f", "n"] {
-      for number in ["sg", "pl"] { giving.add_forms(its_case, gender, number) }
+      for number in ["sg", "pl"] { giving.add_forms(its_case, gender, number, missing_kinds) }
     }
   }
 
@@ -40,11 +40,12 @@ pub fn Giving.new(verb_position: Int) -> Giving {
   giving
 }
 
-fn Giving.add_forms(edit self, its_case: Str, gender: Str, number: Str) {
+fn Giving.add_forms(edit self, its_case: Str, gender: Str, number: Str, missing_kinds: [Int]) {
   agr: List<Feature> = [has("agr.case", its_case), has("agr.gen", gender), has("agr.num", number)]
   ending = "{its_case}-{gender}-{number}"
   @add_word("the-{ending}", "article", agr)
   for kind in 0..20 {
+    if missing_kinds.has(kind) { continue }
     @add_word("k{kind}-{ending}", "noun", agr + [has("kind", "k{kind}")])
   }
 }
