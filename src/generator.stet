@@ -33,7 +33,7 @@ data Choice {
   spare_words: Int,
   // How many phrases are still to be made, including this one.
   goals_left: Int,
-}
+} where goals_left >= 1
 
 // A match has no item yet if the unifier has still to keep it.
 type Progress = matched(Expansion, Item?) | exhausted | out_of_patience
@@ -60,6 +60,7 @@ internal fn Generator.search(
   edit rng: Rng,
 ) -> Ending fails GaveUp {
   claim if (old unifier).is_right(grammar.syntax) { unifier.is_right(grammar.syntax) }
+  claim if succeeds and result is :found { @ends_in_word(grammar.syntax) }
 
   Grammar { syntax, lexicon } = grammar
   var budget = Budget { max_steps }
@@ -98,8 +99,16 @@ internal fn Generator.search(
   }
 }
 
+internal spec fn Generator.ends_in_word(self, syntax: Syntax) -> Bool {
+  choice = @choices.last() else return false
+  category = syntax.categories.get(Int(choice.goal.category)) else return false
+  category.expansions.get(choice.expansion)?.missing == 0
+}
+
 // Picks a spelling for each word of the last search's tree.
 internal fn Generator.sentence(self, grammar: Grammar, edit rng: Rng) -> Sentence {
+  proved require @ends_in_word(grammar.syntax)
+
   Grammar { syntax, lexicon } = grammar
 
   // The words' productions are gathered without a branch, which couldn't be foreseen.
@@ -137,6 +146,10 @@ inline fn Generator.find_match(
   // It only takes a word or a rule that agrees with the item that it's for.
   claim if succeeds and (old unifier).is_right(syntax) and result is :matched(taken, _) {
     @choices.last() is some(choice) and unifier.agrees(syntax, choice.goal.item, taken.production)
+  }
+
+  claim if succeeds and result is :matched(taken, _) and taken.missing == 0 {
+    @ends_in_word(syntax)
   }
 
   claim never allocates

@@ -342,6 +342,34 @@ pub fn with_mixed_lemmas(take model: Model, edit rng: Rng) -> (Model, Grammar) {
   (model, compile(model))
 }
 
+// Gives some categories a word of their own, and some a rule that sends a search into many dead
+// ends. Just one pair of words meets that rule, or none does.
+pub fn with_dead_ends(take model: Model, edit rng: Rng) -> (Model, Grammar) {
+  parts = ["key", "lock"].map(category => part(category, [shares("cut", "cut")]))
+  for category in categories_of(model) {
+    if rng.chance(0.6) {
+      name = spellings[rng.below(spellings.size)]
+      model.entries.push(Entry { name, category, features: inflection(edit rng) })
+    }
+
+    if rng.chance(0.6) {
+      model.entries.push(Entry { name: "unlock {category}", category, features: [], parts })
+    }
+  }
+
+  for cut in 0..30 {
+    model.entries.push(Entry { name: "key{cut}", category: "key", features: [has("cut", "{cut}")] })
+  }
+
+  features: List<Feature> = [has("cut", pick(edit rng, ["0", "none"]))]
+  model.entries.push(Entry { name: "lock", category: "lock", features })
+  (model, compile(model))
+}
+
+pub fn categories_of(model: Model) -> List<Text> {
+  Set.of(model.entries.map(entry => entry.category)).keys()
+}
+
 // Returns features that say just what a word's do, in other words.
 pub fn reworded(features: [Feature], edit rng: Rng) -> List<Feature> {
   var said = flatten(features)

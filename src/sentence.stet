@@ -16,12 +16,16 @@ pub type Sentence {
   internal readonly derivation: List<Node>,
   internal readonly spellings: List<SpellingId>,
 }
+  // A learner is never shown a sentence with no words.
+  claim not @spellings.is_empty()
 
 internal fn Sentence.new(
   take grammar: Grammar,
   take derivation: List<Node>,
   take spellings: List<SpellingId>,
 ) -> Sentence {
+  proved require not spellings.is_empty()
+
   Sentence { grammar, derivation, spellings }
 }
 

@@ -167,6 +167,12 @@ test "so do grammars in which only some words insist" (seed: u64) {
   compare_languages([compile(model.entries) else panic("it has compiled once")], seed, rounds: 3)
 }
 
+test "so do grammars with sentences of one word, and many dead ends" (seed: u64) {
+  var rng = random.new(seed)
+  (model, _) = samples.with_dead_ends(samples.any_grammar(edit rng).0, edit rng)
+  compare_languages([compile(model.entries) else panic("it has compiled once")], seed, rounds: 5)
+}
+
 test "so do grammars with many words of each kind" (seed: u64) {
   var rng = random.new(seed), entries = List<Entry>()
   has_glosses = rng.chance(0.7)
