@@ -45,12 +45,15 @@ data Choice {
 
 internal data Tree {
   derivation: List<Node> = [],
-  // The position of its blank, and the place in `answers` of the words that go there.
+  // The productions of all of its words, from left to right.
+  words: List<ProductionId> = [],
+  // If it has a blank, its position, and the place in `answers` of the words that go there.
   position: Int = 0,
   answers: Int,
-  // The productions of its other words, from left to right. Without a blank, that's all of them.
-  others: List<ProductionId> = [],
 }
+
+// Returns one of the words around the blank, counting from 0.
+internal fn Tree.other(self, at: Int) -> ProductionId { @words[at + Int(at >= @position)] }
 
 internal type Progress<T> = found(T) | exhausted | out_of_patience
 
@@ -75,8 +78,8 @@ internal type Trees {
   agenda: Agenda,
   // How many goals have had no move that agreed.
   failures: Int = 0,
-  // The blank's item, and the answers that it took.
-  blank: Item = 0,
+  // The blank's item, if there's a blank yet, and the answers that it took.
+  blank: Item? = none,
   taken_answers: Int = 0,
   // The sentence so far, with the topic's values put on its blank.
   direct: Direct,
@@ -122,6 +125,8 @@ internal fn find_tree(
   max_steps: Size,
   edit rng: Rng,
 ) -> Tree? fails GaveUp {
+  claim if succeeds and result is some(tree) { not tree.words.is_empty() }
+
   syntax = grammar.syntax
   var budget = Budget { max_steps }, patience = Patience()
   var trees = Trees {
@@ -361,7 +366,7 @@ fn Trees.follow(edit self, syntax: Syntax, move: Move) {
 // So far it's only known that the topic's values don't clash with the tree.
 fn Trees.gives_unstated_values(edit self, syntax: Syntax, edit budget: Budget) -> Bool
     fails GaveUp {
-  if @root_role is not :holds_blank { return true }
+  blank = @blank else return true
   unstated = @target.answers[@taken_answers].unstated
   if unstated.is_empty() { return true }
 
@@ -377,7 +382,7 @@ fn Trees.gives_unstated_values(edit self, syntax: Syntax, edit budget: Budget) -
     _ = @unaided.keep_part(syntax, goal.item, production)
   }
 
-  unstated.all(wanted => @unaided.value_at(syntax, @blank, wanted.path) == wanted.value)
+  unstated.all(wanted => @unaided.value_at(syntax, blank, wanted.path) == wanted.value)
 }
 
 // A phrase that's still to be put in a derivation.
@@ -389,7 +394,7 @@ fn Trees.tree(self, syntax: Syntax) -> Tree {
   var depths = List.filled(@choices.size, 0)
   for depth, choice in @choices { depths[choice.turn.goal.item] = depth }
 
-  var tree = Tree { answers: @taken_answers }, position: u32 = 0
+  var tree = Tree { answers: @taken_answers }
   var branches: List<Branch> = [Branch { item: @choices[0].turn.goal.item, parent: 0, root: 0 }]
   while branches.pop() is some(Branch { item, parent, root }) {
     choice = @choices[depths[item]]
@@ -402,10 +407,10 @@ fn Trees.tree(self, syntax: Syntax) -> Tree {
       })
     }
 
-    tree.derivation.push(Node { production, parent, root, position })
+    tree.derivation.push(Node { production, parent, root, position: u32(tree.words.size) })
     if not production.parts.is_empty() { continue }
-    if item == @blank { tree.position = position } else { tree.others.push(production) }
-    position += 1
+    if item == @blank { tree.position = tree.words.size }
+    tree.words.push(production)
   }
 
   tree

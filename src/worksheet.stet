@@ -175,7 +175,10 @@ fn Machine.go_on(
         :out_of_patience => return :out_of_patience
       }
 
-      ways = Odometer(tree.others.map(word => vocabulary.shuffle_sets_of(word, edit @rng)))
+      ways = Odometer(List.filled_by(tree.words.size - 1, at => {
+        vocabulary.shuffle_sets_of(tree.other(at), edit @rng)
+      }))
+
       hunt.site = Site { tree, ways }
       continue
     }
@@ -210,7 +213,7 @@ fn Machine.go_on(
 }
 
 fn Site.sets(self, vocabulary: Vocabulary) -> List<WordSetId> {
-  List.filled_by(@tree.others.size, at => vocabulary.sets_of(@tree.others[at])[@ways.numbers[at]])
+  List.filled_by(@ways.numbers.size, at => vocabulary.sets_of(@tree.other(at))[@ways.numbers[at]])
 }
 
 type Prospect =

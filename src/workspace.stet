@@ -161,7 +161,7 @@ internal fn Workspace.generate(
   // With the same numbers it starts on the same rules, so easier ones don't crowd those out.
   rng = before
   tree = try find_tree(grammar, category, max_words, @max_steps, edit rng)
-  var words = tree.others.map(word => u32(word))
+  var words = tree.words.map(word => u32(word))
   grammar.lexicon.spell(edit words, edit rng)
   Sentence(grammar, tree.derivation, words)
 }
