@@ -17,7 +17,8 @@ data Language {
   real: Grammar,
   plain: plain_grammar.Grammar,
   // The plain one with the real one's rules, which carry nothing idle. It only decides which of a
-  // sentence's readings is found first, since that depends on which phrases are twins.
+  // sentence's readings is found first, and whether the steps run out, since those depend on which
+  // phrases are twins.
   trimmed: plain_grammar.Grammar,
   spellings: List<Text>,
 }
@@ -40,9 +41,11 @@ fn compile(entries: [Entry]) -> Language? {
   refused = refusal(() => { _ = plain.compile() })
   expect refusal(() => { _ = real.compile() }) == refused
   if refused is not none { return none }
-  (ours, theirs) = (real.compile(), plain.compile())
+  ours = real.compile()
+  var theirs = plain.compile()
   rules = ours.syntax.productions.filter(production => not production.parts.is_empty())
   trimmed = theirs.with_rules(rules.map(rule => rule.code))
+  theirs.trimmed = trimmed.tables
   Language { real: ours, plain: theirs, trimmed, spellings: spellings.keys() }
 }
 
@@ -168,6 +171,14 @@ test "so do grammars in which only some words insist" (seed: u64) {
 }
 
 test "so do grammars with sentences of one word, and many dead ends" (seed: u64) {
+  compare_dead_ends(seed)
+}
+
+test "so does one whose trimmed rules take more steps than its written ones" {
+  compare_dead_ends(6_830_879_353_001_244)
+}
+
+fn compare_dead_ends(seed: u64) {
   var rng = random.new(seed)
   (model, _) = samples.with_dead_ends(samples.any_grammar(edit rng).0, edit rng)
   compare_languages([compile(model.entries) else panic("it has compiled once")], seed, rounds: 5)

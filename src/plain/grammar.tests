@@ -68,7 +68,12 @@ internal fn Tables.forms_of(self, spelling: SpellingId) -> List<SpellingId> {
 }
 
 // A compiled grammar. Nothing can change it, and a copy shares the original's tables.
-pub type Grammar { internal readonly tables: Frozen<Tables> }
+pub type Grammar {
+  internal readonly tables: Frozen<Tables>,
+  // The same with the real machine's rules. Those may take more steps to parse with, since they
+  // keep a feature to mark a group that has nothing else left in it.
+  internal trimmed: Frozen<Tables>? = none,
+}
 
 // Returns the same grammar with other code for each of its rules.
 internal fn Grammar.with_rules(self, codes: [List<Instruction>]) -> Grammar {

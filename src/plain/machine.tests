@@ -7,7 +7,7 @@ import ./chart { Chart }
 import ../clash { Clash, Verdict }
 import ../machine { NoSentence, NoWrongChoice, Positive, UnknownCategory, WrongChoice }
 import ./generator { find_derivation }
-import ./grammar { CategoryId, Grammar, SpellingId, WordSetId }
+import ./grammar { CategoryId, Grammar, SpellingId, Tables, WordSetId }
 import ./sentence { Sentence }
 import ./shuffle { Shuffle }
 
@@ -81,8 +81,16 @@ pub fn Machine.judge(edit self, sentence: Sentence, position: Int, word: Str) ->
 // A word that clashes with the sentence as it was made may still fit, if it or its neighbors are
 // read another way. Only a full parse can rule that out.
 fn Machine.is_sentence(edit self, like: Sentence, words: [SpellingId]) -> Bool fails GaveUp {
-  tables = like.grammar.tables
+  Grammar { tables, trimmed } = like.grammar
   root = tables.productions[like.derivation[0]].category
+  answer = @is_phrase(tables, root, words)
+  trimmed_answer = @is_phrase(trimmed else return answer, root, words)
+  expect trimmed_answer == answer
+  answer
+}
+
+fn Machine.is_phrase(edit self, tables: Tables, root: CategoryId, words: [SpellingId]) -> Bool
+    fails GaveUp {
   var budget = Budget { max_steps: @max_steps }
   @chart.parse(tables, root, words, edit @interpreter, edit budget) is not none
 }
