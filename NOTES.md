@@ -1,10 +1,7 @@
 # Notes
 
 ## Open questions
-- **Is a gloss idle if the word has a tag of its own under the same top name?** It's taken not to be,
-  as README.md says, since the tag could bring it into an agreement. So it tells words apart when
-  they're picked, even where the tag only ties it to another gloss. Rules that just carry it still
-  cost a parse nothing.
+None.
 
 ## Rules that must always hold
 1. Every sentence that I'm given satisfies all of its agreement rules.
@@ -24,6 +21,9 @@
 11. Every rule that holds for a single exercise holds on a worksheet.
 12. Every word on my worksheet, in a sentence or among the options, is from my lesson.
 13. Words that have the same features come up equally often, however I wrote those features.
+14. Every sentence that I'm given has at least one word, has no more than I allowed, and is a good
+    sentence of the category that I asked for. That's so for any category, however many dead ends
+    the search meets.
 
 ## Other rules that a user would notice
 - One agreement is one value that several features have to share, such as the number of a subject

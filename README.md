@@ -61,7 +61,7 @@ can make up, and rules of one part that lead in a circle.
 |-|-|
 | `machine.exercise(grammar, category)` | A sentence with a blank, up to `max_choices` (3) wrong choices, and the shuffled options. |
 | `machine.worksheet(grammar, category, count, topic)` | A list of such exercises on one topic, with no repeats. See [Worksheets](#worksheets). |
-| `machine.generate(grammar, category)` | A random sentence of up to `max_words` (12). |
+| `machine.generate(grammar, category)` | A random sentence of one word to `max_words` (12). Any category will do, and each of its own words is a sentence. |
 | `machine.parse(grammar, category, text)` | The sentence that you wrote or stored, or none if it isn't one. |
 | `machine.wrong_choices(sentence, position)` | Wrong words for one place, each with its clash. Other forms of the right word come first. |
 | `machine.judge(sentence, position, word)` | `:fits`, `:clashes(list)`, `:wrong_category(name)` or `:unknown_word`. |
@@ -205,9 +205,13 @@ many took 0.6 s when there were 20,736, and 10 to 18 s when there were about 250
 
 ## What's proved
 The proofs cover a single *attempt*, which tries one word or rule, and the steps from there to a
-verdict. None covers a whole search, to generate or to parse. So two main rules are only tested: a
-sentence satisfies all of its rules, and no reading of a wrong choice fits. Unless it's stated, the
-proofs say nothing of compiling a grammar, or of a call that gives up, panics or never ends.
+verdict. None shows that a whole search is right, to generate or to parse. So two main rules are only
+tested: a sentence satisfies all of its rules, and no reading of a wrong choice fits. Unless it's
+stated, the proofs say nothing of compiling a grammar, or of a call that gives up, panics or never ends.
+
+**Sentences.** Every sentence has at least one word, whether it's generated, parsed or on a worksheet.
+It's only tested that it has all of its words, no more than `max_words`, and the category that you
+asked for.
 
 **Unifying.** src/meaning.stet says what it means for features to agree, without any algorithm.
 - An attempt succeeds just when the word or rule can agree with all that the cells already say,
@@ -280,6 +284,9 @@ On random grammars, these are compared with a slow model that shares none of the
 (src/model.tests):
 - Every generated sentence satisfies all of its agreement rules, and one is found if one exists.
   That's tried before and after a machine turns to its memo, and while the memo keeps filling up.
+- A sentence of any category has all of its words and no more than `max_words`, and one of a single
+  word is judged like any other. That's tried where categories have words of their own, beside rules
+  that lead to many dead ends.
 - A word fits just when some reading of the sentence does.
 - The wrong choices are just the words that don't fit and that break one agreement.
 - Both sides of a clash were really stated, have to be equal, and differ. Each broken agreement has
@@ -304,8 +311,9 @@ others, to find one that's named among thousands, and to finish a short workshee
 src/plain has a plain version of the machine, which finds a word's idle features in its own way, keeps
 each rule whole and remembers nothing. It makes no worksheets. On random grammars, the same seed has
 to give the same sentences, options and explanations in both. It borrows the real one's compiled rules
-only to pick among a parsed sentence's readings. test/course.sh checks all that the full course prints
-against what the plain version printed, and test/idioms.sh checks its speed with idioms.
+only to pick among a parsed sentence's readings, and to see whether their steps run out.
+test/course.sh checks all that the full course prints against what the plain version printed, and
+test/idioms.sh checks its speed with idioms.
 
 ## What's checked at run time
 These panic if they're false:
