@@ -39,6 +39,18 @@ test "a word fits if it makes a sentence by another rule" {
   expect machine.judge(sentence, 0, "gone") == :fits
 }
 
+test "a word of another category that doesn't fit is only told that, though a rule takes its like" {
+  var builder = samples.dogs(), machine = Machine(1)
+  builder.add_word("he", "Pro", [has("case", "nom")])
+  builder.add_word("him", "Pro", [has("case", "acc")])
+  parts = [part("Pro", [has("case", "nom")]), part("V", [has("agr.num", "sg")])]
+  builder.add_rule("pronoun clause", "S", [], parts)
+  sentence = machine.parse(builder.compile(), "S", "dog runs") else panic("both are singular")
+  expect machine.judge(sentence, 0, "he") == :fits
+  expect machine.judge(sentence, 0, "him").text() == `it isn't of the category "N"`
+  expect machine.wrong_choices(sentence, 0).map(choice => choice.word) == ["dogs"]
+}
+
 test "a word can make its neighbors clash with each other, or a value clash with a group" {
   var builder = GrammarBuilder()
   builder.add_word("one", "noun", [has("number", "singular")])

@@ -222,6 +222,20 @@ test "a spelling comes up no more often for having many glosses" {
   expect 900 <= times_in_2000(builder.compile(), "dog") <= 1_100
 }
 
+// Its sentences are "odd", whose gloss is y, and 99 words whose gloss is x.
+fn odd_gloss_out(path: Str, tags: [Feature] = []) -> Grammar {
+  var builder = GrammarBuilder()
+  for n in 0..99 { builder.add_word("w{n}", "S", [has(path, "x")] + tags) }
+  builder.add_word("odd", "S", [has(path, "y")] + tags)
+  builder.compile()
+}
+
+test "a gloss only sets a word apart if the word has a tag under the same top name" {
+  expect 5 <= times_in_2000(odd_gloss_out("gloss"), "odd") <= 50
+  tags = [shares("gloss.a", "t"), shares("gloss.b", "t")]
+  expect 900 <= times_in_2000(odd_gloss_out("gloss.a", tags), "odd") <= 1_100
+}
+
 // Gives most words a note that no rule mentions, and some of them more readings with other notes.
 fn with_notes(model: Model, edit rng: Rng) -> Model {
   var entries = List<Entry>()

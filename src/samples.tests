@@ -440,6 +440,12 @@ pub fn print_worksheet(edit machine: Machine, grammar: Grammar, topic: Topic) ->
   exercises.map(exercise => "{exercise.prompt()} {exercise.options} {exercise.wrong_choices}")
 }
 
+// Prints a call's failure, or returns none if it succeeds.
+pub fn refusal<E: Shown>(call: fn() fails E) -> Text? {
+  call() catch error { return "{error}" }
+  none
+}
+
 pub fn checked(topic: Topic, grammar: Grammar) -> CheckedTopic {
   category = grammar.syntax.category_names.find(topic.category) else panic("the sample has it")
   topic.check(grammar, CategoryId(category))
@@ -578,6 +584,18 @@ pub fn sheep() -> Grammar {
   parts = ["article", "noun", "verb"].map(category => part(category, [shares("num", "num")]))
   builder.add_rule("clause", "S", [], parts)
   builder.compile()
+}
+
+// The smallest scrap, whose only sentences are "dog runs" and "dogs run".
+pub fn dogs(plural_noun_path: Str = "agr.num") -> GrammarBuilder {
+  var builder = GrammarBuilder()
+  builder.add_word("dog", "N", [has("agr.num", "sg")])
+  builder.add_word("dogs", "N", [has(plural_noun_path, "pl")])
+  builder.add_word("runs", "V", [has("agr.num", "sg")])
+  builder.add_word("run", "V", [has("agr.num", "pl")])
+  agrees = shares("agr.num", "num")
+  builder.add_rule("clause", "S", [], [part("N", [agrees]), part("V", [agrees])])
+  builder
 }
 
 // A scrap of German, whose nouns have a gloss and state no case.

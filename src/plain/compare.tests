@@ -6,7 +6,7 @@ import ../../agreement {
   Feature, GaveUp, Grammar, GrammarBuilder, Machine, Sentence, Verdict, has, part, shares,
 }
 import ../model { Entry }
-import ../samples
+import ../samples { refusal }
 import ../workspace { Tuning }
 import ./grammar as plain_grammar
 import ./machine as plain_machine
@@ -47,11 +47,6 @@ fn compile(entries: [Entry]) -> Language? {
   trimmed = theirs.with_rules(rules.map(rule => rule.code))
   theirs.trimmed = trimmed.tables
   Language { real: ours, plain: theirs, trimmed, spellings: spellings.keys() }
-}
-
-fn refusal<E: Shown>(call: fn() fails E) -> Text? {
-  call() catch error { return "{error}" }
-  none
 }
 
 data Machines { real: Machine, plain: plain_machine.Machine }
