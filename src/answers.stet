@@ -81,9 +81,7 @@ internal fn may_have_wrong_choices(
   mentions: Mentions,
   topic: CheckedTopic,
 ) -> Bool {
-  words = syntax.categories[topic.category].productions.filter(
-    id => id.parts.is_empty() and not id.code.is_empty()
-  )
+  words = syntax.categories[topic.category].words.filter(id => not id.code.is_empty())
   may_differ = if topic.vocabulary.lesson is none {
     words.any(word => not features_under(word.program(), topic.practised).is_empty())
   } else {
@@ -100,7 +98,7 @@ internal fn may_have_wrong_choices(
 
 // A lesson's words often all say the same at the practised path, as when its nouns have one gender.
 fn has_contrast(syntax: Syntax, topic: CheckedTopic) -> Bool {
-  words = syntax.categories[topic.category].productions.filter(
+  words = syntax.categories[topic.category].words.filter(
     id => not topic.vocabulary.sets_of(id).is_empty()
   )
   first = words.first() else return false

@@ -4,11 +4,11 @@ import random { Rng }
 import ./budget { Budget, GaveUp }
 import ./grammar { Grammar }
 import ./index { Shortlist }
-import ./lexicon { Lexicon, shared_lane }
+import ./menu { Candidate, Menu, shared_lane }
 import ./patience { Patience }
 import ./sentence { Node, Sentence }
 import ./shuffle { Lane, Shuffle }
-import ./syntax { CategoryId, Expansion, Stage, StageId, Syntax }
+import ./syntax { CategoryId, Stage, StageId, Syntax }
 import ./unifier { Item, Unifier }
 
 // An item whose next part is to be made.
@@ -24,11 +24,11 @@ data Goal {
 
 data Choice {
   goal: Goal,
-  // Without a shortlist, it tries all of its category's productions.
+  // Without a shortlist, it tries all of its category's menu.
   shortlist: Shortlist?,
   untried: Shuffle,
-  // What it took.
-  expansion: u32 = 0,
+  // The position in the menu of what it took.
+  taken: u32 = 0,
   // How many words the sentence can gain, beyond the fewest that its goals need.
   spare_words: Int,
   // How many phrases are still to be made, including this one.
@@ -36,7 +36,7 @@ data Choice {
 } where goals_left >= 1
 
 // A match has no item yet if the unifier has still to keep it.
-type Progress = matched(Expansion, Item?) | exhausted | out_of_patience
+type Progress = matched(Candidate, Item?) | exhausted | out_of_patience
 
 internal type Ending = found | no_phrase | out_of_room | out_of_patience
 
@@ -60,9 +60,9 @@ internal fn Generator.search(
   edit rng: Rng,
 ) -> Ending fails GaveUp {
   claim if (old unifier).is_right(grammar.syntax) { unifier.is_right(grammar.syntax) }
-  claim if succeeds and result is :found { @ends_in_word(grammar.syntax) }
+  claim if succeeds and result is :found { @ends_in_word(grammar.lexicon.vocabulary.menus) }
 
-  Grammar { syntax, lexicon } = grammar
+  (syntax, menus) = (grammar.syntax, grammar.lexicon.vocabulary.menus[..])
   var budget = Budget { max_steps }
   @patience = Patience()
   @choices.clear()
@@ -75,12 +75,12 @@ internal fn Generator.search(
   }
 
   unifier.open(syntax, 0)
-  @open(grammar, root, max_words - syntax.categories[category].shortest, 1, unifier, edit rng)
+  @open(syntax, menus, root, menus[Int(category)].spare_words(max_words), 1, unifier, edit rng)
 
   loop {
     invariant if (old unifier).is_right(syntax) { unifier.is_right(syntax) }
 
-    match @find_match(syntax, lexicon, edit unifier, edit budget) {
+    match @find_match(syntax, menus, edit unifier, edit budget) {
       :matched(taken, known) => {
         last = @choices.size - 1
         Choice { goal, spare_words, goals_left, .. } = @choices[last]
@@ -90,7 +90,7 @@ internal fn Generator.search(
 
         next = @follow(syntax, last, taken, state, edit unifier)
         unifier.open(syntax, last + 1)
-        @open(grammar, next, spare_words - taken.extra_words, left, unifier, edit rng)
+        @open(syntax, menus, next, spare_words - taken.extra_words, left, unifier, edit rng)
         if known is none and unifier.is_full() { return :out_of_room }
       }
       :exhausted => return :no_phrase
@@ -99,23 +99,23 @@ internal fn Generator.search(
   }
 }
 
-internal spec fn Generator.ends_in_word(self, syntax: Syntax) -> Bool {
+internal spec fn Generator.ends_in_word(self, menus: [Menu]) -> Bool {
   choice = @choices.last() else return false
-  category = syntax.categories.get(Int(choice.goal.category)) else return false
-  category.expansions.get(choice.expansion)?.missing == 0
+  menu = menus.get(Int(choice.goal.category)) else return false
+  menu.candidates.get(choice.taken)?.missing == 0
 }
 
 // Picks a spelling for each word of the last search's tree.
 internal fn Generator.sentence(self, grammar: Grammar, edit rng: Rng) -> Sentence {
-  proved require @ends_in_word(grammar.syntax)
+  proved require @ends_in_word(grammar.lexicon.vocabulary.menus)
 
-  Grammar { syntax, lexicon } = grammar
+  menus = grammar.lexicon.vocabulary.menus[..]
 
   // The words' productions are gathered without a branch, which couldn't be foreseen.
   var words = List.filled(@choices.size, u32(0)), position: u32 = 0
   nodes = @choices.map(choice => {
-    Goal { parent, root, .. } = choice.goal
-    taken = choice.taken(syntax)
+    Goal { category, parent, root, .. } = choice.goal
+    taken = menus[Int(category)].candidates[choice.taken]
     node = Node { production: taken.production, parent, root, position }
     words[position] = u32(taken.production)
     position += u32(Int(taken.missing == 0))
@@ -123,19 +123,15 @@ internal fn Generator.sentence(self, grammar: Grammar, edit rng: Rng) -> Sentenc
   })
 
   words.truncate(position)
-  lexicon.spell(edit words, edit rng)
+  grammar.lexicon.spell(edit words, edit rng)
   Sentence(grammar, nodes, words)
-}
-
-inline fn Choice.taken(self, syntax: Syntax) -> Expansion {
-  syntax.categories[@goal.category].expansions[@expansion]
 }
 
 // Tries productions, and backs out of dead ends, until an attempt succeeds.
 inline fn Generator.find_match(
   edit self,
   syntax: Syntax,
-  lexicon: Lexicon,
+  menus: [Menu],
   edit unifier: any Unifier,
   edit budget: Budget,
 ) -> Progress fails GaveUp {
@@ -148,37 +144,33 @@ inline fn Generator.find_match(
     @choices.last() is some(choice) and unifier.agrees(syntax, choice.goal.item, taken.production)
   }
 
-  claim if succeeds and result is :matched(taken, _) and taken.missing == 0 {
-    @ends_in_word(syntax)
-  }
+  claim if succeeds and result is :matched(taken, _) and taken.missing == 0 { @ends_in_word(menus) }
 
   claim never allocates
 
   while not @choices.is_empty() {
     depth = @choices.size - 1
     edit choice = @choices[depth]
-    category = choice.goal.category
-    shelf = lexicon.shelves[Int(category)]
+    menu = menus[Int(choice.goal.category)]
     loop {
       // Productions that are known to clash are passed over, but each still counts as a step.
       untried_count = choice.untried.remaining
       drawn = if choice.shortlist is some(shortlist) {
-        index = lexicon.vocabulary.menus[Int(category)].index
-        choice.untried.next().map(number => index.position(shortlist, number))
+        choice.untried.next().map(number => menu.index.position(shortlist, number))
       } else {
-        open_lanes = shelf.used_lanes & ~unifier.clashing_lanes(choice.goal.item)
-        choice.untried.next_in_lanes(shelf.lanes, open_lanes)
+        open_lanes = menu.used_lanes & ~unifier.clashing_lanes(choice.goal.item)
+        choice.untried.next_in_lanes(menu.lanes, open_lanes)
       }
 
       budget.spend(untried_count - choice.untried.remaining)
-      choice.expansion = drawn else break
-      expansion = category.expansions[choice.expansion]
-      if expansion.extra_words > choice.spare_words { continue }
-      match unifier.try_part(syntax, depth, choice.goal.item, expansion.production) {
-        :known(state) => return :matched(expansion, state)
-        :fresh => return :matched(expansion, none)
-        :clash => if choice.expansion < shared_lane {
-          unifier.note_clash(choice.goal.item, Lane(choice.expansion))
+      choice.taken = drawn else break
+      candidate = menu.candidates[choice.taken]
+      if candidate.extra_words > choice.spare_words { continue }
+      match unifier.try_part(syntax, depth, choice.goal.item, candidate.production) {
+        :known(state) => return :matched(candidate, state)
+        :fresh => return :matched(candidate, none)
+        :clash => if choice.taken < shared_lane {
+          unifier.note_clash(choice.goal.item, Lane(choice.taken))
         }
       }
     }
@@ -195,7 +187,7 @@ inline fn Generator.follow(
   self,
   syntax: Syntax,
   choice: Int,
-  taken: Expansion,
+  taken: Candidate,
   result: Item,
   edit unifier: any Unifier,
 ) -> Goal {
@@ -228,15 +220,16 @@ inline fn Generator.follow(
 
 inline fn Generator.open(
   edit self,
-  grammar: Grammar,
+  syntax: Syntax,
+  menus: [Menu],
   goal: Goal,
   spare_words: Int,
   goals_left: Int,
   unifier: any Unifier,
   edit rng: Rng,
 ) {
-  menu = grammar.lexicon.vocabulary.menus[Int(goal.category)]
-  shortlist = menu.index.shortlist(path => unifier.value_at(grammar.syntax, goal.item, path))
+  menu = menus[Int(goal.category)]
+  shortlist = menu.index.shortlist(path => unifier.value_at(syntax, goal.item, path))
   untried = Shuffle(shortlist?.size else u32(menu.candidates.size), edit rng)
   @choices.push(Choice { goal, shortlist, untried, spare_words, goals_left })
 }

@@ -1,9 +1,11 @@
 // Collects an author's words and rules, and compiles them into tables that can't change.
 import ./dictionary { Dictionary }
 import ./features { Assembler, Feature, FeatureError }
-import ./lexicon { Lexicon }
+import ./lexicon { Lexicon, add_word_productions }
+import ./menu { Menu }
 import ./slots { add_slots }
 import ./syntax { Production, Syntax }
+import ./visible { Mentions }
 
 // One of the things that a rule puts in a row.
 pub data Part { category: Text, features: List<Feature> }
@@ -100,11 +102,25 @@ pub fn GrammarBuilder.compile(take self) -> Grammar fails GrammarError {
   var syntax = rules
   syntax.refuse_cycles()
   syntax.symbols = assembler.symbols
-  lexicon = Lexicon(dictionary, edit syntax)
-  syntax.measure()
+
+  mentions = Mentions(syntax.categories.size, syntax.productions)
+  mentions.trim_rules(dictionary.shapes, edit syntax)
+  productions = add_word_productions(dictionary, mentions, edit syntax)
   syntax.add_stages()
+
+  lexicon = Lexicon(dictionary, productions, mentions, edit syntax)
+  refuse_wordless_categories(syntax, lexicon.vocabulary.menus)
   syntax.find_neighbors()
   add_slots(edit syntax)
   syntax.digest = syntax.find_digest()
   Grammar { syntax: Frozen.of(syntax), lexicon: Frozen.of(lexicon) }
+}
+
+fn refuse_wordless_categories(syntax: Syntax, menus: [Menu]) fails GrammarError {
+  first = menus.find_where(menu => menu.shortest is none) else return
+
+  // One with no word or rule is most often misspelled, so it's named ahead of those that need it.
+  var is_defined = List.filled(menus.size, false)
+  for production in syntax.productions { is_defined[Int(production.category)] = true }
+  fail :no_words(syntax.categories[is_defined.find(false) else first].name)
 }

@@ -61,7 +61,7 @@ test "a category that never gets down to words is refused until it does" {
   builder.add_word("dog", "noun", [])
   expect builder.compile() fails :no_words(_)
   builder.add_rule("two", "list", [], [part("noun"), part("noun")])
-  expect builder.compile().syntax.categories.map(category => category.shortest) == [4, 2, 1]
+  expect builder.compile().lexicon.vocabulary.menus.map(menu => menu.shortest) == [4, 2, 1]
 }
 
 test "rules of one part can't lead in a circle" {

@@ -17,8 +17,8 @@ test "a shortlist has each production once, and every one that can have its valu
   tags = ["id", "n", "g", "a", "b"].map(name => shares(name, name))
   rule = Entry { name: "echo", category: "s", features: [], parts: List.filled(2, part("s", tags)) }
   entries.insert(0, rule)
-  syntax = samples.compile(Model { entries }).syntax
-  index = Index(syntax, syntax.categories[0].productions)
+  grammar = samples.compile(Model { entries })
+  (syntax, index) = (grammar.syntax, grammar.lexicon.vocabulary.menus[0].index)
 
   value = ["x", "y", "0"][rng.below(3)]
   shortlist = index.shortlist(path => {

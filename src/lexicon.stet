@@ -7,35 +7,10 @@ import ./dictionary { Dictionary, Reading, SpellingId, Written, fill, unpack }
 import ./interner { Interner }
 import ./names { Names }
 import ./rows { Rows }
-import ./shuffle { Lane }
 import ./syntax { CategoryId, KindId, Production, ProductionId, Syntax }
 import ./visible { Mentions }
 import ./vocabulary { Vocabulary }
 import ./wording { Wording }
-
-// A production's lane is its position among its category's, so a search can pass over those that
-// clash by a bit for each. The productions that don't get a lane of their own share this one.
-internal const shared_lane: Lane = 62
-const no_lane: Lane = 63
-
-// A category's productions.
-internal data Shelf {
-  // Each production's lane, and then `no_lane` up to a power of two.
-  lanes: List<Lane> = [],
-  used_lanes: u64 = 0,
-}
-
-fn Shelf.new(production_count: Size) -> Shelf {
-  var shelf = Shelf {}
-  for position in 0..production_count {
-    lane = Lane(min(position, Int(shared_lane)))
-    shelf.lanes.push(lane)
-    shelf.used_lanes |= 1 << lane
-  }
-
-  shelf.lanes.grow_to(1 << max(production_count - 1, 0).bit_width(), no_lane)
-  shelf
-}
 
 type WholeReadings = Map<(SpellingId, CategoryId), List<List<Instruction>>>
 
@@ -43,7 +18,6 @@ internal type Lexicon {
   internal readonly spellings: Names,
   internal readonly lemma_names: Names,
   internal readonly kinds: List<KindId>,
-  internal readonly shelves: List<Shelf>,
   // The spellings of each production, once each.
   internal readonly words: Rows = Rows(0),
   internal readonly vocabulary: Frozen<Vocabulary>,
@@ -92,17 +66,17 @@ internal inline fn Lexicon.prefetch(self, spelling: SpellingId) {
   @lemmas.prefetch(spelling)
 }
 
-// Gives `syntax` its words' productions and kinds too. Each table that isn't kept is freed as
-// soon as it's been used, since this is when a program needs the most memory.
-internal fn Lexicon.new(take dictionary: Dictionary, edit syntax: Syntax) -> Lexicon {
+// `productions` has each entry's. This gives `syntax` its kinds too. Each table that isn't kept is
+// freed as soon as it's been used, since this is when a program needs the most memory.
+internal fn Lexicon.new(
+  take dictionary: Dictionary,
+  take productions: List<ProductionId>,
+  take mentions: Mentions,
+  edit syntax: Syntax,
+) -> Lexicon {
   Dictionary { shapes, entries, spellings, lemmas, readings, .. } = take dictionary
   (spelling_count, lemma_count) = (spellings.count(), lemmas.count())
-  mentions = Mentions(syntax.categories.size, syntax.productions)
-  mentions.trim_rules(shapes, edit syntax)
-  productions = classify(shapes, entries, mentions, edit syntax)
   whole_readings = find_whole_readings(shapes, entries, readings)
-
-  shelves = syntax.categories.map(category => Shelf(category.productions.size))
   by_spelling = Rows.gather(
     spelling_count,
     readings.size,
@@ -116,7 +90,6 @@ internal fn Lexicon.new(take dictionary: Dictionary, edit syntax: Syntax) -> Lex
     spellings,
     lemma_names: lemmas,
     kinds,
-    shelves,
     vocabulary,
     whole_readings,
     mentions,
@@ -135,14 +108,14 @@ internal fn Lexicon.new(take dictionary: Dictionary, edit syntax: Syntax) -> Lex
   lexicon
 }
 
-// Returns each entry's production. Entries share one if the rules see the same in them, however
-// that was written.
-fn classify(
-  shapes: Interner<Instruction>,
-  entries: Interner<u8>,
+// Gives `syntax` its words, and returns each entry's production. Entries share one if the rules see
+// the same in them, however that was written.
+internal fn add_word_productions(
+  dictionary: Dictionary,
   mentions: Mentions,
   edit syntax: Syntax,
 ) -> List<ProductionId> {
+  Dictionary { shapes, entries, .. } = dictionary
   rule_count = syntax.productions.size
   var visible_shapes = Interner<Instruction>(), classes = Interner<u32>(), values = List<u32>()
   views = List.filled_by(shapes.count(), shape => {

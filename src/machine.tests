@@ -329,7 +329,8 @@ fn compare_topics(model: Model, grammar: Grammar, seed: u64, edit rng: Rng) -> I
   var machine = Machine.tuned(seed, 10_000_000, samples.tuning(seed)), total = 0
 
   // The model has to go through every row of words.
-  shortest = grammar.syntax.categories[samples.category_s(grammar)].shortest
+  shortest = grammar.lexicon.vocabulary.menus[Int(samples.category_s(grammar))].shortest
+    else panic("each category has words")
   max_words = if model.spellings().size > 10 {
     2
   } else if model.spellings().size > 4 {

@@ -15,8 +15,7 @@ internal data Slot { path: List<Symbol>, text: Text }
 internal fn add_slots(edit syntax: Syntax) {
   for number in 0..syntax.categories.size {
     slots = find_slots(syntax, syntax.categories[number]) else continue
-    for id in copy syntax.categories[number].productions {
-      if not syntax.productions[id].parts.is_empty() { continue }
+    for id in copy syntax.categories[number].words {
       first = syntax.add_slot_values(id, slots.size)
       program = syntax.productions[id].program()
       for at, instruction in program.code {
@@ -34,8 +33,7 @@ internal fn add_slots(edit syntax: Syntax) {
 // values alone can't, with a tag or an empty group inside another, or if there are too many.
 fn find_slots(syntax: Syntax, category: Category) -> List<Slot>? {
   var slots = List<Slot>()
-  for id in category.productions {
-    if not id.parts.is_empty() { continue }
+  for id in category.words {
     for at, instruction in id.code {
       match instruction.operand {
         :same_as(_) => return none

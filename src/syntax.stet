@@ -31,13 +31,10 @@ internal inline fn set_of(category: CategoryId) -> CategorySet { 1 << (u32(categ
 
 internal data Category {
   name: Text,
-  productions: List<ProductionId> = [],
-  // One for each production.
-  expansions: List<Expansion> = [],
+  // Its productions that have no parts. A search picks from its Menu, which has the rules too.
+  words: List<ProductionId> = [],
   // The rules that have it as their first part.
   rules_begun: List<Opening> = [],
-  // The fewest words that it can have, if features are ignored. Compiling works it out.
-  shortest: Int = 0,
   // The categories that it can start with, including itself.
   starters: CategorySet = 0,
   slots: List<Slot>? = none,
@@ -51,22 +48,10 @@ internal data Production {
   written: List<Instruction> = [],
   name: Text = "",
   parts: List<CategoryId> = [],
-  shortest: Int = 1,
   // Where it starts. Words are finished from the start.
   stage: StageId = StageId(0),
   // Where its row of `slot_values` starts, if it has words and its category has slots.
   first_value: Size = 0,
-}
-
-// All that the generator needs to know about a production, in one place.
-internal data Expansion {
-  production: ProductionId,
-  // Its first stage, whose missing parts are all of them.
-  missing: u32,
-  category: CategoryId,
-  after: StageId,
-  // The fewest words that it has, beyond the fewest that its category has.
-  extra_words: Int,
 }
 
 // A rule, as it stands once it has its first part. `makes` is the set of just its category.
@@ -128,7 +113,7 @@ internal inline fn Syntax.intern_category(edit self, name: Str) -> CategoryId {
 
 internal fn Syntax.add_production(edit self, take production: Production) -> ProductionId {
   id = ProductionId(@productions.size)
-  @categories[production.category].productions.push(id)
+  if production.parts.is_empty() { @categories[production.category].words.push(id) }
   size = 1 + production.parts.size + max(production.code.size, production.written.size)
   @largest_program = max(@largest_program, size)
   @productions.push(production)
@@ -160,51 +145,6 @@ internal fn Syntax.refuse_cycles(self) fails GrammarError {
   if graph.dependency_order(names, edges) is :cycle(cycle) { fail :rule_cycle(cycle) }
 }
 
-// Works out the fewest words of each category and production.
-internal fn Syntax.measure(edit self) fails GrammarError {
-  // This is most often a misspelled category, so it's named ahead of those that depend on it.
-  for category in @categories {
-    if category.productions.is_empty() { fail :no_words(category.name) }
-  }
-
-  shortest = @find_shortest(List.filled_by(@productions.size, at => ProductionId(at)))
-  for at, edit category in @categories {
-    category.shortest = shortest[at] else fail :no_words(category.name)
-  }
-
-  for edit production in @productions {
-    production.shortest =
-      fewest_words(production.parts, shortest) else panic("each category has words")
-  }
-}
-
-// Returns the fewest words of each category that can be made from just these productions.
-internal fn Syntax.find_shortest(self, usable: [ProductionId]) -> List<Int?> {
-  var shortest = List<Int?>.filled(@categories.size, none), has_changed = true
-  while has_changed {
-    has_changed = false
-    for id in usable {
-      Production { category, parts, .. } = @productions[id]
-      count = fewest_words(parts, shortest) else continue
-      edit best = shortest[Int(category)]
-      if best is some(known) and known <= count { continue }
-      best = count
-      has_changed = true
-    }
-  }
-
-  shortest
-}
-
-// The answer is a lower bound, so it's still true when it stops at the largest Int.
-internal fn fewest_words(parts: [CategoryId], shortest: [Int?]) -> Int? {
-  if parts.is_empty() { return 1 }
-
-  var total = 0
-  for category in parts { total = total.saturating_add(try shortest[Int(category)]) }
-  total
-}
-
 // The stage of a search that wants one phrase of this category.
 internal inline fn Syntax.goal_stage(self, category: CategoryId) -> StageId {
   StageId(@categories.size + Int(category))
@@ -231,14 +171,6 @@ internal fn Syntax.add_stages(edit self) {
 
       production.stage = StageId(@stages.size - 1)
     }
-  }
-
-  for edit made in @categories {
-    made.expansions = made.productions.map(production => {
-      Stage { missing, category, after, .. } = @stages[@productions[production].stage]
-      extra_words = @productions[production].shortest - made.shortest
-      Expansion { production, missing, category, after, extra_words }
-    })
   }
 }
 

@@ -105,7 +105,7 @@ internal fn Trees.new(
   // A root that can't hold the blank has no moves, so its spare words don't matter.
   fewest = (menus[Int(root)].shortest else 0).saturating_add(detours[Int(root)] else 0)
   answers = find_answers(grammar, topic)
-  menu = Menu(syntax, 1, answers.map(answer => Candidate { production: answer.production }))
+  menu = Menu.of_words(syntax, answers.map(answer => answer.production))
   Trees {
     target: Frozen.of(Target { code: topic.code, answers, menu, descents }),
     vocabulary: topic.vocabulary,
@@ -130,11 +130,11 @@ internal fn find_tree(
   syntax = grammar.syntax
   var budget = Budget { max_steps }, patience = Patience()
   var trees = Trees {
-    target: Frozen.of(Target { menu: Menu(syntax, none, []) }),
+    target: Frozen.of(Target { menu: Menu.of_words(syntax, []) }),
     vocabulary: grammar.lexicon.vocabulary,
     root,
     root_role: :beside_blank,
-    spare_words: max_words - syntax.categories[root].shortest,
+    spare_words: grammar.lexicon.vocabulary.menus[Int(root)].spare_words(max_words),
     agenda: Agenda(syntax),
     direct: Direct(),
   }
@@ -260,7 +260,7 @@ inline fn Trees.menu_of(self, goal: Goal) -> read Menu {
 
 inline fn Trees.move_from(self, goal: Goal, number: u32) -> Move {
   if goal.role is :holds_blank { return @target.descents[Int(goal.category)][number] }
-  Candidate { production, extra_words } = @menu_of(goal).candidates[number]
+  Candidate { production, extra_words, .. } = @menu_of(goal).candidates[number]
   Move { production, extra_words }
 }
 
