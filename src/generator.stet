@@ -5,7 +5,7 @@ import ./budget { Budget, GaveUp }
 import ./grammar { Grammar }
 import ./index { Shortlist }
 import ./menu { Candidate, Menu, shared_lane }
-import ./patience { Patience }
+import ./patience { Patience, Progress }
 import ./sentence { Node, Sentence }
 import ./shuffle { Lane, Shuffle }
 import ./syntax { CategoryId, Stage, StageId, Syntax }
@@ -35,21 +35,18 @@ data Choice {
   goals_left: Int,
 } where goals_left >= 1
 
-// A match has no item yet if the unifier has still to keep it.
-type Progress = matched(Candidate, Item?) | exhausted | out_of_patience
-
-internal type Ending = found | no_phrase | out_of_room | out_of_patience
+// A candidate that agreed. It has no item yet if the unifier has still to keep it.
+data Match { taken: Candidate, known: Item? }
 
 internal type Generator {
-  // After a search, these are its tree in preorder.
+  // The tree so far, in preorder.
   choices: List<Choice> = [],
   patience: Patience = Patience(),
 }
 
 internal fn Generator.new() -> Generator { Generator {} }
 
-// Fills in `choices`, unless the category has no phrase that's short enough, the unifier fills
-// up, or there are too many dead ends.
+// Makes one run at a sentence that's short enough. Returns none if the unifier fills up first.
 internal fn Generator.search(
   edit self,
   grammar: Grammar,
@@ -58,9 +55,11 @@ internal fn Generator.search(
   max_steps: Size,
   edit unifier: any Unifier,
   edit rng: Rng,
-) -> Ending fails GaveUp {
+) -> Progress<Sentence>? fails GaveUp {
   claim if (old unifier).is_right(grammar.syntax) { unifier.is_right(grammar.syntax) }
-  claim if succeeds and result is :found { @ends_in_word(grammar.lexicon.vocabulary.menus) }
+  claim if succeeds and result is some(:found(_)) {
+    @ends_in_word(grammar.lexicon.vocabulary.menus)
+  }
 
   (syntax, menus) = (grammar.syntax, grammar.lexicon.vocabulary.menus[..])
   var budget = Budget { max_steps }
@@ -81,19 +80,19 @@ internal fn Generator.search(
     invariant if (old unifier).is_right(syntax) { unifier.is_right(syntax) }
 
     match @find_match(syntax, menus, edit unifier, edit budget) {
-      :matched(taken, known) => {
+      :found(Match { taken, known }) => {
         last = @choices.size - 1
         Choice { goal, spare_words, goals_left, .. } = @choices[last]
         state = known else unifier.keep_part(syntax, goal.item, taken.production)
         left = goals_left - 1 + taken.missing
-        if left == 0 { return :found }
+        if left == 0 { return :found(@sentence(grammar, edit rng)) }
 
         next = @follow(syntax, last, taken, state, edit unifier)
         unifier.open(syntax, last + 1)
         @open(syntax, menus, next, spare_words - taken.extra_words, left, unifier, edit rng)
-        if known is none and unifier.is_full() { return :out_of_room }
+        if known is none and unifier.is_full() { return none }
       }
-      :exhausted => return :no_phrase
+      :exhausted => return :exhausted
       :out_of_patience => return :out_of_patience
     }
   }
@@ -105,8 +104,8 @@ internal spec fn Generator.ends_in_word(self, menus: [Menu]) -> Bool {
   menu.candidates.get(choice.taken)?.missing == 0
 }
 
-// Picks a spelling for each word of the last search's tree.
-internal fn Generator.sentence(self, grammar: Grammar, edit rng: Rng) -> Sentence {
+// Picks a spelling for each word of a finished tree.
+fn Generator.sentence(self, grammar: Grammar, edit rng: Rng) -> Sentence {
   proved require @ends_in_word(grammar.lexicon.vocabulary.menus)
 
   menus = grammar.lexicon.vocabulary.menus[..]
@@ -134,17 +133,19 @@ inline fn Generator.find_match(
   menus: [Menu],
   edit unifier: any Unifier,
   edit budget: Budget,
-) -> Progress fails GaveUp {
+) -> Progress<Match> fails GaveUp {
   proved require unifier.has_room(syntax)
   claim unifier.has_room(syntax)
   claim if (old unifier).is_right(syntax) { unifier.is_right(syntax) }
 
   // It only takes a word or a rule that agrees with the item that it's for.
-  claim if succeeds and (old unifier).is_right(syntax) and result is :matched(taken, _) {
+  claim if succeeds and (old unifier).is_right(syntax) and result is :found(Match { taken, .. }) {
     @choices.last() is some(choice) and unifier.agrees(syntax, choice.goal.item, taken.production)
   }
 
-  claim if succeeds and result is :matched(taken, _) and taken.missing == 0 { @ends_in_word(menus) }
+  claim if succeeds and result is :found(Match { taken, .. }) and taken.missing == 0 {
+    @ends_in_word(menus)
+  }
 
   claim never allocates
 
@@ -167,8 +168,8 @@ inline fn Generator.find_match(
       candidate = menu.candidates[choice.taken]
       if candidate.extra_words > choice.spare_words { continue }
       match unifier.try_part(syntax, depth, choice.goal.item, candidate.production) {
-        :known(state) => return :matched(candidate, state)
-        :fresh => return :matched(candidate, none)
+        :known(state) => return :found(Match { taken: candidate, known: state })
+        :fresh => return :found(Match { taken: candidate, known: none })
         :clash => if choice.taken < shared_lane {
           unifier.note_clash(choice.goal.item, Lane(choice.taken))
         }

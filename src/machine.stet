@@ -10,13 +10,13 @@ import ./clash { Clash, Verdict }
 import ./dictionary { SpellingId }
 import ./grammar { Grammar }
 import ./odometer { Odometer }
-import ./patience { Patience }
+import ./patience { Patience, Progress }
 import ./printed { Printed }
 import ./sentence { Sentence, default_gap }
 import ./shuffle { Shuffle }
 import ./syntax { CategoryId, Syntax }
 import ./topic { CheckedTopic, Topic, TopicError }
-import ./trees { Progress, Tree, Trees }
+import ./trees { Tree, Trees }
 import ./vocabulary { Vocabulary, WordSetId }
 import ./workspace { Tuning, Workspace }
 

@@ -5,6 +5,9 @@
 // The dead ends that the shortest run may meet before the search starts again.
 const least_patience = 16
 
+// How one run of a search ended. It's `exhausted` if there's nothing left to try.
+internal type Progress<T> = found(T) | exhausted | out_of_patience
+
 internal type Patience { round: Int = 1, run_length: Int = 1, left: Int = least_patience }
 
 internal fn Patience.new() -> Patience { Patience {} }

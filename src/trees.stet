@@ -10,8 +10,8 @@ import ./bytecode { Instruction, Program }
 import ./grammar { Grammar }
 import ./index { Shortlist }
 import ./menu { Candidate, Menu }
-import ./patience { Patience }
-import ./sentence { Node }
+import ./patience { Patience, Progress }
+import ./sentence { Node, Sentence }
 import ./shuffle { Shuffle }
 import ./syntax { CategoryId, ProductionId, Syntax }
 import ./topic { CheckedTopic }
@@ -54,8 +54,6 @@ internal data Tree {
 
 // Returns one of the words around the blank, counting from 0.
 internal fn Tree.other(self, at: Int) -> ProductionId { @words[at + Int(at >= @position)] }
-
-internal type Progress<T> = found(T) | exhausted | out_of_patience
 
 // What a topic asks of a tree.
 internal data Target {
@@ -117,15 +115,15 @@ internal fn Trees.new(
   }
 }
 
-// Returns a random tree that has no blank, if the category has one that's short enough.
-internal fn find_tree(
+// Returns a random sentence, if the category has one that's short enough.
+internal fn find_sentence(
   grammar: Grammar,
   root: CategoryId,
   max_words: Size,
   max_steps: Size,
   edit rng: Rng,
-) -> Tree? fails GaveUp {
-  claim if succeeds and result is some(tree) { not tree.words.is_empty() }
+) -> Sentence? fails GaveUp {
+  claim if succeeds and result is some(sentence) { not sentence.spellings.is_empty() }
 
   syntax = grammar.syntax
   var budget = Budget { max_steps }, patience = Patience()
@@ -142,7 +140,11 @@ internal fn find_tree(
   loop {
     trees.restart(syntax, edit rng)
     match trees.find_next(syntax, edit patience, edit budget, edit rng) {
-      :found(tree) => return tree
+      :found(tree) => {
+        var words = tree.words.map(word => u32(word))
+        grammar.lexicon.spell(edit words, edit rng)
+        return Sentence(grammar, tree.derivation, words)
+      }
       :exhausted => return none
       :out_of_patience => patience.start_next_run()
     }

@@ -11,7 +11,7 @@ internal type Item = u32
 internal type Outcome =
   | clash
   | known(Item)
-  // The attempt succeeded, and its result is in the scratch marks, for `keep`.
+  // The attempt succeeded, and its result is in the scratch marks, for `keep_part`.
   | fresh
 
 internal trait Unifier {
@@ -102,9 +102,6 @@ internal inline fn Direct.go_back_to(edit self, depth: Int) {
   @interpreter.cells.rewind(@saved[depth].checkpoint)
   @parts.truncate(@saved[depth].part_count)
 }
-
-// The two unifiers give the same answers, so only this can tell a test which one gave them.
-internal fn Direct.was_used(self) -> Bool { not @parts.is_empty() }
 
 pub Direct is Unifier {
   spec fn has_room(self, syntax: Syntax) -> Bool {

@@ -6,13 +6,14 @@ import ./cells { Symbol }
 import ./chart { Chart }
 import ./clash { Clash, Verdict }
 import ./dictionary { SpellingId }
-import ./generator { Ending, Generator }
+import ./generator { Generator }
 import ./grammar { Grammar }
 import ./memo { Memo }
+import ./patience { Progress }
 import ./replay { Miss }
 import ./sentence { Sentence }
 import ./syntax { CategoryId, Digest, KindId, ProductionId, Syntax }
-import ./trees { find_tree }
+import ./trees { find_sentence }
 import ./unifier { Direct }
 
 // The answers that are kept for one blank. They're searched one by one.
@@ -145,25 +146,37 @@ internal fn Workspace.generate(
   @sentence_count += 1
 
   before = rng
-  var ending = Ending.out_of_room
+  match @search_left_to_right(grammar, category, max_words, edit rng) {
+    :found(sentence) => sentence
+    :exhausted => none
+    :out_of_patience => {
+      // With the same numbers it starts on the same rules, so easier ones don't crowd those out.
+      rng = before
+      find_sentence(grammar, category, max_words, @max_steps, edit rng)
+    }
+  }
+}
+
+// It comes out the same with the memo as without, so it can start again if the memo fills up.
+inline fn Workspace.search_left_to_right(
+  edit self,
+  grammar: Grammar,
+  category: CategoryId,
+  max_words: Size,
+  edit rng: Rng,
+) -> Progress<Sentence> fails GaveUp {
+  claim if (old @memo).is_right(grammar.syntax) { @memo.is_right(grammar.syntax) }
+
   if @does_memo_pay and @sentence_count > @tuning.warm_up {
-    ending = @generator.search(grammar, category, max_words, @max_steps, edit @memo, edit rng)
+    before = rng
+    match @generator.search(grammar, category, max_words, @max_steps, edit @memo, edit rng) {
+      some(progress) => return progress
+      none => rng = before
+    }
   }
 
-  if ending is :out_of_room {
-    rng = before
-    ending = @generator.search(grammar, category, max_words, @max_steps, edit @direct, edit rng)
-  }
-
-  if ending is :found { return @generator.sentence(grammar, edit rng) }
-  if ending is :no_phrase { return none }
-
-  // With the same numbers it starts on the same rules, so easier ones don't crowd those out.
-  rng = before
-  tree = try find_tree(grammar, category, max_words, @max_steps, edit rng)
-  var words = tree.words.map(word => u32(word))
-  grammar.lexicon.spell(edit words, edit rng)
-  Sentence(grammar, tree.derivation, words)
+  @generator.search(grammar, category, max_words, @max_steps, edit @direct, edit rng)
+    else panic("only a memo can fill up")
 }
 
 internal fn Workspace.parse(

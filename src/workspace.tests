@@ -2,6 +2,7 @@
 import random
 import ./model { Model }
 import ./samples { category_s }
+import ./unifier { is_untouched }
 
 // Makes `count` sentences, and checks the tree of each against the model.
 fn Workspace.expect_good_sentences(
@@ -32,7 +33,7 @@ test "sentences still agree once a machine's warm-up is over" (seed: u64) {
 
   workspace.direct = Direct()
   workspace.expect_good_sentences(model, grammar, 20, edit rng)
-  expect not workspace.direct.was_used()
+  expect is_untouched(workspace.direct)
 }
 
 test "sentences agree while the memo keeps filling up" (seed: u64) { expect_good_when_tuned(seed) }
