@@ -8,7 +8,8 @@ import ./unifier { Item }
 // sentence.
 const max_rivals = 64
 
-internal type Role = holds_blank | is_blank | beside_blank
+// In a tree that has no blank, every goal is ordinary.
+internal type Role = ordinary | holds_blank | is_blank
 
 internal data Goal {
   item: Item,

@@ -16,6 +16,16 @@ internal data Answers {
   unstated: List<Wanted>,
 }
 
+internal type AnswerTable {
+  internal readonly all: List<Answers>,
+  // Where each production's answers are among those, if it has any.
+  places: List<u32?>,
+}
+
+internal fn AnswerTable.of(self, word: ProductionId) -> read Answers {
+  @all[@places[Int(word)] else panic("a blank's word is picked from among the answers")]
+}
+
 // What a topic asks of the entries that have one shape.
 data Demand {
   // Each is a position among an entry's values, and the value that has to be there.
@@ -23,7 +33,7 @@ data Demand {
   unstated: List<Wanted> = [],
 }
 
-internal fn find_answers(grammar: Grammar, topic: CheckedTopic) -> List<Answers> {
+internal fn find_answers(grammar: Grammar, topic: CheckedTopic) -> AnswerTable {
   lexicon = grammar.lexicon
   written = lexicon.written
   demands = List.filled_by(written.shapes.count(), shape => {
@@ -52,7 +62,7 @@ internal fn find_answers(grammar: Grammar, topic: CheckedTopic) -> List<Answers>
     }
   }
 
-  found
+  AnswerTable { all: found, places }
 }
 
 // Returns none if the shape leaves out a value that no sentence could give it.

@@ -4,7 +4,7 @@ import ./topic as topics { Topic }
 
 fn nouns(take builder: GrammarBuilder, take values: List<Feature>) -> List<Text> {
   grammar = builder.compile()
-  find_answers(grammar, samples.checked(Topic { category: "noun", values }, grammar))
+  find_answers(grammar, samples.checked(Topic { category: "noun", values }, grammar)).all
     .map(answers => grammar.lexicon.spellings.join(answers.spellings))
 }
 

@@ -16,7 +16,7 @@ import ./sentence { Sentence, default_gap }
 import ./shuffle { Shuffle }
 import ./syntax { CategoryId, Syntax }
 import ./topic { CheckedTopic, Topic, TopicError }
-import ./trees { Tree, Trees }
+import ./topic_trees { TopicTrees, TreeWithBlank }
 import ./vocabulary { Vocabulary, WordSetId }
 import ./workspace { Tuning, Workspace }
 

@@ -1,6 +1,6 @@
 // The words and rules that a search can pick from, for one category. Searches draw them by their
 // positions, which a menu's lanes and its index use too, so all three are made here from one list.
-import ./index { Index }
+import ./index { Index, Shortlist }
 import ./shuffle { Lane }
 import ./syntax { CategoryId, Production, ProductionId, Stage, StageId, Syntax }
 
@@ -55,6 +55,11 @@ internal fn Menu.of_words(syntax: Syntax, words: [ProductionId]) -> Menu {
 // How many words a sentence of the category can have beyond its fewest. One that can't be made has
 // no candidates, so nothing depends on its answer.
 internal inline fn Menu.spare_words(self, max_words: Size) -> Int { max_words - (@shortest else 0) }
+
+// Returns one of a shortlist's candidates, or of the whole menu's if there's no shortlist.
+internal inline fn Menu.candidate(self, shortlist: Shortlist?, number: u32) -> Candidate {
+  @candidates[shortlist.map(listed => @index.position(listed, number)) else number]
+}
 
 // Returns each category's menu. A rule is left out if one of its parts can't be made from what's
 // usable, or each search would have to find that out.

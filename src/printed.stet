@@ -7,11 +7,12 @@ import ./grammar { Grammar }
 import ./odometer { Odometer }
 import ./sentence { Sentence, default_gap }
 import ./shuffle { Shuffle }
-import ./trees { Tree }
+import ./syntax { ProductionId }
+import ./topic_trees { TreeWithBlank }
 import ./vocabulary { Vocabulary, WordSetId }
 
-// Where a blank is, the place of its answers, and the word sets that the other words are from.
-data Frame { position: Int, answers: Int, sets: List<WordSetId> }
+// Where a blank is, the production of its answers, and the word sets that the other words are from.
+data Frame { position: Int, answer: ProductionId, sets: List<WordSetId> }
 
 internal type Printed {
   internal readonly sentences: Set<Text> = Set(),
@@ -37,7 +38,7 @@ internal fn Printed.spell_anew(
   edit self,
   grammar: Grammar,
   vocabulary: Vocabulary,
-  tree: Tree,
+  found: TreeWithBlank,
   answers: Answers,
   sets: [WordSetId],
   edit budget: Budget,
@@ -45,24 +46,24 @@ internal fn Printed.spell_anew(
 ) -> Sentence? fails GaveUp {
   claim @sentences == old @sentences and @prompts == old @prompts
   claim if succeeds and result is some(made) {
-    @lacks(made.text(), made.prompt(tree.position, default_gap))
+    @lacks(made.text(), made.prompt(found.position, default_gap))
   }
 
-  frame = Frame { position: tree.position, answers: tree.answers, sets: sets.list() }
+  frame = Frame { position: found.position, answer: answers.production, sets: sets.list() }
   if @used_up.has(frame) { return none }
 
   word_sets = vocabulary.word_sets
-  var sentence = Sentence(grammar, tree.derivation, List.filled(sets.size + 1, SpellingId(0)))
+  var sentence = Sentence(grammar, found.tree.derivation, List.filled(sets.size + 1, SpellingId(0)))
   var words = Odometer(sets.map(set => Shuffle(u32(word_sets.row(set).size), edit rng)))
   while words.turn() {
     for at, number in words.numbers {
-      sentence.respell(at + Int(at >= tree.position), word_sets.row(sets[at])[number])
+      sentence.respell(at + Int(at >= found.position), word_sets.row(sets[at])[number])
     }
 
     for at in Shuffle(u32(answers.spellings.size), edit rng) {
       budget.spend()
-      sentence.respell(tree.position, answers.spellings[at])
-      if @prompts.has(sentence.prompt(tree.position, default_gap)) { break }
+      sentence.respell(found.position, answers.spellings[at])
+      if @prompts.has(sentence.prompt(found.position, default_gap)) { break }
       if not @sentences.has(sentence.text()) { return sentence }
     }
   }

@@ -1,12 +1,10 @@
-// Goes through the trees that have a blank with a topic's values, in a random order. It takes the
-// rules from the top down to the blank first, then the answer, and then the rest from the inside
-// out. So the other words are picked to suit the blank, and a rare topic isn't left to luck. A
-// phrase that can't be made to suit them is moved ahead of them.
+// Goes through a category's trees in a random order. A phrase that can't be made to suit those
+// before it is moved ahead of them. A guide says what may be tried for each phrase. A vocabulary
+// allows any tree, and src/topic_trees.stet has a guide that leads to a worksheet's blank.
 import random { Rng }
 import ./agenda { Agenda, Goal, Role, Turn }
-import ./answers { Answers, find_answers }
 import ./budget { Budget, GaveUp }
-import ./bytecode { Instruction, Program }
+import ./bytecode { Program }
 import ./grammar { Grammar }
 import ./index { Shortlist }
 import ./menu { Candidate, Menu }
@@ -14,24 +12,60 @@ import ./patience { Patience, Progress }
 import ./sentence { Node, Sentence }
 import ./shuffle { Shuffle }
 import ./syntax { CategoryId, ProductionId, Syntax }
-import ./topic { CheckedTopic }
 import ./unifier { Direct, Item }
 import ./vocabulary { Vocabulary }
 
 // One way to go on from a goal.
 internal data Move {
-  // It's none for the move that makes the goal itself the blank.
-  production: ProductionId?,
-  // The part that holds the blank.
-  part: Int? = none,
+  action: Action,
   // The fewest words that it leads to, beyond the fewest that its goal needs.
-  extra_words: Int = 0,
+  extra_words: Int,
+}
+
+internal type Action =
+  | make(ProductionId)
+  // Makes the goal by a rule, of which this part holds the blank.
+  | descend(ProductionId, Int)
+  // Makes the goal itself the blank, and states this of it. Its word is then still to be picked.
+  | leave_blank(Program)
+
+internal inline fn Move.make(candidate: Candidate) -> Move {
+  Move { action: :make(candidate.production), extra_words: candidate.extra_words }
+}
+
+// The moves that are worth trying for a goal. Without a shortlist, that's all that it has.
+internal data Moves { count: u32, shortlist: Shortlist? = none }
+
+internal inline fn Moves.from_menu(
+  menu: Menu,
+  syntax: Syntax,
+  so_far: Direct,
+  goal: Goal,
+) -> Moves {
+  shortlist = menu.index.shortlist(path => so_far.value_at(syntax, goal.item, path))
+  Moves { count: shortlist?.size else u32(menu.candidates.size), shortlist }
+}
+
+internal trait Guide {
+  moves(self, syntax: Syntax, so_far: Direct, goal: Goal) -> Moves
+
+  // Returns one of those, by a number that's less than their count.
+  move(self, goal: Goal, moves: Moves, number: u32) -> Move
+}
+
+pub Vocabulary is Guide {
+  fn moves(self, syntax: Syntax, so_far: Direct, goal: Goal) -> Moves {
+    Moves.from_menu(@menus[Int(goal.category)], syntax, so_far, goal)
+  }
+
+  fn move(self, goal: Goal, moves: Moves, number: u32) -> Move {
+    Move.make(@menus[Int(goal.category)].candidate(moves.shortlist, number))
+  }
 }
 
 data Choice {
   turn: Turn,
-  // Without a shortlist, it tries all of its goal's moves.
-  shortlist: Shortlist? = none,
+  moves: Moves,
   untried: Shuffle,
   // How many words the sentence can gain, beyond the fewest that its goals need.
   spare_words: Int,
@@ -47,28 +81,9 @@ internal data Tree {
   derivation: List<Node> = [],
   // The productions of all of its words, from left to right.
   words: List<ProductionId> = [],
-  // If it has a blank, its position, and the place in `answers` of the words that go there.
-  position: Int = 0,
-  answers: Int,
-}
-
-// Returns one of the words around the blank, counting from 0.
-internal fn Tree.other(self, at: Int) -> ProductionId { @words[at + Int(at >= @position)] }
-
-// What a topic asks of a tree.
-internal data Target {
-  // A program that states the blank's values.
-  code: List<Instruction> = [],
-  answers: List<Answers> = [],
-  // It has the production of each of those.
-  menu: Menu,
-  // The moves toward the blank from each category.
-  descents: List<List<Move>> = [],
 }
 
 internal type Trees {
-  internal readonly target: Frozen<Target>,
-  vocabulary: Frozen<Vocabulary>,
   root: CategoryId,
   root_role: Role,
   spare_words: Int,
@@ -76,43 +91,19 @@ internal type Trees {
   agenda: Agenda,
   // How many goals have had no move that agreed.
   failures: Int = 0,
-  // The blank's item, if there's a blank yet, and the answers that it took.
-  blank: Item? = none,
-  taken_answers: Int = 0,
-  // The sentence so far, with the topic's values put on its blank.
+  // The sentence so far.
   direct: Direct,
-  // The same without them, which shows whether the sentence gives them by itself.
-  unaided: Direct = Direct(),
 }
 
+// `extra_room` is the size of any program that a move states of the blank.
 internal fn Trees.new(
-  grammar: Grammar,
+  syntax: Syntax,
   root: CategoryId,
-  topic: CheckedTopic,
-  max_words: Size,
+  spare_words: Int,
+  root_role: Role = :ordinary,
+  extra_room: Size = 0,
 ) -> Trees {
-  (syntax, menus) = (grammar.syntax, topic.vocabulary.menus[..])
-  detours = find_detours(syntax, menus, topic.category)
-  var descents = menus.map(menu => list_descents(syntax, menu, detours))
-  descents[Int(topic.category)].push(Move { production: none })
-  for at, edit moves in descents {
-    detour = detours[at] else continue
-    for edit move in moves { move.extra_words -= detour }
-  }
-
-  // A root that can't hold the blank has no moves, so its spare words don't matter.
-  fewest = (menus[Int(root)].shortest else 0).saturating_add(detours[Int(root)] else 0)
-  answers = find_answers(grammar, topic)
-  menu = Menu.of_words(syntax, answers.map(answer => answer.production))
-  Trees {
-    target: Frozen.of(Target { code: topic.code, answers, menu, descents }),
-    vocabulary: topic.vocabulary,
-    root,
-    root_role: :holds_blank,
-    spare_words: max_words - fewest,
-    agenda: Agenda(syntax),
-    direct: Direct(extra_room: 1 + topic.code.size),
-  }
+  Trees { root, root_role, spare_words, agenda: Agenda(syntax), direct: Direct(extra_room) }
 }
 
 // Returns a random sentence, if the category has one that's short enough.
@@ -125,67 +116,26 @@ internal fn find_sentence(
 ) -> Sentence? fails GaveUp {
   claim if succeeds and result is some(sentence) { not sentence.spellings.is_empty() }
 
-  syntax = grammar.syntax
+  (syntax, vocabulary) = (grammar.syntax, grammar.lexicon.vocabulary.value)
+  var trees = Trees(syntax, root, vocabulary.menus[Int(root)].spare_words(max_words))
   var budget = Budget { max_steps }, patience = Patience()
-  var trees = Trees {
-    target: Frozen.of(Target { menu: Menu.of_words(syntax, []) }),
-    vocabulary: grammar.lexicon.vocabulary,
-    root,
-    root_role: :beside_blank,
-    spare_words: grammar.lexicon.vocabulary.menus[Int(root)].spare_words(max_words),
-    agenda: Agenda(syntax),
-    direct: Direct(),
-  }
-
   loop {
-    trees.restart(syntax, edit rng)
-    match trees.find_next(syntax, edit patience, edit budget, edit rng) {
-      :found(tree) => {
-        var words = tree.words.map(word => u32(word))
-        grammar.lexicon.spell(edit words, edit rng)
-        return Sentence(grammar, tree.derivation, words)
-      }
+    trees.restart(syntax, vocabulary, edit rng)
+    match trees.find_next(syntax, vocabulary, edit patience, edit budget, edit rng) {
+      :found(_) => break
       :exhausted => return none
       :out_of_patience => patience.start_next_run()
     }
   }
-}
 
-// Says how many more words than its fewest each category needs to hold the blank, if it can.
-fn find_detours(syntax: Syntax, menus: [Menu], blank: CategoryId) -> List<Int?> {
-  var detours = List<Int?>.filled(syntax.categories.size, none), has_changed = true
-  detours[Int(blank)] = 0
-  while has_changed {
-    has_changed = false
-    for at in 0..detours.size {
-      moves = list_descents(syntax, menus[at], detours)
-      least = moves.map(move => move.extra_words).min() else continue
-      if detours[at] is some(known) and known <= least { continue }
-      detours[at] = least
-      has_changed = true
-    }
-  }
-
-  detours
-}
-
-// Lists each part of a category's rules that can hold the blank, with the whole detour that it
-// takes.
-fn list_descents(syntax: Syntax, menu: Menu, detours: [Int?]) -> List<Move> {
-  var moves = List<Move>()
-  for candidate in menu.candidates {
-    production = candidate.production
-    for part, inner in production.parts {
-      extra_words = candidate.extra_words.saturating_add(detours[Int(inner)] else continue)
-      moves.push(Move { production, part, extra_words })
-    }
-  }
-
-  moves
+  (tree, _) = trees.read_tree(syntax)
+  var words = tree.words.map(word => u32(word))
+  grammar.lexicon.spell(edit words, edit rng)
+  Sentence(grammar, tree.derivation, words)
 }
 
 // Starts again, in a new order.
-internal fn Trees.restart(edit self, syntax: Syntax, edit rng: Rng) {
+internal fn Trees.restart(edit self, syntax: Syntax, guide: any Guide, edit rng: Rng) {
   claim @has_room(syntax)
 
   @choices.clear()
@@ -198,24 +148,25 @@ internal fn Trees.restart(edit self, syntax: Syntax, edit rng: Rng) {
     parent: none,
   })
 
-  @open(syntax, @spare_words, edit rng)
+  @open(syntax, guide, @spare_words, edit rng)
 }
 
 internal spec fn Trees.has_room(self, syntax: Syntax) -> Bool { @direct.has_room(syntax) }
 
-// Finds a tree that hasn't come up since the last restart.
+// Stops at a tree that hasn't come up since the last restart. `read_tree` can then copy it out.
 internal fn Trees.find_next(
   edit self,
   syntax: Syntax,
+  guide: any Guide,
   edit patience: Patience,
   edit budget: Budget,
   edit rng: Rng,
-) -> Progress<Tree> fails GaveUp {
+) -> Progress<()> fails GaveUp {
   proved require @has_room(syntax)
   claim @has_room(syntax)
 
   loop {
-    move = match @find_move(syntax, edit patience, edit budget, edit rng) {
+    move = match @find_move(syntax, guide, edit patience, edit budget, edit rng) {
       :found(found) => found
       :exhausted => return :exhausted
       :out_of_patience => return :out_of_patience
@@ -223,53 +174,40 @@ internal fn Trees.find_next(
 
     spare_words = @choices[@choices.size - 1].spare_words - move.extra_words
     @follow(syntax, move)
-    if not @agenda.is_empty() {
-      @open(syntax, spare_words, edit rng)
-      continue
-    }
-
-    for edit choice in @choices { choice.is_settled = true }
-    if @gives_unstated_values(syntax, edit budget) { return :found(@tree(syntax)) }
-    if not patience.bear_dead_end() { return :out_of_patience }
+    if @agenda.is_empty() { break }
+    @open(syntax, guide, spare_words, edit rng)
   }
+
+  for edit choice in @choices { choice.is_settled = true }
+  :found(())
 }
 
-fn Trees.open(edit self, syntax: Syntax, spare_words: Int, edit rng: Rng) {
+fn Trees.open(edit self, syntax: Syntax, guide: any Guide, spare_words: Int, edit rng: Rng) {
   proved require @has_room(syntax)
   claim @has_room(syntax)
 
   @direct.open(syntax, @choices.size)
   turn = @agenda.take_next()
-  @choices.push(@choice_for(syntax, turn, spare_words, edit rng))
+  @choices.push(@choice_for(syntax, guide, turn, spare_words, edit rng))
 }
 
-fn Trees.choice_for(self, syntax: Syntax, turn: Turn, spare_words: Int, edit rng: Rng) -> Choice {
-  goal = turn.goal
-  if goal.role is :holds_blank {
-    count = @target.descents[Int(goal.category)].size
-    return Choice { turn, untried: Shuffle(u32(count), edit rng), spare_words }
-  }
-
-  menu = @menu_of(goal)
-  shortlist = menu.index.shortlist(path => @direct.value_at(syntax, goal.item, path))
-  untried = Shuffle(shortlist?.size else u32(menu.candidates.size), edit rng)
-  Choice { turn, shortlist, untried, spare_words }
-}
-
-inline fn Trees.menu_of(self, goal: Goal) -> read Menu {
-  if goal.role is :is_blank { @target.menu } else { @vocabulary.menus[Int(goal.category)] }
-}
-
-inline fn Trees.move_from(self, goal: Goal, number: u32) -> Move {
-  if goal.role is :holds_blank { return @target.descents[Int(goal.category)][number] }
-  Candidate { production, extra_words, .. } = @menu_of(goal).candidates[number]
-  Move { production, extra_words }
+fn Trees.choice_for(
+  self,
+  syntax: Syntax,
+  guide: any Guide,
+  turn: Turn,
+  spare_words: Int,
+  edit rng: Rng,
+) -> Choice {
+  moves = guide.moves(syntax, @direct, turn.goal)
+  Choice { turn, moves, untried: Shuffle(moves.count, edit rng), spare_words }
 }
 
 // Tries moves, and backs out of dead ends, until an attempt succeeds.
 fn Trees.find_move(
   edit self,
   syntax: Syntax,
+  guide: any Guide,
   edit patience: Patience,
   edit budget: Budget,
   edit rng: Rng,
@@ -280,27 +218,24 @@ fn Trees.find_move(
 
   while not @choices.is_empty() {
     depth = @choices.size - 1
-    Choice { turn: Turn { goal, .. }, shortlist, spare_words, .. } = @choices[depth]
-    while @choices[depth].untried.next() is some(drawn) {
+    Choice { turn: Turn { goal, .. }, moves, spare_words, .. } = @choices[depth]
+    while @choices[depth].untried.next() is some(number) {
       budget.spend()
-      number = shortlist.map(listed => @menu_of(goal).index.position(listed, drawn)) else drawn
-      move = @move_from(goal, number)
+      move = guide.move(goal, moves, number)
       if move.extra_words > spare_words { continue }
-      agrees = match move.production {
-        some(production) => @direct.try_part(syntax, depth, goal.item, production) is not :clash
-        none =>
-          @direct.try_extra(syntax, depth, goal.item, Program { roots: 1, code: @target.code })
+      agrees = match move.action {
+        :make(production) | :descend(production, _) =>
+          @direct.try_part(syntax, depth, goal.item, production) is not :clash
+        :leave_blank(values) => @direct.try_extra(syntax, depth, goal.item, values)
       }
 
-      if not agrees { continue }
-      if goal.role is :is_blank { (@blank, @taken_answers) = (goal.item, number) }
-      return :found(move)
+      if agrees { return :found(move) }
     }
 
     if not @choices[depth].has_matched { @blame(goal) }
     @agenda.undo(@choices[depth].turn)
     _ = @choices.pop()
-    if depth == 0 or @give_way(syntax, depth - 1, edit rng) { continue }
+    if depth == 0 or @give_way(syntax, guide, depth - 1, edit rng) { continue }
     if @choices[depth - 1].untried.remaining > 0 and not patience.bear_dead_end() {
       return :out_of_patience
     }
@@ -321,7 +256,7 @@ fn Trees.blame(edit self, failed: Goal) {
 
 // Replaces a choice that has led to a dead end, if another goal would now go ahead of it. That
 // saves trying all of its other moves when they aren't the cause.
-fn Trees.give_way(edit self, syntax: Syntax, depth: Int, edit rng: Rng) -> Bool {
+fn Trees.give_way(edit self, syntax: Syntax, guide: any Guide, depth: Int, edit rng: Rng) -> Bool {
   proved require @has_room(syntax)
   claim @has_room(syntax)
 
@@ -332,7 +267,11 @@ fn Trees.give_way(edit self, syntax: Syntax, depth: Int, edit rng: Rng) -> Bool 
   if next.place == turn.place { return false }
 
   @direct.go_back_to(depth)
-  @choices[depth] = Choice { ..@choice_for(syntax, next, spare_words, edit rng), is_settled: true }
+  @choices[depth] = Choice {
+    ..@choice_for(syntax, guide, next, spare_words, edit rng),
+    is_settled: true,
+  }
+
   true
 }
 
@@ -343,10 +282,19 @@ fn Trees.follow(edit self, syntax: Syntax, move: Move) {
 
   depth = @choices.size - 1
   edit choice = @choices[depth]
-  (choice.taken, choice.has_matched) = (move.production, true)
+  choice.has_matched = true
   Turn { goal, rest, .. } = choice.turn
   @agenda.keep_oldest(rest)
-  production = move.production else return @agenda.push(Goal { ..goal, role: :is_blank })
+  (production, blank_part): (ProductionId, Int?) = match move.action {
+    :make(made) => (made, none)
+    :descend(rule, part) => (rule, part)
+    :leave_blank(_) => {
+      choice.taken = none
+      return @agenda.push(Goal { ..goal, role: :is_blank })
+    }
+  }
+
+  choice.taken = production
   choice.first_part = @direct.keep_part(syntax, goal.item, production)
 
   var holder: Goal? = none
@@ -354,49 +302,51 @@ fn Trees.follow(edit self, syntax: Syntax, move: Move) {
     inner = Goal {
       item: choice.first_part + u32(part),
       category,
-      role: :beside_blank,
+      role: :ordinary,
       stage: production.stage_before(part),
       parent: depth,
     }
 
-    if move.part == part { holder = inner } else { @agenda.push(inner) }
+    if blank_part == part { holder = inner } else { @agenda.push(inner) }
   }
 
   if holder is some(inner) { @agenda.push(Goal { ..inner, role: :holds_blank }) }
 }
 
-// So far it's only known that the topic's values don't clash with the tree.
-fn Trees.gives_unstated_values(edit self, syntax: Syntax, edit budget: Budget) -> Bool
-    fails GaveUp {
-  blank = @blank else return true
-  unstated = @target.answers[@taken_answers].unstated
-  if unstated.is_empty() { return true }
+// Returns the item and the word of the found tree's blank, if it has one.
+internal fn Trees.blank(self) -> (Item, ProductionId)? {
+  choice = try @choices.first_where(made => made.turn.goal.role is :is_blank)
+  (choice.turn.goal.item, try choice.taken)
+}
 
-  _ = @unaided.begin(syntax, @root)
+// Makes the found tree again, with the same items, but without what was stated of its blank.
+internal fn Trees.remake_in(self, edit other: Direct, syntax: Syntax, edit budget: Budget)
+    fails GaveUp {
+  _ = other.begin(syntax, @root)
   for Choice { turn: Turn { goal, .. }, taken, .. } in @choices {
     production = taken else continue
     budget.spend()
-    @unaided.open(syntax, 0)
-    if @unaided.try_part(syntax, 0, goal.item, production) is :clash {
+    other.open(syntax, 0)
+    if other.try_part(syntax, 0, goal.item, production) is :clash {
       panic("it agreed when more was asked of it")
     }
 
-    _ = @unaided.keep_part(syntax, goal.item, production)
+    _ = other.keep_part(syntax, goal.item, production)
   }
-
-  unstated.all(wanted => @unaided.value_at(syntax, blank, wanted.path) == wanted.value)
 }
 
 // A phrase that's still to be put in a derivation.
 data Branch { item: Item, parent: u32, root: u32 }
 
-// Puts the choices in preorder.
-fn Trees.tree(self, syntax: Syntax) -> Tree {
+// Returns the found tree, and the position of its blank if it has one.
+internal fn Trees.read_tree(self, syntax: Syntax) -> (Tree, Int?) {
+  claim not result.0.words.is_empty()
+
   // The blank has two choices, and the later one is its word.
   var depths = List.filled(@choices.size, 0)
   for depth, choice in @choices { depths[choice.turn.goal.item] = depth }
 
-  var tree = Tree { answers: @taken_answers }
+  var tree = Tree {}, blank: Int? = none
   var branches: List<Branch> = [Branch { item: @choices[0].turn.goal.item, parent: 0, root: 0 }]
   while branches.pop() is some(Branch { item, parent, root }) {
     choice = @choices[depths[item]]
@@ -411,9 +361,9 @@ fn Trees.tree(self, syntax: Syntax) -> Tree {
 
     tree.derivation.push(Node { production, parent, root, position: u32(tree.words.size) })
     if not production.parts.is_empty() { continue }
-    if item == @blank { tree.position = tree.words.size }
+    if choice.turn.goal.role is :is_blank { blank = tree.words.size }
     tree.words.push(production)
   }
 
-  tree
+  (tree, blank)
 }

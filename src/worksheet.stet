@@ -44,8 +44,8 @@ pub fn Machine.worksheet(
   root = find_category(grammar, category)
   checked = topic.check(grammar, find_category(grammar, topic.category))
   if not may_have_wrong_choices(grammar.syntax, grammar.lexicon.mentions, checked) { return [] }
-  trees = Trees(grammar, root, checked, max_words)
-  if trees.target.answers.is_empty() { return [] }
+  trees = TopicTrees(grammar, root, checked, max_words)
+  if not trees.has_answers() { return [] }
 
   @turn_to(grammar)
   var exercises = List<Exercise>(), printed = Printed()
@@ -82,7 +82,7 @@ spec fn Exercise.keeps_to(self, topic: Topic, grammar: Grammar) -> Bool {
 
 // A search through a topic's trees, which can stop and go on later.
 data Hunt {
-  trees: Trees,
+  trees: TopicTrees,
   has_started: Bool = false,
   site: Site? = none,
   // How many more times its steps and its patience start again, as it passes what's already
@@ -94,7 +94,7 @@ spec fn Hunt.has_room(self, syntax: Syntax) -> Bool { not @has_started or @trees
 
 // The tree that a hunt has come to.
 data Site {
-  tree: Tree,
+  tree: TreeWithBlank,
   // The ways to take a word set for each place around the blank.
   ways: Odometer,
   // The word sets that are still to be tried in the blank, or none if it's done with that way.
@@ -175,7 +175,7 @@ fn Machine.go_on(
         :out_of_patience => return :out_of_patience
       }
 
-      ways = Odometer(List.filled_by(tree.words.size - 1, at => {
+      ways = Odometer(List.filled_by(tree.tree.words.size - 1, at => {
         vocabulary.shuffle_sets_of(tree.other(at), edit @rng)
       }))
 
@@ -189,7 +189,7 @@ fn Machine.go_on(
     }
 
     budget.spend()
-    answers = hunt.trees.target.answers[site.tree.answers]
+    answers = hunt.trees.answers_for(site.tree)
     sets = site.sets(vocabulary)
     spelled =
       printed.spell_anew(grammar, vocabulary, site.tree, answers, sets, edit budget, edit @rng)

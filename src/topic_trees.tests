@@ -8,18 +8,18 @@ fn all_trees(take builder: GrammarBuilder, topic: Topic, max_words: Size = 12) -
   grammar = builder.compile()
   Grammar { syntax, lexicon } = grammar
   root = CategoryId(syntax.category_names.find("S") else panic("the sample has it"))
-  var trees = Trees(grammar, root, samples.checked(topic, grammar), max_words)
+  var trees = TopicTrees(grammar, root, samples.checked(topic, grammar), max_words)
   var patience = Patience(), budget = Budget { max_steps: 10_000 }, rng = random.new(1)
   var found = List<Text>()
   trees.restart(syntax, edit rng)
   loop {
     match trees.find_next(syntax, edit patience, edit budget, edit rng) {
-      :found(tree) => {
+      :found(TreeWithBlank { tree, position }) => {
         var words = tree.derivation.filter_map(node => {
           Text(lexicon.spellings.text(try lexicon.words.row(u32(node.production)).first()))
         })
 
-        words[tree.position] = "[{words[tree.position]}]"
+        words[position] = "[{words[position]}]"
         found.push(words.join(" "))
       }
       :exhausted => return found.sorted()
