@@ -8,15 +8,15 @@ import ./budget { Budget, GaveUp }
 import ./cells { Symbol }
 import ./clash { Clash, Verdict }
 import ./dictionary { SpellingId }
+import ./frames { Frames, Trial }
 import ./grammar { Grammar }
-import ./odometer { Odometer }
 import ./patience { Patience, Progress }
 import ./printed { Printed }
 import ./sentence { Sentence, default_gap }
 import ./shuffle { Shuffle }
 import ./syntax { CategoryId, Syntax }
 import ./topic { CheckedTopic, Topic, TopicError }
-import ./topic_trees { TopicTrees, TreeWithBlank }
+import ./topic_trees { TopicTrees }
 import ./vocabulary { Vocabulary, WordSetId }
 import ./workspace { Tuning, Workspace }
 

@@ -1,6 +1,6 @@
-// Makes a list of exercises on one topic. For each, it finds a tree, then a word set for each place
-// around the blank, and then the spellings. Whether there's a wrong choice doesn't depend on that
-// last step, so a large dictionary doesn't make it slower to learn that nothing is left.
+// Makes a list of exercises on one topic. For each, it finds a frame (src/frames.stet) and then
+// spells it. Whether there's a wrong choice doesn't depend on the spellings, so a large dictionary
+// doesn't make it slower to learn that nothing is left.
 part of machine
 
 // Returns `count` exercises that meet a topic, of which no two have the same sentence or prompt.
@@ -49,13 +49,13 @@ pub fn Machine.worksheet(
 
   @turn_to(grammar)
   var exercises = List<Exercise>(), printed = Printed()
-  var hunts = Hunts { fresh: Hunt { trees }, sweep: Hunt { trees } }
+  var searches = Searches { fresh: Frames(trees), sweep: Frames(trees) }
   while exercises.size < count {
     invariant every made in exercises {
       printed.sentences.has(made.sentence.text()) and printed.prompts.has(made.prompt())
     }
 
-    (sentence, position) = @find_blank(grammar, checked, edit hunts, edit printed) else break
+    (sentence, position) = @find_blank(grammar, checked, edit searches, edit printed) else break
     if not sentence.spellings.all(word => checked.vocabulary.has_word(word)) {
       panic("a tree is spelled with the lesson's words")
     }
@@ -80,171 +80,164 @@ spec fn Exercise.keeps_to(self, topic: Topic, grammar: Grammar) -> Bool {
     }
 }
 
-// A search through a topic's trees, which can stop and go on later.
-data Hunt {
-  trees: TopicTrees,
-  has_started: Bool = false,
-  site: Site? = none,
-  // How many more times its steps and its patience start again, as it passes what's already
-  // printed.
-  free_passes: Int = 0,
-}
-
-spec fn Hunt.has_room(self, syntax: Syntax) -> Bool { not @has_started or @trees.has_room(syntax) }
-
-// The tree that a hunt has come to.
-data Site {
-  tree: TreeWithBlank,
-  // The ways to take a word set for each place around the blank.
-  ways: Odometer,
-  // The word sets that are still to be tried in the blank, or none if it's done with that way.
-  untried: Shuffle? = none,
-  has_near_miss: Bool = false,
-}
-
 // Starting afresh keeps exercises varied, but is slow to find the last few, or that there are none.
 // So once an exercise has taken a while, that takes turns with one sweep, which lasts for the whole
 // worksheet and only moves on from what has nothing left.
-data Hunts { fresh: Hunt, sweep: Hunt }
+data Searches {
+  fresh: Frames,
+  sweep: Frames,
+  // How many more times the sweep can earn a new budget, by passing a frame that's already printed.
+  renewals: Int = 0,
+}
 
-// The sweep joins in after one part in this many of an exercise's steps.
-const head_start = 64
+// Which search has the next run. The fresh one runs alone until its head start is over.
+type WhoseTurn = fresh_alone | sweep | fresh
+
+table next_turn(turn: WhoseTurn, is_head_start_over: Bool) -> WhoseTurn {
+  :fresh_alone | false => :fresh_alone
+  :fresh_alone | true  => :sweep
+  :sweep       | _     => :fresh
+  :fresh       | _     => :sweep
+}
+
+fn head_start_steps(max_steps: Size) -> Size { max_steps / 64 }
 
 // Finds a new sentence, and a blank in it that meets the topic and has a wrong choice.
 fn Machine.find_blank(
   edit self,
   grammar: Grammar,
   topic: CheckedTopic,
-  edit hunts: Hunts,
+  edit searches: Searches,
   edit printed: Printed,
 ) -> (Sentence, Int)? fails GaveUp {
-  proved require hunts.sweep.has_room(grammar.syntax)
-  claim hunts.sweep.has_room(grammar.syntax)
+  proved require searches.sweep.has_room(grammar.syntax)
+  claim searches.sweep.has_room(grammar.syntax)
   claim printed.sentences == old printed.sentences and printed.prompts == old printed.prompts
   claim if succeeds and result is some((made, position)) {
     printed.lacks(made.text(), made.prompt(position, default_gap))
   }
 
   var budget = Budget { max_steps: @max_steps }, patience = Patience()
-  var is_slow = false, is_sweeping = false
+  var turn = WhoseTurn.fresh_alone
+  searches.fresh.restart()
   loop {
-    hunts.fresh.has_started = false
-    edit hunt = if is_sweeping { hunts.sweep } else { hunts.fresh }
-    match @go_on(grammar, topic, edit hunt, edit printed, edit patience, edit budget) {
-      :found(blank) => {
-        // The sweep will meet this sentence once for each place that the blank can have.
-        hunts.sweep.free_passes += blank.0.word_count()
-        return blank
-      }
-      :exhausted => return none
-      :out_of_patience => patience.start_next_run()
+    edit frames = if turn is :sweep { searches.sweep } else { searches.fresh }
+    outcome = @try_next_frame(grammar, topic, edit frames, edit printed, edit patience, edit budget)
+    if outcome is :already_printed and turn is :sweep and searches.renewals > 0 {
+      searches.renewals -= 1
+      (budget, patience) = (Budget { max_steps: @max_steps }, Patience())
     }
 
-    is_slow |= budget.spent >= @max_steps / head_start
-    is_sweeping = is_slow and not is_sweeping
+    match take outcome {
+      :found(sentence, position) => {
+        // The sweep will meet this sentence once for each place that the blank can have.
+        searches.renewals += sentence.word_count()
+        return (sentence, position)
+      }
+      :no_frame_left => return none
+      :already_printed | :no_wrong_choice => if patience.bear_dead_end() { continue }
+      :out_of_patience => {}
+    }
+
+    patience.start_next_run()
+    turn = next_turn(turn, budget.spent >= head_start_steps(@max_steps))
+    searches.fresh.restart()
   }
 }
 
-fn Machine.go_on(
+type FrameOutcome =
+  // A sentence, and the position of its blank.
+  | found(Sentence, Int)
+  | already_printed
+  | no_wrong_choice
+  | no_frame_left
+  | out_of_patience
+
+fn Machine.try_next_frame(
   edit self,
   grammar: Grammar,
   topic: CheckedTopic,
-  edit hunt: Hunt,
+  edit frames: Frames,
   edit printed: Printed,
   edit patience: Patience,
   edit budget: Budget,
-) -> Progress<(Sentence, Int)> fails GaveUp {
-  proved require hunt.has_room(grammar.syntax)
-  claim hunt.has_room(grammar.syntax)
+) -> FrameOutcome fails GaveUp {
+  proved require frames.has_room(grammar.syntax)
+  claim frames.has_room(grammar.syntax)
   claim printed.sentences == old printed.sentences and printed.prompts == old printed.prompts
-  claim if succeeds and result is :found((made, position)) {
+  claim if succeeds and result is :found(made, position) {
     printed.lacks(made.text(), made.prompt(position, default_gap))
   }
 
   (syntax, vocabulary) = (grammar.syntax, topic.vocabulary)
-  if not replace(edit hunt.has_started, true) {
-    hunt.trees.restart(syntax, edit @rng)
-    hunt.site = none
+  (frame, trial) = match frames.take_next(
+    syntax,
+    vocabulary,
+    edit patience,
+    edit budget,
+    edit @rng,
+  ) {
+    :found(next) => next
+    :exhausted => return :no_frame_left
+    :out_of_patience => return :out_of_patience
   }
 
-  loop {
-    edit site = hunt.site else {
-      tree = match hunt.trees.find_next(syntax, edit patience, edit budget, edit @rng) {
-        :found(found) => found
-        :exhausted => return :exhausted
-        :out_of_patience => return :out_of_patience
-      }
+  budget.spend()
+  answers = frames.trees.answers_for(frame.outline)
+  sentence = printed.spell_anew(grammar, vocabulary, frame, answers, edit budget, edit @rng) else {
+    frames.go_past(frame)
+    return :already_printed
+  }
 
-      ways = Odometer(List.filled_by(tree.tree.words.size - 1, at => {
-        vocabulary.shuffle_sets_of(tree.other(at), edit @rng)
-      }))
-
-      hunt.site = Site { tree, ways }
-      continue
+  position = frame.outline.position
+  match @look_for_wrong_choice(sentence, position, topic, trial, edit patience, edit budget) {
+    :wrong_choice(untried) => {
+      frames.stay_at(frame, untried)
+      :found(sentence, position)
     }
-
-    if site.untried is none and not site.ways.turn() {
-      hunt.site = none
-      continue
+    :out_of_patience(untried) => {
+      frames.stay_at(frame, untried)
+      :out_of_patience
     }
-
-    budget.spend()
-    answers = hunt.trees.answers_for(site.tree)
-    sets = site.sets(vocabulary)
-    spelled =
-      printed.spell_anew(grammar, vocabulary, site.tree, answers, sets, edit budget, edit @rng)
-    if spelled is some(sentence) {
-      match @look_for_wrong_choice(sentence, edit site, topic, edit patience, edit budget) {
-        :found => return :found((sentence, site.tree.position))
-        :all_fit => site.untried = none
-        :no_near_miss => hunt.site = none
-        :out_of_patience => return :out_of_patience
-      }
-    } else {
-      site.untried = none
-      if hunt.free_passes > 0 {
-        hunt.free_passes -= 1
-        (budget.spent, patience) = (0, Patience())
-      }
+    :near_misses_all_fit => {
+      frames.go_past(frame)
+      :no_wrong_choice
     }
-
-    if not patience.bear_dead_end() { return :out_of_patience }
+    // The tree's other frames can't have one either, so this one isn't given back.
+    :no_near_miss => :no_wrong_choice
   }
 }
 
-fn Site.sets(self, vocabulary: Vocabulary) -> List<WordSetId> {
-  List.filled_by(@ways.numbers.size, at => vocabulary.sets_of(@tree.other(at))[@ways.numbers[at]])
-}
-
-type Prospect =
-  | found
-  // Some words break one agreement of the tree, but each can be read so that it fits among these.
-  | all_fit
-  // No word does, so it's no use to spell the tree another way.
+// What came of trying words in a blank. A *near miss* breaks one agreement of the tree, at the
+// practised path. It's a wrong choice unless the sentence can be read another way, so that it fits.
+type TrialOutcome =
+  // These two have the word sets that are still to be tried. A wrong choice's own is the first of
+  // them, so that it's found again at once for the frame's next spelling.
+  | wrong_choice(Shuffle)
+  | out_of_patience(Shuffle)
+  | near_misses_all_fit
   | no_near_miss
-  | out_of_patience
 
-// The parses count toward `budget`, since one search may look at a great many blanks. A wrong
-// choice stays untried, so that the site finds it again for its next spelling.
+// The parses count toward `budget`, since one search may look at a great many blanks.
 fn Machine.look_for_wrong_choice(
   edit self,
   sentence: Sentence,
-  edit site: Site,
+  position: Int,
   topic: CheckedTopic,
+  trial: Trial,
   edit patience: Patience,
   edit budget: Budget,
-) -> Prospect fails GaveUp {
+) -> TrialOutcome fails GaveUp {
   Grammar { syntax, lexicon } = sentence.grammar
   CheckedTopic { practised, vocabulary, .. } = topic
-  position = site.tree.position
   @workspace.blank.open(sentence, position)
   if not @workspace.blank.may_clash_at(syntax, practised) { return :no_near_miss }
 
   sets = vocabulary.sets_in(@workspace.blank.category)
-  var untried = site.untried else Shuffle(u32(sets.size), edit @rng), is_patient = true
+  var has_near_miss = trial is :paused(_)
+  var untried = if trial is :paused(rest) { rest } else { Shuffle(u32(sets.size), edit @rng) }
   loop {
-    site.untried = untried
-    if not is_patient { return :out_of_patience }
+    from_here = untried
     at = untried.next() else break
     budget.spend()
     word = vocabulary.word_sets.row(sets[at])[0]
@@ -253,13 +246,13 @@ fn Machine.look_for_wrong_choice(
       continue
     }
 
-    site.has_near_miss = true
+    has_near_miss = true
     words = sentence.spellings_with(position, word)
     parsed = @workspace.parse(sentence.grammar, sentence.category(), words)
     budget.spend(@workspace.last_parse_steps())
-    if parsed is none { return :found }
-    is_patient = patience.bear_dead_end()
+    if parsed is none { return :wrong_choice(from_here) }
+    if not patience.bear_dead_end() { return :out_of_patience(untried) }
   }
 
-  if site.has_near_miss { :all_fit } else { :no_near_miss }
+  if has_near_miss { :near_misses_all_fit } else { :no_near_miss }
 }
