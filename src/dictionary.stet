@@ -5,8 +5,7 @@ import ./bytecode { Instruction }
 import ./cells { Symbol }
 import ./interner { Interner }
 import ./names { Names }
-import ./rows { Rows }
-import ./syntax { CategoryId, ProductionId }
+import ./syntax { CategoryId }
 
 internal type SpellingId = u32
 internal type LemmaId = u32
@@ -53,38 +52,6 @@ internal fn Dictionary.add_word(
     spelling: @spellings.intern(spelling),
     lemma: @lemmas.intern(lemma),
   })
-}
-
-// The entries that a compiled grammar keeps, since a topic can ask for their idle features.
-internal data Written {
-  shapes: Interner<Instruction> = Interner(),
-  entries: Interner<u8> = Interner(),
-  // The production of each entry, and the entries of each spelling.
-  productions: List<ProductionId> = [],
-  by_spelling: Rows = Rows(0),
-  // The lemma of each of those readings, since a lesson may have only some of a spelling's.
-  lemmas: Rows = Rows(0),
-}
-
-// Returns the shape that one of a word's readings was written in.
-internal fn Written.shape_of(self, word: SpellingId, reading: ProductionId) -> [Instruction] {
-  entry = @by_spelling.row(word).first_where(own => @productions[own] == reading)
-    else panic("it's one of the word's readings")
-  @shapes.row(@entries.label(entry))
-}
-
-internal fn Written.has_name(self, name: Symbol) -> Bool {
-  any shape in 0..@shapes.count() { @shapes.row(shape).any(step => step.name == name) }
-}
-
-internal fn Written.has_value(self, value: Symbol) -> Bool {
-  var values = List<u32>()
-  for entry in 0..@entries.count() {
-    unpack(@entries.row(entry), edit values)
-    if values.has(u32(value)) { return true }
-  }
-
-  false
 }
 
 // Replaces `values` with those in an entry's row.

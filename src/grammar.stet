@@ -87,7 +87,7 @@ pub fn GrammarBuilder.add_rule(
   production = Production {
     category: @syntax.intern_category(category),
     code: @assembler.code,
-    written: @assembler.code,
+    written_rule: @assembler.code,
     name,
     parts: parts.map(each_part => @syntax.intern_category(each_part.category)),
   }

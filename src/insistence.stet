@@ -17,8 +17,16 @@ internal fn insists(
 ) -> Bool {
   Grammar { syntax, lexicon } = grammar
   category = syntax.productions[taken].category
-  if lexicon.whole_readings.get((word, category)) is some(readings) {
-    return readings.all(code => rules_out(code, path, value))
+
+  // A tag can bring a feature into an agreement, though it's idle in the word's other readings.
+  // They still count, and only have it as they were written.
+  written = lexicon.written
+  if written.unevenly_tagged.has((word, category)) {
+    return written.by_spelling.row(word).all(entry => {
+      id = written.productions[entry]
+      reading = syntax.productions[id]
+      id == taken or reading.category != category or rules_out(written.code_of(entry), path, value)
+    })
   }
 
   syntax.kinds.row(lexicon.kinds[word]).all(id => {

@@ -1,35 +1,27 @@
 // The tables that lead from a spelling to what the rules see of it, and back.
 import random { Rng }
-import ./bytecode { Instruction, Program, has_tags }
-import ./cells { Symbol }
-import ./copier { merged }
-import ./dictionary { Dictionary, Reading, SpellingId, Written, fill, unpack }
+import ./bytecode { Instruction }
+import ./dictionary { Dictionary, Reading, SpellingId, fill, unpack }
 import ./interner { Interner }
 import ./names { Names }
 import ./rows { Rows }
 import ./syntax { CategoryId, KindId, Production, ProductionId, Syntax }
 import ./visible { Mentions }
 import ./vocabulary { Vocabulary }
-import ./wording { Wording }
-
-type WholeReadings = Map<(SpellingId, CategoryId), List<List<Instruction>>>
+import ./written { WrittenWords, numbered }
 
 internal type Lexicon {
   internal readonly spellings: Names,
   internal readonly lemma_names: Names,
   internal readonly kinds: List<KindId>,
   // The spellings of each production, once each.
-  internal readonly words: Rows = Rows(0),
+  internal readonly words: Rows,
   internal readonly vocabulary: Frozen<Vocabulary>,
-  // A tag can bring a feature into an agreement, though it's idle in the word's other readings.
-  // They still decide whether the word insists, so such a word's readings are kept as they were
-  // written.
-  internal readonly whole_readings: WholeReadings,
-  internal readonly written: Written = Written {},
+  internal readonly written: WrittenWords,
   internal readonly mentions: Mentions,
   // The lemmas of each spelling, and the spellings of each lemma.
-  lemmas: Rows = Rows(0),
-  internal readonly forms: Rows = Rows(0),
+  lemmas: Rows,
+  internal readonly forms: Rows,
 }
 
 // Replaces `forms` with each spelling that shares one of a vocabulary's lemmas with this one,
@@ -74,38 +66,21 @@ internal fn Lexicon.new(
   take mentions: Mentions,
   edit syntax: Syntax,
 ) -> Lexicon {
-  Dictionary { shapes, entries, spellings, lemmas, readings, .. } = take dictionary
-  (spelling_count, lemma_count) = (spellings.count(), lemmas.count())
-  whole_readings = find_whole_readings(shapes, entries, readings)
+  Dictionary { shapes, entries, spellings, lemmas: lemma_names, readings, .. } = take dictionary
   by_spelling = Rows.gather(
-    spelling_count,
+    spellings.count(),
     readings.size,
     readings.size,
     at => readings[at].spelling,
     at => u32(at),
   )
+
   kinds = find_kinds(readings, by_spelling, productions, edit syntax)
   vocabulary = Frozen.of(gather_word_sets(kinds, syntax))
-  var lexicon = Lexicon {
-    spellings,
-    lemma_names: lemmas,
-    kinds,
-    vocabulary,
-    whole_readings,
-    mentions,
-  }
-
-  lexicon.gather_words(readings, by_spelling, productions, syntax)
-  lexicon.gather_forms(readings, by_spelling, lemma_count)
-  lexicon.written = Written {
-    lemmas: by_spelling.renumbered(at => readings[at].lemma),
-    by_spelling: by_spelling.renumbered(at => readings[at].entry),
-    shapes,
-    entries,
-    productions,
-  }
-
-  lexicon
+  words = gather_words(readings, by_spelling, productions, syntax)
+  (lemmas, forms) = gather_forms(readings, by_spelling, lemma_names.count())
+  written = WrittenWords(shapes, entries, productions, readings, by_spelling)
+  Lexicon { spellings, lemma_names, kinds, words, vocabulary, written, mentions, lemmas, forms }
 }
 
 // Gives `syntax` its words, and returns each entry's production. Entries share one if the rules see
@@ -139,58 +114,12 @@ internal fn add_word_productions(
   })
 }
 
-// Returns a shape's merged code. In place of each value, it has that value's position in an entry.
-fn numbered(shape: [Instruction]) -> List<Instruction> {
-  written = Program { roots: 1, code: shape }
-  wording = Wording(written)
-  var code = merged(written)
-  for at in 0..code.size {
-    if code[at].operand is not :symbol(_) { continue }
-    register = wording.registers_stating(0, Program { roots: 1, code }.path(1 + at))[0]
-    position = shape[..register - 1].count(earlier => earlier.operand is :symbol(_))
-    code[at].operand = :symbol(Symbol(position))
-  }
-
-  code
-}
-
-// Finds the words that have a reading with a tag, and one of another shape in the same category.
-fn find_whole_readings(
-  shapes: Interner<Instruction>,
-  entries: Interner<u8>,
-  readings: [Reading],
-) -> WholeReadings {
-  if not any shape in 0..shapes.count() { has_tags(shapes.row(shape)) } { return WholeReadings() }
-
-  var tagged = Map<(SpellingId, CategoryId), u32>(), whole = WholeReadings(), values = List<u32>()
-  for Reading { entry, spelling, .. } in readings {
-    shape = entries.label(entry)
-    if has_tags(shapes.row(shape)) { tagged[(spelling, CategoryId(shapes.label(shape)))] = shape }
-  }
-
-  for Reading { entry, spelling, .. } in readings {
-    shape = entries.label(entry)
-    word = (spelling, CategoryId(shapes.label(shape)))
-    if tagged.get(word) is some(other) and other != shape { whole[word] = [] }
-  }
-
-  for Reading { entry, spelling, .. } in readings {
-    shape = entries.label(entry)
-    edit known = whole.get((spelling, CategoryId(shapes.label(shape)))) else continue
-    unpack(entries.row(entry), edit values)
-    known.push(fill(shapes.row(shape), values))
-  }
-
-  whole
-}
-
-fn Lexicon.gather_words(
-  edit self,
+fn gather_words(
   readings: [Reading],
   by_spelling: Rows,
   productions: [ProductionId],
   syntax: Syntax,
-) {
+) -> Rows {
   // A spelling has one chance among a production's, however many glosses it has.
   var is_first = List.filled(readings.size, false)
   var latest = List<SpellingId?>.filled(syntax.productions.size, none)
@@ -202,7 +131,7 @@ fn Lexicon.gather_words(
     }
   }
 
-  @words = Rows.gather(
+  Rows.gather(
     syntax.productions.size,
     by_spelling.count(),
     readings.size,
@@ -239,10 +168,11 @@ fn gather_word_sets(kinds: [KindId], syntax: Syntax) -> Vocabulary {
   Vocabulary(syntax, sets, word_sets, lesson: none)
 }
 
-fn Lexicon.gather_forms(edit self, readings: [Reading], by_spelling: Rows, lemma_count: Size) {
+// Returns the lemmas of each spelling, and the spellings of each lemma.
+fn gather_forms(readings: [Reading], by_spelling: Rows, lemma_count: Size) -> (Rows, Rows) {
   // A spelling is a form of a lemma once, however many of its readings say so.
   var is_first = List.filled(readings.size, false), row = List<u32>()
-  @lemmas = Rows(lemma_count)
+  var lemmas = Rows(lemma_count)
   for spelling in 0..by_spelling.count() {
     row.clear()
     for at in by_spelling.row(spelling) {
@@ -251,14 +181,16 @@ fn Lexicon.gather_forms(edit self, readings: [Reading], by_spelling: Rows, lemma
       is_first[at] = true
     }
 
-    @lemmas.push(row)
+    lemmas.push(row)
   }
 
-  @forms = Rows.gather(
+  forms = Rows.gather(
     lemma_count,
     by_spelling.count(),
     readings.size,
     at => if is_first[at] { readings[at].lemma } else { none },
     at => readings[at].spelling,
   )
+
+  (lemmas, forms)
 }

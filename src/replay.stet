@@ -9,7 +9,6 @@ import ./insistence { insists }
 import ./marks { Marks }
 import ./sentence { Sentence }
 import ./syntax { CategoryId, ProductionId, Syntax }
-import ./wording { Wording }
 
 // The instruction that gave a cell its content. `position` is none for a rule.
 data Origin { production: ProductionId, register: u32, position: u32? }
@@ -23,18 +22,15 @@ data Quote { origin: Origin, root: Int, path: List<Symbol> }
 // Lists the places where a word or a rule states what an origin does. Words that share a production
 // may state it at different paths, if they tie those together.
 fn Origin.quotes(self, grammar: Grammar, words: [SpellingId]) -> List<Quote> {
-  program = grammar.syntax.productions[@production].as_written()
+  program = grammar.syntax.productions[@production].quotable()
   quote = Quote { origin: self, root: program.root_of(@register), path: program.path(@register) }
   position = @position else return [quote]
   if not has_tags(program.code) { return [quote] }
 
-  written = Program {
-    roots: 1,
-    code: grammar.lexicon.written.shape_of(words[position], @production),
-  }
-
-  registers = Wording(written).registers_stating(0, quote.path)
-  registers.map(register => Quote { ..quote, path: written.path(register) })
+  paths = grammar.lexicon.written.paths_stating(words[position], @production, quote.path)
+  var quotes = List<Quote>()
+  for path in take paths { quotes.push(Quote { origin: self, root: 0, path }) }
+  quotes
 }
 
 data Leaf { reading: ProductionId, cell: Cell }
@@ -93,7 +89,7 @@ fn Replay.replay(edit self, syntax: Syntax, id: ProductionId, cell: Cell, positi
   proved require @has_room(syntax)
   claim @has_room(syntax)
 
-  if not @interpreter.attempt(id.as_written(), 0, cell) { panic("a sentence's own words agree") }
+  if not @interpreter.attempt(id.quotable(), 0, cell) { panic("a sentence's own words agree") }
   @note_origins(syntax, id, position)
   @note_values(syntax, id, position)
   @make_room(syntax)
@@ -119,7 +115,7 @@ internal fn Replay.make_room(edit self, syntax: Syntax) {
 fn Replay.note_origins(edit self, syntax: Syntax, id: ProductionId, position: u32?) {
   claim @origins.builds_on(old @origins)
 
-  program = id.as_written()
+  program = id.quotable()
   for at, instruction in program.code {
     @note(Origin { production: id, register: instruction.group, position })
     if instruction.operand is :symbol(_) {
@@ -134,7 +130,7 @@ fn Replay.note(edit self, origin: Origin) {
 }
 
 fn Replay.note_values(edit self, syntax: Syntax, id: ProductionId, position: u32?) {
-  program = id.as_written()
+  program = id.quotable()
   for at, instruction in program.code {
     :symbol(value) = instruction.operand else continue
     origin = Origin { production: id, register: u32(program.roots + at), position }

@@ -43,9 +43,10 @@ internal data Category {
 // A rule, or all the words of a category that no rule can tell apart. Words have no parts or name.
 internal data Production {
   category: CategoryId,
-  // Compiling leaves out what's idle. A rule is kept as it was written too, for explanations.
+  // Compiling leaves out what's idle.
   code: List<Instruction>,
-  written: List<Instruction> = [],
+  // A rule's code as its author wrote it. Words have none here, since each was written its own way.
+  written_rule: List<Instruction> = [],
   name: Text = "",
   parts: List<CategoryId> = [],
   // Where it starts. Words are finished from the start.
@@ -71,9 +72,14 @@ internal data Stage {
 
 internal fn Production.program(self) -> Program { Program { roots: 1 + @parts.size, code: @code } }
 
-// Words may have been written in many ways, so theirs is just their program.
-internal fn Production.as_written(self) -> Program {
-  if @parts.is_empty() { @program() } else { Program { roots: 1 + @parts.size, code: @written } }
+// The program that a clash takes its paths from. That's a rule as it was written, but words as they
+// were compiled. If those have tags, `WrittenWords.paths_stating` finds one word's own paths.
+internal fn Production.quotable(self) -> Program {
+  if @parts.is_empty() {
+    @program()
+  } else {
+    Program { roots: 1 + @parts.size, code: @written_rule }
+  }
 }
 
 internal fn Production.root_category(self, root: Int) -> CategoryId {
@@ -95,7 +101,7 @@ internal type Syntax {
 }
   // All the room that's made for attempts is worked out from this.
   claim every production in @productions {
-    1 + production.parts.size + max(production.code.size, production.written.size)
+    1 + production.parts.size + max(production.code.size, production.written_rule.size)
       <= @largest_program
   }
   claim every stage in @stages { stage.missing <= @largest_program + 1 }
@@ -114,7 +120,7 @@ internal inline fn Syntax.intern_category(edit self, name: Str) -> CategoryId {
 internal fn Syntax.add_production(edit self, take production: Production) -> ProductionId {
   id = ProductionId(@productions.size)
   if production.parts.is_empty() { @categories[production.category].words.push(id) }
-  size = 1 + production.parts.size + max(production.code.size, production.written.size)
+  size = 1 + production.parts.size + max(production.code.size, production.written_rule.size)
   @largest_program = max(@largest_program, size)
   @productions.push(production)
   id
@@ -224,7 +230,7 @@ internal fn Syntax.find_digest(self) -> Digest {
   for production in @productions {
     for number in [Int(production.category), production.parts.size] { bytes.put_le32(u32(number)) }
     for category in production.parts { bytes.put_le32(u32(category)) }
-    for code in [production.code[..], production.written[..]] {
+    for code in [production.code[..], production.written_rule[..]] {
       bytes.put_le32(u32(code.size))
       for instruction in code { instruction.write(edit bytes) }
     }

@@ -139,7 +139,7 @@ fn find_name(grammar: Grammar, text: Str) -> Symbol fails TopicError {
   Grammar { syntax, lexicon } = grammar
   name = syntax.symbols.find(text) else fail :unknown_name(text)
   is_used = syntax.productions.any(
-    production => production.as_written().code.any(step => step.name == name)
+    production => production.quotable().code.any(step => step.name == name)
   ) or lexicon.written.has_name(name)
   if is_used { name } else { fail :unknown_name(text) }
 }
@@ -148,7 +148,7 @@ fn find_value(grammar: Grammar, text: Str) -> Symbol fails TopicError {
   Grammar { syntax, lexicon } = grammar
   value = syntax.symbols.find(text) else fail :unknown_value(text)
   is_used = syntax.productions.any(production => {
-    production.as_written().code.any(step => step.operand == :symbol(value))
+    production.quotable().code.any(step => step.operand == :symbol(value))
   })
 
   if is_used or lexicon.written.has_value(value) { value } else { fail :unknown_value(text) }

@@ -8,7 +8,7 @@ import ./interner { Interner }
 import ./marks { Marks }
 import ./slots { Slot }
 import ./syntax { CategoryId, Production, ProductionId, Syntax }
-import ./wording { Wording }
+import ./written { written_register }
 
 internal type WireId = u32
 
@@ -137,15 +137,15 @@ fn Wires.work_out(
   for (slot, cell) in ends {
     content = @interpreter.cells.content(cell) else continue
     :symbol(value) = content else return :irregular
-    written = production.as_written()
+    quoted = production.quotable()
     register = first_to_state(@interpreter, syntax.productions[production], cell)
     @statements.push(Statement {
       slot,
       value,
       production,
-      category: production.root_category(written.root_of(register)),
-      path: syntax.symbols.path(written, register),
-      names: written.path(register),
+      category: production.root_category(quoted.root_of(register)),
+      path: syntax.symbols.path(quoted, register),
+      names: quoted.path(register),
     })
   }
 
@@ -165,8 +165,8 @@ fn Wires.find_ends(edit self, wire: WireId, root: Cell) -> List<(u32, Cell)>? {
   ends
 }
 
-// Returns the register of the first instruction that gives a cell its symbol, in a production as it
-// was written. The interpreter has run its compiled program.
+// Returns the register of the first instruction that gives a cell its symbol, in a production's
+// quotable program. The interpreter has run its compiled one.
 fn first_to_state(interpreter: Interpreter, production: Production, cell: Cell) -> Int {
   program = production.program()
   for at, instruction in program.code {
@@ -174,8 +174,7 @@ fn first_to_state(interpreter: Interpreter, production: Production, cell: Cell) 
     is_there = interpreter.cells.resolve(interpreter.register(register)) == cell
     if not is_there or instruction.operand is not :symbol(_) { continue }
     if production.parts.is_empty() { return register }
-    wording = Wording(production.as_written())
-    return wording.registers_stating(program.root_of(register), program.path(register))[0]
+    return written_register(production, register)
   }
 
   panic("only an instruction gives a cell a symbol")
