@@ -41,7 +41,7 @@ data Target {
 }
 
 Target is Guide {
-  fn moves(self, syntax: Syntax, so_far: Direct, goal: Goal) -> Moves {
+  inline fn moves(self, syntax: Syntax, so_far: Direct, goal: Goal) -> Moves {
     if goal.role is not :holds_blank {
       return Moves.from_menu(@menu_of(goal), syntax, so_far, goal)
     }
@@ -49,7 +49,7 @@ Target is Guide {
     Moves { count: u32(@descents[Int(goal.category)].size) }
   }
 
-  fn move(self, goal: Goal, moves: Moves, number: u32) -> Move {
+  inline fn move(self, goal: Goal, moves: Moves, number: u32) -> Move {
     if goal.role is not :holds_blank {
       return Move.make(@menu_of(goal).candidate(moves.shortlist, number))
     }

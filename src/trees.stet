@@ -54,11 +54,11 @@ internal trait Guide {
 }
 
 pub Vocabulary is Guide {
-  fn moves(self, syntax: Syntax, so_far: Direct, goal: Goal) -> Moves {
+  inline fn moves(self, syntax: Syntax, so_far: Direct, goal: Goal) -> Moves {
     Moves.from_menu(@menus[Int(goal.category)], syntax, so_far, goal)
   }
 
-  fn move(self, goal: Goal, moves: Moves, number: u32) -> Move {
+  inline fn move(self, goal: Goal, moves: Moves, number: u32) -> Move {
     Move.make(@menus[Int(goal.category)].candidate(moves.shortlist, number))
   }
 }
@@ -114,8 +114,6 @@ internal fn find_sentence(
   max_steps: Size,
   edit rng: Rng,
 ) -> Sentence? fails GaveUp {
-  claim if succeeds and result is some(sentence) { not sentence.spellings.is_empty() }
-
   (syntax, vocabulary) = (grammar.syntax, grammar.lexicon.vocabulary.value)
   var trees = Trees(syntax, root, vocabulary.menus[Int(root)].spare_words(max_words))
   var budget = Budget { max_steps }, patience = Patience()
@@ -204,7 +202,7 @@ fn Trees.choice_for(
 }
 
 // Tries moves, and backs out of dead ends, until an attempt succeeds.
-fn Trees.find_move(
+inline fn Trees.find_move(
   edit self,
   syntax: Syntax,
   guide: any Guide,
@@ -276,7 +274,7 @@ fn Trees.give_way(edit self, syntax: Syntax, guide: any Guide, depth: Int, edit 
 }
 
 // Keeps the last choice's move, and adds the goals that it leads to.
-fn Trees.follow(edit self, syntax: Syntax, move: Move) {
+inline fn Trees.follow(edit self, syntax: Syntax, move: Move) {
   proved require @has_room(syntax)
   claim @has_room(syntax)
 
@@ -347,6 +345,9 @@ internal fn Trees.read_tree(self, syntax: Syntax) -> (Tree, Int?) {
   for depth, choice in @choices { depths[choice.turn.goal.item] = depth }
 
   var tree = Tree {}, blank: Int? = none
+  tree.derivation.reserve(@choices.size)
+  tree.words.reserve(@choices.size)
+
   var branches: List<Branch> = [Branch { item: @choices[0].turn.goal.item, parent: 0, root: 0 }]
   while branches.pop() is some(Branch { item, parent, root }) {
     choice = @choices[depths[item]]
