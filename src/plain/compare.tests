@@ -3,7 +3,7 @@
 // same answers, down to the order of the options and the source that a clash names.
 import random { Rng }
 import ../../agreement {
-  Feature, GaveUp, Grammar, GrammarBuilder, Machine, Sentence, Verdict, has, part, shares,
+  Feature, GaveUp, Grammar, GrammarBuilder, Machine, Sentence, has, part, shares,
 }
 import ../model { Entry }
 import ../samples { refusal }
@@ -13,15 +13,7 @@ import ./machine as plain_machine
 import ./sentence as plain_sentence
 
 // One language, compiled by each version.
-data Language {
-  real: Grammar,
-  plain: plain_grammar.Grammar,
-  // The plain one with the real one's rules, which carry nothing idle. It only decides which of a
-  // sentence's readings is found first, and whether the steps run out, since those depend on which
-  // phrases are twins.
-  trimmed: plain_grammar.Grammar,
-  spellings: List<Text>,
-}
+data Language { real: Grammar, plain: plain_grammar.Grammar, spellings: List<Text> }
 
 // Both versions have to refuse the same entries and grammars, in the same words.
 fn compile(entries: [Entry]) -> Language? {
@@ -38,15 +30,13 @@ fn compile(entries: [Entry]) -> Language? {
     }
   }
 
-  refused = refusal(() => { _ = plain.compile() })
+  refused = refusal(() => { _ = plain.compile(trimmed_rules: []) })
   expect refusal(() => { _ = real.compile() }) == refused
   if refused is not none { return none }
   ours = real.compile()
-  var theirs = plain.compile()
   rules = ours.syntax.productions.filter(production => not production.parts.is_empty())
-  trimmed = theirs.with_rules(rules.map(rule => rule.code))
-  theirs.trimmed = trimmed.tables
-  Language { real: ours, plain: theirs, trimmed, spellings: spellings.keys() }
+  theirs = plain.compile(trimmed_rules: rules.map(rule => rule.code))
+  Language { real: ours, plain: theirs, spellings: spellings.keys() }
 }
 
 data Machines { real: Machine, plain: plain_machine.Machine }
@@ -82,11 +72,9 @@ fn Machines.compare(edit self, language: Language, max_words: Size, edit rng: Rn
   for _ in 0..3 {
     text = words.join(" ")
     plain = @parse_plainly(language.plain, text)
-    trimmed = @parse_plainly(language.trimmed, text)
     real = @real.parse(language.real, "s", text) catch _ { panic("the plain version could tell") }
-    expect (real is none) == (plain is none) and (real is none) == (trimmed is none)
-    if (real, trimmed) is (some(ours), some(first)) {
-      theirs = plain_sentence.Sentence(language.plain, first.derivation, first.spellings)
+    expect (real is none) == (plain is none)
+    if (real, plain) is (some(ours), some(theirs)) {
       @compare_blanks(language, ours, theirs, edit rng)
     }
 
@@ -116,12 +104,16 @@ fn Machines.compare_blanks(
   for position in 0..real.word_count() {
     count = if rng.chance(0.1) { 99 } else { rng.between(1, 5) }
     choices = @plain.wrong_choices(plain, position, count)
-    expect (@real.wrong_choices(real, position, count) catch _ { [] }) == choices
+    expect (@real.wrong_choices(real, position, count) catch _ { gave_up_alone() }) == choices
     for word in rng.sample(language.spellings, 4) + choices.map(choice => choice.word) {
       verdict = @plain.judge(plain, position, word)
-      expect (@real.judge(real, position, word) catch _ { Verdict.unknown_word }) == verdict
+      expect (@real.judge(real, position, word) catch _ { gave_up_alone() }) == verdict
     }
   }
+}
+
+fn gave_up_alone() -> never {
+  panic("the real machine gave up where the plain version could tell")
 }
 
 // One machine takes turns between the languages, as it may in a caller.
@@ -177,6 +169,32 @@ fn compare_dead_ends(seed: u64) {
   var rng = random.new(seed)
   (model, _) = samples.with_dead_ends(samples.any_grammar(edit rng).0, edit rng)
   compare_languages([compile(model.entries) else panic("it has compiled once")], seed, rounds: 5)
+}
+
+// A rule carries up `a.gloss`, which is idle, and so it's left with nothing in the group `a`.
+fn keeps_marker_beside(take word: List<Feature>) -> Bool {
+  carried: List<Feature> = [shares("a.gloss", "gloss")]
+  language = compile([
+    Entry { name: "lift", category: "s", features: carried, parts: [part("w", carried)] },
+    Entry { name: "ka", category: "w", features: word },
+  ]) else panic("it has no mistakes")
+
+  language.plain.trimmed.has_marker
+}
+
+test "a grammar is only let off a verdict if a rule has emptied a group that could meet a value" {
+  expect keeps_marker_beside([has("a", "x")])
+  expect not keeps_marker_beside([has("a.gloss", "x")])
+}
+
+test "most random grammars keep no marker, so all of their verdicts are compared" {
+  var rng = random.new(1), marked = 0
+  for _ in 0..100 {
+    language = compile(samples.any_grammar(edit rng).0.entries) else panic("it has compiled once")
+    marked += Int(language.plain.trimmed.has_marker)
+  }
+
+  expect 0 < marked < 50
 }
 
 test "so do grammars with many words of each kind" (seed: u64) {

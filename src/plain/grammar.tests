@@ -70,23 +70,37 @@ internal fn Tables.forms_of(self, spelling: SpellingId) -> List<SpellingId> {
 // A compiled grammar. Nothing can change it, and a copy shares the original's tables.
 pub type Grammar {
   internal readonly tables: Frozen<Tables>,
-  // The same with the real machine's rules. Those may take more steps to parse with, since they
-  // keep a feature to mark a group that has nothing else left in it.
-  internal trimmed: Frozen<Tables>? = none,
+  internal readonly trimmed: Frozen<Trimmed>,
 }
 
-// Returns the same grammar with other code for each of its rules.
-internal fn Grammar.with_rules(self, codes: [List<Instruction>]) -> Grammar {
-  var tables = @tables
-  tables.edit_value(own => {
-    for at, code in codes {
-      edit rule = own.productions[ProductionId(at)]
-      rule.code = code
-      own.largest_program = max(own.largest_program, rule.program().size())
-    }
-  })
+// The same tables with the real machine's rules, which carry nothing idle. They decide which of a
+// sentence's readings is found first, since that depends on which phrases are twins.
+internal data Trimmed {
+  tables: Tables,
+  // A marker can tell two phrases apart, so only then can these rules take more steps to parse with
+  // than the written ones.
+  has_marker: Bool = false,
+}
 
-  Grammar { tables }
+fn Trimmed.new(take tables: Tables, rules: [List<Instruction>]) -> Trimmed {
+  var trimmed = Trimmed { tables }
+  for at, code in rules {
+    edit rule = trimmed.tables.productions[ProductionId(at)]
+    rule.code = code
+    trimmed.tables.largest_program = max(trimmed.tables.largest_program, rule.program().size())
+    trimmed.has_marker |= keeps_marker(rule.program())
+  }
+
+  trimmed
+}
+
+// A group that's been emptied keeps a marker, which is a feature with no value, features or ties.
+fn keeps_marker(rule: Program) -> Bool {
+  any at, step in rule.code {
+    register = u32(rule.roots + at)
+    step.operand is :anything
+      and rule.code.all(other => other.group != register and other.operand != :same_as(register))
+  }
 }
 
 // A reading as its author wrote it.
@@ -164,14 +178,15 @@ pub fn GrammarBuilder.add_rule(
   _ = @tables.add_production(production)
 }
 
-// Checks the grammar as a whole. The builder can go on to make a larger one.
-pub fn GrammarBuilder.compile(self) -> Grammar fails GrammarError {
+// Checks the grammar as a whole. `trimmed_rules` is the real machine's code for each rule.
+internal fn GrammarBuilder.compile(self, trimmed_rules: [List<Instruction>]) -> Grammar
+    fails GrammarError {
   var tables = @tables
   tables.refuse_cycles()
   tables.add_words(@words)
   tables.measure()
   tables.gather_word_sets()
-  Grammar { tables: Frozen.of(tables) }
+  Grammar { trimmed: Frozen.of(Trimmed(tables, trimmed_rules)), tables: Frozen.of(tables) }
 }
 
 fn Tables.add_words(edit self, words: [Word]) {

@@ -7,7 +7,7 @@ import ./chart { Chart }
 import ../clash { Clash, Verdict }
 import ../machine { NoSentence, NoWrongChoice, Positive, UnknownCategory, WrongChoice }
 import ./generator { find_derivation }
-import ./grammar { CategoryId, Grammar, SpellingId, Tables, WordSetId }
+import ./grammar { CategoryId, Grammar, ProductionId, SpellingId, Tables, WordSetId }
 import ./sentence { Sentence }
 import ./shuffle { Shuffle }
 
@@ -54,11 +54,13 @@ pub fn Machine.generate(
 pub fn Machine.parse(edit self, grammar: Grammar, category: Str, text: Str) -> Sentence?
     fails UnknownCategory | GaveUp {
   root = find_category(grammar, category)
-  var spellings = List<SpellingId>(), budget = Budget { max_steps: @max_steps }
+  var spellings = List<SpellingId>()
   for word in text.words() { spellings.push(try grammar.tables.spelling_ids.get(word)) }
 
-  derivation = try @chart.parse(grammar.tables, root, spellings, edit @interpreter, edit budget)
-  Sentence(grammar, derivation, spellings)
+  is_phrase = @derive(grammar.tables, root, spellings) is not none
+  derivation = @derive(grammar.trimmed.tables, root, spellings)
+  expect (derivation is not none) == is_phrase
+  Sentence(grammar, try derivation, spellings)
 }
 
 // Says whether a word can take the place of the one at `position`, and if it can't, why.
@@ -83,16 +85,27 @@ pub fn Machine.judge(edit self, sentence: Sentence, position: Int, word: Str) ->
 fn Machine.is_sentence(edit self, like: Sentence, words: [SpellingId]) -> Bool fails GaveUp {
   Grammar { tables, trimmed } = like.grammar
   root = tables.productions[like.derivation[0]].category
-  answer = @is_phrase(tables, root, words)
-  trimmed_answer = @is_phrase(trimmed else return answer, root, words)
-  expect trimmed_answer == answer
+  answer = @derive(tables, root, words) is not none
+
+  // Unless a rule keeps a marker, the real machine owes an answer whenever the written rules give
+  // one.
+  derivation = @derive(trimmed.tables, root, words) catch gave_up {
+    if trimmed.has_marker { fail gave_up }
+    return answer
+  }
+
+  expect (derivation is not none) == answer
   answer
 }
 
-fn Machine.is_phrase(edit self, tables: Tables, root: CategoryId, words: [SpellingId]) -> Bool
-    fails GaveUp {
+fn Machine.derive(
+  edit self,
+  tables: Tables,
+  root: CategoryId,
+  words: [SpellingId],
+) -> List<ProductionId>? fails GaveUp {
   var budget = Budget { max_steps: @max_steps }
-  @chart.parse(tables, root, words, edit @interpreter, edit budget) is not none
+  @chart.parse(tables, root, words, edit @interpreter, edit budget)
 }
 
 fn find_category(grammar: Grammar, category: Str) -> CategoryId fails UnknownCategory {
