@@ -1,15 +1,16 @@
 import ../agreement { Feature, GrammarBuilder, has, part, shares }
-import ./samples
+import ./samples/convert
+import ./samples/languages
 import ./topic as topics { Topic }
 
 fn nouns(take builder: GrammarBuilder, take values: List<Feature>) -> List<Text> {
   grammar = builder.compile()
-  find_answers(grammar, samples.checked(Topic { category: "noun", values }, grammar)).all
+  find_answers(grammar, convert.checked(Topic { category: "noun", values }, grammar)).all
     .map(answers => grammar.lexicon.spellings.join(answers.spellings))
 }
 
 test "an answer has to state an idle value, but may be given any other" {
-  var builder = samples.german()
+  var builder = languages.german()
   builder.add_word("Kater", "noun", [has("gloss", "cat"), has("gen", "m")])
   builder.add_word("Kater", "noun", [has("gloss", "hangover"), has("gen", "m")])
   builder.add_word("Frau", "noun", [has("gen", "f")])
@@ -20,7 +21,7 @@ test "an answer has to state an idle value, but may be given any other" {
 }
 
 test "one reading has to meet all of a topic's values" {
-  var builder = samples.german()
+  var builder = languages.german()
   builder.add_word("See", "noun", [has("gen", "m"), has("gloss", "lake")])
   builder.add_word("See", "noun", [has("gen", "f"), has("gloss", "sea")])
   expect nouns(builder, [has("gen", "m"), has("gloss", "sea")]).is_empty()
@@ -28,12 +29,12 @@ test "one reading has to meet all of a topic's values" {
 
 fn may_practise(take builder: GrammarBuilder, practised: Str) -> Bool {
   grammar = builder.compile()
-  topic = samples.checked(Topic { category: "noun", practised }, grammar)
+  topic = convert.checked(Topic { category: "noun", practised }, grammar)
   may_have_wrong_choices(grammar.syntax, grammar.lexicon.mentions, topic)
 }
 
 test "a path that no word has can only be practised if it may be tied to another" {
-  var builder = samples.german()
+  var builder = languages.german()
   expect may_practise(builder, "gen")
   expect not may_practise(builder, "case")
   builder.add_rule("knot", "S", [], [part("noun", [shares("case", "t"), shares("gen", "t")])])

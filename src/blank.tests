@@ -1,11 +1,14 @@
 import random
 import ../agreement { Feature, GrammarBuilder, Machine, group, has, part, shares }
 import ./model { Model }
-import ./samples
+import ./samples/convert
+import ./samples/drawn
+import ./samples/languages
+import ./samples/vary
 
 fn judged(text: Str, position: Int, word: Str) -> Text {
   var machine = Machine(1)
-  sentence = machine.parse(samples.english(), "sentence", text) else panic("it's good English")
+  sentence = machine.parse(languages.english(), "sentence", text) else panic("it's good English")
   machine.judge(sentence, position, word).text()
 }
 
@@ -40,7 +43,7 @@ test "a word fits if it makes a sentence by another rule" {
 }
 
 test "a word of another category that doesn't fit is only told that, though a rule takes its like" {
-  var builder = samples.dogs(), machine = Machine(1)
+  var builder = languages.dogs(), machine = Machine(1)
   builder.add_word("he", "Pro", [has("case", "nom")])
   builder.add_word("him", "Pro", [has("case", "acc")])
   parts = [part("Pro", [has("case", "nom")]), part("V", [has("agr.num", "sg")])]
@@ -100,8 +103,8 @@ test "the chosen word is named first, even if its value reaches the clash throug
 
 test "a clash blames the word that insists, whatever the machine judged before" {
   var machine = Machine(1)
-  dog = machine.parse(samples.sheep(), "S", "this dog runs") else panic("it's good English")
-  sheep = machine.parse(samples.sheep(), "S", "this sheep runs") else panic("it's good English")
+  dog = machine.parse(languages.sheep(), "S", "this dog runs") else panic("it's good English")
+  sheep = machine.parse(languages.sheep(), "S", "this sheep runs") else panic("it's good English")
   expect machine.judge(dog, 0, "these").text() == `"these" has num = pl, but "dog" has num = sg`
   expect machine.judge(sheep, 0, "these").text() == `"these" has num = pl, but "runs" has num = sg`
   expect machine.judge(sheep, 2, "run").text() == `"run" has num = pl, but "this" has num = sg`
@@ -178,27 +181,27 @@ test "a word can insist at a path that only its own tag brings into the agreemen
 
 test "a verdict agrees with the model, and each clash is real" (seed: u64) {
   var rng = random.new(seed)
-  (model, grammar) = samples.random_grammar(edit rng)
-  expect_verdicts(model, grammar, samples.spellings, seed)
+  (model, grammar) = drawn.tangled_grammar(edit rng)
+  expect_verdicts(model, grammar, drawn.spellings, seed)
 }
 
 test "so do the verdicts in a grammar like a course's" (seed: u64) {
   var rng = random.new(seed)
-  (model, grammar) = samples.course_grammar(edit rng)
+  (model, grammar) = drawn.course_grammar(edit rng)
   expect_verdicts(model, grammar, rng.sample(model.spellings(), 4), seed)
 }
 
 test "so do they where several words state a value, and only some insist" (seed: u64) {
   var rng = random.new(seed)
-  (model, grammar) = samples.ambiguous_grammar(edit rng)
-  expect_verdicts(model, grammar, samples.spellings, seed)
+  (model, grammar) = drawn.ambiguous_grammar(edit rng)
+  expect_verdicts(model, grammar, drawn.spellings, seed)
 }
 
 test "a word is quoted as it was written, though others say the same in other words" (seed: u64) {
   var rng = random.new(seed)
-  (plain, _) = samples.any_grammar(edit rng)
-  model = samples.with_synonyms(plain, features => samples.reworded(features, edit rng))
-  expect_verdicts(model, samples.compile(model), rng.sample(model.spellings(), 4), seed)
+  (plain, _) = drawn.grammar_of_any_sort(edit rng)
+  model = vary.with_synonyms(plain, features => vary.reworded(features, edit rng))
+  expect_verdicts(model, convert.compile(model), rng.sample(model.spellings(), 4), seed)
 }
 
 fn expect_verdicts(model: Model, grammar: Grammar, words: [Text], seed: u64) {
@@ -206,7 +209,7 @@ fn expect_verdicts(model: Model, grammar: Grammar, words: [Text], seed: u64) {
   generated = machine.generate(grammar, "s", 4) catch _ { return }
   parsed = machine.parse(grammar, "s", generated.text()) else panic("a sentence can be parsed")
   for sentence in [generated, parsed] {
-    tree = samples.tree_of(sentence, model)
+    tree = convert.tree_of(sentence, model)
     expect model.derives("s", generated.words(), tree)
     for position in 0..sentence.word_count() {
       for word in words {

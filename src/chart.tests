@@ -1,11 +1,13 @@
 import random
 import sim
 import ../agreement { GaveUp, Grammar, GrammarBuilder, Machine, has, part, shares }
-import ./samples
+import ./samples/drawn
+import ./samples/languages
+import ./samples/requests
 
 fn is_english(text: Str) -> Bool {
   var machine = Machine(1)
-  machine.parse(samples.english(), "sentence", text) is not none
+  machine.parse(languages.english(), "sentence", text) is not none
 }
 
 test is_english {
@@ -50,12 +52,12 @@ test "the features that a parse keeps count against its limit" {
 
 test "what a machine has parsed before doesn't change when it gives up" (seed: u64) {
   var rng = random.new(seed)
-  (_, grammar) = samples.random_grammar(edit rng)
+  (_, grammar) = drawn.tangled_grammar(edit rng)
   max_steps = rng.below(40)
-  var used = Machine(1, max_steps), words = samples.random_row(edit rng, 4)
+  var used = Machine(1, max_steps), words = requests.random_row(edit rng, 4)
   for _ in 0..20 {
     var fresh = Machine(1, max_steps)
-    words[rng.below(4)] = samples.spellings[rng.below(4)]
+    words[rng.below(4)] = drawn.spellings[rng.below(4)]
     expect outcome(edit used, grammar, words) == outcome(edit fresh, grammar, words)
   }
 }
@@ -85,9 +87,9 @@ test "features can grow far past the size of any rule" {
 
 test "words are parsed just when the model accepts them" (seed: u64) {
   var rng = random.new(seed), machine = Machine(seed)
-  (model, grammar) = samples.random_grammar(edit rng)
-  long_rows = List.filled_by(10, _ => samples.random_row(edit rng, rng.between(4, 5)))
-  for words in samples.all_rows(3) + long_rows {
+  (model, grammar) = drawn.tangled_grammar(edit rng)
+  long_rows = List.filled_by(10, _ => requests.random_row(edit rng, rng.between(4, 5)))
+  for words in requests.all_rows(3) + long_rows {
     parsed = machine.parse(grammar, "s", words.join(" "))
     expect (parsed is not none) == model.accepts("s", words)
     if parsed is some(sentence) { expect sentence.words() == words }
@@ -197,8 +199,8 @@ fn expect_free_refusal(grammar: Grammar, good: Str, bad: Str) {
 
 test "an attempt that fails at a rule's later part allocates nothing" {
   var machine = Machine(1)
-  expect machine.parse(samples.sheep(), "S", "these dog runs") is none
-  expect_free_refusal(samples.sheep(), good: "this dog runs", bad: "these dog runs")
+  expect machine.parse(languages.sheep(), "S", "these dog runs") is none
+  expect_free_refusal(languages.sheep(), good: "this dog runs", bad: "these dog runs")
 }
 
 // Each of its rules asks for two good words, and the first of those leaves an item for each rule.
@@ -227,7 +229,7 @@ test "nor do those that fail against a crowded column" {
 // The second parse tries the last word again, and what succeeds there already has its room.
 test "no failed attempt allocates, among those that succeed in a random grammar" (seed: u64) {
   var rng = random.new(seed)
-  (model, grammar) = samples.either_grammar(edit rng)
+  (model, grammar) = drawn.tangled_or_course_grammar(edit rng)
   var parser = Parser(grammar, "s")
   spellings = model.spellings()
   for _ in 0..30 {

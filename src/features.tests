@@ -1,7 +1,7 @@
 import random
 import ../agreement { group, has, shares }
 import ./model { Facts }
-import ./samples
+import ./samples/drawn
 
 fn assemble_word(features: List<Feature>) -> List<Instruction> {
   var assembler = Assembler()
@@ -36,7 +36,7 @@ test "attempts succeed, and clashes are counted, just as the model says" (seed: 
   interpreter.make_room(1)
   cell = interpreter.cells.add_root()
   for step in 0..12 {
-    features = samples.random_features(edit rng, 2)
+    features = drawn.random_features(edit rng, 2)
     roots: List<(Text, List<Feature>)> = [("cell", features[0]), ("part {step}", features[1])]
     var alone = Facts {}, together = copy kept
     alone.add(roots)

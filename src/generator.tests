@@ -4,11 +4,15 @@ import ../agreement {
   part, shares,
 }
 import ./model { Entry, Model }
-import ./samples
+import ./samples/convert
+import ./samples/drawn
+import ./samples/languages
+import ./samples/printing { print_worksheet }
+import ./samples/requests
 import ./topic as topics { Topic }
 
 test "every short sentence comes up, and nothing else does" {
-  grammar = samples.english()
+  grammar = languages.english()
   var machine = Machine(1), seen = Set<Text>()
   for _ in 0..200 {
     seen.add(machine.generate(grammar, "sentence", max_words: 2).text())
@@ -32,7 +36,7 @@ test "one entry serves two places of a sentence with different values" {
 }
 
 test "a seed repeats its sentences" (seed: u64) {
-  grammar = samples.english()
+  grammar = languages.english()
   var first = Machine(seed), second = Machine(seed)
   for _ in 0..5 {
     expect first.generate(grammar, "sentence").text() == second.generate(grammar, "sentence").text()
@@ -48,7 +52,7 @@ test "the last of many sets of features is still found once those around it have
 }
 
 test "a request that can't be met says why" {
-  grammar = samples.english()
+  grammar = languages.english()
   var machine = Machine(1), hasty = Machine(1, max_steps: 2)
   expect machine.generate(grammar, "poem") fails UnknownCategory { category: "poem" }
   expect machine.generate(grammar, "sentence", each(0, 1)) fails NoSentence { .. }
@@ -81,10 +85,10 @@ test "starting again doesn't stop a search from trying everything" {
 
 test "a sentence is generated just when the model has one, and the model accepts it" (seed: u64) {
   var rng = random.new(seed), machine = Machine(seed)
-  (model, grammar) = samples.random_grammar(edit rng)
+  (model, grammar) = drawn.tangled_grammar(edit rng)
   for max_words in [2, 3, 3, 3, 5, 5] {
     sentence = machine.generate(grammar, "s", max_words) catch NoSentence(_) {
-      expect samples.all_rows(min(max_words, 3)).all(words => not model.accepts("s", words))
+      expect requests.all_rows(min(max_words, 3)).all(words => not model.accepts("s", words))
       continue
     }
 
@@ -167,12 +171,12 @@ fn with_twins(model: Model, edit rng: Rng) -> Model {
 
 test "features that no rule can see never cost a search its answer" (seed: u64) {
   var rng = random.new(seed)
-  model = with_nothing_hidden(samples.either_grammar(edit rng).0)
+  model = with_nothing_hidden(drawn.tangled_or_course_grammar(edit rng).0)
   twins = with_twins(model, edit rng)
-  (bare, annotated) = (samples.compile(model), samples.compile(twins))
+  (bare, annotated) = (convert.compile(model), convert.compile(twins))
   for _ in 0..10 {
     max_words = rng.between(1, 4)
-    var machine = Machine.tuned(rng.next(), rng.below(100), samples.tuning(seed))
+    var machine = Machine.tuned(rng.next(), rng.below(100), requests.tuning(seed))
     var other = copy machine
     _ = machine.generate(bare, "s", max_words) catch error {
       if error is NoSentence(_) {
@@ -184,7 +188,7 @@ test "features that no rule can see never cost a search its answer" (seed: u64) 
 
     sentence = other.generate(annotated, "s", max_words)
     expect sentence.word_count() <= max_words
-    expect twins.derives("s", sentence.words(), samples.tree_of(sentence, twins))
+    expect twins.derives("s", sentence.words(), convert.tree_of(sentence, twins))
   }
 }
 
@@ -259,8 +263,8 @@ fn with_notes(model: Model, edit rng: Rng) -> Model {
 // If every seed and limit gets the same from two grammars, each sentence is as likely in both.
 fn expect_same_sentences(one: Model, other: Model, seed: u64) {
   var rng = random.new(seed)
-  var machine = Machine.tuned(seed, rng.below(100), samples.tuning(seed)), twin = copy machine
-  (first, second) = (samples.compile(one), samples.compile(other))
+  var machine = Machine.tuned(seed, rng.below(100), requests.tuning(seed)), twin = copy machine
+  (first, second) = (convert.compile(one), convert.compile(other))
   for _ in 0..20 {
     max_words = rng.between(1, 6)
     expect (machine.generate(first, "s", max_words).text() catch error { "{error}" })
@@ -270,20 +274,19 @@ fn expect_same_sentences(one: Model, other: Model, seed: u64) {
 
 test "features that no rule mentions change no sentence, and no failure" (seed: u64) {
   var rng = random.new(seed)
-  (model, _) = samples.either_grammar(edit rng)
+  (model, _) = drawn.tangled_or_course_grammar(edit rng)
   expect_same_sentences(model, with_notes(model, edit rng), seed)
 }
 
 test "nor do they change a worksheet, or its wrong choices" (seed: u64) {
   var rng = random.new(seed)
-  (model, plain) = samples.either_grammar(edit rng)
-  noted = samples.compile(with_notes(model, edit rng))
+  (model, plain) = drawn.tangled_or_course_grammar(edit rng)
+  noted = convert.compile(with_notes(model, edit rng))
   var machine = Machine(seed, rng.below(1_000)), twin = copy machine
   for _ in 0..5 {
-    topic = samples.random_topic(model, edit rng)
-    for asked in [topic, Topic { ..topic, lesson: samples.random_lesson(model, edit rng) }] {
-      expect samples.print_worksheet(edit machine, plain, asked)
-        == samples.print_worksheet(edit twin, noted, asked)
+    topic = requests.random_topic(model, edit rng)
+    for asked in [topic, Topic { ..topic, lesson: requests.random_lesson(model, edit rng) }] {
+      expect print_worksheet(edit machine, plain, asked) == print_worksheet(edit twin, noted, asked)
     }
   }
 }
@@ -388,7 +391,7 @@ fn with_notes_carried(model: Model, edit rng: Rng) -> Model {
 
 test "features that rules only carry up change no sentence, and no failure" (seed: u64) {
   var rng = random.new(seed)
-  (model, _) = samples.either_grammar(edit rng)
+  (model, _) = drawn.tangled_or_course_grammar(edit rng)
   expect_same_sentences(model, with_notes_carried(with_notes(model, edit rng), edit rng), seed)
 }
 
@@ -405,13 +408,12 @@ fn print_verdict(edit machine: Machine, grammar: Grammar, text: Str, word: Str) 
 // The limit is low, so that one more step would often make a call give up.
 fn expect_same_answers(one: Model, other: Model, seed: u64) {
   var rng = random.new(seed), source = Machine(seed)
-  var machine = Machine.tuned(seed, rng.below(200), samples.tuning(seed)), twin = copy machine
-  (first, second) = (samples.compile(one), samples.compile(other))
+  var machine = Machine.tuned(seed, rng.below(200), requests.tuning(seed)), twin = copy machine
+  (first, second) = (convert.compile(one), convert.compile(other))
   for word in rng.sample(one.spellings(), 5) {
     expect print_exercise(edit machine, first) == print_exercise(edit twin, second)
-    topic = samples.random_topic(one, edit rng)
-    expect samples.print_worksheet(edit machine, first, topic)
-      == samples.print_worksheet(edit twin, second, topic)
+    topic = requests.random_topic(one, edit rng)
+    expect print_worksheet(edit machine, first, topic) == print_worksheet(edit twin, second, topic)
     text = source.generate(first, "s", 5).text() catch NoSentence(_) { return }
     expect print_verdict(edit machine, first, text, word)
       == print_verdict(edit twin, second, text, word)
@@ -420,7 +422,7 @@ fn expect_same_answers(one: Model, other: Model, seed: u64) {
 
 test "nor do they change a parse, a verdict, an exercise or a worksheet" (seed: u64) {
   var rng = random.new(seed)
-  (model, _) = samples.any_grammar(edit rng)
+  (model, _) = drawn.grammar_of_any_sort(edit rng)
   expect_same_answers(model, with_notes_carried(with_notes(model, edit rng), edit rng), seed)
 }
 
@@ -454,7 +456,7 @@ fn with_heads(model: Model, depth: Int) -> Model {
 
 test "notes that ride up in a group with features that are compared change nothing" (seed: u64) {
   var rng = random.new(seed)
-  (model, _) = samples.either_grammar(edit rng)
+  (model, _) = drawn.tangled_or_course_grammar(edit rng)
   depth = rng.between(1, 5)
   noted = with_notes(model, edit rng)
   expect_same_sentences(with_heads(model, depth), with_heads(noted, depth), seed)

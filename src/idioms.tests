@@ -2,7 +2,8 @@
 import random { Rng }
 import ../agreement { Feature, Machine, Part, Topic, has, part, shares }
 import ./model as models { Entry, Model }
-import ./samples
+import ./samples/convert
+import ./samples/requests
 
 // One of 2,000 nouns is named by a rule or a verb, and may be inside a phrase.
 fn idiomatic(edit rng: Rng) -> Model {
@@ -39,14 +40,14 @@ fn idiomatic(edit rng: Rng) -> Model {
 }
 
 test "a word that's named is found in far fewer steps than there are words" (seed: u64) {
-  var rng = random.new(seed), machine = Machine.tuned(seed, 200, samples.tuning(seed))
+  var rng = random.new(seed), machine = Machine.tuned(seed, 200, requests.tuning(seed))
   model = idiomatic(edit rng)
-  grammar = samples.compile(model)
+  grammar = convert.compile(model)
   for _ in 0..4 {
     sentence = machine.generate(grammar, "s")
-    expect model.derives("s", sentence.words(), samples.tree_of(sentence, model))
+    expect model.derives("s", sentence.words(), convert.tree_of(sentence, model))
   }
 
-  lesson: List<Text>? = if rng.chance(0.5) { samples.lemmas(model) } else { none }
+  lesson: List<Text>? = if rng.chance(0.5) { requests.lemmas(model) } else { none }
   expect machine.worksheet(grammar, "s", 1, Topic { category: "noun", lesson }).size == 1
 }

@@ -1,13 +1,14 @@
 import random
 import ../agreement { has, part, shares }
 import ./model { Entry, Facts, Model }
-import ./samples
+import ./samples/convert
+import ./samples/drawn
 
 test "a shortlist has each production once, and every one that can have its value" (seed: u64) {
   var rng = random.new(seed), entries = List<Entry>()
   while entries.size <= few_productions {
     name = "{entries.size}"
-    var features = samples.random_features(edit rng, 1)[0] + [has("id", name)]
+    var features = drawn.random_features(edit rng, 1)[0] + [has("id", name)]
     if rng.chance(0.8) { features.push(has("a.g", ["x", "y"][rng.below(2)])) }
     var facts = Facts {}
     facts.add([("word", features)])
@@ -17,7 +18,7 @@ test "a shortlist has each production once, and every one that can have its valu
   tags = ["id", "n", "g", "a", "b"].map(name => shares(name, name))
   rule = Entry { name: "echo", category: "s", features: [], parts: List.filled(2, part("s", tags)) }
   entries.insert(0, rule)
-  grammar = samples.compile(Model { entries })
+  grammar = convert.compile(Model { entries })
   (syntax, index) = (grammar.syntax, grammar.lexicon.vocabulary.menus[0].index)
 
   value = ["x", "y", "0"][rng.below(3)]

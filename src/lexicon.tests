@@ -1,7 +1,7 @@
 import random { Rng }
 import ../agreement { Feature, Grammar, group, has, shares }
 import ./model { Entry, Model }
-import ./samples
+import ./samples/drawn
 
 // Turns compiled code back into the features of each root.
 fn features_of(production: Production, syntax: Syntax) -> List<List<Feature>> {
@@ -47,19 +47,19 @@ fn as_compiled(model: Model, grammar: Grammar) -> Model {
 
 test "the features that compiling hides never break an agreement, in any tree" (seed: u64) {
   var rng = random.new(seed)
-  (model, grammar) = samples.either_grammar(edit rng)
+  (model, grammar) = drawn.tangled_or_course_grammar(edit rng)
   expect_same_breakages(model, grammar, edit rng)
 }
 
 test "nor do they where rules carry features a long way before they're compared" (seed: u64) {
   var rng = random.new(seed)
-  (model, grammar) = samples.relay_grammar(edit rng)
+  (model, grammar) = drawn.relay_grammar(edit rng)
   expect_same_breakages(model, grammar, edit rng)
 }
 
 test "nor do they under a value that's tied" {
   var rng = random.new(321_969_668_787_917_807)
-  (model, grammar) = samples.either_grammar(edit rng)
+  (model, grammar) = drawn.tangled_or_course_grammar(edit rng)
   expect_same_breakages(model, grammar, edit rng)
 }
 

@@ -2,11 +2,16 @@ import codec
 import sha256 { Sha256 }
 import ../agreement { GrammarBuilder, has, part, shares }
 import ./model { Model }
-import ./samples
+import ./samples/convert
+import ./samples/drawn
+import ./samples/languages
+import ./samples/printing { print_worksheet }
+import ./samples/requests
+import ./samples/vary
 
 fn wrong_words(text: Str, position: Int, max_choices: Positive, seed: u64 = 1) -> List<Text> {
   var machine = Machine(seed)
-  sentence = machine.parse(samples.english(), "sentence", text) else panic("it's good English")
+  sentence = machine.parse(languages.english(), "sentence", text) else panic("it's good English")
   machine.wrong_choices(sentence, position, max_choices).map(choice => choice.word).sorted()
 }
 
@@ -49,7 +54,7 @@ test "a rare kind of mistake is offered as often as one that many glossed words 
 }
 
 test "an exercise hides one word, and shuffles it among the wrong ones" {
-  grammar = samples.english()
+  grammar = languages.english()
   var machine = Machine(1), answer_places = Set<Int>()
   for _ in 0..50 {
     exercise = machine.exercise(grammar, "sentence", max_choices: 2)
@@ -72,7 +77,8 @@ test "a grammar in which nothing can be wrong has no exercises" {
 
 test "a word isn't called wrong when the search for another reading gives up" {
   var machine = Machine(1), hasty = Machine(1, max_steps: 1)
-  sentence = machine.parse(samples.english(), "sentence", "the sheep runs") else panic("it's good")
+  sentence =
+    machine.parse(languages.english(), "sentence", "the sheep runs") else panic("it's good")
   expect hasty.wrong_choices(sentence, 2) fails GaveUp { .. }
 }
 
@@ -138,11 +144,11 @@ test "what a machine remembers of one category isn't used for another" {
 // Checks every blank of one random sentence, and returns how many wrong choices they had.
 fn compare_with_model(seed: u64) -> Int {
   var rng = random.new(seed), machine = Machine(seed), total = 0
-  (model, grammar) = samples.random_grammar(edit rng)
+  (model, grammar) = drawn.tangled_grammar(edit rng)
   sentence = machine.generate(grammar, "s", 4) catch NoSentence(_) { return 0 }
-  tree = samples.tree_of(sentence, model)
+  tree = convert.tree_of(sentence, model)
   for position in 0..sentence.word_count() {
-    expected = samples.spellings.filter(word => model.is_wrong_choice(tree, position, word))
+    expected = drawn.spellings.filter(word => model.is_wrong_choice(tree, position, word))
     choices = machine.wrong_choices(sentence, position, max_choices: 9)
     expect choices.map(choice => choice.word).sorted() == expected
     for choice in choices {
@@ -165,9 +171,9 @@ test "random grammars often have wrong choices to compare" {
 // Practises each of a few paths at one random blank, and returns how many wrong choices they had.
 fn compare_practised_paths(seed: u64) -> Int {
   var rng = random.new(seed), machine = Machine(seed), total = 0
-  (model, grammar) = samples.any_grammar(edit rng)
+  (model, grammar) = drawn.grammar_of_any_sort(edit rng)
   sentence = machine.generate(grammar, "s", 4) catch NoSentence(_) { return 0 }
-  (tree, position) = (samples.tree_of(sentence, model), rng.below(sentence.word_count()))
+  (tree, position) = (convert.tree_of(sentence, model), rng.below(sentence.word_count()))
   for path in ["a", "a.n", "a.g", "b", "b.n", "n"] {
     names = path.split('.').filter_map(name => grammar.syntax.symbols.find(name))
     if names.size < path.split('.').count() { continue }
@@ -196,11 +202,11 @@ test "random grammars often have wrong choices at a practised path" {
 // had.
 fn compare_lessons(seed: u64) -> Int {
   var rng = random.new(seed), machine = Machine(seed), total = 0
-  (whole, grammar) = samples.with_mixed_lemmas(samples.any_grammar(edit rng).0, edit rng)
+  (whole, grammar) = vary.with_mixed_lemmas(drawn.grammar_of_any_sort(edit rng).0, edit rng)
   sentence = machine.generate(grammar, "s", 4) catch NoSentence(_) { return 0 }
-  lesson = samples.random_lesson(whole, edit rng)
-  (model, vocabulary) = (Model { ..whole, lesson }, samples.vocabulary(grammar, lesson))
-  tree = samples.tree_of(sentence, model)
+  lesson = requests.random_lesson(whole, edit rng)
+  (model, vocabulary) = (Model { ..whole, lesson }, convert.vocabulary(grammar, lesson))
+  tree = convert.tree_of(sentence, model)
   for position in 0..sentence.word_count() {
     choices = machine.draw_wrong_choices(sentence, position, 99, [], vocabulary)
     expect choices.map(choice => choice.word).sorted()
@@ -232,7 +238,7 @@ fn expect_good_exercise(
   practised: Str? = none,
 ) {
   Exercise { sentence, position, wrong_choices, options } = exercise
-  tree = samples.tree_of(sentence, model)
+  tree = convert.tree_of(sentence, model)
   expect model.derives("s", sentence.words(), tree)
 
   // The answer is the only option that makes a sentence of the prompt.
@@ -268,14 +274,14 @@ fn expect_good_exercise(
 // Asks one machine for several exercises, and returns how many it had.
 fn compare_exercises(seed: u64) -> Int {
   var rng = random.new(seed), total = 0
-  var machine = Machine.tuned(seed, 1_000_000, samples.tuning(seed))
-  (model, grammar) = samples.either_grammar(edit rng)
+  var machine = Machine.tuned(seed, 1_000_000, requests.tuning(seed))
+  (model, grammar) = drawn.tangled_or_course_grammar(edit rng)
   for _ in 0..4 {
     var twin = copy machine
     sentence = twin.generate(grammar, "s", 4) catch NoSentence(_) { return 0 }
     max_choices = rng.between(1, 4)
     exercise = machine.exercise(grammar, "s", 4, max_choices, 1) catch NoWrongChoice(_) {
-      tree = samples.tree_of(sentence, model)
+      tree = convert.tree_of(sentence, model)
       expect every at in 0..sentence.word_count() { model.wrong_choices(tree, at).is_empty() }
       continue
     }
@@ -300,7 +306,7 @@ test "random grammars often have exercises to compare" {
 fn expect_nothing_left(model: Model, topic: Topic, max_words: Int, exercises: [Exercise]) {
   sentences = Set.of(exercises.map(exercise => exercise.sentence.text()))
   prompts = Set.of(exercises.map(exercise => exercise.prompt()))
-  for words in samples.all_rows(max_words, model.spellings()) {
+  for words in requests.all_rows(max_words, model.spellings()) {
     if sentences.has(words.join(" ")) { continue }
     for position in 0..words.size {
       var prompt = copy words
@@ -313,23 +319,23 @@ fn expect_nothing_left(model: Model, topic: Topic, max_words: Int, exercises: [E
 // Asks for worksheets on a few random topics, and returns how many weren't empty.
 fn compare_worksheets(seed: u64) -> Int {
   var rng = random.new(seed)
-  (model, grammar) = samples.any_grammar(edit rng)
+  (model, grammar) = drawn.grammar_of_any_sort(edit rng)
   compare_topics(model, grammar, seed, edit rng)
 }
 
 // The same, with a random lesson.
 fn compare_lesson_worksheets(seed: u64) -> Int {
   var rng = random.new(seed)
-  (model, grammar) = samples.with_mixed_lemmas(samples.any_grammar(edit rng).0, edit rng)
-  lesson = samples.random_lesson(model, edit rng)
+  (model, grammar) = vary.with_mixed_lemmas(drawn.grammar_of_any_sort(edit rng).0, edit rng)
+  lesson = requests.random_lesson(model, edit rng)
   compare_topics(Model { ..model, lesson }, grammar, seed, edit rng)
 }
 
 fn compare_topics(model: Model, grammar: Grammar, seed: u64, edit rng: Rng) -> Int {
-  var machine = Machine.tuned(seed, 10_000_000, samples.tuning(seed)), total = 0
+  var machine = Machine.tuned(seed, 10_000_000, requests.tuning(seed)), total = 0
 
   // The model has to go through every row of words.
-  shortest = grammar.lexicon.vocabulary.menus[Int(samples.category_s(grammar))].shortest
+  shortest = grammar.lexicon.vocabulary.menus[Int(convert.category_s(grammar))].shortest
     else panic("each category has words")
   max_words = if model.spellings().size > 10 {
     2
@@ -340,7 +346,7 @@ fn compare_topics(model: Model, grammar: Grammar, seed: u64, edit rng: Rng) -> I
   }
 
   for _ in 0..3 {
-    topic = Topic { ..samples.random_topic(model, edit rng), lesson: model.lesson }
+    topic = Topic { ..requests.random_topic(model, edit rng), lesson: model.lesson }
     (count, max_choices) = (if rng.chance(0.3) { 2 } else { 1_000 }, rng.between(1, 4))
     exercises = machine.worksheet(
       grammar,
@@ -359,10 +365,10 @@ fn compare_topics(model: Model, grammar: Grammar, seed: u64, edit rng: Rng) -> I
     if exercises.size < count { expect_nothing_left(model, topic, max_words, exercises) }
     for Exercise { sentence, position, .. } in exercises {
       expect sentence.word_count() <= max_words
-      expect samples.trees_of(sentence, position, model)
+      expect convert.trees_of(sentence, position, model)
         .any(tree => model.meets(tree, position, topic) and model.is_taught(tree, position))
       for at in 0..sentence.word_count() {
-        expect samples.trees_of(sentence, at, model).any(tree => model.is_taught(tree, at))
+        expect convert.trees_of(sentence, at, model).any(tree => model.is_taught(tree, at))
       }
     }
 
@@ -383,7 +389,7 @@ test "a worksheet is right by the model, and is only short if nothing could be a
 
 test "a worksheet gives up, and isn't cut short, if a few sentences have too many trees to try" {
   var rng = random.new(20_788), machine = Machine(1, max_steps: 100_000)
-  (_, grammar) = samples.any_grammar(edit rng)
+  (_, grammar) = drawn.grammar_of_any_sort(edit rng)
   topic = Topic { category: "v" }
   expect machine.worksheet(grammar, "s", 1_000, topic, max_words: 3) fails GaveUp { .. }
 }
@@ -407,14 +413,14 @@ test "random lessons often have worksheets to compare" {
 
 test "a lesson of every lemma, in any order, gives what no lesson does" (seed: u64) {
   var rng = random.new(seed)
-  (model, grammar) = samples.with_mixed_lemmas(samples.any_grammar(edit rng).0, edit rng)
-  var lesson = samples.lemmas(model)
+  (model, grammar) = vary.with_mixed_lemmas(drawn.grammar_of_any_sort(edit rng).0, edit rng)
+  var lesson = requests.lemmas(model)
   for _ in 0..5 {
     rng.shuffle(edit lesson)
-    topic = samples.random_topic(model, edit rng)
+    topic = requests.random_topic(model, edit rng)
     var machine = Machine(seed, max_steps: 3_000), twin = copy machine
-    kept = samples.print_worksheet(edit machine, grammar, Topic { ..topic, lesson })
-    free = samples.print_worksheet(edit twin, grammar, topic)
+    kept = print_worksheet(edit machine, grammar, Topic { ..topic, lesson })
+    free = print_worksheet(edit twin, grammar, topic)
 
     // Only a lesson is seen to have no contrast without a search.
     expect kept == free or (kept.is_empty() and free == ["{GaveUp { max_steps: 3_000 }}"])
@@ -423,16 +429,16 @@ test "a lesson of every lemma, in any order, gives what no lesson does" (seed: u
 
 test "what a machine remembers changes no worksheet, and no failure" (seed: u64) {
   var rng = random.new(seed)
-  (model, grammar) = samples.any_grammar(edit rng)
+  (model, grammar) = drawn.grammar_of_any_sort(edit rng)
   max_steps = rng.below(300)
-  var used = Machine.tuned(seed, max_steps, samples.tuning(seed))
+  var used = Machine.tuned(seed, max_steps, requests.tuning(seed))
   for _ in 0..5 {
     _ = used.exercise(grammar, "s", 5, max_sentences: 3).position catch _ { 0 }
     var fresh = Machine { ..Machine(seed, max_steps), rng: used.rng }
-    topic = samples.random_topic(model, edit rng)
-    for asked in [Topic { ..topic, lesson: samples.random_lesson(model, edit rng) }, topic] {
-      expect samples.print_worksheet(edit used, grammar, asked)
-        == samples.print_worksheet(edit fresh, grammar, asked)
+    topic = requests.random_topic(model, edit rng)
+    for asked in [Topic { ..topic, lesson: requests.random_lesson(model, edit rng) }, topic] {
+      expect print_worksheet(edit used, grammar, asked)
+        == print_worksheet(edit fresh, grammar, asked)
     }
   }
 }
@@ -442,10 +448,10 @@ test "worksheets with no lesson stay as they were, seed for seed" {
   var hash = Sha256()
   for seed in 0..300 {
     var rng = random.new(seed), machine = Machine(seed, max_steps: 3_000)
-    (model, grammar) = samples.any_grammar(edit rng)
+    (model, grammar) = drawn.grammar_of_any_sort(edit rng)
     for _ in 0..5 {
-      topic = samples.random_topic(model, edit rng)
-      hash.add("{samples.print_worksheet(edit machine, grammar, topic)}")
+      topic = requests.random_topic(model, edit rng)
+      hash.add("{print_worksheet(edit machine, grammar, topic)}")
     }
   }
 

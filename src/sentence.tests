@@ -2,22 +2,25 @@
 import random { Rng }
 import ../agreement { Machine, NoSentence, NoWrongChoice, Topic }
 import ./model as models { Model }
-import ./samples
+import ./samples/convert
+import ./samples/drawn
+import ./samples/requests
+import ./samples/vary
 
 fn hard_grammar(edit rng: Rng) -> (Model, Grammar) {
-  samples.with_dead_ends(samples.any_grammar(edit rng).0, edit rng)
+  vary.with_dead_ends(drawn.grammar_of_any_sort(edit rng).0, edit rng)
 }
 
 fn expect_good(sentence: Sentence, model: Model, category: Str, max_words: Int) {
   expect 1 <= sentence.word_count() <= max_words
   expect sentence.text() == sentence.words().join(" ")
-  expect model.derives(category, sentence.words(), samples.tree_of(sentence, model))
+  expect model.derives(category, sentence.words(), convert.tree_of(sentence, model))
 }
 
 test "a sentence of any category is good, and has from one word to max_words" (seed: u64) {
-  var rng = random.new(seed), machine = Machine.tuned(seed, 10_000_000, samples.tuning(seed))
+  var rng = random.new(seed), machine = Machine.tuned(seed, 10_000_000, requests.tuning(seed))
   (model, grammar) = hard_grammar(edit rng)
-  for category in samples.categories_of(model) {
+  for category in requests.categories_of(model) {
     for max_words in 0..=4 {
       sentence = machine.generate(grammar, category, max_words) catch NoSentence(_) {
         expect max_words == 0 or not model.spellings().any(word => model.accepts(category, [word]))
@@ -32,11 +35,11 @@ test "a sentence of any category is good, and has from one word to max_words" (s
 }
 
 test "so is an exercise's, alone or on a worksheet" (seed: u64) {
-  var rng = random.new(seed), machine = Machine.tuned(seed, 10_000_000, samples.tuning(seed))
+  var rng = random.new(seed), machine = Machine.tuned(seed, 10_000_000, requests.tuning(seed))
   (model, grammar) = hard_grammar(edit rng)
-  for category in samples.categories_of(model) {
+  for category in requests.categories_of(model) {
     max_words = rng.between(0, 3)
-    topic = Topic { category: samples.random_topic(model, edit rng).category }
+    topic = Topic { category: requests.random_topic(model, edit rng).category }
     for exercise in machine.worksheet(grammar, category, 2, topic, max_words) {
       expect_good(exercise.sentence, model, category, max_words)
     }
@@ -51,12 +54,12 @@ test "so is an exercise's, alone or on a worksheet" (seed: u64) {
 }
 
 test "a sentence of any category is judged as the model says, however short" (seed: u64) {
-  var rng = random.new(seed), machine = Machine.tuned(seed, 10_000_000, samples.tuning(seed))
+  var rng = random.new(seed), machine = Machine.tuned(seed, 10_000_000, requests.tuning(seed))
   (model, grammar) = hard_grammar(edit rng)
-  for category in samples.categories_of(model) {
+  for category in requests.categories_of(model) {
     sentence = machine.generate(grammar, category, max_words: 2) catch NoSentence(_) { continue }
-    tree = samples.tree_of(sentence, model)
-    for word in samples.spellings + rng.sample(model.spellings(), 4) {
+    tree = convert.tree_of(sentence, model)
+    for word in drawn.spellings + rng.sample(model.spellings(), 4) {
       expect model.allows_verdict(tree, 0, word, machine.judge(sentence, 0, word))
     }
 

@@ -1,9 +1,10 @@
 import ../agreement { GrammarBuilder, group, has, part, shares }
-import ./samples
+import ./samples/convert
+import ./samples/languages
 
-fn mistake(topic: Topic, take builder: GrammarBuilder = samples.german()) -> Text? {
+fn mistake(topic: Topic, take builder: GrammarBuilder = languages.german()) -> Text? {
   grammar = builder.compile()
-  _ = samples.checked(topic, grammar) catch error { return "{error}" }
+  _ = convert.checked(topic, grammar) catch error { return "{error}" }
   none
 }
 
@@ -33,7 +34,7 @@ test "a topic may repeat itself, and use any name or value that a word or a rule
   expect mistake(article([has("case", "dat"), has("case", "dat")], "case")) is none
   expect mistake(article([has("gloss", "cat"), has("obj", "f")], "gloss")) is none
 
-  var builder = samples.german()
+  var builder = languages.german()
   builder.add_rule("call", "S", [has("mood", "call")], [part("noun")])
   expect mistake(article([has("mood", "call")], "mood"), builder) is none
 }
@@ -44,7 +45,7 @@ test "a name isn't a value, and a value isn't a name" {
 }
 
 test "what only a refused word had is nowhere in the grammar" {
-  var builder = samples.german()
+  var builder = languages.german()
   expect builder.add_word("das", "article", [has("num", "sg"), has("num", "pl")]) fails :bad_word(
     _, _,
   )

@@ -1,6 +1,7 @@
 import random
 import ../agreement { GrammarBuilder, has, part }
-import ./samples
+import ./samples/convert
+import ./samples/languages
 import ./topic as topics { Topic }
 
 // Spells each tree by its productions' first words, with the blank in brackets.
@@ -8,7 +9,7 @@ fn all_trees(take builder: GrammarBuilder, topic: Topic, max_words: Size = 12) -
   grammar = builder.compile()
   Grammar { syntax, lexicon } = grammar
   root = CategoryId(syntax.category_names.find("S") else panic("the sample has it"))
-  var trees = TopicTrees(grammar, root, samples.checked(topic, grammar), max_words)
+  var trees = TopicTrees(grammar, root, convert.checked(topic, grammar), max_words)
   var patience = Patience(), budget = Budget { max_steps: 10_000 }, rng = random.new(1)
   var found = List<Text>()
   trees.restart(syntax, edit rng)
@@ -30,14 +31,14 @@ fn all_trees(take builder: GrammarBuilder, topic: Topic, max_words: Size = 12) -
 
 test "each tree that gives the blank its values comes up once, and merely not clashing won't do" {
   topic = Topic { category: "noun", values: [has("case", "dat")] }
-  expect all_trees(samples.german(), topic) == [
+  expect all_trees(languages.german(), topic) == [
     "der Hund hilft dem [Hund]",
     "der Hund hilft der [Katze]",
     "die Katze hilft dem [Hund]",
     "die Katze hilft der [Katze]",
   ]
 
-  var builder = samples.german(does_noun_share_case: false)
+  var builder = languages.german(does_noun_share_case: false)
   builder.add_rule("dedication", "S", [], [part("noun", [has("case", "dat")])])
   expect all_trees(builder, topic) == ["[Hund]", "[Katze]"]
 }
@@ -56,7 +57,7 @@ test "a tree has room for the words that lead to its blank, and no more than max
 }
 
 test "no tree holds a category that the sentence's rules never reach" {
-  var builder = samples.german()
+  var builder = languages.german()
   builder.add_word("ach", "cry", [])
   expect all_trees(builder, Topic { category: "cry" }).is_empty()
 }

@@ -1,5 +1,5 @@
 import ../agreement { Exercise, GrammarBuilder, Machine, Topic, has, part, shares }
-import ../src/samples { primer }
+import ../src/samples/languages { primer }
 import ./sheets { clashes_of, keys, sheet }
 
 fn dative(take lesson: List<Text>?) -> Topic {

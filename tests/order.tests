@@ -2,7 +2,7 @@
 import random { Rng }
 import ../agreement { Feature, Machine, Part, Topic, has, part, shares }
 import ../src/model as models { Entry, Model }
-import ../src/samples
+import ../src/samples/convert
 import ./giving as language { Giving, nominative_articles }
 
 // This is a hundredth of the default, so no call can be slow either.
@@ -70,9 +70,9 @@ fn governed(edit rng: Rng) -> Model {
 test "a word that decides the others is found in few steps, wherever it is" (seed: u64) {
   var rng = random.new(seed), machine = Machine(seed, max_steps)
   model = governed(edit rng)
-  grammar = samples.compile(model)
+  grammar = convert.compile(model)
   sentence = machine.generate(grammar, "s", max_words: 13)
-  expect model.derives("s", sentence.words(), samples.tree_of(sentence, model))
+  expect model.derives("s", sentence.words(), convert.tree_of(sentence, model))
   for category in ["article", "noun"] {
     expect machine.worksheet(grammar, "s", 2, Topic { category }, max_words: 13).size == 2
   }
@@ -82,7 +82,7 @@ test "and its rule gets a fair share of the sentences, beside one that can't fai
   var rng = random.new(seed), machine = Machine(seed, max_steps)
   var model = governed(edit rng)
   model.entries.push(Entry { name: "call", category: "s", features: [], parts: [part("noun")] })
-  grammar = samples.compile(model)
+  grammar = convert.compile(model)
   sizes = List.filled_by(100, _ => machine.generate(grammar, "s", max_words: 13).word_count())
   expect 25 <= sizes.count(size => size > 1) <= 75
 }

@@ -1,6 +1,7 @@
 // Slips that an author, a teacher or a learner can make. Some are refused, and some raise no error.
 import ../agreement { GrammarBuilder, Machine, Topic, has, part }
-import ../src/samples { dogs, refusal }
+import ../src/samples/languages { dogs }
+import ../src/samples/printing { refusal }
 import ./sheets { keys, sheet }
 
 test "a word whose feature's name is misspelled agrees with anything" {

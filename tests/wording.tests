@@ -1,7 +1,9 @@
 // How a word's features were written mustn't change how often it comes up.
 import random
 import ../agreement { Feature, Grammar, GrammarBuilder, Machine, group, has, part, shares }
-import ../src/samples
+import ../src/samples/convert
+import ../src/samples/drawn
+import ../src/samples/vary
 
 type Wording = other_order | repeated | other_order_in_a_group
 
@@ -64,10 +66,9 @@ fn ask(edit machine: Machine, grammar: Grammar) -> Text {
 // If every seed gets the same from two grammars, each word is as likely in both.
 test "words come up as if they were written alike, so long as they say the same" (seed: u64) {
   var rng = random.new(seed), machine = Machine(seed), twin = Machine(seed)
-  (model, _) = samples.any_grammar(edit rng)
-  alike = samples.compile(samples.with_synonyms(model, features => features.list()))
-  unlike =
-    samples.compile(samples.with_synonyms(model, features => samples.reworded(features, edit rng)))
+  (model, _) = drawn.grammar_of_any_sort(edit rng)
+  alike = convert.compile(vary.with_synonyms(model, features => features.list()))
+  unlike = convert.compile(vary.with_synonyms(model, features => vary.reworded(features, edit rng)))
   for _ in 0..10 {
     expect (machine.generate(alike, "s", 4).text() catch error { "{error}" })
       == (twin.generate(unlike, "s", 4).text() catch error { "{error}" })

@@ -1,5 +1,5 @@
 import ../agreement { GaveUp, GrammarBuilder, Machine, Topic, UnknownCategory, has, part, shares }
-import ../src/samples { german }
+import ../src/samples/languages { german }
 import ./sheets { clashes_of, keys, prompts, sheet }
 
 fn dative(category: Str, take practised: Text? = none) -> Topic {

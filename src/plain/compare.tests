@@ -6,7 +6,10 @@ import ../../agreement {
   Feature, GaveUp, Grammar, GrammarBuilder, Machine, Sentence, has, part, shares,
 }
 import ../model { Entry }
-import ../samples { refusal }
+import ../samples/drawn
+import ../samples/printing { refusal }
+import ../samples/requests
+import ../samples/vary
 import ../workspace { Tuning }
 import ./grammar as plain_grammar
 import ./machine as plain_machine
@@ -45,7 +48,7 @@ data Machines { real: Machine, plain: plain_machine.Machine }
 fn machines(seed: u64) -> Machines {
   max_steps = if seed % 4 == 0 { 150 } else { 100_000 }
   Machines {
-    real: Machine.tuned(seed, max_steps, samples.tuning(seed)),
+    real: Machine.tuned(seed, max_steps, requests.tuning(seed)),
     plain: plain_machine.Machine(seed, max_steps),
   }
 }
@@ -129,7 +132,7 @@ fn compare_languages(languages: [Language], seed: u64, rounds: Int) {
 test "tangled grammars get the plain version's answers" (seed: u64) {
   var rng = random.new(seed)
   languages = List.filled_by(rng.between(1, 10), _ => {
-    compile(samples.random_grammar(edit rng).0.entries) else panic("it has compiled once")
+    compile(drawn.tangled_grammar(edit rng).0.entries) else panic("it has compiled once")
   })
 
   compare_languages(languages, seed, rounds: 12)
@@ -137,7 +140,7 @@ test "tangled grammars get the plain version's answers" (seed: u64) {
 
 test "grammars like a course's get the plain version's answers" (seed: u64) {
   var rng = random.new(seed)
-  language = compile(samples.course(edit rng, stems: rng.between(1, 5))) else return
+  language = compile(drawn.course_entries(edit rng, stems: rng.between(1, 5))) else return
   compare_languages([language], seed, rounds: 5)
 }
 
@@ -147,13 +150,13 @@ test "so does one that carries a group to where a tied value is" { compare_relay
 
 fn compare_relays(seed: u64) {
   var rng = random.new(seed)
-  language = compile(samples.relay_grammar(edit rng).0.entries) else panic("it has compiled once")
+  language = compile(drawn.relay_grammar(edit rng).0.entries) else panic("it has compiled once")
   compare_languages([language], seed, rounds: 5)
 }
 
 test "so do grammars in which only some words insist" (seed: u64) {
   var rng = random.new(seed)
-  (model, _) = samples.ambiguous_grammar(edit rng)
+  (model, _) = drawn.ambiguous_grammar(edit rng)
   compare_languages([compile(model.entries) else panic("it has compiled once")], seed, rounds: 3)
 }
 
@@ -167,7 +170,7 @@ test "so does one whose trimmed rules take more steps than its written ones" {
 
 fn compare_dead_ends(seed: u64) {
   var rng = random.new(seed)
-  (model, _) = samples.with_dead_ends(samples.any_grammar(edit rng).0, edit rng)
+  (model, _) = vary.with_dead_ends(drawn.grammar_of_any_sort(edit rng).0, edit rng)
   compare_languages([compile(model.entries) else panic("it has compiled once")], seed, rounds: 5)
 }
 
@@ -190,7 +193,8 @@ test "a grammar is only let off a verdict if a rule has emptied a group that cou
 test "most random grammars keep no marker, so all of their verdicts are compared" {
   var rng = random.new(1), marked = 0
   for _ in 0..100 {
-    language = compile(samples.any_grammar(edit rng).0.entries) else panic("it has compiled once")
+    language =
+      compile(drawn.grammar_of_any_sort(edit rng).0.entries) else panic("it has compiled once")
     marked += Int(language.plain.trimmed.has_marker)
   }
 
@@ -200,7 +204,7 @@ test "most random grammars keep no marker, so all of their verdicts are compared
 test "so do grammars with many words of each kind" (seed: u64) {
   var rng = random.new(seed), entries = List<Entry>()
   has_glosses = rng.chance(0.7)
-  for entry in samples.course(edit rng, stems: 1) {
+  for entry in drawn.course_entries(edit rng, stems: 1) {
     if not entry.parts.is_empty() {
       entries.push(entry)
       continue
@@ -227,7 +231,7 @@ test "so do grammars with over 64 sets of features in a category, or categories"
     Entry { name: "x{n}", category: "x{n}", features: [] }
   })
 
-  entries.append(samples.course(edit rng, stems: 35))
+  entries.append(drawn.course_entries(edit rng, stems: 35))
   entries.push(Entry {
     name: "echo",
     category: "s",
@@ -261,7 +265,7 @@ test "so do grammars whose stems are all different, and all lack some forms" (se
 
 test "so do grammars whose words have so many readings that the chart is crowded" (seed: u64) {
   var rng = random.new(seed), entries = List<Entry>()
-  for at, spelling in samples.spellings {
+  for at, spelling in drawn.spellings {
     for value in rng.sample(List.filled_by(12, n => "{n}"), 8) {
       features = [has("n", value), has("g", "{at % 2}")]
       entries.push(Entry { name: spelling, category: ["v", "w"][rng.below(2)], features })
@@ -293,7 +297,7 @@ test "so do grammars whose words have so many readings that the chart is crowded
 
 test "a search gives up after just as many steps" (seed: u64) {
   var rng = random.new(seed)
-  language = compile(samples.course(edit rng, stems: 3)) else return
+  language = compile(drawn.course_entries(edit rng, stems: 3)) else return
   max_steps = rng.below(60)
   var real = Machine.tuned(seed, max_steps, Tuning { warm_up: 5 })
   var plain = plain_machine.Machine(seed, max_steps)
@@ -306,7 +310,7 @@ test "a search gives up after just as many steps" (seed: u64) {
 test "the same words and rules are refused" (seed: u64) {
   var rng = random.new(seed)
   _ = compile(List.filled_by(20, n => {
-    features = samples.random_features(edit rng, 2)
+    features = drawn.random_features(edit rng, 2)
     category = if n == 0 { "w" } else { "s" }
     if n == 0 {
       Entry { name: "w", category, features: [] }
