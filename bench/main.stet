@@ -1,6 +1,7 @@
 // Times the machine on Velari, with its own few words and with a million more.
 import agreement { Feature, Grammar, GrammarBuilder, Machine, has, part, shares }
 import ../demo/velari
+import ./timing { time }
 
 const extra_stems = 55_556  // Each has 18 forms.
 
@@ -30,17 +31,8 @@ fn large_grammar(has_meanings: Bool) -> Grammar {
 fn time_calls(title: Str, grammar: Grammar) {
   Console.print(title)
   var machine = Machine(1)
-  time("a sentence", 200_000, () => machine.generate(grammar, "sentence").word_count())
-  time("an exercise", 20_000, () => machine.exercise(grammar, "sentence").wrong_choices.size)
-}
-
-// The count that `call` returns is printed, so that its work can't be dropped.
-fn time<E>(name: Str, rounds: Int, call: fn() -> Int fails E) fails E {
-  start = Clock.monotonic()
-  var total = 0
-  for _ in 0..rounds { total += call() }
-  micros = (Clock.monotonic() - start).float_seconds() * 1e6 / F64(rounds)
-  Console.print("  {name}: {micros.to_fixed(2)} us (size {(F64(total) / F64(rounds)).to_fixed(1)})")
+  time("a sentence", 200_000, _ => machine.generate(grammar, "sentence").word_count())
+  time("an exercise", 20_000, _ => machine.exercise(grammar, "sentence").wrong_choices.size)
 }
 
 // The rule ties two features that differ in each word, so there's no value to look words up by.
@@ -57,7 +49,7 @@ fn time_failed_attempts() {
   grammar = builder.compile()
 
   Console.print("Failure")
-  time("{words} failed attempts", 1_000, () => {
+  time("{words} failed attempts", 1_000, _ => {
     machine.generate(grammar, "sentence").word_count() catch agreement.NoSentence(_) { 0 }
   })
 }

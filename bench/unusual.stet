@@ -3,6 +3,7 @@
 import agreement { Feature, Grammar, GrammarBuilder, Machine, Topic, has, part, shares }
 import ../demo/velari
 import ./language
+import ./timing { time }
 
 fn main() {
   small = velari.grammar()
@@ -83,15 +84,6 @@ fn main() {
   })
 }
 
-// The count that `call` returns is printed, so that its work can't be dropped.
-fn time<E>(name: Str, rounds: Int, call: fn(Int) -> Int fails E) fails E {
-  start = Clock.monotonic()
-  var total = 0
-  for round in 0..rounds { total += call(round) }
-  micros = (Clock.monotonic() - start).float_seconds() * 1e6 / F64(rounds)
-  Console.print("{name}: {micros.to_fixed(1)} us (total {total})")
-}
-
 fn two_words() -> Grammar {
   var builder = GrammarBuilder()
   builder.add_word("mira", "noun", [has("number", "singular")])
@@ -116,7 +108,7 @@ fn glosses_in_sight() -> Grammar {
   language.add_rules(edit builder)
   for category in ["noun", "adjective", "verb"] {
     twice = part(category, [shares("gloss", "gloss")])
-    builder.add_rule("echo", "sentence", [], [twice, twice, part("clause")])
+    builder.add_rule("same stem twice", "sentence", [], [twice, twice, part("clause")])
   }
 
   builder.compile()
@@ -126,6 +118,8 @@ fn brackets(whole: [Feature], left: [Feature], right: [Feature]) -> Grammar {
   var builder = GrammarBuilder()
   builder.add_word("a", "s", [has("tree", "leaf")])
   builder.add_rule("join", "s", whole, [part("s", left), part("s", right)])
-  builder.add_rule("echo", "echo", [], List.filled(2, part("s", [shares("tree", "tree")])))
+
+  // No sentence uses this rule, but without it `tree` would be idle, and a parse wouldn't keep it.
+  builder.add_rule("compare", "unused", [], List.filled(2, part("s", [shares("tree", "tree")])))
   builder.compile()
 }

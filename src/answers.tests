@@ -1,6 +1,7 @@
-import ../agreement { Feature, GrammarBuilder, has, part, shares }
+import ../agreement { Feature, GrammarBuilder, has }
 import ./samples/convert
 import ./samples/languages
+import ./samples/not_idle { add_tying_rule }
 import ./topic as topics { Topic }
 
 fn nouns(take builder: GrammarBuilder, take values: List<Feature>) -> List<Text> {
@@ -37,7 +38,7 @@ test "a path that no word has can only be practised if it may be tied to another
   var builder = languages.german()
   expect may_practise(builder, "gen")
   expect not may_practise(builder, "case")
-  builder.add_rule("knot", "S", [], [part("noun", [shares("case", "t"), shares("gen", "t")])])
+  add_tying_rule(edit builder, "noun", "case", "gen")
   expect may_practise(builder, "case")
   expect not may_practise(builder, "gloss")
 }

@@ -3,6 +3,7 @@ import sim
 import ../agreement { GaveUp, Grammar, GrammarBuilder, Machine, has, part, shares }
 import ./samples/drawn
 import ./samples/languages
+import ./samples/not_idle { add_comparing_rule, add_tying_rule }
 import ./samples/requests
 
 fn is_english(text: Str) -> Bool {
@@ -44,7 +45,7 @@ test "the features that a parse keeps count against its limit" {
   var builder = GrammarBuilder()
   builder.add_word("a", "word", List.filled_by(100, n => has("all.f{n}", "x")))
   builder.add_rule("lift", "s", [shares("all", "all")], [part("word", [shares("all", "all")])])
-  builder.add_rule("compare", "pair", [], List.filled(2, part("s", [shares("all", "all")])))
+  add_comparing_rule(edit builder, "s", "all")
   var frugal = Machine(1, max_steps: 100), ample = Machine(1, max_steps: 102)
   expect frugal.parse(builder.compile(), "s", "a") fails GaveUp { max_steps: 100 }
   expect ample.parse(builder.compile(), "s", "a") is not none
@@ -96,14 +97,9 @@ test "words are parsed just when the model accepts them" (seed: u64) {
   }
 }
 
-// Adds a rule that no sentence uses, so that a category's `n` isn't idle, and a parse keeps it.
-fn compare_n(edit builder: GrammarBuilder, category: Str) {
-  builder.add_rule("knot", "knot", [], [part(category, [shares("n", "t"), shares("m", "t")])])
-}
-
 // Two of this word make a phrase in `readings` squared ways, each with different features.
 fn add_ambiguous_pair(edit builder: GrammarBuilder, word: Str, category: Str, readings: Int) {
-  compare_n(edit builder, category)
+  add_tying_rule(edit builder, category, "n")
   for n in 0..readings { builder.add_word(word, word, [has("n", "{n}")]) }
   builder.add_rule(
     category,
@@ -117,7 +113,7 @@ test "two very ambiguous phrases side by side don't stall a parse" {
   var builder = GrammarBuilder(), machine = Machine(1)
   add_ambiguous_pair(edit builder, "a", "first", 400)
   add_ambiguous_pair(edit builder, "b", "second", 400)
-  compare_n(edit builder, "s")
+  add_tying_rule(edit builder, "s", "n")
   builder.add_word("c", "c", [])
   builder.add_rule("rest", "rest", [], [part("second"), part("c")])
   builder.add_rule(
@@ -153,7 +149,7 @@ test "a parse of few steps is quick, whatever keeps its many items from its many
   }
 
   kept = [shares("n", "n")]
-  compare_n(edit builder, "s")
+  add_tying_rule(edit builder, "s", "n")
   builder.add_rule(
     "crowd",
     "s",

@@ -7,7 +7,8 @@ import ./model { Entry, Model }
 import ./samples/convert
 import ./samples/drawn
 import ./samples/languages
-import ./samples/printing { print_worksheet }
+import ./samples/not_idle { comparing_rule }
+import ./samples/printing { print_exercise, text_or_failure, try_worksheet }
 import ./samples/requests
 import ./topic as topics { Topic }
 
@@ -138,17 +139,10 @@ fn with_nothing_hidden(model: Model) -> Model {
     model.entries.filter(entry => not entry.parts.is_empty()),
   )
 
-  tags = ["n", "g", "a", "b", "gloss"].map(name => shares(name, name))
-  echoes = Set.of(words.map(word => word.category)).map(category => {
-    Entry {
-      name: "echo",
-      category: "echo",
-      features: [],
-      parts: List.filled(2, part(category, tags)),
-    }
-  })
+  comparisons = Set.of(words.map(word => word.category))
+    .map(category => { comparing_rule(category, ["n", "g", "a", "b", "gloss"]) })
 
-  Model { entries: rules + echoes + words }
+  Model { entries: rules + comparisons + words }
 }
 
 // Makes several words of each one, which differ only in a feature that no rule can see.
@@ -267,8 +261,8 @@ fn expect_same_sentences(one: Model, other: Model, seed: u64) {
   (first, second) = (convert.compile(one), convert.compile(other))
   for _ in 0..20 {
     max_words = rng.between(1, 6)
-    expect (machine.generate(first, "s", max_words).text() catch error { "{error}" })
-      == (twin.generate(second, "s", max_words).text() catch error { "{error}" })
+    expect text_or_failure(() => machine.generate(first, "s", max_words).text())
+      == text_or_failure(() => twin.generate(second, "s", max_words).text())
   }
 }
 
@@ -286,7 +280,7 @@ test "nor do they change a worksheet, or its wrong choices" (seed: u64) {
   for _ in 0..5 {
     topic = requests.random_topic(model, edit rng)
     for asked in [topic, Topic { ..topic, lesson: requests.random_lesson(model, edit rng) }] {
-      expect print_worksheet(edit machine, plain, asked) == print_worksheet(edit twin, noted, asked)
+      expect try_worksheet(edit machine, plain, asked) == try_worksheet(edit twin, noted, asked)
     }
   }
 }
@@ -395,12 +389,7 @@ test "features that rules only carry up change no sentence, and no failure" (see
   expect_same_sentences(model, with_notes_carried(with_notes(model, edit rng), edit rng), seed)
 }
 
-fn print_exercise(edit machine: Machine, grammar: Grammar) -> Text {
-  exercise = machine.exercise(grammar, "s", 5, max_sentences: 2) catch error { return "{error}" }
-  "{exercise.prompt()} {exercise.options} {exercise.wrong_choices}"
-}
-
-fn print_verdict(edit machine: Machine, grammar: Grammar, text: Str, word: Str) -> Text {
+fn try_verdict(edit machine: Machine, grammar: Grammar, text: Str, word: Str) -> Text {
   parsed = machine.parse(grammar, "s", text) catch error { return "{error}" }
   machine.judge(parsed else return "none", 0, word).text() catch error { "then {error}" }
 }
@@ -411,12 +400,13 @@ fn expect_same_answers(one: Model, other: Model, seed: u64) {
   var machine = Machine.tuned(seed, rng.below(200), requests.tuning(seed)), twin = copy machine
   (first, second) = (convert.compile(one), convert.compile(other))
   for word in rng.sample(one.spellings(), 5) {
-    expect print_exercise(edit machine, first) == print_exercise(edit twin, second)
+    expect text_or_failure(() => print_exercise(machine.exercise(first, "s", 5, max_sentences: 2)))
+      == text_or_failure(() => print_exercise(twin.exercise(second, "s", 5, max_sentences: 2)))
     topic = requests.random_topic(one, edit rng)
-    expect print_worksheet(edit machine, first, topic) == print_worksheet(edit twin, second, topic)
+    expect try_worksheet(edit machine, first, topic) == try_worksheet(edit twin, second, topic)
     text = source.generate(first, "s", 5).text() catch NoSentence(_) { return }
-    expect print_verdict(edit machine, first, text, word)
-      == print_verdict(edit twin, second, text, word)
+    expect try_verdict(edit machine, first, text, word)
+      == try_verdict(edit twin, second, text, word)
   }
 }
 

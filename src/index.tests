@@ -1,8 +1,9 @@
 import random
-import ../agreement { has, part, shares }
+import ../agreement { has }
 import ./model { Entry, Facts, Model }
 import ./samples/convert
 import ./samples/drawn
+import ./samples/not_idle { comparing_rule }
 
 test "a shortlist has each production once, and every one that can have its value" (seed: u64) {
   var rng = random.new(seed), entries = List<Entry>()
@@ -15,9 +16,8 @@ test "a shortlist has each production once, and every one that can have its valu
     if facts.broken_agreements() == 0 { entries.push(Entry { name, category: "s", features }) }
   }
 
-  tags = ["id", "n", "g", "a", "b"].map(name => shares(name, name))
-  rule = Entry { name: "echo", category: "s", features: [], parts: List.filled(2, part("s", tags)) }
-  entries.insert(0, rule)
+  // With none of its features idle, each word has its own place in the menu, after this rule.
+  entries.insert(0, comparing_rule("s", ["id", "n", "g", "a", "b"], makes: "s"))
   grammar = convert.compile(Model { entries })
   (syntax, index) = (grammar.syntax, grammar.lexicon.vocabulary.menus[0].index)
 

@@ -5,7 +5,7 @@ import ./model { Model }
 import ./samples/convert
 import ./samples/drawn
 import ./samples/languages
-import ./samples/printing { print_worksheet }
+import ./samples/printing { try_worksheet }
 import ./samples/requests
 import ./samples/vary
 
@@ -419,8 +419,8 @@ test "a lesson of every lemma, in any order, gives what no lesson does" (seed: u
     rng.shuffle(edit lesson)
     topic = requests.random_topic(model, edit rng)
     var machine = Machine(seed, max_steps: 3_000), twin = copy machine
-    kept = print_worksheet(edit machine, grammar, Topic { ..topic, lesson })
-    free = print_worksheet(edit twin, grammar, topic)
+    kept = try_worksheet(edit machine, grammar, Topic { ..topic, lesson })
+    free = try_worksheet(edit twin, grammar, topic)
 
     // Only a lesson is seen to have no contrast without a search.
     expect kept == free or (kept.is_empty() and free == ["{GaveUp { max_steps: 3_000 }}"])
@@ -437,8 +437,7 @@ test "what a machine remembers changes no worksheet, and no failure" (seed: u64)
     var fresh = Machine { ..Machine(seed, max_steps), rng: used.rng }
     topic = requests.random_topic(model, edit rng)
     for asked in [Topic { ..topic, lesson: requests.random_lesson(model, edit rng) }, topic] {
-      expect print_worksheet(edit used, grammar, asked)
-        == print_worksheet(edit fresh, grammar, asked)
+      expect try_worksheet(edit used, grammar, asked) == try_worksheet(edit fresh, grammar, asked)
     }
   }
 }
@@ -451,7 +450,7 @@ test "worksheets with no lesson stay as they were, seed for seed" {
     (model, grammar) = drawn.grammar_of_any_sort(edit rng)
     for _ in 0..5 {
       topic = requests.random_topic(model, edit rng)
-      hash.add("{print_worksheet(edit machine, grammar, topic)}")
+      hash.add("{try_worksheet(edit machine, grammar, topic)}")
     }
   }
 

@@ -1,25 +1,15 @@
-import ../agreement { Exercise, GrammarBuilder, Machine, Topic, has, part, shares }
-import ../src/samples/languages { primer }
+import ../agreement { GrammarBuilder, Machine, Topic, has, part, shares }
+import ../src/samples/languages { dative_articles, glossed, primer, with_many_nouns }
+import ../src/samples/not_idle { add_comparing_rule }
+import ../src/samples/printing { print_exercise }
 import ./sheets { clashes_of, keys, sheet }
 
-fn dative(take lesson: List<Text>?) -> Topic {
-  Topic { category: "article", values: [has("case", "dat")], practised: "case", lesson }
-}
-
-fn glossed(gloss: Str, take lesson: List<Text>) -> Topic {
-  Topic { category: "noun", values: [has("gloss", gloss)], lesson }
-}
-
-fn printed(exercises: [Exercise]) -> List<Text> {
-  exercises.map(exercise => "{exercise.prompt()} {exercise.options} {exercise.wrong_choices}")
-}
-
 test "a worksheet keeps to its lesson, in its sentences and its options" (seed: u64) {
-  exercises = sheet(primer(), dative(["der", "Hund", "hilft"]), seed)
+  exercises = sheet(primer(), dative_articles(["der", "Hund", "hilft"]), seed)
   expect keys(exercises) == ["der Hund hilft ___ Hund: dem, not den or der"]
   expect clashes_of("den", exercises) == [`"den" has case = acc, but "hilft" has obj = dat`]
 
-  expect keys(sheet(primer(), dative(["ein", "Hund", "Katze", "hilft"]), seed)) == [
+  expect keys(sheet(primer(), dative_articles(["ein", "Hund", "Katze", "hilft"]), seed)) == [
     "ein Hund hilft ___ Hund: einem, not ein or einen",
     "ein Hund hilft ___ Katze: einer, not eine",
     "eine Katze hilft ___ Hund: einem, not ein or einen",
@@ -28,15 +18,15 @@ test "a worksheet keeps to its lesson, in its sentences and its options" (seed: 
 }
 
 test "any of a lesson's exercises can come first, whatever its order and its repeats" {
-  listed = dative(["ein", "Hund", "Katze", "hilft"])
-  jumbled = dative(["hilft", "Katze", "ein", "Hund", "ein"])
+  listed = dative_articles(["ein", "Hund", "Katze", "hilft"])
+  jumbled = dative_articles(["hilft", "Katze", "ein", "Hund", "ein"])
   var firsts = Set<Text>()
   for seed in 1..=200 {
     [first] = sheet(primer(), listed, u64(seed), 1) else panic("there are four to pick from")
     firsts.add(first.prompt())
     for count in [1, 10] {
-      expect printed(sheet(primer(), jumbled, u64(seed), count))
-        == printed(sheet(primer(), listed, u64(seed), count))
+      expect sheet(primer(), jumbled, u64(seed), count).map(print_exercise)
+        == sheet(primer(), listed, u64(seed), count).map(print_exercise)
     }
   }
 
@@ -53,9 +43,9 @@ test "a blank is only asked if the lesson has a wrong choice for it" (seed: u64)
 
 test "a lesson that can't meet a topic gives an empty worksheet, and no error" {
   topic = each(
-    dative([]),
-    dative(["Hund", "hilft"]),
-    dative(["der", "Hund", "sieht"]),
+    dative_articles([]),
+    dative_articles(["Hund", "hilft"]),
+    dative_articles(["der", "Hund", "sieht"]),
     glossed("cat", ["der", "Hund", "Mann", "hilft"]),
   )
 
@@ -64,36 +54,35 @@ test "a lesson that can't meet a topic gives an empty worksheet, and no error" {
 
 test "an unknown lemma is refused, even if it's a word's form, and even for a count of 0" {
   count = each(0, 10)
-  expect sheet(primer(), dative(["der", "Hunt", "hilft"]), 1, count) fails :unknown_lemma("Hunt")
-  expect sheet(primer(), dative(["dem", "Hund", "hilft"]), 1, count) fails :unknown_lemma("dem")
+  expect sheet(primer(), dative_articles(["der", "Hunt", "hilft"]), 1, count) fails :unknown_lemma(
+    "Hunt"
+  )
+  expect sheet(primer(), dative_articles(["dem", "Hund", "hilft"]), 1, count) fails :unknown_lemma(
+    "dem"
+  )
   expect sheet(primer(), glossed("cow", []), 1, count) fails :unknown_value("cow")
-}
-
-fn with_many_nouns() -> GrammarBuilder {
-  var builder = primer()
-  for n in 0..20_000 {
-    builder.add_word("noun{n}", "noun", [has("gen", "m"), has("gloss", "{n}")])
-  }
-
-  builder
 }
 
 // A search that sifted the dictionary would give up.
 test "a small lesson in a large dictionary takes few steps for each exercise" {
-  (grammar, small) = (with_many_nouns().compile(), dative(["der", "Hund", "hilft"]))
+  (grammar, small) =
+    (with_many_nouns(primer()).compile(), dative_articles(["der", "Hund", "hilft"]))
   var machine = Machine(1, max_steps: 2_000)
-  expect printed(machine.worksheet(grammar, "S", 10, small)) == printed(sheet(primer(), small))
+  expect machine.worksheet(grammar, "S", 10, small).map(print_exercise)
+    == sheet(primer(), small).map(print_exercise)
 
   lesson = List.filled_by(30, n => "noun{600 * n}") + ["der", "hilft"]
-  expect machine.worksheet(grammar, "S", 1_000, dative(lesson)).size == 900
+  expect machine.worksheet(grammar, "S", 1_000, dative_articles(lesson)).size == 900
 }
 
 test "a machine doesn't keep one call's lesson for the next" (seed: u64) {
   var machine = Machine(seed)
   grammar = primer().compile()
-  expect machine.worksheet(grammar, "S", 10, dative(["der", "Hund", "hilft"])).size == 1
-  expect machine.worksheet(grammar, "S", 10, dative(["ein", "Hund", "Katze", "hilft"])).size == 4
-  expect machine.worksheet(grammar, "S", 100, dative(none)).size == 18
+  expect machine.worksheet(grammar, "S", 10, dative_articles(["der", "Hund", "hilft"])).size == 1
+  expect machine.worksheet(grammar, "S", 10, dative_articles([
+    "ein", "Hund", "Katze", "hilft",
+  ])).size == 4
+  expect machine.worksheet(grammar, "S", 100, dative_articles(none)).size == 18
 }
 
 // "See" is a masculine lake and a feminine sea, and each has its own lemma.
@@ -105,14 +94,14 @@ fn with_homonyms() -> GrammarBuilder {
 }
 
 test "a reading from outside the lesson is neither in a sentence nor an answer" (seed: u64) {
-  expect keys(sheet(with_homonyms(), dative(["ein", "lake", "hilft"]), seed))
+  expect keys(sheet(with_homonyms(), dative_articles(["ein", "lake", "hilft"]), seed))
     == ["ein See hilft ___ See: einem, not ein or einen"]
   expect sheet(with_homonyms(), glossed("sea", ["der", "lake", "Katze", "hilft"]), seed).is_empty()
 }
 
 test "a word isn't wrong if it, or a neighbor, fits by a reading from outside the lesson" {
   expect sheet(with_homonyms(), glossed("dog", ["der", "Hund", "sea", "hilft"])).is_empty()
-  genders = Topic { ..dative(["ein", "lake", "hilft"]), practised: "gen" }
+  genders = Topic { ..dative_articles(["ein", "lake", "hilft"]), practised: "gen" }
   expect sheet(with_homonyms(), genders).is_empty()
 }
 
@@ -121,8 +110,11 @@ test "it's a wrong choice's reading in the lesson that breaks one agreement, and
   builder.add_word("des", "article", [has("case", "acc"), has("gen", "m")], lemma: "other")
   builder.add_word("des", "article", [has("case", "gen"), has("gen", "m")], lemma: "der")
   builder.add_word("die", "article", [has("case", "nom"), has("gen", "m")], lemma: "other")
-  exercises =
-    sheet(builder, Topic { ..dative(["der", "Hund", "hilft"]), practised: each(none, "case") })
+  exercises = sheet(builder, Topic {
+    ..dative_articles(["der", "Hund", "hilft"]),
+    practised: each(none, "case"),
+  })
+
   expect keys(exercises) == ["der Hund hilft ___ Hund: dem, not den or der or des"]
   expect clashes_of("des", exercises) == [`"des" has case = gen, but "hilft" has obj = dat`]
 }
@@ -138,12 +130,15 @@ test "a lemma from outside the lesson doesn't make a word one of the answer's fo
 }
 
 test "words and rules that a lesson can't use cost no steps, even if no two nouns are alike" {
-  var builder = with_many_nouns(), machine = Machine(1, max_steps: 500)
-  builder.add_rule("echo", "echo", [], List.filled(2, part("noun", [shares("gloss", "gloss")])))
+  var builder = with_many_nouns(primer()), machine = Machine(1, max_steps: 500)
+  add_comparing_rule(edit builder, "noun", "gloss")
   builder.add_word("ach", "cry", [])
   builder.add_rule("more", "S", [], [part("S"), part("S"), part("cry")])
   grammar = builder.compile()
-  for (lesson, count) in [(dative(["der", "Hund", "hilft"]), 1), (dative(["der", "Hund"]), 0)] {
+  for (lesson, count) in [
+    (dative_articles(["der", "Hund", "hilft"]), 1),
+    (dative_articles(["der", "Hund"]), 0),
+  ] {
     expect machine.worksheet(grammar, "S", 10, lesson, max_words: 100).size == count
   }
 }

@@ -1,8 +1,9 @@
 // How a word's features were written mustn't change how often it comes up.
 import random
-import ../agreement { Feature, Grammar, GrammarBuilder, Machine, group, has, part, shares }
+import ../agreement { Feature, GrammarBuilder, Machine, group, has, part, shares }
 import ../src/samples/convert
 import ../src/samples/drawn
+import ../src/samples/printing { print_question, text_or_failure }
 import ../src/samples/vary
 
 type Wording = other_order | repeated | other_order_in_a_group
@@ -58,11 +59,6 @@ test "a noun that really has another set of features is in half of the sentences
   expect odd_ones_in_10_000(french([has("num", "sg")], :other_order)) >= 4_000
 }
 
-fn ask(edit machine: Machine, grammar: Grammar) -> Text {
-  exercise = machine.exercise(grammar, "s", 4, max_sentences: 2) catch error { return "{error}" }
-  "{exercise.prompt()} {exercise.options}"
-}
-
 // If every seed gets the same from two grammars, each word is as likely in both.
 test "words come up as if they were written alike, so long as they say the same" (seed: u64) {
   var rng = random.new(seed), machine = Machine(seed), twin = Machine(seed)
@@ -70,8 +66,11 @@ test "words come up as if they were written alike, so long as they say the same"
   alike = convert.compile(vary.with_synonyms(model, features => features.list()))
   unlike = convert.compile(vary.with_synonyms(model, features => vary.reworded(features, edit rng)))
   for _ in 0..10 {
-    expect (machine.generate(alike, "s", 4).text() catch error { "{error}" })
-      == (twin.generate(unlike, "s", 4).text() catch error { "{error}" })
-    expect ask(edit machine, alike) == ask(edit twin, unlike)
+    expect text_or_failure(() => machine.generate(alike, "s", 4).text())
+      == text_or_failure(() => twin.generate(unlike, "s", 4).text())
+
+    // The explanations may differ, since each quotes a word as it was written.
+    expect text_or_failure(() => print_question(machine.exercise(alike, "s", 4, max_sentences: 2)))
+      == text_or_failure(() => print_question(twin.exercise(unlike, "s", 4, max_sentences: 2)))
   }
 }

@@ -1,13 +1,10 @@
 import ../agreement { GaveUp, GrammarBuilder, Machine, Topic, UnknownCategory, has, part, shares }
-import ../src/samples/languages { german }
+import ../src/samples/languages { dative, dative_articles, german, glossed, with_many_nouns }
+import ../src/samples/not_idle { add_comparing_rule }
 import ./sheets { clashes_of, keys, prompts, sheet }
 
-fn dative(category: Str, take practised: Text? = none) -> Topic {
-  Topic { category, values: [has("case", "dat")], practised }
-}
-
 test "a worksheet on the case of dative articles offers only mistakes of case" (seed: u64) {
-  exercises = sheet(german(), dative("article", "case"), seed)
+  exercises = sheet(german(), dative_articles(), seed)
   expect keys(exercises) == [
     "der Hund hilft ___ Hund: dem, not den or der",
     "der Hund hilft ___ Katze: der, not die",
@@ -19,8 +16,7 @@ test "a worksheet on the case of dative articles offers only mistakes of case" (
 }
 
 test "any exercise that meets a topic can come first" {
-  firsts =
-    List.filled_by(200, at => prompts(sheet(german(), dative("article", "case"), u64(1 + at), 1)))
+  firsts = List.filled_by(200, at => prompts(sheet(german(), dative_articles(), u64(1 + at), 1)))
   expect firsts.all(first => first.size == 1) and Set.of(firsts).size == 4
 }
 
@@ -66,13 +62,13 @@ test "no sentence comes twice, and no prompt" (seed: u64) {
 test "a blank is passed over if its near misses all fit by another reading" (seed: u64) {
   var builder = german()
   builder.add_word("hilft", "verb", [has("obj", "acc")])
-  expect keys(sheet(builder, dative("article", "case"), seed))
+  expect keys(sheet(builder, dative_articles(), seed))
     == ["der Hund hilft ___ Hund: dem, not der", "die Katze hilft ___ Hund: dem, not der"]
 }
 
 test "a worksheet is empty if nothing is asked for, or nothing meets its topic" {
   var machine = Machine(1)
-  (grammar, topic) = (german().compile(), dative("article", "case"))
+  (grammar, topic) = (german().compile(), dative_articles())
   tomcat = Topic { category: "noun", values: [has("gen", "m"), has("gloss", "cat")] }
   expect machine.worksheet(grammar, "S", 0, topic).is_empty()
   expect machine.worksheet(grammar, "S", 10, topic, max_words: 4).is_empty()
@@ -103,25 +99,14 @@ test "a topic with a mistake is refused, even for a count of 0" {
 
 test "a worksheet gives up if a search runs out of steps" {
   var machine = Machine(1, max_steps: 1)
-  expect machine.worksheet(german().compile(), "S", 10, dative("article", "case")) fails GaveUp {
+  expect machine.worksheet(german().compile(), "S", 10, dative_articles()) fails GaveUp {
     max_steps: 1,
   }
 }
 
-fn with_many_nouns() -> GrammarBuilder {
-  var builder = german()
-  for n in 0..20_000 {
-    builder.add_word("noun{n}", "noun", [has("gen", "m"), has("gloss", "{n}")])
-  }
-
-  builder
-}
-
-fn glossed(gloss: Str) -> Topic { Topic { category: "noun", values: [has("gloss", gloss)] } }
-
 // A search that sifted the dictionary, or whose limit was for the whole worksheet, would give up.
 test "one word of a large dictionary takes few steps for each exercise, which are varied" {
-  grammar = with_many_nouns().compile()
+  grammar = with_many_nouns(german()).compile()
   var machine = Machine(1, max_steps: 500)
   cats = machine.worksheet(grammar, "S", 1_000, glossed("cat"))
   expect cats.size == 1_000 and cats.all(exercise => exercise.answer() == "Katze")
@@ -135,7 +120,7 @@ test "one word of a large dictionary takes few steps for each exercise, which ar
 
   others = machine.worksheet(grammar, "S", 1_000, glossed("12345"))
   expect others.size == 1_000 and others.all(exercise => exercise.answer() == "noun12345")
-  expect machine.worksheet(grammar, "S", 1_000, dative("article", "case")).size == 1_000
+  expect machine.worksheet(grammar, "S", 1_000, dative_articles()).size == 1_000
 }
 
 // Each of these nouns can be either number, as "sheep" can, but "dog" is singular.
@@ -207,13 +192,18 @@ test "a topic that the dictionary rules out is empty, even if there are too many
   }
 }
 
-test "a blank that needs nothing at the practised path is passed over without trying each word" {
-  var builder = GrammarBuilder(), machine = Machine(1, max_steps: 5_000)
+fn nouns_that_all_differ() -> GrammarBuilder {
+  var builder = GrammarBuilder()
   for n in 0..5_000 {
     builder.add_word("noun{n}", "noun", [has("gen", ["m", "f"][n % 2]), has("gloss", "{n}")])
   }
 
-  builder.add_rule("echo", "echo", [], List.filled(2, part("noun", [shares("gloss", "gloss")])))
+  add_comparing_rule(edit builder, "noun", "gloss")
+  builder
+}
+
+test "a blank that needs nothing at the practised path is passed over without trying each word" {
+  var builder = nouns_that_all_differ(), machine = Machine(1, max_steps: 5_000)
   for word in ["ach", "der"] { builder.add_word(word, word, []) }
   builder.add_rule("call", "S", [], [part("ach"), part("noun")])
   builder.add_rule("phrase", "S", [], [part("der"), part("noun", [has("gen", "m")])])
@@ -222,12 +212,7 @@ test "a blank that needs nothing at the practised path is passed over without tr
 }
 
 test "a search doesn't use up its steps on a blank where thousands of different words all fit" {
-  var builder = GrammarBuilder()
-  for n in 0..5_000 {
-    builder.add_word("noun{n}", "noun", [has("gen", ["m", "f"][n % 2]), has("gloss", "{n}")])
-  }
-
-  builder.add_rule("echo", "echo", [], List.filled(2, part("noun", [shares("gloss", "gloss")])))
+  var builder = nouns_that_all_differ()
   for (word, gender) in [("le", "m"), ("les", "m"), ("les", "f")] {
     builder.add_word(word, "article", [has("gen", gender)])
   }

@@ -7,7 +7,8 @@ import ../../agreement {
 }
 import ../model { Entry }
 import ../samples/drawn
-import ../samples/printing { refusal }
+import ../samples/not_idle { comparing_rule }
+import ../samples/printing { refusal, text_or_failure }
 import ../samples/requests
 import ../samples/vary
 import ../workspace { Tuning }
@@ -232,13 +233,7 @@ test "so do grammars with over 64 sets of features in a category, or categories"
   })
 
   entries.append(drawn.course_entries(edit rng, stems: 35))
-  entries.push(Entry {
-    name: "echo",
-    category: "s",
-    features: [],
-    parts: List.filled(2, part("n", [shares("gloss", "gloss")])),
-  })
-
+  entries.push(comparing_rule("n", ["gloss"], makes: "s"))
   compare_languages([compile(entries) else return], seed, rounds: 2)
 }
 
@@ -302,8 +297,8 @@ test "a search gives up after just as many steps" (seed: u64) {
   var real = Machine.tuned(seed, max_steps, Tuning { warm_up: 5 })
   var plain = plain_machine.Machine(seed, max_steps)
   for _ in 0..20 {
-    expect (real.generate(language.real, "s").text() catch error { "{error}" })
-      == (plain.generate(language.plain, "s").text() catch error { "{error}" })
+    expect text_or_failure(() => real.generate(language.real, "s").text())
+      == text_or_failure(() => plain.generate(language.plain, "s").text())
   }
 }
 

@@ -1,5 +1,5 @@
-// Scraps of real languages, for tests that name their words.
-import ../../agreement { Grammar, GrammarBuilder, has, part, shares }
+// Scraps of real languages, for tests that name their words, and some topics for the German ones.
+import ../../agreement { Grammar, GrammarBuilder, Topic, has, part, shares }
 
 // A scrap of English, in which "sheep" and "the" are both singular and plural.
 pub fn english() -> Grammar {
@@ -124,4 +124,26 @@ pub fn primer() -> GrammarBuilder {
 
   builder.add_word("Mann", "noun", [has("gen", "m"), has("gloss", "man")])
   builder
+}
+
+// Adds 20,000 masculine nouns to a scrap of German. Each has its number as its gloss.
+pub fn with_many_nouns(take builder: GrammarBuilder) -> GrammarBuilder {
+  for n in 0..20_000 {
+    builder.add_word("noun{n}", "noun", [has("gen", "m"), has("gloss", "{n}")])
+  }
+
+  builder
+}
+
+pub fn dative(category: Str, take practised: Text? = none) -> Topic {
+  Topic { category, values: [has("case", "dat")], practised }
+}
+
+// Practises the case of dative articles.
+pub fn dative_articles(take lesson: List<Text>? = none) -> Topic {
+  Topic { ..dative("article", practised: "case"), lesson }
+}
+
+pub fn glossed(gloss: Str, take lesson: List<Text>? = none) -> Topic {
+  Topic { category: "noun", values: [has("gloss", gloss)], lesson }
 }
