@@ -274,7 +274,7 @@ fn expect_good_exercise(
 // Asks one machine for several exercises, and returns how many it had.
 fn compare_exercises(seed: u64) -> Int {
   var rng = random.new(seed), total = 0
-  var machine = Machine.tuned(seed, 1_000_000, requests.tuning(seed))
+  var machine = requests.tuned_machine(seed, 1_000_000)
   (model, grammar) = drawn.tangled_or_course_grammar(edit rng)
   for _ in 0..4 {
     var twin = copy machine
@@ -332,7 +332,7 @@ fn compare_lesson_worksheets(seed: u64) -> Int {
 }
 
 fn compare_topics(model: Model, grammar: Grammar, seed: u64, edit rng: Rng) -> Int {
-  var machine = Machine.tuned(seed, 10_000_000, requests.tuning(seed)), total = 0
+  var machine = requests.tuned_machine(seed, 10_000_000), total = 0
 
   // The model has to go through every row of words.
   shortest = grammar.lexicon.vocabulary.menus[Int(convert.category_s(grammar))].shortest
@@ -431,7 +431,7 @@ test "what a machine remembers changes no worksheet, and no failure" (seed: u64)
   var rng = random.new(seed)
   (model, grammar) = drawn.grammar_of_any_sort(edit rng)
   max_steps = rng.below(300)
-  var used = Machine.tuned(seed, max_steps, requests.tuning(seed))
+  var used = requests.tuned_machine(seed, max_steps)
   for _ in 0..5 {
     _ = used.exercise(grammar, "s", 5, max_sentences: 3).position catch _ { 0 }
     var fresh = Machine { ..Machine(seed, max_steps), rng: used.rng }

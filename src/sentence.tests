@@ -18,7 +18,7 @@ fn expect_good(sentence: Sentence, model: Model, category: Str, max_words: Int) 
 }
 
 test "a sentence of any category is good, and has from one word to max_words" (seed: u64) {
-  var rng = random.new(seed), machine = Machine.tuned(seed, 10_000_000, requests.tuning(seed))
+  var rng = random.new(seed), machine = requests.tuned_machine(seed, 10_000_000)
   (model, grammar) = hard_grammar(edit rng)
   for category in requests.categories_of(model) {
     for max_words in 0..=4 {
@@ -35,7 +35,7 @@ test "a sentence of any category is good, and has from one word to max_words" (s
 }
 
 test "so is an exercise's, alone or on a worksheet" (seed: u64) {
-  var rng = random.new(seed), machine = Machine.tuned(seed, 10_000_000, requests.tuning(seed))
+  var rng = random.new(seed), machine = requests.tuned_machine(seed, 10_000_000)
   (model, grammar) = hard_grammar(edit rng)
   for category in requests.categories_of(model) {
     max_words = rng.between(0, 3)
@@ -54,7 +54,7 @@ test "so is an exercise's, alone or on a worksheet" (seed: u64) {
 }
 
 test "a sentence of any category is judged as the model says, however short" (seed: u64) {
-  var rng = random.new(seed), machine = Machine.tuned(seed, 10_000_000, requests.tuning(seed))
+  var rng = random.new(seed), machine = requests.tuned_machine(seed, 10_000_000)
   (model, grammar) = hard_grammar(edit rng)
   for category in requests.categories_of(model) {
     sentence = machine.generate(grammar, category, max_words: 2) catch NoSentence(_) { continue }

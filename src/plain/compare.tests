@@ -49,7 +49,7 @@ data Machines { real: Machine, plain: plain_machine.Machine }
 fn machines(seed: u64) -> Machines {
   max_steps = if seed % 4 == 0 { 150 } else { 100_000 }
   Machines {
-    real: Machine.tuned(seed, max_steps, requests.tuning(seed)),
+    real: requests.tuned_machine(seed, max_steps),
     plain: plain_machine.Machine(seed, max_steps),
   }
 }

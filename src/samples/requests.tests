@@ -1,6 +1,6 @@
 // What to ask of a drawn grammar, and how to tune the machine that's asked.
 import random { Rng }
-import ../../agreement { Topic, has }
+import ../../agreement { Machine, Topic, has }
 import ../model { Model }
 import ../workspace { Tuning }
 import ./drawn { any_value, pick, spellings }
@@ -55,4 +55,8 @@ pub fn all_rows(max_words: Int, words: [Text] = spellings) -> List<List<Text>> {
 // forgetting, even in the middle of a search.
 pub fn tuning(seed: u64) -> Tuning {
   Tuning { capacity: [1, 15, 200, 100_000, 100_000][seed % 5], warm_up: Int(seed % 3) }
+}
+
+pub fn tuned_machine(seed: u64, max_steps: Size) -> Machine {
+  Machine.tuned(seed, max_steps, tuning(seed))
 }

@@ -1,9 +1,9 @@
 // A search mustn't sift a large category for the few words that have a value.
 import random { Rng }
-import ../agreement { Feature, Machine, Part, Topic, has, part, shares }
-import ./model as models { Entry, Model }
-import ./samples/convert
-import ./samples/requests
+import ../agreement { Feature, Part, Topic, has, part, shares }
+import ../src/model as models { Entry, Model }
+import ../src/samples/convert
+import ../src/samples/requests
 
 // One of 2,000 nouns is named by a rule or a verb, and may be inside a phrase.
 fn idiomatic(edit rng: Rng) -> Model {
@@ -40,7 +40,7 @@ fn idiomatic(edit rng: Rng) -> Model {
 }
 
 test "a word that's named is found in far fewer steps than there are words" (seed: u64) {
-  var rng = random.new(seed), machine = Machine.tuned(seed, 200, requests.tuning(seed))
+  var rng = random.new(seed), machine = requests.tuned_machine(seed, 200)
   model = idiomatic(edit rng)
   grammar = convert.compile(model)
   for _ in 0..4 {
