@@ -185,13 +185,13 @@ test "a verdict agrees with the model, and each clash is real" (seed: u64) {
   expect_verdicts(model, grammar, drawn.spellings, seed)
 }
 
-test "so do the verdicts in a grammar like a course's" (seed: u64) {
+test "a verdict agrees with the model in a grammar like a course's" (seed: u64) {
   var rng = random.new(seed)
   (model, grammar) = drawn.course_grammar(edit rng)
   expect_verdicts(model, grammar, rng.sample(model.spellings(), 4), seed)
 }
 
-test "so do they where several words state a value, and only some insist" (seed: u64) {
+test "a verdict agrees with the model where only some words insist on a value" (seed: u64) {
   var rng = random.new(seed)
   (model, grammar) = drawn.ambiguous_grammar(edit rng)
   expect_verdicts(model, grammar, drawn.spellings, seed)

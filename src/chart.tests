@@ -210,11 +210,11 @@ fn pairs(rule_count: Int) -> Grammar {
   builder.compile()
 }
 
-test "nor does one that fails at a rule's first part" {
+test "an attempt that fails at a rule's first part allocates nothing" {
   expect_free_refusal(pairs(1), good: "good good", bad: "bad good")
 }
 
-test "nor do those that fail against a crowded column" {
+test "attempts that fail against a crowded column allocate nothing" {
   expect_free_refusal(
     pairs(each(few_edges, few_edges + 1, 300)),
     good: "good good",

@@ -51,13 +51,13 @@ test "the features that compiling hides never break an agreement, in any tree" (
   expect_same_breakages(model, grammar, edit rng)
 }
 
-test "nor do they where rules carry features a long way before they're compared" (seed: u64) {
+test "hidden features break no agreement where rules carry features a long way" (seed: u64) {
   var rng = random.new(seed)
   (model, grammar) = drawn.relay_grammar(edit rng)
   expect_same_breakages(model, grammar, edit rng)
 }
 
-test "nor do they under a value that's tied" {
+test "hidden features break no agreement under a value that's tied" {
   var rng = random.new(321_969_668_787_917_807)
   (model, grammar) = drawn.tangled_or_course_grammar(edit rng)
   expect_same_breakages(model, grammar, edit rng)

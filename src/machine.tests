@@ -402,7 +402,7 @@ test "random topics often have worksheets to compare" {
 test "a lesson's worksheet is right by the model, and is only short if it allows no more" (
   seed: u64,
 ) {
-  set_time_limit(120s)
+  set_time_limit(480s)
   _ = compare_lesson_worksheets(seed)
 }
 

@@ -34,7 +34,7 @@ test "a sentence of any category is good, and has from one word to max_words" (s
   }
 }
 
-test "so is an exercise's, alone or on a worksheet" (seed: u64) {
+test "an exercise's sentence is good and short enough, alone or on a worksheet" (seed: u64) {
   var rng = random.new(seed), machine = requests.tuned_machine(seed, 10_000_000)
   (model, grammar) = hard_grammar(edit rng)
   for category in requests.categories_of(model) {

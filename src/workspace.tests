@@ -40,7 +40,7 @@ test "sentences still agree once a machine's warm-up is over" (seed: u64) {
 
 test "sentences agree while the memo keeps filling up" (seed: u64) { expect_good_when_tuned(seed) }
 
-test "so do those of a grammar in which four words have too many trees to list" {
+test "sentences agree in a grammar in which four words have too many trees to list" {
   expect_good_when_tuned(38_654_705_695)
 }
 

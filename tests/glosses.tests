@@ -34,7 +34,7 @@ test "a long compound is parsed and judged in few steps" {
   expect_long_sentence_is_judged(compounds())
 }
 
-test "so are its exercises and worksheets found" {
+test "exercises and worksheets with long compounds are found in few steps" {
   grammar = compounds().compile()
   var machine = Machine(1, max_steps: 10_000)
   for _ in 0..100 { expect machine.exercise(grammar, "S") succeeds }
@@ -74,7 +74,7 @@ test "a rule can't reach into a plain value, even just to carry something out of
   expect machine.parse(builder.compile(), "title", "dog dog dog") is not none
 }
 
-test "nor can it if the value gets there because a gloss is carried to two places" {
+test "a rule can't reach into a value that's there because a gloss is carried to two places" {
   var builder = GrammarBuilder(), machine = Machine(1)
   builder.add_word("it", "N", [])
   twice = [shares("left", "gloss"), shares("right", "gloss")]

@@ -151,7 +151,7 @@ test "features that no rule mentions change no sentence, and no failure" (seed: 
   expect_same_sentences(model, with_notes(model, edit rng), seed)
 }
 
-test "nor do they change a worksheet, or its wrong choices" (seed: u64) {
+test "features that no rule mentions change no worksheet, or its wrong choices" (seed: u64) {
   var rng = random.new(seed)
   (model, plain) = drawn.tangled_or_course_grammar(edit rng)
   noted = convert.compile(with_notes(model, edit rng))
@@ -212,7 +212,9 @@ fn expect_same_answers(one: Model, other: Model, seed: u64) {
   }
 }
 
-test "nor do they change a parse, a verdict, an exercise or a worksheet" (seed: u64) {
+test "features that are only carried up change no parse, verdict, exercise or worksheet" (
+  seed: u64,
+) {
   var rng = random.new(seed)
   (model, _) = drawn.grammar_of_any_sort(edit rng)
   expect_same_answers(model, with_notes_carried(with_notes(model, edit rng), edit rng), seed)

@@ -42,13 +42,13 @@ test "a word is every sentence if its category's rule can't be met" {
   }
 }
 
-test "it shares the sentences with a rule that's hard to meet" {
+test "a category's own word shares the sentences with a rule that's hard to meet" {
   sentences = thousand(with_yes(clauses(19, 38)))
   (words, phrases) = (times("yes", sentences), times("n19 v19", sentences))
   expect words + phrases == 1_000 and words >= 300 and phrases >= 300
 }
 
-test "exercises and worksheets pass over it, since it has no wrong choice" {
+test "exercises and worksheets pass over a sentence of one word that has no wrong choice" {
   builder = with_yes(clauses(19, 38))
   expect prompts(sheet(builder, Topic { category: "verb", practised: "kind" })) == ["n19 ___"]
 
@@ -59,7 +59,7 @@ test "exercises and worksheets pass over it, since it has no wrong choice" {
   }
 }
 
-test "without it, a rule that can't be met leaves no sentence" {
+test "a rule that can't be met leaves no sentence if its category has no word of its own" {
   grammar = clauses(20, 20).compile()
   var machine = Machine(1)
   for _ in 0..1_000 {
@@ -91,7 +91,7 @@ test "a rule whose verb comes last keeps its share beside a word" {
   expect sentences.all(sentence => sentence.text() == "yes" or sentence.word_count() == 7)
 }
 
-test "and leaves every sentence to that word if no verb has a gift" {
+test "a rule whose verb comes last leaves every sentence to a word if no verb has a gift" {
   giftless = Giving(verb_position: 3, missing_kinds: [1, 2, 3])
   expect times("yes", thousand(with_yes(giftless.builder))) == 1_000
 }

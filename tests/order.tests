@@ -18,7 +18,7 @@ test "sentences, exercises and worksheets are found wherever the verb stands" {
   }
 }
 
-test "so they are if the verb has more forms than the words that it decides, or a lesson has few" {
+test "worksheets are found if a last verb has more forms than its nouns, with a lesson or without" {
   var giving = Giving(verb_position: 3), machine = Machine(1, max_steps)
   topic = Topic { ..nominative_articles, lesson: each(none, giving.lemmas) }
   for giver in 0..20 {
@@ -78,7 +78,7 @@ test "a word that decides the others is found in few steps, wherever it is" (see
   }
 }
 
-test "and its rule gets a fair share of the sentences, beside one that can't fail" (seed: u64) {
+test "a rule with a deciding word gets its share of sentences, beside an easy one" (seed: u64) {
   var rng = random.new(seed), machine = Machine(seed, max_steps)
   var model = governed(edit rng)
   model.entries.push(Entry { name: "call", category: "s", features: [], parts: [part("noun")] })

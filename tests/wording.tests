@@ -46,7 +46,7 @@ test "a noun whose features are written another way is in no more sentences" {
   expect 1 <= odd_ones_in_10_000(reworded_french(each(Wording.all))) <= 30
 }
 
-test "nor is it offered more often as a wrong choice" {
+test "a noun whose features are written another way isn't offered more often as a wrong choice" {
   wording = each(Wording.all)
   var builder = reworded_french(wording), machine = Machine(1)
   builder.add_word("she", "noun", singular("f", wording))

@@ -145,9 +145,11 @@ test "grammars like a course's get the plain version's answers" (seed: u64) {
   compare_languages([language], seed, rounds: 5)
 }
 
-test "so do grammars whose rules mostly carry features up" (seed: u64) { compare_relays(seed) }
+test "both versions agree where rules mostly carry features up" (seed: u64) { compare_relays(seed) }
 
-test "so does one that carries a group to where a tied value is" { compare_relays(30_064_771_106) }
+test "both versions agree where a group is carried to a tied value" {
+  compare_relays(30_064_771_106)
+}
 
 fn compare_relays(seed: u64) {
   var rng = random.new(seed)
@@ -155,17 +157,17 @@ fn compare_relays(seed: u64) {
   compare_languages([language], seed, rounds: 5)
 }
 
-test "so do grammars in which only some words insist" (seed: u64) {
+test "both versions agree where only some words insist" (seed: u64) {
   var rng = random.new(seed)
   (model, _) = drawn.ambiguous_grammar(edit rng)
   compare_languages([compile(model.entries) else panic("it has compiled once")], seed, rounds: 3)
 }
 
-test "so do grammars with sentences of one word, and many dead ends" (seed: u64) {
+test "both versions agree on sentences of one word, amid many dead ends" (seed: u64) {
   compare_dead_ends(seed)
 }
 
-test "so does one whose trimmed rules take more steps than its written ones" {
+test "both versions agree where a marker makes trimmed rules take more steps than written ones" {
   compare_dead_ends(6_830_879_353_001_244)
 }
 
@@ -202,7 +204,7 @@ test "most random grammars keep no marker, so all of their verdicts are compared
   expect 0 < marked < 50
 }
 
-test "so do grammars with many words of each kind" (seed: u64) {
+test "both versions agree where there are many words of each kind" (seed: u64) {
   var rng = random.new(seed), entries = List<Entry>()
   has_glosses = rng.chance(0.7)
   for entry in drawn.course_entries(edit rng, stems: 1) {
@@ -226,7 +228,7 @@ test "so do grammars with many words of each kind" (seed: u64) {
   compare_languages([compile(entries) else return], seed, rounds: 3)
 }
 
-test "so do grammars with over 64 sets of features in a category, or categories" (seed: u64) {
+test "both versions agree with over 64 categories, or sets of features in one" (seed: u64) {
   var rng = random.new(seed)
   var entries = List.filled_by(rng.between(55, 70), n => {
     Entry { name: "x{n}", category: "x{n}", features: [] }
@@ -237,7 +239,7 @@ test "so do grammars with over 64 sets of features in a category, or categories"
   compare_languages([compile(entries) else return], seed, rounds: 2)
 }
 
-test "so do grammars whose stems are all different, and all lack some forms" (seed: u64) {
+test "both versions agree where stems are all different, and all lack some forms" (seed: u64) {
   var rng = random.new(seed), entries = List<Entry>()
   for (number, gender) in rng.sample([("x", "x"), ("x", "y"), ("y", "x"), ("y", "y")], 2) {
     for stem in 0..rng.between(62, 68) {
@@ -258,7 +260,7 @@ test "so do grammars whose stems are all different, and all lack some forms" (se
   compare_languages([compile(entries) else panic("it has no mistakes")], seed, rounds: 2)
 }
 
-test "so do grammars whose words have so many readings that the chart is crowded" (seed: u64) {
+test "both versions agree where words have so many readings that the chart is crowded" (seed: u64) {
   var rng = random.new(seed), entries = List<Entry>()
   for at, spelling in drawn.spellings {
     for value in rng.sample(List.filled_by(12, n => "{n}"), 8) {
@@ -290,34 +292,7 @@ test "so do grammars whose words have so many readings that the chart is crowded
   compare_languages([compile(entries) else return], seed, rounds: 4)
 }
 
-test "a search gives up after just as many steps" (seed: u64) {
-  var rng = random.new(seed)
-  language = compile(drawn.course_entries(edit rng, stems: 3)) else return
-  max_steps = rng.below(60)
-  var real = Machine.tuned(seed, max_steps, Tuning { warm_up: 5 })
-  var plain = plain_machine.Machine(seed, max_steps)
-  for _ in 0..20 {
-    expect text_or_failure(() => real.generate(language.real, "s").text())
-      == text_or_failure(() => plain.generate(language.plain, "s").text())
-  }
-}
-
-test "the same words and rules are refused" (seed: u64) {
-  var rng = random.new(seed)
-  _ = compile(List.filled_by(20, n => {
-    features = drawn.random_features(edit rng, 2)
-    category = if n == 0 { "w" } else { "s" }
-    if n == 0 {
-      Entry { name: "w", category, features: [] }
-    } else if n % 2 == 0 {
-      Entry { name: "w{n}", category, features: features[n / 2 % 2] }
-    } else {
-      Entry { name: "r{n}", category, features: features[0], parts: [part("w", features[1])] }
-    }
-  }))
-}
-
-test "so do grammars whose rules reach deep into what they carry" (seed: u64) {
+test "both versions agree where rules reach deep into what they carry" (seed: u64) {
   var rng = random.new(seed), entries = List<Entry>()
   categories = ["s", "p", "q", "w"]
   for number in 0..10 {
@@ -348,4 +323,31 @@ test "so do grammars whose rules reach deep into what they carry" (seed: u64) {
 
 fn deep_path(edit rng: Rng) -> Text {
   List.filled_by([1, 1, 2, 3][rng.below(4)], _ => ["a", "b"][rng.below(2)]).join(".")
+}
+
+test "a search gives up after just as many steps" (seed: u64) {
+  var rng = random.new(seed)
+  language = compile(drawn.course_entries(edit rng, stems: 3)) else return
+  max_steps = rng.below(60)
+  var real = Machine.tuned(seed, max_steps, Tuning { warm_up: 5 })
+  var plain = plain_machine.Machine(seed, max_steps)
+  for _ in 0..20 {
+    expect text_or_failure(() => real.generate(language.real, "s").text())
+      == text_or_failure(() => plain.generate(language.plain, "s").text())
+  }
+}
+
+test "the same words and rules are refused" (seed: u64) {
+  var rng = random.new(seed)
+  _ = compile(List.filled_by(20, n => {
+    features = drawn.random_features(edit rng, 2)
+    category = if n == 0 { "w" } else { "s" }
+    if n == 0 {
+      Entry { name: "w", category, features: [] }
+    } else if n % 2 == 0 {
+      Entry { name: "w{n}", category, features: features[n / 2 % 2] }
+    } else {
+      Entry { name: "r{n}", category, features: features[0], parts: [part("w", features[1])] }
+    }
+  }))
 }
