@@ -1,9 +1,24 @@
 # agreement
-A package that generates practice sentences whose words agree, offers wrong choices that each break
-one agreement, and explains where a learner's choice clashes. You describe a language's words and
-rules by nested features, and a small bytecode machine unifies them.
+This package makes practice exercises for a language course. You describe the language's words and
+rules, with features such as number, gender and case. It makes sentences whose words agree, leaves one
+word blank, and offers wrong choices that each break one agreement. When a learner picks a wrong word,
+it says which features clash.
 
-Add it with `stet add DIR lessons/agreement`, where DIR is this folder.
+Some of that is proved and some is only tested. [How far you can trust it](#how-far-you-can-trust-it)
+says which.
+
+## A first exercise
+Start a program and add the package to it. In place of DIR, give the full path of this folder.
+
+```sh
+stet new school tool empty
+cd school
+stet add DIR lessons/agreement
+```
+
+Put this in src/main.stet, and run it with `stet run`. It builds a grammar of four words and one rule.
+It then asks a `Machine` for an exercise, and has it judge each option. The machine makes all the
+random choices, so the same seed and the same calls give the same results.
 
 ```stet
 import lessons/agreement { GrammarBuilder, Machine, group, has, part, shares }
@@ -33,16 +48,78 @@ fn main() {
   }
 }
 ```
+
+It prints:
+
 ```text
 ___ zorunt (mira / mires)
 mira: "mira" has agreement.number = singular, but "zorunt" has subject.number = plural
 mires: it fits
 ```
 
-demo/main.stet prints some exercises and a worksheet in a fuller language, with number, gender and
-case, which demo/velari.stet defines. Build it with `stet build demo/main.stet -o tmp/demo`.
+## A first worksheet
+A worksheet is a list of exercises on one topic, with no repeats. This program asks for ten on the case
+of dative articles, in a scrap of German. Run it in the same way.
+
+```stet
+import lessons/agreement { GrammarBuilder, Machine, Topic, has, part, shares }
+
+fn main() {
+  var builder = GrammarBuilder()
+  builder.add_word("der", "article", [has("case", "nominative")])
+  builder.add_word("den", "article", [has("case", "accusative")], lemma: "der")
+  builder.add_word("dem", "article", [has("case", "dative")], lemma: "der")
+  builder.add_word("Hund", "noun", [])
+  builder.add_word("Mann", "noun", [])
+  builder.add_word("sieht", "verb", [has("object", "accusative")])
+  builder.add_word("hilft", "verb", [has("object", "dative")])
+
+  // The subject is nominative, and the verb decides the case of its object.
+  builder.add_rule("clause", "sentence", [], [
+    part("article", [has("case", "nominative")]),
+    part("noun"),
+    part("verb", [shares("object", "governed")]),
+    part("article", [shares("case", "governed")]),
+    part("noun"),
+  ])
+
+  grammar = builder.compile()
+  var machine = Machine(seed: 1)
+  topic = Topic { category: "article", values: [has("case", "dative")], practised: "case" }
+  for exercise in machine.worksheet(grammar, "sentence", 10, topic) {
+    Console.print("{exercise.prompt()} ({exercise.options.join(" / ")}): {exercise.answer()}")
+  }
+}
+```
+
+It prints four exercises, since this grammar has no more on that topic:
+
+```text
+der Mann hilft ___ Mann (dem / den / der): dem
+der Hund hilft ___ Hund (der / dem / den): dem
+der Hund hilft ___ Mann (der / dem / den): dem
+der Mann hilft ___ Hund (der / dem / den): dem
+```
+
+For a fuller language, with number, gender and case, see demo/velari.stet. To print some exercises and
+a worksheet in it, run `stet run demo/main.stet` in this folder.
+
+## Two slips that raise no error
+**A misspelled feature name switches an agreement off.** A word that says nothing about a feature
+agrees with anything. So if "dogs" has `agr.nmu` where you meant `agr.num`, the grammar still compiles,
+"dogs runs" counts as a good sentence, and a learner who puts "dogs" in "___ runs" is told that it fits.
+It helps to write each feature once and reuse it, as the first example does with `singular`.
+
+**A topic that has a known name at the wrong path gives an empty worksheet.** Each name in a topic only
+has to be somewhere in the grammar. So if your verbs have `agr.num`, and a topic asks for a value of
+plain `num` or practises `num`, you get no exercises and no error. If a worksheet is empty when it
+shouldn't be, check that the topic gives each path in full, as the blank's word would have it.
 
 ## Describing a language
+Each word and phrase has a *category*, such as "noun" or "sentence", and you choose those names. One
+spelling can have several *readings*, as "sheep" is both singular and plural. A *lemma* names the word
+that several spellings are forms of, and is the spelling itself if you leave it out.
+
 | Call | What it does |
 |-|-|
 | `has(path, value)` | Gives a feature a value. A path such as `"agreement.case"` reaches into groups. A feature that's left out agrees with anything. |
@@ -56,11 +133,13 @@ A `GrammarError` refuses what can't be meant: features that contradict each othe
 only once, a spelling that's empty or has a space, a rule with no parts, a category that no words
 can make up, and rules of one part that lead in a circle.
 
-## Using it
+## What you can ask a machine
+A position counts the words of a sentence from 0. The numbers in parentheses are defaults.
+
 | Call | What it returns |
 |-|-|
 | `machine.exercise(grammar, category)` | A sentence with a blank, up to `max_choices` (3) wrong choices, and the shuffled options. |
-| `machine.worksheet(grammar, category, count, topic)` | A list of such exercises on one topic, with no repeats. See [Worksheets](#worksheets). |
+| `machine.worksheet(grammar, category, count, topic)` | A list of such exercises on one topic, with no repeats. See [Topics and lessons](#topics-and-lessons). |
 | `machine.generate(grammar, category)` | A random sentence of one word to `max_words` (12). Any category will do, and each of its own words is a sentence. |
 | `machine.parse(grammar, category, text)` | The sentence that you wrote or stored, or none if it isn't one. |
 | `machine.wrong_choices(sentence, position)` | Wrong words for one place, each with its clash. Other forms of the right word come first. |
@@ -84,10 +163,11 @@ Words that have the same features come up equally often, whatever the order, the
 of their tags, and whether you used paths or groups.
 
 A word's feature is *idle* if no rule mentions it, or if rules only carry it from a part up to its
-phrase, alone or inside a group, and nothing gives it a value or ties it to another part's. A gloss
-usually is, even if rules build a sentence's meaning from it. Idle features are left out of words and
-rules when the grammar is compiled, so they change neither how likely a sentence is, nor the steps
-that it takes to make or parse one, nor which wrong choices are drawn.
+phrase, alone or inside a group, and nothing gives it a value or ties it to another part's. A *gloss*,
+which gives a word's meaning, is usually idle, even if rules build a sentence's meaning from it. Idle
+features are left out of words and rules when the grammar is compiled, so they change neither how likely
+a sentence is, nor the steps that it takes to make or parse one, nor which wrong choices are drawn.
+
 A feature isn't left out if a rule ties it, or a group that it's in, to any other feature of a part,
 even one that no word has, or looks for features inside its value. Nor is it if the word has a tag of
 its own under the same top name. Such a feature tells words apart when they're picked.
@@ -95,11 +175,9 @@ its own under the same top name. Such a feature tells words apart when they're p
 Keep one Machine and reuse it. It gets faster as it learns a grammar, and it remembers the last
 eight. What it remembers changes no answer.
 
-## Worksheets
-```stet
-topic = Topic { category: "article", values: [has("case", "dative")], practised: "case" }
-exercises = machine.worksheet(grammar, "sentence", 20, topic)
-```
+## Topics and lessons
+A `Topic` says what a worksheet is about.
+
 | A topic's part | What it asks for |
 |-|-|
 | `category` | The blank's category. |
@@ -119,59 +197,52 @@ A lesson doesn't change what's good grammar. A word isn't offered if it or a nei
 outside the lesson that makes it fit. `judge` and `wrong_choices` still go by the whole dictionary,
 even for a worksheet's sentence, so `judge` may explain a choice by a reading outside the lesson.
 
-Each exercise has `max_steps` to be found in, and if they run out, the whole call fails with `GaveUp`.
-You needn't know how many there are, since going through those that the worksheet already has doesn't
-use the steps up. It's empty at once if no word has an idle value that you ask for, or if the
-practised path is idle. The same goes for a lesson that lacks a category that every sentence needs.
-It goes for one whose words all say the same at the practised path too, unless the grammar ties two
-paths of one word or phrase.
-
 ## What can still give up or be slow
-Running out of the default steps takes about a second.
-- **A parse, if a sentence has a great many readings that differ in features that aren't idle.**
-  Exercises, worksheets and `judge` parse too. That happened with 20 words that could be bracketed in
-  any way, whose features recorded the brackets, and it took 190 MB. One rule that asks for part of
-  such a feature is enough, even if your sentences never use it.
-- **A worksheet that should be short or empty, if very many trees add nothing to it.** Showing that
-  nothing is left takes trying every tree of rules and sets of features, though not every spelling.
-  A tree adds nothing if its blank has no wrong choice, or only fails to clash with the topic's values,
-  or if it reads a sentence in yet another way. Recursive rules are the usual cause, and then a lower
-  `max_words` helps. On the course, dative plural articles practising gender give up.
-- **Any search, if many words restrict each other and few combinations agree, or none.** One word that
-  decides the others is no trouble, wherever it stands.
-- **Any search, if `max_words` is huge and the rules tend to grow a sentence without end.** That can
-  take gigabytes, so set it to the longest sentence that you want.
-- **A large category whose stems all differ to the rules,** as they do once a rule names a gloss, is
-  sometimes tried word by word, which takes milliseconds. That's when a blank has few wrong choices, or
-  when the few words that fit can't be looked up by a value, as when a rule ties two of a word's own
-  features, or asks through a group that the word ties to another. It takes longer still if thousands
-  of near misses each have to be parsed, only to find that they fit.
+A machine counts its work in *steps*, such as trying one word or rule. Running out of the default ten
+million takes about a second. Each exercise of a worksheet has that many to be found in, and if they
+run out, the whole call fails with `GaveUp`. You needn't know how many exercises there are, since going
+through those that the worksheet already has doesn't use the steps up.
 
-## How it works
-Each word and rule is compiled to a program, with one instruction for each feature
-(src/bytecode.stet). Running it writes scratch marks on cells (src/cells.stet). When an attempt
-fails, lowering a few counts expires all its marks at once (src/marks.stet). The generator
-backtracks over those attempts. Before a word is called wrong, a chart parser looks for any other
-way to read the sentence. A worksheet starts from the words that could answer its topic
-(src/answers.stet), and builds each sentence outward from its blank (src/trees.stet). A
-lesson gives it smaller tables of words to draw from (src/lesson.stet).
+These are the cases that are known to give up, or to be slow.
 
-In a worksheet's search, a phrase that couldn't be made is moved ahead of the others
-(src/agenda.stet). The generator goes from left to right, and turns to that search after sixteen dead
-ends. Both look a large category's words up by their values (src/index.stet).
+**A sentence can be read in a great many ways.** Parsing it can give up if those ways differ in
+features that aren't idle. So can exercises, worksheets and `judge`, since they parse too. That happened
+with 20 words that could be grouped in any way, whose features recorded the grouping, and it took
+190 MB. One rule that asks for part of such a feature is enough, even if your sentences never use it.
 
-Three things keep it from doing the same work twice:
-- Words are tried as one if they differ only in idle features (src/visible.stet), and so are parsed
-  phrases (src/carried.stet).
-- Each different attempt is run once, and its outcome is remembered (src/memo.stet). Where that
-  doesn't pay, the generator uses the scratch marks alone (src/unifier.stet).
-- What a blank needs is found by following its features through the sentence, by steps that are
-  also run once and remembered (src/wires.stet). Where features are tied in a way that those steps
-  can't describe, the whole sentence is run again (src/replay.stet).
+**A worksheet should be short or empty, but there's too much to rule out.** To be sure that nothing is
+left, the machine has to try every way to put the rules and the sets of features together, though not
+every spelling. It can give up if very many of those add no exercise. That may be because the blank
+has no wrong choice, or because nothing gives it the topic's values, or because it's a sentence that
+the worksheet already has, read in yet another way. Recursive rules are the usual cause, and then a
+lower `max_words` helps. On the course that's described under [Speed](#speed), a worksheet on the
+gender of dative plural articles gives up.
+
+Some worksheets are seen to be empty at once, with no search:
+- No word has an idle value that the topic asks for, or the practised path is idle.
+- The lesson lacks a category that every sentence needs.
+- The lesson's words all say the same at the practised path. This one does need a search if the grammar
+  ties two paths of one word or phrase.
+
+**Many words restrict each other, and few combinations agree, or none.** Any search can then give up.
+One word that decides the others is no trouble, wherever it stands.
+
+**`max_words` is huge, and the rules tend to grow a sentence without end.** Any search can then give
+up, and can take gigabytes. So set it to the longest sentence that you want.
+
+**The rules can tell all the words of a large category apart,** as they can once a rule names a gloss.
+The words are then sometimes tried one by one, which takes milliseconds. That happens when a blank has
+few wrong choices. It also happens when the few words that fit can't be looked up by a value, because a
+rule ties two of a word's own features, or asks through a group that the word ties to another. It takes
+longer still if thousands of words look wrong, and each has to be parsed, only to find that it fits.
 
 ## Speed
-bench/course.stet makes a day's material for a language of 20,000 stems, 127,000 readings and 30
-rules, whose sentences have about 11 words. It takes about 1 s on one core, and 13 MB:
+Most sentences and exercises take a few microseconds. To time them yourself, build a file in bench/, as
+in `stet build bench/course.stet -o tmp/course`, and run it.
+
+*The course* is an invented language of 20,000 stems, 127,000 readings and 30 rules, whose sentences
+have about 11 words. bench/course.stet makes a day's material in it, which takes about 1 s on one core,
+and 13 MB:
 
 | Part | Time |
 |-|-|
@@ -179,7 +250,8 @@ rules, whose sentences have about 11 words. It takes about 1 s on one core, and 
 | 200,000 sentences | 0.25 s |
 | 100,000 exercises, each parsed again and with every option judged | 0.7 s |
 
-bench/main.stet gave these times, for sentences of six or seven words:
+The size of the dictionary hardly matters. bench/main.stet gave these times, for sentences of six or
+seven words:
 
 | Dictionary | Building it | A sentence | An exercise |
 |-|-|-|-|
@@ -187,52 +259,82 @@ bench/main.stet gave these times, for sentences of six or seven words:
 | A million readings | 0.4 s | 1 µs | 3.3 µs |
 | A million, with a meaning feature for each stem | 0.7 s | 1 µs | 3.3 µs |
 
-bench/idioms.stet adds ten idioms to the course, each of which names the glosses of a verb and a noun.
-No two stems are then alike, and a sentence takes 10 to 12 µs and an exercise 20 to 25 µs.
+Some cases are slower. bench/idioms.stet times the first of these, and bench/unusual.stet the next two:
 
-bench/unusual.stet has the other slow cases. A new machine takes 5 µs for its first sentence in the
-demo's language, and 12 µs for its first exercise. If three of the course's sentences in eight have
-two words whose glosses a rule compares, a sentence takes 18 µs and an exercise 35 µs.
+| Case | A sentence | An exercise |
+|-|-|-|
+| The course with ten idioms, which each name the glosses of a verb and a noun | 10 to 12 µs | 20 to 25 µs |
+| The course, if a rule compares two words' glosses in three sentences of eight | 18 µs | 35 µs |
+| A new machine's first call, in the demo's language | 5 µs | 12 µs |
+| Three noun phrases of twenty kinds, and a verb that decides them | About 50 µs with the verb last, and under 5 µs with it first | |
 
-A sentence whose deciding word comes late takes longer too. With three noun phrases of twenty kinds,
-it took about 50 µs with their verb last, and under 5 µs with it first.
+A worksheet of 1,000 exercises on the course takes 10 to 20 ms, even if its topic is one noun's gloss.
+Each call reads the dictionary once, which is 1 ms of that. With idioms or compared glosses it took 35
+to 85 ms, but it can take seconds if its blanks have few wrong choices. With a lesson of fifty words,
+it takes 10 to 17 ms either way.
 
-A worksheet of 1,000 exercises on the course takes 10 to 20 ms, even on one noun's gloss. Each call
-reads the dictionary once, which is 1 ms of that. With idioms or compared glosses it took 35 to 85 ms,
-but it can take seconds if its blanks have few wrong choices. With a lesson of fifty words, it takes
-10 to 17 ms either way. The last exercises that a topic has are the slowest to find. Asking for too
-many took 0.6 s when there were 20,736, and 10 to 18 s when there were about 250,000.
+The last exercises that a topic has are the slowest to find. Asking for too many took 0.6 s when there
+were 20,736, and 10 to 18 s when there were about 250,000.
 
-## What's proved
+## How far you can trust it
+What's *proved* has been shown to hold whenever a call gives an answer, for every grammar and every
+seed. What's *only tested* has held in all the cases that were tried, which include many random
+grammars.
+
+These things are proved:
+- When the machine tries one word or rule against some features, it accepts it just when they can agree.
+  A try that fails leaves nothing behind to spoil the next.
+- Every sentence has at least one word.
+- A word of the dictionary is only called wrong after the machine has looked for a way to read the whole
+  sentence with that word in it, and has found none.
+- The options of an exercise are its answer and its wrong choices, and nothing else.
+- No two exercises on a worksheet have the same sentence or the same prompt.
+
+These matter just as much, and are only tested:
+- Every sentence keeps all of its agreement rules.
+- The machine never overlooks a way to read a sentence, so a wrong choice really is wrong.
+- An explanation names the features that really clash, and blames the right word. Parts of that are
+  proved, but not all.
+- Every exercise on a worksheet meets its topic, and a worksheet is only short if nothing is left.
+
+That a worksheet has only its lesson's words is checked on every call. The program would stop rather
+than give you another word.
+
+The rest of this section gives the details, for a programmer.
+
+### What's proved
 The proofs cover a single *attempt*, which tries one word or rule, and the steps from there to a
-verdict. None shows that a whole search is right, to generate or to parse. So two main rules are only
-tested: a sentence satisfies all of its rules, and no reading of a wrong choice fits. Unless it's
-stated, the proofs say nothing of compiling a grammar, or of a call that gives up, panics or never ends.
+verdict. None shows that a whole search is right, to generate or to parse. Unless it's stated, they say
+nothing of compiling a grammar, or of a call that gives up, panics or never ends.
 
 **Sentences.** Every sentence has at least one word, whether it's generated, parsed or on a worksheet.
 It's only tested that it has all of its words, no more than `max_words`, and the category that you
 asked for.
 
-**Unifying.** src/meaning.stet says what it means for features to agree, without any algorithm.
-- An attempt succeeds just when the word or rule can agree with all that the cells already say,
-  even if features contain themselves. The cells then say both, and nothing more.
-- A failed attempt leaves every cell and mark as it found them.
-- Trying a word or a rule allocates nothing, whether to generate, to parse or to fill a blank, and
-  nor does backtracking or remembering a clash. Room is made when a search starts or a blank is
+**Trying a word or a rule.** An attempt works in scratch space, which holds the features that are known
+so far. src/meaning.stet says what it means for features to agree, without any algorithm.
+- An attempt succeeds just when the word or rule can agree with all that the scratch space already
+  says, even if features contain themselves. It then says both, and nothing more.
+- A failed attempt leaves the scratch space as it found it.
+- An attempt allocates no memory, whether it's made to generate, to parse or to fill a blank. Nor does
+  going back on a choice, or remembering a clash. Room is made when a search starts or a blank is
   opened, and after an attempt succeeds. Finding what a blank needs isn't covered.
-- In a parse, a failed attempt at a rule's later part leaves the chart as it was, and a phrase whose
-  attempts all fail adds nothing to it. That the loop around those attempts allocates nothing when
-  one fails is only tested, by counting bytes.
+- In a parse, a failed attempt at a rule's later part changes nothing in the table of phrases found so
+  far, and a phrase whose attempts all fail adds nothing to it. That the loop around those attempts
+  allocates nothing when one fails is only tested, by counting bytes.
 - Every attempt has had room made for it, and stays inside that room.
 
-**Remembering.** The *memo* is a machine's record of how attempts came out.
+Trying a word never alters its dictionary entry. That needs no proof, since a compiled grammar is
+frozen, and the compiler refuses code that would change it.
+
+**Remembering.** A machine keeps a record of how attempts came out, which is called its *memo*.
 - The memo says that an attempt clashes just when it does, whether it runs it or looks it up.
-  Generating and parsing keep that true, as long as a memo stays with one grammar. A machine tells
-  grammars apart by a digest, which is only tested. So is a second record of clashes, by which the
-  generator skips words without asking the memo.
+  Generating and parsing keep that true, as long as a memo stays with one grammar. That a machine tells
+  its grammars apart is only tested. So is a second record of clashes, by which it skips words without
+  asking the memo.
 - An attempt changes no outcome or result that the memo has already kept.
-- When the generator uses the memo, it only takes a word or a rule that agrees with the memo's copy
-  of what's asked of it. That the copy is faithful is only tested. This doesn't cover sentences made
+- A sentence that's made with the memo only takes a word or a rule that agrees with the memo's copy of
+  what's asked of it. That the copy is faithful is only tested. This doesn't cover sentences made
   without the memo, which include a machine's first 32 in a grammar, those that meet more than
   sixteen dead ends, and all of a worksheet's.
 
@@ -246,17 +348,19 @@ asked for.
   is overlooked is only tested.
 - Trying or explaining one word leaves the blank as it was for the next.
 
-**Explaining.** Most blanks are *simple*: they just need a value for each of a few features. For those:
-- A word is judged by its reading that breaks the fewest of them, and there's one clash for each
+**Explaining.** Most blanks are *simple*, which means that they just need a value for each of a few
+features. These are proved of a simple blank:
+- A word is judged by its reading that breaks the fewest of those needs, and there's one clash for each
   that it breaks. A wrong choice breaks exactly one.
-- A clash quotes the word's own value, and the other value from the statement that's blamed.
+- A clash quotes the word's own value, and the other value from the word or rule that's blamed.
 - Unless a rule was found to state that value, the blame goes to the nearest of the words that were
   found to state it and to insist, if there is one. Finding what the blank needs, which words and
   rules said so, and whether a word insists, is only tested.
 
 A blank isn't simple if, for example, any word of its category has a tag, or two rules state the same
-value for it. The whole sentence is then run again, and all that's proved is that a reading clashes
-just when it can't agree with what was run. Counting and naming those clashes is only tested.
+value for it. The features of the rest of the sentence are then worked out again in full. All that's
+proved is that a reading clashes just when it can't agree with what was worked out. Counting and naming
+those clashes is only tested.
 
 **Worksheets.**
 - No two exercises have the same sentence or the same prompt, and there are no more than you asked
@@ -270,18 +374,20 @@ just when it can't agree with what was run. Counting and naming those clashes is
   checked on every call, against the grammar's table of forms. It's only tested that the table is
   right, and that a word is used in one of the lesson's readings.
 
-**Leaving a feature out.** A feature is only marked as idle if the word has no tag under the same top
-name, and no chain of rules can carry it to one that gives it a value or features, or that ties it or
-its group to another feature of a part. That starts from a copy of each rule with its tags merged.
-It's only tested that the copy is faithful, that such a feature never clashes, that every idle
-feature is marked, and that just those are left out. Leaving them out of rules is only tested.
+**Leaving an idle feature out.** It's proved that a feature is never taken for idle in these cases:
+- The word has a tag under the same top name.
+- Rules can carry the feature up to one that gives it a value or features, or that ties it or its group
+  to another feature of a part.
 
-The compiler ensures that trying a word never alters its dictionary entry, since a grammar's tables
-are frozen.
+That proof starts from a tidied copy of each rule. It's only tested that the copy is faithful, that a
+feature that's taken for idle never clashes, that every idle feature is found, and that just those are
+left out. Leaving them out of rules is only tested.
 
-## What's only tested
-On random grammars, these are compared with a slow model that shares none of the machine's code
-(src/model.tests):
+### What's only tested
+Two slower programs are kept to check the real one.
+
+The first is a *model* of what features mean, which shares none of the machine's code
+(src/model.tests). On random grammars, it confirms these things:
 - Every generated sentence satisfies all of its agreement rules, and one is found if one exists.
   That's tried before and after a machine turns to its memo, and while the memo keeps filling up.
 - A sentence of any category has all of its words and no more than `max_words`, and one of a single
@@ -291,35 +397,72 @@ On random grammars, these are compared with a slow model that shares none of the
 - The wrong choices are just the words that don't fit and that break one agreement.
 - Both sides of a clash were really stated, have to be equal, and differ. Each broken agreement has
   a clash, which blames the right rule or word.
-- In a whole exercise, the answer is the only option that fits the prompt, the others are as many
+- In a whole exercise, the answer is the only option that fits the prompt. The others are as many
   wrong choices as were asked for or exist, and each has the clash that `judge` gives it.
 - The same goes for a worksheet on a random topic, where each blank has the topic's values and each
-  clash is at its path. A short one has no room for an exercise on any row of words.
+  clash is at its path. If it's short, no row of words would make another exercise for it.
 - It goes for a random lesson too, where each word has to be one of the lesson's readings, and a
   spelling often has others.
 - Words and rules break as many agreements without their idle features as with them.
 
-Adding idle features to a random grammar, and rules that carry them, has to leave each sentence,
-parse, verdict, exercise, worksheet and failure as it was, at any limit. Rewording a word's features
-has to leave each sentence and its options as they were. What a machine remembers may not change a
-worksheet. A lesson of every lemma has to give the same worksheet as no lesson, unless that gives up
-and it's empty.
+The second is a *plain version* of the machine (src/plain). It finds a word's idle features in its own
+way, keeps each rule as it was written, remembers nothing and makes no worksheets.
+- On random grammars, the same seed has to give the same sentences, options and explanations in both.
+  Where a sentence can be parsed in several ways, the plain version borrows the real one's compiled
+  rules to pick among them.
+- The real machine has to give a verdict whenever the plain one does, at the same limit on steps,
+  unless a rule keeps a *marker*. Compiling may leave one in a group that it has emptied, which can
+  cost a parse more steps. In such a grammar, and for `parse` in any grammar, answers are only compared
+  if the plain version has enough steps for both forms of the rules.
+- test/course.sh checks all that the full course prints against what the plain version printed.
 
-On other random grammars, a small limit on steps has to be enough to find a word that decides the
-others, to find one that's named among thousands, and to finish a short worksheet.
+Other tests change something that shouldn't matter, in a random grammar:
+- Adding idle features, and rules that carry them, has to leave each sentence, parse, verdict, exercise,
+  worksheet and failure as it was, at any limit.
+- Rewording a word's features has to leave each sentence and its options as they were.
+- What a machine remembers may not change a worksheet.
+- A lesson of every lemma has to give the same worksheet as no lesson. It may be empty where having no
+  lesson gives up.
 
-src/plain has a plain version of the machine, which finds a word's idle features in its own way, keeps
-each rule whole and remembers nothing. It makes no worksheets. On random grammars, the same seed has
-to give the same sentences, options and explanations in both. It borrows the real one's compiled rules
-only to pick among a parsed sentence's readings, and to see whether their steps run out.
-test/course.sh checks all that the full course prints against what the plain version printed, and
-test/idioms.sh checks its speed with idioms.
+A small limit on steps has to be enough to find a word that decides the others, to find one that's named
+among thousands, and to finish a short worksheet. test/idioms.sh checks the course's speed with idioms,
+and test/readme.sh runs the two programs on this page.
 
-## What's checked at run time
-These panic if they're false:
-- An attempt is given a cell and a root that exist, and each instruction reads only registers that
-  have been filled. It's proved that nothing else can make the interpreter's attempt panic.
-- A wrong choice is explained by exactly one clash, even where the sentence is run again.
+### What's checked on every call
+The program stops with a panic if one of these is false:
+- An attempt's program is well formed, and the place that it's tried at exists. It's proved that
+  nothing else can make the interpreter's attempt panic.
+- A wrong choice is explained by exactly one clash, even if its blank isn't simple.
 - A blank that a worksheet's search has picked gets at least one wrong choice.
 - Each word that's drawn for a worksheet is one of its lesson's.
 - Other indexes are in range. That includes your position in a sentence.
+
+## Finding your way in the code
+agreement.stet lists all that a program can use, and src/machine.stet is the place to start reading.
+
+**Compiling.** src/grammar.stet turns each word and rule into a small program, with one instruction for
+each feature (src/bytecode.stet). It leaves idle features out of words (src/visible.stet) and rules
+(src/carried.stet), so that words and phrases that differ only in those are tried as one. Each category
+gets a menu of its words and rules (src/menu.stet), and a large menu can be searched by value
+(src/index.stet). src/written.stet leads back to what the author wrote.
+
+**Trying a word or a rule.** Its program writes marks in scratch space (src/cells.stet). When an attempt
+fails, lowering a few counts expires all its marks at once (src/marks.stet). Each different attempt is
+run once and remembered (src/memo.stet), except where that doesn't pay (src/unifier.stet).
+
+**Making a sentence.** src/generator.stet picks words from left to right, and goes back when it meets a
+dead end. After sixteen of those, src/trees.stet takes over. It's slower, but it moves a phrase that
+couldn't be made ahead of the others (src/agenda.stet).
+
+**Judging a word.** src/blank.stet finds what a blank needs, by following its features through the
+sentence (src/wires.stet), or else by running the whole sentence again (src/replay.stet). Before a word
+is called wrong, the parser looks for any other way to read the sentence (src/chart.stet).
+
+**Making a worksheet.** It starts from the words that could answer the topic (src/answers.stet), and
+guides src/trees.stet to build each sentence outward from its blank (src/topic_trees.stet).
+src/worksheet.stet goes through the results (src/frames.stet) until it has enough. A lesson gives it
+smaller menus to draw from (src/lesson.stet).
+
+**Tests.** A module's own tests lie beside it, and those that span several calls are in tests/. They
+share the grammars and helpers in src/samples. To run every check, use `stet prove --thorough` and then
+`stet test --thorough --scripts`.
